@@ -1,0 +1,2 @@
+# One Way Fleet Rental
+An HTTP service for one-way vehicle rentals, as SPEC.md describes.

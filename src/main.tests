@@ -1,0 +1,27 @@
+// Tests that find every route by themselves.
+import server/access_test { Customer }
+import server/request_search
+import server/scenarios
+import ./scenes { log_in, sign_up, with_server }
+
+with scenarios
+
+fn set_up_customer(name: Str) -> Customer {
+  (customer, spare, owner) = (sign_up(name), log_in(name), log_in("owner"))
+  Customer {
+    people: [customer],
+    staff: [owner],
+    staff_only: ["PUT /branches/:code"],
+    leavers: [(spare, spare.new_request("POST", "/logout", ""))],
+  }
+}
+
+test "each route keeps customers apart" {
+  set_time_limit(5m)
+  access_test.run(with_server, set_up_customer)
+}
+
+// This fails if a generated request breaks a rule in state.stet, causes a panic or gets a 500.
+test "no sequence of requests breaks a rule" (seed: request_search.Seed) {
+  request_search.run(with_server, seed, set_up_customer)
+}
