@@ -1,5 +1,5 @@
 import server/scenarios { anonymous, kill, start }
-import ./scenes { log_in, sign_up, with_server }
+import ./scenes { sign_in_as, sign_up, with_server }
 
 with scenarios
 
@@ -8,11 +8,12 @@ test "only a manager adds a branch, and it survives a crash" {
     body = `{"name":"North"}`
     expect anonymous().put("/branches/north", body).status() == 401
     expect sign_up("ann").put("/branches/north", body).status() == 403
-    expect log_in("owner").put("/branches/North", body).status() == 404
-    expect log_in("owner").put("/branches/north", body).text_at("code") == "north"
+    expect sign_in_as("owner").put("/branches/North", body).status() == 404
+    expect sign_in_as("owner").put("/branches/north", body).text_at("code") == "north"
 
     kill()
     start([])
-    expect log_in("ann").get("/branches").json_at("branches") == `[{"code":"north","name":"North"}]`
+    expect sign_in_as("ann").get("/branches").json_at("branches")
+      == `[{"code":"north","name":"North"}]`
   })
 }

@@ -2,16 +2,16 @@
 import server/access_test { Customer }
 import server/request_search
 import server/scenarios
-import ./scenes { log_in, sign_up, with_server }
+import ./scenes { sign_in_as, sign_up, with_server }
 
 with scenarios
 
 fn set_up_customer(name: Str) -> Customer {
-  (customer, spare, owner) = (sign_up(name), log_in(name), log_in("owner"))
+  (customer, spare, owner) = (sign_up(name), sign_in_as(name), sign_in_as("owner"))
   Customer {
     people: [customer],
     staff: [owner],
-    staff_only: ["PUT /branches/:code"],
+    staff_only: ["PUT /branches/:code", "/members/*"],
     leavers: [(spare, spare.new_request("POST", "/logout", ""))],
   }
 }

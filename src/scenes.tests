@@ -1,4 +1,5 @@
 // Helpers for the tests that run the real server on a simulated network, disk and clock.
+import json
 import server/scenarios { TestClient, anonymous, as_user }
 import ./main
 
@@ -10,7 +11,22 @@ pub fn sign_up(name: Str) -> TestClient {
   as_user(name).with_login(anonymous().post("/join", "name={name}&password={name}+password", :form))
 }
 
-pub fn log_in(name: Str) -> TestClient {
+pub fn sign_in_as(name: Str) -> TestClient {
   as_user(name)
     .with_login(anonymous().post("/login", "name={name}&password={name}+password", :form))
+}
+
+pub fn member_id(name: Str) -> Text {
+  anonymous().post("/login", "name={name}&password={name}+password", :form).text_at("id")
+}
+
+pub fn appoint(by: TestClient, name: Str, role: Str) -> Int {
+  by.put("/members/{member_id(name)}/role", json.object().put("role", role).finish()).status()
+}
+
+// Signs someone up, and has the owner give them a role.
+pub fn hire(name: Str, role: Str) -> TestClient {
+  person = sign_up(name)
+  expect appoint(sign_in_as("owner"), name, role) == 204
+  person
 }
