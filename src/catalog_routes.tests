@@ -1,5 +1,5 @@
 import server/scenarios { anonymous, kill, start }
-import ./scenes { sign_in_as, sign_up, with_server }
+import ./scenes { hire, sign_in_as, sign_up, with_server }
 
 with scenarios
 
@@ -15,5 +15,19 @@ test "only a manager adds a branch, and it survives a crash" {
     start([])
     expect sign_in_as("ann").get("/branches").json_at("branches")
       == `[{"code":"north","name":"North"}]`
+  })
+}
+
+test "managers price and rank the classes, which are listed from the lowest" {
+  with_server(() => {
+    (max, al) = (hire("max", "manager"), hire("al", "agent"))
+    expect scenes.put_class(al, "van", 3, 9_000).status() == 403
+    expect scenes.put_class(max, "van", 3, -1).status() == 400
+    expect scenes.put_class(max, "van", 1, 9_000).status() == 200
+    expect scenes.put_class(max, "compact", 2, 4_000).status() == 200
+    expect al.get("/classes").text_at("classes.0.code") == "van"
+
+    expect scenes.put_class(max, "van", 3, 9_500).status() == 200
+    expect al.get("/classes").int_at("classes.1.daily_cents") == 9_500
   })
 }

@@ -1,5 +1,6 @@
-// The company's branches.
+// The company's branches and vehicle classes.
 import server/store
+import ./pricing { Rates }
 
 // Names a branch or a class. It has one spelling, so that "LHR" and "lhr" can't be two branches.
 pub type Code = Text
@@ -10,5 +11,12 @@ pub type Name = Text where 1 <= it.size <= 200
 
 pub data Branch { name: Name }
 
-pub type Fleet { pub branches: store.Table<Text, Branch> = store.Table() }
+// A class with a greater rank is an upgrade. Two of the same rank never stand in for each other.
+pub data Class { name: Name, rank: Int, rates: Rates }
+
+pub type Fleet {
+  pub branches: store.Table<Text, Branch> = store.Table(),
+  pub classes: store.Table<Text, Class> = store.Table(),
+}
+
 pub Fleet is store.Tables

@@ -1,6 +1,6 @@
 // Helpers for the tests that run the real server on a simulated network, disk and clock.
 import json
-import server/scenarios { TestClient, anonymous, as_user }
+import server/scenarios { Reply, TestClient, anonymous, as_user }
 import ./main
 
 pub fn with_server(scene: fn()) {
@@ -29,4 +29,9 @@ pub fn hire(name: Str, role: Str) -> TestClient {
   person = sign_up(name)
   expect appoint(sign_in_as("owner"), name, role) == 204
   person
+}
+
+pub fn put_class(by: TestClient, code: Str, rank: Int, daily_cents: Int) -> Reply {
+  body = json.object().put("name", code).put("rank", rank).put("daily_cents", daily_cents)
+  by.put("/classes/{code}", body.put("one_way_cents", 2_500).finish())
 }

@@ -16,10 +16,11 @@ pub State is saved_state.Stored {
   // saved. state.tests breaks each one on purpose.
   fn rules(before: State, after: State, edit tx: Tx) {
     // A new table won't compile until it's listed here.
-    State { fleet: Fleet { branches } } = after
+    State { fleet: Fleet { branches, classes } } = after
 
     is_manager = tx.role >= access.manager_role
     only_managers = branches.all_changes(before.fleet.branches, (_, _, _) => is_manager)
+      and classes.all_changes(before.fleet.classes, (_, _, _) => is_manager)
     tx.guard_rule("only a manager changes the catalog", only_managers)
   }
 }

@@ -1,6 +1,7 @@
 // These tests break each rule in `State.rules` on purpose. The routes never do, so nothing else
 // would notice if a rule were weakened or removed.
-import ./fleet { Branch }
+import ./fleet { Branch, Class }
+import ./pricing { Rates }
 
 // Returns the name of the rule that refuses this edit, or "" if none does.
 fn refusal(user_id: Str, role: Int, make_edit: fn(edit State)) -> Text {
@@ -15,5 +16,9 @@ test "only a manager changes the catalog" {
   branch = Branch { name: "West" }
   expect refusal("max", 2, state => state.fleet.branches.put("west", branch)) == ""
   expect refusal("al", 1, state => state.fleet.branches.put("west", branch))
+    == "only a manager changes the catalog"
+
+  class = Class { name: "Van", rank: 1, rates: Rates { daily_cents: 1, one_way_cents: 1 } }
+  expect refusal("al", 1, state => state.fleet.classes.put("van", class))
     == "only a manager changes the catalog"
 }
