@@ -1,11 +1,17 @@
-// The company's branches and vehicle classes.
+// The company's branches, vehicle classes and vehicles.
+import error
 import server/store
 import ./pricing { Rates }
+import ./stock { Move, Pool, Timeline }
 
 // Names a branch or a class. It has one spelling, so that "LHR" and "lhr" can't be two branches.
 pub type Code = Text
   where 1 <= it.size <= 32 and it.bytes.all(c => c is 'a'..='z' | '0'..='9' | '-'),
     "must be 1 to 32 lower-case letters, digits or hyphens"
+
+pub type Plate = Text
+  where 1 <= it.size <= 32 and it.bytes.all(c => c is 'A'..='Z' | '0'..='9' | '-'),
+    "must be 1 to 32 capital letters, digits or hyphens"
 
 pub type Name = Text where 1 <= it.size <= 200
 
@@ -14,9 +20,46 @@ pub data Branch { name: Name }
 // A class with a greater rank is an upgrade. Two of the same rank never stand in for each other.
 pub data Class { name: Name, rank: Int, rates: Rates }
 
+pub type Place = parked(branch: Text)
+pub data Vehicle { class: Text, place: Place }
+
+// The stock that the vehicle is part of.
+pub fn Vehicle.pool(self) -> Pool? {
+  match @place {
+    :parked(branch) => Pool { branch, class: @class }
+  }
+}
+
+pub data VehicleIndexes { pool: store.Index<Pool> }
+
+pub VehicleIndexes is store.Indexes<Text, Vehicle> {
+  fn add_keys(edit self, _plate: Text, vehicle: Vehicle) {
+    if vehicle.pool() is some(pool) { @pool.add(pool) }
+  }
+}
+
 pub type Fleet {
   pub branches: store.Table<Text, Branch> = store.Table(),
   pub classes: store.Table<Text, Class> = store.Table(),
+  pub vehicles: store.Table<Text, Vehicle, store.InMemory, VehicleIndexes> = store.Table(),
 }
 
 pub Fleet is store.Tables
+
+// These two are for a code in a request's body.
+pub fn Fleet.named_class(self, code: Str) -> Class {
+  error.check_field("class", @classes.get(code), "isn't a class")
+}
+
+pub fn Fleet.check_branch(self, field: Str, code: Str) {
+  _ = error.check_field(field, @branches.get(code), "isn't a branch")
+}
+
+pub fn Fleet.timeline(self, pool: Pool, now: Moment) -> Timeline {
+  var moves = List<Move>()
+  for _ in @vehicles.all_with_key(it => it.pool, pool) {
+    moves.push(Move { at: Moment.epoch(), count: 1 })
+  }
+
+  Timeline(moves, now)
+}

@@ -13,10 +13,12 @@ import ./access
 import ./accounts
 import ./catalog_routes
 import ./state { database }
+import ./vehicle_routes
 
 fn add_routes(edit router: http.Router<Text>) {
   accounts.add_routes(edit router)
   catalog_routes.add_routes(edit router)
+  vehicle_routes.add_routes(edit router)
   router.health("/healthz", () => true)
 }
 

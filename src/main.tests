@@ -11,7 +11,13 @@ fn set_up_customer(name: Str) -> Customer {
   Customer {
     people: [customer],
     staff: [owner],
-    staff_only: ["PUT /branches/:code", "PUT /classes/:code", "/members/*"],
+    staff_only: [
+      "PUT /branches/:code",
+      "PUT /classes/:code",
+      "/members/*",
+      "/vehicles/*",
+      "/stock/*",
+    ],
     leavers: [(spare, spare.new_request("POST", "/logout", ""))],
   }
 }

@@ -35,3 +35,36 @@ pub fn put_class(by: TestClient, code: Str, rank: Int, daily_cents: Int) -> Repl
   body = json.object().put("name", code).put("rank", rank).put("daily_cents", daily_cents)
   by.put("/classes/{code}", body.put("one_way_cents", 2_500).finish())
 }
+
+pub data Company { manager: TestClient, agent: TestClient }
+
+// Opens the branches north and south, with the classes compact, sedan and van, and no vehicles.
+pub fn open_company() -> Company {
+  manager = sign_in_as("owner")
+  for code in ["north", "south"] {
+    expect manager.put("/branches/{code}", `{"name":"A branch"}`).status() == 200
+  }
+
+  for at, code in ["compact", "sedan", "van"] {
+    expect put_class(manager, code, at + 1, 4_000 + 2_000 * at).status() == 200
+  }
+
+  Company { manager, agent: hire("agent", "agent") }
+}
+
+pub fn post_vehicle(by: TestClient, plate: Str, class: Str, branch: Str) -> Reply {
+  by.post(
+    "/vehicles",
+    json.object().put("plate", plate).put("class", class).put("branch", branch).finish(),
+  )
+}
+
+pub fn Company.add_vehicle(self, plate: Str, class: Str, branch: Str) {
+  expect post_vehicle(@manager, plate, class, branch).status() == 201
+}
+
+// The projected stock, level by level.
+pub fn Company.stock(self, branch: Str, class: Str) -> List<Int> {
+  reply = @agent.get("/stock/{branch}/{class}")
+  List.filled_by(reply.int_at("levels.size"), i => reply.int_at("levels.{i}.stock"))
+}

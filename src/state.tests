@@ -1,6 +1,6 @@
 // These tests break each rule in `State.rules` on purpose. The routes never do, so nothing else
 // would notice if a rule were weakened or removed.
-import ./fleet { Branch, Class }
+import ./fleet { Branch, Class, Vehicle }
 import ./pricing { Rates }
 
 // Returns the name of the rule that refuses this edit, or "" if none does.
@@ -21,4 +21,11 @@ test "only a manager changes the catalog" {
   class = Class { name: "Van", rank: 1, rates: Rates { daily_cents: 1, one_way_cents: 1 } }
   expect refusal("al", 1, state => state.fleet.classes.put("van", class))
     == "only a manager changes the catalog"
+}
+
+test "only a manager adds or retires a vehicle" {
+  vehicle = Vehicle { class: "van", place: :parked("north") }
+  expect refusal("max", 2, state => state.fleet.vehicles.put("V-9", vehicle)) == ""
+  expect refusal("al", 1, state => state.fleet.vehicles.put("V-9", vehicle))
+    == "only a manager adds or retires a vehicle"
 }

@@ -1,5 +1,9 @@
 // Projects the stock of one class at one branch through time.
 
+// Stock is counted separately for each class at each branch.
+pub data Pool { branch: Text, class: Text }
+pub Pool is Ordered
+
 // A vehicle becomes ready at the branch (1) or leaves it (-1).
 pub data Move { at: Moment, count: Step }
 pub type Step = Int where -1 <= it <= 1
