@@ -12,6 +12,7 @@ import server/saved_state
 import ./access
 import ./accounts
 import ./catalog_routes
+import ./quote_routes
 import ./state { database }
 import ./vehicle_routes
 
@@ -19,6 +20,7 @@ fn add_routes(edit router: http.Router<Text>) {
   accounts.add_routes(edit router)
   catalog_routes.add_routes(edit router)
   vehicle_routes.add_routes(edit router)
+  quote_routes.add_routes(edit router)
   router.health("/healthz", () => true)
 }
 

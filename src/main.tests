@@ -2,12 +2,19 @@
 import server/access_test { Customer }
 import server/request_search
 import server/scenarios
-import ./scenes { sign_in_as, sign_up, with_server }
+import ./scenes { post_vehicle, put_class, quote, sign_in_as, sign_up, with_server }
 
 with scenarios
 
 fn set_up_customer(name: Str) -> Customer {
   (customer, spare, owner) = (sign_up(name), sign_in_as(name), sign_in_as("owner"))
+  _ = owner.put("/branches/north", `{"name":"North"}`)
+  _ = owner.put("/branches/south", `{"name":"South"}`)
+  _ = put_class(owner, "compact", 1, 4_000)
+  _ = put_class(owner, "van", 2, 8_000)
+  _ = post_vehicle(owner, "C-{name.upper_ascii()}", "compact", "north")
+  _ = owner.get("/stock/north/compact")
+  _ = quote(customer, "compact", "north", "south", 10, 12)
   Customer {
     people: [customer],
     staff: [owner],
@@ -24,7 +31,10 @@ fn set_up_customer(name: Str) -> Customer {
 
 test "each route keeps customers apart" {
   set_time_limit(5m)
-  access_test.run(with_server, set_up_customer)
+  access_test.run(with_server, set_up_customer, [
+    :shared_reply("GET /branches"),
+    :shared_reply("GET /classes"),
+  ])
 }
 
 // This fails if a generated request breaks a rule in state.stet, causes a panic or gets a 500.

@@ -1,5 +1,6 @@
 // Helpers for the tests that run the real server on a simulated network, disk and clock.
 import json
+import time
 import server/scenarios { Reply, TestClient, anonymous, as_user }
 import ./main
 
@@ -67,4 +68,18 @@ pub fn Company.add_vehicle(self, plate: Str, class: Str, branch: Str) {
 pub fn Company.stock(self, branch: Str, class: Str) -> List<Int> {
   reply = @agent.get("/stock/{branch}/{class}")
   List.filled_by(reply.int_at("levels.size"), i => reply.int_at("levels.{i}.stock"))
+}
+
+// That many hours into the day on which a scene starts, which it does just after `hour(9)`.
+pub fn hour(n: Int) -> Moment {
+  (time.parse("2027-03-01T00:00:00Z") else panic("that's a time")) + 1h * n
+}
+
+pub fn itinerary_json(class: Str, from: Str, to: Str, starts: Moment, ends: Moment) -> Text {
+  places = json.object().put("class", class).put("from", from).put("to", to)
+  places.put("pickup_at", "{starts}").put("return_at", "{ends}").finish()
+}
+
+pub fn quote(by: TestClient, class: Str, from: Str, to: Str, starts: Int, ends: Int) -> Reply {
+  by.post("/quotes", itinerary_json(class, from, to, hour(starts), hour(ends)))
 }

@@ -1,10 +1,29 @@
 // The stored data, and the rules that every change to it has to pass.
+import server/private_rows { Private }
 import server/saved_state { Tx }
 import server/store
 import ./access
 import ./fleet { Fleet }
+import ./itinerary { Itinerary }
 
-pub type State { pub fleet: Fleet = Fleet {} }
+pub data Quote { itinerary: Itinerary, price_cents: Int, expires: Moment }
+
+pub data QuoteIndexes { expires: store.Due }
+
+pub QuoteIndexes is store.Indexes<(Text, Text), Private<Quote>> {
+  fn add_keys(edit self, _key: (Text, Text), stored: Private<Quote>) {
+    @expires.add(stored.read_for_index(@expires).expires)
+  }
+}
+
+pub type State {
+  pub fleet: Fleet = Fleet {},
+
+  // By customer and id.
+  pub quotes: store.Table<(Text, Text), Private<Quote>, store.InMemory, QuoteIndexes> =
+    store.Table(),
+}
+
 pub State is store.Tables
 
 pub const database = saved_state.Database<State>.new()
@@ -16,7 +35,7 @@ pub State is saved_state.Stored {
   // saved. state.tests breaks each one on purpose.
   fn rules(before: State, after: State, edit tx: Tx) {
     // A new table won't compile until it's listed here.
-    State { fleet: Fleet { branches, classes, vehicles } } = after
+    State { fleet: Fleet { branches, classes, vehicles }, quotes } = after
 
     is_manager = tx.role >= access.manager_role
     only_managers = branches.all_changes(before.fleet.branches, (_, _, _) => is_manager)
@@ -29,5 +48,11 @@ pub State is saved_state.Stored {
     })
 
     tx.guard_rule("only a manager adds or retires a vehicle", same_vehicles)
+
+    quotes_are_fixed = quotes.all_changes(before.quotes, ((customer, _), was, now) => {
+      now is none or (was is none and customer == tx.user_id and now?.owner == customer)
+    })
+
+    tx.guard_rule("a quote is made for its caller, and never edited", quotes_are_fixed)
   }
 }

@@ -3,9 +3,15 @@
 import ./fleet { Branch, Class, Vehicle }
 import ./pricing { Rates }
 
+fn sample_state() -> State {
+  var state = State {}
+  state.quotes.put(("ann", "q"), Private("ann", sample_quote(9_000)))
+  state
+}
+
 // Returns the name of the rule that refuses this edit, or "" if none does.
 fn refusal(user_id: Str, role: Int, make_edit: fn(edit State)) -> Text {
-  before = State {}
+  before = sample_state()
   var after = copy before, tx = saved_state.fake_tx(user_id, Moment.epoch(), role: role)
   make_edit(edit after)
   saved_state.run_rules(before, after, edit tx)
@@ -28,4 +34,20 @@ test "only a manager adds or retires a vehicle" {
   expect refusal("max", 2, state => state.fleet.vehicles.put("V-9", vehicle)) == ""
   expect refusal("al", 1, state => state.fleet.vehicles.put("V-9", vehicle))
     == "only a manager adds or retires a vehicle"
+}
+
+fn hour(n: Int) -> Moment { Moment.epoch() + 1h * n }
+
+fn sample_quote(price_cents: Int) -> Quote {
+  itinerary = Itinerary { class: "van", from: "north", to: "south", starts: hour(1), ends: hour(5) }
+  Quote { itinerary, price_cents, expires: hour(1) }
+}
+
+test "a quote is made for its caller, and never edited" {
+  rule = "a quote is made for its caller, and never edited"
+  quote = Private("ann", sample_quote(1))
+  expect refusal("ann", 0, state => state.quotes.put(("ann", "new"), quote)) == ""
+  expect refusal("bo", 0, state => state.quotes.put(("ann", "new"), quote)) == rule
+  expect refusal("bo", 0, state => state.quotes.put(("bo", "new"), quote)) == rule
+  expect refusal("ann", 0, state => state.quotes.put(("ann", "q"), quote)) == rule
 }
