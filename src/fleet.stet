@@ -1,8 +1,9 @@
-// The company's branches, vehicle classes and vehicles.
+// The company's branches, vehicle classes and vehicles, and the trips that move them.
 import error
 import server/store
 import ./pricing { Rates }
 import ./stock { Move, Pool, Timeline }
+import ./trip { Trip }
 
 // Names a branch or a class. It has one spelling, so that "LHR" and "lhr" can't be two branches.
 pub type Code = Text
@@ -38,10 +39,19 @@ pub VehicleIndexes is store.Indexes<Text, Vehicle> {
   }
 }
 
+pub data TripIndexes { pool: store.Index<Pool> }
+
+pub TripIndexes is store.Indexes<Text, Trip> {
+  fn add_keys(edit self, _id: Text, trip: Trip) {
+    for pool in trip.pools() { @pool.add(pool) }
+  }
+}
+
 pub type Fleet {
   pub branches: store.Table<Text, Branch> = store.Table(),
   pub classes: store.Table<Text, Class> = store.Table(),
   pub vehicles: store.Table<Text, Vehicle, store.InMemory, VehicleIndexes> = store.Table(),
+  pub trips: store.Table<Text, Trip, store.InMemory, TripIndexes> = store.Table(),
 }
 
 pub Fleet is store.Tables
@@ -61,5 +71,6 @@ pub fn Fleet.timeline(self, pool: Pool, now: Moment) -> Timeline {
     moves.push(Move { at: Moment.epoch(), count: 1 })
   }
 
+  for row in @trips.all_with_key(it => it.pool, pool) { moves += row.value().moves(pool) }
   Timeline(moves, now)
 }

@@ -8,19 +8,25 @@ import server/auth
 import server/config
 import server/http
 import server/members
+import server/private_rows
 import server/saved_state
 import ./access
 import ./accounts
+import ./booking_routes
 import ./catalog_routes
 import ./quote_routes
 import ./state { database }
 import ./vehicle_routes
+
+// Quotes and bookings can be read only through these, whose claims say who may.
+claim never uses private_rows.read_as except [access.viewer_for, access.writer_for, access.booking]
 
 fn add_routes(edit router: http.Router<Text>) {
   accounts.add_routes(edit router)
   catalog_routes.add_routes(edit router)
   vehicle_routes.add_routes(edit router)
   quote_routes.add_routes(edit router)
+  booking_routes.add_routes(edit router)
   router.health("/healthz", () => true)
 }
 

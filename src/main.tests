@@ -2,7 +2,7 @@
 import server/access_test { Customer }
 import server/request_search
 import server/scenarios
-import ./scenes { post_vehicle, put_class, quote, sign_in_as, sign_up, with_server }
+import ./scenes { hold, post_vehicle, put_class, sign_in_as, sign_up, with_server }
 
 with scenarios
 
@@ -14,7 +14,7 @@ fn set_up_customer(name: Str) -> Customer {
   _ = put_class(owner, "van", 2, 8_000)
   _ = post_vehicle(owner, "C-{name.upper_ascii()}", "compact", "north")
   _ = owner.get("/stock/north/compact")
-  _ = quote(customer, "compact", "north", "south", 10, 12)
+  _ = hold(customer, "compact", "north", "south", 10, 12)
   Customer {
     people: [customer],
     staff: [owner],

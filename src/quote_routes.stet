@@ -6,6 +6,7 @@ import server/jobs
 import server/private_rows { Private }
 import server/saved_state { Tx }
 import server/verbs { Verbs }
+import ./dispatch
 import ./itinerary { ItineraryForm }
 import ./pricing
 import ./state { database, Quote, State }
@@ -18,7 +19,7 @@ pub fn add_routes(edit router: http.Router<Text>) {
   router.background(() => jobs.when_due(database, s => s.quotes.times(it => it.expires), forget))
 }
 
-data QuoteView is Json { id: Text, price_cents: Int, expires_at: Moment }
+data QuoteView is Json { id: Text, price_cents: Int, expires_at: Moment, available: Bool }
 
 fn create(caller: SignedIn<Text>, request: Request, form: ItineraryForm) -> Response {
   database.write(request, caller, (state, tx) => {
@@ -37,7 +38,8 @@ fn create(caller: SignedIn<Text>, request: Request, form: ItineraryForm) -> Resp
       expires,
     }))
 
-    Created(QuoteView { id, price_cents, expires_at: expires }).respond()
+    available = dispatch.can_hold(state.fleet, itinerary, tx.now)
+    Created(QuoteView { id, price_cents, expires_at: expires, available }).respond()
   })
 }
 

@@ -83,3 +83,11 @@ pub fn itinerary_json(class: Str, from: Str, to: Str, starts: Moment, ends: Mome
 pub fn quote(by: TestClient, class: Str, from: Str, to: Str, starts: Int, ends: Int) -> Reply {
   by.post("/quotes", itinerary_json(class, from, to, hour(starts), hour(ends)))
 }
+
+pub fn quote_json(quoted: Reply) -> Text {
+  json.object().put("quote", quoted.text_at("id")).finish()
+}
+
+pub fn hold(by: TestClient, class: Str, from: Str, to: Str, starts: Int, ends: Int) -> Reply {
+  by.post("/bookings", quote_json(quote(by, class, from, to, starts, ends)))
+}

@@ -16,8 +16,21 @@ pub QuoteIndexes is store.Indexes<(Text, Text), Private<Quote>> {
   }
 }
 
+// The customer's side of a trip. It's outside `Fleet`, so what assigns vehicles can't touch a
+// price.
+pub data Booking { quote: Text, price_cents: Int }
+
+pub data BookingIndexes { customer: store.Index<Text> }
+
+pub BookingIndexes is store.Indexes<Text, Private<Booking>> {
+  fn add_keys(edit self, _id: Text, stored: Private<Booking>) { @customer.add(stored.owner) }
+}
+
 pub type State {
   pub fleet: Fleet = Fleet {},
+
+  // By the id of the booking's trip.
+  pub bookings: store.Table<Text, Private<Booking>, store.InMemory, BookingIndexes> = store.Table(),
 
   // By customer and id.
   pub quotes: store.Table<(Text, Text), Private<Quote>, store.InMemory, QuoteIndexes> =
@@ -35,7 +48,7 @@ pub State is saved_state.Stored {
   // saved. state.tests breaks each one on purpose.
   fn rules(before: State, after: State, edit tx: Tx) {
     // A new table won't compile until it's listed here.
-    State { fleet: Fleet { branches, classes, vehicles }, quotes } = after
+    State { fleet: Fleet { branches, classes, vehicles, trips: _ }, bookings: _, quotes } = after
 
     is_manager = tx.role >= access.manager_role
     only_managers = branches.all_changes(before.fleet.branches, (_, _, _) => is_manager)

@@ -1,0 +1,67 @@
+// The routes by which a customer turns a quote into a booking, and looks after it.
+import error
+import format
+import json { Json }
+import server/http { Request, Response, SignedIn }
+import server/private_rows { Private }
+import server/verbs { Verbs }
+import ./access { Viewer }
+import ./dispatch
+import ./paging { Paging }
+import ./state { Booking, database, Quote, State }
+import ./trip_view { TripView }
+
+pub fn add_routes(edit router: http.Router<Text>) {
+  router.read("GET /bookings", list)
+  router.read("GET /bookings/:id", show)
+  router.write("POST /bookings", hold)
+}
+
+data BookingView is Json { trip: format.Flat<TripView>, customer: Text, price_cents: Int }
+data Bookings is Json { bookings: List<BookingView>, next: Text? }
+
+fn view(state: State, viewer: Viewer, id: Str) -> BookingView {
+  (customer, booking) = access.booking(state, viewer, id)
+  trip = state.fleet.trips.get(id) else panic("each booking has a trip")
+  BookingView {
+    trip: format.Flat(trip_view.view(id, trip)),
+    customer,
+    price_cents: booking.price_cents,
+  }
+}
+
+// The caller's own bookings, from the newest.
+fn list(caller: SignedIn<Text>, request: Request, paging: Paging) -> Bookings {
+  database.read(request, state => {
+    viewer = access.viewer_for(caller)
+    rows = state.bookings.all_with_key(it => it.customer, caller.id).reversed()
+    page = rows.page(paging.cursor, paging.limit, (id, _) => view(state, viewer, id))
+    Bookings { bookings: page.items, next: page.next }
+  })
+}
+
+fn show(caller: SignedIn<Text>, request: Request, id: Str) -> BookingView {
+  database.read(request, state => view(state, access.viewer_for(caller), id))
+}
+
+data QuoteForm is Json { quote: Text where it.size <= 100 }
+
+// A quote can be used once. The job that deletes an expired one may run late.
+fn use_quote(edit state: State, viewer: Viewer, id: Str, now: Moment) -> Quote {
+  quote = access.quote(state, viewer, id)
+  if now >= quote.expires { fail error.not_found() }
+  state.quotes.remove((viewer.id(), id))
+  quote
+}
+
+fn hold(caller: SignedIn<Text>, request: Request, form: QuoteForm) -> Response {
+  database.write(request, caller, (state, tx) => {
+    viewer = access.writer_for(tx)
+    quote = use_quote(edit state, viewer, form.quote, tx.now)
+    id = tx.new_id()
+    dispatch.hold(edit state.fleet, id, quote.itinerary, tx.now)
+    booking = Booking { quote: form.quote, price_cents: quote.price_cents }
+    state.bookings.insert(id, Private(tx.user_id, booking))
+    http.json_of(201, view(state, viewer, id))
+  })
+}

@@ -1,0 +1,66 @@
+import tasks
+import server/scenarios { wait }
+import ./scenes { open_company, put_class, quote, quote_json, sign_up, with_server }
+
+with scenarios
+
+test "a hold keeps its vehicle until it's back and clean, and for good if it goes one way" {
+  with_server(() => {
+    (company, ann) = (open_company(), sign_up("ann"))
+    company.add_vehicle("C-1", "compact", "north")
+    expect scenes.hold(ann, "compact", "north", "north", 20, 22).text_at("status") == "held"
+    expect company.stock("north", "compact") == [1, 0, 1]
+
+    expect quote(ann, "compact", "north", "north", 22, 24).json_at("available") == "false"
+    expect scenes.hold(ann, "compact", "north", "north", 22, 24).text_at("error") == "no_vehicle"
+    expect scenes.hold(ann, "compact", "north", "north", 18, 20).status() == 409
+    expect scenes.hold(ann, "compact", "north", "south", 10, 12).status() == 409
+    expect scenes.hold(ann, "van", "north", "north", 10, 12).status() == 409
+
+    expect quote(ann, "compact", "north", "north", 18, 19).json_at("available") == "true"
+    expect scenes.hold(ann, "compact", "north", "north", 18, 19).status() == 201
+    expect scenes.hold(ann, "compact", "north", "south", 23, 25).status() == 201
+    expect ann.get("/bookings").int_at("bookings.size") == 3
+    expect ann.get("/bookings").text_at("bookings.0.to") == "south"
+  })
+}
+
+test "a quote keeps its price, and is good once, for its own customer, for 15 minutes" {
+  with_server(() => {
+    (company, ann, bo) = (open_company(), sign_up("ann"), sign_up("bo"))
+    for plate in ["C-1", "C-2"] { company.add_vehicle(plate, "compact", "north") }
+    first = quote_json(quote(ann, "compact", "north", "south", 10, 12))
+    second = quote_json(quote(ann, "compact", "north", "south", 10, 12))
+    expect put_class(company.manager, "compact", 1, 99_000).status() == 200
+
+    expect bo.post("/bookings", first).status() == 404
+    expect ann.post("/bookings", first).int_at("price_cents") == 6_500
+    expect ann.post("/bookings", first).status() == 404
+    wait(15m)
+    expect ann.post("/bookings", second).status() == 404
+  })
+}
+
+test "a booking is seen by its customer and by staff" {
+  with_server(() => {
+    (company, ann, bo) = (open_company(), sign_up("ann"), sign_up("bo"))
+    company.add_vehicle("C-1", "compact", "north")
+    path = "/bookings/{scenes.hold(ann, "compact", "north", "south", 10, 12).text_at("id")}"
+    expect ann.get(path).status() == 200 and company.agent.get(path).status() == 200
+    expect bo.get(path).status() == 404 and bo.get("/bookings").int_at("bookings.size") == 0
+  })
+}
+
+test "when three customers go for the last vehicle, one gets it" {
+  with_server(() => {
+    company = open_company()
+    company.add_vehicle("C-1", "compact", "north")
+    people = [sign_up("ann"), sign_up("bo"), sign_up("cy")]
+    quotes = people.map(person => quote_json(quote(person, "compact", "north", "south", 10, 12)))
+    statuses = simulate(only: [], () => {
+      tasks.map_index(3, i => people[i].post("/bookings", quotes[i]).status())
+    })
+
+    expect statuses.sorted() == [201, 409, 409]
+  })
+}

@@ -1,0 +1,33 @@
+// A trip as clients see it.
+import json { Json }
+import ./trip { Stage, Trip }
+
+pub data TripView is Json {
+  id: Text,
+  status: Text,
+  class: Text,
+  from: Text,
+  to: Text,
+  pickup_at: Moment,
+  return_at: Moment,
+  hold_expires_at: Moment?,
+}
+
+table status(stage: Stage) -> Str {
+  :held(_)   => "held"
+  :confirmed => "confirmed"
+  :expired   => "expired"
+}
+
+pub fn view(id: Str, trip: Trip) -> TripView {
+  TripView {
+    id,
+    status: status(trip.stage),
+    class: trip.itinerary.class,
+    from: trip.itinerary.from,
+    to: trip.itinerary.to,
+    pickup_at: trip.itinerary.starts,
+    return_at: trip.itinerary.ends,
+    hold_expires_at: if trip.stage is :held(until) { until } else { none },
+  }
+}
