@@ -51,3 +51,11 @@ pub fn booking(state: State, viewer: Viewer, id: Str) -> (Text, Booking) {
   if stored.owner != viewer.id() and viewer.role < agent_role { fail error.not_found() }
   (stored.owner, error.found(stored.read(private_rows.read_as(stored.owner))))
 }
+
+// Staff can see a customer's booking, but can't agree to a price for them.
+pub fn check_is_own_booking(state: State, viewer: Viewer, id: Str) {
+  claim succeeds == (state.bookings.row(id)?.owner == viewer.reader.owner)
+
+  (customer, _) = booking(state, viewer, id)
+  if customer != viewer.id() { fail error.forbidden("only its customer can do that") }
+}

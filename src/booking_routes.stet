@@ -15,6 +15,7 @@ pub fn add_routes(edit router: http.Router<Text>) {
   router.read("GET /bookings", list)
   router.read("GET /bookings/:id", show)
   router.write("POST /bookings", hold)
+  router.write("POST /bookings/:id/confirm", confirm)
 }
 
 data BookingView is Json { trip: format.Flat<TripView>, customer: Text, price_cents: Int }
@@ -63,5 +64,14 @@ fn hold(caller: SignedIn<Text>, request: Request, form: QuoteForm) -> Response {
     booking = Booking { quote: form.quote, price_cents: quote.price_cents }
     state.bookings.insert(id, Private(tx.user_id, booking))
     http.json_of(201, view(state, viewer, id))
+  })
+}
+
+fn confirm(caller: SignedIn<Text>, request: Request, id: Str) -> Response {
+  database.write(request, caller, (state, tx) => {
+    viewer = access.writer_for(tx)
+    access.check_is_own_booking(state, viewer, id)
+    dispatch.confirm(edit state.fleet, id, tx.now)
+    http.json_of(200, view(state, viewer, id))
   })
 }

@@ -1,6 +1,6 @@
 import tasks
 import server/scenarios { wait }
-import ./scenes { open_company, put_class, quote, quote_json, sign_up, with_server }
+import ./scenes { book, open_company, put_class, quote, quote_json, sign_up, with_server }
 
 with scenarios
 
@@ -62,5 +62,40 @@ test "when three customers go for the last vehicle, one gets it" {
     })
 
     expect statuses.sorted() == [201, 409, 409]
+  })
+}
+
+test "a one-way booking's vehicle can be held at the other end once it's confirmed" {
+  with_server(() => {
+    (company, ann, bo) = (open_company(), sign_up("ann"), sign_up("bo"))
+    company.add_vehicle("C-1", "compact", "north")
+    id = scenes.hold(ann, "compact", "north", "south", 10, 12).text_at("id")
+    expect scenes.hold(bo, "compact", "south", "south", 13, 15).status() == 409
+
+    expect bo.post("/bookings/{id}/confirm", "").status() == 404
+    expect company.agent.post("/bookings/{id}/confirm", "").status() == 403
+    for _ in 0..2 {
+      expect ann.post("/bookings/{id}/confirm", "").text_at("status") == "confirmed"
+    }
+
+    expect scenes.hold(bo, "compact", "south", "south", 12, 15).status() == 409
+    expect scenes.hold(bo, "compact", "south", "south", 13, 15).status() == 201
+  })
+}
+
+test "a hold expires after 15 minutes and frees its vehicle, but a confirmed booking stays" {
+  with_server(() => {
+    (company, ann) = (open_company(), sign_up("ann"))
+    for plate in ["C-1", "C-2"] { company.add_vehicle(plate, "compact", "north") }
+    held = scenes.hold(ann, "compact", "north", "south", 10, 12).text_at("id")
+    confirmed = book(ann, "compact", "north", "south", 10, 12)
+    wait(14m)
+    expect company.stock("north", "compact") == [2, 0]
+
+    wait(2m)
+    expect ann.get("/bookings/{held}").text_at("status") == "expired"
+    expect ann.post("/bookings/{held}/confirm", "").text_at("error") == "wrong_status"
+    expect ann.get("/bookings/{confirmed}").text_at("status") == "confirmed"
+    expect company.stock("north", "compact") == [2, 1]
   })
 }

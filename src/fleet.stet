@@ -39,11 +39,12 @@ pub VehicleIndexes is store.Indexes<Text, Vehicle> {
   }
 }
 
-pub data TripIndexes { pool: store.Index<Pool> }
+pub data TripIndexes { pool: store.Index<Pool>, deadline: store.Due }
 
 pub TripIndexes is store.Indexes<Text, Trip> {
   fn add_keys(edit self, _id: Text, trip: Trip) {
     for pool in trip.pools() { @pool.add(pool) }
+    @deadline.add(trip.deadline())
   }
 }
 

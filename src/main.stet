@@ -14,6 +14,7 @@ import ./access
 import ./accounts
 import ./booking_routes
 import ./catalog_routes
+import ./deadlines
 import ./quote_routes
 import ./state { database }
 import ./vehicle_routes
@@ -27,6 +28,7 @@ fn add_routes(edit router: http.Router<Text>) {
   vehicle_routes.add_routes(edit router)
   quote_routes.add_routes(edit router)
   booking_routes.add_routes(edit router)
+  deadlines.add_jobs(edit router)
   router.health("/healthz", () => true)
 }
 

@@ -14,7 +14,8 @@ fn set_up_customer(name: Str) -> Customer {
   _ = put_class(owner, "van", 2, 8_000)
   _ = post_vehicle(owner, "C-{name.upper_ascii()}", "compact", "north")
   _ = owner.get("/stock/north/compact")
-  _ = hold(customer, "compact", "north", "south", 10, 12)
+  booking = hold(customer, "compact", "north", "south", 10, 12).text_at("id")
+  _ = customer.post("/bookings/{booking}/confirm", "")
   Customer {
     people: [customer],
     staff: [owner],

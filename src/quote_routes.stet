@@ -2,22 +2,17 @@
 import error
 import json { Json }
 import server/http { Created, Reply, Request, Response, SignedIn }
-import server/jobs
 import server/private_rows { Private }
-import server/saved_state { Tx }
 import server/verbs { Verbs }
 import ./dispatch
 import ./itinerary { ItineraryForm }
 import ./pricing
-import ./state { database, Quote, State }
+import ./state { database, Quote }
 
 const quote_lifetime = 15m
 const max_quotes_per_customer = 1_000
 
-pub fn add_routes(edit router: http.Router<Text>) {
-  router.write("POST /quotes", create)
-  router.background(() => jobs.when_due(database, s => s.quotes.times(it => it.expires), forget))
-}
+pub fn add_routes(edit router: http.Router<Text>) { router.write("POST /quotes", create) }
 
 data QuoteView is Json { id: Text, price_cents: Int, expires_at: Moment, available: Bool }
 
@@ -42,5 +37,3 @@ fn create(caller: SignedIn<Text>, request: Request, form: ItineraryForm) -> Resp
     Created(QuoteView { id, price_cents, expires_at: expires, available }).respond()
   })
 }
-
-fn forget(edit state: State, edit _tx: Tx, key: (Text, Text)) { state.quotes.remove(key) }

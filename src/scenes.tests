@@ -91,3 +91,10 @@ pub fn quote_json(quoted: Reply) -> Text {
 pub fn hold(by: TestClient, class: Str, from: Str, to: Str, starts: Int, ends: Int) -> Reply {
   by.post("/bookings", quote_json(quote(by, class, from, to, starts, ends)))
 }
+
+// Holds and confirms, and returns the booking's id.
+pub fn book(by: TestClient, class: Str, from: Str, to: Str, starts: Int, ends: Int) -> Text {
+  id = hold(by, class, from, to, starts, ends).text_at("id")
+  expect by.post("/bookings/{id}/confirm", "").text_at("status") == "confirmed"
+  id
+}

@@ -13,6 +13,14 @@ pub data Trip { itinerary: Itinerary, stage: Stage }
 // Whether its vehicle has yet to be picked up.
 pub fn Trip.is_upcoming(self) -> Bool { @stage is :held(_) | :confirmed }
 
+// When it changes by itself, unless something else happens first.
+pub fn Trip.deadline(self) -> Moment? {
+  match @stage {
+    :held(until) => until
+    :confirmed | :expired => none
+  }
+}
+
 // The stocks that it can count in. They may be the same one twice.
 pub fn Trip.pools(self) -> List<Pool> {
   if not @is_upcoming() { return [] }

@@ -1,0 +1,21 @@
+// The changes that happen by themselves as time passes.
+import server/http
+import server/jobs
+import server/saved_state { Tx }
+import ./dispatch
+import ./state { database, State }
+
+pub fn add_jobs(edit router: http.Router<Text>) {
+  router.background(
+    () => jobs.when_due(database, s => s.quotes.times(it => it.expires), forget_quote)
+  )
+  router.background(
+    () => jobs.when_due(database, s => s.fleet.trips.times(it => it.deadline), pass_deadline)
+  )
+}
+
+fn forget_quote(edit state: State, edit _tx: Tx, key: (Text, Text)) { state.quotes.remove(key) }
+
+fn pass_deadline(edit state: State, edit _tx: Tx, id: Str) {
+  dispatch.pass_deadline(edit state.fleet, id)
+}
