@@ -11,11 +11,15 @@ import ./paging { Paging }
 import ./state { Booking, database, Quote, State }
 import ./trip_view { TripView }
 
+const max_upcoming_per_customer = 100
+const max_bookings_per_customer = 10_000
+
 pub fn add_routes(edit router: http.Router<Text>) {
   router.read("GET /bookings", list)
   router.read("GET /bookings/:id", show)
   router.write("POST /bookings", hold)
   router.write("POST /bookings/:id/confirm", confirm)
+  router.write("POST /bookings/:id/change", change)
 }
 
 data BookingView is Json { trip: format.Flat<TripView>, customer: Text, price_cents: Int }
@@ -55,10 +59,19 @@ fn use_quote(edit state: State, viewer: Viewer, id: Str, now: Moment) -> Quote {
   quote
 }
 
+fn check_quota(state: State, customer: Str) {
+  ids = state.bookings.all_with_key(it => it.customer, customer).keys()
+  upcoming = ids.count(id => state.fleet.trips.get(id) is some(trip) and trip.is_upcoming())
+  if upcoming >= max_upcoming_per_customer or ids.size >= max_bookings_per_customer {
+    fail error.conflict("you have too many bookings", code: "quota")
+  }
+}
+
 fn hold(caller: SignedIn<Text>, request: Request, form: QuoteForm) -> Response {
   database.write(request, caller, (state, tx) => {
     viewer = access.writer_for(tx)
     quote = use_quote(edit state, viewer, form.quote, tx.now)
+    check_quota(state, tx.user_id)
     id = tx.new_id()
     dispatch.hold(edit state.fleet, id, quote.itinerary, tx.now)
     booking = Booking { quote: form.quote, price_cents: quote.price_cents }
@@ -72,6 +85,19 @@ fn confirm(caller: SignedIn<Text>, request: Request, id: Str) -> Response {
     viewer = access.writer_for(tx)
     access.check_is_own_booking(state, viewer, id)
     dispatch.confirm(edit state.fleet, id, tx.now)
+    http.json_of(200, view(state, viewer, id))
+  })
+}
+
+// Gives a booking the itinerary and the price of a new quote.
+fn change(caller: SignedIn<Text>, request: Request, id: Str, form: QuoteForm) -> Response {
+  database.write(request, caller, (state, tx) => {
+    viewer = access.writer_for(tx)
+    access.check_is_own_booking(state, viewer, id)
+    quote = use_quote(edit state, viewer, form.quote, tx.now)
+    dispatch.change(edit state.fleet, id, quote.itinerary, tx.now)
+    booking = Booking { quote: form.quote, price_cents: quote.price_cents }
+    state.bookings.put(id, Private(tx.user_id, booking))
     http.json_of(200, view(state, viewer, id))
   })
 }

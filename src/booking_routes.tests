@@ -99,3 +99,55 @@ test "a hold expires after 15 minutes and frees its vehicle, but a confirmed boo
     expect company.stock("north", "compact") == [2, 1]
   })
 }
+
+test "a change takes a new quote's price, unless it would strand someone at either end" {
+  with_server(() => {
+    (company, ann, bo) = (open_company(), sign_up("ann"), sign_up("bo"))
+    company.add_vehicle("C-1", "compact", "north")
+    company.add_vehicle("V-1", "van", "north")
+    id = book(ann, "compact", "north", "south", 20, 40)
+    _ = book(bo, "compact", "north", "north", 10, 12)
+    _ = book(bo, "compact", "south", "south", 50, 60)
+
+    for (class, to, starts, ends) in [
+      ("compact", "south", 12, 40),
+      ("compact", "south", 20, 50),
+      ("compact", "north", 20, 40),
+      ("van", "south", 20, 40),
+    ] {
+      wanted = quote_json(quote(ann, class, "north", to, starts, ends))
+      expect ann.post("/bookings/{id}/change", wanted).text_at("error") == "no_vehicle"
+    }
+
+    expect ann.get("/bookings/{id}").int_at("price_cents") == 6_500
+    longer = quote_json(quote(ann, "compact", "north", "south", 13, 49))
+    changed = ann.post("/bookings/{id}/change", longer)
+    expect changed.int_at("price_cents") == 10_500 and changed.text_at("status") == "confirmed"
+  })
+}
+
+test "changing a hold doesn't give it more time" {
+  with_server(() => {
+    (company, ann) = (open_company(), sign_up("ann"))
+    company.add_vehicle("C-1", "compact", "north")
+    held = scenes.hold(ann, "compact", "north", "south", 10, 12)
+    wait(5m)
+    later = quote_json(quote(ann, "compact", "north", "south", 11, 13))
+    changed = ann.post("/bookings/{held.text_at("id")}/change", later)
+    expect changed.text_at("hold_expires_at") == held.text_at("hold_expires_at")
+  })
+}
+
+test "a customer has at most 100 upcoming bookings" {
+  with_server(() => {
+    (company, ann) = (open_company(), sign_up("ann"))
+    company.add_vehicle("C-1", "compact", "north")
+    for i in 0..100 {
+      expect scenes.hold(ann, "compact", "north", "north", 10 + 2 * i, 11 + 2 * i).status() == 201
+    }
+
+    expect scenes.hold(ann, "compact", "north", "north", 500, 501).text_at("error") == "quota"
+    wait(16m)
+    expect scenes.hold(ann, "compact", "north", "north", 500, 501).status() == 201
+  })
+}

@@ -3,7 +3,7 @@ import error
 import ./fleet { Fleet }
 import ./itinerary { Itinerary }
 import ./planner
-import ./trip { Trip }
+import ./trip { Stage, Trip }
 
 const hold_lifetime = 15m
 
@@ -44,6 +44,20 @@ pub fn hold(edit fleet: Fleet, id: Str, itinerary: Itinerary, now: Moment) {
 pub fn confirm(edit fleet: Fleet, id: Str, now: Moment) {
   trip = upcoming(fleet, id, now)
   fleet.trips.put(id, Trip { ..trip, stage: :confirmed })
+}
+
+// A hold that's changed gets no more time.
+pub fn change(edit fleet: Fleet, id: Str, itinerary: Itinerary, now: Moment) {
+  trip = upcoming(fleet, id, now)
+  stage = if trip.stage is :held(until) {
+    Stage.held(min(until, itinerary.ends))
+  } else {
+    trip.stage
+  }
+
+  changed = Trip { ..trip, itinerary, stage }
+  if not planner.fits(fleet, trip, changed, now) { fail no_vehicle() }
+  fleet.trips.put(id, changed)
 }
 
 pub fn pass_deadline(edit fleet: Fleet, id: Str) {

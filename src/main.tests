@@ -2,7 +2,9 @@
 import server/access_test { Customer }
 import server/request_search
 import server/scenarios
-import ./scenes { hold, post_vehicle, put_class, sign_in_as, sign_up, with_server }
+import ./scenes {
+  hold, post_vehicle, put_class, quote, quote_json, sign_in_as, sign_up, with_server,
+}
 
 with scenarios
 
@@ -16,6 +18,8 @@ fn set_up_customer(name: Str) -> Customer {
   _ = owner.get("/stock/north/compact")
   booking = hold(customer, "compact", "north", "south", 10, 12).text_at("id")
   _ = customer.post("/bookings/{booking}/confirm", "")
+  longer = quote_json(quote(customer, "compact", "north", "south", 10, 13))
+  _ = customer.post("/bookings/{booking}/change", longer)
   Customer {
     people: [customer],
     staff: [owner],
