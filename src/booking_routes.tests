@@ -91,6 +91,7 @@ test "a hold expires after 15 minutes and frees its vehicle, but a confirmed boo
     confirmed = book(ann, "compact", "north", "south", 10, 12)
     wait(14m)
     expect company.stock("north", "compact") == [2, 0]
+    expect company.manager.delete("/vehicles/C-1").status() == 409
 
     wait(2m)
     expect ann.get("/bookings/{held}").text_at("status") == "expired"

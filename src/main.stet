@@ -19,8 +19,14 @@ import ./quote_routes
 import ./state { database }
 import ./vehicle_routes
 
-// Quotes and bookings can be read only through these, whose claims say who may.
-claim never uses private_rows.read_as except [access.viewer_for, access.writer_for, access.booking]
+// Quotes and bookings can be read only through these. The rules show nothing to anyone, and the
+// others have claims that say who may read.
+claim never uses private_rows.read_as except [
+  access.viewer_for,
+  access.writer_for,
+  access.booking,
+  state.State.rules,
+]
 
 fn add_routes(edit router: http.Router<Text>) {
   accounts.add_routes(edit router)

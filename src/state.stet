@@ -5,6 +5,8 @@ import server/store
 import ./access
 import ./fleet { Fleet }
 import ./itinerary { Itinerary }
+import ./stock { Pool }
+import ./trip { Trip }
 
 pub data Quote { itinerary: Itinerary, price_cents: Int, expires: Moment }
 
@@ -48,7 +50,7 @@ pub State is saved_state.Stored {
   // saved. state.tests breaks each one on purpose.
   fn rules(before: State, after: State, edit tx: Tx) {
     // A new table won't compile until it's listed here.
-    State { fleet: Fleet { branches, classes, vehicles, trips: _ }, bookings: _, quotes } = after
+    State { fleet: Fleet { branches, classes, vehicles, trips }, bookings, quotes } = after
 
     is_manager = tx.role >= access.manager_role
     only_managers = branches.all_changes(before.fleet.branches, (_, _, _) => is_manager)
@@ -67,5 +69,51 @@ pub State is saved_state.Stored {
     })
 
     tx.guard_rule("a quote is made for its caller, and never edited", quotes_are_fixed)
+
+    reader = private_rows.read_as(tx.user_id)
+    price_was_quoted = bookings.all_changes(before.bookings, (_, was, now) => {
+      (was is none or was?.owner == tx.user_id)
+        and now is some(stored)
+        and stored.read(reader) is some(booking)
+        and before.quotes.get((tx.user_id, booking.quote)) is some(stored_quote)
+        and stored_quote.read(reader) is some(quote)
+        and booking.price_cents == quote.price_cents
+        and tx.now < quote.expires
+    })
+
+    kept_price =
+      tx.keeps_rule("only its customer sets a price, from a live quote", price_was_quoted)
+    proved require kept_price
+
+    in_order = trips.all_changes(before.fleet.trips, (_, was, now) => may_follow(was, now, tx.now))
+    tx.guard_rule("a trip's stages come in order", in_order)
+    tx.guard_rule("no stock drops below zero", has_no_shortage(before.fleet, after.fleet, tx.now))
   }
+}
+
+fn may_follow(before: Trip?, after: Trip?, now: Moment) -> Bool {
+  next = after?.stage else return false
+  previous = before?.stage else return next is :held(_)
+  match previous {
+    :held(until) => next is not :confirmed or now < until
+    :confirmed => next is :confirmed
+    :expired => false
+  }
+}
+
+// Works out again each stock that a changed vehicle or trip counts in, or did before.
+fn has_no_shortage(before: Fleet, after: Fleet, now: Moment) -> Bool {
+  var pools = Set<Pool>()
+  _ = after.vehicles.all_changes(before.vehicles, (_, was, _) => {
+    if was?.pool() is some(pool) { pools.add(pool) }
+    true
+  })
+
+  _ = after.trips.all_changes(before.trips, (_, was, is_now) => {
+    if was is some(trip) { pools.extend(trip.pools()) }
+    if is_now is some(trip) { pools.extend(trip.pools()) }
+    true
+  })
+
+  pools.all(pool => after.timeline(pool, now).shortage() is none)
 }

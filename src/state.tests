@@ -2,17 +2,31 @@
 // would notice if a rule were weakened or removed.
 import ./fleet { Branch, Class, Vehicle }
 import ./pricing { Rates }
+import ./trip { Stage }
 
+// North's one van is on hold for Ann, who also has a quote for 9,000.
 fn sample_state() -> State {
   var state = State {}
+  state.fleet.vehicles.put("V-1", Vehicle { class: "van", place: :parked("north") })
+  state.fleet.trips.put("t", sample_trip(:held(hour(1))))
+  state.bookings.put("t", Private("ann", Booking { quote: "used", price_cents: 5_000 }))
   state.quotes.put(("ann", "q"), Private("ann", sample_quote(9_000)))
   state
 }
 
 // Returns the name of the rule that refuses this edit, or "" if none does.
 fn refusal(user_id: Str, role: Int, make_edit: fn(edit State)) -> Text {
-  before = sample_state()
-  var after = copy before, tx = saved_state.fake_tx(user_id, Moment.epoch(), role: role)
+  refusal_from(sample_state(), hour(0), user_id, role, make_edit)
+}
+
+fn refusal_from(
+  before: State,
+  now: Moment,
+  user_id: Str,
+  role: Int,
+  make_edit: fn(edit State),
+) -> Text {
+  var after = copy before, tx = saved_state.fake_tx(user_id, now, role: role)
   make_edit(edit after)
   saved_state.run_rules(before, after, edit tx)
   if tx.broken_rule is some(broken) { "{broken.text()}" } else { "" }
@@ -50,4 +64,40 @@ test "a quote is made for its caller, and never edited" {
   expect refusal("bo", 0, state => state.quotes.put(("ann", "new"), quote)) == rule
   expect refusal("bo", 0, state => state.quotes.put(("bo", "new"), quote)) == rule
   expect refusal("ann", 0, state => state.quotes.put(("ann", "q"), quote)) == rule
+}
+
+fn sample_trip(stage: Stage) -> Trip { Trip { itinerary: sample_quote(0).itinerary, stage } }
+
+fn reprice(edit state: State, owner: Str, price_cents: Int) {
+  state.bookings.put("t", Private(owner, Booking { quote: "q", price_cents }))
+}
+
+test "only its customer sets a price, from a live quote" {
+  rule = "only its customer sets a price, from a live quote"
+  expect refusal("ann", 0, state => reprice(edit state, "ann", 9_000)) == ""
+  expect refusal("ann", 0, state => reprice(edit state, "ann", 1)) == rule
+  expect refusal("max", 2, state => reprice(edit state, "ann", 9_000)) == rule
+  expect refusal("bo", 0, state => reprice(edit state, "bo", 9_000)) == rule
+  expect refusal("ann", 0, state => state.bookings.remove("t")) == rule
+  expect refusal_from(sample_state(), hour(1), "ann", 0, state => reprice(edit state, "ann", 9_000))
+    == rule
+}
+
+fn set_stage(edit state: State, stage: Stage) { state.fleet.trips.put("t", sample_trip(stage)) }
+
+test "a trip's stages come in order" {
+  rule = "a trip's stages come in order"
+  var state = sample_state()
+  expect refusal_from(state, hour(0), "ann", 0, next => set_stage(edit next, :confirmed)) == ""
+  expect refusal_from(state, hour(1), "ann", 0, next => set_stage(edit next, :confirmed)) == rule
+  expect refusal("ann", 0, next => next.fleet.trips.remove("t")) == rule
+
+  set_stage(edit state, :expired)
+  expect refusal_from(state, hour(0), "ann", 0, next => set_stage(edit next, :confirmed)) == rule
+}
+
+test "no stock drops below zero" {
+  rule = "no stock drops below zero"
+  expect refusal("bo", 0, state => state.fleet.trips.put("u", sample_trip(:held(hour(1))))) == rule
+  expect refusal("max", 2, state => state.fleet.vehicles.remove("V-1")) == rule
 }

@@ -52,9 +52,13 @@ fn add(caller: Manager, request: Request, new: NewVehicle) -> Response {
 }
 
 fn retire(caller: Manager, request: Request, plate: Plate) -> Response {
-  database.write(request, caller, (state, _) => {
-    _ = error.found(state.fleet.vehicles.get(plate))
+  database.write(request, caller, (state, tx) => {
+    vehicle = error.found(state.fleet.vehicles.get(plate))
     state.fleet.vehicles.remove(plate)
+    if vehicle.pool() is some(pool) and state.fleet.timeline(pool, tx.now).shortage() is not none {
+      fail error.conflict("a booking needs that vehicle", code: "no_vehicle")
+    }
+
     http.empty(204)
   })
 }
