@@ -20,6 +20,7 @@ pub fn add_routes(edit router: http.Router<Text>) {
   router.write("POST /bookings", hold)
   router.write("POST /bookings/:id/confirm", confirm)
   router.write("POST /bookings/:id/change", change)
+  router.write("POST /bookings/:id/cancel", cancel)
 }
 
 data BookingView is Json { trip: format.Flat<TripView>, customer: Text, price_cents: Int }
@@ -98,6 +99,16 @@ fn change(caller: SignedIn<Text>, request: Request, id: Str, form: QuoteForm) ->
     dispatch.change(edit state.fleet, id, quote.itinerary, tx.now)
     booking = Booking { quote: form.quote, price_cents: quote.price_cents }
     state.bookings.put(id, Private(tx.user_id, booking))
+    http.json_of(200, view(state, viewer, id))
+  })
+}
+
+// Staff may cancel any booking.
+fn cancel(caller: SignedIn<Text>, request: Request, id: Str) -> Response {
+  database.write(request, caller, (state, tx) => {
+    viewer = access.writer_for(tx)
+    _ = access.booking(state, viewer, id)
+    dispatch.cancel(edit state.fleet, id, tx.now)
     http.json_of(200, view(state, viewer, id))
   })
 }

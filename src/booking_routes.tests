@@ -91,7 +91,6 @@ test "a hold expires after 15 minutes and frees its vehicle, but a confirmed boo
     confirmed = book(ann, "compact", "north", "south", 10, 12)
     wait(14m)
     expect company.stock("north", "compact") == [2, 0]
-    expect company.manager.delete("/vehicles/C-1").status() == 409
 
     wait(2m)
     expect ann.get("/bookings/{held}").text_at("status") == "expired"
@@ -150,5 +149,26 @@ test "a customer has at most 100 upcoming bookings" {
     expect scenes.hold(ann, "compact", "north", "north", 500, 501).text_at("error") == "quota"
     wait(16m)
     expect scenes.hold(ann, "compact", "north", "north", 500, 501).status() == 201
+  })
+}
+
+test "a cancellation flags whoever was counting on its vehicle, until there's another" {
+  with_server(() => {
+    (company, ann, bo) = (open_company(), sign_up("ann"), sign_up("bo"))
+    company.add_vehicle("C-1", "compact", "north")
+    first = book(ann, "compact", "north", "south", 10, 12)
+    second = book(bo, "compact", "south", "south", 20, 22)
+
+    expect bo.post("/bookings/{first}/cancel", "").status() == 404
+    expect ann.post("/bookings/{first}/cancel", "").text_at("status") == "canceled"
+    expect ann.post("/bookings/{first}/cancel", "").status() == 409
+    expect bo.get("/bookings/{second}").json_at("flagged") == "true"
+    expect company.agent.get("/flagged").text_at("trips.0.id") == second
+
+    _ = book(ann, "compact", "north", "south", 11, 13)
+    expect company.agent.get("/flagged").int_at("trips.size") == 0
+    expect company.manager.delete("/vehicles/C-1").status() == 204
+    expect company.agent.get("/flagged").int_at("trips.size") == 2
+    expect company.agent.post("/bookings/{second}/cancel", "").text_at("status") == "canceled"
   })
 }

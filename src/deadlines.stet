@@ -16,6 +16,6 @@ pub fn add_jobs(edit router: http.Router<Text>) {
 
 fn forget_quote(edit state: State, edit _tx: Tx, key: (Text, Text)) { state.quotes.remove(key) }
 
-fn pass_deadline(edit state: State, edit _tx: Tx, id: Str) {
-  dispatch.pass_deadline(edit state.fleet, id)
+fn pass_deadline(edit state: State, edit tx: Tx, id: Str) {
+  dispatch.pass_deadline(edit state.fleet, id, tx.now)
 }

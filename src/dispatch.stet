@@ -1,8 +1,9 @@
 // What can happen to a trip. Each function fails with the reply for the client if it's refused.
 import error
-import ./fleet { Fleet }
+import ./fleet { Fleet, Vehicle }
 import ./itinerary { Itinerary }
 import ./planner
+import ./stock { Pool }
 import ./trip { Stage, Trip }
 
 const hold_lifetime = 15m
@@ -27,8 +28,20 @@ fn upcoming(fleet: Fleet, id: Str, now: Moment) -> Trip {
   trip
 }
 
+// Saves a trip, and then mends any shortage that causes and offers any vehicle that it frees.
+fn save(edit fleet: Fleet, id: Str, trip: Trip, now: Moment) {
+  var pools = trip.pools()
+  if fleet.trips.get(id) is some(before) { pools += before.pools() }
+  fleet.trips.put(id, trip)
+  planner.settle(edit fleet, pools, now)
+}
+
 fn new_hold(itinerary: Itinerary, now: Moment) -> Trip {
-  Trip { itinerary, stage: :held(min(now + hold_lifetime, itinerary.ends)) }
+  Trip {
+    itinerary,
+    stage: :held(min(now + hold_lifetime, itinerary.ends)),
+    assigned: itinerary.class,
+  }
 }
 
 pub fn can_hold(fleet: Fleet, itinerary: Itinerary, now: Moment) -> Bool {
@@ -37,13 +50,14 @@ pub fn can_hold(fleet: Fleet, itinerary: Itinerary, now: Moment) -> Bool {
 
 pub fn hold(edit fleet: Fleet, id: Str, itinerary: Itinerary, now: Moment) {
   if not can_hold(fleet, itinerary, now) { fail no_vehicle() }
-  fleet.trips.insert(id, new_hold(itinerary, now))
+  save(edit fleet, id, new_hold(itinerary, now), now)
 }
 
 // This needs no test of the stock, since confirming a hold lowers none.
 pub fn confirm(edit fleet: Fleet, id: Str, now: Moment) {
   trip = upcoming(fleet, id, now)
-  fleet.trips.put(id, Trip { ..trip, stage: :confirmed })
+  if trip.is_flagged() and trip.stage is :held(_) { fail no_vehicle() }
+  save(edit fleet, id, Trip { ..trip, stage: :confirmed }, now)
 }
 
 // A hold that's changed gets no more time.
@@ -55,12 +69,34 @@ pub fn change(edit fleet: Fleet, id: Str, itinerary: Itinerary, now: Moment) {
     trip.stage
   }
 
-  changed = Trip { ..trip, itinerary, stage }
+  changed = Trip { ..trip, itinerary, stage, assigned: itinerary.class }
   if not planner.fits(fleet, trip, changed, now) { fail no_vehicle() }
-  fleet.trips.put(id, changed)
+  save(edit fleet, id, changed, now)
 }
 
-pub fn pass_deadline(edit fleet: Fleet, id: Str) {
+// This isn't refused for the sake of someone who was counting on the vehicle at the other end.
+pub fn cancel(edit fleet: Fleet, id: Str, now: Moment) {
+  trip = upcoming(fleet, id, now)
+  save(edit fleet, id, Trip { ..trip, stage: :canceled }, now)
+}
+
+pub fn pass_deadline(edit fleet: Fleet, id: Str, now: Moment) {
   trip = fleet.trips.get(id) else panic("a trip that's due is there")
-  fleet.trips.put(id, Trip { ..trip, stage: :expired })
+  save(edit fleet, id, Trip { ..trip, stage: :expired }, now)
+}
+
+pub fn add_vehicle(edit fleet: Fleet, plate: Str, pool: Pool, now: Moment) {
+  if fleet.vehicles.has(plate) {
+    fail error.conflict("a vehicle already has that plate", code: "plate_taken")
+  }
+
+  fleet.vehicles.insert(plate, Vehicle { class: pool.class, place: :parked(pool.branch) })
+  planner.settle(edit fleet, [pool], now)
+}
+
+// A wreck is a fact, so this isn't refused for the sake of a booking that needs the vehicle.
+pub fn retire_vehicle(edit fleet: Fleet, plate: Str, now: Moment) {
+  pool = error.found(error.found(fleet.vehicles.get(plate)).pool())
+  fleet.vehicles.remove(plate)
+  planner.settle(edit fleet, [pool], now)
 }

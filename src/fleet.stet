@@ -3,7 +3,7 @@ import error
 import server/store
 import ./pricing { Rates }
 import ./stock { Move, Pool, Timeline }
-import ./trip { Trip }
+import ./trip { Basis, Trip }
 
 // Names a branch or a class. It has one spelling, so that "LHR" and "lhr" can't be two branches.
 pub type Code = Text
@@ -39,12 +39,21 @@ pub VehicleIndexes is store.Indexes<Text, Vehicle> {
   }
 }
 
-pub data TripIndexes { pool: store.Index<Pool>, deadline: store.Due }
+pub data TripIndexes {
+  pool: store.Index<Pool>,
+  deadline: store.Due,
+  flagged: store.Index<Moment>,   // by pickup
+  waiting_at: store.Index<Text>,  // the branches where a change might give it a vehicle
+}
 
 pub TripIndexes is store.Indexes<Text, Trip> {
   fn add_keys(edit self, _id: Text, trip: Trip) {
     for pool in trip.pools() { @pool.add(pool) }
     @deadline.add(trip.deadline())
+    if trip.is_flagged() {
+      @flagged.add(trip.itinerary.starts)
+      @waiting_at.add(trip.itinerary.from)
+    }
   }
 }
 
@@ -66,12 +75,12 @@ pub fn Fleet.check_branch(self, field: Str, code: Str) {
   _ = error.check_field(field, @branches.get(code), "isn't a branch")
 }
 
-pub fn Fleet.timeline(self, pool: Pool, now: Moment) -> Timeline {
+pub fn Fleet.timeline(self, pool: Pool, basis: Basis, now: Moment) -> Timeline {
   var moves = List<Move>()
   for _ in @vehicles.all_with_key(it => it.pool, pool) {
     moves.push(Move { at: Moment.epoch(), count: 1 })
   }
 
-  for row in @trips.all_with_key(it => it.pool, pool) { moves += row.value().moves(pool) }
+  for row in @trips.all_with_key(it => it.pool, pool) { moves += row.value().moves(pool, basis) }
   Timeline(moves, now)
 }

@@ -14,6 +14,7 @@ import ./access
 import ./accounts
 import ./booking_routes
 import ./catalog_routes
+import ./counter_routes
 import ./deadlines
 import ./quote_routes
 import ./state { database }
@@ -34,6 +35,7 @@ fn add_routes(edit router: http.Router<Text>) {
   vehicle_routes.add_routes(edit router)
   quote_routes.add_routes(edit router)
   booking_routes.add_routes(edit router)
+  counter_routes.add_routes(edit router)
   deadlines.add_jobs(edit router)
   router.health("/healthz", () => true)
 }

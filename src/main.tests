@@ -29,6 +29,7 @@ fn set_up_customer(name: Str) -> Customer {
       "/members/*",
       "/vehicles/*",
       "/stock/*",
+      "/flagged",
     ],
     leavers: [(spare, spare.new_request("POST", "/logout", ""))],
   }

@@ -96,8 +96,8 @@ fn may_follow(before: Trip?, after: Trip?, now: Moment) -> Bool {
   previous = before?.stage else return next is :held(_)
   match previous {
     :held(until) => next is not :confirmed or now < until
-    :confirmed => next is :confirmed
-    :expired => false
+    :confirmed => next is :confirmed | :canceled
+    :expired | :canceled => false
   }
 }
 
@@ -115,5 +115,5 @@ fn has_no_shortage(before: Fleet, after: Fleet, now: Moment) -> Bool {
     true
   })
 
-  pools.all(pool => after.timeline(pool, now).shortage() is none)
+  pools.all(pool => after.timeline(pool, :promised, now).shortage() is none)
 }

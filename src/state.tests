@@ -66,7 +66,9 @@ test "a quote is made for its caller, and never edited" {
   expect refusal("ann", 0, state => state.quotes.put(("ann", "q"), quote)) == rule
 }
 
-fn sample_trip(stage: Stage) -> Trip { Trip { itinerary: sample_quote(0).itinerary, stage } }
+fn sample_trip(stage: Stage) -> Trip {
+  Trip { itinerary: sample_quote(0).itinerary, stage, assigned: "van" }
+}
 
 fn reprice(edit state: State, owner: Str, price_cents: Int) {
   state.bookings.put("t", Private(owner, Booking { quote: "q", price_cents }))

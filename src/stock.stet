@@ -119,7 +119,7 @@ pub proof fn absorbing_leaves_no_shortage(timeline: Timeline, change: [Move], ti
 
 fn is_overdrawn(stock: Int, difference: Int) -> Bool { difference < 0 and stock + difference < 0 }
 
-fn total_by(moves: [Move], time: Moment) -> Int {
+pub fn total_by(moves: [Move], time: Moment) -> Int {
   claim result == stock_at(moves, time)
 
   var total = 0

@@ -6,50 +6,65 @@ import ./stock { Move, Pool, stock_at }
 // A vehicle can't go out again for this long after it's returned.
 pub const cleaning_time = 1h
 
-pub type Stage = held(until: Moment) | confirmed | expired
+pub type Stage = held(until: Moment) | confirmed | expired | canceled
 
-pub data Trip { itinerary: Itinerary, stage: Stage }
+// `assigned` is the class that it will get, or none if there's no vehicle for it.
+pub data Trip { itinerary: Itinerary, stage: Stage, assigned: Text? }
 
 // Whether its vehicle has yet to be picked up.
 pub fn Trip.is_upcoming(self) -> Bool { @stage is :held(_) | :confirmed }
+
+pub fn Trip.is_flagged(self) -> Bool { @is_upcoming() and @assigned is none }
+
+pub fn Trip.with_class(self, take assigned: Text?) -> Trip { Trip { ..self, assigned } }
 
 // When it changes by itself, unless something else happens first.
 pub fn Trip.deadline(self) -> Moment? {
   match @stage {
     :held(until) => until
-    :confirmed | :expired => none
+    :confirmed | :expired | :canceled => none
   }
+}
+
+// The stock that's `promised` leaves out flagged trips, and is never below zero. The stock that's
+// `wanted` also takes off the vehicles that they're waiting for, so that nobody gets ahead of them.
+pub type Basis = promised | wanted
+
+fn Trip.counted_class(self, basis: Basis) -> Str? {
+  if not @is_upcoming() { return none }
+  if @assigned is some(class) { return class }
+  if basis is :wanted { @itinerary.class } else { none }
 }
 
 // The stocks that it can count in. They may be the same one twice.
 pub fn Trip.pools(self) -> List<Pool> {
-  if not @is_upcoming() { return [] }
-  class = @itinerary.class
+  class = @counted_class(:wanted) else return []
   [Pool { branch: @itinerary.from, class }, Pool { branch: @itinerary.to, class }]
 }
 
-// When others can count on having its vehicle. They can't count on a one-way hold's, since that
-// would strand them if the hold ran out.
+// When others can count on having its vehicle. If it goes one way, they can't while it's flagged,
+// or only held, since they'd be stranded if the hold ran out.
 fn Trip.ready_again(self) -> Moment? {
-  match @stage {
-    :held(_) => if @itinerary.is_one_way() { none } else { @itinerary.ends + cleaning_time }
-    :confirmed => @itinerary.ends + cleaning_time
-    :expired => none
-  }
+  is_sure = @stage is :confirmed and @assigned is not none
+  if is_sure or not @itinerary.is_one_way() { @itinerary.ends + cleaning_time } else { none }
 }
 
-pub fn Trip.moves(self, pool: Pool) -> List<Move> {
+pub fn Trip.moves(self, pool: Pool, basis: Basis) -> List<Move> {
   var moves = List<Move>()
-  if pool.class != @itinerary.class { return moves }
-  if @is_upcoming() and pool.branch == @itinerary.from {
-    moves.push(Move { at: @itinerary.starts, count: -1 })
-  }
-
+  if @counted_class(basis) != pool.class { return moves }
+  if pool.branch == @itinerary.from { moves.push(Move { at: @itinerary.starts, count: -1 }) }
   if pool.branch == @itinerary.to and @ready_again() is some(at) {
     moves.push(Move { at, count: 1 })
   }
 
   moves
+}
+
+// Whether the stock would have one more vehicle at that time without this trip.
+pub fn Trip.has_vehicle_from(self, pool: Pool, time: Moment) -> Bool {
+  claim result == (stock_at(@moves(pool, :promised), time) < 0)
+
+  stock.total_by(@moves(pool, :promised), time) < 0
 }
 
 // The pickup branch is a vehicle short from the pickup on, and the return branch has one more from
@@ -58,18 +73,24 @@ pub proof fn confirmed_trip_moves_one_vehicle(trip: Trip, pool: Pool, time: Mome
   require trip.stage is :confirmed
 
   spec plan = trip.itinerary
-  spec has_left = pool.class == plan.class and pool.branch == plan.from and time >= plan.starts
-  spec is_back = pool.class == plan.class and pool.branch == plan.to and time >= plan.ends + 1h
-  claim stock_at(trip.moves(pool), time)
+  spec has_left = trip.assigned == pool.class and pool.branch == plan.from and time >= plan.starts
+  spec is_back = trip.assigned == pool.class and pool.branch == plan.to and time >= plan.ends + 1h
+  claim stock_at(trip.moves(pool, :promised), time)
     == (if is_back { 1 } else { 0 }) - (if has_left { 1 } else { 0 })
 }
 
 // Nobody depends on a hold: however it ends, no stock is lower at any moment.
 pub proof fn ending_a_hold_strands_nobody(hold: Trip, next: Stage, pool: Pool, time: Moment) {
   require hold.stage is :held(_)
-  claim stock_at(Trip { ..hold, stage: next }.moves(pool), time) >= stock_at(hold.moves(pool), time)
+  claim stock_at(Trip { ..hold, stage: next }.moves(pool, :promised), time)
+    >= stock_at(hold.moves(pool, :promised), time)
 }
 
-pub proof fn expired_hold_keeps_no_vehicle(trip: Trip, pool: Pool) {
-  claim if trip.stage is :expired { trip.moves(pool).is_empty() }
+pub proof fn ended_trip_keeps_no_vehicle(trip: Trip, pool: Pool, basis: Basis) {
+  claim if trip.stage is :expired | :canceled { trip.moves(pool, basis).is_empty() }
+}
+
+// So a stock that's worked out from the trips in its index misses none.
+pub proof fn trip_counts_only_in_its_pools(trip: Trip, pool: Pool, basis: Basis) {
+  claim trip.pools().has(pool) or trip.moves(pool, basis).is_empty()
 }

@@ -5,6 +5,7 @@ import ./trip { Stage, Trip }
 pub data TripView is Json {
   id: Text,
   status: Text,
+  flagged: Bool,
   class: Text,
   from: Text,
   to: Text,
@@ -17,12 +18,14 @@ table status(stage: Stage) -> Str {
   :held(_)   => "held"
   :confirmed => "confirmed"
   :expired   => "expired"
+  :canceled  => "canceled"
 }
 
 pub fn view(id: Str, trip: Trip) -> TripView {
   TripView {
     id,
     status: status(trip.stage),
+    flagged: trip.is_flagged(),
     class: trip.itinerary.class,
     from: trip.itinerary.from,
     to: trip.itinerary.to,

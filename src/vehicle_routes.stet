@@ -4,6 +4,7 @@ import json { Json }
 import server/http { Created, Reply, Request, Response }
 import server/verbs { Verbs }
 import ./access { Agent, Manager }
+import ./dispatch
 import ./fleet { Code, Plate, Vehicle }
 import ./paging { Paging }
 import ./state { database }
@@ -38,27 +39,23 @@ fn list(_: Agent, request: Request, paging: Paging) -> Vehicles {
 data NewVehicle is Json { plate: Plate, class: Code, branch: Code }
 
 fn add(caller: Manager, request: Request, new: NewVehicle) -> Response {
-  database.write(request, caller, (state, _) => {
+  database.write(request, caller, (state, tx) => {
     _ = state.fleet.named_class(new.class)
     state.fleet.check_branch("branch", new.branch)
-    if state.fleet.vehicles.has(new.plate) {
-      fail error.conflict("a vehicle already has that plate", code: "plate_taken")
-    }
-
-    vehicle = Vehicle { class: new.class, place: :parked(new.branch) }
-    state.fleet.vehicles.insert(new.plate, vehicle)
+    dispatch.add_vehicle(
+      edit state.fleet,
+      new.plate,
+      Pool { branch: new.branch, class: new.class },
+      tx.now,
+    )
+    vehicle = state.fleet.vehicles.get(new.plate) else panic("it was just added")
     Created(view(new.plate, vehicle)).respond()
   })
 }
 
 fn retire(caller: Manager, request: Request, plate: Plate) -> Response {
   database.write(request, caller, (state, tx) => {
-    vehicle = error.found(state.fleet.vehicles.get(plate))
-    state.fleet.vehicles.remove(plate)
-    if vehicle.pool() is some(pool) and state.fleet.timeline(pool, tx.now).shortage() is not none {
-      fail error.conflict("a booking needs that vehicle", code: "no_vehicle")
-    }
-
+    dispatch.retire_vehicle(edit state.fleet, plate, tx.now)
     http.empty(204)
   })
 }
@@ -73,7 +70,7 @@ fn show_stock(_: Agent, request: Request, branch: Code, class: Code) -> Stock {
       fail error.not_found()
     }
 
-    timeline = state.fleet.timeline(Pool { branch, class }, now)
+    timeline = state.fleet.timeline(Pool { branch, class }, :promised, now)
     Stock {
       levels: timeline.levels.map(level => LevelView { from: level.from, stock: level.stock }),
     }
