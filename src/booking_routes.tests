@@ -172,3 +172,19 @@ test "a cancellation flags whoever was counting on its vehicle, until there's an
     expect company.agent.post("/bookings/{second}/cancel", "").text_at("status") == "canceled"
   })
 }
+
+test "a cancellation upgrades whoever was counting on its vehicle, at the price they were quoted" {
+  with_server(() => {
+    (company, ann, bo) = (open_company(), sign_up("ann"), sign_up("bo"))
+    company.add_vehicle("C-1", "compact", "north")
+    company.add_vehicle("V-1", "van", "south")
+    first = book(ann, "compact", "north", "south", 10, 12)
+    second = book(bo, "compact", "south", "south", 20, 22)
+    expect ann.post("/bookings/{first}/cancel", "").status() == 200
+
+    upgraded = bo.get("/bookings/{second}")
+    expect upgraded.text_at("class") == "compact" and upgraded.text_at("assigned_class") == "van"
+    expect upgraded.int_at("price_cents") == 4_000 and upgraded.json_at("flagged") == "false"
+    expect company.stock("south", "van") == [1, 0, 1]
+  })
+}

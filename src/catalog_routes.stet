@@ -3,6 +3,7 @@ import json { Json }
 import server/http { Request, Response, SignedIn }
 import server/verbs { Verbs }
 import ./access { Manager }
+import ./dispatch
 import ./fleet { Branch, Class, Code, Name }
 import ./pricing { Cents, Rates }
 import ./state { database }
@@ -51,8 +52,8 @@ fn list_classes(_: SignedIn<Text>, request: Request) -> Classes {
 fn put_class(caller: Manager, request: Request, code: Code, form: ClassForm) -> Response {
   rates = Rates { daily_cents: form.daily_cents, one_way_cents: form.one_way_cents }
   class = Class { name: form.name, rank: form.rank, rates }
-  database.write(request, caller, (state, _) => {
-    state.fleet.classes.put(code, class)
+  database.write(request, caller, (state, tx) => {
+    dispatch.set_class(edit state.fleet, code, class, tx.now)
     http.json_of(200, class_view(code, class))
   })
 }

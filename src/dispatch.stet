@@ -1,6 +1,6 @@
 // What can happen to a trip. Each function fails with the reply for the client if it's refused.
 import error
-import ./fleet { Fleet, Vehicle }
+import ./fleet { Class, Fleet, Vehicle }
 import ./itinerary { Itinerary }
 import ./planner
 import ./stock { Pool }
@@ -56,7 +56,7 @@ pub fn hold(edit fleet: Fleet, id: Str, itinerary: Itinerary, now: Moment) {
 // This needs no test of the stock, since confirming a hold lowers none.
 pub fn confirm(edit fleet: Fleet, id: Str, now: Moment) {
   trip = upcoming(fleet, id, now)
-  if trip.is_flagged() and trip.stage is :held(_) { fail no_vehicle() }
+  if trip.is_flagged() and trip.is_held() { fail no_vehicle() }
   save(edit fleet, id, Trip { ..trip, stage: :confirmed }, now)
 }
 
@@ -99,4 +99,19 @@ pub fn retire_vehicle(edit fleet: Fleet, plate: Str, now: Moment) {
   pool = error.found(error.found(fleet.vehicles.get(plate)).pool())
   fleet.vehicles.remove(plate)
   planner.settle(edit fleet, [pool], now)
+}
+
+// A new rank can turn an upgrade into a downgrade, or make one possible.
+pub fn set_class(edit fleet: Fleet, code: Str, class: Class, now: Moment) {
+  is_same_rank = fleet.classes.get(code)?.rank == class.rank
+  fleet.classes.put(code, class)
+  if is_same_rank { return }
+
+  var pools = Set<Pool>()
+  for id, trip in fleet.waiting_trips() {
+    pools.extend(trip.pools())
+    if fleet.is_downgraded(trip) { fleet.trips.put(id, trip.with_class(none)) }
+  }
+
+  planner.settle(edit fleet, pools.keys(), now)
 }

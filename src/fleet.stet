@@ -42,17 +42,19 @@ pub VehicleIndexes is store.Indexes<Text, Vehicle> {
 pub data TripIndexes {
   pool: store.Index<Pool>,
   deadline: store.Due,
-  flagged: store.Index<Moment>,   // by pickup
-  waiting_at: store.Index<Text>,  // the branches where a change might give it a vehicle
+  flagged: store.Index<Moment>,  // by pickup
+  // the branches where a change might get it a vehicle, or a lower class
+  waiting_at: store.Index<Text>,
 }
 
 pub TripIndexes is store.Indexes<Text, Trip> {
   fn add_keys(edit self, _id: Text, trip: Trip) {
     for pool in trip.pools() { @pool.add(pool) }
     @deadline.add(trip.deadline())
-    if trip.is_flagged() {
-      @flagged.add(trip.itinerary.starts)
+    if trip.is_flagged() { @flagged.add(trip.itinerary.starts) }
+    if trip.is_waiting() {
       @waiting_at.add(trip.itinerary.from)
+      @waiting_at.add(trip.itinerary.to)
     }
   }
 }
@@ -73,6 +75,33 @@ pub fn Fleet.named_class(self, code: Str) -> Class {
 
 pub fn Fleet.check_branch(self, field: Str, code: Str) {
   _ = error.check_field(field, @branches.get(code), "isn't a branch")
+}
+
+// Whether a customer who booked one class may be given the other.
+pub fn Fleet.can_stand_in(self, booked: Str, given: Str) -> Bool {
+  given == booked
+    or (@classes.get(booked) is some(low)
+      and @classes.get(given) is some(high)
+      and high.rank > low.rank)
+}
+
+// The classes that a trip may be given, in the order to try them: its own, and then upward.
+pub fn Fleet.classes_for(self, trip: Trip) -> List<Text> {
+  claim every code in result { @can_stand_in(trip.itinerary.class, code) }
+
+  allowed =
+    @classes.all().to_list().filter(((code, _)) => @can_stand_in(trip.itinerary.class, code))
+  allowed.sorted_by(((_, class)) => class.rank).map(((code, _)) => code)
+}
+
+pub fn Fleet.is_downgraded(self, trip: Trip) -> Bool {
+  trip.is_upcoming()
+    and trip.assigned is some(given)
+    and not @can_stand_in(trip.itinerary.class, given)
+}
+
+pub fn Fleet.waiting_trips(self) -> Map<Text, Trip> {
+  Map.of_pairs(@trips.all_by(it => it.waiting_at).to_list())
 }
 
 pub fn Fleet.timeline(self, pool: Pool, basis: Basis, now: Moment) -> Timeline {

@@ -1,4 +1,5 @@
-// Decides whether the fleet has a vehicle for a trip, and who goes without when it has too few.
+// Decides whether the fleet has a vehicle for a trip, and who is upgraded or flagged when it has
+// too few.
 import ./fleet { Fleet }
 import ./stock { Move, Pool, Timeline }
 import ./trip { Basis, Trip }
@@ -75,14 +76,24 @@ fn difference(replaced: Trip?, wanted: Trip, pool: Pool, basis: Basis) -> List<M
   moves
 }
 
-// Takes one trip out of a stock that's short at `time`.
+// Takes one trip out of a stock that's short at `time`. Nobody is flagged if anyone can be moved
+// to another class instead.
 fn Planner.relieve(edit self, edit fleet: Fleet, pool: Pool, time: Moment) {
-  trips = fleet.trips.all_with_key(it => it.pool, pool).to_list()
-  takers = trips.filter(((_, trip)) => trip.has_vehicle_from(pool, time))
+  var takers = fleet.trips.all_with_key(it => it.pool, pool).to_list()
+  takers.retain(((_, trip)) => trip.has_vehicle_from(pool, time))
 
-  // Holds give way first, and then the latest pickup, which is the one that would find no vehicle.
+  // The latest pickup is the one that would find no vehicle. The sort is stable, so of several at
+  // that time, the first to book comes first.
+  takers.sort_by(((_, trip)) => (time - trip.itinerary.starts, trip.is_held()))
+  for (id, trip) in takers {
+    for class in fleet.classes_for(trip) {
+      if class != pool.class and @try_assign(edit fleet, id, trip, class) { return }
+    }
+  }
+
+  // Holds go without first, then upgrades, which never booked this class, then the latest pickup.
   (id, trip) = takers.max_by(
-    ((id, trip)) => (trip.stage is :held(_), trip.itinerary.starts, id[..])
+    ((id, trip)) => (trip.is_held(), trip.is_waiting(), trip.itinerary.starts, id[..])
   ) else panic("a stock is only short if a trip takes from it")
   @save(edit fleet, id, trip, trip.with_class(none))
 }
@@ -90,10 +101,20 @@ fn Planner.relieve(edit self, edit fleet: Fleet, pool: Pool, time: Moment) {
 // In the order that they're served: confirmed before held, then by pickup, then as they were made.
 fn waiting_at(fleet: Fleet, branch: Str) -> List<(Text, Trip)> {
   trips = fleet.trips.all_with_key(it => it.waiting_at, branch).to_list()
-  trips.sorted_by(((_, trip)) => (trip.stage is :held(_), trip.itinerary.starts))
+  trips.sorted_by(((_, trip)) => (trip.is_held(), trip.itinerary.starts))
 }
 
+// Gives a trip the lowest class that fits. An upgrade that's no longer needed is taken back, since
+// a flagged booking may need that class. A trip only ever moves down its list, so `settle` ends.
 fn Planner.improve(edit self, edit fleet: Fleet, id: Str, trip: Trip) {
-  better = trip.with_class(trip.itinerary.class)
-  if @fits(fleet, trip, better) { @save(edit fleet, id, trip, better) }
+  for class in fleet.classes_for(trip) {
+    if trip.assigned == class or @try_assign(edit fleet, id, trip, class) { return }
+  }
+}
+
+fn Planner.try_assign(edit self, edit fleet: Fleet, id: Str, trip: Trip, class: Str) -> Bool {
+  moved = trip.with_class(class)
+  if not @fits(fleet, trip, moved) { return false }
+  @save(edit fleet, id, trip, moved)
+  true
 }

@@ -1,5 +1,5 @@
 import ./dispatch
-import ./small_fleet { book, classes, fleet_of, hour, plan }
+import ./small_fleet { book, classes, fleet_of, hour, plan, ranked }
 
 test "a shortage is followed down a chain of one-way trips, and so is its cure" {
   var fleet = fleet_of([("van", "a")])
@@ -43,4 +43,66 @@ test "a new hold can't take the vehicle that a flagged booking is waiting for" {
   expect dispatch.can_hold(fleet, plan("van", "a", "a", 10, 11), hour(0))
   dispatch.change(edit fleet, "ann", plan("van", "a", "a", 3, 9), hour(0))
   expect classes(fleet, ["ann"]) == "van"
+}
+
+test "an upgrade is the lowest class that nobody else needs, and lasts only while it's needed" {
+  var fleet = fleet_of([("compact", "a"), ("sedan", "a"), ("van", "a")])
+  book(edit fleet, "ann", plan("compact", "a", "a", 1, 5))
+  book(edit fleet, "bo", plan("sedan", "a", "a", 5, 9))
+  dispatch.retire_vehicle(edit fleet, "0", hour(0))
+  expect classes(fleet, ["ann", "bo"]) == "van sedan"
+
+  dispatch.cancel(edit fleet, "bo", hour(0))
+  expect classes(fleet, ["ann"]) == "sedan"
+  dispatch.add_vehicle(edit fleet, "new", Pool { branch: "a", class: "compact" }, hour(0))
+  expect classes(fleet, ["ann"]) == "compact"
+}
+
+test "a one-way upgrade doesn't take a vehicle that's needed long after" {
+  var fleet = fleet_of([("compact", "a"), ("van", "a")])
+  book(edit fleet, "ann", plan("compact", "a", "b", 1, 2))
+  book(edit fleet, "bo", plan("van", "a", "a", 9_000, 9_001))
+  dispatch.retire_vehicle(edit fleet, "0", hour(0))
+  expect classes(fleet, ["ann", "bo"]) == "flagged van"
+}
+
+test "whoever was counting on an upgraded trip's vehicle gets the one that it brings" {
+  var fleet = fleet_of([("compact", "a"), ("van", "a")])
+  book(edit fleet, "ann", plan("compact", "a", "b", 1, 2))
+  book(edit fleet, "bo", plan("compact", "b", "b", 5, 6))
+  dispatch.retire_vehicle(edit fleet, "0", hour(0))
+  expect classes(fleet, ["ann", "bo"]) == "van van"
+}
+
+test "an earlier pickup is upgraded if that saves flagging a later one" {
+  var fleet = fleet_of([("compact", "a"), ("compact", "a"), ("van", "a")])
+  book(edit fleet, "ann", plan("compact", "a", "a", 1, 3))
+  book(edit fleet, "bo", plan("compact", "a", "a", 2, 20))
+  book(edit fleet, "cy", plan("van", "a", "a", 10, 11))
+  dispatch.retire_vehicle(edit fleet, "0", hour(0))
+  expect classes(fleet, ["ann", "bo", "cy"]) == "van compact van"
+}
+
+test "an upgrade gives way to someone who booked that class, who is never downgraded" {
+  var fleet = fleet_of([("compact", "a"), ("van", "a"), ("van", "a")])
+  book(edit fleet, "ann", plan("compact", "a", "a", 1, 5))
+  book(edit fleet, "bo", plan("van", "a", "a", 2, 5))
+  for plate in ["0", "1"] { dispatch.retire_vehicle(edit fleet, plate, hour(0)) }
+  expect classes(fleet, ["ann", "bo"]) == "flagged van"
+
+  dispatch.retire_vehicle(edit fleet, "2", hour(0))
+  dispatch.add_vehicle(edit fleet, "new", Pool { branch: "a", class: "sedan" }, hour(0))
+  expect classes(fleet, ["ann", "bo"]) == "sedan flagged"
+}
+
+test "upgrades follow a change of rank, and an equal rank isn't one" {
+  var fleet = fleet_of([("sedan", "a"), ("van", "a"), ("compact", "a")])
+  book(edit fleet, "ann", plan("sedan", "a", "a", 1, 5))
+  dispatch.retire_vehicle(edit fleet, "0", hour(0))
+  expect classes(fleet, ["ann"]) == "van"
+
+  dispatch.set_class(edit fleet, "van", ranked(1), hour(0))
+  expect classes(fleet, ["ann"]) == "flagged"
+  dispatch.set_class(edit fleet, "compact", ranked(5), hour(0))
+  expect classes(fleet, ["ann"]) == "compact"
 }

@@ -88,6 +88,7 @@ pub State is saved_state.Stored {
     in_order = trips.all_changes(before.fleet.trips, (_, was, now) => may_follow(was, now, tx.now))
     tx.guard_rule("a trip's stages come in order", in_order)
     tx.guard_rule("no stock drops below zero", has_no_shortage(before.fleet, after.fleet, tx.now))
+    tx.guard_rule("nobody is given a lower class", has_no_downgrade(before.fleet, after.fleet))
   }
 }
 
@@ -116,4 +117,12 @@ fn has_no_shortage(before: Fleet, after: Fleet, now: Moment) -> Bool {
   })
 
   pools.all(pool => after.timeline(pool, :promised, now).shortage() is none)
+}
+
+fn has_no_downgrade(before: Fleet, after: Fleet) -> Bool {
+  same_ranks = after.classes.all_changes(before.classes, (_, was, now) => was?.rank == now?.rank)
+  after.trips.all_changes(
+    before.trips,
+    (_, _, now) => not (now is some(trip) and after.is_downgraded(trip)),
+  ) and (same_ranks or not after.waiting_trips().any((_, trip) => after.is_downgraded(trip)))
 }

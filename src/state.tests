@@ -1,7 +1,7 @@
 // These tests break each rule in `State.rules` on purpose. The routes never do, so nothing else
 // would notice if a rule were weakened or removed.
-import ./fleet { Branch, Class, Vehicle }
-import ./pricing { Rates }
+import ./fleet { Branch, Vehicle }
+import ./small_fleet { hour, ranked }
 import ./trip { Stage }
 
 // North's one van is on hold for Ann, who also has a quote for 9,000.
@@ -38,8 +38,7 @@ test "only a manager changes the catalog" {
   expect refusal("al", 1, state => state.fleet.branches.put("west", branch))
     == "only a manager changes the catalog"
 
-  class = Class { name: "Van", rank: 1, rates: Rates { daily_cents: 1, one_way_cents: 1 } }
-  expect refusal("al", 1, state => state.fleet.classes.put("van", class))
+  expect refusal("al", 1, state => state.fleet.classes.put("van", ranked(1)))
     == "only a manager changes the catalog"
 }
 
@@ -49,8 +48,6 @@ test "only a manager adds or retires a vehicle" {
   expect refusal("al", 1, state => state.fleet.vehicles.put("V-9", vehicle))
     == "only a manager adds or retires a vehicle"
 }
-
-fn hour(n: Int) -> Moment { Moment.epoch() + 1h * n }
 
 fn sample_quote(price_cents: Int) -> Quote {
   itinerary = Itinerary { class: "van", from: "north", to: "south", starts: hour(1), ends: hour(5) }
@@ -102,4 +99,21 @@ test "no stock drops below zero" {
   rule = "no stock drops below zero"
   expect refusal("bo", 0, state => state.fleet.trips.put("u", sample_trip(:held(hour(1))))) == rule
   expect refusal("max", 2, state => state.fleet.vehicles.remove("V-1")) == rule
+}
+
+test "nobody is given a lower class" {
+  rule = "nobody is given a lower class"
+  in_bus = sample_trip(:confirmed).with_class("bus")
+  var state = sample_state()
+  state.fleet.vehicles.put("B-1", Vehicle { class: "bus", place: :parked("north") })
+  state.fleet.classes.put("van", ranked(2))
+  for (rank, expected) in [(1, rule), (2, rule), (3, "")] {
+    state.fleet.classes.put("bus", ranked(rank))
+    expect refusal_from(state, hour(0), "ann", 0, next => next.fleet.trips.put("t", in_bus))
+      == expected
+  }
+
+  state.fleet.trips.put("t", in_bus)
+  expect refusal_from(state, hour(0), "max", 2, next => next.fleet.classes.put("van", ranked(3)))
+    == rule
 }

@@ -14,7 +14,12 @@ pub data Trip { itinerary: Itinerary, stage: Stage, assigned: Text? }
 // Whether its vehicle has yet to be picked up.
 pub fn Trip.is_upcoming(self) -> Bool { @stage is :held(_) | :confirmed }
 
+pub fn Trip.is_held(self) -> Bool { @stage is :held(_) }
+
 pub fn Trip.is_flagged(self) -> Bool { @is_upcoming() and @assigned is none }
+
+// Whether it's flagged or upgraded, and so is waiting for the class that was asked for.
+pub fn Trip.is_waiting(self) -> Bool { @is_upcoming() and @assigned != @itinerary.class }
 
 pub fn Trip.with_class(self, take assigned: Text?) -> Trip { Trip { ..self, assigned } }
 

@@ -7,6 +7,7 @@ pub data TripView is Json {
   status: Text,
   flagged: Bool,
   class: Text,
+  assigned_class: Text?,
   from: Text,
   to: Text,
   pickup_at: Moment,
@@ -27,6 +28,7 @@ pub fn view(id: Str, trip: Trip) -> TripView {
     status: status(trip.stage),
     flagged: trip.is_flagged(),
     class: trip.itinerary.class,
+    assigned_class: trip.assigned,
     from: trip.itinerary.from,
     to: trip.itinerary.to,
     pickup_at: trip.itinerary.starts,
