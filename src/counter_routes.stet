@@ -1,13 +1,22 @@
 // The routes for the staff at the counter.
+import error
 import json { Json }
-import server/http { Request }
+import server/http { Request, Response }
 import server/verbs { Verbs }
 import ./access { Agent }
+import ./counter
+import ./fleet { Code, Plate }
 import ./paging { Paging }
-import ./state { database }
+import ./state { database, State }
 import ./trip_view { TripView }
 
-pub fn add_routes(edit router: http.Router<Text>) { router.read("GET /flagged", list_flagged) }
+pub fn add_routes(edit router: http.Router<Text>) {
+  router.read("GET /flagged", list_flagged)
+  router.read("GET /branches/:code/trips", list_open)
+  router.read("GET /trips/:id", show)
+  router.write("POST /trips/:id/pickup", pick_up)
+  router.write("POST /trips/:id/return", take_back)
+}
 
 data Trips is Json { trips: List<TripView>, next: Text? }
 
@@ -17,5 +26,42 @@ fn list_flagged(_: Agent, request: Request, paging: Paging) -> Trips {
     rows = state.fleet.trips.all_by(it => it.flagged)
     page = rows.page(paging.cursor, paging.limit, (id, trip) => trip_view.view(id, trip))
     Trips { trips: page.items, next: page.next }
+  })
+}
+
+// Those that start or end at the branch and aren't over, from the earliest pickup.
+fn list_open(_: Agent, request: Request, code: Code, paging: Paging) -> Trips {
+  database.read(request, state => {
+    _ = error.found(state.fleet.branches.get(code))
+    rows = state.fleet.trips.all_by(it => it.open_at).under(code)
+    page = rows.page(paging.cursor, paging.limit, (id, trip) => trip_view.view(id, trip))
+    Trips { trips: page.items, next: page.next }
+  })
+}
+
+fn view(state: State, id: Str) -> TripView {
+  trip_view.view(id, error.found(state.fleet.trips.get(id)))
+}
+
+fn show(_: Agent, request: Request, id: Str) -> TripView {
+  database.read(request, state => view(state, id))
+}
+
+data PickupForm is Json { plate: Plate }
+
+fn pick_up(agent: Agent, request: Request, id: Str, form: PickupForm) -> Response {
+  database.write(request, agent.caller, (state, tx) => {
+    counter.pick_up(edit state.fleet, id, form.plate, tx.now)
+    http.json_of(200, view(state, id))
+  })
+}
+
+data ReturnForm is Json { branch: Code }
+
+fn take_back(agent: Agent, request: Request, id: Str, form: ReturnForm) -> Response {
+  database.write(request, agent.caller, (state, tx) => {
+    state.fleet.check_branch("branch", form.branch)
+    counter.take_back(edit state.fleet, id, form.branch, tx.now)
+    http.json_of(200, view(state, id))
   })
 }

@@ -1,4 +1,5 @@
-// What can happen to a trip. Each function fails with the reply for the client if it's refused.
+// What can happen to the fleet, and to a trip before its pickup. Each function fails with the reply
+// for the client if it's refused.
 import error
 import ./fleet { Class, Fleet, Vehicle }
 import ./itinerary { Itinerary }
@@ -8,16 +9,16 @@ import ./trip { Stage, Trip }
 
 const hold_lifetime = 15m
 
-fn no_vehicle() -> error.Error {
+pub fn no_vehicle() -> error.Error {
   error.conflict("a branch would be left short of a vehicle", code: "no_vehicle")
 }
 
-fn wrong_status() -> error.Error {
+pub fn wrong_status() -> error.Error {
   error.conflict("its status doesn't allow that", code: "wrong_status")
 }
 
 // The job that acts on a deadline can run late, so each action checks the deadline too.
-fn upcoming(fleet: Fleet, id: Str, now: Moment) -> Trip {
+pub fn upcoming(fleet: Fleet, id: Str, now: Moment) -> Trip {
   claim if succeeds {
     result.is_upcoming() and not (result.stage is :held(until) and now >= until)
   }
@@ -29,7 +30,7 @@ fn upcoming(fleet: Fleet, id: Str, now: Moment) -> Trip {
 }
 
 // Saves a trip, and then mends any shortage that causes and offers any vehicle that it frees.
-fn save(edit fleet: Fleet, id: Str, trip: Trip, now: Moment) {
+pub fn save(edit fleet: Fleet, id: Str, trip: Trip, now: Moment) {
   var pools = trip.pools()
   if fleet.trips.get(id) is some(before) { pools += before.pools() }
   fleet.trips.put(id, trip)
@@ -96,7 +97,8 @@ pub fn add_vehicle(edit fleet: Fleet, plate: Str, pool: Pool, now: Moment) {
 
 // A wreck is a fact, so this isn't refused for the sake of a booking that needs the vehicle.
 pub fn retire_vehicle(edit fleet: Fleet, plate: Str, now: Moment) {
-  pool = error.found(error.found(fleet.vehicles.get(plate)).pool())
+  pool = error.found(fleet.vehicles.get(plate)).pool()
+    else fail error.conflict("that vehicle is out, so record its return first", code: "vehicle_out")
   fleet.vehicles.remove(plate)
   planner.settle(edit fleet, [pool], now)
 }

@@ -21,28 +21,36 @@ pub data Branch { name: Name }
 // A class with a greater rank is an upgrade. Two of the same rank never stand in for each other.
 pub data Class { name: Name, rank: Int, rates: Rates }
 
-pub type Place = parked(branch: Text)
+pub type Place = parked(branch: Text) | cleaning(branch: Text, until: Moment) | out(trip: Text)
 pub data Vehicle { class: Text, place: Place }
 
-// The stock that the vehicle is part of.
+// The stock that the vehicle is part of. One that's out is counted by its trip instead.
 pub fn Vehicle.pool(self) -> Pool? {
   match @place {
-    :parked(branch) => Pool { branch, class: @class }
+    :parked(branch) | :cleaning(branch, _) => Pool { branch, class: @class }
+    :out(_) => none
   }
 }
 
-pub data VehicleIndexes { pool: store.Index<Pool> }
+// When a vehicle that's at a branch can go out.
+pub fn Vehicle.ready_at(self) -> Moment {
+  if @place is :cleaning(_, until) { until } else { Moment.epoch() }
+}
+
+pub data VehicleIndexes { pool: store.Index<Pool>, cleaned: store.Due }
 
 pub VehicleIndexes is store.Indexes<Text, Vehicle> {
   fn add_keys(edit self, _plate: Text, vehicle: Vehicle) {
     if vehicle.pool() is some(pool) { @pool.add(pool) }
+    if vehicle.place is :cleaning(_, until) { @cleaned.add(until) }
   }
 }
 
 pub data TripIndexes {
   pool: store.Index<Pool>,
   deadline: store.Due,
-  flagged: store.Index<Moment>,  // by pickup
+  open_at: store.Index<(Text, Moment)>,  // by either branch, and pickup
+  flagged: store.Index<Moment>,          // by pickup
   // the branches where a change might get it a vehicle, or a lower class
   waiting_at: store.Index<Text>,
 }
@@ -51,6 +59,11 @@ pub TripIndexes is store.Indexes<Text, Trip> {
   fn add_keys(edit self, _id: Text, trip: Trip) {
     for pool in trip.pools() { @pool.add(pool) }
     @deadline.add(trip.deadline())
+    if trip.is_open() {
+      @open_at.add((trip.itinerary.from, trip.itinerary.starts))
+      @open_at.add((trip.itinerary.to, trip.itinerary.starts))
+    }
+
     if trip.is_flagged() { @flagged.add(trip.itinerary.starts) }
     if trip.is_waiting() {
       @waiting_at.add(trip.itinerary.from)
@@ -106,8 +119,8 @@ pub fn Fleet.waiting_trips(self) -> Map<Text, Trip> {
 
 pub fn Fleet.timeline(self, pool: Pool, basis: Basis, now: Moment) -> Timeline {
   var moves = List<Move>()
-  for _ in @vehicles.all_with_key(it => it.pool, pool) {
-    moves.push(Move { at: Moment.epoch(), count: 1 })
+  for row in @vehicles.all_with_key(it => it.pool, pool) {
+    moves.push(Move { at: row.value().ready_at(), count: 1 })
   }
 
   for row in @trips.all_with_key(it => it.pool, pool) { moves += row.value().moves(pool, basis) }

@@ -1,9 +1,10 @@
 // Tests that find every route by themselves.
+import json
 import server/access_test { Customer }
 import server/request_search
 import server/scenarios
 import ./scenes {
-  hold, post_vehicle, put_class, quote, quote_json, sign_in_as, sign_up, with_server,
+  book, hold, post_vehicle, put_class, quote, quote_json, sign_in_as, sign_up, with_server,
 }
 
 with scenarios
@@ -20,6 +21,12 @@ fn set_up_customer(name: Str) -> Customer {
   _ = customer.post("/bookings/{booking}/confirm", "")
   longer = quote_json(quote(customer, "compact", "north", "south", 10, 13))
   _ = customer.post("/bookings/{booking}/change", longer)
+
+  plate = "V-{name.upper_ascii()}"
+  _ = post_vehicle(owner, plate, "van", "north")
+  walk_in = book(customer, "van", "north", "south", 9, 12)
+  _ = owner.post("/trips/{walk_in}/pickup", json.object().put("plate", plate).finish())
+  _ = owner.post("/trips/{walk_in}/return", `{"branch":"south"}`)
   Customer {
     people: [customer],
     staff: [owner],
@@ -30,6 +37,8 @@ fn set_up_customer(name: Str) -> Customer {
       "/vehicles/*",
       "/stock/*",
       "/flagged",
+      "/trips/*",
+      "GET /branches/:code/trips",
     ],
     leavers: [(spare, spare.new_request("POST", "/logout", ""))],
   }

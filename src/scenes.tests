@@ -98,3 +98,11 @@ pub fn book(by: TestClient, class: Str, from: Str, to: Str, starts: Int, ends: I
   expect by.post("/bookings/{id}/confirm", "").text_at("status") == "confirmed"
   id
 }
+
+pub fn Company.pick_up(self, id: Str, plate: Str) -> Reply {
+  @agent.post("/trips/{id}/pickup", json.object().put("plate", plate).finish())
+}
+
+pub fn Company.take_back(self, id: Str, branch: Str) -> Reply {
+  @agent.post("/trips/{id}/return", json.object().put("branch", branch).finish())
+}

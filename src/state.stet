@@ -87,6 +87,11 @@ pub State is saved_state.Stored {
 
     in_order = trips.all_changes(before.fleet.trips, (_, was, now) => may_follow(was, now, tx.now))
     tx.guard_rule("a trip's stages come in order", in_order)
+
+    only_staff = tx.role >= access.agent_role
+      or trips.all_changes(before.fleet.trips, (_, was, now) => plate_out(was) == plate_out(now))
+    tx.guard_rule("only staff record a pickup or a return", only_staff)
+    tx.guard_rule("a vehicle is on one trip at a time", is_lent_once(before.fleet, after.fleet))
     tx.guard_rule("no stock drops below zero", has_no_shortage(before.fleet, after.fleet, tx.now))
     tx.guard_rule("nobody is given a lower class", has_no_downgrade(before.fleet, after.fleet))
   }
@@ -96,10 +101,28 @@ fn may_follow(before: Trip?, after: Trip?, now: Moment) -> Bool {
   next = after?.stage else return false
   previous = before?.stage else return next is :held(_)
   match previous {
-    :held(until) => next is not :confirmed or now < until
-    :confirmed => next is :confirmed | :canceled
-    :expired | :canceled => false
+    :held(until) => next is :held(_) | :expired | :canceled or (next is :confirmed and now < until)
+    :confirmed => next is :confirmed | :picked_up(_) | :canceled
+    :picked_up(_) => next is :picked_up(_) | :returned(_)
+    :returned(_) | :expired | :canceled => false
   }
+}
+
+fn plate_out(trip: Trip?) -> Text? {
+  if trip?.stage is some(:picked_up(outing)) { outing.plate } else { none }
+}
+
+// A trip that's out has a vehicle that names that trip, and so no other.
+fn is_lent_once(before: Fleet, after: Fleet) -> Bool {
+  has_its_vehicle = after.trips.all_changes(before.trips, (id, _, now) => {
+    plate = plate_out(now) else return true
+    after.vehicles.get(plate)?.place == some(:out(id))
+  })
+
+  has_its_vehicle and after.vehicles.all_changes(before.vehicles, (plate, was, now) => {
+    some(:out(id)) = was?.place else return true
+    now?.place == was?.place or plate_out(after.trips.get(id)) != plate
+  })
 }
 
 // Works out again each stock that a changed vehicle or trip counts in, or did before.

@@ -2,7 +2,7 @@
 // would notice if a rule were weakened or removed.
 import ./fleet { Branch, Vehicle }
 import ./small_fleet { hour, ranked }
-import ./trip { Stage }
+import ./trip { Outing, Stage }
 
 // North's one van is on hold for Ann, who also has a quote for 9,000.
 fn sample_state() -> State {
@@ -116,4 +116,24 @@ test "nobody is given a lower class" {
   state.fleet.trips.put("t", in_bus)
   expect refusal_from(state, hour(0), "max", 2, next => next.fleet.classes.put("van", ranked(3)))
     == rule
+}
+
+const picked_up = Stage.picked_up(Outing { plate: "V-1", expected: hour(5) })
+
+fn hand_over(edit state: State, id: Str) {
+  state.fleet.trips.put(id, sample_trip(picked_up))
+  state.fleet.vehicles.put("V-1", Vehicle { class: "van", place: :out(id) })
+}
+
+test "only staff hand over a vehicle, and to one trip at a time" {
+  rule = "a vehicle is on one trip at a time"
+  var state = sample_state()
+  set_stage(edit state, :confirmed)
+  expect refusal_from(state, hour(1), "al", 1, next => hand_over(edit next, "t")) == ""
+  expect refusal_from(state, hour(1), "ann", 0, next => hand_over(edit next, "t"))
+    == "only staff record a pickup or a return"
+
+  hand_over(edit state, "other")
+  expect refusal_from(state, hour(1), "al", 1, next => hand_over(edit next, "t")) == rule
+  expect refusal_from(state, hour(1), "al", 1, next => set_stage(edit next, picked_up)) == rule
 }

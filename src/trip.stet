@@ -6,13 +6,25 @@ import ./stock { Move, Pool, stock_at }
 // A vehicle can't go out again for this long after it's returned.
 pub const cleaning_time = 1h
 
-pub type Stage = held(until: Moment) | confirmed | expired | canceled
+pub type Stage =
+  | held(until: Moment)
+  | confirmed
+  | picked_up(Outing)
+  | returned(Return)
+  | expired
+  | canceled
+
+// The stock counts on the vehicle being back at `expected`.
+pub data Outing { plate: Text, expected: Moment }
+pub data Return { plate: Text, branch: Text, at: Moment }
 
 // `assigned` is the class that it will get, or none if there's no vehicle for it.
 pub data Trip { itinerary: Itinerary, stage: Stage, assigned: Text? }
 
 // Whether its vehicle has yet to be picked up.
 pub fn Trip.is_upcoming(self) -> Bool { @stage is :held(_) | :confirmed }
+
+pub fn Trip.is_open(self) -> Bool { @is_upcoming() or @stage is :picked_up(_) }
 
 pub fn Trip.is_held(self) -> Bool { @stage is :held(_) }
 
@@ -27,7 +39,7 @@ pub fn Trip.with_class(self, take assigned: Text?) -> Trip { Trip { ..self, assi
 pub fn Trip.deadline(self) -> Moment? {
   match @stage {
     :held(until) => until
-    :confirmed | :expired | :canceled => none
+    :confirmed | :picked_up(_) | :returned(_) | :expired | :canceled => none
   }
 }
 
@@ -36,7 +48,7 @@ pub fn Trip.deadline(self) -> Moment? {
 pub type Basis = promised | wanted
 
 fn Trip.counted_class(self, basis: Basis) -> Str? {
-  if not @is_upcoming() { return none }
+  if not @is_open() { return none }
   if @assigned is some(class) { return class }
   if basis is :wanted { @itinerary.class } else { none }
 }
@@ -50,6 +62,7 @@ pub fn Trip.pools(self) -> List<Pool> {
 // When others can count on having its vehicle. If it goes one way, they can't while it's flagged,
 // or only held, since they'd be stranded if the hold ran out.
 fn Trip.ready_again(self) -> Moment? {
+  if @stage is :picked_up(outing) { return outing.expected + cleaning_time }
   is_sure = @stage is :confirmed and @assigned is not none
   if is_sure or not @itinerary.is_one_way() { @itinerary.ends + cleaning_time } else { none }
 }
@@ -57,7 +70,10 @@ fn Trip.ready_again(self) -> Moment? {
 pub fn Trip.moves(self, pool: Pool, basis: Basis) -> List<Move> {
   var moves = List<Move>()
   if @counted_class(basis) != pool.class { return moves }
-  if pool.branch == @itinerary.from { moves.push(Move { at: @itinerary.starts, count: -1 }) }
+  if pool.branch == @itinerary.from and @is_upcoming() {
+    moves.push(Move { at: @itinerary.starts, count: -1 })
+  }
+
   if pool.branch == @itinerary.to and @ready_again() is some(at) {
     moves.push(Move { at, count: 1 })
   }
@@ -84,15 +100,29 @@ pub proof fn confirmed_trip_moves_one_vehicle(trip: Trip, pool: Pool, time: Mome
     == (if is_back { 1 } else { 0 }) - (if has_left { 1 } else { 0 })
 }
 
+// Once a vehicle is out, it's in no stock until an hour after it's expected back.
+pub proof fn vehicle_on_the_road_is_not_counted(trip: Trip, pool: Pool, time: Moment) {
+  claim if trip.stage is :picked_up(outing) {
+    stock_at(trip.moves(pool, :promised), time)
+      == if trip.assigned == pool.class
+          and pool.branch == trip.itinerary.to
+          and time >= outing.expected + 1h {
+            1
+          } else {
+            0
+          }
+  }
+}
+
 // Nobody depends on a hold: however it ends, no stock is lower at any moment.
 pub proof fn ending_a_hold_strands_nobody(hold: Trip, next: Stage, pool: Pool, time: Moment) {
-  require hold.stage is :held(_)
+  require hold.stage is :held(_) and next is :confirmed | :expired | :canceled
   claim stock_at(Trip { ..hold, stage: next }.moves(pool, :promised), time)
     >= stock_at(hold.moves(pool, :promised), time)
 }
 
 pub proof fn ended_trip_keeps_no_vehicle(trip: Trip, pool: Pool, basis: Basis) {
-  claim if trip.stage is :expired | :canceled { trip.moves(pool, basis).is_empty() }
+  claim if trip.stage is :returned(_) | :expired | :canceled { trip.moves(pool, basis).is_empty() }
 }
 
 // So a stock that's worked out from the trips in its index misses none.

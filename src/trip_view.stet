@@ -13,17 +13,23 @@ pub data TripView is Json {
   pickup_at: Moment,
   return_at: Moment,
   hold_expires_at: Moment?,
+  plate: Text? = none,
+  expected_at: Moment? = none,
+  returned_at: Moment? = none,
+  returned_to: Text? = none,
 }
 
 table status(stage: Stage) -> Str {
-  :held(_)   => "held"
-  :confirmed => "confirmed"
-  :expired   => "expired"
-  :canceled  => "canceled"
+  :held(_)      => "held"
+  :confirmed    => "confirmed"
+  :picked_up(_) => "picked_up"
+  :returned(_)  => "returned"
+  :expired      => "expired"
+  :canceled     => "canceled"
 }
 
 pub fn view(id: Str, trip: Trip) -> TripView {
-  TripView {
+  shown = TripView {
     id,
     status: status(trip.stage),
     flagged: trip.is_flagged(),
@@ -34,5 +40,16 @@ pub fn view(id: Str, trip: Trip) -> TripView {
     pickup_at: trip.itinerary.starts,
     return_at: trip.itinerary.ends,
     hold_expires_at: if trip.stage is :held(until) { until } else { none },
+  }
+
+  match trip.stage {
+    :picked_up(outing) => TripView { ..shown, plate: outing.plate, expected_at: outing.expected }
+    :returned(back) => TripView {
+      ..shown,
+      plate: back.plate,
+      returned_at: back.at,
+      returned_to: back.branch,
+    }
+    :held(_) | :confirmed | :expired | :canceled => shown
   }
 }

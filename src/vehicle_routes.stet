@@ -23,6 +23,8 @@ data Vehicles is Json { vehicles: List<VehicleView>, next: Text? }
 fn view(plate: Str, vehicle: Vehicle) -> VehicleView {
   status = match vehicle.place {
     :parked(_) => "ready"
+    :cleaning(_, _) => "cleaning"
+    :out(_) => "out"
   }
 
   VehicleView { plate, class: vehicle.class, status, branch: vehicle.pool()?.branch }

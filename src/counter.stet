@@ -1,0 +1,71 @@
+// What happens to a trip and its vehicle from the pickup on.
+import error
+import ./dispatch { no_vehicle, wrong_status }
+import ./fleet { Fleet, Vehicle }
+import ./itinerary { Itinerary }
+import ./planner
+import ./stock { Pool }
+import ./trip { cleaning_time, Outing, Return, Trip }
+
+const earliest_pickup = 1h  // before the booked time
+
+pub fn pick_up(edit fleet: Fleet, id: Str, plate: Str, now: Moment) {
+  trip = dispatch.upcoming(fleet, id, now)
+  if trip.is_held() { fail wrong_status() }
+  class = trip.assigned else fail no_vehicle()
+  if now < trip.itinerary.starts { check_early_pickup(fleet, trip, now) }
+
+  vehicle = error.check_field("plate", fleet.vehicles.get(plate), "isn't a vehicle")
+  if vehicle.pool() != Pool { branch: trip.itinerary.from, class } or now < vehicle.ready_at() {
+    fail error.conflict(
+      "it needs a clean vehicle of its assigned class, at its branch",
+      code: "wrong_vehicle",
+    )
+  }
+
+  fleet.vehicles.put(plate, Vehicle { ..vehicle, place: :out(id) })
+  outing = Outing { plate, expected: trip.itinerary.ends }
+  dispatch.save(edit fleet, id, Trip { ..trip, stage: :picked_up(outing) }, now)
+}
+
+// The vehicle on the lot may be promised to someone else until the booked time.
+fn check_early_pickup(fleet: Fleet, trip: Trip, now: Moment) {
+  if now < trip.itinerary.starts - earliest_pickup {
+    fail error.conflict("the pickup is more than an hour away", code: "too_early")
+  }
+
+  earlier = Trip { ..trip, itinerary: Itinerary { ..trip.itinerary, starts: now } }
+  if not planner.fits(fleet, trip, earlier, now) { fail no_vehicle() }
+}
+
+fn picked_up(fleet: Fleet, id: Str) -> (Trip, Outing) {
+  trip = error.found(fleet.trips.get(id))
+  :picked_up(outing) = trip.stage else fail wrong_status()
+  (trip, outing)
+}
+
+// A return is recorded whenever and wherever it happens, even if that leaves a branch short.
+pub fn take_back(edit fleet: Fleet, id: Str, branch: Str, now: Moment) {
+  (trip, outing) = picked_up(fleet, id)
+  vehicle = fleet.vehicles.get(outing.plate) else panic("a vehicle that's out can't be retired")
+  fleet.vehicles.put(outing.plate, Vehicle {
+    ..vehicle,
+    place: :cleaning(branch, now + cleaning_time),
+  })
+
+  fleet.trips.put(id, Trip {
+    ..trip,
+    stage: :returned(Return { plate: outing.plate, branch, at: now }),
+  })
+
+  planner.settle(edit fleet, trip.pools() + [Pool { branch, class: vehicle.class }], now)
+}
+
+// This changes no stock, but it's when a flagged customer who's at the counter can have the
+// vehicle.
+pub fn finish_cleaning(edit fleet: Fleet, plate: Str, now: Moment) {
+  vehicle = fleet.vehicles.get(plate) else panic("a vehicle that's due is there")
+  pool = vehicle.pool() else panic("a vehicle is cleaned at a branch")
+  fleet.vehicles.put(plate, Vehicle { ..vehicle, place: :parked(pool.branch) })
+  planner.settle(edit fleet, [pool], now)
+}

@@ -1,0 +1,83 @@
+import tasks
+import server/scenarios { move_clock, wait }
+import ./scenes { book, hold, open_company, sign_up, with_server }
+
+with scenarios
+
+test "a vehicle is picked up, returned, cleaned and picked up again" {
+  with_server(() => {
+    (company, ann, bo) = (open_company(), sign_up("ann"), sign_up("bo"))
+    company.add_vehicle("C-1", "compact", "north")
+    first = book(ann, "compact", "north", "south", 9, 10)
+    second = book(bo, "compact", "south", "south", 11, 12)
+    expect company.agent.get("/branches/north/trips").int_at("trips.size") == 1
+    expect company.agent.get("/branches/south/trips").int_at("trips.size") == 2
+
+    expect ann.post("/trips/{first}/pickup", `{"plate":"C-1"}`).status() == 403
+    expect company.take_back(first, "south").text_at("error") == "wrong_status"
+    expect company.pick_up(first, "C-1").text_at("status") == "picked_up"
+    expect ann.post("/bookings/{first}/cancel", "").text_at("error") == "wrong_status"
+    expect company.manager.delete("/vehicles/C-1").text_at("error") == "vehicle_out"
+    expect company.stock("north", "compact") == [0]
+
+    move_clock(30m)
+    expect company.take_back(first, "west").text_at("field") == "branch"
+    expect company.take_back(first, "south").text_at("status") == "returned"
+    expect company.take_back(first, "south").status() == 409
+    expect company.agent.get("/vehicles").text_at("vehicles.0.status") == "cleaning"
+    expect company.pick_up(second, "C-1").text_at("error") == "too_early"
+
+    move_clock(45m)
+    expect company.pick_up(second, "C-1").text_at("error") == "no_vehicle"
+    wait(16m)
+    expect company.agent.get("/vehicles").text_at("vehicles.0.status") == "ready"
+    expect company.pick_up(second, "C-1").text_at("plate") == "C-1"
+  })
+}
+
+test "a pickup needs a confirmed booking, and a clean vehicle of its class at its branch" {
+  with_server(() => {
+    (company, ann) = (open_company(), sign_up("ann"))
+    for plate in ["C-1", "C-2"] { company.add_vehicle(plate, "compact", "north") }
+    company.add_vehicle("C-3", "compact", "south")
+    company.add_vehicle("V-1", "van", "north")
+    earlier = book(ann, "compact", "north", "north", 9, 10)
+    expect company.pick_up(earlier, "C-1").status() == 200
+    expect company.take_back(earlier, "north").status() == 200
+
+    id = hold(ann, "compact", "north", "south", 9, 12).text_at("id")
+    expect company.pick_up(id, "C-2").text_at("error") == "wrong_status"
+    expect ann.post("/bookings/{id}/confirm", "").status() == 200
+    for plate in ["C-1", "C-3", "V-1"] {
+      expect company.pick_up(id, plate).text_at("error") == "wrong_vehicle"
+    }
+
+    expect company.pick_up(id, "X-1").text_at("field") == "plate"
+    expect company.pick_up(id, "C-2").status() == 200
+  })
+}
+
+test "a return to the wrong branch upgrades whoever was counting on it" {
+  with_server(() => {
+    (company, ann, bo) = (open_company(), sign_up("ann"), sign_up("bo"))
+    company.add_vehicle("C-1", "compact", "north")
+    company.add_vehicle("V-1", "van", "south")
+    first = book(ann, "compact", "north", "south", 9, 12)
+    second = book(bo, "compact", "south", "south", 20, 22)
+    expect company.pick_up(first, "C-1").status() == 200
+    expect company.take_back(first, "north").text_at("returned_to") == "north"
+    expect company.agent.get("/trips/{second}").text_at("assigned_class") == "van"
+    expect company.stock("north", "compact") == [0, 1]
+  })
+}
+
+test "when two agents hand over the same vehicle at once, one is refused" {
+  with_server(() => {
+    (company, ann) = (open_company(), sign_up("ann"))
+    for plate in ["C-1", "C-2"] { company.add_vehicle(plate, "compact", "north") }
+    ids = List.filled_by(2, _ => book(ann, "compact", "north", "south", 9, 12))
+    statuses =
+      simulate(only: [], () => tasks.map_index(2, i => company.pick_up(ids[i], "C-1").status()))
+    expect statuses.sorted() == [200, 409]
+  })
+}
