@@ -24,7 +24,7 @@ pub fn pick_up(edit fleet: Fleet, id: Str, plate: Str, now: Moment) {
   }
 
   fleet.vehicles.put(plate, Vehicle { ..vehicle, place: :out(id) })
-  outing = Outing { plate, expected: trip.itinerary.ends }
+  outing = Outing { plate, due: trip.itinerary.ends, expected: trip.itinerary.ends }
   dispatch.save(edit fleet, id, Trip { ..trip, stage: :picked_up(outing) }, now)
 }
 
@@ -42,6 +42,18 @@ fn picked_up(fleet: Fleet, id: Str) -> (Trip, Outing) {
   trip = error.found(fleet.trips.get(id))
   :picked_up(outing) = trip.stage else fail wrong_status()
   (trip, outing)
+}
+
+// Records a new time for the return, which may also be earlier than the last one.
+pub fn delay(edit fleet: Fleet, id: Str, due: Moment, now: Moment) {
+  (trip, outing) = picked_up(fleet, id)
+  itinerary.check_return_time(due, now)
+  dispatch.save(
+    edit fleet,
+    id,
+    Trip { ..trip, stage: :picked_up(Outing { ..outing, due, expected: due }) },
+    now,
+  )
 }
 
 // A return is recorded whenever and wherever it happens, even if that leaves a branch short.

@@ -15,6 +15,7 @@ pub fn add_routes(edit router: http.Router<Text>) {
   router.read("GET /branches/:code/trips", list_open)
   router.read("GET /trips/:id", show)
   router.write("POST /trips/:id/pickup", pick_up)
+  router.write("POST /trips/:id/delay", delay)
   router.write("POST /trips/:id/return", take_back)
 }
 
@@ -52,6 +53,15 @@ data PickupForm is Json { plate: Plate }
 fn pick_up(agent: Agent, request: Request, id: Str, form: PickupForm) -> Response {
   database.write(request, agent.caller, (state, tx) => {
     counter.pick_up(edit state.fleet, id, form.plate, tx.now)
+    http.json_of(200, view(state, id))
+  })
+}
+
+data DelayForm is Json { expected_at: Moment }
+
+fn delay(agent: Agent, request: Request, id: Str, form: DelayForm) -> Response {
+  database.write(request, agent.caller, (state, tx) => {
+    counter.delay(edit state.fleet, id, form.expected_at, tx.now)
     http.json_of(200, view(state, id))
   })
 }

@@ -81,3 +81,63 @@ test "when two agents hand over the same vehicle at once, one is refused" {
     expect statuses.sorted() == [200, 409]
   })
 }
+
+test "a late return upgrades the next customer, who pays what they were quoted" {
+  with_server(() => {
+    (company, ann, bo) = (open_company(), sign_up("ann"), sign_up("bo"))
+    company.add_vehicle("C-1", "compact", "north")
+    company.add_vehicle("V-1", "van", "south")
+    first = book(ann, "compact", "north", "south", 9, 10)
+    second = book(bo, "compact", "south", "south", 11, 14)
+    expect company.delay(first, 13).text_at("error") == "wrong_status"
+    expect company.pick_up(first, "C-1").status() == 200
+    expect company.delay(first, 8).text_at("error") == "bad_time"
+    expect company.delay(first, 13).text_at("expected_at") == "2027-03-01T13:00:00.000Z"
+
+    move_clock(2h)
+    expect company.pick_up(second, "V-1").status() == 200
+    expect company.take_back(second, "south").status() == 200
+    done = bo.get("/bookings/{second}")
+    expect done.text_at("assigned_class") == "van" and done.int_at("price_cents") == 4_000
+  })
+}
+
+test "an overdue vehicle is noticed with no word, and its next customer waits for it" {
+  with_server(() => {
+    (company, ann, bo) = (open_company(), sign_up("ann"), sign_up("bo"))
+    company.add_vehicle("C-1", "compact", "north")
+    first = book(ann, "compact", "north", "south", 9, 10)
+    second = book(bo, "compact", "south", "south", 11, 30)
+    expect company.pick_up(first, "C-1").status() == 200
+    wait(61m, jumps: 5)
+    expect company.agent.get("/flagged").text_at("trips.0.id") == second
+
+    wait(4h, jumps: 10)
+    expect company.take_back(first, "south").status() == 200
+    expect company.pick_up(second, "C-1").text_at("error") == "no_vehicle"
+    expect hold(ann, "compact", "south", "south", 16, 17).text_at("error") == "no_vehicle"
+
+    // Bo has two hours from when it's clean, though his booked time is long past.
+    wait(2h, jumps: 10)
+    expect company.pick_up(second, "C-1").status() == 200
+  })
+}
+
+test "a booking lapses two hours after its pickup time, or if it's flagged, at its return time" {
+  with_server(() => {
+    (company, ann, bo) = (open_company(), sign_up("ann"), sign_up("bo"))
+    company.add_vehicle("C-1", "compact", "north")
+    first = book(ann, "compact", "north", "south", 10, 20)
+    second = book(bo, "compact", "south", "south", 21, 30)
+    wait(179m, jumps: 5)
+    expect ann.get("/bookings/{first}").text_at("status") == "confirmed"
+
+    wait(2m)
+    expect ann.get("/bookings/{first}").text_at("status") == "lapsed"
+    expect company.stock("north", "compact") == [1]
+    wait(17h, jumps: 5)
+    expect bo.get("/bookings/{second}").json_at("flagged") == "true"
+    wait(1h, jumps: 5)
+    expect bo.get("/bookings/{second}").text_at("status") == "lapsed"
+  })
+}

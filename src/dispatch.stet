@@ -83,7 +83,14 @@ pub fn cancel(edit fleet: Fleet, id: Str, now: Moment) {
 
 pub fn pass_deadline(edit fleet: Fleet, id: Str, now: Moment) {
   trip = fleet.trips.get(id) else panic("a trip that's due is there")
-  save(edit fleet, id, Trip { ..trip, stage: :expired }, now)
+  stage: Stage = match trip.stage {
+    :held(_) => :expired
+    :confirmed => :lapsed
+    :picked_up(outing) => :picked_up(outing.overdue(now))
+    :returned(_) | :expired | :lapsed | :canceled => panic("a trip that's over has no deadline")
+  }
+
+  save(edit fleet, id, Trip { ..trip, stage }, now)
 }
 
 pub fn add_vehicle(edit fleet: Fleet, plate: Str, pool: Pool, now: Moment) {

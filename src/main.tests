@@ -26,6 +26,7 @@ fn set_up_customer(name: Str) -> Customer {
   _ = post_vehicle(owner, plate, "van", "north")
   walk_in = book(customer, "van", "north", "south", 9, 12)
   _ = owner.post("/trips/{walk_in}/pickup", json.object().put("plate", plate).finish())
+  _ = owner.post("/trips/{walk_in}/delay", `{"expected_at":"2027-03-02T09:00:00Z"}`)
   _ = owner.post("/trips/{walk_in}/return", `{"branch":"south"}`)
   Customer {
     people: [customer],

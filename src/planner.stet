@@ -113,7 +113,8 @@ fn Planner.improve(edit self, edit fleet: Fleet, id: Str, trip: Trip) {
 }
 
 fn Planner.try_assign(edit self, edit fleet: Fleet, id: Str, trip: Trip, class: Str) -> Bool {
-  moved = trip.with_class(class)
+  var moved = trip.with_class(class)
+  if trip.is_flagged() { moved.unflagged_at = @now }
   if not @fits(fleet, trip, moved) { return false }
   @save(edit fleet, id, trip, moved)
   true

@@ -106,3 +106,7 @@ pub fn Company.pick_up(self, id: Str, plate: Str) -> Reply {
 pub fn Company.take_back(self, id: Str, branch: Str) -> Reply {
   @agent.post("/trips/{id}/return", json.object().put("branch", branch).finish())
 }
+
+pub fn Company.delay(self, id: Str, until: Int) -> Reply {
+  @agent.post("/trips/{id}/delay", json.object().put("expected_at", "{hour(until)}").finish())
+}

@@ -102,9 +102,9 @@ fn may_follow(before: Trip?, after: Trip?, now: Moment) -> Bool {
   previous = before?.stage else return next is :held(_)
   match previous {
     :held(until) => next is :held(_) | :expired | :canceled or (next is :confirmed and now < until)
-    :confirmed => next is :confirmed | :picked_up(_) | :canceled
+    :confirmed => next is :confirmed | :picked_up(_) | :lapsed | :canceled
     :picked_up(_) => next is :picked_up(_) | :returned(_)
-    :returned(_) | :expired | :canceled => false
+    :returned(_) | :expired | :lapsed | :canceled => false
   }
 }
 

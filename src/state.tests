@@ -118,7 +118,7 @@ test "nobody is given a lower class" {
     == rule
 }
 
-const picked_up = Stage.picked_up(Outing { plate: "V-1", expected: hour(5) })
+const picked_up = Stage.picked_up(Outing { plate: "V-1", due: hour(5), expected: hour(5) })
 
 fn hand_over(edit state: State, id: Str) {
   state.fleet.trips.put(id, sample_trip(picked_up))

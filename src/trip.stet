@@ -6,20 +6,29 @@ import ./stock { Move, Pool, stock_at }
 // A vehicle can't go out again for this long after it's returned.
 pub const cleaning_time = 1h
 
+const latest_pickup = 2h  // after the booked time
+const shortest_assumed_delay = 30m
+
 pub type Stage =
   | held(until: Moment)
   | confirmed
   | picked_up(Outing)
   | returned(Return)
   | expired
+  | lapsed  // confirmed, but never picked up
   | canceled
 
-// The stock counts on the vehicle being back at `expected`.
-pub data Outing { plate: Text, expected: Moment }
+// `due` is the booked return, or the last one that an agent recorded. The stock counts on
+// `expected`, which is later if the vehicle is overdue.
+pub data Outing { plate: Text, due: Moment, expected: Moment }
 pub data Return { plate: Text, branch: Text, at: Moment }
 
-// `assigned` is the class that it will get, or none if there's no vehicle for it.
-pub data Trip { itinerary: Itinerary, stage: Stage, assigned: Text? }
+pub data Trip {
+  itinerary: Itinerary,
+  stage: Stage,
+  assigned: Text?,  // the class that it gets, or none if there's no vehicle for it
+  unflagged_at: Moment = Moment.epoch(),  // when it last got a vehicle after having none
+}
 
 // Whether its vehicle has yet to be picked up.
 pub fn Trip.is_upcoming(self) -> Bool { @stage is :held(_) | :confirmed }
@@ -35,12 +44,25 @@ pub fn Trip.is_waiting(self) -> Bool { @is_upcoming() and @assigned != @itinerar
 
 pub fn Trip.with_class(self, take assigned: Text?) -> Trip { Trip { ..self, assigned } }
 
-// When it changes by itself, unless something else happens first.
+// When it changes by itself, unless something else happens first. No trip stays open past the time
+// that it's expected back, so the stock never counts a vehicle that should have come but hasn't.
 pub fn Trip.deadline(self) -> Moment? {
+  claim (result is not none) == @is_open()
+  claim if result is some(time) and @stage is :confirmed { time <= @itinerary.ends }
+
   match @stage {
     :held(until) => until
-    :confirmed | :picked_up(_) | :returned(_) | :expired | :canceled => none
+    :confirmed if @is_flagged() => @itinerary.ends  // It isn't the customer's fault that they wait.
+    :confirmed => min(max(@itinerary.starts, @unflagged_at) + latest_pickup, @itinerary.ends)
+    :picked_up(outing) => outing.expected
+    :returned(_) | :expired | :lapsed | :canceled => none
   }
+}
+
+// An overdue vehicle is taken to be as late again as it already is, so that one that's days late
+// isn't promised to anyone for this afternoon.
+pub fn Outing.overdue(self, now: Moment) -> Outing {
+  Outing { ..self, expected: now + max(now - @due, shortest_assumed_delay) }
 }
 
 // The stock that's `promised` leaves out flagged trips, and is never below zero. The stock that's
@@ -122,7 +144,9 @@ pub proof fn ending_a_hold_strands_nobody(hold: Trip, next: Stage, pool: Pool, t
 }
 
 pub proof fn ended_trip_keeps_no_vehicle(trip: Trip, pool: Pool, basis: Basis) {
-  claim if trip.stage is :returned(_) | :expired | :canceled { trip.moves(pool, basis).is_empty() }
+  claim if trip.stage is :returned(_) | :expired | :lapsed | :canceled {
+    trip.moves(pool, basis).is_empty()
+  }
 }
 
 // So a stock that's worked out from the trips in its index misses none.

@@ -29,3 +29,9 @@ test "a flagged trip is promised nothing and brings nothing, but still wants its
   expect flagged.moves(vans_at("north"), :wanted) == [leaves]
   expect flagged.moves(vans_at("south"), :wanted).is_empty()
 }
+
+test "an overdue vehicle is expected half an hour from now, or as late again as it is" {
+  outing = Outing { plate: "V-1", due: hour(10), expected: hour(10) }
+  expect outing.overdue(hour(10)).expected == hour(10) + 30m
+  expect outing.overdue(hour(34)).expected == hour(58)
+}

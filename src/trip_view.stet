@@ -25,6 +25,7 @@ table status(stage: Stage) -> Str {
   :picked_up(_) => "picked_up"
   :returned(_)  => "returned"
   :expired      => "expired"
+  :lapsed       => "lapsed"
   :canceled     => "canceled"
 }
 
@@ -50,6 +51,6 @@ pub fn view(id: Str, trip: Trip) -> TripView {
       returned_at: back.at,
       returned_to: back.branch,
     }
-    :held(_) | :confirmed | :expired | :canceled => shown
+    :held(_) | :confirmed | :expired | :lapsed | :canceled => shown
   }
 }
