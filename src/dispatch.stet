@@ -39,6 +39,7 @@ pub fn save(edit fleet: Fleet, id: Str, trip: Trip, now: Moment) {
 
 fn new_hold(itinerary: Itinerary, now: Moment) -> Trip {
   Trip {
+    kind: :booking,
     itinerary,
     stage: :held(min(now + hold_lifetime, itinerary.ends)),
     assigned: itinerary.class,
@@ -52,6 +53,12 @@ pub fn can_hold(fleet: Fleet, itinerary: Itinerary, now: Moment) -> Bool {
 pub fn hold(edit fleet: Fleet, id: Str, itinerary: Itinerary, now: Moment) {
   if not can_hold(fleet, itinerary, now) { fail no_vehicle() }
   save(edit fleet, id, new_hold(itinerary, now), now)
+}
+
+pub fn transfer(edit fleet: Fleet, id: Str, itinerary: Itinerary, now: Moment) {
+  trip = Trip { kind: :transfer, itinerary, stage: :confirmed, assigned: itinerary.class }
+  if not planner.fits(fleet, none, trip, now) { fail no_vehicle() }
+  save(edit fleet, id, trip, now)
 }
 
 // This needs no test of the stock, since confirming a hold lowers none.

@@ -102,6 +102,7 @@ pub fn Fleet.can_stand_in(self, booked: Str, given: Str) -> Bool {
 pub fn Fleet.classes_for(self, trip: Trip) -> List<Text> {
   claim every code in result { @can_stand_in(trip.itinerary.class, code) }
 
+  if trip.kind is :transfer { return [trip.itinerary.class] }
   allowed =
     @classes.all().to_list().filter(((code, _)) => @can_stand_in(trip.itinerary.class, code))
   allowed.sorted_by(((_, class)) => class.rank).map(((code, _)) => code)

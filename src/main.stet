@@ -18,6 +18,7 @@ import ./counter_routes
 import ./deadlines
 import ./quote_routes
 import ./state { database }
+import ./transfer_routes
 import ./vehicle_routes
 
 // Quotes and bookings can be read only through these. The rules show nothing to anyone, and the
@@ -35,6 +36,7 @@ fn add_routes(edit router: http.Router<Text>) {
   vehicle_routes.add_routes(edit router)
   quote_routes.add_routes(edit router)
   booking_routes.add_routes(edit router)
+  transfer_routes.add_routes(edit router)
   counter_routes.add_routes(edit router)
   deadlines.add_jobs(edit router)
   router.health("/healthz", () => true)

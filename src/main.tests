@@ -4,7 +4,8 @@ import server/access_test { Customer }
 import server/request_search
 import server/scenarios
 import ./scenes {
-  book, hold, post_vehicle, put_class, quote, quote_json, sign_in_as, sign_up, with_server,
+  book, hold, post_vehicle, put_class, quote, quote_json, sign_in_as, sign_up, transfer,
+  with_server,
 }
 
 with scenarios
@@ -28,6 +29,10 @@ fn set_up_customer(name: Str) -> Customer {
   _ = owner.post("/trips/{walk_in}/pickup", json.object().put("plate", plate).finish())
   _ = owner.post("/trips/{walk_in}/delay", `{"expected_at":"2027-03-02T09:00:00Z"}`)
   _ = owner.post("/trips/{walk_in}/return", `{"branch":"south"}`)
+
+  _ = post_vehicle(owner, "T-{name.upper_ascii()}", "van", "south")
+  moved = transfer(owner, "van", "south", "north", 30, 32).text_at("id")
+  _ = owner.post("/transfers/{moved}/cancel", "")
   Customer {
     people: [customer],
     staff: [owner],
@@ -39,6 +44,7 @@ fn set_up_customer(name: Str) -> Customer {
       "/stock/*",
       "/flagged",
       "/trips/*",
+      "/transfers/*",
       "GET /branches/:code/trips",
     ],
     leavers: [(spare, spare.new_request("POST", "/logout", ""))],

@@ -91,6 +91,11 @@ fn Planner.relieve(edit self, edit fleet: Fleet, pool: Pool, time: Moment) {
     }
   }
 
+  // A transfer that nobody is counting on gives way to a customer.
+  for (id, trip) in takers {
+    if trip.kind is :transfer and @try_assign(edit fleet, id, trip, none) { return }
+  }
+
   // Holds go without first, then upgrades, which never booked this class, then the latest pickup.
   (id, trip) = takers.max_by(
     ((id, trip)) => (trip.is_held(), trip.is_waiting(), trip.itinerary.starts, id[..])
@@ -98,10 +103,11 @@ fn Planner.relieve(edit self, edit fleet: Fleet, pool: Pool, time: Moment) {
   @save(edit fleet, id, trip, trip.with_class(none))
 }
 
-// In the order that they're served: confirmed before held, then by pickup, then as they were made.
+// In the order that they're served: bookings before transfers, confirmed before held, by pickup,
+// and then as they were made.
 fn waiting_at(fleet: Fleet, branch: Str) -> List<(Text, Trip)> {
   trips = fleet.trips.all_with_key(it => it.waiting_at, branch).to_list()
-  trips.sorted_by(((_, trip)) => (trip.is_held(), trip.itinerary.starts))
+  trips.sorted_by(((_, trip)) => (trip.kind is :transfer, trip.is_held(), trip.itinerary.starts))
 }
 
 // Gives a trip the lowest class that fits. An upgrade that's no longer needed is taken back, since
@@ -112,7 +118,7 @@ fn Planner.improve(edit self, edit fleet: Fleet, id: Str, trip: Trip) {
   }
 }
 
-fn Planner.try_assign(edit self, edit fleet: Fleet, id: Str, trip: Trip, class: Str) -> Bool {
+fn Planner.try_assign(edit self, edit fleet: Fleet, id: Str, trip: Trip, class: Text?) -> Bool {
   var moved = trip.with_class(class)
   if trip.is_flagged() { moved.unflagged_at = @now }
   if not @fits(fleet, trip, moved) { return false }

@@ -106,3 +106,20 @@ test "upgrades follow a change of rank, and an equal rank isn't one" {
   dispatch.set_class(edit fleet, "compact", ranked(5), hour(0))
   expect classes(fleet, ["ann"]) == "compact"
 }
+
+test "a transfer gives way to a customer, unless another is counting on it, and is never upgraded" {
+  for is_needed in [false, true] {
+    var fleet = fleet_of([("compact", "a"), ("compact", "a"), ("van", "a")])
+    dispatch.transfer(edit fleet, "move", plan("compact", "a", "b", 1, 2), hour(0))
+    book(edit fleet, "ann", plan("compact", "a", "a", 5, 9))
+    book(edit fleet, "bo", plan("van", "a", "a", 5, 9))
+    if is_needed { book(edit fleet, "cy", plan("compact", "b", "b", 5, 9)) }
+    dispatch.retire_vehicle(edit fleet, "0", hour(0))
+    expect classes(fleet, ["move", "ann"])
+      == if is_needed { "compact flagged" } else { "flagged compact" }
+
+    dispatch.cancel(edit fleet, "bo", hour(0))
+    expect classes(fleet, ["move", "ann"])
+      == if is_needed { "compact van" } else { "flagged compact" }
+  }
+}

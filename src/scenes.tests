@@ -110,3 +110,7 @@ pub fn Company.take_back(self, id: Str, branch: Str) -> Reply {
 pub fn Company.delay(self, id: Str, until: Int) -> Reply {
   @agent.post("/trips/{id}/delay", json.object().put("expected_at", "{hour(until)}").finish())
 }
+
+pub fn transfer(by: TestClient, class: Str, from: Str, to: Str, starts: Int, ends: Int) -> Reply {
+  by.post("/transfers", itinerary_json(class, from, to, hour(starts), hour(ends)))
+}

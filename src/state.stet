@@ -91,6 +91,12 @@ pub State is saved_state.Stored {
     only_staff = tx.role >= access.agent_role
       or trips.all_changes(before.fleet.trips, (_, was, now) => plate_out(was) == plate_out(now))
     tx.guard_rule("only staff record a pickup or a return", only_staff)
+
+    only_managers_transfer = is_manager or trips.all_changes(before.fleet.trips, (_, was, now) => {
+      now?.kind != some(:transfer) or (was is not none and now?.stage != some(:canceled))
+    })
+
+    tx.guard_rule("only a manager schedules or cancels a transfer", only_managers_transfer)
     tx.guard_rule("a vehicle is on one trip at a time", is_lent_once(before.fleet, after.fleet))
     tx.guard_rule("no stock drops below zero", has_no_shortage(before.fleet, after.fleet, tx.now))
     tx.guard_rule("nobody is given a lower class", has_no_downgrade(before.fleet, after.fleet))
@@ -99,7 +105,8 @@ pub State is saved_state.Stored {
 
 fn may_follow(before: Trip?, after: Trip?, now: Moment) -> Bool {
   next = after?.stage else return false
-  previous = before?.stage else return next is :held(_)
+  previous = before?.stage
+    else return next is :held(_) or (next is :confirmed and after?.kind == some(:transfer))
   match previous {
     :held(until) => next is :held(_) | :expired | :canceled or (next is :confirmed and now < until)
     :confirmed => next is :confirmed | :picked_up(_) | :lapsed | :canceled

@@ -64,7 +64,7 @@ test "a quote is made for its caller, and never edited" {
 }
 
 fn sample_trip(stage: Stage) -> Trip {
-  Trip { itinerary: sample_quote(0).itinerary, stage, assigned: "van" }
+  Trip { kind: :booking, itinerary: sample_quote(0).itinerary, stage, assigned: "van" }
 }
 
 fn reprice(edit state: State, owner: Str, price_cents: Int) {
@@ -136,4 +136,17 @@ test "only staff hand over a vehicle, and to one trip at a time" {
   hand_over(edit state, "other")
   expect refusal_from(state, hour(1), "al", 1, next => hand_over(edit next, "t")) == rule
   expect refusal_from(state, hour(1), "al", 1, next => set_stage(edit next, picked_up)) == rule
+}
+
+test "only a manager schedules or cancels a transfer" {
+  rule = "only a manager schedules or cancels a transfer"
+  transfer = Trip { ..sample_trip(:confirmed), kind: :transfer }
+  var state = sample_state()
+  set_stage(edit state, :canceled)
+  expect refusal_from(state, hour(0), "max", 2, next => next.fleet.trips.put("u", transfer)) == ""
+  expect refusal_from(state, hour(0), "al", 1, next => next.fleet.trips.put("u", transfer)) == rule
+
+  state.fleet.trips.put("u", transfer)
+  canceled = Trip { ..transfer, stage: :canceled }
+  expect refusal_from(state, hour(0), "al", 1, next => next.fleet.trips.put("u", canceled)) == rule
 }

@@ -23,7 +23,11 @@ pub type Stage =
 pub data Outing { plate: Text, due: Moment, expected: Moment }
 pub data Return { plate: Text, branch: Text, at: Moment }
 
+// A transfer is the company's own trip. It's never held, and never changes its class.
+pub type Kind = booking | transfer
+
 pub data Trip {
+  kind: Kind,
   itinerary: Itinerary,
   stage: Stage,
   assigned: Text?,  // the class that it gets, or none if there's no vehicle for it
@@ -66,18 +70,20 @@ pub fn Outing.overdue(self, now: Moment) -> Outing {
 }
 
 // The stock that's `promised` leaves out flagged trips, and is never below zero. The stock that's
-// `wanted` also takes off the vehicles that they're waiting for, so that nobody gets ahead of them.
+// `wanted` also takes off the vehicles that flagged bookings are waiting for, so that nobody gets
+// ahead of them.
 pub type Basis = promised | wanted
 
 fn Trip.counted_class(self, basis: Basis) -> Str? {
   if not @is_open() { return none }
   if @assigned is some(class) { return class }
-  if basis is :wanted { @itinerary.class } else { none }
+  if basis is :wanted and @kind is :booking { @itinerary.class } else { none }
 }
 
 // The stocks that it can count in. They may be the same one twice.
 pub fn Trip.pools(self) -> List<Pool> {
-  class = @counted_class(:wanted) else return []
+  if not @is_open() { return [] }
+  class = @assigned else @itinerary.class
   [Pool { branch: @itinerary.from, class }, Pool { branch: @itinerary.to, class }]
 }
 

@@ -2,7 +2,7 @@ fn hour(n: Int) -> Moment { Moment.epoch() + 1h * n }
 
 fn north_to(to: Str, stage: Stage) -> Trip {
   itinerary = Itinerary { class: "van", from: "north", to, starts: hour(10), ends: hour(12) }
-  Trip { itinerary, stage, assigned: "van" }
+  Trip { kind: :booking, itinerary, stage, assigned: "van" }
 }
 
 fn vans_at(branch: Str) -> Pool { Pool { branch, class: "van" } }

@@ -4,6 +4,7 @@ import ./trip { Stage, Trip }
 
 pub data TripView is Json {
   id: Text,
+  kind: Text,
   status: Text,
   flagged: Bool,
   class: Text,
@@ -32,6 +33,7 @@ table status(stage: Stage) -> Str {
 pub fn view(id: Str, trip: Trip) -> TripView {
   shown = TripView {
     id,
+    kind: trip.kind.name,
     status: status(trip.stage),
     flagged: trip.is_flagged(),
     class: trip.itinerary.class,
