@@ -1,5 +1,5 @@
 import tasks
-import server/scenarios { wait }
+import server/scenarios { kill, move_clock, Reply, start, TestClient, wait }
 import ./scenes { book, open_company, put_class, quote, quote_json, sign_up, with_server }
 
 with scenarios
@@ -186,5 +186,59 @@ test "a cancellation upgrades whoever was counting on its vehicle, at the price 
     expect upgraded.text_at("class") == "compact" and upgraded.text_at("assigned_class") == "van"
     expect upgraded.int_at("price_cents") == 4_000 and upgraded.json_at("flagged") == "false"
     expect company.stock("south", "van") == [1, 0, 1]
+  })
+}
+
+test "a hold that runs out while the server is down can't be confirmed" {
+  with_server(() => {
+    (company, ann) = (open_company(), sign_up("ann"))
+    company.add_vehicle("C-1", "compact", "north")
+    id = scenes.hold(ann, "compact", "north", "south", 10, 12).text_at("id")
+    kill()
+    move_clock(1h)
+    start([])
+    expect ann.post("/bookings/{id}/confirm", "").text_at("error") == "wrong_status"
+    wait(5s)
+    expect company.stock("north", "compact") == [1]
+  })
+}
+
+fn hold_with_key(client: TestClient, quoted: Str, key: Int) -> Reply {
+  client.with_header("idempotency-key", "key-{key}").post("/bookings", quoted)
+}
+
+// This runs many times, with a crash, a power loss, a full disk or a failed sync at each write.
+test "whatever fails, an acknowledged hold is kept, and retries don't overbook" {
+  with_server(() => {
+    (company, ann) = (open_company(), sign_up("ann"))
+    for plate in ["C-1", "C-2"] { company.add_vehicle(plate, "compact", "north") }
+    quotes = List.filled_by(3, _ => quote_json(quote(ann, "compact", "north", "south", 10, 12)))
+    replies = simulate(() => tasks.map_index(3, i => hold_with_key(ann, quotes[i], i)))
+
+    saved = ann.get("/bookings")
+    for reply in replies {
+      if reply.end is :status(201) { expect saved.contains(reply.text_at("id")) }
+    }
+
+    retries = tasks.map_index(3, i => hold_with_key(ann, quotes[i], i).status())
+    expect retries.sorted() == [201, 201, 409]
+    expect ann.get("/bookings").int_at("bookings.size") == 2
+    expect company.stock("north", "compact") == [2, 0]
+  })
+}
+
+test "whatever fails, a cancellation and the upgrade that it causes are saved together" {
+  with_server(() => {
+    (company, ann, bo) = (open_company(), sign_up("ann"), sign_up("bo"))
+    company.add_vehicle("C-1", "compact", "north")
+    company.add_vehicle("V-1", "van", "south")
+    first = book(ann, "compact", "north", "south", 10, 12)
+    second = book(bo, "compact", "south", "south", 20, 22)
+    reply = simulate(() => ann.post("/bookings/{first}/cancel", ""))
+
+    is_canceled = ann.get("/bookings/{first}").text_at("status") == "canceled"
+    if reply.end is :status(200) { expect is_canceled }
+    expect bo.get("/bookings/{second}").text_at("assigned_class")
+      == if is_canceled { "van" } else { "compact" }
   })
 }

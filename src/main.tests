@@ -30,6 +30,11 @@ fn set_up_customer(name: Str) -> Customer {
   _ = owner.post("/trips/{walk_in}/delay", `{"expected_at":"2027-03-02T09:00:00Z"}`)
   _ = owner.post("/trips/{walk_in}/return", `{"branch":"south"}`)
 
+  // This one stays out, so that there's always a trip to delay or return.
+  _ = post_vehicle(owner, "{plate}-2", "van", "north")
+  on_the_road = book(customer, "van", "north", "north", 9, 12)
+  _ = owner.post("/trips/{on_the_road}/pickup", json.object().put("plate", "{plate}-2").finish())
+
   _ = post_vehicle(owner, "T-{name.upper_ascii()}", "van", "south")
   moved = transfer(owner, "van", "south", "north", 30, 32).text_at("id")
   _ = owner.post("/transfers/{moved}/cancel", "")
