@@ -98,13 +98,11 @@ pub fn Fleet.can_stand_in(self, booked: Str, given: Str) -> Bool {
       and high.rank > low.rank)
 }
 
-// The classes that a trip may be given, in the order to try them: its own, and then upward.
-pub fn Fleet.classes_for(self, trip: Trip) -> List<Text> {
-  claim every code in result { @can_stand_in(trip.itinerary.class, code) }
+// The classes that a booking may be given, in the order to try them: its own, and then upward.
+pub fn Fleet.stand_ins(self, booked: Str) -> List<Text> {
+  claim every code in result { @can_stand_in(booked, code) }
 
-  if trip.kind is :transfer { return [trip.itinerary.class] }
-  allowed =
-    @classes.all().to_list().filter(((code, _)) => @can_stand_in(trip.itinerary.class, code))
+  allowed = @classes.all().to_list().filter(((code, _)) => @can_stand_in(booked, code))
   allowed.sorted_by(((_, class)) => class.rank).map(((code, _)) => code)
 }
 
@@ -118,12 +116,17 @@ pub fn Fleet.waiting_trips(self) -> Map<Text, Trip> {
   Map.of_pairs(@trips.all_by(it => it.waiting_at).to_list())
 }
 
-pub fn Fleet.timeline(self, pool: Pool, basis: Basis, now: Moment) -> Timeline {
+pub fn Fleet.vehicle_moves(self, pool: Pool) -> List<Move> {
   var moves = List<Move>()
   for row in @vehicles.all_with_key(it => it.pool, pool) {
     moves.push(Move { at: row.value().ready_at(), count: 1 })
   }
 
+  moves
+}
+
+pub fn Fleet.timeline(self, pool: Pool, basis: Basis, now: Moment) -> Timeline {
+  var moves = @vehicle_moves(pool)
   for row in @trips.all_with_key(it => it.pool, pool) { moves += row.value().moves(pool, basis) }
   Timeline(moves, now)
 }

@@ -1,6 +1,7 @@
 // Decides whether the fleet has a vehicle for a trip, and who is upgraded or flagged when it has
 // too few.
 import ./fleet { Fleet }
+import ./itinerary { Itinerary }
 import ./stock { Move, Pool, Timeline }
 import ./trip { Basis, Trip }
 
@@ -19,7 +20,7 @@ pub fn settle(edit fleet: Fleet, pools: [Pool], now: Moment) {
   for pool in pools { planner.note_change(pool) }
 
   while planner.unchecked.pop() is some(pool) {
-    if planner.timeline(fleet, pool, :promised).shortage() is some(time) {
+    if planner.projection(fleet, pool).promised.shortage() is some(time) {
       planner.relieve(edit fleet, pool, time)
     }
   }
@@ -29,41 +30,77 @@ pub fn settle(edit fleet: Fleet, pools: [Pool], now: Moment) {
   }
 }
 
-// This lasts for one call of `fits` or `settle`, and all of that call's edits go through `save`.
+// This lasts for one call of `fits` or `settle`. It reads each stock from the tables once, so all
+// of that call's edits have to go through `save`.
 type Planner {
   now: Moment,
-  timelines: Map<(Pool, Basis), Timeline> = Map(),  // those that are worked out and still true
+  projections: Map<Pool, Projection> = Map(),
+  stand_ins: Map<Text, List<Text>> = Map(),
   unchecked: List<Pool> = [],  // stocks that may be short
   unoffered: List<Text> = [],  // branches that may have something for those who are waiting
 }
 
-fn Planner.timeline(edit self, fleet: Fleet, pool: Pool, basis: Basis) -> edit Timeline {
+type Projection { trips: Map<Text, Trip>, promised: Timeline, wanted: Timeline }
+
+fn Projection.timeline(self, basis: Basis) -> edit Timeline {
+  match basis {
+    :promised => @promised
+    :wanted => @wanted
+  }
+}
+
+fn Planner.projection(edit self, fleet: Fleet, pool: Pool) -> edit Projection {
   now = @now
-  @timelines.get_or_insert_by((pool, basis), () => fleet.timeline(pool, basis, now))
+  @projections.get_or_insert_by(pool, () => {
+    trips = fleet.trips.all_with_key(it => it.pool, pool).to_map()
+    var promised = fleet.vehicle_moves(pool), wanted = copy promised
+    for _, trip in trips {
+      promised += trip.moves(pool, :promised)
+      wanted += trip.moves(pool, :wanted)
+    }
+
+    Projection { trips, promised: Timeline(promised, now), wanted: Timeline(wanted, now) }
+  })
 }
 
 fn Planner.note_change(edit self, pool: Pool) {
-  for basis in Basis.all { _ = @timelines.swap_remove((pool, basis)) }
   @unchecked.push_unique(pool)
   @unoffered.push_unique(pool.branch)
 }
 
 fn Planner.save(edit self, edit fleet: Fleet, id: Str, before: Trip, after: Trip) {
-  for pool in before.pools() + after.pools() { @note_change(pool) }
+  for pool in pools_of(before, after) {
+    @note_change(pool)
+    edit projection = @projections.get(pool) else continue
+    if after.pools().has(pool) {
+      projection.trips[id] = after
+    } else {
+      _ = projection.trips.swap_remove(id)
+    }
+
+    for basis in Basis.all {
+      for move in difference(before, after, pool, basis) { projection.timeline(basis).add(move) }
+    }
+  }
+
   fleet.trips.put(id, after)
 }
 
 fn Planner.fits(edit self, fleet: Fleet, replaced: Trip?, wanted: Trip) -> Bool {
-  var pools = wanted.pools()
-  if replaced is some(trip) { pools += trip.pools() }
-  for pool in pools {
+  for pool in pools_of(replaced, wanted) {
     for basis in Basis.all {
       change = difference(replaced, wanted, pool, basis)
-      if not @timeline(fleet, pool, basis).can_absorb(change) { return false }
+      if not @projection(fleet, pool).timeline(basis).can_absorb(change) { return false }
     }
   }
 
   true
+}
+
+fn pools_of(replaced: Trip?, wanted: Trip) -> List<Pool> {
+  var pools = wanted.pools()
+  if replaced is some(trip) { pools += trip.pools() }
+  Set.of(pools).keys()
 }
 
 // The moves that undo one trip and make the other.
@@ -79,15 +116,19 @@ fn difference(replaced: Trip?, wanted: Trip, pool: Pool, basis: Basis) -> List<M
 // Takes one trip out of a stock that's short at `time`. Nobody is flagged if anyone can be moved
 // to another class instead.
 fn Planner.relieve(edit self, edit fleet: Fleet, pool: Pool, time: Moment) {
-  var takers = fleet.trips.all_with_key(it => it.pool, pool).to_list()
-  takers.retain(((_, trip)) => trip.has_vehicle_from(pool, time))
+  var takers = @projection(fleet, pool).trips.filter_map((id, trip) => {
+    if trip.has_vehicle_from(pool, time) { (id, trip) } else { none }
+  })
 
-  // The latest pickup is the one that would find no vehicle. The sort is stable, so of several at
-  // that time, the first to book comes first.
-  takers.sort_by(((_, trip)) => (time - trip.itinerary.starts, trip.is_held()))
+  // The latest pickup is the one that would find no vehicle.
+  takers.sort_by(((id, trip)) => (time - trip.itinerary.starts, trip.is_held(), id[..]))
+  spare = fleet.classes.all().keys().filter(class => {
+    @projection(fleet, Pool { ..pool, class }).promised.has_at_least(1, time, time + 1us)
+  })
+
   for (id, trip) in takers {
-    for class in fleet.classes_for(trip) {
-      if class != pool.class and @try_assign(edit fleet, id, trip, class) { return }
+    for class in @classes_for(fleet, trip) {
+      if spare.has(class) and @try_assign(edit fleet, id, trip, class) { return }
     }
   }
 
@@ -113,9 +154,22 @@ fn waiting_at(fleet: Fleet, branch: Str) -> List<(Text, Trip)> {
 // Gives a trip the lowest class that fits. An upgrade that's no longer needed is taken back, since
 // a flagged booking may need that class. A trip only ever moves down its list, so `settle` ends.
 fn Planner.improve(edit self, edit fleet: Fleet, id: Str, trip: Trip) {
-  for class in fleet.classes_for(trip) {
-    if trip.assigned == class or @try_assign(edit fleet, id, trip, class) { return }
+  Itinerary { from, starts, ends, .. } = trip.itinerary
+  for class in @classes_for(fleet, trip) {
+    if trip.assigned == class { return }
+
+    // Most classes fail this quick test, which `try_assign` implies.
+    pickup = max(starts, @now)
+    is_free =
+      @projection(fleet, Pool { branch: from, class }).promised.has_at_least(1, pickup, ends)
+    if is_free and @try_assign(edit fleet, id, trip, class) { return }
   }
+}
+
+fn Planner.classes_for(edit self, fleet: Fleet, trip: Trip) -> List<Text> {
+  booked = trip.itinerary.class
+  if trip.kind is :transfer { return [booked] }
+  @stand_ins.get_or_insert_by(booked, () => fleet.stand_ins(booked))
 }
 
 fn Planner.try_assign(edit self, edit fleet: Fleet, id: Str, trip: Trip, class: Text?) -> Bool {

@@ -25,7 +25,9 @@ pub type Timeline {
   claim every level in @levels {
     level.from >= @now and level.stock == stock_at(@moves, level.from)
   }
-  claim every i in 1..@levels.size { @levels[i - 1].from < @levels[i].from }
+  claim every j in 0..@levels.size {
+    every i in 0..j { @levels[i].from < @levels[j].from }
+  }
   claim @levels.size > 0 and @levels[0].from == @now
   claim every move in @moves {
     move.at <= @now or any level in @levels { level.from == move.at }
@@ -45,7 +47,10 @@ pub fn Timeline.new(moves: [Move], now: Moment) -> Timeline {
       levels[0].from == now and levels[levels.size - 1].from < from
     }
 
-    invariant every i in 1..levels.size { levels[i - 1].from < levels[i].from }
+    invariant every j in 0..levels.size {
+      every i in 0..j { levels[i].from < levels[j].from }
+    }
+
     invariant every level in levels {
       level.from >= now and level.stock == stock_at(moves, level.from)
     }
@@ -76,7 +81,9 @@ pub fn Timeline.shortage(self) -> Moment? {
   claim if result is none {
     every time: Moment { time < @now or stock_at(@moves, time) >= 0 }
   } by {
-    if time >= @now { same_since_last_move(@moves, [], @now, time) }
+    if time >= @now {
+      prove stock_at(@moves, time) == @levels[@level_at(time)].stock
+    }
   }
 
   @levels.first_where(level => level.stock < 0)?.from
@@ -92,20 +99,109 @@ pub spec fn is_harmless_at(moves: [Move], change: [Move], time: Moment) -> Bool 
 pub fn Timeline.can_absorb(self, change: [Move]) -> Bool {
   claim result == every time: Moment { time < @now or is_harmless_at(@moves, change, time) }
 
-  for level in @levels {
-    if is_overdrawn(level.stock, total_by(change, level.from)) { return false }
-  }
-
+  // What the change takes stays the same from each of its moves until the next.
   for move in change {
-    time = max(move.at, @now)
-    if is_overdrawn(total_by(@moves, time), total_by(change, time)) { return false }
+    if not @can_absorb_from(change, max(move.at, @now)) { return false }
   }
 
   prove every time: Moment { time < @now or is_harmless_at(@moves, change, time) } by {
-    if time >= @now { same_since_last_move(@moves, change, @now, time) }
+    if time >= @now and stock_at(change, time) < 0 {
+      spec last = last_move(change, @now, time)
+      prove any move in change { move.at <= time }
+      prove any move in change { max(move.at, @now) == last }
+      prove @can_absorb_from(change, last)
+    }
   }
 
   true
+}
+
+// Tests the stretch from `from` until the change's next move.
+fn Timeline.can_absorb_from(self, change: [Move], from: Moment) -> Bool {
+  require from >= @now
+  claim result == every time: Moment {
+    time < from or not is_quiet(change, from, time) or is_harmless_at(@moves, change, time)
+  }
+
+  prove every time: Moment {
+    time < from
+      or not is_quiet(change, from, time)
+      or stock_at(change, time) == stock_at(change, from)
+  } by {
+    if time >= from and is_quiet(change, from, time) { same_while_quiet(change, from, time) }
+  }
+
+  taken = -total_by(change, from)
+  taken <= 0 or @has_at_least(taken, from, next_move(change, from))
+}
+
+// Returns whether the stock is at least `count` from one moment until another, or else for good.
+pub fn Timeline.has_at_least(self, count: Int, from: Moment, until: Moment?) -> Bool {
+  require from >= @now
+  claim result == every time: Moment {
+    time < from or (until is some(end) and time >= end) or stock_at(@moves, time) >= count
+  }
+
+  if until is some(end) and end <= from { return true }
+  first = @level_at(from)
+  for i in first..@levels.size {
+    invariant every j in first..i { @levels[j].stock >= count }
+
+    level = @levels[i]
+    if until is some(end) and level.from >= end { break }
+    prove stock_at(@moves, max(level.from, from)) == level.stock
+    if level.stock < count { return false }
+  }
+
+  prove every time: Moment {
+    time < from or (until is some(end) and time >= end) or stock_at(@moves, time) >= count
+  } by {
+    if time >= from {
+      prove stock_at(@moves, time) == @levels[@level_at(time)].stock
+    }
+  }
+
+  true
+}
+
+// Adds a move. That's much quicker than making the timeline again.
+pub fn Timeline.add(edit self, move: Move) {
+  claim @now == old @now and @moves == old @moves + [move]
+
+  from = max(move.at, @now)
+  var first = @level_at(from)
+  if @levels[first].from < from {
+    @levels.insert(first + 1, Level { from, stock: @levels[first].stock })
+    first += 1
+  }
+
+  for edit level in @levels[first..] { level.stock += move.count }
+  @moves.push(move)
+}
+
+// The position of the level that's in force at that time.
+fn Timeline.level_at(self, time: Moment) -> Int {
+  require time >= @now
+  claim 0 <= result < @levels.size
+  claim every i in 0..@levels.size { (@levels[i].from <= time) == (i <= result) }
+  claim stock_at(@moves, time) == @levels[result].stock
+
+  index = @levels.partition_point(level => level.from <= time) - 1
+  proof same_while_quiet(@moves, @levels[index].from, time)
+  index
+}
+
+fn next_move(moves: [Move], after: Moment) -> Moment? {
+  claim every time: Moment {
+    is_quiet(moves, after, time) == not (result is some(at) and at <= time)
+  }
+
+  var next: Moment? = none
+  for move in moves {
+    if move.at > after { next = min(move.at, next else move.at) }
+  }
+
+  next
 }
 
 // The harm that `can_absorb` is there to stop: a branch that had enough never comes to have too
@@ -116,8 +212,6 @@ pub proof fn absorbing_leaves_no_shortage(timeline: Timeline, change: [Move], ti
     stock_at(timeline.moves + change, time) >= 0
   }
 }
-
-fn is_overdrawn(stock: Int, difference: Int) -> Bool { difference < 0 and stock + difference < 0 }
 
 pub fn total_by(moves: [Move], time: Moment) -> Int {
   claim result == stock_at(moves, time)
@@ -153,22 +247,18 @@ spec fn last_move(moves: [Move], start: Moment, time: Moment) -> Moment {
   if earlier < last.at <= time { last.at } else { earlier }
 }
 
-// Stock only changes at a move, so testing now and each move's time tests every moment.
-proof fn same_since_last_move(moves: [Move], change: [Move], now: Moment, time: Moment) {
-  require now <= time
+spec fn is_quiet(moves: [Move], after: Moment, through: Moment) -> Bool {
+  every move in moves { move.at <= after or move.at > through }
+}
 
-  spec last = last_move(change, last_move(moves, now, time), time)
-  claim stock_at(moves, time) == stock_at(moves, last)
-  claim stock_at(change, time) == stock_at(change, last)
+// Stock only changes at a move.
+proof fn same_while_quiet(moves: [Move], from: Moment, time: Moment) {
+  require from <= time and is_quiet(moves, from, time)
+  claim stock_at(moves, time) == stock_at(moves, from)
 
   sum_same(
     moves,
     move => if move.at <= time { move.count } else { 0 },
-    move => if move.at <= last { move.count } else { 0 },
-  )
-  sum_same(
-    change,
-    move => if move.at <= time { move.count } else { 0 },
-    move => if move.at <= last { move.count } else { 0 },
+    move => if move.at <= from { move.count } else { 0 },
   )
 }

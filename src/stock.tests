@@ -33,3 +33,12 @@ test "a change that eases a shortage is absorbed, and one that deepens it isn't"
   expect timeline.can_absorb([arrives(3)])
   expect not timeline.can_absorb([leaves(3), arrives(4)])
 }
+
+type Hour = Int where 0 <= it <= 6
+
+test "adding moves one by one gives the timeline of them all" (steps: List<(Hour, Step)>) {
+  moves = steps.map(((n, count)) => Move { at: hour(n), count })
+  var timeline = Timeline([], hour(2))
+  for move in moves { timeline.add(move) }
+  expect timeline.levels == Timeline(moves, hour(2)).levels
+}
