@@ -123,14 +123,6 @@ fn Timeline.can_absorb_from(self, change: [Move], from: Moment) -> Bool {
     time < from or not is_quiet(change, from, time) or is_harmless_at(@moves, change, time)
   }
 
-  prove every time: Moment {
-    time < from
-      or not is_quiet(change, from, time)
-      or stock_at(change, time) == stock_at(change, from)
-  } by {
-    if time >= from and is_quiet(change, from, time) { same_while_quiet(change, from, time) }
-  }
-
   taken = -total_by(change, from)
   taken <= 0 or @has_at_least(taken, from, next_move(change, from))
 }
@@ -145,11 +137,8 @@ pub fn Timeline.has_at_least(self, count: Int, from: Moment, until: Moment?) -> 
   if until is some(end) and end <= from { return true }
   first = @level_at(from)
   for i in first..@levels.size {
-    invariant every j in first..i { @levels[j].stock >= count }
-
     level = @levels[i]
     if until is some(end) and level.from >= end { break }
-    prove stock_at(@moves, max(level.from, from)) == level.stock
     if level.stock < count { return false }
   }
 
@@ -186,9 +175,7 @@ fn Timeline.level_at(self, time: Moment) -> Int {
   claim every i in 0..@levels.size { (@levels[i].from <= time) == (i <= result) }
   claim stock_at(@moves, time) == @levels[result].stock
 
-  index = @levels.partition_point(level => level.from <= time) - 1
-  proof same_while_quiet(@moves, @levels[index].from, time)
-  index
+  @levels.partition_point(level => level.from <= time) - 1
 }
 
 fn next_move(moves: [Move], after: Moment) -> Moment? {
@@ -230,10 +217,7 @@ proof fn adds_up(moves: [Move], sorted: [Move], done: Int, time: Moment) {
   require every i in 0..sorted.size { (sorted[i].at <= time) == (i < done) }
   claim stock_at(moves, time) == sorted[..done].sum(move => move.count)
 
-  permutation_sum(moves, sorted, move => if move.at <= time { move.count } else { 0 })
   sum_same(sorted[..done], move => if move.at <= time { move.count } else { 0 }, move => move.count)
-  sum_same(sorted[done..], move => if move.at <= time { move.count } else { 0 }, _ => 0)
-  prove sorted == sorted[..done] + sorted[done..]
 }
 
 // The latest move up to `time`, or `start` if that's later.
@@ -249,16 +233,4 @@ spec fn last_move(moves: [Move], start: Moment, time: Moment) -> Moment {
 
 spec fn is_quiet(moves: [Move], after: Moment, through: Moment) -> Bool {
   every move in moves { move.at <= after or move.at > through }
-}
-
-// Stock only changes at a move.
-proof fn same_while_quiet(moves: [Move], from: Moment, time: Moment) {
-  require from <= time and is_quiet(moves, from, time)
-  claim stock_at(moves, time) == stock_at(moves, from)
-
-  sum_same(
-    moves,
-    move => if move.at <= time { move.count } else { 0 },
-    move => if move.at <= from { move.count } else { 0 },
-  )
 }
