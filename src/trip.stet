@@ -113,6 +113,8 @@ pub fn Trip.moves(self, pool: Pool, basis: Basis) -> List<Move> {
 pub fn Trip.has_vehicle_from(self, pool: Pool, time: Moment) -> Bool {
   claim result == (stock_at(@moves(pool, :promised), time) < 0)
 
+  // This saves listing its moves.
+  if @assigned is none or time < @itinerary.starts { return false }
   stock.total_by(@moves(pool, :promised), time) < 0
 }
 
