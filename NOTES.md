@@ -19,3 +19,26 @@
 6. A vehicle is never handed to two people at once.
 7. Only staff and I can see or cancel my booking. Only staff record what happens at the counter,
    and only managers change prices, ranks, the fleet and transfers.
+
+## Other rules that a user would notice
+- When a stock runs short, the trips that have its vehicles at that moment are tried for another
+  class, from the latest pickup. If none can move, a transfer that nobody counts on is flagged, or
+  else a hold, then an upgraded booking, then the latest pickup, then the latest to book.
+- A vehicle that comes free is offered to flagged and upgraded trips: bookings before transfers,
+  confirmed before held, then by pickup time, then in the order that they were made.
+- An upgrade is the lowest class that can be spared. Until the pickup, it's taken back if a lower
+  class comes free. A class of equal rank isn't an upgrade, and a transfer is never upgraded.
+- A class can't be spared for an upgrade while a flagged booking is waiting for it at that time.
+- A hold or a change needs the class that was quoted. Neither is met by an upgrade.
+- A flagged hold can't be confirmed, and a flagged trip can't be picked up.
+- Changing a hold gives it no more time. Nothing can be changed or canceled after its pickup.
+- Staff can see and cancel any booking, but only its customer can confirm or change it.
+- A cancellation, a delay, a return to another branch and retiring a vehicle are never refused for
+  lack of stock. A vehicle that's out can't be retired until its return is recorded.
+- A vehicle may be picked up an hour early, if that leaves nobody short.
+- A confirmed trip lapses if it isn't picked up within two hours, or by its return time. If it was
+  flagged, the two hours start when it gets a vehicle, and it waits until its return time for one.
+- An overdue vehicle is expected to be as late again as it already is, and at least 30 minutes.
+- A pickup time may be up to 5 minutes in the past. A return must be within ten years.
+- A customer may have 1,000 live quotes, 100 upcoming bookings, and 10,000 bookings in all.
+- Branches, classes and accounts can't be deleted. An agent may work at any branch.
