@@ -141,3 +141,31 @@ test "a booking lapses two hours after its pickup time, or if it's flagged, at i
     expect bo.get("/bookings/{second}").text_at("status") == "lapsed"
   })
 }
+
+test "a trip out and a trip back are cleared together, at their quoted prices" {
+  with_server(() => {
+    (company, ann) = (open_company(), sign_up("ann"))
+    company.add_vehicle("C-1", "compact", "north")
+    first = book(ann, "compact", "north", "north", 9, 13)
+    out = book(ann, "compact", "north", "south", 15, 39)
+    back = book(ann, "compact", "south", "north", 57, 81)
+    last = book(ann, "compact", "north", "north", 105, 129)
+    expect company.pick_up(first, "C-1").status() == 200
+    expect company.delay(first, 17).status() == 200
+    expect company.agent.get("/flagged").int_at("trips.size") == 2
+
+    is_returned = each(false, true)
+    reply = if is_returned { company.take_back(first, "north") } else { company.delay(first, 13) }
+    expect reply.status() == 200
+    expect company.agent.get("/flagged").int_at("trips.size") == 0
+    for (id, cents) in [(out, 6_500), (back, 6_500), (last, 4_000)] {
+      booking = ann.get("/bookings/{id}")
+      expect booking.text_at("assigned_class") == "compact"
+      expect booking.int_at("price_cents") == cents
+    }
+
+    if not is_returned { expect company.take_back(first, "north").status() == 200 }
+    wait(6h, jumps: 5)
+    expect company.pick_up(out, "C-1").status() == 200
+  })
+}

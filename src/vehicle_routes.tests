@@ -1,5 +1,5 @@
 import server/scenarios
-import ./scenes { open_company, post_vehicle, sign_up, with_server }
+import ./scenes { book, open_company, post_vehicle, sign_up, with_server }
 
 with scenarios
 
@@ -35,5 +35,21 @@ test "a vehicle needs a plate of its own, and a class and a branch that exist" {
     expect post_vehicle(company.manager, "B-1", "bus", "south").text_at("field") == "class"
     expect post_vehicle(company.manager, "V-1", "van", "west").text_at("field") == "branch"
     expect post_vehicle(company.agent, "V-1", "van", "south").status() == 403
+  })
+}
+
+test "retiring a vehicle upgrades its trips out and back together, at their quoted prices" {
+  with_server(() => {
+    (company, ann) = (open_company(), sign_up("ann"))
+    company.add_vehicle("C-1", "compact", "north")
+    company.add_vehicle("V-1", "van", "north")
+    out = book(ann, "compact", "north", "south", 15, 39)
+    back = book(ann, "compact", "south", "north", 57, 81)
+    last = book(ann, "van", "north", "north", 105, 129)
+    expect company.manager.delete("/vehicles/C-1").status() == 204
+    for (id, cents) in [(out, 6_500), (back, 6_500), (last, 8_000)] {
+      booking = ann.get("/bookings/{id}")
+      expect booking.text_at("assigned_class") == "van" and booking.int_at("price_cents") == cents
+    }
   })
 }

@@ -1,0 +1,96 @@
+// Flagged trips that can only get a vehicle together, as when one brings back what another took.
+import ./counter
+import ./dispatch
+import ./fleet { Fleet }
+import ./small_fleet { book, classes, fleet_of, hour, plan }
+
+// Sends a compact on a round trip from hour 0 to hour 4.
+fn send_out(edit fleet: Fleet, id: Str, plate: Str, branch: Str) {
+  book(edit fleet, id, plan("compact", branch, branch, 0, 4))
+  counter.pick_up(edit fleet, id, plate, hour(0))
+}
+
+fn delay(edit fleet: Fleet, id: Str, until: Int) {
+  counter.delay(edit fleet, id, hour(until), hour(0))
+}
+
+// North's one compact is out with A, and B is to take it south.
+fn out_and_then_south() -> Fleet {
+  var fleet = fleet_of([("compact", "north")])
+  send_out(edit fleet, "A", "0", "north")
+  book(edit fleet, "B", plan("compact", "north", "south", 6, 30))
+  fleet
+}
+
+test "a ring of three trips gets its vehicle back" {
+  var fleet = out_and_then_south()
+  book(edit fleet, "C1", plan("compact", "south", "east", 32, 46))
+  book(edit fleet, "C2", plan("compact", "east", "north", 48, 72))
+  book(edit fleet, "D", plan("compact", "north", "north", 96, 120))
+  delay(edit fleet, "A", 8)
+  expect classes(fleet, ["B", "C1", "C2", "D"]) == "flagged flagged flagged compact"
+  delay(edit fleet, "A", 4)
+  expect classes(fleet, ["B", "C1", "C2", "D"]) == "compact compact compact compact"
+}
+
+test "a booking gets its vehicle back with the transfer that returns it" {
+  var fleet = out_and_then_south()
+  dispatch.transfer(edit fleet, "C", plan("compact", "south", "north", 48, 72), hour(0))
+  book(edit fleet, "D", plan("compact", "north", "north", 96, 120))
+  delay(edit fleet, "A", 8)
+  expect classes(fleet, ["B", "C", "D"]) == "flagged flagged compact"
+  delay(edit fleet, "A", 4)
+  expect classes(fleet, ["B", "C", "D"]) == "compact compact compact"
+}
+
+test "a trip stays flagged once nothing would bring its vehicle back" {
+  var fleet = out_and_then_south()
+  book(edit fleet, "C", plan("compact", "south", "north", 48, 72))
+  book(edit fleet, "D", plan("compact", "north", "north", 96, 120))
+  delay(edit fleet, "A", 8)
+  dispatch.cancel(edit fleet, "C", hour(0))
+  delay(edit fleet, "A", 4)
+  expect classes(fleet, ["B", "D"]) == "flagged compact"
+}
+
+test "two trips that swap their branches' vehicles need both to be on time" {
+  var fleet = fleet_of([("compact", "north"), ("compact", "south")])
+  send_out(edit fleet, "N", "0", "north")
+  send_out(edit fleet, "S", "1", "south")
+  book(edit fleet, "P", plan("compact", "north", "south", 6, 30))
+  book(edit fleet, "Q", plan("compact", "south", "north", 6, 30))
+  for branch in ["north", "south"] {
+    book(edit fleet, branch, plan("compact", branch, branch, 96, 120))
+  }
+
+  for id in ["N", "S"] { delay(edit fleet, id, 8) }
+  expect classes(fleet, ["P", "Q"]) == "flagged flagged"
+  delay(edit fleet, "N", 4)
+  expect classes(fleet, ["P", "Q"]) == "flagged flagged"
+  delay(edit fleet, "S", 4)
+  expect classes(fleet, ["P", "Q", "north", "south"]) == "compact compact compact compact"
+}
+
+test "two bookings are upgraded together" {
+  var fleet = fleet_of([("compact", "north"), ("van", "north")])
+  book(edit fleet, "B", plan("compact", "north", "south", 6, 30))
+  book(edit fleet, "C", plan("compact", "south", "north", 48, 72))
+  book(edit fleet, "D", plan("van", "north", "north", 96, 120))
+  dispatch.retire_vehicle(edit fleet, "0", hour(0))
+  expect classes(fleet, ["B", "C", "D"]) == "van van van"
+}
+
+test "of two trips that need the same one back, the earlier pickup gets the vehicle" {
+  var fleet = fleet_of([("compact", "north"), ("compact", "north")])
+  for plate in ["0", "1"] { send_out(edit fleet, "A{plate}", plate, "north") }
+  book(edit fleet, "1 E", plan("compact", "north", "south", 7, 30))
+  book(edit fleet, "2 B", plan("compact", "north", "south", 6, 30))
+  book(edit fleet, "3 C", plan("compact", "south", "north", 48, 72))
+  book(edit fleet, "4 D", plan("compact", "north", "north", 96, 120))
+  for id in ["A0", "A1"] { delay(edit fleet, id, 8) }
+  expect classes(fleet, ["1 E", "2 B", "3 C", "4 D"]) == "flagged flagged flagged compact"
+
+  counter.take_back(edit fleet, "A0", "east", hour(0))
+  delay(edit fleet, "A1", 4)
+  expect classes(fleet, ["1 E", "2 B", "3 C", "4 D"]) == "flagged compact compact compact"
+}
