@@ -6,16 +6,21 @@ import ./counter
 import ./dispatch
 import ./fleet { Fleet }
 import ./itinerary { Itinerary }
-import ./small_fleet { fleet_of, hour, ranked }
+import ./small_fleet { book, fleet_of, hour, plan, ranked }
 import ./stock { Pool }
 import ./trip { Trip }
 
-const branches: List<Text> = ["a", "b"]
 const classes: List<Text> = ["compact", "sedan", "van"]
 const tick = 15m
 const ticks_ahead = 64  // Nothing is planned further off than this, but an overdue return may be.
 
-type World { fleet: Fleet, now: Moment, rng: random.Rng, made: Int = 0 }
+type World {
+  fleet: Fleet,
+  now: Moment,
+  rng: random.Rng,
+  branches: List<Text> = ["a", "b"],
+  made: Int = 0,
+}
 
 // ---- The model
 
@@ -45,7 +50,7 @@ fn World.stocks(self, trips: Map<Text, Trip>, queued: Bool) -> List<Int> {
   live = trips.values().filter(trip => is_to_come(trip) or trip.stage is :picked_up(_))
   times = List.filled_by(ticks_ahead, i => @now + tick * i)
   var stocks = List<Int>()
-  for branch in branches {
+  for branch in @branches {
     for class in classes {
       for time in times {
         on_the_lot = vehicles.count(
@@ -75,13 +80,61 @@ fn World.has_room(self, id: Str, trip: Trip) -> Bool {
   every i in 0..queue_after.size { queue_after[i] >= min(0, queue_before[i]) }
 }
 
+// Tries every set of these flagged trips, and returns one that has room in the class together, in
+// the sense of `has_room`. It has the first trip if any such set does, then the second, and so on.
+fn World.best_group(self, ids: [Text], class: Str) -> List<Text> {
+  if ids.is_empty() { return [] }
+
+  // For each stock and tick, what it can spare, and what each trip would add to it.
+  trips = @trips()
+  var limits = Set<(Int, List<Int>)>()
+  for queued in [false, true] {
+    stocks = @stocks(trips, queued)
+    c = classes.find(class) else panic("no class")
+    for b, branch in @branches {
+      for i in 0..ticks_ahead {
+        time = @now + tick * i
+        adds = ids.map(id => {
+          effect(Trip { ..trips[id], assigned: class }, branch, class, time, queued)
+            - effect(trips[id], branch, class, time, queued)
+        })
+
+        limits.add((max(0, stocks[(b * classes.size + c) * ticks_ahead + i]), adds))
+      }
+    }
+  }
+
+  places = List.filled_by(ids.size, i => i)
+  for set in reverse 0..(1 << ids.size) {
+    members = places.filter(i => (set >> (ids.size - 1 - i)) % 2 == 1)
+    if limits.all(((spare, adds)) => spare + members.sum(i => adds[i]) >= 0) {
+      return members.map(i => copy ids[i])
+    }
+  }
+
+  panic("there's always room for nobody")
+}
+
+// In the order that they wait in.
+fn World.flagged(self, is_wanted: fn(Trip) -> Bool) -> List<Text> {
+  trips =
+    @trips().filter((_, trip) => is_to_come(trip) and trip.assigned is none and is_wanted(trip))
+  trips.keys().sorted_by(id => {
+    (trips[id].kind is :transfer, trips[id].stage is :held(_), trips[id].itinerary.starts)
+  })
+}
+
+fn World.is_upgrade(self, trip: Trip, class: Str) -> Bool {
+  trip.kind is :booking and @rank(class) > @rank(trip.itinerary.class)
+}
+
 fn World.rank(self, class: Str) -> Int { (@fleet.classes.get(class) else panic("no class")).rank }
 
 fn World.check(self) {
   trips = @trips()
   stocks = @stocks(trips, false)
   expect stocks.all(stock => stock >= 0)
-  for b, branch in branches {
+  for b, branch in @branches {
     for c, class in classes {
       levels = @fleet.timeline(Pool { branch, class }, :promised, @now).levels
       for i in 0..ticks_ahead {
@@ -95,13 +148,27 @@ fn World.check(self) {
   for id, trip in trips {
     booked = trip.itinerary.class
     if not is_to_come(trip) or trip.assigned == booked { continue }
-    allowed = classes.filter(
-      class => class == booked or (trip.kind is :booking and @rank(class) > @rank(booked))
-    )
+    allowed = classes.filter(class => class == booked or @is_upgrade(trip, class))
     if trip.assigned is some(given) { expect allowed.has(given) }
     for class in allowed {
       is_better = if trip.assigned is some(given) { @rank(class) < @rank(given) } else { true }
       if is_better { expect not @has_room(id, Trip { ..trip, assigned: class }) }
+    }
+  }
+
+  // Nor could any flagged trips have their own class together, or one higher class together.
+  for class in classes {
+    expect @best_group(@flagged(trip => trip.itinerary.class == class), class) == []
+    expect @best_group(@flagged(trip => @is_upgrade(trip, class)), class) == []
+  }
+}
+
+// Everyone who had a vehicle still has one, and of no higher a class.
+fn World.check_nobody_lost(self, before: Map<Text, Trip>) {
+  after = @trips()
+  for id, trip in before {
+    if is_to_come(trip) and trip.assigned is some(had) {
+      expect after[id].assigned is some(has) and @rank(has) <= @rank(had)
     }
   }
 }
@@ -110,15 +177,17 @@ fn World.check(self) {
 
 fn World.one_of(edit self, choices: [Text]) -> Text? { copy @rng.choice(choices) }
 
+fn World.any_branch(edit self) -> Text { @branches[@rng.below(@branches.size)] }
+
 fn World.any_pool(edit self) -> Pool {
-  Pool { branch: branches[@rng.below(2)], class: classes[min(@rng.below(3), @rng.below(3))] }
+  Pool { branch: @any_branch(), class: classes[min(@rng.below(3), @rng.below(3))] }
 }
 
 fn World.any_itinerary(edit self) -> Itinerary {
   Pool { branch, class } = @any_pool()
   starts = @now + tick * @rng.below(24)
   ends = starts + tick * (1 + @rng.below(16))
-  Itinerary { class, from: branch, to: branches[@rng.below(2)], starts, ends }
+  Itinerary { class, from: branch, to: @any_branch(), starts, ends }
 }
 
 fn World.any_trip(edit self, is_wanted: fn(Trip) -> Bool) -> (Text, Trip)? {
@@ -178,12 +247,7 @@ fn World.ask(edit self) {
     }
   }
 
-  after = @trips()
-  for other, trip in before {
-    if other != id and is_to_come(trip) and trip.assigned is some(had) {
-      expect after[other].assigned is some(has) and @rank(has) <= @rank(had)
-    }
-  }
+  @check_nobody_lost(before.filter((other, _) => other != id))
 }
 
 fn World.step(edit self) {
@@ -201,7 +265,8 @@ fn World.step(edit self) {
     }
     13 => {
       (id, _) = @any_trip(trip => trip.stage is :picked_up(_)) else return
-      counter.take_back(edit @fleet, id, branches[@rng.below(2)], now)
+      branch = @any_branch()
+      counter.take_back(edit @fleet, id, branch, now)
     }
     14 => {
       (id, _) = @any_trip(is_to_come) else return
@@ -282,4 +347,83 @@ test "random days agree with the model, and have plenty of flags and upgrades" {
   set_time_limit(5m)
   days = List.filled_by(150, seed => run_day(seed))
   expect days.sum(day => day.0) > 5 * days.size and days.sum(day => day.1) > 5 * days.size
+}
+
+// ---- Full schedules, where most trips count on another to bring their vehicle
+
+// Sends a vehicle of each of these classes on a short round trip, whose id is its plate, and books
+// whatever fits after that. Then it delays them all.
+fn delayed_schedule(seed: Int, vehicles: [Text], has_transfers: Bool) -> World {
+  now = hour(0)
+  var world = World { fleet: fleet_of([]), now, rng: random.new(seed), branches: ["a", "b", "c"] }
+  for class in vehicles {
+    (id, branch) = (world.new_id(), world.any_branch())
+    dispatch.add_vehicle(edit world.fleet, id, Pool { branch, class }, now)
+    book(edit world.fleet, id, plan(class, branch, branch, 0, 1))
+    counter.pick_up(edit world.fleet, id, id, now)
+  }
+
+  var accepted = 0
+  for _ in 0..100 {
+    (id, class) = (world.new_id(), vehicles[world.rng.below(vehicles.size)])
+    (from, to) = (world.any_branch(), world.any_branch())
+    starts = hour(2) + tick * world.rng.below(44)
+    itinerary = Itinerary {
+      class,
+      from,
+      to,
+      starts,
+      ends: starts + tick * (1 + world.rng.below(4)),
+    }
+
+    kind = world.rng.below(8)
+    is_accepted = worked(() => {
+      if kind == 0 {
+        dispatch.hold(edit world.fleet, id, itinerary, now)
+      } else if kind <= 3 and has_transfers and from != to {
+        dispatch.transfer(edit world.fleet, id, itinerary, now)
+      } else {
+        book(edit world.fleet, id, itinerary)
+      }
+    })
+
+    if is_accepted { accepted += 1 }
+    if accepted == 11 { break }  // Each one doubles the work of `best_group`.
+  }
+
+  for id in world.fleet.vehicles.all().keys() {
+    due = hour(2) + tick * world.rng.below(48)
+    counter.delay(edit world.fleet, id, due, now)
+  }
+
+  world.check()
+  world
+}
+
+fn World.withdraw_delay(edit self, id: Str) {
+  before = @trips()
+  counter.delay(edit @fleet, id, hour(1), hour(0))
+  @check()
+  @check_nobody_lost(before)
+}
+
+test "once its delays are withdrawn, a schedule of one class goes ahead as it was accepted" {
+  set_time_limit(5m)
+  for seed in 0..200 {
+    var world = delayed_schedule(seed, List.filled(1 + seed % 3, "compact"), has_transfers: true)
+    for id in world.fleet.vehicles.all().keys() { world.withdraw_delay(id) }
+    expect world.flagged(_ => true) == []
+    world.play_out()
+  }
+}
+
+test "a schedule of several classes agrees with the model as its delays are withdrawn" {
+  set_time_limit(5m)
+  for seed in 0..100 {
+    var world = delayed_schedule(seed, ["compact", "compact", "sedan", "van"], has_transfers: true)
+    var ids = world.fleet.vehicles.all().keys()
+    world.rng.shuffle(edit ids)
+    for id in ids { world.withdraw_delay(id) }
+    world.play_out()
+  }
 }
