@@ -1,6 +1,9 @@
 // Decides whether the fleet has a vehicle for a trip, and who is upgraded or flagged when it has
 // too few.
+part offers
+
 import ./fleet { Fleet }
+import ./groups { Leg }
 import ./itinerary { Itinerary }
 import ./stock { Move, Pool, Timeline }
 import ./trip { Basis, Trip }
@@ -9,7 +12,7 @@ import ./trip { Basis, Trip }
 // that anyone else has or is waiting for.
 pub fn fits(fleet: Fleet, replaced: Trip?, wanted: Trip, now: Moment) -> Bool {
   var planner = Planner { now }
-  planner.fits(fleet, replaced, wanted)
+  planner.fits(fleet, [(replaced, wanted)])
 }
 
 // Call this after changing what's in these stocks. It first ends each shortage, which can cause
@@ -25,9 +28,7 @@ pub fn settle(edit fleet: Fleet, pools: [Pool], now: Moment) {
     }
   }
 
-  while planner.unoffered.pop() is some(branch) {
-    for (id, trip) in waiting_at(fleet, branch) { planner.improve(edit fleet, id, trip) }
-  }
+  while not planner.unoffered.is_empty() { planner.offer_round(edit fleet) }
 }
 
 // This lasts for one call of `fits` or `settle`. It reads each stock from the tables once, so all
@@ -86,15 +87,18 @@ fn Planner.save(edit self, edit fleet: Fleet, id: Str, before: Trip, after: Trip
   fleet.trips.put(id, after)
 }
 
-fn Planner.fits(edit self, fleet: Fleet, replaced: Trip?, wanted: Trip) -> Bool {
-  for pool in pools_of(replaced, wanted) {
-    for basis in Basis.all {
-      change = difference(replaced, wanted, pool, basis)
-      if not @projection(fleet, pool).timeline(basis).can_absorb(change) { return false }
+// Each change is a trip to replace, if any, and the one that's wanted. They're tested as a whole.
+fn Planner.fits(edit self, fleet: Fleet, changes: [(Trip?, Trip)]) -> Bool {
+  var moves = Map<(Pool, Basis), List<Move>>()
+  for (replaced, wanted) in changes {
+    for pool in pools_of(replaced, wanted) {
+      for basis in Basis.all {
+        moves.get_or_insert((pool, basis), []) += difference(replaced, wanted, pool, basis)
+      }
     }
   }
 
-  true
+  moves.all(((pool, basis), change) => @projection(fleet, pool).timeline(basis).can_absorb(change))
 }
 
 fn pools_of(replaced: Trip?, wanted: Trip) -> List<Pool> {
@@ -128,13 +132,13 @@ fn Planner.relieve(edit self, edit fleet: Fleet, pool: Pool, time: Moment) {
 
   for (id, trip) in takers {
     for class in @classes_for(fleet, trip) {
-      if spare.has(class) and @try_assign(edit fleet, id, trip, class) { return }
+      if spare.has(class) and @try_assign(edit fleet, [(id, trip)], class) { return }
     }
   }
 
   // A transfer that nobody is counting on gives way to a customer.
   for (id, trip) in takers {
-    if trip.kind is :transfer and @try_assign(edit fleet, id, trip, none) { return }
+    if trip.kind is :transfer and @try_assign(edit fleet, [(id, trip)], none) { return }
   }
 
   // Holds go without first, then upgrades, which never booked this class, then the latest pickup.
@@ -144,38 +148,20 @@ fn Planner.relieve(edit self, edit fleet: Fleet, pool: Pool, time: Moment) {
   @save(edit fleet, id, trip, trip.with_class(none))
 }
 
-// In the order that they're served: bookings before transfers, confirmed before held, by pickup,
-// and then as they were made.
-fn waiting_at(fleet: Fleet, branch: Str) -> List<(Text, Trip)> {
-  trips = fleet.trips.all_with_key(it => it.waiting_at, branch).to_list()
-  trips.sorted_by(((_, trip)) => (trip.kind is :transfer, trip.is_held(), trip.itinerary.starts))
-}
-
-// Gives a trip the lowest class that fits. An upgrade that's no longer needed is taken back, since
-// a flagged booking may need that class. A trip only ever moves down its list, so `settle` ends.
-fn Planner.improve(edit self, edit fleet: Fleet, id: Str, trip: Trip) {
-  Itinerary { from, starts, ends, .. } = trip.itinerary
-  for class in @classes_for(fleet, trip) {
-    if trip.assigned == class { return }
-
-    // Most classes fail this quick test, which `try_assign` implies.
-    pickup = max(starts, @now)
-    is_free =
-      @projection(fleet, Pool { branch: from, class }).promised.has_at_least(1, pickup, ends)
-    if is_free and @try_assign(edit fleet, id, trip, class) { return }
-  }
-}
-
 fn Planner.classes_for(edit self, fleet: Fleet, trip: Trip) -> List<Text> {
   booked = trip.itinerary.class
   if trip.kind is :transfer { return [booked] }
   @stand_ins.get_or_insert_by(booked, () => fleet.stand_ins(booked))
 }
 
-fn Planner.try_assign(edit self, edit fleet: Fleet, id: Str, trip: Trip, class: Text?) -> Bool {
-  var moved = trip.with_class(class)
-  if trip.is_flagged() { moved.unflagged_at = @now }
-  if not @fits(fleet, trip, moved) { return false }
-  @save(edit fleet, id, trip, moved)
+// Gives the class to all of these trips, or to none of them.
+fn Planner.try_assign(edit self, edit fleet: Fleet, trips: [(Text, Trip)], class: Text?) -> Bool {
+  changes = trips.map(((_, trip)) => {
+    unflagged_at = if trip.is_flagged() { @now } else { trip.unflagged_at }
+    (some(trip), Trip { ..trip, assigned: class, unflagged_at })
+  })
+
+  if not @fits(fleet, changes) { return false }
+  for i, (id, trip) in trips { @save(edit fleet, id, trip, changes[i].1) }
   true
 }

@@ -153,6 +153,25 @@ pub fn Timeline.has_at_least(self, count: Int, from: Moment, until: Moment?) -> 
   true
 }
 
+// Returns the first moment from this one on at which there's no vehicle, if there is one.
+pub fn Timeline.runs_out(self, from: Moment) -> Moment? {
+  require from >= @now
+  claim if result is some(end) { end >= from and stock_at(@moves, end) < 1 }
+  claim every time: Moment {
+    time < from or (result is some(end) and time >= end) or stock_at(@moves, time) >= 1
+  } by {
+    if time >= from {
+      prove stock_at(@moves, time) == @levels[@level_at(time)].stock
+    }
+  }
+
+  for i in @level_at(from)..@levels.size {
+    if @levels[i].stock < 1 { return max(from, @levels[i].from) }
+  }
+
+  none
+}
+
 // Adds a move. That's much quicker than making the timeline again.
 pub fn Timeline.add(edit self, move: Move) {
   claim @now == old @now and @moves == old @moves + [move]

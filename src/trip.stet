@@ -89,7 +89,7 @@ pub fn Trip.pools(self) -> List<Pool> {
 
 // When others can count on having its vehicle. If it goes one way, they can't while it's flagged,
 // or only held, since they'd be stranded if the hold ran out.
-fn Trip.ready_again(self) -> Moment? {
+pub fn Trip.ready_again(self) -> Moment? {
   if @stage is :picked_up(outing) { return outing.expected + cleaning_time }
   is_sure = @stage is :confirmed and @assigned is not none
   if is_sure or not @itinerary.is_one_way() { @itinerary.ends + cleaning_time } else { none }
