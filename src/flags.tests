@@ -2,7 +2,11 @@
 import ./counter
 import ./dispatch
 import ./fleet { Fleet }
+import ./itinerary { Itinerary }
+import ./planner
 import ./small_fleet { book, classes, fleet_of, hour, plan }
+import ./stock { Pool }
+import ./trip { Kind, Trip }
 
 // Sends a compact on a round trip from hour 0 to hour 4.
 fn send_out(edit fleet: Fleet, id: Str, plate: Str, branch: Str) {
@@ -93,4 +97,77 @@ test "of two trips that need the same one back, the earlier pickup gets the vehi
   counter.take_back(edit fleet, "A0", "east", hour(0))
   delay(edit fleet, "A1", 4)
   expect classes(fleet, ["1 E", "2 B", "3 C", "4 D"]) == "flagged compact compact compact"
+}
+
+// Has these vehicles, and each of these branches needs one of its class at hour 96.
+fn needed_later(vehicles: [(Str, Str)]) -> Fleet {
+  var fleet = fleet_of(vehicles)
+  for (class, branch) in vehicles {
+    book(edit fleet, "{class} {branch}", plan(class, branch, branch, 96, 120))
+  }
+
+  fleet
+}
+
+// Adds these trips as flagged, and returns what each has once they've been offered what's spare.
+fn offer(take fleet: Fleet, trips: [(Kind, Itinerary)]) -> Text {
+  var ids = List<Text>(), pools = List<Pool>()
+  for n, (kind, itinerary) in trips {
+    trip = Trip { kind, itinerary, stage: :confirmed, assigned: none }
+    ids.push(n.zero_pad(4))
+    pools += trip.pools()
+    fleet.trips.put(ids[n], trip)
+  }
+
+  planner.settle(edit fleet, pools, hour(0))
+  classes(fleet, ids.map(id => id[..]))
+}
+
+test "a trip is brought back by a later one, if that leaves room for someone ahead of both" {
+  expect offer(needed_later([("compact", "north")]), [
+    (:booking, plan("compact", "north", "south", 6, 30)),
+    (:booking, plan("compact", "south", "south", 35, 40)),
+    (:booking, plan("compact", "south", "north", 36, 72)),
+    (each(:booking, :transfer), plan("compact", "south", "north", 48, 72)),
+  ]) == "compact compact flagged compact"
+}
+
+test "a booking is chosen over a transfer to bring the vehicle back" {
+  expect offer(needed_later([("compact", "north")]), [
+    (:booking, plan("compact", "north", "south", 6, 30)),
+    (:transfer, plan("compact", "south", "north", 36, 72)),
+    (:booking, plan("compact", "south", "north", 48, 72)),
+  ]) == "compact flagged compact"
+}
+
+test "a transfer in a swap gives way to a booking that's waiting for its vehicle" {
+  is_awaited = each(false, true)
+  var fleet = needed_later([("compact", "north"), ("compact", "south")])
+  send_out(edit fleet, "A", "1", "south")
+  expect offer(fleet, [
+    (:booking, plan("compact", "south", "south", 3, if is_awaited { 10 } else { 4 })),
+    (each(:booking, :transfer), plan("compact", "north", "south", 6, 30)),
+    (:transfer, plan("compact", "south", "north", 6, 30)),
+  ]) == if is_awaited { "flagged flagged flagged" } else { "flagged compact compact" }
+}
+
+test "when one transfer has to give way, another brings the vehicle back" {
+  var fleet = needed_later([("compact", "north"), ("compact", "south")])
+  send_out(edit fleet, "A", "1", "south")
+  expect offer(fleet, [
+    (:booking, plan("compact", "south", "south", 3, 25)),
+    (:booking, plan("compact", "north", "south", 6, 30)),
+    (:transfer, plan("compact", "north", "south", 7, 10)),
+    (:transfer, plan("compact", "south", "north", 20, 60)),
+    (:transfer, plan("compact", "south", "north", 48, 72)),
+  ]) == "flagged compact flagged flagged compact"
+}
+
+test "nobody who can have their own class is upgraded for another's sake" {
+  var fleet = needed_later([("van", "north")])
+  dispatch.add_vehicle(edit fleet, "new", Pool { branch: "south", class: "compact" }, hour(0))
+  expect offer(fleet, [
+    (:booking, plan("compact", "north", "south", 6, 30)),
+    (:booking, plan("compact", "south", "north", 48, 72)),
+  ]) == "flagged compact"
 }

@@ -1,13 +1,16 @@
 // Works out which flagged trips could have one class together. This only proposes them, and the
 // planner tests the stock before it saves any.
+import ./circuit { Circuit }
 
 // A flagged trip, as it would be with that class.
 pub data Leg {
   place: Int,  // in the waiting order
   from: Text,
   to: Text,
+  pickup: Moment,
   ready: Moment?,     // when others could count on its vehicle
   short_at: Moment?,  // when its branch would first be short, if it went alone
+  only_helps: Bool,   // It goes only if another needs it to.
 }
 
 // When it would give another branch a vehicle.
@@ -42,4 +45,46 @@ pub fn possible(legs: [Leg]) -> List<Leg> {
 fn Leg.is_covered(self, arrivals: Map<Text, List<(Moment, Leg)>>) -> Bool {
   short_at = @short_at else return true
   arrivals.get(@from)?.last() is some((time, _)) and time <= short_at
+}
+
+// Chooses legs that have room together. They include the first if any such set does, then the
+// second if it can go too, and so on. Those that only help come last in the list. `spare` is the
+// least that a branch can spare from one moment until another, or else for good.
+pub fn choose(legs: [Leg], spare: fn(Str, Moment, Moment?) -> Int) -> List<Leg> {
+  var times = Map<Text, Set<Moment>>()
+  for leg in legs {
+    times.get_or_insert(leg.from, Set()).add(leg.pickup)
+    if leg.ready is some(time) { times.get_or_insert(leg.to, Set()).add(time) }
+  }
+
+  // Vehicles flow along legs, and along each branch's lot to the end of time. The flow on a lot is
+  // the change in its stock, so it can run backward as far as there are vehicles to spare.
+  var network = Circuit.new(), nodes = Map<(Text, Moment), Int>()
+  end_of_time = network.add_node()
+  for branch, moments in times {
+    var later = end_of_time, until: Moment? = none
+    for time in reverse moments.keys().sorted() {
+      node = network.add_node()
+      nodes[(branch, time)] = node
+      _ = network.add_edge(node, later, forward: legs.size, back: spare(branch, time, until))
+      later = node
+      until = time
+    }
+  }
+
+  edges = legs.map(leg => {
+    end = if leg.ready is some(time) { nodes[(leg.to, time)] } else { end_of_time }
+    network.add_edge(nodes[(leg.from, leg.pickup)], end, forward: 1, back: 0)
+  })
+
+  var chosen = List<Leg>()
+  for i, leg in legs {
+    if not leg.only_helps and network.decide(edges[i], is_wanted: true) { chosen.push(leg) }
+  }
+
+  for i, leg in reverse legs {
+    if leg.only_helps and network.decide(edges[i], is_wanted: false) { chosen.push(leg) }
+  }
+
+  chosen
 }

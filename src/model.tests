@@ -8,7 +8,7 @@ import ./fleet { Fleet }
 import ./itinerary { Itinerary }
 import ./small_fleet { book, fleet_of, hour, plan, ranked }
 import ./stock { Pool }
-import ./trip { Trip }
+import ./trip { Outing, Trip }
 
 const classes: List<Text> = ["compact", "sedan", "van"]
 const tick = 15m
@@ -425,5 +425,42 @@ test "a schedule of several classes agrees with the model as its delays are with
     world.rng.shuffle(edit ids)
     for id in ids { world.withdraw_delay(id) }
     world.play_out()
+  }
+}
+
+test "when flagged bookings compete for their own class, the waiting order decides" {
+  set_time_limit(5m)
+  for seed in 0..150 {
+    var world = delayed_schedule(seed, List.filled(2 + seed % 2, "compact"), has_transfers: false)
+    for id in world.fleet.vehicles.all().keys() {
+      // The model sees the vehicle on time, and nothing else changed.
+      var model = copy world
+      outing = Outing { plate: id, due: hour(1), expected: hour(1) }
+      model.fleet.trips.put(id, Trip { ..world.trips()[id], stage: :picked_up(outing) })
+      waiting = model.flagged(_ => true)
+      served = model.best_group(waiting, "compact")
+
+      world.withdraw_delay(id)
+      expect world.flagged(_ => true) == waiting.filter(each => not served.has(each))
+    }
+  }
+}
+
+test "when flagged bookings compete for a higher class, the waiting order decides" {
+  set_time_limit(5m)
+  for seed in 0..150 {
+    var world = delayed_schedule(seed, List.filled(3, "compact"), has_transfers: false)
+
+    // Two branches have a van that they need at the end, but a van isn't an upgrade yet.
+    dispatch.set_class(edit world.fleet, "van", ranked(0), hour(0))
+    for branch in ["a", "b"] {
+      dispatch.add_vehicle(edit world.fleet, branch, Pool { branch, class: "van" }, hour(0))
+      book(edit world.fleet, branch, plan("van", branch, branch, 15, 16))
+    }
+
+    waiting = world.flagged(_ => true)
+    served = world.best_group(waiting, "van")
+    dispatch.set_class(edit world.fleet, "van", ranked(2), hour(0))
+    expect world.flagged(_ => true) == waiting.filter(each => not served.has(each))
   }
 }

@@ -2,13 +2,23 @@
 part of planner
 
 // One pass through those who are waiting, in which a trip is known by its place in the list.
-type Round { waiting: List<(Text, Trip)>, plans: Map<(Text, Offer), List<Leg>> = Map() }
+type Round { waiting: List<(Text, Trip)>, plans: Map<(Text, Offer), Frozen<Plan>> = Map() }
+
+// The flagged trips that might get a class in one way, and those that should, by the waiting order.
+type Plan { possible: List<Leg>, chosen: List<Leg> }
+
+fn Plan.has(self, place: Int) -> Bool { @chosen.any(leg => leg.place == place) }
 
 fn Round.trip(self, place: Int) -> edit Trip { @waiting[place].1 }
 
 // The ways to get a class. Trips that get it in different ways don't get it together, except that
-// a transfer may go with bookings of its class.
-type Offer = booked | changed | transfer
+// a transfer may go with bookings of its class. Only a flagged booking that gets its own class may
+// take a vehicle that flagged bookings are waiting for.
+table Offer | basis: Basis {
+  booked    | :promised
+  changed   | :wanted  // an upgrade, or one that's taken back
+  transfer  | :wanted
+}
 
 fn offer_of(trip: Trip, class: Str) -> Offer {
   if trip.kind is :transfer { return :transfer }
@@ -47,8 +57,11 @@ fn waiting_near(fleet: Fleet, take branches: List<Text>) -> List<(Text, Trip)> {
 fn Planner.improve(edit self, edit fleet: Fleet, edit round: Round, place: Int) {
   for class in @classes_for(fleet, round.trip(place)) {
     if round.trip(place).assigned == class { return }
+    offer = offer_of(round.trip(place), class)
     if @try_alone(edit fleet, edit round, place, class)
         or @try_together(edit fleet, edit round, place, class) {
+      // This class's other plans didn't allow for that.
+      round.plans.retain((key, _) => key.0 != class or key.1 == offer)
       return
     }
   }
@@ -77,11 +90,13 @@ fn Planner.try_together(
 ) -> Bool {
   if not round.trip(place).is_flagged() { return false }
   offer = offer_of(round.trip(place), class)
-  plan = round.plans.get_or_insert_by(
-    (class, offer),
-    () => @possible_legs(fleet, round.waiting, class, offer),
-  )
-  plan.any(leg => leg.place == place) and @try_with(edit fleet, edit round, place, class, copy plan)
+  plan = @plan(fleet, edit round, class, offer)
+  if not plan.has(place) { return false }
+  if @try_with(edit fleet, edit round, place, class, plan.chosen) { return true }
+
+  // A plan can count on a transfer that turns out to have to give way, so other helpers are tried.
+  round.plans.swap_remove((class, offer))
+  @try_with(edit fleet, edit round, place, class, plan.possible)
 }
 
 // Serves a trip after the helper that would be first to bring its branch a vehicle, and that one
@@ -139,33 +154,59 @@ fn Planner.try_group(
   true
 }
 
-// The flagged trips that could be part of a group that gets the class in this way.
-fn Planner.possible_legs(
+// allow(may-not-terminate): A plan for upgrades asks only for :booked ones, which ask for none.
+fn Planner.plan(
   edit self,
   fleet: Fleet,
-  waiting: [(Text, Trip)],
+  edit round: Round,
   class: Str,
   offer: Offer,
-) -> List<Leg> {
+) -> Frozen<Plan> {
+  if round.plans.get((class, offer)) is some(known) { return known }
+
   var legs = List<Leg>()
-  for place, (_, trip) in waiting {
-    own = offer_of(trip, class)
-    is_offered = own == offer or (own is :transfer and offer is :booked)
-    if trip.is_flagged() and is_offered and @classes_for(fleet, trip).has(class) {
-      legs.push(@leg(fleet, place, trip, class))
+  for place in 0..round.waiting.size {
+    if @is_offered(fleet, edit round, place, class, offer) {
+      legs.push(@leg(fleet, place, round.trip(place), class, offer))
     }
   }
 
-  groups.possible(legs)
+  possible = groups.possible(legs)
+  chosen = groups.choose(possible, (branch, from, until) => {
+    max(0, @projection(fleet, Pool { branch, class }).timeline(offer.basis).lowest(from, until))
+  })
+
+  round.plans.get_or_insert((class, offer), Frozen.of(Plan { possible, chosen }))
 }
 
-fn Planner.leg(edit self, fleet: Fleet, place: Int, trip: Trip, class: Str) -> Leg {
-  Itinerary { from, to, starts, .. } = trip.itinerary
-  (pickup, ready) = (max(starts, @now), trip.with_class(class).ready_again())
+fn Planner.is_offered(
+  edit self,
+  fleet: Fleet,
+  edit round: Round,
+  place: Int,
+  class: Str,
+  offer: Offer,
+) -> Bool {
+  trip = round.trip(place)
+  own = offer_of(trip, class)
+  if not trip.is_flagged() or (own != offer and (own, offer) is not (:transfer, :booked)) {
+    return false
+  }
 
-  // Only a booking of this class may take a vehicle that flagged bookings are waiting for.
-  basis: Basis = if offer_of(trip, class) is :booked { :promised } else { :wanted }
-  runs_out = @projection(fleet, Pool { branch: from, class }).timeline(basis).runs_out(pickup)
+  if offer is not :changed { return trip.itinerary.class == class }
+
+  // Nobody is upgraded for another's sake when they can have the class that they booked.
+  booked = copy trip.itinerary.class
+  @classes_for(fleet, trip).has(class) and not @plan(fleet, edit round, booked, :booked).has(place)
+}
+
+fn Planner.leg(edit self, fleet: Fleet, place: Int, trip: Trip, class: Str, offer: Offer) -> Leg {
+  Itinerary { from, to, starts, .. } = trip.itinerary
+  own = offer_of(trip, class)
+  pickup = max(starts, @now)
+  ready = trip.with_class(class).ready_again().map(time => max(time, @now))
+  runs_out = @projection(fleet, Pool { branch: from, class }).timeline(own.basis).runs_out(pickup)
   is_back = from == to and ready is some(back) and runs_out is some(time) and back <= time
-  Leg { place, from, to, ready, short_at: if is_back { none } else { runs_out } }
+  short_at = if is_back { none } else { runs_out }
+  Leg { place, from, to, pickup, ready, short_at, only_helps: own != offer }
 }

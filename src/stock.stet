@@ -172,6 +172,27 @@ pub fn Timeline.runs_out(self, from: Moment) -> Moment? {
   none
 }
 
+// The least that the stock is from one moment until a later one, or else for good.
+pub fn Timeline.lowest(self, from: Moment, until: Moment?) -> Int {
+  require from >= @now
+  claim every time: Moment {
+    time < from or (until is some(end) and time >= end) or stock_at(@moves, time) >= result
+  } by {
+    if time >= from {
+      prove stock_at(@moves, time) == @levels[@level_at(time)].stock
+    }
+  }
+
+  first = @level_at(from)
+  var lowest = @levels[first].stock
+  for i in first..@levels.size {
+    if until is some(end) and @levels[i].from >= end { break }
+    lowest = min(lowest, @levels[i].stock)
+  }
+
+  lowest
+}
+
 // Adds a move. That's much quicker than making the timeline again.
 pub fn Timeline.add(edit self, move: Move) {
   claim @now == old @now and @moves == old @moves + [move]
