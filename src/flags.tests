@@ -171,3 +171,79 @@ test "nobody who can have their own class is upgraded for another's sake" {
     (:booking, plan("compact", "south", "north", 48, 72)),
   ]) == "flagged compact"
 }
+
+test "bookings are upgraded to the lowest class that can be spared for them all" {
+  trips: List<(Kind, Itinerary)> = [
+    (:booking, plan("compact", "north", "south", 6, 30)),
+    (:booking, plan("compact", "south", "north", 48, 72)),
+  ]
+
+  // The first could have the van alone.
+  var fleet = needed_later([("sedan", "north")])
+  dispatch.add_vehicle(edit fleet, "new", Pool { branch: "north", class: "van" }, hour(0))
+  expect offer(fleet, trips) == "sedan sedan"
+
+  // The second could have the sedan alone.
+  fleet = needed_later([("van", "north")])
+  dispatch.add_vehicle(edit fleet, "new", Pool { branch: "south", class: "sedan" }, hour(0))
+  expect offer(fleet, trips) == "van van"
+}
+
+test "an upgrade goes with other upgrades, and not with a trip of the higher class" {
+  (kind, class) =
+    each((Kind.booking, "sedan"), (:booking, "van"), (:transfer, "van"), (:transfer, "compact"))
+  expect offer(needed_later([("van", "north")]), [
+    (:booking, plan("compact", "north", "south", 6, 30)),
+    (kind, plan(class, "south", "north", 48, 72)),
+  ]) == if class == "sedan" { "van van" } else { "flagged flagged" }
+}
+
+test "when one pair has the sedan, the van goes to the next pair, ahead of a later pickup" {
+  expect offer(needed_later([("sedan", "north"), ("van", "north")]), [
+    (:booking, plan("compact", "east", "east", 1, 2)),
+    (:booking, plan("compact", "north", "south", 6, 30)),
+    (:booking, plan("compact", "north", "south", 7, 30)),
+    (:booking, plan("compact", "north", "north", 8, 30)),
+    (:booking, plan("compact", "south", "north", 48, 72)),
+    (:booking, plan("compact", "south", "north", 48, 72)),
+  ]) == "flagged sedan van flagged sedan van"
+}
+
+test "the vehicle of an upgrade that's taken back is offered from the top of the waiting order" {
+  var fleet = needed_later([("van", "north")])
+  for class in ["compact", "sedan"] {
+    dispatch.add_vehicle(edit fleet, class, Pool { branch: "north", class }, hour(0))
+  }
+
+  dispatch.add_vehicle(edit fleet, "other", Pool { branch: "north", class: "sedan" }, hour(0))
+  book(edit fleet, "B", plan("sedan", "north", "south", 6, 30))
+  book(edit fleet, "U", plan("compact", "north", "north", 7, 30))
+  book(edit fleet, "E", plan("sedan", "north", "north", 8, 30))
+  book(edit fleet, "C", plan("sedan", "south", "north", 48, 72))
+  for plate in ["compact", "sedan", "other"] { dispatch.retire_vehicle(edit fleet, plate, hour(0)) }
+  expect classes(fleet, ["B", "U", "E", "C"]) == "flagged van flagged flagged"
+
+  dispatch.add_vehicle(edit fleet, "new", Pool { branch: "north", class: "compact" }, hour(0))
+  expect classes(fleet, ["B", "U", "E", "C"]) == "van compact flagged van"
+}
+
+test "a ring of hundreds of trips gets its vehicle, unless one of them is missing" {
+  (class, is_whole) = (each("compact", "van"), each(true, false))
+  var fleet = fleet_of([(class, "0")])
+  book(edit fleet, "last", plan(class, "0", "0", 1_000, 1_001))
+  trips = List.filled_by(if is_whole { 300 } else { 299 }, n => {
+    (Kind.booking, plan("compact", "{n}", "{(n + 1) % 300}", 2 * n, 2 * n + 1))
+  })
+
+  expect offer(fleet, trips).words().all(has => has == if is_whole { class } else { "flagged" })
+}
+
+test "an upgrade that's taken back at one branch doesn't leave someone waiting at another" {
+  var fleet = fleet_of([("van", "north"), ("van", "south"), ("compact", "north")])
+  itinerary = plan("compact", "north", "north", 1, 2)
+  fleet.trips.put("U", Trip { kind: :booking, itinerary, stage: :confirmed, assigned: "van" })
+  expect offer(fleet, [
+    (:booking, plan("van", "north", "north", 6, 30)),
+    (:booking, plan("van", "south", "south", 6, 30)),
+  ]) == "van van"
+}

@@ -6,9 +6,10 @@ import ./counter
 import ./dispatch
 import ./fleet { Fleet }
 import ./itinerary { Itinerary }
+import ./planner
 import ./small_fleet { book, fleet_of, hour, plan, ranked }
 import ./stock { Pool }
-import ./trip { Outing, Trip }
+import ./trip { Kind, Outing, Trip }
 
 const classes: List<Text> = ["compact", "sedan", "van"]
 const tick = 15m
@@ -462,5 +463,44 @@ test "when flagged bookings compete for a higher class, the waiting order decide
     served = world.best_group(waiting, "van")
     dispatch.set_class(edit world.fleet, "van", ranked(2), hour(0))
     expect world.flagged(_ => true) == waiting.filter(each => not served.has(each))
+  }
+}
+
+// These compete far more than trips that were once all accepted do.
+test "whatever trips are flagged, none that could go together are left so" {
+  set_time_limit(5m)
+  for seed in 0..300 {
+    now = hour(0)
+    var world = World { fleet: fleet_of([]), now, rng: random.new(seed), branches: ["a", "b", "c"] }
+    var pools = List<Pool>()
+    for _ in 0..4 {
+      (id, pool, needed_at) = (world.new_id(), world.any_pool(), world.rng.below(14))
+      dispatch.add_vehicle(edit world.fleet, id, pool, now)
+      book(
+        edit world.fleet,
+        id,
+        plan(pool.class, pool.branch, pool.branch, needed_at, needed_at + 1),
+      )
+    }
+
+    for _ in 0..11 {
+      (id, drawn) = (world.new_id(), world.any_itinerary())
+      itinerary = Itinerary { ..drawn, ends: drawn.starts + tick * (1 + world.rng.below(4)) }
+      kind: Kind = if itinerary.is_one_way() and world.rng.below(2) == 0 {
+        :transfer
+      } else {
+        :booking
+      }
+
+      trip = Trip { kind, itinerary, stage: :confirmed, assigned: none }
+      pools += trip.pools()
+      world.fleet.trips.put(id, trip)
+    }
+
+    before = world.trips()
+    planner.settle(edit world.fleet, pools, now)
+    world.check()
+    world.check_nobody_lost(before)
+    world.play_out()
   }
 }

@@ -2,14 +2,18 @@
 part of planner
 
 // One pass through those who are waiting, in which a trip is known by its place in the list.
-type Round { waiting: List<(Text, Trip)>, plans: Map<(Text, Offer), Frozen<Plan>> = Map() }
+type Round {
+  waiting: List<(Text, Trip)>,
+  plans: Map<(Text, Offer), Frozen<Plan>> = Map(),
+  closed: Set<Text> = Set(),  // classes that wait for the next round, which starts from the top
+}
+
+fn Round.trip(self, place: Int) -> edit Trip { @waiting[place].1 }
 
 // The flagged trips that might get a class in one way, and those that should, by the waiting order.
 type Plan { possible: List<Leg>, chosen: List<Leg> }
 
 fn Plan.has(self, place: Int) -> Bool { @chosen.any(leg => leg.place == place) }
-
-fn Round.trip(self, place: Int) -> edit Trip { @waiting[place].1 }
 
 // The ways to get a class. Trips that get it in different ways don't get it together, except that
 // a transfer may go with bookings of its class. Only a flagged booking that gets its own class may
@@ -55,13 +59,28 @@ fn waiting_near(fleet: Fleet, take branches: List<Text>) -> List<(Text, Trip)> {
 // Gives a trip the lowest class that fits. An upgrade that's no longer needed is taken back, since
 // a flagged booking may need that class. A trip only ever moves down its list, so `settle` ends.
 fn Planner.improve(edit self, edit fleet: Fleet, edit round: Round, place: Int) {
-  for class in @classes_for(fleet, round.trip(place)) {
-    if round.trip(place).assigned == class { return }
+  had = copy round.trip(place).assigned
+  classes = @classes_for(fleet, round.trip(place))
+  for at, class in classes {
+    if had == class { return }
+    if round.closed.has(class) {
+      round.closed.extend(classes[at..])  // Nobody gets ahead of it in the meantime.
+      @unoffered.push_unique(round.trip(place).itinerary.from)
+      return
+    }
+
     offer = offer_of(round.trip(place), class)
     if @try_alone(edit fleet, edit round, place, class)
         or @try_together(edit fleet, edit round, place, class) {
       // This class's other plans didn't allow for that.
       round.plans.retain((key, _) => key.0 != class or key.1 == offer)
+
+      // A higher class that it had, or that was planned for it, has come free.
+      for higher in classes[at + 1..] {
+        was_planned = round.plans.get((higher, :changed)) is some(plan) and plan.has(place)
+        if had == higher or was_planned { round.closed.add(higher) }
+      }
+
       return
     }
   }
