@@ -247,3 +247,19 @@ test "an upgrade that's taken back at one branch doesn't leave someone waiting a
     (:booking, plan("van", "south", "south", 6, 30)),
   ]) == "van van"
 }
+
+test "nobody counts on a flagged trip whose time has run out, even if its job hasn't run yet" {
+  var fleet = out_and_then_south()
+  south = Pool { branch: "south", class: "compact" }
+  dispatch.add_vehicle(edit fleet, "old", south, hour(0))
+  book(edit fleet, "C", plan("compact", "south", "north", 1, 3))
+  book(edit fleet, "D", plan("compact", "north", "north", 96, 120))
+  delay(edit fleet, "A", 8)
+  dispatch.retire_vehicle(edit fleet, "old", hour(0))
+  delay(edit fleet, "A", 4)
+  expect classes(fleet, ["B", "C", "D"]) == "flagged flagged compact"
+
+  dispatch.add_vehicle(edit fleet, "new", south, hour(3))
+  dispatch.pass_deadline(edit fleet, "C", hour(3))
+  expect classes(fleet, ["B", "D"]) == "flagged compact"
+}
