@@ -223,6 +223,11 @@ fn World.run_jobs(edit self) {
   while @fleet.trips.all_by(it => it.deadline.index).through(@now).keys().first() is some(id) {
     dispatch.pass_deadline(edit @fleet, id, @now)
   }
+
+  // Nobody has been given a vehicle when it was too late to use it.
+  for _, trip in @trips() {
+    if trip.stage is :expired | :lapsed { expect trip.unflagged_at < @now }
+  }
 }
 
 // A hold, a change or a transfer is accepted exactly when there's room, and hurts nobody.
