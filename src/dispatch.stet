@@ -24,8 +24,7 @@ pub fn upcoming(fleet: Fleet, id: Str, now: Moment) -> Trip {
   }
 
   trip = error.found(fleet.trips.get(id))
-  is_past_deadline = trip.deadline() is some(deadline) and now >= deadline
-  if not trip.is_upcoming() or is_past_deadline { fail wrong_status() }
+  if not trip.is_upcoming() or trip.is_past_deadline(now) { fail wrong_status() }
   trip
 }
 

@@ -31,6 +31,9 @@ fn offer_of(trip: Trip, class: Str) -> Offer {
 
 fn Planner.offer_round(edit self, edit fleet: Fleet) {
   var round = Round { waiting: waiting_near(fleet, replace(edit @unoffered, [])) }
+
+  // The job that ends a trip can run late, and it would strand whoever had come to count on it.
+  round.waiting.retain(((_, trip)) => not trip.is_past_deadline(@now))
   for place in 0..round.waiting.size { @improve(edit fleet, edit round, place) }
 }
 
@@ -223,7 +226,7 @@ fn Planner.leg(edit self, fleet: Fleet, place: Int, trip: Trip, class: Str, offe
   Itinerary { from, to, starts, .. } = trip.itinerary
   own = offer_of(trip, class)
   pickup = max(starts, @now)
-  ready = trip.with_class(class).ready_again().map(time => max(time, @now))
+  ready = trip.with_class(class).ready_again()
   runs_out = @projection(fleet, Pool { branch: from, class }).timeline(own.basis).runs_out(pickup)
   is_back = from == to and ready is some(back) and runs_out is some(time) and back <= time
   short_at = if is_back { none } else { runs_out }

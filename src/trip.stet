@@ -63,6 +63,10 @@ pub fn Trip.deadline(self) -> Moment? {
   }
 }
 
+pub fn Trip.is_past_deadline(self, now: Moment) -> Bool {
+  @deadline() is some(time) and now >= time
+}
+
 // An overdue vehicle is taken to be as late again as it already is, so that one that's days late
 // isn't promised to anyone for this afternoon.
 pub fn Outing.overdue(self, now: Moment) -> Outing {
