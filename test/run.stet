@@ -1,6 +1,7 @@
 // Runs a bad day at a busy branch through the built server, on real sockets and files. A third of
 // its compacts are delayed for months, so hundreds of bookings are upgraded or flagged. The server
-// is then killed, and the vehicles come back.
+// is then killed, and the vehicles come back. Last, a shuttle's delay flags hundreds of one-way
+// trips, which can only be cleared together.
 import exec
 import json { Json }
 import settings
@@ -10,6 +11,7 @@ const compacts = 150
 const vans = 10
 const late = 50
 const rounds = 10  // Every compact is booked this many times, one after another.
+const shuttle_trips = 600
 
 data Login is Json { name: Text, password: Text }
 data Joined is Json { token: Text }
@@ -53,8 +55,14 @@ fn add_class(staff: web.Client, code: Str, rank: Int, vehicles: Int) {
   }
 }
 
-fn book(customer: web.Client, starts: Moment) -> Text {
-  places = json.object().put("class", "compact").put("from", "north").put("to", "north")
+fn book(
+  customer: web.Client,
+  starts: Moment,
+  class: Str = "compact",
+  from: Str = "north",
+  to: Str = "north",
+) -> Text {
+  places = json.object().put("class", class).put("from", from).put("to", to)
   wanted = places.put("pickup_at", "{starts}").put("return_at", "{starts + 20h}").finish()
   quote = customer.post_json<Row>("/quotes", wanted).id
   id = customer.post_json<Row>("/bookings", json.object().put("quote", quote).finish()).id
@@ -65,9 +73,9 @@ fn record(staff: web.Client, id: Str, action: Str, field: Str, value: Str) {
   _ = staff.post("/trips/{id}/{action}", :json(json.object().put(field, value).finish()))
 }
 
-fn check_outcome(staff: web.Client, ids: [Text], upgraded: Int, flagged: Int) {
+fn check_outcome(staff: web.Client, ids: [Text], upgraded: Int, flagged: Int, cents: Int = 4_000) {
   bookings = ids.map(id => staff.get_json<Booking>("/bookings/{id}"))
-  if bookings.any(booking => booking.price_cents != 4_000) { panic("a price has changed") }
+  if bookings.any(booking => booking.price_cents != cents) { panic("a price has changed") }
   if bookings.count(booking => booking.assigned_class == "van") != upgraded {
     panic("the wrong number of bookings are upgraded")
   }
@@ -77,13 +85,36 @@ fn check_outcome(staff: web.Client, ids: [Text], upgraded: Int, flagged: Int) {
   }
 }
 
+fn delay_the_shuttle(staff: web.Client) {
+  add_class(staff, "shuttle", 3, 1)
+  now = Clock.now()
+  first = book(staff, now, "shuttle")
+  record(staff, first, "pickup", "plate", "3-0")
+
+  var ids = List<Text>(), customer = copy staff
+  for n in 0..shuttle_trips {
+    if n % 100 == 0 {
+      customer = client(Login { ..owner, name: "rider{n}" }, is_new: true)
+    }
+
+    (from, to) = if n % 2 == 0 { ("north", "south") } else { ("south", "north") }
+    ids.push(book(customer, now + 24h * (1 + n), "shuttle", from, to))
+  }
+
+  ids.push(book(staff, now + 24h * (1 + shuttle_trips), "shuttle"))
+  record(staff, first, "delay", "expected_at", "{now + 24h * shuttle_trips}")
+  check_outcome(staff, ids, upgraded: 0, flagged: shuttle_trips, cents: 12_000)
+  record(staff, first, "delay", "expected_at", "{now + 20h}")
+  check_outcome(staff, ids, upgraded: 0, flagged: 0, cents: 12_000)
+}
+
 fn main() {
   var server = start()
   staff = client(owner, is_new: false)
-  _ = staff.request("/branches/north", web.Request {
-    method: "PUT",
-    body: :json(json.object().put("name", "North").finish()),
-  })
+  for code in ["north", "south"] {
+    body = json.object().put("name", code).finish()
+    _ = staff.request("/branches/{code}", web.Request { method: "PUT", body: :json(body) })
+  }
 
   add_class(staff, "compact", 1, compacts)
   add_class(staff, "van", 2, vans)
@@ -112,5 +143,7 @@ fn main() {
 
   for id in on_the_road { record(staff, id, "return", "branch", "north") }
   check_outcome(staff, ids, upgraded: 0, flagged: 0)
+
+  delay_the_shuttle(staff)
   if exec.stop(server, :term, 10s) is not :exited(0) { panic("the server didn't stop cleanly") }
 }
