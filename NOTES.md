@@ -1,12 +1,9 @@
 # Notes
 
 ## Open questions
-- **Does a flagged booking count in the projected stock?** If it did, one shortage would leave the
-  stock below zero, and every hold and transfer would be refused, even the transfer that mends it.
-  So it doesn't. But it keeps its place: nothing new may take a vehicle that it's waiting for.
-- **Can others count on the vehicle that a one-way hold would bring?** Not until it's confirmed.
-  Otherwise a hold that ran out would strand them.
-- **Is a late return charged for?** The spec names no fee, so no. Everyone pays the quoted price.
+- **Does a transfer give way to a waiting booking even if another flagged booking needs that
+  transfer?** Yes. The waiting booking keeps its place, so rule 8 counts the vehicle as theirs, and
+  the other booking stays flagged even if it picks up first.
 
 ## Rules that must always hold
 1. No branch promises a vehicle that it won't have. A hold, change or transfer that would take any
@@ -19,16 +16,30 @@
 6. A vehicle is never handed to two people at once.
 7. Only staff and I can see or cancel my booking. Only staff record what happens at the counter,
    and only managers change prices, ranks, the fleet and transfers.
+8. I don't stay flagged when I could have the class that I booked, alone or together with other
+   flagged trips, without taking anyone else's vehicle.
+9. Clearing flags takes no projected stock below zero, takes nobody's vehicle and changes no price.
 
 ## Other rules that a user would notice
+- A flagged booking is outside the projected stock, but it keeps its place: nothing new may take a
+  vehicle that it's waiting for.
+- Nobody counts on the vehicle that a one-way hold would bring until the hold is confirmed.
+- There's no late fee.
 - When a stock runs short, the trips that have its vehicles at that moment are tried for another
   class, from the latest pickup. If none can move, a transfer that nobody counts on is flagged, or
   else a hold, then an upgraded booking, then the latest pickup, then the latest to book.
 - A vehicle that comes free is offered to flagged and upgraded trips: bookings before transfers,
   confirmed before held, then by pickup time, then in the order that they were made.
+- A flagged trip that needs other flagged trips keeps its turn, and they go with it, even ahead of
+  their own turns. If it has a choice of them, the choice that serves those next in order is made.
+- A flagged transfer doesn't get a vehicle that a flagged booking is waiting for, unless that
+  vehicle can only come at all if the transfer takes it away again.
+- Flagged bookings are upgraded together when one higher class can be spared for them all, using the
+  lowest such class. Nobody who can have their booked class is upgraded for another's sake.
 - An upgrade is the lowest class that can be spared. Until the pickup, it's taken back if a lower
   class comes free. A class of equal rank isn't an upgrade, and a transfer is never upgraded.
-- A class can't be spared for an upgrade while a flagged booking is waiting for it at that time.
+- A class can't be spared for an upgrade while a flagged booking is waiting for it at that time,
+  unless the vehicle is only there because bookings that are upgraded together bring it.
 - A hold or a change needs the class that was quoted. Neither is met by an upgrade.
 - A flagged hold can't be confirmed, and a flagged trip can't be picked up.
 - Changing a hold gives it no more time. Nothing can be changed or canceled after its pickup.

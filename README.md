@@ -4,6 +4,12 @@ class at each branch through time, and accepts a hold, change or transfer only i
 below zero. If a late return or a cancellation leaves someone without a vehicle, it gives them a
 higher class at the price they were quoted, or flags the booking for staff.
 
+Flagged trips that need each other, such as one out and one back, are cleared together, however many
+they are. They all get their booked class, or else, if they're bookings, all get one higher class.
+The service makes no reshuffle that needs several classes at once, that mixes upgraded trips with
+others, or that moves someone who already has a vehicle. So a booking that only one of those would
+serve stays flagged, and bookings that could only give up their upgrades together keep them.
+
 A rental costs the class's daily rate for each 24 hours begun, plus its one-way fee if it ends
 elsewhere. Quotes and holds last 15 minutes, and cleaning takes an hour. NOTES.md has the other
 rules, such as who is upgraded first.
@@ -89,12 +95,16 @@ only staff record pickups and returns, and only managers change the catalog, the
 or transfers.
 
 **Only tested:** that a request is accepted whenever there's room, who is upgraded or flagged, and
-that neither takes anyone else's vehicle. Random days are compared with a slow model and then
-played out to the last pickup. Other tests cover deadlines, access to each route, races, crashes
-and disk faults.
+that neither takes anyone else's vehicle. Random days and delayed schedules are compared with a slow
+model and then played out to the last pickup. The model tries every set of flagged trips, to check
+that none is left that could go together, and that competing bookings are served in their order.
+Where transfers or several higher classes compete, that order has only example tests. Other tests
+cover deadlines, access to each route, races, crashes and disk faults.
 
 ## Size
-A write takes time in proportion to the open trips in the stocks that it touches. With 1,000
-vehicles and 10,000 bookings, most of one class and at one branch, a hold took about 20 ms. With
-1,700 of them flagged, the slowest delay took 170 ms, and the server used 45 MB. The store refuses a
-change that takes about a second, so it doesn't suit a single stock of several times that size.
+A write takes time in proportion to the open trips in the stocks that it touches, and in any that
+flagged or upgraded trips link those to. With 1,000 vehicles and 10,000 bookings, most of one class
+and at one branch, a hold took about 20 ms. With 1,700 of them flagged, the slowest delay took
+170 ms, and the server used 45 MB. With as many at three branches, mostly one way, clearing 1,000
+flags at once took 110 ms. The store refuses a change that takes about a second, so it doesn't suit
+a single stock, or linked ones, of several times that size.

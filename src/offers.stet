@@ -116,7 +116,8 @@ fn Planner.try_together(
   if not plan.has(place) { return false }
   if @try_with(edit fleet, edit round, place, class, plan.chosen) { return true }
 
-  // A plan can count on a transfer that turns out to have to give way, so other helpers are tried.
+  // A plan can count on a transfer that turns out to have to give way, or on a vehicle that has
+  // since gone to an upgraded trip. Some other group may still have room.
   round.plans.swap_remove((class, offer))
   @try_with(edit fleet, edit round, place, class, plan.possible)
 }
