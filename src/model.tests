@@ -19,7 +19,7 @@ type World {
   fleet: Fleet,
   now: Moment,
   rng: random.Rng,
-  branches: List<Text> = ["a", "b"],
+  branches: List<Text> = ["a", "b", "c"],
   made: Int = 0,
 }
 
@@ -206,10 +206,25 @@ fn worked(action: fn() fails error.Error) -> Bool {
   true
 }
 
+// A pickup, early or not, takes nobody else's vehicle.
 fn World.try_pickup(edit self, id: Str) -> Bool {
-  @fleet.vehicles.all()
+  before = @trips()
+  is_picked_up = @fleet.vehicles.all()
     .keys()
     .any(plate => worked(() => counter.pick_up(edit @fleet, id, plate, @now)))
+  @check_nobody_lost(before)
+  is_picked_up
+}
+
+// Whether it's on time or up to an hour early, there's room for that, and a vehicle is ready.
+fn World.may_pick_up(self, id: Str, trip: Trip) -> Bool {
+  Itinerary { from, starts, .. } = trip.itinerary
+  is_ready = @fleet.vehicles.all().values().any(vehicle => {
+    vehicle.class == trip.assigned and vehicle.place == :parked(from)
+  })
+
+  from_now = Trip { ..trip, itinerary: Itinerary { ..trip.itinerary, starts: min(starts, @now) } }
+  trip.stage is :confirmed and starts <= @now + 1h and is_ready and @has_room(id, from_now)
 }
 
 // Does what the server's jobs would.
@@ -258,12 +273,14 @@ fn World.ask(edit self) {
 
 fn World.step(edit self) {
   now = @now
-  match @rng.below(20) {
+  before = @trips()
+  match @rng.below(21) {
     0..=8 => @ask()
     9..=11 => {
-      (id, _) =
-        @any_trip(trip => is_to_come(trip) and trip.itinerary.starts <= now + 1h) else return
-      _ = @try_pickup(id)
+      (id, trip) =
+        @any_trip(trip => is_to_come(trip) and trip.itinerary.starts <= now + 75m) else return
+      may_pick_up = @may_pick_up(id, trip)
+      expect @try_pickup(id) == may_pick_up
     }
     12 => {
       (id, _) = @any_trip(trip => trip.stage is :picked_up(_)) else return
@@ -275,8 +292,9 @@ fn World.step(edit self) {
       counter.take_back(edit @fleet, id, branch, now)
     }
     14 => {
-      (id, _) = @any_trip(is_to_come) else return
+      (id, trip) = @any_trip(is_to_come) else return
       dispatch.cancel(edit @fleet, id, now)
+      if trip.stage is :held(_) { @check_nobody_lost(before) }
     }
     15 => {
       plate = @one_of(@fleet.vehicles.all().keys()) else return
@@ -285,10 +303,16 @@ fn World.step(edit self) {
     16 => {
       (plate, pool) = (@new_id(), @any_pool())
       dispatch.add_vehicle(edit @fleet, plate, pool, now)
+      @check_nobody_lost(before)
     }
     17 => {
       (class, rank) = (classes[@rng.below(3)], @rng.below(3))
       if @rng.below(3) == 0 { dispatch.set_class(edit @fleet, class, ranked(rank), now) }
+    }
+    18 => {
+      (id, trip) = @any_trip(trip => trip.stage is :held(_)) else return
+      expect worked(() => dispatch.confirm(edit @fleet, id, now)) == (trip.assigned is not none)
+      @check_nobody_lost(before)
     }
     else => for _ in 0..=@rng.below(4) {
       @now += tick
@@ -326,18 +350,15 @@ fn World.play_out(edit self) {
 }
 
 // Returns how many steps ended with someone flagged, and how many with someone upgraded.
-fn run_day(seed: Int) -> (Int, Int) {
-  fleet = fleet_of([
-    ("compact", "a"),
-    ("compact", "a"),
-    ("compact", "b"),
-    ("sedan", "a"),
-    ("sedan", "b"),
-    ("van", "a"),
-    ("van", "b"),
-  ])
-  var world = World { fleet, now: hour(0), rng: random.new(seed) }, flagged = 0, upgraded = 0
-  for _ in 0..80 {
+fn run_day(seed: Int, branches: List<Text>) -> (Int, Int) {
+  var vehicles: List<(Str, Str)> = [("compact", "a")]
+  for branch in branches {
+    for class in classes { vehicles.push((class, branch)) }
+  }
+
+  var world = World { fleet: fleet_of(vehicles), now: hour(0), rng: random.new(seed), branches }
+  var flagged = 0, upgraded = 0
+  for _ in 0..40 * branches.size {
     world.step()
     world.check()
     waiting = world.fleet.waiting_trips()
@@ -351,7 +372,13 @@ fn run_day(seed: Int) -> (Int, Int) {
 
 test "random days agree with the model, and have plenty of flags and upgrades" {
   set_time_limit(5m)
-  days = List.filled_by(150, seed => run_day(seed))
+  days = List.filled_by(150, seed => run_day(seed, ["a", "b"]))
+  expect days.sum(day => day.0) > 5 * days.size and days.sum(day => day.1) > 5 * days.size
+}
+
+test "random days at four branches agree with the model too" {
+  set_time_limit(5m)
+  days = List.filled_by(40, seed => run_day(seed, ["a", "b", "c", "d"]))
   expect days.sum(day => day.0) > 5 * days.size and days.sum(day => day.1) > 5 * days.size
 }
 
@@ -361,7 +388,7 @@ test "random days agree with the model, and have plenty of flags and upgrades" {
 // whatever fits after that. Then it delays them all.
 fn delayed_schedule(seed: Int, vehicles: [Text], has_transfers: Bool) -> World {
   now = hour(0)
-  var world = World { fleet: fleet_of([]), now, rng: random.new(seed), branches: ["a", "b", "c"] }
+  var world = World { fleet: fleet_of([]), now, rng: random.new(seed) }
   for class in vehicles {
     (id, branch) = (world.new_id(), world.any_branch())
     dispatch.add_vehicle(edit world.fleet, id, Pool { branch, class }, now)
@@ -476,7 +503,7 @@ test "whatever trips are flagged, none that could go together are left so" {
   set_time_limit(5m)
   for seed in 0..300 {
     now = hour(0)
-    var world = World { fleet: fleet_of([]), now, rng: random.new(seed), branches: ["a", "b", "c"] }
+    var world = World { fleet: fleet_of([]), now, rng: random.new(seed) }
     var pools = List<Pool>()
     for _ in 0..4 {
       (id, pool, needed_at) = (world.new_id(), world.any_pool(), world.rng.below(14))
