@@ -16,7 +16,7 @@ pub fn pick_up(edit fleet: Fleet, id: Str, plate: Str, now: Moment) {
   if now < trip.itinerary.starts { check_early_pickup(fleet, trip, now) }
 
   vehicle = error.check_field("plate", fleet.vehicles.get(plate), "isn't a vehicle")
-  if vehicle.pool() != Pool { branch: trip.itinerary.from, class } or now < vehicle.ready_at() {
+  if vehicle.pool() != Pool { branch: trip.itinerary.from, class } or now < vehicle.ready_at(now) {
     fail error.conflict(
       "it needs a clean vehicle of its assigned class, at its branch",
       code: "wrong_vehicle",

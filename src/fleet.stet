@@ -1,8 +1,9 @@
 // The company's branches, vehicle classes and vehicles, and the trips that move them.
 import error
 import server/store
+import ./ledger { brought, on_the_lot }
 import ./pricing { Rates }
-import ./stock { Move, Pool, Timeline }
+import ./stock { Move, Pool, stock_at, Timeline }
 import ./trip { Basis, Trip }
 
 // Names a branch or a class. It has one spelling, so that "LHR" and "lhr" can't be two branches.
@@ -33,8 +34,8 @@ pub fn Vehicle.pool(self) -> Pool? {
 }
 
 // When a vehicle that's at a branch can go out.
-pub fn Vehicle.ready_at(self) -> Moment {
-  if @place is :cleaning(_, until) { until } else { Moment.epoch() }
+pub fn Vehicle.ready_at(self, now: Moment) -> Moment {
+  if @place is :cleaning(_, until) { until } else { now }
 }
 
 pub data VehicleIndexes { pool: store.Index<Pool>, cleaned: store.Due }
@@ -57,7 +58,11 @@ pub data TripIndexes {
 
 pub TripIndexes is store.Indexes<Text, Trip> {
   fn add_keys(edit self, _id: Text, trip: Trip) {
-    for pool in trip.pools() { @pool.add(pool) }
+    if trip.pools() is [from, to] {
+      @pool.add(from)
+      @pool.add(to)
+    }
+
     @deadline.add(trip.deadline())
     if trip.is_open() {
       @open_at.add((trip.itinerary.from, trip.itinerary.starts))
@@ -116,17 +121,93 @@ pub fn Fleet.waiting_trips(self) -> Map<Text, Trip> {
   Map.of_pairs(@trips.all_by(it => it.waiting_at).to_list())
 }
 
-pub fn Fleet.vehicle_moves(self, pool: Pool) -> List<Move> {
+pub fn Fleet.vehicle_moves(self, pool: Pool, now: Moment) -> List<Move> {
+  claim every time: Moment {
+    time < now
+      or stock_at(result, time) == @vehicles.sum(vehicle => on_the_lot(vehicle, pool, time))
+  }
+
+  rows = @vehicles.all_with_key(it => it.pool, pool).to_map()
+  prove every time: Moment {
+    @vehicles.sum(vehicle => on_the_lot(vehicle, pool, time))
+      == rows.entry_list().sum(entry => on_the_lot(entry.value, pool, time))
+  } by {
+    ledger.part_has_the_same_sum(
+      @vehicles.contents(),
+      SpecMap.of(rows),
+      vehicle => on_the_lot(vehicle, pool, time),
+    )
+    unfold @vehicles.sum(vehicle => on_the_lot(vehicle, pool, time))
+  }
+
   var moves = List<Move>()
-  for row in @vehicles.all_with_key(it => it.pool, pool) {
-    moves.push(Move { at: row.value().ready_at(), count: 1 })
+  for done in 0..rows.size {
+    invariant every time: Moment {
+      time < now
+        or stock_at(moves, time)
+          == rows.entry_list()[..done].sum(entry => on_the_lot(entry.value, pool, time))
+    }
+
+    prove rows.value_at(done).pool() == pool
+    moves.push(Move { at: rows.value_at(done).ready_at(now), count: 1 })
   }
 
   moves
 }
 
+// The trips that can count in a stock.
+pub fn Fleet.trips_in(self, pool: Pool) -> Map<Text, Trip> {
+  claim every id, trip in result { @trips.row(id) == trip and trip.pools().has(pool) }
+  claim every time: Moment {
+    @trips.sum(trip => brought(trip, pool, time))
+      == result.entry_list().sum(entry => brought(entry.value, pool, time))
+  } by {
+    ledger.part_has_the_same_sum(
+      @trips.contents(),
+      SpecMap.of(result),
+      trip => brought(trip, pool, time),
+    )
+    unfold @trips.sum(trip => brought(trip, pool, time))
+  }
+
+  @trips.all_with_key(it => it.pool, pool).to_map()
+}
+
 pub fn Fleet.timeline(self, pool: Pool, basis: Basis, now: Moment) -> Timeline {
-  var moves = @vehicle_moves(pool)
-  for row in @trips.all_with_key(it => it.pool, pool) { moves += row.value().moves(pool, basis) }
+  claim result.now == now
+  claim if basis is :promised { ledger.shows_stock(result, self, pool) }
+
+  timeline_of(@vehicle_moves(pool, now), @trips_in(pool), pool, basis, now)
+}
+
+// Adds these trips' moves to those of a stock's vehicles.
+pub fn timeline_of(
+  take moves: List<Move>,
+  trips: Map<Text, Trip>,
+  pool: Pool,
+  basis: Basis,
+  now: Moment,
+) -> Timeline {
+  claim result.now == now
+  claim if basis is :promised {
+    every time: Moment {
+      stock_at(result.moves, time)
+        == stock_at(old moves, time)
+          + trips.entry_list().sum(entry => brought(entry.value, pool, time))
+    }
+  }
+
+  for done in 0..trips.size {
+    invariant if basis is :promised {
+      every time: Moment {
+        stock_at(moves, time)
+          == stock_at(old moves, time)
+            + trips.entry_list()[..done].sum(entry => brought(entry.value, pool, time))
+      }
+    }
+
+    moves += trips.value_at(done).moves(pool, basis)
+  }
+
   Timeline(moves, now)
 }

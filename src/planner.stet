@@ -2,7 +2,7 @@
 // too few.
 part offers
 
-import ./fleet { Fleet }
+import ./fleet { Fleet, timeline_of }
 import ./groups { Leg }
 import ./itinerary { Itinerary }
 import ./stock { Move, Pool, Timeline }
@@ -53,14 +53,10 @@ fn Projection.timeline(self, basis: Basis) -> edit Timeline {
 fn Planner.projection(edit self, fleet: Fleet, pool: Pool) -> edit Projection {
   now = @now
   @projections.get_or_insert_by(pool, () => {
-    trips = fleet.trips.all_with_key(it => it.pool, pool).to_map()
-    var promised = fleet.vehicle_moves(pool), wanted = copy promised
-    for _, trip in trips {
-      promised += trip.moves(pool, :promised)
-      wanted += trip.moves(pool, :wanted)
-    }
-
-    Projection { trips, promised: Timeline(promised, now), wanted: Timeline(wanted, now) }
+    (vehicles, trips) = (fleet.vehicle_moves(pool, now), fleet.trips_in(pool))
+    promised = timeline_of(vehicles, trips, pool, :promised, now)
+    wanted = timeline_of(vehicles, trips, pool, :wanted, now)
+    Projection { trips, promised, wanted }
   })
 }
 

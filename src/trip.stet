@@ -1,6 +1,7 @@
 // A trip takes one vehicle from a branch and leaves it at one. This says what each counts for in
 // the projected stock. Who booked it, and at what price, is kept apart in a `Booking`.
 import ./itinerary { Itinerary }
+import ./ledger { brought }
 import ./stock { Move, Pool, stock_at }
 
 // A vehicle can't go out again for this long after it's returned.
@@ -100,6 +101,10 @@ pub fn Trip.ready_again(self) -> Moment? {
 }
 
 pub fn Trip.moves(self, pool: Pool, basis: Basis) -> List<Move> {
+  claim if basis is :promised {
+    every time: Moment { stock_at(result, time) == brought(self, pool, time) }
+  }
+
   var moves = List<Move>()
   if @counted_class(basis) != pool.class { return moves }
   if pool.branch == @itinerary.from and @is_upcoming() {
