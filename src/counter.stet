@@ -48,7 +48,7 @@ fn picked_up(fleet: Fleet, id: Str) -> (Trip, Outing) {
 pub fn delay(edit fleet: Fleet, id: Str, due: Moment, now: Moment) {
   (trip, outing) = picked_up(fleet, id)
   itinerary.check_return_time(due, now)
-  dispatch.save(
+  dispatch.save_setback(
     edit fleet,
     id,
     Trip { ..trip, stage: :picked_up(Outing { ..outing, due, expected: due }) },
@@ -79,5 +79,5 @@ pub fn finish_cleaning(edit fleet: Fleet, plate: Str, now: Moment) {
   vehicle = fleet.vehicles.get(plate) else panic("a vehicle that's due is there")
   pool = vehicle.pool() else panic("a vehicle is cleaned at a branch")
   fleet.vehicles.put(plate, Vehicle { ..vehicle, place: :parked(pool.branch) })
-  planner.settle(edit fleet, [pool], now)
+  planner.offer(edit fleet, [pool], now)
 }

@@ -28,12 +28,24 @@ pub fn upcoming(fleet: Fleet, id: Str, now: Moment) -> Trip {
   trip
 }
 
-// Saves a trip, and then mends any shortage that causes and offers any vehicle that it frees.
+// Saves a change that leaves no stock short, and offers any vehicle that it frees.
 pub fn save(edit fleet: Fleet, id: Str, trip: Trip, now: Moment) {
+  pools = put(edit fleet, id, trip)
+  planner.offer(edit fleet, pools, now)
+}
+
+// Saves a change that can't be refused, and first mends any shortage that it causes.
+pub fn save_setback(edit fleet: Fleet, id: Str, trip: Trip, now: Moment) {
+  pools = put(edit fleet, id, trip)
+  planner.settle(edit fleet, pools, now)
+}
+
+// Returns the stocks that may have changed.
+fn put(edit fleet: Fleet, id: Str, trip: Trip) -> List<Pool> {
   var pools = trip.pools()
   if fleet.trips.get(id) is some(before) { pools += before.pools() }
   fleet.trips.put(id, trip)
-  planner.settle(edit fleet, pools, now)
+  pools
 }
 
 fn new_hold(itinerary: Itinerary, now: Moment) -> Trip {
@@ -84,7 +96,16 @@ pub fn change(edit fleet: Fleet, id: Str, itinerary: Itinerary, now: Moment) {
 // This isn't refused for the sake of someone who was counting on the vehicle at the other end.
 pub fn cancel(edit fleet: Fleet, id: Str, now: Moment) {
   trip = upcoming(fleet, id, now)
-  save(edit fleet, id, Trip { ..trip, stage: :canceled }, now)
+  break_off(edit fleet, id, trip, :canceled, now)
+}
+
+// Nobody counts on a hold, so only the others are a setback.
+fn break_off(edit fleet: Fleet, id: Str, trip: Trip, stage: Stage, now: Moment) {
+  if trip.is_held() {
+    save(edit fleet, id, Trip { ..trip, stage }, now)
+  } else {
+    save_setback(edit fleet, id, Trip { ..trip, stage }, now)
+  }
 }
 
 pub fn pass_deadline(edit fleet: Fleet, id: Str, now: Moment) {
@@ -96,7 +117,7 @@ pub fn pass_deadline(edit fleet: Fleet, id: Str, now: Moment) {
     :returned(_) | :expired | :lapsed | :canceled => panic("a trip that's over has no deadline")
   }
 
-  save(edit fleet, id, Trip { ..trip, stage }, now)
+  break_off(edit fleet, id, trip, stage, now)
 }
 
 pub fn add_vehicle(edit fleet: Fleet, plate: Str, pool: Pool, now: Moment) {
@@ -105,7 +126,7 @@ pub fn add_vehicle(edit fleet: Fleet, plate: Str, pool: Pool, now: Moment) {
   }
 
   fleet.vehicles.insert(plate, Vehicle { class: pool.class, place: :parked(pool.branch) })
-  planner.settle(edit fleet, [pool], now)
+  planner.offer(edit fleet, [pool], now)
 }
 
 // A wreck is a fact, so this isn't refused for the sake of a booking that needs the vehicle.

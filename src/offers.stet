@@ -29,6 +29,10 @@ fn offer_of(trip: Trip, class: Str) -> Offer {
   if trip.is_flagged() and trip.itinerary.class == class { :booked } else { :changed }
 }
 
+fn Planner.offer_all(edit self, edit fleet: Fleet) {
+  while not @unoffered.is_empty() { @offer_round(edit fleet) }
+}
+
 fn Planner.offer_round(edit self, edit fleet: Fleet) {
   var round = Round { waiting: waiting_near(fleet, replace(edit @unoffered, [])) }
 
@@ -60,7 +64,7 @@ fn waiting_near(fleet: Fleet, take branches: List<Text>) -> List<(Text, Trip)> {
 }
 
 // Gives a trip the lowest class that fits. An upgrade that's no longer needed is taken back, since
-// a flagged booking may need that class. A trip only ever moves down its list, so `settle` ends.
+// a flagged booking may need that class. A trip only ever moves down its list, so the offers end.
 fn Planner.improve(edit self, edit fleet: Fleet, edit round: Round, place: Int) {
   had = copy round.trip(place).assigned
   classes = @classes_for(fleet, round.trip(place))

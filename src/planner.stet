@@ -15,7 +15,7 @@ pub fn fits(fleet: Fleet, replaced: Trip?, wanted: Trip, now: Moment) -> Bool {
   planner.fits(fleet, [(replaced, wanted)])
 }
 
-// Call this after changing what's in these stocks. It first ends each shortage, which can cause
+// Call this after a setback to these stocks. It first ends each shortage, which can cause
 // others at the branches that a trip would have taken its vehicle to. Then it offers what's spare
 // to those who are waiting.
 pub fn settle(edit fleet: Fleet, pools: [Pool], now: Moment) {
@@ -28,11 +28,19 @@ pub fn settle(edit fleet: Fleet, pools: [Pool], now: Moment) {
     }
   }
 
-  while not planner.unoffered.is_empty() { planner.offer_round(edit fleet) }
+  planner.offer_all(edit fleet)
 }
 
-// This lasts for one call of `fits` or `settle`. It reads each stock from the tables once, so all
-// of that call's edits have to go through `save`.
+// Call this after any other change to these stocks. It only offers what's spare, so it takes
+// nobody's vehicle.
+pub fn offer(edit fleet: Fleet, pools: [Pool], now: Moment) {
+  var planner = Planner { now }
+  for pool in pools { planner.note_change(pool) }
+  planner.offer_all(edit fleet)
+}
+
+// This lasts for one call of `fits`, `settle` or `offer`. It reads each stock from the tables once,
+// so all of that call's edits have to go through `save`.
 type Planner {
   now: Moment,
   projections: Map<Pool, Projection> = Map(),

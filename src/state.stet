@@ -100,6 +100,10 @@ pub State is saved_state.Stored {
     tx.guard_rule("a vehicle is on one trip at a time", is_lent_once(before.fleet, after.fleet))
     tx.guard_rule("no stock drops below zero", has_no_shortage(before.fleet, after.fleet, tx.now))
     tx.guard_rule("nobody is given a lower class", has_no_downgrade(before.fleet, after.fleet))
+
+    has_own_vehicle =
+      has_setback(before.fleet, after.fleet) or takes_no_vehicle(before.fleet, after.fleet)
+    tx.guard_rule("only a setback takes someone's vehicle", has_own_vehicle)
   }
 }
 
@@ -155,4 +159,27 @@ fn has_no_downgrade(before: Fleet, after: Fleet) -> Bool {
     before.trips,
     (_, _, now) => not (now is some(trip) and after.is_downgraded(trip)),
   ) and (same_ranks or not after.waiting_trips().any((_, trip) => after.is_downgraded(trip)))
+}
+
+// A delay, a return, the end of a confirmed trip that wasn't picked up, a retired vehicle or a new
+// rank. Those can't be refused, though they may leave someone short.
+fn has_setback(before: Fleet, after: Fleet) -> Bool {
+  is_on_plan = after.trips.all_changes(before.trips, (_, was, now) => match was?.stage {
+    some(:confirmed) => now?.stage is some(:confirmed | :picked_up(_))
+    some(:picked_up(_)) => now?.stage == was?.stage
+    else => true
+  })
+
+  not (is_on_plan
+    and after.vehicles.all_changes(before.vehicles, (_, _, now) => now is not none)
+    and after.classes.all_changes(before.classes, (_, was, now) => was?.rank == now?.rank))
+}
+
+// Whoever had a vehicle still has one, and whoever had the class that they booked still has that.
+fn takes_no_vehicle(before: Fleet, after: Fleet) -> Bool {
+  after.trips.all_changes(before.trips, (_, was, now) => {
+    some(had) = was?.assigned else return true
+    some(has) = now?.assigned else return false
+    had != was?.itinerary.class or has == now?.itinerary.class
+  })
 }

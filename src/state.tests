@@ -107,6 +107,7 @@ test "nobody is given a lower class" {
   var state = sample_state()
   state.fleet.vehicles.put("B-1", Vehicle { class: "bus", place: :parked("north") })
   state.fleet.classes.put("van", ranked(2))
+  state.fleet.trips.put("t", in_bus.with_class(none))
   for (rank, expected) in [(1, rule), (2, rule), (3, "")] {
     state.fleet.classes.put("bus", ranked(rank))
     expect refusal_from(state, hour(0), "ann", 0, next => next.fleet.trips.put("t", in_bus))
@@ -149,4 +150,44 @@ test "only a manager schedules or cancels a transfer" {
   state.fleet.trips.put("u", transfer)
   canceled = Trip { ..transfer, stage: :canceled }
   expect refusal_from(state, hour(0), "al", 1, next => next.fleet.trips.put("u", canceled)) == rule
+}
+
+// Ann is confirmed for the van, and each branch has a bus. Another trip is out, and one is flagged.
+fn busy_state() -> State {
+  var state = sample_state()
+  set_stage(edit state, :confirmed)
+  for rank, class in ["van", "bus"] { state.fleet.classes.put(class, ranked(rank)) }
+  state.fleet.vehicles.put("B-1", Vehicle { class: "bus", place: :parked("north") })
+  state.fleet.vehicles.put("B-2", Vehicle { class: "bus", place: :parked("south") })
+  state.fleet.vehicles.put("V-2", Vehicle { class: "van", place: :out("out") })
+  state.fleet.trips.put("out", out_until(5))
+  state.fleet.trips.put("other", sample_trip(:confirmed).with_class(none))
+  state
+}
+
+fn out_until(n: Int) -> Trip {
+  sample_trip(:picked_up(Outing { plate: "V-2", due: hour(n), expected: hour(n) }))
+}
+
+test "only a setback takes someone's vehicle" {
+  var state = busy_state()
+  (had, has) = each((some("van"), none), ("van", some("bus")), ("bus", none))
+  state.fleet.trips.put("t", sample_trip(:confirmed).with_class(had.map(class => copy class)))
+  event = each("nothing", "new vehicle", "new price", "delay", "cancel", "wreck", "new rank")
+  refused = refusal_from(state, hour(0), "max", 2, next => {
+    next.fleet.trips.put("t", sample_trip(:confirmed).with_class(has.map(class => copy class)))
+    match event {
+      "new vehicle" =>
+        next.fleet.vehicles.put("V-9", Vehicle { class: "van", place: :parked("west") })
+      "new price" => _ = next.fleet.classes.update("bus", class => class.rates.daily_cents = 9)
+      "delay" => next.fleet.trips.put("out", out_until(9))
+      "cancel" => next.fleet.trips.put("other", sample_trip(:canceled).with_class(none))
+      "wreck" => next.fleet.vehicles.remove("B-2")
+      "new rank" => next.fleet.classes.put("bus", ranked(5))
+      else => {}
+    }
+  })
+
+  is_setback = event is "delay" | "cancel" | "wreck" | "new rank"
+  expect refused == if is_setback { "" } else { "only a setback takes someone's vehicle" }
 }
