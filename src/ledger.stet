@@ -43,6 +43,79 @@ pub spec fn shows_stock(timeline: Timeline, fleet: Fleet, pool: Pool) -> Bool {
   }
 }
 
+// No stock drops below zero at any moment from now on, and one that's there already gets no lower.
+pub spec fn overbooks_nothing(before: Fleet, after: Fleet, now: Moment) -> Bool {
+  opaque
+  every pool: Pool, time: Moment {
+    time < now or stock_of(after, pool, time) >= min(0, stock_of(before, pool, time))
+  }
+}
+
+// A trip may have its own class, or if it's a booking, one that ranks higher.
+pub spec fn may_have(fleet: Fleet, trip: Trip, class: Str) -> Bool {
+  class == trip.itinerary.class
+    or (trip.kind is :booking and ranks_higher(fleet, class, trip.itinerary.class))
+}
+
+pub spec fn ranks_higher(fleet: Fleet, class: Str, other: Str) -> Bool {
+  fleet.classes.row(class) is some(high)
+    and fleet.classes.row(other) is some(low)
+    and high.rank > low.rank
+}
+
+pub spec fn is_same_trip(a: Trip, b: Trip) -> Bool {
+  a.kind == b.kind and a.itinerary == b.itinerary and a.stage == b.stage
+}
+
+// All that has changed is that some upcoming trips were flagged, or given a class that they may
+// have.
+pub spec fn only_reassigns(before: Fleet, after: Fleet) -> Bool {
+  opaque
+  identical(after.branches, before.branches)
+    and identical(after.classes, before.classes)
+    and identical(after.vehicles, before.vehicles)
+    and after.trips.has_same_origin(before.trips)
+    and every id: Text {
+      is_reassigned(before, before.trips.row(id), after.trips.row(id))
+    }
+}
+
+pub spec fn is_reassigned(fleet: Fleet, before: Trip?, after: Trip?) -> Bool {
+  before == after
+    or (before is some(was)
+      and after is some(trip)
+      and was.stage is :held(_) | :confirmed
+      and is_same_trip(was, trip)
+      and if trip.assigned is some(class) { may_have(fleet, was, class) } else { true })
+}
+
+// Whoever had a vehicle still has one, and whoever had the class that they booked still has that.
+pub spec fn takes_no_vehicle(before: Fleet, after: Fleet) -> Bool {
+  opaque
+  every id: Text {
+    if before.trips.row(id) is some(was) and was.assigned is some(had) {
+      after.trips.row(id) is some(trip)
+        and trip.assigned is some(has)
+        and (had != was.itinerary.class or has == trip.itinerary.class)
+    }
+  }
+}
+
+// All that clearing flags and taking back upgrades may do.
+pub spec fn only_offers(before: Fleet, after: Fleet, now: Moment) -> Bool {
+  only_reassigns(before, after)
+    and takes_no_vehicle(before, after)
+    and overbooks_nothing(before, after, now)
+}
+
+pub spec fn puts_trip(before: Fleet, after: Fleet, id: Str, trip: Trip) -> Bool {
+  identical(after.branches, before.branches)
+    and identical(after.classes, before.classes)
+    and identical(after.vehicles, before.vehicles)
+    and after.trips.differs_only_at(before.trips, id)
+    and after.trips.row(id) == trip
+}
+
 // Rows that add nothing to a sum can be left out of it, and the order doesn't matter.
 pub proof fn part_has_the_same_sum<V: Copy + Owned>(
   whole: SpecMap<Text, V>,

@@ -37,7 +37,7 @@ fn Planner.offer_round(edit self, edit fleet: Fleet) {
   var round = Round { waiting: waiting_near(fleet, replace(edit @unoffered, [])) }
 
   // The job that ends a trip can run late, and it would strand whoever had come to count on it.
-  round.waiting.retain(((_, trip)) => not trip.is_past_deadline(@now))
+  round.waiting.retain(((_, trip)) => not trip.is_past_deadline(@now()))
   for place in 0..round.waiting.size { @improve(edit fleet, edit round, place) }
 }
 
@@ -102,8 +102,8 @@ fn Planner.try_alone(
 ) -> Bool {
   // Most classes fail this quick test, which `try_assign` implies.
   Itinerary { from, starts, ends, .. } = round.trip(place).itinerary
-  pickup = max(starts, @now)
-  is_free = @projection(fleet, Pool { branch: from, class }).promised.has_at_least(1, pickup, ends)
+  pickup = max(starts, @now())
+  is_free = @stocks.of(fleet, Pool { branch: from, class }).promised.has_at_least(1, pickup, ends)
   is_free and @try_group(edit fleet, edit round, [place], class)
 }
 
@@ -200,7 +200,7 @@ fn Planner.plan(
 
   possible = groups.possible(legs)
   chosen = groups.choose(possible, (branch, from, until) => {
-    max(0, @projection(fleet, Pool { branch, class }).timeline(offer.basis).lowest(from, until))
+    max(0, @stocks.of(fleet, Pool { branch, class }).timeline(offer.basis).lowest(from, until))
   })
 
   round.plans.get_or_insert((class, offer), Frozen.of(Plan { possible, chosen }))
@@ -230,9 +230,9 @@ fn Planner.is_offered(
 fn Planner.leg(edit self, fleet: Fleet, place: Int, trip: Trip, class: Str, offer: Offer) -> Leg {
   Itinerary { from, to, starts, .. } = trip.itinerary
   own = offer_of(trip, class)
-  pickup = max(starts, @now)
+  pickup = max(starts, @now())
   ready = trip.with_class(class).ready_again()
-  runs_out = @projection(fleet, Pool { branch: from, class }).timeline(own.basis).runs_out(pickup)
+  runs_out = @stocks.of(fleet, Pool { branch: from, class }).timeline(own.basis).runs_out(pickup)
   is_back = from == to and ready is some(back) and runs_out is some(time) and back <= time
   short_at = if is_back { none } else { runs_out }
   Leg { place, from, to, pickup, ready, short_at, only_helps: own != offer }

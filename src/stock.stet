@@ -208,6 +208,12 @@ pub fn Timeline.add(edit self, move: Move) {
   @moves.push(move)
 }
 
+pub fn Timeline.add_all(edit self, moves: [Move]) {
+  claim @now == old @now and @moves == old @moves + moves
+
+  for move in moves { @add(move) }
+}
+
 // The position of the level that's in force at that time.
 fn Timeline.level_at(self, time: Moment) -> Int {
   require time >= @now

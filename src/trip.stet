@@ -49,6 +49,11 @@ pub fn Trip.is_waiting(self) -> Bool { @is_upcoming() and @assigned != @itinerar
 
 pub fn Trip.with_class(self, take assigned: Text?) -> Trip { Trip { ..self, assigned } }
 
+// The trip once the planner has given it this class, or none.
+pub fn Trip.given(self, take assigned: Text?, now: Moment) -> Trip {
+  Trip { ..self, assigned, unflagged_at: if @is_flagged() { now } else { @unflagged_at } }
+}
+
 // When it changes by itself, unless something else happens first. No trip stays open past the time
 // that it's expected back, so the stock never counts a vehicle that should have come but hasn't.
 pub fn Trip.deadline(self) -> Moment? {
