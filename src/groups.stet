@@ -20,6 +20,8 @@ pub fn Leg.arrival(self) -> Moment? {
 
 // Leaves out each leg whose branch would be short before any of the remaining ones could arrive.
 pub fn possible(legs: [Leg]) -> List<Leg> {
+  claim every leg in result { legs.has(leg) }
+
   // By branch, with the earliest last. Only that one matters, until it's left out itself.
   var arrivals = Map<Text, List<(Moment, Leg)>>()
   for leg in legs {
@@ -79,10 +81,14 @@ pub fn choose(legs: [Leg], spare: fn(Str, Moment, Moment?) -> Int) -> List<Leg> 
 
   var chosen = List<Leg>()
   for i, leg in legs {
+    invariant every each in chosen { legs.has(each) }
+
     if not leg.only_helps and network.decide(edges[i], is_wanted: true) { chosen.push(leg) }
   }
 
   for i, leg in reverse legs {
+    invariant every each in chosen { legs.has(each) }
+
     if leg.only_helps and network.decide(edges[i], is_wanted: false) { chosen.push(leg) }
   }
 

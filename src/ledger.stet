@@ -1,6 +1,7 @@
 // What "projected stock" means for the stored rows. Only proofs use this. It adds up every vehicle
 // and every trip, and shares no index and no helper with the code that it's used to judge.
-import ./fleet { Fleet, Vehicle }
+import server/store
+import ./fleet { Class, Fleet, Vehicle }
 import ./stock { Pool, stock_at, Timeline }
 import ./trip { Trip }
 
@@ -52,15 +53,37 @@ pub spec fn overbooks_nothing(before: Fleet, after: Fleet, now: Moment) -> Bool 
 }
 
 // A trip may have its own class, or if it's a booking, one that ranks higher.
-pub spec fn may_have(fleet: Fleet, trip: Trip, class: Str) -> Bool {
+pub spec fn may_have(classes: Classes, trip: Trip, class: Str) -> Bool {
   class == trip.itinerary.class
-    or (trip.kind is :booking and ranks_higher(fleet, class, trip.itinerary.class))
+    or (trip.kind is :booking and ranks_higher(classes, class, trip.itinerary.class))
 }
 
-pub spec fn ranks_higher(fleet: Fleet, class: Str, other: Str) -> Bool {
-  fleet.classes.row(class) is some(high)
-    and fleet.classes.row(other) is some(low)
-    and high.rank > low.rank
+pub type Classes = store.Table<Text, Class>
+
+pub spec fn ranks_higher(classes: Classes, class: Str, other: Str) -> Bool {
+  classes.row(class) is some(high) and classes.row(other) is some(low) and high.rank > low.rank
+}
+
+// The trip is still to come, and may have this class. Any such trip may be flagged.
+pub spec fn may_get(fleet: Fleet, id: Str, class: Text?) -> Bool {
+  fleet.trips.row(id) is some(trip)
+    and trip.stage is :held(_) | :confirmed
+    and if class is some(code) { may_have(fleet.classes, trip, code) } else { true }
+}
+
+// From now on, a stock that was settled isn't below zero, and no other has dropped below it.
+pub spec fn stays_above(
+  fleet: Fleet,
+  pool: Pool,
+  now: Moment,
+  before: Fleet,
+  settled: [Pool],
+) -> Bool {
+  every time: Moment {
+    time < now
+      or stock_of(fleet, pool, time)
+        >= if settled.has(pool) { 0 } else { min(0, stock_of(before, pool, time)) }
+  }
 }
 
 pub spec fn is_same_trip(a: Trip, b: Trip) -> Bool {
@@ -86,7 +109,7 @@ pub spec fn is_reassigned(fleet: Fleet, before: Trip?, after: Trip?) -> Bool {
       and after is some(trip)
       and was.stage is :held(_) | :confirmed
       and is_same_trip(was, trip)
-      and if trip.assigned is some(class) { may_have(fleet, was, class) } else { true })
+      and if trip.assigned is some(class) { may_have(fleet.classes, was, class) } else { true })
 }
 
 // Whoever had a vehicle still has one, and whoever had the class that they booked still has that.

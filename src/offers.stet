@@ -6,6 +6,73 @@ type Round {
   waiting: List<(Text, Trip)>,
   plans: Map<(Text, Offer), Frozen<Plan>> = Map(),
   closed: Set<Text> = Set(),  // classes that wait for the next round, which starts from the top
+  start: ProofOnly<Fleet>,    // as the round found it
+}
+
+// Each trip in the list was waiting when the round began, and each plan is for a class that its
+// trips may have.
+spec fn Round.is_sound(self) -> Bool {
+  were_waiting(@waiting, @start) and are_allowed(@plans, @waiting, @start.classes)
+}
+
+spec fn were_waiting(waiting: [(Text, Trip)], fleet: Fleet) -> Bool {
+  opaque
+  every (id, trip) in waiting {
+    fleet.trips.row(id) is some(was) and was.is_waiting() and ledger.is_same_trip(was, trip)
+  }
+}
+
+spec fn are_allowed(
+  plans: Map<(Text, Offer), Frozen<Plan>>,
+  waiting: [(Text, Trip)],
+  classes: ledger.Classes,
+) -> Bool {
+  opaque
+  every key, plan in plans { plan.is_allowed(waiting, classes, key.0) }
+}
+
+spec fn Plan.is_allowed(
+  self,
+  waiting: [(Text, Trip)],
+  classes: ledger.Classes,
+  class: Str,
+) -> Bool {
+  (every leg in @possible { may_offer(waiting, classes, leg.place, class) })
+    and every leg in @chosen { may_offer(waiting, classes, leg.place, class) }
+}
+
+spec fn may_offer(
+  waiting: [(Text, Trip)],
+  classes: ledger.Classes,
+  place: Int,
+  class: Str,
+) -> Bool {
+  waiting.get(place) is some((_, trip)) and may_have(classes, trip, class)
+}
+
+spec fn Round.may_offer(self, place: Int, class: Str) -> Bool {
+  may_offer(@waiting, @start.classes, place, class)
+}
+
+// What holds all through a round.
+spec fn Planner.is_offering(self, fleet: Fleet, round: Round) -> Bool {
+  @is_current(fleet)
+    and round.is_sound()
+    and identical(fleet.classes, round.start.classes)
+    and only_offers(round.start, fleet, @now())
+}
+
+// The same, along with what no step of a round changes.
+spec fn Planner.goes_on(self, fleet: Fleet, round: Round, now: Moment, was: Round) -> Bool {
+  @now() == now
+    and @is_offering(fleet, round)
+    and identical(round.start, was.start)
+    and lists_the_same(round.waiting, was.waiting)
+}
+
+spec fn lists_the_same(a: [(Text, Trip)], b: [(Text, Trip)]) -> Bool {
+  a.size == b.size
+    and every i in 0..a.size { a[i].0 == b[i].0 and ledger.is_same_trip(a[i].1, b[i].1) }
 }
 
 fn Round.trip(self, place: Int) -> edit Trip { @waiting[place].1 }
@@ -30,21 +97,40 @@ fn offer_of(trip: Trip, class: Str) -> Offer {
 }
 
 fn Planner.offer_all(edit self, edit fleet: Fleet) {
-  while not @unoffered.is_empty() { @offer_round(edit fleet) }
+  proved require @is_current(fleet)
+  claim only_offers(old fleet, fleet, old @now())
+
+  while not @unoffered.is_empty() {
+    invariant @now() == old @now() and @is_current(fleet) and only_offers(old fleet, fleet, @now())
+
+    @offer_round(edit fleet)
+  }
 }
 
 fn Planner.offer_round(edit self, edit fleet: Fleet) {
-  var round = Round { waiting: waiting_near(fleet, replace(edit @unoffered, [])) }
+  proved require @is_current(fleet)
+  claim @now() == old @now() and @is_current(fleet) and only_offers(old fleet, fleet, @now())
+
+  var waiting = waiting_near(fleet, replace(edit @unoffered, []))
 
   // The job that ends a trip can run late, and it would strand whoever had come to count on it.
-  round.waiting.retain(((_, trip)) => not trip.is_past_deadline(@now()))
-  for place in 0..round.waiting.size { @improve(edit fleet, edit round, place) }
+  waiting.retain(((_, trip)) => not trip.is_past_deadline(@now()))
+  var round = Round { waiting, start: proof_only(fleet) }
+  for place in 0..round.waiting.size {
+    invariant @now() == old @now()
+      and @is_offering(fleet, round)
+      and identical(round.start, old fleet)
+
+    @improve(edit fleet, edit round, place)
+  }
 }
 
 // Those at these branches, and at any that waiting trips link them to, since they may need each
 // other. They're in the order that they're served: bookings before transfers, confirmed before
 // held, by pickup, and then as they were made.
 fn waiting_near(fleet: Fleet, take branches: List<Text>) -> List<(Text, Trip)> {
+  claim every (id, trip) in result { fleet.trips.row(id) == trip and trip.is_waiting() }
+
   var seen = Set<Text>(), trips = List<(Text, Trip)>()
   while branches.pop() is some(branch) {
     if not seen.add(branch) { continue }
@@ -66,9 +152,14 @@ fn waiting_near(fleet: Fleet, take branches: List<Text>) -> List<(Text, Trip)> {
 // Gives a trip the lowest class that fits. An upgrade that's no longer needed is taken back, since
 // a flagged booking may need that class. A trip only ever moves down its list, so the offers end.
 fn Planner.improve(edit self, edit fleet: Fleet, edit round: Round, place: Int) {
+  proved require @is_offering(fleet, round)
+  claim @goes_on(fleet, round, old @now(), old round)
+
   had = copy round.trip(place).assigned
   classes = @classes_for(fleet, round.trip(place))
   for at, class in classes {
+    invariant @goes_on(fleet, round, old @now(), old round)
+
     if had == class { return }
     if round.closed.has(class) {
       round.closed.extend(classes[at..])  // Nobody gets ahead of it in the meantime.
@@ -100,6 +191,9 @@ fn Planner.try_alone(
   place: Int,
   class: Str,
 ) -> Bool {
+  proved require @is_offering(fleet, round) and round.may_offer(place, class)
+  claim @goes_on(fleet, round, old @now(), old round)
+
   // Most classes fail this quick test, which `try_assign` implies.
   Itinerary { from, starts, ends, .. } = round.trip(place).itinerary
   pickup = max(starts, @now())
@@ -114,6 +208,9 @@ fn Planner.try_together(
   place: Int,
   class: Str,
 ) -> Bool {
+  proved require @is_offering(fleet, round) and round.may_offer(place, class)
+  claim @goes_on(fleet, round, old @now(), old round)
+
   if not round.trip(place).is_flagged() { return false }
   offer = offer_of(round.trip(place), class)
   plan = @plan(fleet, edit round, class, offer)
@@ -137,8 +234,16 @@ fn Planner.try_with(
   class: Str,
   helpers: [Leg],
 ) -> Bool {
+  proved require @is_offering(fleet, round)
+    and round.may_offer(place, class)
+    and every leg in helpers { round.may_offer(leg.place, class) }
+  claim @goes_on(fleet, round, old @now(), old round)
+
   var path: List<Int> = [place]
   while path.last() is some(last) {
+    invariant @goes_on(fleet, round, old @now(), old round)
+    invariant every each in path { round.may_offer(each, class) }
+
     branch = copy round.trip(last).itinerary.from
     if @try_alone(edit fleet, edit round, last, class) {
       _ = path.pop()
@@ -170,11 +275,18 @@ fn Planner.try_group(
   places: [Int],
   class: Str,
 ) -> Bool {
-  if not @try_assign(edit fleet, places.map(place => copy round.waiting[place]), class) {
+  proved require @is_offering(fleet, round)
+    and every place in places { round.may_offer(place, class) }
+  claim @goes_on(fleet, round, old @now(), old round)
+
+  if not @try_assign(edit fleet, Set.of(places.map(place => copy round.waiting[place].0)), class) {
     return false
   }
 
   for place in places {
+    invariant were_waiting(round.waiting, round.start)
+      and lists_the_same(round.waiting, old round.waiting)
+
     round.trip(place) = fleet.trips.get(round.waiting[place].0) else panic("it was just saved")
   }
 
@@ -189,10 +301,18 @@ fn Planner.plan(
   class: Str,
   offer: Offer,
 ) -> Frozen<Plan> {
+  proved require @is_offering(fleet, round)
+  claim @goes_on(fleet, round, old @now(), old round)
+  claim result.is_allowed(round.waiting, round.start.classes, class)
+  claim round.waiting == old round.waiting
+
   if round.plans.get((class, offer)) is some(known) { return known }
 
   var legs = List<Leg>()
   for place in 0..round.waiting.size {
+    invariant @goes_on(fleet, round, old @now(), old round) and round.waiting == old round.waiting
+    invariant every leg in legs { round.may_offer(leg.place, class) }
+
     if @is_offered(fleet, edit round, place, class, offer) {
       legs.push(@leg(fleet, place, round.trip(place), class, offer))
     }
@@ -200,6 +320,8 @@ fn Planner.plan(
 
   possible = groups.possible(legs)
   chosen = groups.choose(possible, (branch, from, until) => {
+    invariant @now() == old @now() and @is_current(fleet)
+
     max(0, @stocks.of(fleet, Pool { branch, class }).timeline(offer.basis).lowest(from, until))
   })
 
@@ -214,6 +336,11 @@ fn Planner.is_offered(
   class: Str,
   offer: Offer,
 ) -> Bool {
+  proved require @is_offering(fleet, round)
+  claim @goes_on(fleet, round, old @now(), old round)
+  claim if result { round.may_offer(place, class) }
+  claim round.waiting == old round.waiting
+
   trip = round.trip(place)
   own = offer_of(trip, class)
   if not trip.is_flagged() or (own != offer and (own, offer) is not (:transfer, :booked)) {
@@ -228,6 +355,9 @@ fn Planner.is_offered(
 }
 
 fn Planner.leg(edit self, fleet: Fleet, place: Int, trip: Trip, class: Str, offer: Offer) -> Leg {
+  proved require @is_current(fleet)
+  claim @now() == old @now() and @is_current(fleet) and result.place == place
+
   Itinerary { from, to, starts, .. } = trip.itinerary
   own = offer_of(trip, class)
   pickup = max(starts, @now())

@@ -5,13 +5,22 @@ part offers
 import ./fleet { Fleet }
 import ./groups { Leg }
 import ./itinerary { Itinerary }
-import ./projections { Projections }
+import ./ledger { may_have, only_offers, only_reassigns, overbooks_nothing, stock_of }
+import ./projections { gain, Projections, total_gain }
 import ./stock { Pool }
 import ./trip { Basis, Trip }
 
 // Returns whether `wanted` can be added, or take the place of `replaced`, without taking a vehicle
 // that anyone else has or is waiting for.
 pub fn fits(fleet: Fleet, replaced: Trip?, wanted: Trip, now: Moment) -> Bool {
+  claim if result {
+    every pool: Pool, time: Moment {
+      time < now
+        or stock_of(fleet, pool, time) + gain((replaced, wanted), pool, time)
+          >= min(0, stock_of(fleet, pool, time))
+    }
+  }
+
   var stocks = Projections(now)
   stocks.fit(fleet, [(replaced, wanted)])
 }
@@ -20,10 +29,18 @@ pub fn fits(fleet: Fleet, replaced: Trip?, wanted: Trip, now: Moment) -> Bool {
 // others at the branches that a trip would have taken its vehicle to. Then it offers what's spare
 // to those who are waiting.
 pub fn settle(edit fleet: Fleet, pools: [Pool], now: Moment) {
-  var planner = Planner { stocks: Projections(now) }
-  for pool in pools { planner.note_change(pool) }
+  claim only_reassigns(old fleet, fleet)
+  claim every pool: Pool { ledger.stays_above(fleet, pool, now, old fleet, pools) }
 
+  var planner = Planner(pools, now)
   while planner.unchecked.pop() is some(pool) {
+    invariant planner.now() == now
+      and planner.is_current(fleet)
+      and only_reassigns(old fleet, fleet)
+    invariant every each: Pool {
+      planner.unchecked.has(each) or ledger.stays_above(fleet, each, now, old fleet, pools)
+    }
+
     if planner.stocks.of(fleet, pool).promised.shortage() is some(time) {
       planner.relieve(edit fleet, pool, time)
     }
@@ -35,8 +52,9 @@ pub fn settle(edit fleet: Fleet, pools: [Pool], now: Moment) {
 // Call this after any other change to these stocks. It only offers what's spare, so it takes
 // nobody's vehicle.
 pub fn offer(edit fleet: Fleet, pools: [Pool], now: Moment) {
-  var planner = Planner { stocks: Projections(now) }
-  for pool in pools { planner.note_change(pool) }
+  claim only_offers(old fleet, fleet, now)
+
+  var planner = Planner(pools, now)
   planner.offer_all(edit fleet)
 }
 
@@ -48,59 +66,206 @@ type Planner {
   unoffered: List<Text> = [],  // branches that may have something for those who are waiting
 }
 
-fn Planner.now(self) -> Moment { @stocks.now }
+fn Planner.new(changed: [Pool], now: Moment) -> Planner {
+  claim result.now() == now
+  claim every pool in changed { result.unchecked.has(pool) }
+  claim every fleet: Fleet { result.is_current(fleet) }
 
-fn Planner.note_change(edit self, pool: Pool) {
-  @unchecked.push_unique(pool)
-  @unoffered.push_unique(pool.branch)
+  var planner = Planner { stocks: Projections(now) }
+  planner.note_changes(changed)
+  planner
 }
 
-fn Planner.save(edit self, edit fleet: Fleet, id: Str, trip: Trip) {
-  for pool in @stocks.put(edit fleet, id, trip) { @note_change(pool) }
+fn Planner.now(self) -> Moment { @stocks.now }
+
+// What it remembers is true of this fleet.
+spec fn Planner.is_current(self, fleet: Fleet) -> Bool {
+  @stocks.mirror(fleet) and rank_higher(@stand_ins, fleet.classes)
+}
+
+spec fn rank_higher(stand_ins: Map<Text, List<Text>>, classes: ledger.Classes) -> Bool {
+  opaque
+  every booked, codes in stand_ins {
+    every code in codes { code == booked or ledger.ranks_higher(classes, code, booked) }
+  }
+}
+
+fn Planner.note_changes(edit self, pools: [Pool]) {
+  claim every pool: Pool {
+    @unchecked.has(pool) == ((old @unchecked).has(pool) or pools.has(pool))
+  }
+
+  for pool in pools {
+    @unchecked.push_unique(pool)
+    @unoffered.push_unique(pool.branch)
+  }
+}
+
+// Gives an upcoming trip a class, or flags it.
+fn Planner.save(edit self, edit fleet: Fleet, id: Str, class: Text?) {
+  proved require @is_current(fleet) and ledger.may_get(fleet, id, class)
+  claim @now() == old @now() and @is_current(fleet) and only_reassigns(old fleet, fleet)
+  claim (old fleet).trips.row(id) is some(was)
+    and ledger.puts_trip(old fleet, fleet, id, was.given(class, @now()))
+  claim @has_noted(old @unchecked, old fleet, fleet)
+  claim (old fleet).trips.row(id) is some(was) and every pool: Pool {
+    if projections.counts_in(was, pool) { @unchecked.has(pool) }
+  }
+
+  trip = fleet.trips.get(id) else panic("the planner only edits trips that it has found")
+  pools = @stocks.put(edit fleet, id, trip.given(class, @now()))
+  @note_changes(pools)
+}
+
+// Every stock that was to be checked still is, and so is any that has changed.
+spec fn Planner.has_noted(self, unchecked: [Pool], before: Fleet, after: Fleet) -> Bool {
+  every pool: Pool {
+    @unchecked.has(pool)
+      or (not unchecked.has(pool)
+        and every time: Moment { stock_of(after, pool, time) == stock_of(before, pool, time) })
+  }
 }
 
 // Takes one trip out of a stock that's short at `time`. Nobody is flagged if anyone can be moved
 // to another class instead.
 fn Planner.relieve(edit self, edit fleet: Fleet, pool: Pool, time: Moment) {
-  var takers = @stocks.of(fleet, pool).trips.filter_map((id, trip) => {
-    if trip.has_vehicle_from(pool, time) { (id, trip) } else { none }
-  })
+  proved require @is_current(fleet)
+  claim @now() == old @now() and @is_current(fleet) and only_reassigns(old fleet, fleet)
+  claim @unchecked.has(pool) and @has_noted(old @unchecked, old fleet, fleet)
 
-  // The latest pickup is the one that would find no vehicle.
-  takers.sort_by(((id, trip)) => (time - trip.itinerary.starts, trip.is_held(), id[..]))
-  spare = fleet.classes.all().keys().filter(class => {
-    @stocks.of(fleet, Pool { ..pool, class }).promised.has_at_least(1, time, time + 1us)
-  })
-
+  takers = @takers(fleet, pool, time)
+  spare = @spare_classes(fleet, pool.branch, time)
   for (id, trip) in takers {
+    invariant @now() == old @now()
+      and @is_current(fleet)
+      and identical(fleet, old fleet)
+      and @unchecked == old @unchecked
+
     for class in @classes_for(fleet, trip) {
-      if spare.has(class) and @try_assign(edit fleet, [(id, trip)], class) { return }
+      invariant @now() == old @now()
+        and @is_current(fleet)
+        and identical(fleet, old fleet)
+        and @unchecked == old @unchecked
+
+      if spare.has(class) and @try_assign(edit fleet, Set.of([copy id]), class) { return }
     }
   }
 
   // A transfer that nobody is counting on gives way to a customer.
   for (id, trip) in takers {
-    if trip.kind is :transfer and @try_assign(edit fleet, [(id, trip)], none) { return }
+    invariant @now() == old @now()
+      and @is_current(fleet)
+      and identical(fleet, old fleet)
+      and @unchecked == old @unchecked
+
+    if trip.kind is :transfer and @try_assign(edit fleet, Set.of([copy id]), none) { return }
   }
 
   // Holds go without first, then upgrades, which never booked this class, then the latest pickup.
-  (id, trip) = takers.max_by(
+  (id, _) = takers.max_by(
     ((id, trip)) => (trip.is_held(), trip.is_waiting(), trip.itinerary.starts, id[..])
   ) else panic("a stock is only short if a trip takes from it")
-  @save(edit fleet, id, trip.with_class(none))
+  @save(edit fleet, id, none)
+}
+
+// The trips that have a stock's vehicles at that time, from the latest pickup, which is the one
+// that would find no vehicle.
+fn Planner.takers(edit self, fleet: Fleet, pool: Pool, time: Moment) -> List<(Text, Trip)> {
+  proved require @is_current(fleet)
+  claim @now() == old @now() and @is_current(fleet)
+  claim every (id, trip) in result {
+    fleet.trips.row(id) == trip and trip.is_upcoming() and projections.counts_in(trip, pool)
+  }
+
+  var takers = @stocks.of(fleet, pool).trips.filter_map((id, trip) => {
+    if trip.has_vehicle_from(pool, time) { (id, trip) } else { none }
+  })
+
+  takers.sort_by(((id, trip)) => (time - trip.itinerary.starts, trip.is_held(), id[..]))
+  takers
+}
+
+fn Planner.spare_classes(edit self, fleet: Fleet, branch: Str, time: Moment) -> List<Text> {
+  proved require @is_current(fleet)
+  claim @now() == old @now() and @is_current(fleet)
+
+  fleet.classes.all().keys().filter(class => {
+    invariant @now() == old @now() and @is_current(fleet)
+
+    @stocks.of(fleet, Pool { branch, class }).promised.has_at_least(1, time, time + 1us)
+  })
 }
 
 fn Planner.classes_for(edit self, fleet: Fleet, trip: Trip) -> List<Text> {
+  proved require rank_higher(@stand_ins, fleet.classes)
+  claim rank_higher(@stand_ins, fleet.classes)
+  claim every class in result { may_have(fleet.classes, trip, class) }
+
   booked = trip.itinerary.class
   if trip.kind is :transfer { return [booked] }
   @stand_ins.get_or_insert_by(booked, () => fleet.stand_ins(booked))
 }
 
 // Gives the class to all of these trips, or to none of them.
-fn Planner.try_assign(edit self, edit fleet: Fleet, trips: [(Text, Trip)], class: Text?) -> Bool {
-  now = @now()
-  changes = trips.map(((_, trip)) => (some(trip), trip.given(class, now)))
+fn Planner.try_assign(edit self, edit fleet: Fleet, group: Set<Text>, class: Text?) -> Bool {
+  proved require @is_current(fleet) and every id in group { ledger.may_get(fleet, id, class) }
+  claim @now() == old @now() and @is_current(fleet)
+  claim if not result { identical(fleet, old fleet) and @unchecked == old @unchecked }
+  claim only_reassigns(old fleet, fleet) and overbooks_nothing(old fleet, fleet, @now())
+  claim @has_noted(old @unchecked, old fleet, fleet)
+  claim if result {
+    every id: Text {
+      if group.has(id) {
+        fleet.trips.row(id) is some(trip) and trip.assigned == class
+      } else {
+        fleet.trips.row(id) == (old fleet).trips.row(id)
+      }
+    }
+  }
+
+  claim if result {
+    every id in group {
+      (old fleet).trips.row(id) is some(was) and every pool: Pool {
+        if projections.counts_in(was, pool) { @unchecked.has(pool) }
+      }
+    }
+  }
+
+  (ids, now) = (group.keys(), @now())
+  changes = ids.map(id => {
+    trip = fleet.trips.get(id) else panic("the planner only edits trips that it has found")
+    (some(trip), trip.given(class, now))
+  })
+
+  prove every i in 0..ids.size {
+    fleet.trips.row(ids[i]) is some(was) and changes[i] == (some(was), was.given(class, now))
+  }
+
   if not @stocks.fit(fleet, changes) { return false }
-  for i, (id, _) in trips { @save(edit fleet, id, changes[i].1) }
+  for done, id in ids {
+    invariant @now() == now and @is_current(fleet) and only_reassigns(old fleet, fleet)
+    invariant @has_noted(old @unchecked, old fleet, fleet)
+    invariant every each: Text {
+      if ids[..done].has(each) {
+        fleet.trips.row(each) is some(trip) and trip.assigned == class
+      } else {
+        fleet.trips.row(each) == (old fleet).trips.row(each)
+      }
+    }
+
+    invariant every each in ids[..done] {
+      (old fleet).trips.row(each) is some(was) and every pool: Pool {
+        if projections.counts_in(was, pool) { @unchecked.has(pool) }
+      }
+    }
+
+    invariant every pool: Pool, time: Moment {
+      stock_of(fleet, pool, time)
+        == stock_of(old fleet, pool, time) + total_gain(changes[..done], pool, time)
+    }
+
+    @save(edit fleet, id, class)
+  }
+
   true
 }
