@@ -3,13 +3,17 @@ import error
 import ./dispatch { no_vehicle, wrong_status }
 import ./fleet { Fleet, Vehicle }
 import ./itinerary { Itinerary }
+import ./ledger { keeps_promises }
 import ./planner
+import ./state
 import ./stock { Pool }
 import ./trip { cleaning_time, Outing, Return, Trip }
 
 const earliest_pickup = 1h  // before the booked time
 
 pub fn pick_up(edit fleet: Fleet, id: Str, plate: Str, now: Moment) {
+  claim if succeeds { keeps_promises(old fleet, fleet, now) }
+
   trip = dispatch.upcoming(fleet, id, now)
   if trip.is_held() { fail wrong_status() }
   class = trip.assigned else fail no_vehicle()
@@ -46,9 +50,11 @@ fn picked_up(fleet: Fleet, id: Str) -> (Trip, Outing) {
 
 // Records a new time for the return, which may also be earlier than the last one.
 pub fn delay(edit fleet: Fleet, id: Str, due: Moment, now: Moment) {
+  claim if succeeds { keeps_promises(old fleet, fleet, now) }
+
   (trip, outing) = picked_up(fleet, id)
   itinerary.check_return_time(due, now)
-  dispatch.save_setback(
+  dispatch.save(
     edit fleet,
     id,
     Trip { ..trip, stage: :picked_up(Outing { ..outing, due, expected: due }) },
@@ -58,8 +64,12 @@ pub fn delay(edit fleet: Fleet, id: Str, due: Moment, now: Moment) {
 
 // A return is recorded whenever and wherever it happens, even if that leaves a branch short.
 pub fn take_back(edit fleet: Fleet, id: Str, branch: Str, now: Moment) {
+  claim if succeeds { keeps_promises(old fleet, fleet, now) }
+  claim if succeeds { state.has_setback(old fleet, fleet) }
+
   (trip, outing) = picked_up(fleet, id)
   vehicle = fleet.vehicles.get(outing.plate) else panic("a vehicle that's out can't be retired")
+  if vehicle.place != :out(id) { panic("a vehicle is on one trip at a time") }
   fleet.vehicles.put(outing.plate, Vehicle {
     ..vehicle,
     place: :cleaning(branch, now + cleaning_time),
@@ -70,12 +80,19 @@ pub fn take_back(edit fleet: Fleet, id: Str, branch: Str, now: Moment) {
     stage: :returned(Return { plate: outing.plate, branch, at: now }),
   })
 
+  prove every pool: Pool, time: Moment {
+    trip.pools().has(pool)
+      or ledger.stock_of(fleet, pool, time) >= ledger.stock_of(old fleet, pool, time)
+  }
+
   planner.settle(edit fleet, trip.pools() + [Pool { branch, class: vehicle.class }], now)
 }
 
 // This changes no stock, but it's when a flagged customer who's at the counter can have the
 // vehicle.
 pub fn finish_cleaning(edit fleet: Fleet, plate: Str, now: Moment) {
+  claim if succeeds { keeps_promises(old fleet, fleet, now) }
+
   vehicle = fleet.vehicles.get(plate) else panic("a vehicle that's due is there")
   pool = vehicle.pool() else panic("a vehicle is cleaned at a branch")
   fleet.vehicles.put(plate, Vehicle { ..vehicle, place: :parked(pool.branch) })

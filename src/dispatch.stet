@@ -3,7 +3,9 @@
 import error
 import ./fleet { Class, Fleet, Vehicle }
 import ./itinerary { Itinerary }
+import ./ledger { keeps_promises, overbooks_nothing, stock_of }
 import ./planner
+import ./projections { gain }
 import ./stock { Pool }
 import ./trip { Stage, Trip }
 
@@ -28,24 +30,43 @@ pub fn upcoming(fleet: Fleet, id: Str, now: Moment) -> Trip {
   trip
 }
 
-// Saves a change that leaves no stock short, and offers any vehicle that it frees.
+// Saves a trip, and offers any vehicle that it frees. If it's a setback, which can't be refused,
+// this first mends any shortage that it causes. Anything else has to have been tested for room.
 pub fn save(edit fleet: Fleet, id: Str, trip: Trip, now: Moment) {
-  pools = put(edit fleet, id, trip)
-  planner.offer(edit fleet, pools, now)
-}
+  spec was = (old fleet).trips.row(id)
+  claim ledger.saves_trip(old fleet, fleet, id, trip)
+  claim if is_setback(was, trip) {
+    overbooks_nothing(old fleet, fleet, now)
+  } else {
+    ledger.keeps_vehicle(trip, fleet.trips.row(id))
+      and (every other: Text {
+        other == id or ledger.keeps_vehicle((old fleet).trips.row(other), fleet.trips.row(other))
+      })
+      and every pool: Pool, time: Moment {
+        time < now
+          or stock_of(fleet, pool, time)
+            >= min(0, stock_of(old fleet, pool, time) + gain((was, trip), pool, time))
+      }
+  }
 
-// Saves a change that can't be refused, and first mends any shortage that it causes.
-pub fn save_setback(edit fleet: Fleet, id: Str, trip: Trip, now: Moment) {
-  pools = put(edit fleet, id, trip)
-  planner.settle(edit fleet, pools, now)
-}
-
-// Returns the stocks that may have changed.
-fn put(edit fleet: Fleet, id: Str, trip: Trip) -> List<Pool> {
+  before = fleet.trips.get(id)
   var pools = trip.pools()
-  if fleet.trips.get(id) is some(before) { pools += before.pools() }
+  if before is some(replaced) { pools += replaced.pools() }
   fleet.trips.put(id, trip)
-  pools
+  if is_setback(before, trip) {
+    planner.settle(edit fleet, pools, now)
+  } else {
+    planner.offer(edit fleet, pools, now)
+  }
+}
+
+// Nobody counts on a hold, so its end isn't one.
+fn is_setback(before: Trip?, after: Trip) -> Bool {
+  match (before?.stage, after.stage) {
+    (some(:confirmed), :lapsed | :canceled) => true
+    (some(:picked_up(was)), :picked_up(outing)) => outing.expected > was.expected
+    else => false
+  }
 }
 
 fn new_hold(itinerary: Itinerary, now: Moment) -> Trip {
@@ -62,11 +83,17 @@ pub fn can_hold(fleet: Fleet, itinerary: Itinerary, now: Moment) -> Bool {
 }
 
 pub fn hold(edit fleet: Fleet, id: Str, itinerary: Itinerary, now: Moment) {
+  claim if succeeds { keeps_promises(old fleet, fleet, now) }
+
+  if fleet.trips.has(id) { panic("a new trip has a new id") }
   if not can_hold(fleet, itinerary, now) { fail no_vehicle() }
   save(edit fleet, id, new_hold(itinerary, now), now)
 }
 
 pub fn transfer(edit fleet: Fleet, id: Str, itinerary: Itinerary, now: Moment) {
+  claim if succeeds { keeps_promises(old fleet, fleet, now) }
+
+  if fleet.trips.has(id) { panic("a new trip has a new id") }
   trip = Trip { kind: :transfer, itinerary, stage: :confirmed, assigned: itinerary.class }
   if not planner.fits(fleet, none, trip, now) { fail no_vehicle() }
   save(edit fleet, id, trip, now)
@@ -74,6 +101,8 @@ pub fn transfer(edit fleet: Fleet, id: Str, itinerary: Itinerary, now: Moment) {
 
 // This needs no test of the stock, since confirming a hold lowers none.
 pub fn confirm(edit fleet: Fleet, id: Str, now: Moment) {
+  claim if succeeds { keeps_promises(old fleet, fleet, now) }
+
   trip = upcoming(fleet, id, now)
   if trip.is_flagged() and trip.is_held() { fail no_vehicle() }
   save(edit fleet, id, Trip { ..trip, stage: :confirmed }, now)
@@ -81,6 +110,8 @@ pub fn confirm(edit fleet: Fleet, id: Str, now: Moment) {
 
 // A hold that's changed gets no more time.
 pub fn change(edit fleet: Fleet, id: Str, itinerary: Itinerary, now: Moment) {
+  claim if succeeds { keeps_promises(old fleet, fleet, now) }
+
   trip = upcoming(fleet, id, now)
   stage = if trip.stage is :held(until) {
     Stage.held(min(until, itinerary.ends))
@@ -95,20 +126,15 @@ pub fn change(edit fleet: Fleet, id: Str, itinerary: Itinerary, now: Moment) {
 
 // This isn't refused for the sake of someone who was counting on the vehicle at the other end.
 pub fn cancel(edit fleet: Fleet, id: Str, now: Moment) {
-  trip = upcoming(fleet, id, now)
-  break_off(edit fleet, id, trip, :canceled, now)
-}
+  claim if succeeds { keeps_promises(old fleet, fleet, now) }
 
-// Nobody counts on a hold, so only the others are a setback.
-fn break_off(edit fleet: Fleet, id: Str, trip: Trip, stage: Stage, now: Moment) {
-  if trip.is_held() {
-    save(edit fleet, id, Trip { ..trip, stage }, now)
-  } else {
-    save_setback(edit fleet, id, Trip { ..trip, stage }, now)
-  }
+  trip = upcoming(fleet, id, now)
+  save(edit fleet, id, Trip { ..trip, stage: :canceled }, now)
 }
 
 pub fn pass_deadline(edit fleet: Fleet, id: Str, now: Moment) {
+  claim if succeeds { keeps_promises(old fleet, fleet, now) }
+
   trip = fleet.trips.get(id) else panic("a trip that's due is there")
   stage: Stage = match trip.stage {
     :held(_) => :expired
@@ -117,10 +143,12 @@ pub fn pass_deadline(edit fleet: Fleet, id: Str, now: Moment) {
     :returned(_) | :expired | :lapsed | :canceled => panic("a trip that's over has no deadline")
   }
 
-  break_off(edit fleet, id, trip, stage, now)
+  save(edit fleet, id, Trip { ..trip, stage }, now)
 }
 
 pub fn add_vehicle(edit fleet: Fleet, plate: Str, pool: Pool, now: Moment) {
+  claim if succeeds { keeps_promises(old fleet, fleet, now) }
+
   if fleet.vehicles.has(plate) {
     fail error.conflict("a vehicle already has that plate", code: "plate_taken")
   }
@@ -131,6 +159,8 @@ pub fn add_vehicle(edit fleet: Fleet, plate: Str, pool: Pool, now: Moment) {
 
 // A wreck is a fact, so this isn't refused for the sake of a booking that needs the vehicle.
 pub fn retire_vehicle(edit fleet: Fleet, plate: Str, now: Moment) {
+  claim if succeeds { keeps_promises(old fleet, fleet, now) }
+
   pool = error.found(fleet.vehicles.get(plate)).pool()
     else fail error.conflict("that vehicle is out, so record its return first", code: "vehicle_out")
   fleet.vehicles.remove(plate)
@@ -139,15 +169,46 @@ pub fn retire_vehicle(edit fleet: Fleet, plate: Str, now: Moment) {
 
 // A new rank can turn an upgrade into a downgrade, or make one possible.
 pub fn set_class(edit fleet: Fleet, code: Str, class: Class, now: Moment) {
+  claim keeps_promises(old fleet, fleet, now)
+
   is_same_rank = fleet.classes.get(code)?.rank == class.rank
   fleet.classes.put(code, class)
   if is_same_rank { return }
 
+  pools = flag_downgraded(edit fleet)
+  planner.settle(edit fleet, pools, now)
+}
+
+// Returns the stocks of all the trips that were waiting.
+fn flag_downgraded(edit fleet: Fleet) -> List<Pool> {
+  claim ledger.only_reassigns(old fleet, fleet)
+  claim every id: Text {
+    not (fleet.trips.row(id) is some(trip) and fleet.is_downgraded(trip))
+  }
+
+  claim every pool: Pool, time: Moment {
+    result.has(pool) or stock_of(fleet, pool, time) == stock_of(old fleet, pool, time)
+  }
+
   var pools = Set<Pool>()
-  for id, trip in fleet.waiting_trips() {
+  waiting = fleet.waiting_trips()
+  for id, trip in waiting {
+    invariant ledger.only_reassigns(old fleet, fleet)
+    invariant every each: Text {
+      if _rest.has(each) {
+        fleet.trips.row(each) == (old fleet).trips.row(each)
+      } else {
+        not (fleet.trips.row(each) is some(row) and fleet.is_downgraded(row))
+      }
+    }
+
+    invariant every pool: Pool, time: Moment {
+      pools.has(pool) or stock_of(fleet, pool, time) == stock_of(old fleet, pool, time)
+    }
+
     pools.extend(trip.pools())
     if fleet.is_downgraded(trip) { fleet.trips.put(id, trip.with_class(none)) }
   }
 
-  planner.settle(edit fleet, pools.keys(), now)
+  pools.keys()
 }

@@ -118,6 +118,11 @@ pub fn Fleet.is_downgraded(self, trip: Trip) -> Bool {
 }
 
 pub fn Fleet.waiting_trips(self) -> Map<Text, Trip> {
+  claim every id: Text {
+    result.get(id)
+      == if @trips.row(id) is some(trip) and trip.is_waiting() { some(trip) } else { none }
+  }
+
   Map.of_pairs(@trips.all_by(it => it.waiting_at).to_list())
 }
 

@@ -112,16 +112,49 @@ pub spec fn is_reassigned(fleet: Fleet, before: Trip?, after: Trip?) -> Bool {
       and if trip.assigned is some(class) { may_have(fleet.classes, was, class) } else { true })
 }
 
-// Whoever had a vehicle still has one, and whoever had the class that they booked still has that.
 pub spec fn takes_no_vehicle(before: Fleet, after: Fleet) -> Bool {
   opaque
+  every id: Text { keeps_vehicle(before.trips.row(id), after.trips.row(id)) }
+}
+
+// If it had a vehicle it still has one, and if it had the class that was booked it still has that.
+pub spec fn keeps_vehicle(before: Trip?, after: Trip?) -> Bool {
+  some(was) = before else return true
+  some(had) = was.assigned else return true
+  after is some(trip)
+    and trip.assigned is some(has)
+    and (had != was.itinerary.class or has == trip.itinerary.class)
+}
+
+pub spec fn downgrades_nobody(before: Fleet, after: Fleet) -> Bool {
+  opaque
   every id: Text {
-    if before.trips.row(id) is some(was) and was.assigned is some(had) {
-      after.trips.row(id) is some(trip)
-        and trip.assigned is some(has)
-        and (had != was.itinerary.class or has == trip.itinerary.class)
-    }
+    if has_wrong_class(after, id) { has_wrong_class(before, id) }
   }
+}
+
+pub spec fn has_wrong_class(fleet: Fleet, id: Str) -> Bool {
+  fleet.trips.row(id) is some(trip)
+    and trip.stage is :held(_) | :confirmed
+    and trip.assigned is some(class)
+    and not may_have(fleet.classes, trip, class)
+}
+
+// What every change to the fleet has to do.
+pub spec fn keeps_promises(before: Fleet, after: Fleet, now: Moment) -> Bool {
+  overbooks_nothing(before, after, now) and downgrades_nobody(before, after)
+}
+
+// One trip was saved, and then the planner ran.
+pub spec fn saves_trip(before: Fleet, after: Fleet, id: Str, trip: Trip) -> Bool {
+  identical(after.branches, before.branches)
+    and identical(after.classes, before.classes)
+    and identical(after.vehicles, before.vehicles)
+    and after.trips.has_same_origin(before.trips)
+    and is_reassigned(before, trip, after.trips.row(id))
+    and every other: Text {
+      other == id or is_reassigned(before, before.trips.row(other), after.trips.row(other))
+    }
 }
 
 // All that clearing flags and taking back upgrades may do.

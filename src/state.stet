@@ -5,6 +5,7 @@ import server/store
 import ./access
 import ./fleet { Fleet }
 import ./itinerary { Itinerary }
+import ./ledger
 import ./stock { Pool }
 import ./trip { Trip }
 
@@ -103,7 +104,14 @@ pub State is saved_state.Stored {
 
     has_own_vehicle =
       has_setback(before.fleet, after.fleet) or takes_no_vehicle(before.fleet, after.fleet)
-    tx.guard_rule("only a setback takes someone's vehicle", has_own_vehicle)
+    kept_vehicles = tx.keeps_rule("only a setback takes someone's vehicle", has_own_vehicle)
+    proved require kept_vehicles
+
+    // The rules on stocks and classes again, as they're proved: for every row, with no index. This
+    // leaves out only the tests that break a rule on purpose.
+    if not tx.skips_proof {
+      proved require ledger.keeps_promises(before.fleet, after.fleet, tx.now)
+    }
   }
 }
 
@@ -163,10 +171,10 @@ fn has_no_downgrade(before: Fleet, after: Fleet) -> Bool {
 
 // A delay, a return, the end of a confirmed trip that wasn't picked up, a retired vehicle or a new
 // rank. Those can't be refused, though they may leave someone short.
-fn has_setback(before: Fleet, after: Fleet) -> Bool {
+pub fn has_setback(before: Fleet, after: Fleet) -> Bool {
   is_on_plan = after.trips.all_changes(before.trips, (_, was, now) => match was?.stage {
     some(:confirmed) => now?.stage is some(:confirmed | :picked_up(_))
-    some(:picked_up(_)) => now?.stage == was?.stage
+    some(:picked_up(had)) => now?.stage is some(:picked_up(has)) and has.expected <= had.expected
     else => true
   })
 

@@ -173,13 +173,15 @@ test "only a setback takes someone's vehicle" {
   var state = busy_state()
   (had, has) = each((some("van"), none), ("van", some("bus")), ("bus", none))
   state.fleet.trips.put("t", sample_trip(:confirmed).with_class(had.map(class => copy class)))
-  event = each("nothing", "new vehicle", "new price", "delay", "cancel", "wreck", "new rank")
+  event =
+    each("nothing", "new vehicle", "new price", "sooner", "delay", "cancel", "wreck", "new rank")
   refused = refusal_from(state, hour(0), "max", 2, next => {
     next.fleet.trips.put("t", sample_trip(:confirmed).with_class(has.map(class => copy class)))
     match event {
       "new vehicle" =>
         next.fleet.vehicles.put("V-9", Vehicle { class: "van", place: :parked("west") })
       "new price" => _ = next.fleet.classes.update("bus", class => class.rates.daily_cents = 9)
+      "sooner" => next.fleet.trips.put("out", out_until(4))
       "delay" => next.fleet.trips.put("out", out_until(9))
       "cancel" => next.fleet.trips.put("other", sample_trip(:canceled).with_class(none))
       "wreck" => next.fleet.vehicles.remove("B-2")
