@@ -66,6 +66,16 @@ pub fn delay(edit fleet: Fleet, id: Str, due: Moment, now: Moment) {
 pub fn take_back(edit fleet: Fleet, id: Str, branch: Str, now: Moment) {
   claim if succeeds { keeps_promises(old fleet, fleet, now) }
   claim if succeeds { state.has_setback(old fleet, fleet) }
+  claim if succeeds {
+    (old fleet).trips.row(id) is some(was)
+      and was.stage is :picked_up(out)
+      and fleet.trips.row(id)
+        == Trip { ..was, stage: :returned(Return { plate: out.plate, branch, at: now }) }
+      and every other: Text {
+        other == id
+          or ledger.is_reassigned(old fleet, (old fleet).trips.row(other), fleet.trips.row(other))
+      }
+  }
 
   (trip, outing) = picked_up(fleet, id)
   vehicle = fleet.vehicles.get(outing.plate) else panic("a vehicle that's out can't be retired")

@@ -1,11 +1,12 @@
 // The stored data, and the rules that every change to it has to pass.
-import server/private_rows { Private }
+import server/private_rows { Private, Reader }
 import server/saved_state { Tx }
 import server/store
 import ./access
 import ./fleet { Fleet }
 import ./itinerary { Itinerary }
 import ./ledger
+import ./pricing
 import ./stock { Pool }
 import ./trip { Trip }
 
@@ -72,19 +73,33 @@ pub State is saved_state.Stored {
     tx.guard_rule("a quote is made for its caller, and never edited", quotes_are_fixed)
 
     reader = private_rows.read_as(tx.user_id)
-    price_was_quoted = bookings.all_changes(before.bookings, (_, was, now) => {
+    at_list_price = quotes.all_changes(before.quotes, (_, _, now) => {
+      stored = now else return true
+      stored.read(reader) is some(quote) and is_at_list_price(quote, before.fleet, tx.now)
+    })
+
+    kept_list_price =
+      tx.keeps_rule("a quote is at its class's rates, for 15 minutes", at_list_price)
+    proved require kept_list_price
+
+    price_was_quoted = bookings.all_changes(before.bookings, (id, was, _) => {
       (was is none or was?.owner == tx.user_id)
-        and now is some(stored)
-        and stored.read(reader) is some(booking)
-        and before.quotes.get((tx.user_id, booking.quote)) is some(stored_quote)
-        and stored_quote.read(reader) is some(quote)
-        and booking.price_cents == quote.price_cents
-        and tx.now < quote.expires
+        and uses_live_quote(before, after, id, reader, tx.now)
     })
 
     kept_price =
       tx.keeps_rule("only its customer sets a price, from a live quote", price_was_quoted)
     proved require kept_price
+
+    plan_was_quoted = trips.all_changes(before.fleet.trips, (id, was, now) => {
+      now?.kind != some(:booking)
+        or now?.itinerary == was?.itinerary
+        or uses_live_quote(before, after, id, reader, tx.now)
+    })
+
+    kept_plan =
+      tx.keeps_rule("only its customer sets an itinerary, with its quote's price", plan_was_quoted)
+    proved require kept_plan
 
     in_order = trips.all_changes(before.fleet.trips, (_, was, now) => may_follow(was, now, tx.now))
     tx.guard_rule("a trip's stages come in order", in_order)
@@ -113,6 +128,26 @@ pub State is saved_state.Stored {
       proved require ledger.keeps_promises(before.fleet, after.fleet, tx.now)
     }
   }
+}
+
+fn is_at_list_price(quote: Quote, fleet: Fleet, now: Moment) -> Bool {
+  Itinerary { class, from, to, starts, ends } = quote.itinerary
+  rates = fleet.classes.get(class)?.rates else return false
+  quote.price_cents == pricing.price(rates, ends - starts, from != to)
+    and quote.expires <= now + 15m
+}
+
+// The booking is the reader's, and has both the price and the itinerary of one live quote of
+// theirs, which this change uses up.
+fn uses_live_quote(before: State, after: State, id: Str, reader: Reader, now: Moment) -> Bool {
+  after.bookings.get(id) is some(stored)
+    and stored.read(reader) is some(booking)
+    and before.quotes.get((reader.owner, booking.quote)) is some(stored_quote)
+    and stored_quote.read(reader) is some(quote)
+    and booking.price_cents == quote.price_cents
+    and after.fleet.trips.get(id)?.itinerary == quote.itinerary
+    and now < quote.expires
+    and not after.quotes.has((reader.owner, booking.quote))
 }
 
 fn may_follow(before: Trip?, after: Trip?, now: Moment) -> Bool {

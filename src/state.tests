@@ -7,6 +7,7 @@ import ./trip { Outing, Stage }
 // North's one van is on hold for Ann, who also has a quote for 9,000.
 fn sample_state() -> State {
   var state = State {}
+  state.fleet.classes.put("van", ranked(2))
   state.fleet.vehicles.put("V-1", Vehicle { class: "van", place: :parked("north") })
   state.fleet.trips.put("t", sample_trip(:held(hour(1))))
   state.bookings.put("t", Private("ann", Booking { quote: "used", price_cents: 5_000 }))
@@ -54,9 +55,25 @@ fn sample_quote(price_cents: Int) -> Quote {
   Quote { itinerary, price_cents, expires: hour(1) }
 }
 
+// One day's rate and the one-way fee, which are a cent each.
+fn list_quote() -> Quote { Quote { ..sample_quote(2), expires: hour(0) + 15m } }
+
+test "a quote is at its class's rates, for 15 minutes" {
+  fair = list_quote()
+  quote = each(
+    Quote { ..fair, price_cents: 1 },
+    Quote { ..fair, price_cents: 3 },
+    Quote { ..fair, expires: fair.expires + 1us },
+    Quote { ..fair, itinerary: Itinerary { ..fair.itinerary, class: "bus" } },
+  )
+
+  expect refusal("ann", 0, state => state.quotes.put(("ann", "new"), Private("ann", quote)))
+    == "a quote is at its class's rates, for 15 minutes"
+}
+
 test "a quote is made for its caller, and never edited" {
   rule = "a quote is made for its caller, and never edited"
-  quote = Private("ann", sample_quote(1))
+  quote = Private("ann", list_quote())
   expect refusal("ann", 0, state => state.quotes.put(("ann", "new"), quote)) == ""
   expect refusal("bo", 0, state => state.quotes.put(("ann", "new"), quote)) == rule
   expect refusal("bo", 0, state => state.quotes.put(("bo", "new"), quote)) == rule
@@ -69,6 +86,7 @@ fn sample_trip(stage: Stage) -> Trip {
 
 fn reprice(edit state: State, owner: Str, price_cents: Int) {
   state.bookings.put("t", Private(owner, Booking { quote: "q", price_cents }))
+  state.quotes.remove(("ann", "q"))
 }
 
 test "only its customer sets a price, from a live quote" {
@@ -80,6 +98,37 @@ test "only its customer sets a price, from a live quote" {
   expect refusal("ann", 0, state => state.bookings.remove("t")) == rule
   expect refusal_from(sample_state(), hour(1), "ann", 0, state => reprice(edit state, "ann", 9_000))
     == rule
+}
+
+test "a quote is used up by the booking that takes its price" {
+  booking = Private("ann", Booking { quote: "q", price_cents: 9_000 })
+  expect refusal("ann", 0, state => state.bookings.put("t", booking))
+    == "only its customer sets a price, from a live quote"
+}
+
+test "a booking can't have one quote's price with another itinerary" {
+  quoted = sample_quote(0).itinerary
+  other = each(
+    Itinerary { ..quoted, class: "bus" },
+    Itinerary { ..quoted, from: "west" },
+    Itinerary { ..quoted, to: "west" },
+    Itinerary { ..quoted, starts: hour(2) },
+    Itinerary { ..quoted, ends: hour(50) },
+  )
+
+  moved = Trip { ..sample_trip(:held(hour(1))), itinerary: other }
+  expect refusal("ann", 0, state => state.fleet.trips.put("t", moved))
+    == "only its customer sets an itinerary, with its quote's price"
+
+  expect refusal("ann", 0, state => {
+    reprice(edit state, "ann", 9_000)
+    state.fleet.trips.put("t", moved)
+  }) == "only its customer sets a price, from a live quote"
+}
+
+test "a new booking needs a quote" {
+  expect refusal("max", 2, state => state.fleet.trips.put("u", sample_trip(:held(hour(1)))))
+    == "only its customer sets an itinerary, with its quote's price"
 }
 
 fn set_stage(edit state: State, stage: Stage) { state.fleet.trips.put("t", sample_trip(stage)) }
@@ -95,9 +144,16 @@ test "a trip's stages come in order" {
   expect refusal_from(state, hour(0), "ann", 0, next => set_stage(edit next, :confirmed)) == rule
 }
 
+// Ann uses her quote for a second hold.
+fn hold_again(edit state: State, until: Moment) {
+  state.fleet.trips.put("u", sample_trip(:held(until)))
+  state.bookings.put("u", Private("ann", Booking { quote: "q", price_cents: 9_000 }))
+  state.quotes.remove(("ann", "q"))
+}
+
 test "no stock drops below zero" {
   rule = "no stock drops below zero"
-  expect refusal("bo", 0, state => state.fleet.trips.put("u", sample_trip(:held(hour(1))))) == rule
+  expect refusal("ann", 0, state => hold_again(edit state, hour(0) + 15m)) == rule
   expect refusal("max", 2, state => state.fleet.vehicles.remove("V-1")) == rule
 }
 
