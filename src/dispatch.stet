@@ -136,6 +136,7 @@ pub fn pass_deadline(edit fleet: Fleet, id: Str, now: Moment) {
   claim if succeeds { keeps_promises(old fleet, fleet, now) }
 
   trip = fleet.trips.get(id) else panic("a trip that's due is there")
+  if not trip.is_past_deadline(now) { panic("a trip that's due is past its deadline") }
   stage: Stage = match trip.stage {
     :held(_) => :expired
     :confirmed => :lapsed

@@ -101,8 +101,24 @@ pub State is saved_state.Stored {
       tx.keeps_rule("only its customer sets an itinerary, with its quote's price", plan_was_quoted)
     proved require kept_plan
 
+    by_the_right_person = trips.all_changes(before.fleet.trips, (id, was, now) => {
+      is_own = before.bookings.get(id)?.owner == tx.user_id
+      match (was?.kind, was?.stage, now?.stage) {
+        (some(:booking), some(:held(_)), some(:confirmed)) => is_own
+        (some(:booking), _, some(:canceled)) => is_own or tx.role >= access.agent_role
+        else => true
+      }
+    })
+
+    kept_person = tx.keeps_rule(
+      "only its customer confirms a booking, and only they or staff cancel it",
+      by_the_right_person,
+    )
+    proved require kept_person
+
     in_order = trips.all_changes(before.fleet.trips, (_, was, now) => may_follow(was, now, tx.now))
-    tx.guard_rule("a trip's stages come in order", in_order)
+    kept_order = tx.keeps_rule("a trip's stages come in order", in_order)
+    proved require kept_order
 
     only_staff = tx.role >= access.agent_role
       or trips.all_changes(before.fleet.trips, (_, was, now) => plate_out(was) == plate_out(now))
@@ -150,15 +166,23 @@ fn uses_live_quote(before: State, after: State, id: Str, reader: Reader, now: Mo
     and not after.quotes.has((reader.owner, booking.quote))
 }
 
+// A hold gets 15 minutes and never any more. Nothing runs out before its time, or anyone could end
+// a booking that way. A trip keeps its kind, since that decides which rules apply to it.
 fn may_follow(before: Trip?, after: Trip?, now: Moment) -> Bool {
-  next = after?.stage else return false
-  previous = before?.stage
-    else return next is :held(_) or (next is :confirmed and after?.kind == some(:transfer))
-  match previous {
-    :held(until) => next is :held(_) | :expired | :canceled or (next is :confirmed and now < until)
-    :confirmed => next is :confirmed | :picked_up(_) | :lapsed | :canceled
-    :picked_up(_) => next is :picked_up(_) | :returned(_)
-    :returned(_) | :expired | :lapsed | :canceled => false
+  next = after else return false
+  previous = before else return match next.kind {
+    :booking => next.stage is :held(until) and until <= now + 15m
+    :transfer => next.stage is :confirmed
+  }
+
+  next.kind == previous.kind and match (previous.stage, next.stage) {
+    (:held(until), :held(next_until)) => next_until <= until
+    (:held(until), :confirmed) => now < until
+    (:held(_), :expired) | (:confirmed, :lapsed) => previous.is_past_deadline(now)
+    (:held(_) | :confirmed, :canceled) => true
+    (:confirmed, :confirmed | :picked_up(_)) => true
+    (:picked_up(_), :picked_up(_) | :returned(_)) => true
+    else => false
   }
 }
 

@@ -144,6 +144,38 @@ test "a trip's stages come in order" {
   expect refusal_from(state, hour(0), "ann", 0, next => set_stage(edit next, :confirmed)) == rule
 }
 
+test "a hold gets 15 minutes and no more, and no trip runs out early or changes its kind" {
+  rule = "a trip's stages come in order"
+  var state = sample_state()
+  expect refusal("ann", 0, next => hold_again(edit next, hour(0) + 15m + 1us)) == rule
+  expect refusal("ann", 0, next => set_stage(edit next, :held(hour(1) + 1us))) == rule
+  expect refusal("bo", 0, next => set_stage(edit next, :expired)) == rule
+  expect refusal_from(state, hour(1), "", 0, next => set_stage(edit next, :expired)) == ""
+
+  set_stage(edit state, :confirmed)
+  expect refusal_from(state, hour(2), "bo", 0, next => set_stage(edit next, :lapsed)) == rule
+  expect refusal_from(state, hour(3), "", 0, next => set_stage(edit next, :lapsed)) == ""
+
+  transfer = Trip { ..sample_trip(:confirmed), kind: :transfer }
+  expect refusal_from(state, hour(0), "max", 2, next => next.fleet.trips.put("t", transfer)) == rule
+}
+
+test "only its customer confirms a booking, and only they or staff cancel it" {
+  rule = "only its customer confirms a booking, and only they or staff cancel it"
+  for (user, role, may_confirm, may_cancel) in [
+    ("ann", 0, true, true),
+    ("bo", 0, false, false),
+    ("", 0, false, false),
+    ("al", 1, false, true),
+    ("max", 2, false, true),
+  ] {
+    for (stage, is_allowed) in [(Stage.confirmed, may_confirm), (Stage.canceled, may_cancel)] {
+      expect refusal(user, role, state => set_stage(edit state, stage))
+        == if is_allowed { "" } else { rule }
+    }
+  }
+}
+
 // Ann uses her quote for a second hold.
 fn hold_again(edit state: State, until: Moment) {
   state.fleet.trips.put("u", sample_trip(:held(until)))
