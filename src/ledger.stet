@@ -140,9 +140,28 @@ pub spec fn has_wrong_class(fleet: Fleet, id: Str) -> Bool {
     and not may_have(fleet.classes, trip, class)
 }
 
+pub spec fn lends_nothing_twice(before: Fleet, after: Fleet) -> Bool {
+  opaque
+  every id: Text {
+    if has_its_vehicle(before, id) { has_its_vehicle(after, id) }
+  }
+}
+
+// If the trip is out, its vehicle is of its class and names that trip, and so no other.
+pub spec fn has_its_vehicle(fleet: Fleet, id: Str) -> Bool {
+  some(trip) = fleet.trips.row(id) else return true
+  :picked_up(outing) = trip.stage else return true
+  fleet.vehicles.row(outing.plate) is some(vehicle)
+    and vehicle.place is :out(holder)
+    and holder == id
+    and trip.assigned == vehicle.class
+}
+
 // What every change to the fleet has to do.
 pub spec fn keeps_promises(before: Fleet, after: Fleet, now: Moment) -> Bool {
-  overbooks_nothing(before, after, now) and downgrades_nobody(before, after)
+  overbooks_nothing(before, after, now)
+    and downgrades_nobody(before, after)
+    and lends_nothing_twice(before, after)
 }
 
 // One trip was saved, and then the planner ran.

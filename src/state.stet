@@ -121,11 +121,24 @@ pub State is saved_state.Stored {
     proved require kept_order
 
     only_staff = tx.role >= access.agent_role
-      or trips.all_changes(before.fleet.trips, (_, was, now) => plate_out(was) == plate_out(now))
-    tx.guard_rule("only staff record a pickup or a return", only_staff)
+      or trips.all_changes(
+        before.fleet.trips,
+        (_, was, now) => is_same_at_counter(was, now, tx.now),
+      )
+    tx.guard_rule("only staff record a pickup, a delay or a return", only_staff)
+
+    in_given_class = trips.all_changes(before.fleet.trips, (_, was, now) => {
+      plate = plate_out(now) else return true
+      now?.assigned == was?.assigned
+        and (plate_out(was) == plate or vehicles.get(plate)?.class == was?.assigned)
+    })
+
+    kept_class = tx.keeps_rule("a trip leaves in the class that it was given", in_given_class)
+    proved require kept_class
 
     only_managers_transfer = is_manager or trips.all_changes(before.fleet.trips, (_, was, now) => {
-      now?.kind != some(:transfer) or (was is not none and now?.stage != some(:canceled))
+      now?.kind != some(:transfer)
+        or (was?.itinerary == now?.itinerary and now?.stage != some(:canceled))
     })
 
     tx.guard_rule("only a manager schedules or cancels a transfer", only_managers_transfer)
@@ -138,8 +151,8 @@ pub State is saved_state.Stored {
     kept_vehicles = tx.keeps_rule("only a setback takes someone's vehicle", has_own_vehicle)
     proved require kept_vehicles
 
-    // The rules on stocks and classes again, as they're proved: for every row, with no index. This
-    // leaves out only the tests that break a rule on purpose.
+    // The rules on stocks, classes and vehicles again, as they're proved: for every row, with no
+    // index. This leaves out only the tests that break a rule on purpose.
     if not tx.skips_proof {
       proved require ledger.keeps_promises(before.fleet, after.fleet, tx.now)
     }
@@ -188,6 +201,13 @@ fn may_follow(before: Trip?, after: Trip?, now: Moment) -> Bool {
 
 fn plate_out(trip: Trip?) -> Text? {
   if trip?.stage is some(:picked_up(outing)) { outing.plate } else { none }
+}
+
+// A vehicle that's overdue is expected later without anyone's word.
+fn is_same_at_counter(before: Trip?, after: Trip?, now: Moment) -> Bool {
+  some(:picked_up(was)) = before?.stage else return plate_out(after) is none
+  after?.stage == before?.stage
+    or (now >= was.expected and after?.stage == some(:picked_up(was.overdue(now))))
 }
 
 // A trip that's out has a vehicle that names that trip, and so no other.

@@ -220,7 +220,7 @@ test "only staff hand over a vehicle, and to one trip at a time" {
   set_stage(edit state, :confirmed)
   expect refusal_from(state, hour(1), "al", 1, next => hand_over(edit next, "t")) == ""
   expect refusal_from(state, hour(1), "ann", 0, next => hand_over(edit next, "t"))
-    == "only staff record a pickup or a return"
+    == "only staff record a pickup, a delay or a return"
 
   hand_over(edit state, "other")
   expect refusal_from(state, hour(1), "al", 1, next => hand_over(edit next, "t")) == rule
@@ -238,6 +238,9 @@ test "only a manager schedules or cancels a transfer" {
   state.fleet.trips.put("u", transfer)
   canceled = Trip { ..transfer, stage: :canceled }
   expect refusal_from(state, hour(0), "al", 1, next => next.fleet.trips.put("u", canceled)) == rule
+
+  moved = Trip { ..transfer, itinerary: Itinerary { ..transfer.itinerary, to: "west" } }
+  expect refusal_from(state, hour(0), "al", 1, next => next.fleet.trips.put("u", moved)) == rule
 }
 
 // Ann is confirmed for the van, and each branch has a bus. Another trip is out, and one is flagged.
@@ -280,4 +283,26 @@ test "only a setback takes someone's vehicle" {
 
   is_setback = event is "delay" | "cancel" | "wreck" | "new rank"
   expect refused == if is_setback { "" } else { "only a setback takes someone's vehicle" }
+}
+
+test "only staff record a delay, but an overdue vehicle is expected later by itself" {
+  rule = "only staff record a pickup, a delay or a return"
+  state = busy_state()
+  expect refusal_from(state, hour(0), "al", 1, next => next.fleet.trips.put("out", out_until(9)))
+    == ""
+  for n in [0, 5] {
+    expect refusal_from(state, hour(n), "bo", 0, next => next.fleet.trips.put("out", out_until(9)))
+      == rule
+  }
+
+  overdue = sample_trip(:picked_up(Outing { plate: "V-2", due: hour(5), expected: hour(5) + 30m }))
+  expect refusal_from(state, hour(5), "", 0, next => next.fleet.trips.put("out", overdue)) == ""
+}
+
+test "a trip leaves in the class that it was given" {
+  in_bus = sample_trip(:picked_up(Outing { plate: "B-1", due: hour(5), expected: hour(5) }))
+  expect refusal_from(busy_state(), hour(1), "al", 1, next => {
+    next.fleet.trips.put("t", in_bus.with_class(each("van", "bus")))
+    next.fleet.vehicles.put("B-1", Vehicle { class: "bus", place: :out("t") })
+  }) == "a trip leaves in the class that it was given"
 }
