@@ -17,8 +17,8 @@ pub const owner_role = 3
 pub type Agent = verbs.HasRole<Text, agent_role>
 pub type Manager = http.Staff<Text>
 
-// Who is asking. The fields are private, so that handlers can't read a row themselves.
-pub check Viewer { reader: Reader, role: Int }
+// Who is asking. The reader is private, so that handlers can't read a row themselves.
+pub check Viewer { reader: Reader, pub readonly role: Int }
 
 pub fn viewer_for(caller: http.SignedIn<Text>) -> Viewer {
   claim result.reader.owner == caller.id and result.role == caller.role

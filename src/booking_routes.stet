@@ -23,10 +23,10 @@ pub fn add_routes(edit router: http.Router<Text>) {
   router.write("POST /bookings/:id/cancel", cancel)
 }
 
-data BookingView is Json { trip: format.Flat<TripView>, customer: Text, price_cents: Int }
+pub data BookingView is Json { trip: format.Flat<TripView>, customer: Text, price_cents: Int }
 data Bookings is Json { bookings: List<BookingView>, next: Text? }
 
-fn view(state: State, viewer: Viewer, id: Str) -> BookingView {
+pub fn view(state: State, viewer: Viewer, id: Str) -> BookingView {
   (customer, booking) = access.booking(state, viewer, id)
   trip = state.fleet.trips.get(id) else panic("each booking has a trip")
   BookingView {
@@ -36,14 +36,21 @@ fn view(state: State, viewer: Viewer, id: Str) -> BookingView {
   }
 }
 
-// The caller's own bookings, from the newest.
 fn list(caller: SignedIn<Text>, request: Request, paging: Paging) -> Bookings {
-  database.read(request, state => {
-    viewer = access.viewer_for(caller)
-    rows = state.bookings.all_with_key(it => it.customer, caller.id).reversed()
-    page = rows.page(paging.cursor, paging.limit, (id, _) => view(state, viewer, id))
-    Bookings { bookings: page.items, next: page.next }
-  })
+  database.read(request, state => own_bookings(state, access.viewer_for(caller), paging))
+}
+
+// From the newest.
+fn own_bookings(state: State, viewer: Viewer, paging: Paging) -> Bookings {
+  claim if succeeds {
+    every shown in result.bookings {
+      state.bookings.row(shown.trip.value.id)?.owner == viewer.id()
+    }
+  }
+
+  rows = state.bookings.all_with_key(it => it.customer, viewer.id()).reversed()
+  page = rows.page(paging.cursor, paging.limit, (id, _) => copy id)
+  Bookings { bookings: page.items.map(id => view(state, viewer, id)), next: page.next }
 }
 
 fn show(caller: SignedIn<Text>, request: Request, id: Str) -> BookingView {

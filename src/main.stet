@@ -16,6 +16,7 @@ import ./booking_routes
 import ./catalog_routes
 import ./counter_routes
 import ./deadlines
+import ./privacy
 import ./quote_routes
 import ./state { database }
 import ./transfer_routes

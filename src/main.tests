@@ -2,10 +2,11 @@
 import json
 import server/access_test { Customer }
 import server/request_search
-import server/scenarios
+import server/scenarios { anonymous }
+import server/two_worlds
 import ./scenes {
-  book, hold, post_vehicle, put_class, quote, quote_json, sign_in_as, sign_up, transfer,
-  with_server,
+  book, hold, open_company, post_vehicle, put_class, quote, quote_json, sign_in_as, sign_up,
+  transfer, with_server,
 }
 
 with scenarios
@@ -67,4 +68,39 @@ test "each route keeps customers apart" {
 // This fails if a generated request breaks a rule in state.stet, causes a panic or gets a 500.
 test "no sequence of requests breaks a rule" (seed: request_search.Seed) {
   request_search.run(with_server, seed, set_up_customer)
+}
+
+// The stock is no secret, since a quote says whether there's a vehicle. So there are plenty.
+test "a customer can't tell what another has booked, at what price, or what became of it" {
+  set_time_limit(5m)
+  two_worlds.run(with_server, worlds => {
+    (company, ann, bo) = (open_company(), sign_up("ann"), sign_up("bo"))
+    for class in ["compact", "van"] {
+      for n in 0..6 {
+        company.add_vehicle("{class.upper_ascii()}-{n}", class, "north")
+      }
+    }
+
+    _ = book(bo, "compact", "north", "north", 10, 12)
+    outsiders = [bo, anonymous()]
+    id = worlds
+      .secretly_either(
+        owner: ann,
+        outsiders,
+        () => hold(ann, "compact", "north", "north", 20, 22),
+        () => hold(ann, "van", "north", "north", 30, 80),
+      )
+      .text_at("id")
+
+    _ = worlds.secretly_either(
+      owner: ann,
+      outsiders,
+      () => ann.post("/bookings/{id}/confirm", ""),
+      () => ann.post("/bookings/{id}/cancel", ""),
+    )
+
+    own_quote = quote_json(quote(bo, "compact", "north", "north", 10, 13))
+    expect bo.post("/bookings/{id}/change", own_quote).status() == 404
+    worlds.also_get(["/bookings?limit=1"])
+  })
 }
