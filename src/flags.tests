@@ -209,6 +209,15 @@ test "when one pair has the sedan, the van goes to the next pair, ahead of a lat
   ]) == "flagged sedan van flagged sedan van"
 }
 
+test "a van isn't kept for someone who gets a sedan, at the cost of the next in line" {
+  expect offer(needed_later([("sedan", "south"), ("van", "north"), ("van", "south")]), [
+    (:booking, plan("compact", "north", "south", 6, 12)),
+    (:booking, plan("compact", "south", "south", 7, 13)),
+    (:booking, plan("compact", "south", "north", 8, 14)),
+    (:booking, plan("compact", "south", "north", 20, 27)),
+  ]) == "van sedan van flagged"
+}
+
 test "the vehicle of an upgrade that's taken back is offered from the top of the waiting order" {
   var fleet = needed_later([("van", "north")])
   for class in ["compact", "sedan"] {

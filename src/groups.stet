@@ -11,6 +11,9 @@ pub data Leg {
   ready: Moment?,     // when others could count on its vehicle
   short_at: Moment?,  // when its branch would first be short, if it went alone
   only_helps: Bool,   // It goes only if another needs it to.
+
+  // It can have a lower class, so it goes only if one that's ahead of it needs it to.
+  has_lower: Bool = false,
 }
 
 // When it would give another branch a vehicle.
@@ -83,7 +86,9 @@ pub fn choose(legs: [Leg], spare: fn(Str, Moment, Moment?) -> Int) -> List<Leg> 
   for i, leg in legs {
     invariant every each in chosen { legs.has(each) }
 
-    if not leg.only_helps and network.decide(edges[i], is_wanted: true) { chosen.push(leg) }
+    if not leg.only_helps and network.decide(edges[i], is_wanted: not leg.has_lower) {
+      chosen.push(leg)
+    }
   }
 
   for i, leg in reverse legs {

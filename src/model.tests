@@ -83,10 +83,12 @@ fn World.has_room(self, id: Str, trip: Trip) -> Bool {
 
 // Tries every set of these flagged trips, and returns one that has room in the class together, in
 // the sense of `has_room`. It has the first trip if any such set does, then the second, and so on.
-fn World.best_group(self, ids: [Text], class: Str) -> List<Text> {
+// With `is_strict`, no transfer in it takes a vehicle that a flagged booking is waiting for, even
+// one that the set itself brings.
+fn World.best_group(self, ids: [Text], class: Str, is_strict: Bool = false) -> List<Text> {
   if ids.is_empty() { return [] }
 
-  // For each stock and tick, what it can spare, and what each trip would add to it.
+  // For each stock and tick, what it has, and what each trip would add to it.
   trips = @trips()
   var limits = Set<(Int, List<Int>)>()
   for queued in [false, true] {
@@ -100,17 +102,22 @@ fn World.best_group(self, ids: [Text], class: Str) -> List<Text> {
             - effect(trips[id], branch, class, time, queued)
         })
 
-        limits.add((max(0, stocks[(b * classes.size + c) * ticks_ahead + i]), adds))
+        limits.add((stocks[(b * classes.size + c) * ticks_ahead + i], adds))
       }
     }
   }
 
   places = List.filled_by(ids.size, i => i)
+  is_transfer = ids.map(id => trips[id].kind is :transfer)
   for set in reverse 0..(1 << ids.size) {
     members = places.filter(i => (set >> (ids.size - 1 - i)) % 2 == 1)
-    if limits.all(((spare, adds)) => spare + members.sum(i => adds[i]) >= 0) {
-      return members.map(i => copy ids[i])
-    }
+    has_room = limits.all(((stock, adds)) => {
+      left = stock + members.sum(i => adds[i])
+      left >= 0
+        or (left >= stock and not (is_strict and members.any(i => is_transfer[i] and adds[i] < 0)))
+    })
+
+    if has_room { return members.map(i => copy ids[i]) }
   }
 
   panic("there's always room for nobody")
@@ -535,4 +542,100 @@ test "whatever trips are flagged, none that could go together are left so" {
     world.check_nobody_lost(before)
     world.play_out()
   }
+}
+
+// ---- The waiting order, where transfers or several higher classes compete
+
+// Has these vehicles, most of which are needed again later, and nine flagged trips for a compact.
+fn contest(seed: Int, vehicles: [Text], has_transfers: Bool) -> World {
+  var world = World { fleet: fleet_of([]), now: hour(0), rng: random.new(seed) }
+  if seed % 2 == 0 { world.branches = ["a", "b"] }
+  for class in vehicles {
+    (id, branch, needed_at) = (world.new_id(), world.any_branch(), 6 + world.rng.below(8))
+    dispatch.add_vehicle(edit world.fleet, id, Pool { branch, class }, hour(0))
+    if world.rng.below(4) > 0 {
+      book(edit world.fleet, id, plan(class, branch, branch, needed_at, needed_at + 1))
+    }
+  }
+
+  for _ in 0..9 {
+    (id, drawn) = (world.new_id(), world.any_itinerary())
+    ends = drawn.starts + tick * (1 + world.rng.below(4))
+    itinerary = Itinerary { ..drawn, class: "compact", ends }
+    var trip = Trip { kind: :booking, itinerary, stage: :confirmed, assigned: none }
+    match world.rng.below(8) {
+      0 => trip.stage = :held(hour(0) + 15m)
+      1..=4 if has_transfers and itinerary.is_one_way() => trip.kind = :transfer
+      else => {}
+    }
+
+    world.fleet.trips.put(id, trip)
+  }
+
+  world
+}
+
+// Returns the class that each of these trips has once everything has been offered.
+fn World.offered(self, ids: [Text]) -> Map<Text, Text?> {
+  var after = copy self
+  planner.offer(edit after.fleet, @branches.map(branch => Pool { branch, class: "compact" }), @now)
+  after.check()
+  Map.of(ids, id => (copy id, after.fleet.trips.get(id)?.assigned))
+}
+
+// NOTES.md lets a transfer take a vehicle that a booking is waiting for in just one case, so the
+// model has a strict answer and a lenient one. They're nearly always the same.
+test "when bookings and transfers compete, the waiting order decides" {
+  set_time_limit(5m)
+  var exact = 0, with_transfers = 0, out_of_order = List<Int>()
+  for seed in List.filled_by(1_000, n => n) + inexact_with_transfers {
+    world = contest(seed, List.filled(1 + seed % 3, "compact"), has_transfers: true)
+    waiting = world.flagged(_ => true)
+    given = world.offered(waiting)
+    strict = world.best_group(waiting, "compact", is_strict: true)
+    lenient = world.best_group(waiting, "compact")
+
+    // Lists compare by their first difference, which is the first trip that only one serves.
+    served = waiting.map(id => given[id] is not none)
+    expect served <= waiting.map(id => lenient.has(id))
+    if served < waiting.map(id => strict.has(id)) { out_of_order.push(seed) }
+    if strict == lenient { exact += 1 }
+    if world.flagged(trip => trip.kind is :transfer).any(id => given[id] is not none) {
+      with_transfers += 1
+    }
+  }
+
+  expect out_of_order == inexact_with_transfers
+  expect exact > 850 and with_transfers > 200
+}
+
+// Of the first 12,000 contests of each kind, these are all in which the planner's choice of trips
+// to go together isn't the best for those next in order. That's an open question in NOTES.md.
+const inexact_with_transfers: List<Int> = [2_537, 3_623, 8_189, 10_051, 10_684]
+const inexact_with_classes: List<Int> = [7_402, 10_864]
+
+test "when bookings compete for several higher classes, the waiting order decides" {
+  set_time_limit(5m)
+  var with_both = 0, out_of_order = List<Int>()
+  for seed in List.filled_by(1_000, n => n) + inexact_with_classes {
+    world = contest(seed, ["sedan", "van", classes[1 + seed % 4 / 2]], has_transfers: false)
+    waiting = world.flagged(_ => true)
+    given = world.offered(waiting)
+
+    // Nobody is left flagged for the sake of someone behind them.
+    for class in classes[1..] {
+      rivals = waiting.filter(id => given[id] is none or given[id] == class)
+      if world.best_group(rivals, class) != waiting.filter(id => given[id] == class) {
+        out_of_order.push(seed)
+      }
+    }
+
+    // The first to get a van was pulled along by nobody, so they couldn't have had a sedan.
+    first = waiting.first_where(id => given[id] == "van") else continue
+    expect not world.best_group(waiting, "sedan").has(first)
+    if waiting.any(id => given[id] == "sedan") { with_both += 1 }
+  }
+
+  expect out_of_order == inexact_with_classes
+  expect with_both > 600
 }

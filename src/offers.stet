@@ -293,7 +293,7 @@ fn Planner.try_group(
   true
 }
 
-// allow(may-not-terminate): A plan for upgrades asks only for :booked ones, which ask for none.
+// allow(may-not-terminate): A plan asks only for those of lower classes.
 fn Planner.plan(
   edit self,
   fleet: Fleet,
@@ -314,7 +314,8 @@ fn Planner.plan(
     invariant every leg in legs { round.may_offer(leg.place, class) }
 
     if @is_offered(fleet, edit round, place, class, offer) {
-      legs.push(@leg(fleet, place, round.trip(place), class, offer))
+      has_lower = offer is :changed and @has_lower_upgrade(fleet, edit round, place, class)
+      legs.push(Leg { ..@leg(fleet, place, round.trip(place), class, offer), has_lower })
     }
   }
 
@@ -352,6 +353,29 @@ fn Planner.is_offered(
   // Nobody is upgraded for another's sake when they can have the class that they booked.
   booked = copy trip.itinerary.class
   @classes_for(fleet, trip).has(class) and not @plan(fleet, edit round, booked, :booked).has(place)
+}
+
+// Whether it's planned for an upgrade that comes before this class, and so won't need this one.
+fn Planner.has_lower_upgrade(
+  edit self,
+  fleet: Fleet,
+  edit round: Round,
+  place: Int,
+  class: Str,
+) -> Bool {
+  proved require @is_offering(fleet, round)
+  claim @goes_on(fleet, round, old @now(), old round)
+  claim round.waiting == old round.waiting
+
+  classes = @classes_for(fleet, round.trip(place))
+  for lower in classes[1..] {
+    invariant @goes_on(fleet, round, old @now(), old round) and round.waiting == old round.waiting
+
+    if lower == class { break }
+    if @plan(fleet, edit round, lower, :changed).has(place) { return true }
+  }
+
+  false
 }
 
 fn Planner.leg(edit self, fleet: Fleet, place: Int, trip: Trip, class: Str, offer: Offer) -> Leg {
