@@ -70,17 +70,18 @@ pub fn Projections.new(now: Moment) -> Projections {
 }
 
 pub fn Projections.of(edit self, fleet: Fleet, pool: Pool) -> edit Projection {
-  @load(fleet, pool)
-  @known[pool]
+  at = @load(fleet, pool)
+  @known.value_at(at)
 }
 
-fn Projections.load(edit self, fleet: Fleet, pool: Pool) {
-  claim @now == old @now
+// Reads a stock if it isn't known yet, and returns its position.
+fn Projections.load(edit self, fleet: Fleet, pool: Pool) -> Int {
+  claim @now == old @now and 0 <= result < @known.size
   claim if (old self).mirror(fleet) {
-    @mirror(fleet) and @known.get(pool) is some(found) and found.mirrors(fleet, pool, @now)
+    @mirror(fleet) and @known.value_at(result).mirrors(fleet, pool, @now)
   }
 
-  if not @known.has(pool) { @known[pool] = Projection(fleet, pool, @now) }
+  @known.position(pool) else @known.position_or_insert(pool, Projection(fleet, pool, @now))
 }
 
 // Replaces a trip, and returns the stocks that it was in or is now.
