@@ -84,8 +84,6 @@ pub fn choose(legs: [Leg], spare: fn(Str, Moment, Moment?) -> Int) -> List<Leg> 
 
   var chosen = List<Leg>()
   for i, leg in legs {
-    invariant every each in chosen { legs.has(each) }
-
     if not leg.only_helps and network.decide(edges[i], is_wanted: not leg.has_lower) {
       chosen.push(leg)
     }

@@ -209,6 +209,6 @@ pub proof fn part_has_the_same_sum<V: Copy + Owned>(
   if whole.keys().first() is some(key) {
     part_has_the_same_sum(whole.without(key), part.without(key), amount)
   } else if part.keys().first() is some(key) {
-    prove part.has(key)
+    prove part.has(key)  // which the `require` rules out, since `whole` is empty
   }
 }

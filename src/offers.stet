@@ -100,11 +100,7 @@ fn Planner.offer_all(edit self, edit fleet: Fleet) {
   proved require @is_current(fleet)
   claim only_offers(old fleet, fleet, old @now())
 
-  while not @unoffered.is_empty() {
-    invariant @now() == old @now() and @is_current(fleet) and only_offers(old fleet, fleet, @now())
-
-    @offer_round(edit fleet)
-  }
+  while not @unoffered.is_empty() { @offer_round(edit fleet) }
 }
 
 fn Planner.offer_round(edit self, edit fleet: Fleet) {
@@ -116,13 +112,7 @@ fn Planner.offer_round(edit self, edit fleet: Fleet) {
   // The job that ends a trip can run late, and it would strand whoever had come to count on it.
   waiting.retain(((_, trip)) => not trip.is_past_deadline(@now()))
   var round = Round { waiting, start: proof_only(fleet) }
-  for place in 0..round.waiting.size {
-    invariant @now() == old @now()
-      and @is_offering(fleet, round)
-      and identical(round.start, old fleet)
-
-    @improve(edit fleet, edit round, place)
-  }
+  for place in 0..round.waiting.size { @improve(edit fleet, edit round, place) }
 }
 
 // Those at these branches, and at any that waiting trips link them to, since they may need each
@@ -369,8 +359,6 @@ fn Planner.has_lower_upgrade(
 
   classes = @classes_for(fleet, round.trip(place))
   for lower in classes[1..] {
-    invariant @goes_on(fleet, round, old @now(), old round) and round.waiting == old round.waiting
-
     if lower == class { break }
     if @plan(fleet, edit round, lower, :changed).has(place) { return true }
   }

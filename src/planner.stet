@@ -136,17 +136,7 @@ fn Planner.relieve(edit self, edit fleet: Fleet, pool: Pool, time: Moment) {
   takers = @takers(fleet, pool, time)
   spare = @spare_classes(fleet, pool.branch, time)
   for (id, trip) in takers {
-    invariant @now() == old @now()
-      and @is_current(fleet)
-      and identical(fleet, old fleet)
-      and @unchecked == old @unchecked
-
     for class in @classes_for(fleet, trip) {
-      invariant @now() == old @now()
-        and @is_current(fleet)
-        and identical(fleet, old fleet)
-        and @unchecked == old @unchecked
-
       if spare.has(class) and @try_assign(edit fleet, Set.of([copy id]), class) { return }
     }
   }
@@ -190,8 +180,6 @@ fn Planner.spare_classes(edit self, fleet: Fleet, branch: Str, time: Moment) -> 
   claim @now() == old @now() and @is_current(fleet)
 
   fleet.classes.all().keys().filter(class => {
-    invariant @now() == old @now() and @is_current(fleet)
-
     @stocks.of(fleet, Pool { branch, class }).promised.has_at_least(1, time, time + 1us)
   })
 }

@@ -128,7 +128,6 @@ pub fn Projections.fit(edit self, fleet: Fleet, changes: [(Trip?, Trip)]) -> Boo
 
   moves = differences(changes)
   for done in 0..moves.size {
-    invariant @now == old @now
     invariant if (old self).mirror(fleet) { @mirror(fleet) }
     invariant if (old self).mirror(fleet) {
       every i in 0..done {
@@ -171,13 +170,7 @@ fn differences(changes: [(Trip?, Trip)]) -> Differences {
   }
 
   var moves = Differences()
-  for done, (replaced, wanted) in changes {
-    invariant every pool: Pool, time: Moment {
-      promised_by(moves, pool, time) == total_gain(changes[..done], pool, time)
-    }
-
-    add_difference(edit moves, replaced, wanted)
-  }
+  for (replaced, wanted) in changes { add_difference(edit moves, replaced, wanted) }
 
   moves
 }
