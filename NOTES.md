@@ -4,18 +4,26 @@
 - **Does a transfer give way to a waiting booking even if another flagged booking needs that
   transfer?** Yes. The waiting booking keeps its place, so rule 8 counts the vehicle as theirs, and
   the other booking stays flagged even if it picks up first.
+- **Must the choice of which flagged trips go together always be the best for those next in order?**
+  Today it is among bookings that compete for one class. It can miss when there's a choice of
+  transfers to help, when a transfer that was counted on has to give way, or when a trip is wanted
+  in groups of two higher classes. A trip can then stay flagged while one behind it is served.
+  Rules 1 to 9 still hold. An exact choice would need a search that can be too slow for one change.
 
 ## Rules that must always hold
 1. No branch promises a vehicle that it won't have. A hold, change or transfer that would take any
    projected stock below zero, at any future moment, is refused.
-2. I pay the price that I was quoted, whatever class I'm given.
+2. I pay the price that I was quoted for my itinerary, whatever class I'm given.
 3. If my vehicle won't be there, I get a higher class if one can be spared, and otherwise staff are
    told. I'm never given a lower class.
-4. Nobody else's hold, change, transfer or upgrade takes my vehicle.
+4. Nobody else's hold, change, confirmation, pickup, transfer or upgrade takes my vehicle. Only a
+   setback can: a delay, a return, a confirmed trip that's canceled or lapses, a retired vehicle or
+   a new rank.
 5. A hold that has expired can't be confirmed, and keeps no vehicle.
 6. A vehicle is never handed to two people at once.
-7. Only staff and I can see or cancel my booking. Only staff record what happens at the counter,
-   and only managers change prices, ranks, the fleet and transfers.
+7. Only staff and I can see or cancel my booking, and only I can confirm or change it. Only staff
+   record what happens at the counter, and only managers change prices, ranks, the fleet and
+   transfers.
 8. I don't stay flagged when I could have the class that I booked, alone or together with other
    flagged trips, without taking anyone else's vehicle.
 9. Clearing flags takes no projected stock below zero, takes nobody's vehicle and changes no price.
@@ -31,7 +39,8 @@
 - A vehicle that comes free is offered to flagged and upgraded trips: bookings before transfers,
   confirmed before held, then by pickup time, then in the order that they were made.
 - A flagged trip that needs other flagged trips keeps its turn, and they go with it, even ahead of
-  their own turns. If it has a choice of them, the choice that serves those next in order is made.
+  their own turns. If it has a choice of them, the choice that serves those next in order is made,
+  apart from the open question above.
 - A flagged transfer doesn't get a vehicle that a flagged booking is waiting for, unless that
   vehicle can only come at all if the transfer takes it away again.
 - Flagged bookings are upgraded together when one higher class can be spared for them all, using the
@@ -43,7 +52,6 @@
 - A hold or a change needs the class that was quoted. Neither is met by an upgrade.
 - A flagged hold can't be confirmed, and a flagged trip can't be picked up.
 - Changing a hold gives it no more time. Nothing can be changed or canceled after its pickup.
-- Staff can see and cancel any booking, but only its customer can confirm or change it.
 - A cancellation, a delay, a return to another branch and retiring a vehicle are never refused for
   lack of stock. A vehicle that's out can't be retired until its return is recorded.
 - A vehicle may be picked up an hour early, if that leaves nobody short.

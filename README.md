@@ -76,30 +76,50 @@ Send `Authorization: Bearer TOKEN`. Each role can also use the routes of those a
   quote gets 404. Send an `idempotency-key` header to make a write safe to retry.
 
 ## What's proved, checked and tested
-**Proved,** for every input:
+**Proved for every route and job,** from any saved data:
+- No change takes a projected stock below zero, at any moment from then on. The stock is defined in
+  src/ledger.stet as a sum over every vehicle and trip, so the proof covers the indexes and the
+  planner's cache too.
+- A trip that's still to come is given only its own class, or if it's a booking, a higher one, even
+  when ranks change. It leaves in a vehicle of the class that it was given.
+- Nobody loses their vehicle, or is moved out of the class that they booked, unless the same change
+  has a setback, as NOTES.md lists them. Even then, the step that clears flags and takes back
+  upgrades takes nobody's vehicle. Who goes without in a setback is only tested.
+- A quote lasts at most 15 minutes and is priced by the formula above, at its class's rates. Only a
+  booking's customer can set its price or its itinerary, and both come from one live quote of
+  theirs, which is used up. So an upgrade can't change a price.
+- Only its customer confirms a booking, and only they or staff cancel it.
+- A hold lasts at most 15 minutes, is never extended, and can't be confirmed after that. No trip
+  expires or lapses before its deadline, and one that's over counts for nothing in the stock.
+- No vehicle is handed to a second trip while it's out.
+
+These proofs trust the store, and that sign-in found the right member and role. Two rest on a check
+that's made on every call: that a trip which a job ends is past its deadline, and that a returned
+vehicle was out with that trip. They cover what's saved. That a reply shows it rightly, that a quote
+is for what was asked, and that jobs run on time are only tested.
+
+**Also proved:**
 - Given a stock's arrivals and departures, the tests for a shortage and for whether a change fits
-  are exact, for every future moment. Gathering those from the stored rows is only tested.
-- A confirmed trip that isn't flagged takes one vehicle at its pickup, and gives it to the return
-  branch an hour after its return. One that's over counts for nothing. Confirming, canceling or
-  expiring a hold lowers no stock.
-- No route or job can save a booking's price, other than its own customer's from a live quote of
-  theirs. So an upgrade can't change it. Showing that price in a reply is only tested.
-- The price formula is as above, and a shorter rental never costs more. Giving it the right rates
-  and times is only tested.
-- A booking's price can be read only for its customer or for staff. Keeping the rest of a booking
-  from other customers is only tested.
+  are exact. Confirming, canceling or expiring a hold lowers no stock.
+- A shorter rental never costs more.
+- Showing a booking, and the checks that come before confirming, changing or canceling one, give a
+  customer the same answer whatever another has booked, or if they haven't. A customer's list has
+  only their own bookings. That the routes use these, and that no other reply tells them anything,
+  is only tested. A quote does say whether a vehicle is free, and the start of an id is a counter.
 
-**Checked on every change,** which isn't saved if it fails: no stock that it touches drops below
-zero, nobody is given a lower class, an expired hold isn't confirmed, no vehicle is on two trips,
-only staff record pickups and returns, and only managers change the catalog, the fleet's vehicles
-or transfers.
+**Checked on every change,** which isn't saved if it fails, but not proved: only staff record
+pickups, delays and returns, only managers change the catalog, add or retire vehicles, or schedule
+or cancel transfers, and a quote is made for its caller and never edited. The proved rules have
+checks of this kind too.
 
-**Only tested:** that a request is accepted whenever there's room, who is upgraded or flagged, and
-that neither takes anyone else's vehicle. Random days and delayed schedules are compared with a slow
-model and then played out to the last pickup. The model tries every set of flagged trips, to check
-that none is left that could go together, and that competing bookings are served in their order.
-Where transfers or several higher classes compete, that order has only example tests. Other tests
-cover deadlines, access to each route, races, crashes and disk faults.
+**Only tested:** that a request is accepted whenever there's room, that nothing new gets ahead of a
+flagged booking, who is upgraded or flagged, and that nobody stays flagged without need. Random days
+at two and four branches, and delayed schedules, are compared with a slow model and then played out
+to the last pickup. The model tries every set of flagged trips, to check that none is left that
+could go together, and that bookings, transfers and upgrades are served in their order. Where
+transfers or several higher classes compete, 7 of 24,000 drawn contests were served out of order,
+as NOTES.md explains. Other tests cover deadlines, access to each route, races, crashes and disk
+faults.
 
 ## Size
 A write takes time in proportion to the open trips in the stocks that it touches, and in any that

@@ -53,8 +53,9 @@ fn Leg.is_covered(self, arrivals: Map<Text, List<(Moment, Leg)>>) -> Bool {
 }
 
 // Chooses legs that have room together. They include the first if any such set does, then the
-// second if it can go too, and so on. Those that only help come last in the list. `spare` is the
-// least that a branch can spare from one moment until another, or else for good.
+// second if it can go too, and so on, though one that has a lower class is left out if it can be.
+// Those that only help come last in the list. `spare` is the least that a branch can spare from one
+// moment until another, or else for good.
 pub fn choose(legs: [Leg], spare: fn(Str, Moment, Moment?) -> Int) -> List<Leg> {
   var times = Map<Text, Set<Moment>>()
   for leg in legs {

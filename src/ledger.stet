@@ -1,10 +1,11 @@
-// What "projected stock" means for the stored rows. Only proofs use this. It adds up every vehicle
-// and every trip, and shares no index and no helper with the code that it's used to judge.
+// What the rules mean for the stored rows. Only proofs use this. It reads every vehicle and every
+// trip, and shares no index and no helper with the code that it's used to judge.
 import server/store
 import ./fleet { Class, Fleet, Vehicle }
 import ./stock { Pool, stock_at, Timeline }
 import ./trip { Trip }
 
+// The projected stock.
 pub spec fn stock_of(fleet: Fleet, pool: Pool, time: Moment) -> Int {
   fleet.vehicles.sum(vehicle => on_the_lot(vehicle, pool, time))
     + fleet.trips.sum(trip => brought(trip, pool, time))

@@ -10,6 +10,7 @@ pub type Projection {
   pub readonly wanted: Timeline,
 }
 
+// Its promised stock and its trips are those of the rows.
 pub spec fn Projection.mirrors(self, fleet: Fleet, pool: Pool, now: Moment) -> Bool {
   opaque
   @promised.now == now
@@ -150,6 +151,7 @@ spec fn is_harmless(fleet: Fleet, pool: Pool, change: [Move], now: Moment) -> Bo
   }
 }
 
+// What replacing one trip, if any, with another adds to a stock at that time.
 pub spec fn gain(change: (Trip?, Trip), pool: Pool, time: Moment) -> Int {
   brought(change.1, pool, time) - if change.0 is some(was) { brought(was, pool, time) } else { 0 }
 }
