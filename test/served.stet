@@ -7,7 +7,7 @@ import web
 pub data Login is Json { name: Text, password: Text }
 data Joined is Json { token: Text }
 data Row is Json { id: Text }
-data Booking is Json { flagged: Bool, assigned_class: Text?, price_cents: Int }
+pub data Booking is Json { flagged: Bool, assigned_class: Text?, price_cents: Int }
 
 pub const owner = Login { name: "owner", password: "a long password" }
 
