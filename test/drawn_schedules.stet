@@ -1,0 +1,105 @@
+// The store refuses a change that takes about a second, and a delay or a return that's refused can
+// never be recorded. So this draws long schedules, upsets them, and gives each change that second.
+// It's a script because a plain test counts steps, which says little about the real time.
+import random
+import tasks
+import /src/counter
+import /src/dispatch
+import /src/fleet { Class, Fleet }
+import /src/itinerary { Itinerary }
+import /src/pricing { Rates }
+import /src/stock { Pool }
+import /src/trip { Trip }
+
+const schedules = 100
+const trips_in_all = 3_000
+const store_limit = tasks.Limits { cpu: :total(1s) }
+
+const classes: List<Text> = ["compact", "sedan", "van"]
+const branches: List<Text> = ["north", "south"]
+const now = Moment.epoch()
+
+// A vehicle's plate is also the id of the trip that it's out on.
+type Change = delay(Text) | take_back(Text) | add(plate: Text, pool: Pool)
+
+fn changed(take fleet: Fleet, change: Change) -> Fleet {
+  match change {
+    :delay(plate) => counter.delay(edit fleet, plate, now + 20h * trips_in_all, now)
+    :take_back(plate) => counter.take_back(edit fleet, plate, "north", now)
+    :add(plate, pool) => dispatch.add_vehicle(edit fleet, plate, pool, now)
+  }
+
+  fleet
+}
+
+// Sends a new vehicle on a round trip, and fills its diary after that. Those rows are written
+// directly, since booking each one would take most of this script's time.
+fn add_busy_vehicle(edit fleet: Fleet, edit rng: random.Rng, plate: Str, trips: Int) {
+  class = classes[min(rng.below(3), rng.below(3))]
+  var last = Itinerary { class, from: "north", to: "north", starts: now, ends: now + 1h }
+  dispatch.add_vehicle(edit fleet, plate, Pool { branch: "north", class }, now)
+  dispatch.hold(edit fleet, plate, last, now)
+  dispatch.confirm(edit fleet, plate, now)
+  counter.pick_up(edit fleet, plate, plate, now)
+
+  (one_way_percent, transfer_percent) = ([0, 80, 100][rng.below(3)], [0, 0, 30][rng.below(3)])
+  for n in 0..trips {
+    is_one_way = rng.below(100) < one_way_percent
+    to = if is_one_way == (last.to == "north") { "south" } else { "north" }
+    starts = last.ends + 1h * (1 + rng.below(4))
+    last = Itinerary { class, from: last.to, to, starts, ends: starts + 1h * (1 + rng.below(16)) }
+    fleet.trips.put("{plate} {n.zero_pad(4)}", Trip {
+      kind: if is_one_way and rng.below(100) < transfer_percent { :transfer } else { :booking },
+      itinerary: last,
+      stage: :confirmed,
+      assigned: class,
+    })
+  }
+}
+
+fn new_vehicles(edit rng: random.Rng, name: Str) -> List<Change> {
+  List.filled_by(rng.below(4), n => {
+    Change.add("{name} {n}", Pool { branch: branches[rng.below(2)], class: classes[rng.below(3)] })
+  })
+}
+
+// Returns the first change that takes too long, if any does.
+fn slow_change(seed: Int) -> Change? {
+  var rng = random.new(seed), fleet = Fleet {}
+  for rank, code in classes {
+    rates = Rates { daily_cents: 1, one_way_cents: 1 }
+    dispatch.set_class(edit fleet, code, Class { name: "A class", rank, rates }, now)
+  }
+
+  plates = List.filled_by(2 + rng.below(3), n => "busy {n}")
+  for plate in plates {
+    add_busy_vehicle(edit fleet, edit rng, plate, trips_in_all / plates.size)
+  }
+
+  var late = copy plates[..1 + rng.below(plates.size)]
+  var changes = new_vehicles(edit rng, "early") + late.map(plate => Change.delay(plate))
+  rng.shuffle(edit late)
+  changes += new_vehicles(edit rng, "late") + late.map(plate => Change.take_back(plate))
+  for change in changes {
+    fleet = tasks.isolated(
+      limits: store_limit,
+      () => changed(copy fleet, change),
+    ) catch tasks.StopReport(_) {
+      return change
+    }
+  }
+
+  none
+}
+
+fn main() -> u8 {
+  var code: u8 = 0
+  for seed in 0..schedules {
+    if slow_change(seed) is some(change) {
+      Log.line("schedule {seed}: the store would refuse {change}")
+      code = 1
+    }
+  }
+
+  code
+}
