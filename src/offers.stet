@@ -96,6 +96,14 @@ fn offer_of(trip: Trip, class: Str) -> Offer {
   if trip.is_flagged() and trip.itinerary.class == class { :booked } else { :changed }
 }
 
+// The store refuses a change that takes too long, and each plan goes through everyone who's
+// waiting. So after this much effort, a round keeps a plan that's out of date for as long as it
+// works. That can only affect the order, since the last round serves nobody, and so its plans are
+// fresh.
+const max_effort = 50_000
+
+fn Planner.is_hurried(self) -> Bool { @effort >= max_effort }
+
 fn Planner.offer_all(edit self, edit fleet: Fleet) {
   proved require @is_current(fleet)
   claim only_offers(old fleet, fleet, old @now())
@@ -161,7 +169,9 @@ fn Planner.improve(edit self, edit fleet: Fleet, edit round: Round, place: Int) 
     if @try_alone(edit fleet, edit round, place, class)
         or @try_together(edit fleet, edit round, place, class) {
       // This class's other plans didn't allow for that.
-      round.plans.retain((key, _) => key.0 != class or key.1 == offer)
+      if not @is_hurried() {
+        round.plans.retain((key, _) => key.0 != class or key.1 == offer)
+      }
 
       // A higher class that it had, or that was planned for it, has come free.
       for higher in classes[at + 1..] {
@@ -298,6 +308,7 @@ fn Planner.plan(
 
   if round.plans.get((class, offer)) is some(known) { return known }
 
+  @effort += round.waiting.size
   var legs = List<Leg>()
   for place in 0..round.waiting.size {
     invariant @goes_on(fleet, round, old @now(), old round) and round.waiting == old round.waiting

@@ -64,6 +64,7 @@ type Planner {
   stand_ins: Map<Text, List<Text>> = Map(),
   unchecked: List<Pool> = [],  // stocks that may be short
   unoffered: List<Text> = [],  // branches that may have something for those who are waiting
+  effort: Int = 0,             // how many waiting trips it has gone through, with repeats
 }
 
 fn Planner.new(changed: [Pool], now: Moment) -> Planner {
