@@ -134,16 +134,19 @@ fn Planner.relieve(edit self, edit fleet: Fleet, pool: Pool, time: Moment) {
   claim @now() == old @now() and @is_current(fleet) and only_reassigns(old fleet, fleet)
   claim @unchecked.has(pool) and @has_noted(old @unchecked, old fleet, fleet)
 
-  takers = @takers(fleet, pool, time)
-  spare = @spare_classes(fleet, pool.branch, time)
-  for (id, trip) in takers {
+  spares = @spares(fleet, pool.branch, time)
+  movable = @movable(fleet, pool, time, spares)
+  for (id, trip) in movable {
     for class in @classes_for(fleet, trip) {
-      if spare.has(class) and @try_assign(edit fleet, Set.of([copy id]), class) { return }
+      if spares.any(spare => spare.class == class and spare.covers(trip, @now()))
+          and @try_assign(edit fleet, Set.of([copy id]), class) {
+        return
+      }
     }
   }
 
   // A transfer that nobody is counting on gives way to a customer.
-  for (id, trip) in takers {
+  for (id, trip) in movable {
     invariant @now() == old @now()
       and @is_current(fleet)
       and identical(fleet, old fleet)
@@ -152,37 +155,92 @@ fn Planner.relieve(edit self, edit fleet: Fleet, pool: Pool, time: Moment) {
     if trip.kind is :transfer and @try_assign(edit fleet, Set.of([copy id]), none) { return }
   }
 
-  // Holds go without first, then upgrades, which never booked this class, then the latest pickup.
-  (id, _) = takers.max_by(
-    ((id, trip)) => (trip.is_held(), trip.is_waiting(), trip.itinerary.starts, id[..])
-  ) else panic("a stock is only short if a trip takes from it")
+  id = first_to_go_without(@stocks.of(fleet, pool).trips, pool, time)
+    else panic("a stock is only short if a trip takes from it")
   @save(edit fleet, id, none)
 }
 
-// The trips that have a stock's vehicles at that time, from the latest pickup, which is the one
-// that would find no vehicle.
-fn Planner.takers(edit self, fleet: Fleet, pool: Pool, time: Moment) -> List<(Text, Trip)> {
+// Of the trips that have a stock's vehicles at that time, holds go without first, then upgrades,
+// which never booked this class, then the latest pickup, and then the latest to book.
+fn first_to_go_without(trips: Map<Text, Trip>, pool: Pool, time: Moment) -> Text? {
+  claim if result is some(id) {
+    trips.get(id) is some(trip) and trip.has_vehicle_from(pool, time)
+  }
+
+  var first: (Bool, Bool, Moment, Str)? = none
+  for id, trip in trips {
+    if trip.has_vehicle_from(pool, time) {
+      key = (trip.is_held(), trip.is_waiting(), trip.itinerary.starts, id[..])
+      if first is not some(best) or key > best { first = key }
+    }
+  }
+
+  copy (try first).3
+}
+
+// A stretch of time in which a branch has a vehicle of a class that nobody has or is waiting for.
+data Spare { class: Text, since: Moment, until: Moment? }
+
+fn Spare.covers(self, trip: Trip, now: Moment) -> Bool {
+  if max(trip.itinerary.starts, now) < @since { return false }
+  until = @until else return true
+  not trip.itinerary.is_one_way() and trip.ready_again() is some(back) and back <= until
+}
+
+// Those that include this time.
+fn Planner.spares(edit self, fleet: Fleet, branch: Str, time: Moment) -> List<Spare> {
+  proved require @is_current(fleet)
+  claim @now() == old @now() and @is_current(fleet)
+
+  fleet.classes.all().keys().filter_map(class => {
+    wanted = @stocks.of(fleet, Pool { branch, class }).wanted
+    Spare { class, since: try wanted.spare_since(time), until: wanted.runs_out(time) }
+  })
+}
+
+// The trips that have a stock's vehicles at that time, and could give them up without flagging any
+// booking. They're from the latest pickup, which is the one that would find no vehicle.
+//
+// Every one-way trip that has left by then has one of its vehicles, and a setback can cause a
+// shortage for each trip in a chain. So the test of each trip has to be quick.
+fn Planner.movable(
+  edit self,
+  fleet: Fleet,
+  pool: Pool,
+  time: Moment,
+  spares: [Spare],
+) -> List<(Text, Trip)> {
   proved require @is_current(fleet)
   claim @now() == old @now() and @is_current(fleet)
   claim every (id, trip) in result {
     fleet.trips.row(id) == trip and trip.is_upcoming() and projections.counts_in(trip, pool)
   }
 
-  var takers = @stocks.of(fleet, pool).trips.filter_map((id, trip) => {
-    if trip.has_vehicle_from(pool, time) { (id, trip) } else { none }
+  // At each branch, nobody counts on a vehicle that arrives from this time on.
+  var unneeded_since = Map<Text, Moment>()
+  for branch in @stocks.of(fleet, pool).destinations.keys() {
+    if @stocks.of(fleet, Pool { branch, class: pool.class }).wanted.spare_since(none)
+        is some(since) {
+      unneeded_since[branch] = since
+    }
+  }
+
+  now = @now()
+  var movable = @stocks.of(fleet, pool).trips.filter_map((id, trip) => {
+    if not trip.has_vehicle_from(pool, time) { return none }
+    if trip.itinerary.is_one_way() and trip.ready_again() is some(ready) {
+      if max(ready, now) < try unneeded_since.get(trip.itinerary.to) { return none }
+    }
+
+    can_move = trip.kind is :transfer or spares.any(spare => {
+      spare.covers(trip, now) and fleet.can_stand_in(trip.itinerary.class, spare.class)
+    })
+
+    if can_move { (id, trip) } else { none }
   })
 
-  takers.sort_by(((id, trip)) => (time - trip.itinerary.starts, trip.is_held(), id[..]))
-  takers
-}
-
-fn Planner.spare_classes(edit self, fleet: Fleet, branch: Str, time: Moment) -> List<Text> {
-  proved require @is_current(fleet)
-  claim @now() == old @now() and @is_current(fleet)
-
-  fleet.classes.all().keys().filter(class => {
-    @stocks.of(fleet, Pool { branch, class }).promised.has_at_least(1, time, time + 1us)
-  })
+  movable.sort_by(((id, trip)) => (time - trip.itinerary.starts, trip.is_held(), id[..]))
+  movable
 }
 
 fn Planner.classes_for(edit self, fleet: Fleet, trip: Trip) -> List<Text> {

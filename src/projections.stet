@@ -8,6 +8,7 @@ pub type Projection {
   pub readonly trips: Map<Text, Trip>,
   pub readonly promised: Timeline,
   pub readonly wanted: Timeline,
+  pub readonly destinations: Set<Text>,  // of its trips, and of any that have since left it
 }
 
 // Its promised stock and its trips are those of the rows.
@@ -30,7 +31,9 @@ fn Projection.new(fleet: Fleet, pool: Pool, now: Moment) -> Projection {
   (vehicles, trips) = (fleet.vehicle_moves(pool, now), fleet.trips_in(pool))
   promised = timeline_of(vehicles, trips, pool, :promised, now)
   wanted = timeline_of(vehicles, trips, pool, :wanted, now)
-  Projection { trips, promised, wanted }
+  var destinations = Set<Text>()
+  for _, trip in trips { destinations.add(trip.itinerary.to) }
+  Projection { trips, promised, wanted, destinations }
 }
 
 pub fn Projection.timeline(self, basis: Basis) -> read Timeline {
@@ -51,6 +54,7 @@ fn Projection.replace(edit self, pool: Pool, id: Str, before: Trip, after: Trip)
   claim @trips.get(id) == if counts_in(after, pool) { some(after) } else { none }
 
   if after.pools().has(pool) { @trips[id] = after } else { _ = @trips.swap_remove(id) }
+  @destinations.add(after.itinerary.to)
   @promised.add_all(difference(before, after, pool, :promised))
   @wanted.add_all(difference(before, after, pool, :wanted))
 }

@@ -172,6 +172,26 @@ pub fn Timeline.runs_out(self, from: Moment) -> Moment? {
   none
 }
 
+// Returns the earliest moment from which there's always a vehicle, up to and at this one, or else
+// for good. It's none if there's no vehicle then.
+pub fn Timeline.spare_since(self, through: Moment?) -> Moment? {
+  require if through is some(end) { end >= @now }
+  claim if result is some(since) {
+    since >= @now and every time: Moment {
+      time < since or (through is some(end) and time > end) or stock_at(@moves, time) >= 1
+    }
+  }
+
+  last = if through is some(end) { @level_at(end) } else { @levels.size - 1 }
+  first = if @levels[..last + 1].find_last_where(level => level.stock < 1) is some(empty) {
+    empty + 1
+  } else {
+    0
+  }
+
+  if first <= last { @levels[first].from } else { none }
+}
+
 // The least that the stock is from one moment until a later one, or else for good.
 pub fn Timeline.lowest(self, from: Moment, until: Moment?) -> Int {
   require from >= @now
@@ -246,7 +266,7 @@ pub proof fn absorbing_leaves_no_shortage(timeline: Timeline, change: [Move], ti
   }
 }
 
-pub fn total_by(moves: [Move], time: Moment) -> Int {
+fn total_by(moves: [Move], time: Moment) -> Int {
   claim result == stock_at(moves, time)
 
   var total = 0

@@ -42,3 +42,17 @@ test "adding moves one by one gives the timeline of them all" (steps: List<(Hour
   for move in moves { timeline.add(move) }
   expect timeline.levels == Timeline(moves, hour(2)).levels
 }
+
+test "a vehicle is spare since the last hour that had none" (
+  steps: List<(Hour, Step)>,
+  through: Hour?,
+) {
+  moves = steps.map(((n, count)) => Move { at: hour(n), count })
+  var since: Moment? = none
+  for n in reverse 0..(through else 6) + 1 {
+    if total_by(moves, hour(n)) < 1 { break }
+    since = hour(n)
+  }
+
+  expect Timeline(moves, hour(0)).spare_since(through.map(n => hour(n))) == since
+}

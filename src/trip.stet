@@ -127,9 +127,12 @@ pub fn Trip.moves(self, pool: Pool, basis: Basis) -> List<Move> {
 pub fn Trip.has_vehicle_from(self, pool: Pool, time: Moment) -> Bool {
   claim result == (stock_at(@moves(pool, :promised), time) < 0)
 
-  // This saves listing its moves.
-  if @assigned is none or time < @itinerary.starts { return false }
-  stock.total_by(@moves(pool, :promised), time) < 0
+  // Listing its moves would be too slow, since each shortage asks this of a whole stock's trips.
+  @itinerary.starts <= time
+    and @is_upcoming()
+    and @itinerary.from == pool.branch
+    and @assigned == pool.class
+    and (@itinerary.is_one_way() or time < @itinerary.ends + cleaning_time)
 }
 
 // The pickup branch is a vehicle short from the pickup on, and the return branch has one more from
