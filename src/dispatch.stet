@@ -147,6 +147,12 @@ pub fn pass_deadline(edit fleet: Fleet, id: Str, now: Moment) {
   save(edit fleet, id, Trip { ..trip, stage }, now)
 }
 
+pub fn resume_offers(edit fleet: Fleet, branch: Str, now: Moment) {
+  claim keeps_promises(old fleet, fleet, now)
+
+  planner.resume(edit fleet, branch, now)
+}
+
 pub fn add_vehicle(edit fleet: Fleet, plate: Str, pool: Pool, now: Moment) {
   claim if succeeds { keeps_promises(old fleet, fleet, now) }
 

@@ -77,11 +77,20 @@ pub TripIndexes is store.Indexes<Text, Trip> {
   }
 }
 
+pub data PostponedIndexes { due: store.Due }
+
+pub PostponedIndexes is store.Indexes<Text, Moment> {
+  fn add_keys(edit self, _branch: Text, due: Moment) { @due.add(due) }
+}
+
 pub type Fleet {
   pub branches: store.Table<Text, Branch> = store.Table(),
   pub classes: store.Table<Text, Class> = store.Table(),
   pub vehicles: store.Table<Text, Vehicle, store.InMemory, VehicleIndexes> = store.Table(),
   pub trips: store.Table<Text, Trip, store.InMemory, TripIndexes> = store.Table(),
+
+  // The branches where a change may have left upgrades to take back, and when a job is to do that.
+  pub postponed: store.Table<Text, Moment, store.InMemory, PostponedIndexes> = store.Table(),
 }
 
 pub Fleet is store.Tables

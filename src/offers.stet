@@ -96,11 +96,14 @@ fn offer_of(trip: Trip, class: Str) -> Offer {
   if trip.is_flagged() and trip.itinerary.class == class { :booked } else { :changed }
 }
 
-// The store refuses a change that takes too long, and each plan goes through everyone who's
-// waiting. So after this much effort, a round keeps a plan that's out of date for as long as it
-// works. That can only affect the order, since the last round serves nobody, and so its plans are
-// fresh.
+// The store refuses a change that takes too long, and each round and each plan goes through
+// everyone who's waiting. So after this much effort, the planner hurries in two ways:
+// - A round keeps a plan that's out of date for as long as it works. That can only affect the
+//   order, since the last round serves nobody, and so its plans are fresh.
+// - Later rounds serve only flagged trips, and a job takes back the other upgrades. A chain of
+//   those may only be given up from its end, one in each round.
 const max_effort = 50_000
+const pause_before_resuming = 250ms
 
 fn Planner.is_hurried(self) -> Bool { @effort >= max_effort }
 
@@ -109,6 +112,7 @@ fn Planner.offer_all(edit self, edit fleet: Fleet) {
   claim only_offers(old fleet, fleet, old @now())
 
   while not @unoffered.is_empty() { @offer_round(edit fleet) }
+  for branch in @postponed { fleet.postponed.put(branch, @now() + pause_before_resuming) }
 }
 
 fn Planner.offer_round(edit self, edit fleet: Fleet) {
@@ -119,6 +123,15 @@ fn Planner.offer_round(edit self, edit fleet: Fleet) {
 
   // The job that ends a trip can run late, and it would strand whoever had come to count on it.
   waiting.retain(((_, trip)) => not trip.is_past_deadline(@now()))
+  if @is_hurried() {
+    for (_, trip) in waiting {
+      if not trip.is_flagged() { @postponed.push_unique(trip.itinerary.from) }
+    }
+
+    waiting.retain(((_, trip)) => trip.is_flagged())
+  }
+
+  @effort += waiting.size
   var round = Round { waiting, start: proof_only(fleet) }
   for place in 0..round.waiting.size { @improve(edit fleet, edit round, place) }
 }
@@ -194,11 +207,24 @@ fn Planner.try_alone(
   proved require @is_offering(fleet, round) and round.may_offer(place, class)
   claim @goes_on(fleet, round, old @now(), old round)
 
-  // Most classes fail this quick test, which `try_assign` implies.
+  // Most offers fail these quick tests, which `try_assign` implies.
+  if @is_counted_on(fleet, round.trip(place)) { return false }
   Itinerary { from, starts, ends, .. } = round.trip(place).itinerary
   pickup = max(starts, @now())
   is_free = @stocks.of(fleet, Pool { branch: from, class }).promised.has_at_least(1, pickup, ends)
   is_free and @try_group(edit fleet, edit round, [place], class)
+}
+
+// Whether anyone has, or is waiting for, the vehicle that this trip is to bring to another branch.
+fn Planner.is_counted_on(edit self, fleet: Fleet, trip: Trip) -> Bool {
+  proved require @is_current(fleet)
+  claim @now() == old @now() and @is_current(fleet)
+
+  if not trip.itinerary.is_one_way() { return false }
+  class = trip.assigned else return false
+  ready = max(trip.ready_again() else return false, @now())
+  not @stocks.of(fleet, Pool { branch: trip.itinerary.to, class }).wanted
+    .has_at_least(1, ready, none)
 }
 
 fn Planner.try_together(

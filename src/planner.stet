@@ -58,12 +58,24 @@ pub fn offer(edit fleet: Fleet, pools: [Pool], now: Moment) {
   planner.offer_all(edit fleet)
 }
 
-// This lasts for one call of `settle` or `offer`, all of whose edits have to go through `save`.
+// Goes on with the offers that an earlier change postponed.
+pub fn resume(edit fleet: Fleet, branch: Str, now: Moment) {
+  claim only_offers(old fleet, fleet, now)
+
+  fleet.postponed.remove(branch)
+  var planner = Planner([], now)
+  planner.unoffered.push(branch)
+  planner.offer_all(edit fleet)
+}
+
+// This lasts for one call of `settle`, `offer` or `resume`, all of whose edits have to go through
+// `save`.
 type Planner {
   stocks: Projections,
   stand_ins: Map<Text, List<Text>> = Map(),
   unchecked: List<Pool> = [],  // stocks that may be short
   unoffered: List<Text> = [],  // branches that may have something for those who are waiting
+  postponed: List<Text> = [],  // branches whose upgrades it had no time to look at again
   effort: Int = 0,             // how many waiting trips it has gone through, with repeats
 }
 

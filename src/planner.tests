@@ -107,6 +107,30 @@ test "upgrades follow a change of rank, and an equal rank isn't one" {
   expect classes(fleet, ["ann"]) == "compact"
 }
 
+test "a chain of upgrades that's too long for one change is taken back later, for whoever needs it" {
+  var fleet = fleet_of([("compact", "a"), ("van", "a")])
+  for n in 0..400 {
+    (from, to) = if n % 2 == 0 { ("a", "b") } else { ("b", "a") }
+    book(edit fleet, n.zero_pad(3), plan("compact", from, to, 2 * n + 1, 2 * n + 2))
+  }
+
+  // The chain gets the van, which Ann is waiting for during its first trip.
+  dispatch.retire_vehicle(edit fleet, "0", hour(0))
+  itinerary = plan("van", "a", "a", 1, 2)
+  fleet.trips.put("ann", Trip { kind: :booking, itinerary, stage: :confirmed, assigned: none })
+
+  for branch in ["b", "a"] {
+    dispatch.add_vehicle(edit fleet, branch, Pool { branch, class: "compact" }, hour(0))
+  }
+
+  expect classes(fleet, ["000", "399", "ann"]) == "van compact flagged"
+  while fleet.postponed.all().keys().first() is some(branch) {
+    dispatch.resume_offers(edit fleet, branch, hour(0))
+  }
+
+  expect fleet.waiting_trips().is_empty()
+}
+
 test "a transfer gives way to a customer, unless another is counting on it, and is never upgraded" {
   for is_needed in [false, true] {
     var fleet = fleet_of([("compact", "a"), ("compact", "a"), ("van", "a")])

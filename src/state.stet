@@ -51,8 +51,9 @@ pub State is saved_state.Stored {
   // This runs after every change, whichever route or job made it. If a rule is broken, nothing is
   // saved. state.tests breaks each one on purpose.
   fn rules(before: State, after: State, edit tx: Tx) {
-    // A new table won't compile until it's listed here.
-    State { fleet: Fleet { branches, classes, vehicles, trips }, bookings, quotes } = after
+    // A new table won't compile until it's listed here. `postponed` only says when to run a job.
+    State { fleet: Fleet { branches, classes, vehicles, trips, postponed: _ }, bookings, quotes } =
+      after
 
     is_manager = tx.role >= access.manager_role
     only_managers = branches.all_changes(before.fleet.branches, (_, _, _) => is_manager)

@@ -20,13 +20,14 @@ const branches: List<Text> = ["north", "south"]
 const now = Moment.epoch()
 
 // A vehicle's plate is also the id of the trip that it's out on.
-type Change = delay(Text) | take_back(Text) | add(plate: Text, pool: Pool)
+type Change = delay(Text) | take_back(Text) | add(plate: Text, pool: Pool) | resume(Text)
 
 fn changed(take fleet: Fleet, change: Change) -> Fleet {
   match change {
     :delay(plate) => counter.delay(edit fleet, plate, now + 20h * trips_in_all, now)
     :take_back(plate) => counter.take_back(edit fleet, plate, "north", now)
     :add(plate, pool) => dispatch.add_vehicle(edit fleet, plate, pool, now)
+    :resume(branch) => dispatch.resume_offers(edit fleet, branch, now)
   }
 
   fleet
@@ -63,6 +64,8 @@ fn new_vehicles(edit rng: random.Rng, name: Str) -> List<Change> {
   })
 }
 
+fn resumption(fleet: Fleet) -> Change? { :resume(try fleet.postponed.all().keys().first()) }
+
 // Returns the first change that takes too long, if any does.
 fn slow_change(seed: Int) -> Change? {
   var rng = random.new(seed), fleet = Fleet {}
@@ -80,7 +83,10 @@ fn slow_change(seed: Int) -> Change? {
   var changes = new_vehicles(edit rng, "early") + late.map(plate => Change.delay(plate))
   rng.shuffle(edit late)
   changes += new_vehicles(edit rng, "late") + late.map(plate => Change.take_back(plate))
-  for change in changes {
+
+  // What a change postpones is done before the next, as the server's job would.
+  changes.reverse()
+  while (resumption(fleet) else changes.pop()) is some(change) {
     fleet = tasks.isolated(
       limits: store_limit,
       () => changed(copy fleet, change),
