@@ -1,11 +1,10 @@
 // What happens to a trip and its vehicle from the pickup on.
 import error
 import ./dispatch { no_vehicle, wrong_status }
-import ./fleet { Fleet, Vehicle }
+import ./fleet { Fleet, has_setback, Vehicle }
 import ./itinerary { Itinerary }
 import ./ledger { keeps_promises }
 import ./planner
-import ./state
 import ./stock { Pool }
 import ./trip { cleaning_time, Outing, Return, Trip }
 
@@ -65,7 +64,7 @@ pub fn delay(edit fleet: Fleet, id: Str, due: Moment, now: Moment) {
 // A return is recorded whenever and wherever it happens, even if that leaves a branch short.
 pub fn take_back(edit fleet: Fleet, id: Str, branch: Str, now: Moment) {
   claim if succeeds { keeps_promises(old fleet, fleet, now) }
-  claim if succeeds { state.has_setback(old fleet, fleet) }
+  claim if succeeds { has_setback(old fleet, fleet) }
   claim if succeeds {
     (old fleet).trips.row(id) is some(was)
       and was.stage is :picked_up(out)

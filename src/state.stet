@@ -3,7 +3,7 @@ import server/private_rows { Private, Reader }
 import server/saved_state { Tx }
 import server/store
 import ./access
-import ./fleet { Fleet }
+import ./fleet { Fleet, has_setback }
 import ./itinerary { Itinerary }
 import ./ledger
 import ./pricing
@@ -247,20 +247,6 @@ fn has_no_downgrade(before: Fleet, after: Fleet) -> Bool {
     before.trips,
     (_, _, now) => not (now is some(trip) and after.is_downgraded(trip)),
   ) and (same_ranks or not after.waiting_trips().any((_, trip) => after.is_downgraded(trip)))
-}
-
-// A delay, a return, the end of a confirmed trip that wasn't picked up, a retired vehicle or a new
-// rank. Those can't be refused, though they may leave someone short.
-pub fn has_setback(before: Fleet, after: Fleet) -> Bool {
-  is_on_plan = after.trips.all_changes(before.trips, (_, was, now) => match was?.stage {
-    some(:confirmed) => now?.stage is some(:confirmed | :picked_up(_))
-    some(:picked_up(had)) => now?.stage is some(:picked_up(has)) and has.expected <= had.expected
-    else => true
-  })
-
-  not (is_on_plan
-    and after.vehicles.all_changes(before.vehicles, (_, _, now) => now is not none)
-    and after.classes.all_changes(before.classes, (_, was, now) => was?.rank == now?.rank))
 }
 
 // Whoever had a vehicle still has one, and whoever had the class that they booked still has that.
