@@ -1,6 +1,6 @@
 import tasks
 import server/scenarios { move_clock, wait }
-import ./scenes { book, hold, open_company, sign_up, with_server }
+import ./scenes { book, hold, open_company, quote, quote_json, sign_up, with_server }
 
 with scenarios
 
@@ -120,6 +120,30 @@ test "an overdue vehicle is noticed with no word, and its next customer waits fo
     // Bo has two hours from when it's clean, though his booked time is long past.
     wait(2h, jumps: 10)
     expect company.pick_up(second, "C-1").status() == 200
+  })
+}
+
+test "a flagged customer can't change their booking to get ahead of another in the queue" {
+  with_server(() => {
+    (company, ann, bo) = (open_company(), sign_up("ann"), sign_up("bo"))
+    late = ["C-1", "C-2"].map(plate => {
+      company.add_vehicle(plate, "compact", "north")
+      id = book(ann, "compact", "north", "north", 9, 10)
+      expect company.pick_up(id, plate).status() == 200
+      id
+    })
+
+    first = book(ann, "compact", "north", "north", 11, 30)
+    second = book(bo, "compact", "north", "north", 12, 30)
+    expect company.delay(late[0], 13).status() == 200
+    expect company.delay(late[1], 99).status() == 200
+    expect company.agent.get("/flagged").int_at("trips.size") == 2
+
+    // One vehicle is ready at 14, and Ann is first in line for it.
+    for_bo = quote_json(quote(bo, "compact", "north", "north", 14, 30))
+    expect bo.post("/bookings/{second}/change", for_bo).status() == 409
+    for_ann = quote_json(quote(ann, "compact", "north", "north", 14, 30))
+    expect ann.post("/bookings/{first}/change", for_ann).text_at("assigned_class") == "compact"
   })
 }
 
