@@ -81,6 +81,15 @@ fn World.has_room(self, id: Str, trip: Trip) -> Bool {
   every i in 0..queue_after.size { queue_after[i] >= min(0, queue_before[i]) }
 }
 
+// Whether there would be room for this as a new trip, if the queue ended just ahead of this one.
+fn World.has_room_in_turn(self, id: Str, trip: Trip) -> Bool {
+  queue = @flagged(_ => true)
+  place = queue.find(id) else return true
+  var ahead = copy self
+  for each in queue[place..] { ahead.fleet.trips.remove(each) }
+  ahead.has_room(id, trip)
+}
+
 // Tries every set of these flagged trips, and returns one that has room in the class together, in
 // the sense of `has_room`. It has the first trip if any such set does, then the second, and so on.
 // With `is_strict`, no transfer in it takes a vehicle that a flagged booking is waiting for, even
@@ -265,7 +274,8 @@ fn World.ask(edit self) {
     1 | 2 => {
       (changed, trip) = @any_trip(trip => is_to_come(trip) and trip.kind is :booking) else return
       id = changed
-      has_room = @has_room(id, Trip { ..hold, stage: trip.stage })
+      wanted = Trip { ..hold, stage: trip.stage }
+      has_room = @has_room(id, wanted) and @has_room_in_turn(id, wanted)
       expect worked(() => dispatch.change(edit @fleet, id, itinerary, now)) == has_room
     }
     else => {
@@ -638,4 +648,12 @@ test "when bookings compete for several higher classes, the waiting order decide
 
   expect out_of_order == inexact_with_classes
   expect with_both > 600
+}
+
+test "whatever is asked for while many are flagged, it gets ahead of none of them" {
+  set_time_limit(5m)
+  for seed in 0..150 {
+    var world = contest(seed, List.filled(1 + seed % 3, "compact"), has_transfers: true)
+    for _ in 0..12 { world.ask() }
+  }
 }
