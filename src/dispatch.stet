@@ -120,7 +120,11 @@ pub fn change(edit fleet: Fleet, id: Str, itinerary: Itinerary, now: Moment) {
   }
 
   changed = Trip { ..trip, itinerary, stage, assigned: itinerary.class }
-  if not planner.fits(fleet, trip, changed, now) { fail no_vehicle() }
+  if not planner.fits(fleet, trip, changed, now)
+      or planner.jumps_queue(fleet, id, trip, changed, now) {
+    fail no_vehicle()
+  }
+
   save(edit fleet, id, changed, now)
 }
 

@@ -136,9 +136,14 @@ fn Planner.offer_round(edit self, edit fleet: Fleet) {
   for place in 0..round.waiting.size { @improve(edit fleet, edit round, place) }
 }
 
+// The waiting order: bookings before transfers, confirmed before held, by pickup, and then as they
+// were made.
+fn turn(id: Str, trip: Trip) -> (Bool, Bool, Moment, Str) {
+  (trip.kind is :transfer, trip.is_held(), trip.itinerary.starts, id)
+}
+
 // Those at these branches, and at any that waiting trips link them to, since they may need each
-// other. They're in the order that they're served: bookings before transfers, confirmed before
-// held, by pickup, and then as they were made.
+// other. They're in the order that they're served.
 fn waiting_near(fleet: Fleet, take branches: List<Text>) -> List<(Text, Trip)> {
   claim every (id, trip) in result { fleet.trips.row(id) == trip and trip.is_waiting() }
 
@@ -154,9 +159,7 @@ fn waiting_near(fleet: Fleet, take branches: List<Text>) -> List<(Text, Trip)> {
     }
   }
 
-  trips.sort_by(
-    ((id, trip)) => (trip.kind is :transfer, trip.is_held(), trip.itinerary.starts, id[..])
-  )
+  trips.sort_by(((id, trip)) => turn(id, trip))
   trips
 }
 

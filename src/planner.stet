@@ -2,7 +2,7 @@
 // too few.
 part offers
 
-import ./fleet { Fleet }
+import ./fleet { Fleet, timeline_of }
 import ./groups { Leg }
 import ./itinerary { Itinerary }
 import ./ledger { may_have, only_offers, only_reassigns, overbooks_nothing, stock_of }
@@ -23,6 +23,20 @@ pub fn fits(fleet: Fleet, replaced: Trip?, wanted: Trip, now: Moment) -> Bool {
 
   var stocks = Projections(now)
   stocks.fit(fleet, [(replaced, wanted)])
+}
+
+// Whether changing this booking to `wanted` would take a vehicle that one ahead of it is waiting
+// for. `fits` misses that if both are flagged, since this one was waiting for that vehicle too.
+pub fn jumps_queue(fleet: Fleet, id: Str, booking: Trip, wanted: Trip, now: Moment) -> Bool {
+  if not booking.is_flagged() { return false }
+
+  pool = Pool { branch: wanted.itinerary.from, class: wanted.itinerary.class }
+  ahead = fleet.trips_in(pool).filter((other, trip) => {
+    not trip.is_flagged() or turn(other, trip) < turn(id, booking)
+  })
+
+  left = timeline_of(fleet.vehicle_moves(pool, now), ahead, pool, :wanted, now)
+  not left.can_absorb(wanted.moves(pool, :wanted))
 }
 
 // Call this after a setback to these stocks. It first ends each shortage, which can cause
