@@ -1,14 +1,27 @@
 # Notes
 
 ## Open questions
+- **Should a cancellation cost the latest pickup their vehicle, or the latest to book?** Today it's
+  the latest pickup, so a customer can take a branch's last vehicle from someone who booked it long
+  ago. They book a one-way trip to that branch, book the vehicle that it would bring for a pickup
+  just before the other customer's, and cancel the first trip, at no cost. If a higher class is
+  spare, the same steps get an upgrade. Flagging the latest to book or change would stop the first,
+  but staff could get less notice. A fee for canceling would discourage both.
+- **Should a booking be limited in length, or need a payment?** Today anyone can join and confirm
+  100 bookings of up to ten years each, which keep their vehicles until they lapse or are canceled.
+- **Should the service try the reshuffles that README.md leaves out?** Today a flagged compact from
+  north to south and a flagged van back both stay flagged, though one van would serve both. A pair
+  that was upgraded to a van out and back keeps it after the compact is on time again, so a new hold
+  for the van is refused. Staff have no route to assign a class by hand.
 - **Does a transfer give way to a waiting booking even if another flagged booking needs that
   transfer?** Yes. The waiting booking keeps its place, so rule 8 counts the vehicle as theirs, and
   the other booking stays flagged even if it picks up first.
 - **Must the choice of which flagged trips go together always be the best for those next in order?**
   Today it is among bookings that compete for one class. It can miss when there's a choice of
   transfers to help, when a transfer that was counted on has to give way, or when a trip is wanted
-  in groups of two higher classes. A trip can then stay flagged while one behind it is served.
-  Rules 1 to 9 still hold. An exact choice would need a search that can be too slow for one change.
+  in groups of two higher classes. It can also miss when hundreds of trips are waiting, since the
+  planner then saves time. A trip can then stay flagged while one behind it is served. Rules 1 to 9
+  still hold. An exact choice would need a search that can be too slow for one change.
 
 ## Rules that must always hold
 1. No branch promises a vehicle that it won't have. A hold, change or transfer that would take any
@@ -30,7 +43,7 @@
 
 ## Other rules that a user would notice
 - A flagged booking is outside the projected stock, but it keeps its place: nothing new may take a
-  vehicle that it's waiting for.
+  vehicle that it's waiting for. Nor may a change to a flagged booking that's behind it.
 - Nobody counts on the vehicle that a one-way hold would bring until the hold is confirmed.
 - There's no late fee.
 - When a stock runs short, the trips that have its vehicles at that moment are tried for another
@@ -47,6 +60,8 @@
   lowest such class. Nobody who can have their booked class is upgraded for another's sake.
 - An upgrade is the lowest class that can be spared. Until the pickup, it's taken back if a lower
   class comes free. A class of equal rank isn't an upgrade, and a transfer is never upgraded.
+- When hundreds of trips are waiting, some upgrades may be taken back in the seconds after a change,
+  and not in the change itself. A booking that needs one of their vehicles is flagged until then.
 - A class can't be spared for an upgrade while a flagged booking is waiting for it at that time,
   unless the vehicle is only there because bookings that are upgraded together bring it.
 - A hold or a change needs the class that was quoted. Neither is met by an upgrade.

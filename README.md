@@ -84,13 +84,15 @@ Send `Authorization: Bearer TOKEN`. Each role can also use the routes of those a
   when ranks change. It leaves in a vehicle of the class that it was given.
 - Nobody loses their vehicle, or is moved out of the class that they booked, unless the same change
   has a setback, as NOTES.md lists them. Even then, the step that clears flags and takes back
-  upgrades takes nobody's vehicle. Who goes without in a setback is only tested.
+  upgrades takes nobody's vehicle. Any return counts as a setback, and so does a customer's own
+  cancellation of a confirmed booking. Who goes without in a setback is only tested.
 - A quote lasts at most 15 minutes and is priced by the formula above, at its class's rates. Only a
   booking's customer can set its price or its itinerary, and both come from one live quote of
   theirs, which is used up. So an upgrade can't change a price.
 - Only its customer confirms a booking, and only they or staff cancel it.
 - A hold lasts at most 15 minutes, is never extended, and can't be confirmed after that. No trip
-  expires or lapses before its deadline, and one that's over counts for nothing in the stock.
+  expires or lapses before its deadline, and one that's over counts for nothing in the stock. That a
+  confirmed trip's deadline is the one in NOTES.md is only tested.
 - No vehicle is handed to a second trip while it's out.
 
 These proofs trust the store, and that sign-in found the right member and role. Two rest on a check
@@ -123,8 +125,14 @@ faults.
 
 ## Size
 A write takes time in proportion to the open trips in the stocks that it touches, and in any that
-flagged or upgraded trips link those to. With 1,000 vehicles and 10,000 bookings, most of one class
-and at one branch, a hold took about 20 ms. With 1,700 of them flagged, the slowest delay took
-170 ms, and the server used 45 MB. With as many at three branches, mostly one way, clearing 1,000
-flags at once took 110 ms. The store refuses a change that takes about a second, so it doesn't suit
-a single stock, or linked ones, of several times that size.
+flagged or upgraded trips link those to. It takes a little more for each of them whenever it changes
+a trip's class or flag. With 1,000 vehicles and 10,000 bookings, most of one class and at one
+branch, a hold took about 20 ms, and with 1,700 of them flagged the server used 45 MB.
+
+The store refuses a change that takes about a second, even a delay or a return. In 450 drawn
+schedules of up to 11,000 trips, the planner's slowest change was nearly always under 400 ms. The
+worst took 900 ms, with most trips being transfers and 4,700 flagged. So it doesn't suit a single
+stock, or linked ones, much larger than that.
+
+A long chain of upgrades is taken back by a job, a part at a time. One of 1,200 took 3 seconds.
+test/ has the scripts that keep changes to long schedules within the limit.
