@@ -21,6 +21,7 @@ type World {
   rng: random.Rng,
   branches: List<Text> = ["a", "b", "c"],
   made: Int = 0,
+  promises: List<Text> = [],  // the trip of each request that `ask` had accepted, in order
 }
 
 // ---- The model
@@ -190,6 +191,53 @@ fn World.check_nobody_lost(self, before: Map<Text, Trip>) {
   }
 }
 
+// Whether the trip could have this class if some of these others, or none, were flagged.
+fn World.has_room_without(self, id: Str, class: Str, others: [Trip]) -> Bool {
+  trips = @trips()
+  (stocks, served) = (@stocks(trips, false), Trip { ..trips[id], assigned: class })
+  c = classes.find(class) else panic("no class")
+
+  // For each stock and tick, what it would have, and what each of the others adds to that.
+  var limits = Set<(Int, List<Int>)>()
+  for b, branch in @branches {
+    for i in 0..ticks_ahead {
+      time = @now + tick * i
+      stock = stocks[(b * classes.size + c) * ticks_ahead + i]
+      adds = others.map(other => effect(other, branch, class, time, false))
+      limits.add((stock + effect(served, branch, class, time, false), adds))
+    }
+  }
+
+  places = List.filled_by(others.size, i => i)
+  for set in 0..(1 << others.size) {
+    flagged = places.filter(i => (set >> i) % 2 == 1)
+    if limits.all(((stock, adds)) => stock >= flagged.sum(i => adds[i])) { return true }
+  }
+
+  false
+}
+
+// The harm that a cancellation or a lapse mustn't do: no customer who lost their vehicle could have
+// kept it at the cost of trips that were promised after theirs. Returns how many lost one.
+fn World.check_no_latecomer_won(self, before: Map<Text, Trip>) -> Int {
+  after = @trips()
+  losers = @flagged(trip => trip.kind is :booking).filter(id => before[id].assigned is not none)
+  for id in losers {
+    had = before[id].assigned else panic("it had a vehicle")
+    later = after.filter((other, trip) => {
+      is_to_come(trip) and trip.assigned == had and @last_promise(other) > @last_promise(id)
+    })
+
+    expect not @has_room_without(id, had, later.values())
+  }
+
+  losers.size
+}
+
+fn World.last_promise(self, id: Str) -> Int {
+  @promises.find_last_where(each => each == id) else panic("it was never promised")
+}
+
 // ---- The steps
 
 fn World.one_of(edit self, choices: [Text]) -> Text? { copy @rng.choice(choices) }
@@ -252,7 +300,9 @@ fn World.run_jobs(edit self) {
   }
 
   while @fleet.trips.all_by(it => it.deadline.index).through(@now).keys().first() is some(id) {
+    before = @trips()
     dispatch.pass_deadline(edit @fleet, id, @now)
+    if before[id].stage is :confirmed { _ = @check_no_latecomer_won(before) }
   }
 
   // Nobody has been given a vehicle when it was too late to use it.
@@ -262,14 +312,16 @@ fn World.run_jobs(edit self) {
 }
 
 // A hold, a change or a transfer is accepted exactly when there's room, and hurts nobody.
-fn World.ask(edit self) {
-  (before, itinerary, now) = (@trips(), @any_itinerary(), @now)
+fn World.ask(edit self, class: Str? = none) {
+  (before, drawn, now) = (@trips(), @any_itinerary(), @now)
+  itinerary = Itinerary { ..drawn, class: class else drawn.class }
   var id = @new_id()
   hold = Trip { kind: :booking, itinerary, stage: :held(now + 15m), assigned: itinerary.class }
   match @rng.below(8) {
     0 => {
       has_room = @has_room(id, Trip { ..hold, kind: :transfer, stage: :confirmed })
       expect worked(() => dispatch.transfer(edit @fleet, id, itinerary, now)) == has_room
+      if has_room { @promises.push(id) }
     }
     1 | 2 => {
       (changed, trip) = @any_trip(trip => is_to_come(trip) and trip.kind is :booking) else return
@@ -277,10 +329,12 @@ fn World.ask(edit self) {
       wanted = Trip { ..hold, stage: trip.stage }
       has_room = @has_room(id, wanted) and @has_room_in_turn(id, wanted)
       expect worked(() => dispatch.change(edit @fleet, id, itinerary, now)) == has_room
+      if has_room { @promises.push(id) }
     }
     else => {
       has_room = @has_room(id, hold)
       expect worked(() => dispatch.hold(edit @fleet, id, itinerary, now)) == has_room
+      if has_room { @promises.push(id) }
       if has_room and @rng.below(5) > 0 { dispatch.confirm(edit @fleet, id, now) }
     }
   }
@@ -312,6 +366,7 @@ fn World.step(edit self) {
       (id, trip) = @any_trip(is_to_come) else return
       dispatch.cancel(edit @fleet, id, now)
       if trip.stage is :held(_) { @check_nobody_lost(before) }
+      _ = @check_no_latecomer_won(before)
     }
     15 => {
       plate = @one_of(@fleet.vehicles.all().keys()) else return
@@ -656,4 +711,37 @@ test "whatever is asked for while many are flagged, it gets ahead of none of the
     var world = contest(seed, List.filled(1 + seed % 3, "compact"), has_transfers: true)
     for _ in 0..12 { world.ask() }
   }
+}
+
+// ---- Who goes without after a cancellation
+
+// Keeps a few vehicles booked up, and cancels the trips that others may be counting on. Returns how
+// many customers lost their vehicle.
+fn run_cancellations(seed: Int) -> Int {
+  var vehicles: List<(Str, Str)> = [("compact", "a"), ("compact", "a"), ("compact", "b")]
+  if seed % 3 == 0 { vehicles.extend([("van", "a"), ("van", "b")]) }
+  var world = World { fleet: fleet_of(vehicles), now: hour(0), rng: random.new(seed) }, losers = 0
+  if seed % 2 == 0 { world.branches = ["a", "b"] }
+  for _ in 0..8 {
+    for _ in 0..6 {
+      (class, _) = vehicles[world.rng.below(vehicles.size)]
+      world.ask(class)
+    }
+
+    (id, _) = world.any_trip(trip => {
+      trip.stage is :confirmed and trip.assigned is not none and trip.itinerary.is_one_way()
+    }) else continue
+
+    before = world.trips()
+    dispatch.cancel(edit world.fleet, id, hour(0))
+    world.check()
+    losers += world.check_no_latecomer_won(before)
+  }
+
+  losers
+}
+
+test "whatever is canceled, nobody loses their vehicle to a trip that was promised after theirs" {
+  set_time_limit(5m)
+  expect List.filled_by(150, seed => run_cancellations(seed)).sum() > 300
 }
