@@ -69,6 +69,12 @@ fn is_setback(before: Trip?, after: Trip) -> Bool {
   }
 }
 
+// Saves a trip that has been tested for room, as the latest to be promised.
+fn promise(edit fleet: Fleet, id: Str, trip: Trip, now: Moment) {
+  fleet.last_promise += 1
+  save(edit fleet, id, Trip { ..trip, promise: fleet.last_promise }, now)
+}
+
 fn new_hold(itinerary: Itinerary, now: Moment) -> Trip {
   Trip {
     kind: :booking,
@@ -87,7 +93,7 @@ pub fn hold(edit fleet: Fleet, id: Str, itinerary: Itinerary, now: Moment) {
 
   if fleet.trips.has(id) { panic("a new trip has a new id") }
   if not can_hold(fleet, itinerary, now) { fail no_vehicle() }
-  save(edit fleet, id, new_hold(itinerary, now), now)
+  promise(edit fleet, id, new_hold(itinerary, now), now)
 }
 
 pub fn transfer(edit fleet: Fleet, id: Str, itinerary: Itinerary, now: Moment) {
@@ -96,7 +102,7 @@ pub fn transfer(edit fleet: Fleet, id: Str, itinerary: Itinerary, now: Moment) {
   if fleet.trips.has(id) { panic("a new trip has a new id") }
   trip = Trip { kind: :transfer, itinerary, stage: :confirmed, assigned: itinerary.class }
   if not planner.fits(fleet, none, trip, now) { fail no_vehicle() }
-  save(edit fleet, id, trip, now)
+  promise(edit fleet, id, trip, now)
 }
 
 // This needs no test of the stock, since confirming a hold lowers none.
@@ -125,7 +131,7 @@ pub fn change(edit fleet: Fleet, id: Str, itinerary: Itinerary, now: Moment) {
     fail no_vehicle()
   }
 
-  save(edit fleet, id, changed, now)
+  promise(edit fleet, id, changed, now)
 }
 
 // This isn't refused for the sake of someone who was counting on the vehicle at the other end.

@@ -91,6 +91,10 @@ pub type Fleet {
 
   // The branches where a change may have left upgrades to take back, and when a job is to do that.
   pub postponed: store.Table<Text, Moment, store.InMemory, PostponedIndexes> = store.Table(),
+
+  // Each hold, change or transfer that's accepted is a promise. They're numbered from 1, since two
+  // can be made at the same time, and the clock can go back.
+  pub last_promise: Int = 0,
 }
 
 pub Fleet is store.Tables

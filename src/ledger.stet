@@ -88,7 +88,7 @@ pub spec fn stays_above(
 }
 
 pub spec fn is_same_trip(a: Trip, b: Trip) -> Bool {
-  a.kind == b.kind and a.itinerary == b.itinerary and a.stage == b.stage
+  a.kind == b.kind and a.itinerary == b.itinerary and a.stage == b.stage and a.promise == b.promise
 }
 
 // All that has changed is that some upcoming trips were flagged, or given a class that they may

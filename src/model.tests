@@ -162,6 +162,10 @@ fn World.check(self) {
     }
   }
 
+  // Trips are saved in the order that they were last accepted.
+  promised = Set.of(@promises).keys()
+  expect promised.sorted_by(id => trips[id].promise) == promised.sorted_by(id => @last_promise(id))
+
   // Nobody has a lower class, is flagged while there's a vehicle, or has a needless upgrade.
   for id, trip in trips {
     booked = trip.itinerary.class

@@ -52,8 +52,11 @@ pub State is saved_state.Stored {
   // saved. state.tests breaks each one on purpose.
   fn rules(before: State, after: State, edit tx: Tx) {
     // A new table won't compile until it's listed here. `postponed` only says when to run a job.
-    State { fleet: Fleet { branches, classes, vehicles, trips, postponed: _ }, bookings, quotes } =
-      after
+    State {
+      fleet: Fleet { branches, classes, vehicles, trips, postponed: _, last_promise },
+      bookings,
+      quotes,
+    } = after
 
     is_manager = tx.role >= access.manager_role
     only_managers = branches.all_changes(before.fleet.branches, (_, _, _) => is_manager)
@@ -152,6 +155,18 @@ pub State is saved_state.Stored {
     kept_vehicles = tx.keeps_rule("only a setback takes someone's vehicle", has_own_vehicle)
     proved require kept_vehicles
 
+    in_promise_order = last_promise >= before.fleet.last_promise
+      and bookings.all_changes(
+        before.bookings,
+        (id, _, _) => is_promised_last(before.fleet, after.fleet, id),
+      )
+      and trips.all_changes(before.fleet.trips, (id, was, now) => {
+        if was is none { return is_promised_last(before.fleet, after.fleet, id) }
+        now?.promise == was?.promise or uses_live_quote(before, after, id, reader, tx.now)
+      })
+
+    tx.guard_rule("a new or changed trip is promised last, and no other moves", in_promise_order)
+
     // The rules on stocks, classes and vehicles again, as they're proved: for every row, with no
     // index. This leaves out only the tests that break a rule on purpose.
     if not tx.skips_proof {
@@ -198,6 +213,10 @@ fn may_follow(before: Trip?, after: Trip?, now: Moment) -> Bool {
     (:picked_up(_), :picked_up(_) | :returned(_)) => true
     else => false
   }
+}
+
+fn is_promised_last(before: Fleet, after: Fleet, id: Str) -> Bool {
+  after.trips.get(id)?.promise == after.last_promise and after.last_promise > before.last_promise
 }
 
 fn plate_out(trip: Trip?) -> Text? {

@@ -84,7 +84,13 @@ fn sample_trip(stage: Stage) -> Trip {
   Trip { kind: :booking, itinerary: sample_quote(0).itinerary, stage, assigned: "van" }
 }
 
+fn promise(edit state: State, id: Str, trip: Trip) {
+  state.fleet.last_promise += 1
+  state.fleet.trips.put(id, Trip { ..trip, promise: state.fleet.last_promise })
+}
+
 fn reprice(edit state: State, owner: Str, price_cents: Int) {
+  promise(edit state, "t", sample_trip(:held(hour(1))))
   state.bookings.put("t", Private(owner, Booking { quote: "q", price_cents }))
   state.quotes.remove(("ann", "q"))
 }
@@ -178,7 +184,7 @@ test "only its customer confirms a booking, and only they or staff cancel it" {
 
 // Ann uses her quote for a second hold.
 fn hold_again(edit state: State, until: Moment) {
-  state.fleet.trips.put("u", sample_trip(:held(until)))
+  promise(edit state, "u", sample_trip(:held(until)))
   state.bookings.put("u", Private("ann", Booking { quote: "q", price_cents: 9_000 }))
   state.quotes.remove(("ann", "q"))
 }
@@ -232,8 +238,8 @@ test "only a manager schedules or cancels a transfer" {
   transfer = Trip { ..sample_trip(:confirmed), kind: :transfer }
   var state = sample_state()
   set_stage(edit state, :canceled)
-  expect refusal_from(state, hour(0), "max", 2, next => next.fleet.trips.put("u", transfer)) == ""
-  expect refusal_from(state, hour(0), "al", 1, next => next.fleet.trips.put("u", transfer)) == rule
+  expect refusal_from(state, hour(0), "max", 2, next => promise(edit next, "u", transfer)) == ""
+  expect refusal_from(state, hour(0), "al", 1, next => promise(edit next, "u", transfer)) == rule
 
   state.fleet.trips.put("u", transfer)
   canceled = Trip { ..transfer, stage: :canceled }
@@ -305,4 +311,18 @@ test "a trip leaves in the class that it was given" {
     next.fleet.trips.put("t", in_bus.with_class(each("van", "bus")))
     next.fleet.vehicles.put("B-1", Vehicle { class: "bus", place: :out("t") })
   }) == "a trip leaves in the class that it was given"
+}
+
+test "a new or changed trip is promised last, and no other moves" {
+  rule = "a new or changed trip is promised last, and no other moves"
+  expect refusal("ann", 0, state => promise(edit state, "t", sample_trip(:confirmed))) == rule
+  expect refusal("ann", 0, state => state.fleet.last_promise -= 1) == rule
+
+  transfer = Trip { ..sample_trip(:confirmed), kind: :transfer, assigned: none }
+  expect refusal("max", 2, state => state.fleet.trips.put("u", transfer)) == rule
+
+  expect refusal("ann", 0, state => {
+    reprice(edit state, "ann", 9_000)
+    _ = state.fleet.trips.update("t", trip => trip.promise = 0)
+  }) == rule
 }

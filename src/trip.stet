@@ -33,7 +33,12 @@ pub data Trip {
   stage: Stage,
   assigned: Text?,  // the class that it gets, or none if there's no vehicle for it
   unflagged_at: Moment = Moment.epoch(),  // when it last got a vehicle after having none
+  promise: Int = 0,  // the number of its latest promise
 }
+
+// Sorts trips by when they were last promised. Those that were saved before promises had numbers
+// come first, in the order that they were made, which is that of their ids.
+pub fn promise_order(id: Str, trip: Trip) -> (Int, Str) { (trip.promise, id) }
 
 // Whether its vehicle has yet to be picked up.
 pub fn Trip.is_upcoming(self) -> Bool { @stage is :held(_) | :confirmed }
