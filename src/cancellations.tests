@@ -1,6 +1,6 @@
 // Who goes without when a confirmed trip is canceled or lapses, as customers see it.
-import server/scenarios { TestClient }
-import ./scenes { Company, open_company, sign_up, with_server }
+import server/scenarios { kill, start, TestClient, wait }
+import ./scenes { Company, open_company, quote_json, sign_up, with_server }
 
 with scenarios
 
@@ -27,6 +27,28 @@ fn book(
   scenes.book(by, class, from, to, this_hour + starts, this_hour + ends)
 }
 
+fn transfer(company: Company, from: Str, to: Str, starts: Int, ends: Int) -> Text {
+  scenes.transfer(company.manager, "compact", from, to, this_hour + starts, this_hour + ends)
+    .text_at("id")
+}
+
+// These two are for a compact, from north to north.
+fn hold(by: TestClient, starts: Int, ends: Int) -> Text {
+  scenes.hold(by, "compact", "north", "north", this_hour + starts, this_hour + ends).text_at("id")
+}
+
+fn change(by: TestClient, id: Str, starts: Int, ends: Int) -> Int {
+  quoted = scenes.quote(by, "compact", "north", "north", this_hour + starts, this_hour + ends)
+  by.post("/bookings/{id}/change", quote_json(quoted)).status()
+}
+
+fn cancel(by: TestClient, id: Str) { expect by.post("/bookings/{id}/cancel", "").status() == 200 }
+
+fn restart() {
+  kill()
+  start([])
+}
+
 // The class that each of these trips will get, or "flagged".
 fn classes(company: Company, ids: [Str]) -> Text {
   trips = ids.map(id => company.agent.get("/trips/{id}"))
@@ -43,7 +65,146 @@ test "a latecomer who cancels the trip that was to bring their vehicle goes with
     anns = book(ann, "north", "north", 30, 50)
     inbound = book(bob, "south", "north", 1, 5)
     bobs = book(bob, "north", "north", 29, 49)
-    expect bob.post("/bookings/{inbound}/cancel", "").status() == 200
+    cancel(bob, inbound)
     expect classes(company, [anns, bobs]) == "compact flagged"
+  })
+}
+
+test "it's the same if that trip is someone else's, is a transfer, or lapses" {
+  with_server(() => {
+    (company, ann, bob, cyd) = (two_compacts(), sign_up("ann"), sign_up("bob"), sign_up("cyd"))
+    way = each("Cyd's", "transfer", "lapse")
+    anns = book(ann, "north", "north", 30, 50)
+    inbound = match way {
+      "Cyd's" => book(cyd, "south", "north", 1, 5)
+      "transfer" => transfer(company, "south", "north", 1, 5)
+      else => book(bob, "south", "north", 1, 5)
+    }
+
+    bobs = book(bob, "north", "north", 29, 49)
+    match way {
+      "Cyd's" => cancel(cyd, inbound)
+      "transfer" => expect company.manager.post("/transfers/{inbound}/cancel", "").status() == 200
+      else => wait(4h)
+    }
+
+    expect classes(company, [anns, bobs]) == "compact flagged"
+  })
+}
+
+test "a booking that's changed is promised afresh, and a restart keeps the order" {
+  with_server(() => {
+    (company, ann, bob) = (two_compacts(), sign_up("ann"), sign_up("bob"))
+    bobs = book(bob, "north", "north", 100, 110)
+    anns = book(ann, "north", "north", 30, 50)
+    if each(false, true) { restart() }
+    inbound = book(bob, "south", "north", 1, 5)
+    expect change(bob, bobs, 29, 49) == 200
+    restart()
+    cancel(bob, inbound)
+    expect classes(company, [anns, bobs]) == "compact flagged"
+  })
+}
+
+test "neither confirming nor a refused change is a new promise, but a change to the same times is" {
+  with_server(() => {
+    (company, ann, bob) = (two_compacts(), sign_up("ann"), sign_up("bob"))
+    anns = hold(ann, 30, 50)
+    inbound = book(bob, "south", "north", 1, 5)
+    bobs = book(bob, "north", "north", 29, 49)
+    _ = book(bob, "north", "north", 1, 2)
+    expect ann.post("/bookings/{anns}/confirm", "").status() == 200
+    expect change(ann, anns, 1, 50) == 409
+
+    is_changed = each(false, true)
+    if is_changed { expect change(ann, anns, 30, 50) == 200 }
+    cancel(bob, inbound)
+    expect classes(company, [anns, bobs])
+      == if is_changed { "flagged compact" } else { "compact flagged" }
+  })
+}
+
+test "an upgraded customer keeps the higher class from a latecomer who booked it" {
+  with_server(() => {
+    company = company_with([("compact", "north"), ("van", "north"), ("van", "south")])
+    (ann, bob) = (sign_up("ann"), sign_up("bob"))
+    anns = book(ann, "north", "north", 30, 50)
+    expect company.manager.delete("/vehicles/0").status() == 204
+    inbound = book(bob, "south", "north", 1, 5, "van")
+    bobs = book(bob, "north", "north", 31, 49, "van")
+    cancel(bob, inbound)
+    expect classes(company, [anns, bobs]) == "van flagged"
+    expect ann.get("/bookings/{anns}").int_at("price_cents") == 4_000
+  })
+}
+
+test "the latecomer goes without at a further branch too" {
+  with_server(() => {
+    company = company_with([("compact", "north"), ("compact", "west")])
+    (ann, bob) = (sign_up("ann"), sign_up("bob"))
+    anns = book(ann, "north", "north", 30, 50)
+    first = book(bob, "west", "south", 1, 5)
+    second = book(bob, "south", "north", 10, 15)
+    third = book(bob, "north", "north", 29, 49)
+    cancel(bob, first)
+    expect classes(company, [anns, second, third]) == "compact flagged flagged"
+  })
+}
+
+test "a hold keeps its vehicle from a latecomer, who gets it if the hold ends" {
+  with_server(() => {
+    (company, ann, bob) = (two_compacts(), sign_up("ann"), sign_up("bob"))
+    anns = hold(ann, 30, 50)
+    inbound = book(bob, "south", "north", 1, 5)
+    bobs = book(bob, "north", "north", 29, 49)
+    cancel(bob, inbound)
+    expect classes(company, [anns, bobs]) == "compact flagged"
+    cancel(ann, anns)
+    expect classes(company, [bobs]) == "compact"
+  })
+}
+
+test "if a higher class is spare, it goes to the latest pickup, and nobody is flagged" {
+  with_server(() => {
+    (company, ann, bob) = (two_compacts(), sign_up("ann"), sign_up("bob"))
+    company.add_vehicle("V-1", "van", "north")
+    anns = book(ann, "north", "north", 30, 50)
+    inbound = book(bob, "south", "north", 1, 5)
+    bobs = book(bob, "north", "north", 29, 49)
+    cancel(bob, inbound)
+    expect classes(company, [anns, bobs]) == "van compact"
+    expect ann.get("/bookings/{anns}").int_at("price_cents") == 4_000
+  })
+}
+
+test "a transfer gives way if nobody counts on it, and otherwise by when it was scheduled" {
+  with_server(() => {
+    (company, ann, bob) = (two_compacts(), sign_up("ann"), sign_up("bob"))
+    (is_first, is_needed) = (each(false, true), each(false, true))
+    inbound = book(bob, "south", "north", 1, 5)
+    anns = book(ann, "north", "north", 30, 50)
+    move = transfer(company, "north", "west", 10, 15)
+    if is_first { expect change(ann, anns, 31, 50) == 200 }
+    if is_needed { _ = book(bob, "west", "west", 20, 25) }
+    cancel(bob, inbound)
+    expect classes(company, [move, anns])
+      == if is_first and is_needed { "compact flagged" } else { "flagged compact" }
+  })
+}
+
+test "after a delay, an overdue vehicle or a return elsewhere, the latest pickup goes without" {
+  with_server(() => {
+    (company, ann, bob, cyd) = (two_compacts(), sign_up("ann"), sign_up("bob"), sign_up("cyd"))
+    anns = book(ann, "north", "north", 30, 50)
+    inbound = book(cyd, "south", "north", 0, 5)
+    bobs = book(bob, "north", "north", 29, 49)
+    expect company.pick_up(inbound, "1").status() == 200
+    match each("delay", "return", "overdue") {
+      "delay" => expect company.delay(inbound, this_hour + 60).status() == 200
+      "return" => expect company.take_back(inbound, "west").status() == 200
+      else => wait(24h)
+    }
+
+    expect classes(company, [anns, bobs]) == "flagged compact"
   })
 }

@@ -94,7 +94,7 @@ pub fn take_back(edit fleet: Fleet, id: Str, branch: Str, now: Moment) {
       or ledger.stock_of(fleet, pool, time) >= ledger.stock_of(old fleet, pool, time)
   }
 
-  planner.settle(edit fleet, trip.pools() + [Pool { branch, class: vehicle.class }], now)
+  planner.settle(edit fleet, trip.pools() + [Pool { branch, class: vehicle.class }], :other, now)
 }
 
 // This changes no stock, but it's when a flagged customer who's at the counter can have the

@@ -35,7 +35,7 @@ pub fn upcoming(fleet: Fleet, id: Str, now: Moment) -> Trip {
 pub fn save(edit fleet: Fleet, id: Str, trip: Trip, now: Moment) {
   spec was = (old fleet).trips.row(id)
   claim ledger.saves_trip(old fleet, fleet, id, trip)
-  claim if is_setback(was, trip) {
+  claim if setback_of(was, trip) is not none {
     overbooks_nothing(old fleet, fleet, now)
   } else {
     ledger.keeps_vehicle(trip, fleet.trips.row(id))
@@ -53,19 +53,19 @@ pub fn save(edit fleet: Fleet, id: Str, trip: Trip, now: Moment) {
   var pools = trip.pools()
   if before is some(replaced) { pools += replaced.pools() }
   fleet.trips.put(id, trip)
-  if is_setback(before, trip) {
-    planner.settle(edit fleet, pools, now)
+  if setback_of(before, trip) is some(setback) {
+    planner.settle(edit fleet, pools, setback, now)
   } else {
     planner.offer(edit fleet, pools, now)
   }
 }
 
 // Nobody counts on a hold, so its end isn't one.
-fn is_setback(before: Trip?, after: Trip) -> Bool {
+fn setback_of(before: Trip?, after: Trip) -> planner.Setback? {
   match (before?.stage, after.stage) {
-    (some(:confirmed), :lapsed | :canceled) => true
-    (some(:picked_up(was)), :picked_up(outing)) => outing.expected > was.expected
-    else => false
+    (some(:confirmed), :lapsed | :canceled) => :cancellation
+    (some(:picked_up(was)), :picked_up(outing)) if outing.expected > was.expected => :other
+    else => none
   }
 }
 
@@ -181,7 +181,7 @@ pub fn retire_vehicle(edit fleet: Fleet, plate: Str, now: Moment) {
   pool = error.found(fleet.vehicles.get(plate)).pool()
     else fail error.conflict("that vehicle is out, so record its return first", code: "vehicle_out")
   fleet.vehicles.remove(plate)
-  planner.settle(edit fleet, [pool], now)
+  planner.settle(edit fleet, [pool], :other, now)
 }
 
 // A new rank can turn an upgrade into a downgrade, or make one possible.
@@ -193,7 +193,7 @@ pub fn set_class(edit fleet: Fleet, code: Str, class: Class, now: Moment) {
   if is_same_rank { return }
 
   pools = flag_downgraded(edit fleet)
-  planner.settle(edit fleet, pools, now)
+  planner.settle(edit fleet, pools, :other, now)
 }
 
 // Returns the stocks of all the trips that were waiting.

@@ -119,7 +119,7 @@ fn offer(take fleet: Fleet, trips: [(Kind, Itinerary)]) -> Text {
     fleet.trips.put(ids[n], trip)
   }
 
-  planner.settle(edit fleet, pools, hour(0))
+  planner.settle(edit fleet, pools, :other, hour(0))
   classes(fleet, ids.map(id => id[..]))
 }
 

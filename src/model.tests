@@ -316,9 +316,8 @@ fn World.run_jobs(edit self) {
 }
 
 // A hold, a change or a transfer is accepted exactly when there's room, and hurts nobody.
-fn World.ask(edit self, class: Str? = none) {
-  (before, drawn, now) = (@trips(), @any_itinerary(), @now)
-  itinerary = Itinerary { ..drawn, class: class else drawn.class }
+fn World.ask(edit self, itinerary: Itinerary) {
+  (before, now) = (@trips(), @now)
   var id = @new_id()
   hold = Trip { kind: :booking, itinerary, stage: :held(now + 15m), assigned: itinerary.class }
   match @rng.below(8) {
@@ -350,7 +349,7 @@ fn World.step(edit self) {
   now = @now
   before = @trips()
   match @rng.below(21) {
-    0..=8 => @ask()
+    0..=8 => @ask(@any_itinerary())
     9..=11 => {
       (id, trip) =
         @any_trip(trip => is_to_come(trip) and trip.itinerary.starts <= now + 75m) else return
@@ -606,7 +605,7 @@ test "whatever trips are flagged, none that could go together are left so" {
     }
 
     before = world.trips()
-    planner.settle(edit world.fleet, pools, now)
+    planner.settle(edit world.fleet, pools, :other, now)
     world.check()
     world.check_nobody_lost(before)
     world.play_out()
@@ -713,11 +712,22 @@ test "whatever is asked for while many are flagged, it gets ahead of none of the
   set_time_limit(5m)
   for seed in 0..150 {
     var world = contest(seed, List.filled(1 + seed % 3, "compact"), has_transfers: true)
-    for _ in 0..12 { world.ask() }
+    for _ in 0..12 { world.ask(world.any_itinerary()) }
   }
 }
 
 // ---- Who goes without after a cancellation
+
+// A short one-way trip or a round trip of any length, which there's nearly always room for.
+fn World.likely_itinerary(edit self, class: Str) -> Itinerary {
+  drawn = List.filled_by(20, _ => {
+    (from, to, starts) = (@any_branch(), @any_branch(), @now + tick * @rng.below(36))
+    length = 1 + @rng.below(if from == to and @rng.below(2) == 0 { 22 } else { 2 })
+    Itinerary { class, from, to, starts, ends: starts + tick * length }
+  })
+
+  drawn.first_where(itinerary => dispatch.can_hold(@fleet, itinerary, @now)) else drawn[0]
+}
 
 // Keeps a few vehicles booked up, and cancels the trips that others may be counting on. Returns how
 // many customers lost their vehicle.
@@ -729,7 +739,7 @@ fn run_cancellations(seed: Int) -> Int {
   for _ in 0..8 {
     for _ in 0..6 {
       (class, _) = vehicles[world.rng.below(vehicles.size)]
-      world.ask(class)
+      world.ask(world.likely_itinerary(class))
     }
 
     (id, _) = world.any_trip(trip => {

@@ -8,7 +8,7 @@ import ./itinerary { Itinerary }
 import ./ledger { may_have, only_offers, only_reassigns, overbooks_nothing, stock_of }
 import ./projections { gain, Projections, total_gain }
 import ./stock { Pool }
-import ./trip { Basis, Trip }
+import ./trip { Basis, promise_order, Trip }
 
 // Returns whether `wanted` can be added, or take the place of `replaced`, without taking a vehicle
 // that anyone else has or is waiting for.
@@ -39,10 +39,14 @@ pub fn jumps_queue(fleet: Fleet, id: Str, booking: Trip, wanted: Trip, now: Mome
   not left.can_absorb(wanted.moves(pool, :wanted))
 }
 
+// A cancellation is the end of a confirmed trip that wasn't picked up, so a lapse is one too.
+// Anyone can cause one, so it mustn't get them a vehicle that was promised to someone else first.
+pub type Setback = cancellation | other
+
 // Call this after a setback to these stocks. It first ends each shortage, which can cause
 // others at the branches that a trip would have taken its vehicle to. Then it offers what's spare
 // to those who are waiting.
-pub fn settle(edit fleet: Fleet, pools: [Pool], now: Moment) {
+pub fn settle(edit fleet: Fleet, pools: [Pool], setback: Setback, now: Moment) {
   claim only_reassigns(old fleet, fleet)
   claim every pool: Pool { ledger.stays_above(fleet, pool, now, old fleet, pools) }
 
@@ -56,7 +60,7 @@ pub fn settle(edit fleet: Fleet, pools: [Pool], now: Moment) {
     }
 
     if planner.stocks.of(fleet, pool).promised.shortage() is some(time) {
-      planner.relieve(edit fleet, pool, time)
+      planner.relieve(edit fleet, pool, time, setback)
     }
   }
 
@@ -155,7 +159,7 @@ spec fn Planner.has_noted(self, unchecked: [Pool], before: Fleet, after: Fleet) 
 
 // Takes one trip out of a stock that's short at `time`. Nobody is flagged if anyone can be moved
 // to another class instead.
-fn Planner.relieve(edit self, edit fleet: Fleet, pool: Pool, time: Moment) {
+fn Planner.relieve(edit self, edit fleet: Fleet, pool: Pool, time: Moment, setback: Setback) {
   proved require @is_current(fleet)
   claim @now() == old @now() and @is_current(fleet) and only_reassigns(old fleet, fleet)
   claim @unchecked.has(pool) and @has_noted(old @unchecked, old fleet, fleet)
@@ -181,27 +185,51 @@ fn Planner.relieve(edit self, edit fleet: Fleet, pool: Pool, time: Moment) {
     if trip.kind is :transfer and @try_assign(edit fleet, Set.of([copy id]), none) { return }
   }
 
-  id = first_to_go_without(@stocks.of(fleet, pool).trips, pool, time)
+  id = first_to_go_without(@stocks.of(fleet, pool).trips, pool, time, setback)
     else panic("a stock is only short if a trip takes from it")
   @save(edit fleet, id, none)
 }
 
-// Of the trips that have a stock's vehicles at that time, holds go without first, then upgrades,
-// which never booked this class, then the latest pickup, and then the latest to book.
-fn first_to_go_without(trips: Map<Text, Trip>, pool: Pool, time: Moment) -> Text? {
+// Of the trips that have a stock's vehicles at that time, the one that was promised last goes
+// without after a cancellation. Otherwise holds go without first, then upgrades, which never booked
+// this class, then the latest pickup, and then the latest to book.
+fn first_to_go_without(
+  trips: Map<Text, Trip>,
+  pool: Pool,
+  time: Moment,
+  setback: Setback,
+) -> Text? {
   claim if result is some(id) {
     trips.get(id) is some(trip) and trip.has_vehicle_from(pool, time)
   }
 
-  var first: (Bool, Bool, Moment, Str)? = none
+  match setback {
+    :cancellation => last_holder(trips, pool, time, trip => trip.promise)
+    :other => last_holder(
+      trips,
+      pool,
+      time,
+      trip => (trip.is_held(), trip.is_waiting(), trip.itinerary.starts),
+    )
+  }
+}
+
+// Of the trips that have a stock's vehicles at that time, the last by this key, and then by id.
+fn last_holder<K: Ordered + Plain>(
+  trips: Map<Text, Trip>,
+  pool: Pool,
+  time: Moment,
+  key_of: fn(Trip) -> K,
+) -> Text? {
+  var last: (K, Str)? = none
   for id, trip in trips {
     if trip.has_vehicle_from(pool, time) {
-      key = (trip.is_held(), trip.is_waiting(), trip.itinerary.starts, id[..])
-      if first is not some(best) or key > best { first = key }
+      key = (key_of(trip), id[..])
+      if last is not some(best) or key > best { last = key }
     }
   }
 
-  copy (try first).3
+  copy (try last).1
 }
 
 // A stretch of time in which a branch has a vehicle of a class that nobody has or is waiting for.

@@ -147,3 +147,18 @@ test "a transfer gives way to a customer, unless another is counting on it, and 
       == if is_needed { "compact van" } else { "flagged compact" }
   }
 }
+
+test "trips from before promises had numbers count as they were made, ahead of new promises" {
+  var fleet = fleet_of([("van", "a"), ("van", "b"), ("van", "b")])
+  for (id, starts) in [("2", 12), ("3", 11)] {
+    itinerary = plan("van", "a", "a", starts, 20)
+    fleet.trips.put(id, Trip { kind: :booking, itinerary, stage: :confirmed, assigned: "van" })
+  }
+
+  for id in ["in 1", "in 2"] { book(edit fleet, id, plan("van", "b", "a", 1, 2)) }
+  book(edit fleet, "1", plan("van", "a", "a", 10, 20))
+  dispatch.cancel(edit fleet, "in 1", hour(0))
+  expect classes(fleet, ["1", "2", "3"]) == "flagged van van"
+  dispatch.cancel(edit fleet, "in 2", hour(0))
+  expect classes(fleet, ["1", "2", "3"]) == "flagged van flagged"
+}
