@@ -162,3 +162,28 @@ test "trips from before promises had numbers count as they were made, ahead of n
   dispatch.cancel(edit fleet, "in 2", hour(0))
   expect classes(fleet, ["1", "2", "3"]) == "flagged van flagged"
 }
+
+test "a latecomer doesn't get my vehicle when the shortage that flagged me turns out to be over" {
+  var fleet = fleet_of([("compact", "a"), ("van", "a"), ("van", "b")])
+  book(edit fleet, "in", plan("van", "b", "a", 1, 5))
+  book(edit fleet, "cy", plan("van", "a", "a", 45, 50))
+  book(edit fleet, "di", plan("van", "a", "a", 31, 52))
+  book(edit fleet, "ann", plan(each("van", "compact"), "a", "a", 27, 35))
+  dispatch.retire_vehicle(edit fleet, "0", hour(0))
+  book(edit fleet, "bo", plan("van", "a", "a", 24, 29))
+
+  // Bo goes without at 27, Ann at 31 and Di at 45. That leaves room for one of Ann and Bo.
+  dispatch.cancel(edit fleet, "in", hour(0))
+  expect classes(fleet, ["cy", "di", "ann", "bo"]) == "van flagged van flagged"
+}
+
+test "nor does a flagged latecomer, when another trip brings the canceled one's vehicle" {
+  var fleet = fleet_of([("van", "b"), ("van", "c")])
+  book(edit fleet, "in", plan("van", "b", "a", 10, 15))
+  book(edit fleet, "ann", plan("van", "a", "a", 30, 50))
+  book(edit fleet, "bo 1", plan("van", "c", "b", 1, 5))
+  book(edit fleet, "bo 2", plan("van", "b", "a", 10, 15))
+  book(edit fleet, "bo 3", plan("van", "a", "a", 29, 49))
+  for id in ["bo 1", "in"] { dispatch.cancel(edit fleet, id, hour(0)) }
+  expect classes(fleet, ["ann", "bo 2", "bo 3"]) == "van van flagged"
+}
