@@ -109,7 +109,7 @@ fn Planner.is_hurried(self) -> Bool { @effort >= max_effort }
 
 fn Planner.offer_all(edit self, edit fleet: Fleet) {
   proved require @is_current(fleet)
-  claim only_offers(old fleet, fleet, old @now())
+  claim @now() == old @now() and @is_current(fleet) and only_offers(old fleet, fleet, @now())
 
   while not @unoffered.is_empty() { @offer_round(edit fleet) }
   for branch in @postponed { fleet.postponed.put(branch, @now() + pause_before_resuming) }

@@ -1,6 +1,6 @@
 // Decides whether the fleet has a vehicle for a trip, and who is upgraded or flagged when it has
 // too few.
-part offers
+part losses, offers
 
 import ./fleet { Fleet, timeline_of }
 import ./groups { Leg }
@@ -64,7 +64,17 @@ pub fn settle(edit fleet: Fleet, pools: [Pool], setback: Setback, now: Moment) {
     }
   }
 
-  planner.offer_all(edit fleet)
+  loop {
+    invariant planner.now() == now
+      and planner.is_current(fleet)
+      and only_reassigns(old fleet, fleet)
+    invariant every pool: Pool { ledger.stays_above(fleet, pool, now, old fleet, pools) }
+
+    planner.offer_all(edit fleet)
+    doubtful = planner.doubtful_losses(fleet)
+    if doubtful.is_empty() { return }
+    planner.give_back(edit fleet, doubtful)
+  }
 }
 
 // Call this after any other change to these stocks. It only offers what's spare, so it takes
@@ -95,6 +105,10 @@ type Planner {
   unoffered: List<Text> = [],  // branches that may have something for those who are waiting
   postponed: List<Text> = [],  // branches whose upgrades it had no time to look at again
   effort: Int = 0,             // how many waiting trips it has gone through, with repeats
+
+  losses: Map<Text, Loss> = Map(),       // by booking
+  retried: Set<(Text, Moment)> = Set(),  // the losses that it has undone once, by booking and time
+  unflagged: Set<Text> = Set(),          // the trips that it has given a vehicle when they had none
 }
 
 fn Planner.new(changed: [Pool], now: Moment) -> Planner {
@@ -144,6 +158,7 @@ fn Planner.save(edit self, edit fleet: Fleet, id: Str, class: Text?) {
   }
 
   trip = fleet.trips.get(id) else panic("the planner only edits trips that it has found")
+  if trip.is_flagged() { @unflagged.add(id) }
   pools = @stocks.put(edit fleet, id, trip.given(class, @now()))
   @note_changes(pools)
 }
@@ -187,6 +202,10 @@ fn Planner.relieve(edit self, edit fleet: Fleet, pool: Pool, time: Moment, setba
 
   id = first_to_go_without(@stocks.of(fleet, pool).trips, pool, time, setback)
     else panic("a stock is only short if a trip takes from it")
+  if setback is :cancellation and fleet.trips.get(id)?.kind is some(:booking) {
+    @losses[id] = Loss { pool, time }
+  }
+
   @save(edit fleet, id, none)
 }
 
@@ -204,12 +223,12 @@ fn first_to_go_without(
   }
 
   match setback {
-    :cancellation => last_holder(trips, pool, time, trip => trip.promise)
+    :cancellation => last_holder(trips, pool, time, (_, trip) => trip.promise)
     :other => last_holder(
       trips,
       pool,
       time,
-      trip => (trip.is_held(), trip.is_waiting(), trip.itinerary.starts),
+      (_, trip) => (trip.is_held(), trip.is_waiting(), trip.itinerary.starts),
     )
   }
 }
@@ -219,12 +238,12 @@ fn last_holder<K: Ordered + Plain>(
   trips: Map<Text, Trip>,
   pool: Pool,
   time: Moment,
-  key_of: fn(Trip) -> K,
+  key_of: fn(Str, Trip) -> K,
 ) -> Text? {
   var last: (K, Str)? = none
   for id, trip in trips {
     if trip.has_vehicle_from(pool, time) {
-      key = (key_of(trip), id[..])
+      key = (key_of(id, trip), id[..])
       if last is not some(best) or key > best { last = key }
     }
   }

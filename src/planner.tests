@@ -187,3 +187,38 @@ test "nor does a flagged latecomer, when another trip brings the canceled one's 
   for id in ["bo 1", "in"] { dispatch.cancel(edit fleet, id, hour(0)) }
   expect classes(fleet, ["ann", "bo 2", "bo 3"]) == "van van flagged"
 }
+
+test "a vehicle that a cancellation frees goes by the waiting order, and not by promise" {
+  var fleet = fleet_of([("van", "a"), ("van", "a"), ("van", "a")])
+  for (id, starts) in [("ann", 20), ("bo", 30), ("cy", 29)] {
+    book(edit fleet, id, plan("van", "a", "a", starts, 50))
+  }
+
+  for plate in ["0", "1"] { dispatch.retire_vehicle(edit fleet, plate, hour(0)) }
+  dispatch.cancel(edit fleet, "ann", hour(0))
+  expect classes(fleet, ["bo", "cy"]) == "flagged van"
+}
+
+test "if my vehicle is offered to someone who was promised before me, I take nobody else's" {
+  var fleet = fleet_of([("van", "a"), ("van", "a"), ("van", "a"), ("van", "b")])
+  book(edit fleet, "in", plan("van", "b", "a", 1, 30))
+  for (id, starts, ends) in [
+    ("waiting", 24, 29),
+    ("cy", 45, 50),
+    ("di", 31, 52),
+    ("ed", 31, 52),
+    ("ann", 23, 35),
+    ("bo", 20, 29),
+  ] {
+    dispatch.hold(edit fleet, id, plan("van", "a", "a", starts, ends), hour(0))
+    if id != "ann" { dispatch.confirm(edit fleet, id, hour(0)) }
+  }
+
+  _ = fleet.trips.update("waiting", trip => trip.assigned = none)
+  dispatch.retire_vehicle(edit fleet, "0", hour(0))
+  expect classes(fleet, ["waiting", "ed", "ann", "bo"]) == "flagged van van van"
+
+  // Ann goes without at 31 and Ed at 45. The stock isn't short while Bo has his van.
+  dispatch.cancel(edit fleet, "in", hour(0))
+  expect classes(fleet, ["waiting", "ed", "ann", "bo"]) == "van flagged flagged van"
+}
