@@ -7,6 +7,24 @@ part of planner
 // The shortage for which a cancellation flagged a booking.
 data Loss { pool: Pool, time: Moment }
 
+// Call this after the offers. Giving vehicles back leads to more offers, which are reviewed in turn
+// if there's time, since the store would refuse a cancellation that took too long.
+fn Planner.review_losses(edit self, edit fleet: Fleet) {
+  proved require @is_current(fleet)
+  claim only_reassigns(old fleet, fleet) and overbooks_nothing(old fleet, fleet, old @now())
+
+  loop {
+    invariant @now() == old @now() and @is_current(fleet)
+    invariant only_reassigns(old fleet, fleet) and overbooks_nothing(old fleet, fleet, @now())
+
+    doubtful = @doubtful_losses(fleet)
+    if doubtful.is_empty() { return }
+    @give_back(edit fleet, doubtful)
+    @offer_all(edit fleet)
+    if @is_hurried() { return }
+  }
+}
+
 // Returns the bookings that have a case for getting their vehicle back, with its class. Each has
 // one try for each shortage, so the tries end.
 fn Planner.doubtful_losses(edit self, fleet: Fleet) -> List<(Text, Text)> {

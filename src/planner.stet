@@ -64,17 +64,8 @@ pub fn settle(edit fleet: Fleet, pools: [Pool], setback: Setback, now: Moment) {
     }
   }
 
-  loop {
-    invariant planner.now() == now
-      and planner.is_current(fleet)
-      and only_reassigns(old fleet, fleet)
-    invariant every pool: Pool { ledger.stays_above(fleet, pool, now, old fleet, pools) }
-
-    planner.offer_all(edit fleet)
-    doubtful = planner.doubtful_losses(fleet)
-    if doubtful.is_empty() { return }
-    planner.give_back(edit fleet, doubtful)
-  }
+  planner.offer_all(edit fleet)
+  planner.review_losses(edit fleet)
 }
 
 // Call this after any other change to these stocks. It only offers what's spare, so it takes
@@ -240,6 +231,10 @@ fn last_holder<K: Ordered + Plain>(
   time: Moment,
   key_of: fn(Str, Trip) -> K,
 ) -> Text? {
+  claim if result is some(id) {
+    trips.get(id) is some(trip) and trip.has_vehicle_from(pool, time)
+  }
+
   var last: (K, Str)? = none
   for id, trip in trips {
     if trip.has_vehicle_from(pool, time) {

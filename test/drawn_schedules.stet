@@ -13,18 +13,25 @@ import /src/trip { Trip }
 
 const schedules = 100
 const trips_in_all = 3_000
+const trips_if_canceled = 1_200  // One cancellation can flag them all, and serve them again twice.
 const store_limit = tasks.Limits { cpu: :total(1s) }
 
 const classes: List<Text> = ["compact", "sedan", "van"]
 const branches: List<Text> = ["north", "south"]
 const now = Moment.epoch()
 
-// A vehicle's plate is also the id of the trip that it's out on.
-type Change = delay(Text) | take_back(Text) | add(plate: Text, pool: Pool) | resume(Text)
+// A vehicle's plate is also the id of its first trip.
+type Change =
+  | delay(Text)
+  | cancel(Text)
+  | take_back(Text)
+  | add(plate: Text, pool: Pool)
+  | resume(Text)
 
 fn changed(take fleet: Fleet, change: Change) -> Fleet {
   match change {
     :delay(plate) => counter.delay(edit fleet, plate, now + 20h * trips_in_all, now)
+    :cancel(plate) => dispatch.cancel(edit fleet, plate, now)
     :take_back(plate) => counter.take_back(edit fleet, plate, "north", now)
     :add(plate, pool) => dispatch.add_vehicle(edit fleet, plate, pool, now)
     :resume(branch) => dispatch.resume_offers(edit fleet, branch, now)
@@ -33,16 +40,30 @@ fn changed(take fleet: Fleet, change: Change) -> Fleet {
   fleet
 }
 
-// Sends a new vehicle on a round trip, and fills its diary after that. Those rows are written
-// directly, since booking each one would take most of this script's time.
+// Sends a new vehicle on a round trip, and fills its diary after that.
 fn add_busy_vehicle(edit fleet: Fleet, edit rng: random.Rng, plate: Str, trips: Int) {
   class = classes[min(rng.below(3), rng.below(3))]
-  var last = Itinerary { class, from: "north", to: "north", starts: now, ends: now + 1h }
+  first = Itinerary { class, from: "north", to: "north", starts: now, ends: now + 1h }
   dispatch.add_vehicle(edit fleet, plate, Pool { branch: "north", class }, now)
-  dispatch.hold(edit fleet, plate, last, now)
+  dispatch.hold(edit fleet, plate, first, now)
   dispatch.confirm(edit fleet, plate, now)
   counter.pick_up(edit fleet, plate, plate, now)
+  fill_diary(edit fleet, edit rng, plate, first, trips)
+}
 
+// Schedules a transfer to bring a new vehicle, and fills its diary after that.
+fn add_awaited_vehicle(edit fleet: Fleet, edit rng: random.Rng, plate: Str, trips: Int) {
+  class = classes[min(rng.below(3), rng.below(3))]
+  first = Itinerary { class, from: "west", to: "north", starts: now, ends: now + 1h }
+  dispatch.add_vehicle(edit fleet, plate, Pool { branch: "west", class }, now)
+  dispatch.transfer(edit fleet, plate, first, now)
+  fill_diary(edit fleet, edit rng, plate, first, trips)
+}
+
+// The rows are written directly, since booking each one would take most of this script's time.
+fn fill_diary(edit fleet: Fleet, edit rng: random.Rng, plate: Str, first: Itinerary, trips: Int) {
+  class = first.class
+  var last = copy first
   (one_way_percent, transfer_percent) = ([0, 80, 100][rng.below(3)], [0, 0, 30][rng.below(3)])
   for n in 0..trips {
     is_one_way = rng.below(100) < one_way_percent
@@ -66,23 +87,56 @@ fn new_vehicles(edit rng: random.Rng, name: Str) -> List<Change> {
 
 fn resumption(fleet: Fleet) -> Change? { :resume(try fleet.postponed.all().keys().first()) }
 
-// Returns the first change that takes too long, if any does.
-fn slow_change(seed: Int) -> Change? {
-  var rng = random.new(seed), fleet = Fleet {}
-  for rank, code in classes {
-    rates = Rates { daily_cents: 1, one_way_cents: 1 }
-    dispatch.set_class(edit fleet, code, Class { name: "A class", rank, rates }, now)
-  }
-
+// Each of these two adds a schedule, and returns the changes that upset it.
+fn draw_delays(edit fleet: Fleet, edit rng: random.Rng) -> List<Change> {
   plates = List.filled_by(2 + rng.below(3), n => "busy {n}")
   for plate in plates {
     add_busy_vehicle(edit fleet, edit rng, plate, trips_in_all / plates.size)
   }
 
   var late = copy plates[..1 + rng.below(plates.size)]
-  var changes = new_vehicles(edit rng, "early") + late.map(plate => Change.delay(plate))
+  changes = new_vehicles(edit rng, "early") + late.map(plate => Change.delay(plate))
   rng.shuffle(edit late)
-  changes += new_vehicles(edit rng, "late") + late.map(plate => Change.take_back(plate))
+  changes + new_vehicles(edit rng, "late") + late.map(plate => Change.take_back(plate))
+}
+
+fn draw_cancellations(edit fleet: Fleet, edit rng: random.Rng) -> List<Change> {
+  plates = List.filled_by(1 + rng.below(4), n => "busy {n}")
+  for plate in plates {
+    add_awaited_vehicle(edit fleet, edit rng, plate, trips_if_canceled / plates.size)
+  }
+
+  // A flagged transfer may be waiting to bring the vehicle instead.
+  for plate in plates {
+    first = fleet.trips.get(plate) else panic("it was just scheduled")
+    if rng.below(2) == 0 { fleet.trips.put("{plate} again", first.with_class(none)) }
+  }
+
+  // Changes can leave the promises in any order.
+  var ids = fleet.trips.all().keys()
+  match rng.below(3) {
+    0 => rng.shuffle(edit ids)
+    1 => ids.reverse()
+    else => {}
+  }
+
+  for n, id in ids { _ = fleet.trips.update(id, trip => trip.promise = n) }
+  new_vehicles(edit rng, "early") + plates.map(plate => Change.cancel(plate))
+}
+
+// Returns the first change that takes too long, if any does.
+fn slow_change(seed: Int, is_canceled: Bool) -> Change? {
+  var rng = random.new(seed), fleet = Fleet {}
+  for rank, code in classes {
+    rates = Rates { daily_cents: 1, one_way_cents: 1 }
+    dispatch.set_class(edit fleet, code, Class { name: "A class", rank, rates }, now)
+  }
+
+  var changes = if is_canceled {
+    draw_cancellations(edit fleet, edit rng)
+  } else {
+    draw_delays(edit fleet, edit rng)
+  }
 
   // What a change postpones is done before the next, as the server's job would.
   changes.reverse()
@@ -101,7 +155,8 @@ fn slow_change(seed: Int) -> Change? {
 fn main() -> u8 {
   var code: u8 = 0
   for seed in 0..schedules {
-    if slow_change(seed) is some(change) {
+    if (slow_change(seed, is_canceled: false) else slow_change(seed, is_canceled: true))
+        is some(change) {
       Log.line("schedule {seed}: the store would refuse {change}")
       code = 1
     }
