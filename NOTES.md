@@ -1,27 +1,7 @@
 # Notes
 
 ## Open questions
-- **Should a cancellation cost the latest pickup their vehicle, or the latest to book?** Today it's
-  the latest pickup, so a customer can take a branch's last vehicle from someone who booked it long
-  ago. They book a one-way trip to that branch, book the vehicle that it would bring for a pickup
-  just before the other customer's, and cancel the first trip, at no cost. If a higher class is
-  spare, the same steps get an upgrade. Flagging the latest to book or change would stop the first,
-  but staff could get less notice. A fee for canceling would discourage both.
-- **Should a booking be limited in length, or need a payment?** Today anyone can join and confirm
-  100 bookings of up to ten years each, which keep their vehicles until they lapse or are canceled.
-- **Should the service try the reshuffles that README.md leaves out?** Today a flagged compact from
-  north to south and a flagged van back both stay flagged, though one van would serve both. A pair
-  that was upgraded to a van out and back keeps it after the compact is on time again, so a new hold
-  for the van is refused. Staff have no route to assign a class by hand.
-- **Does a transfer give way to a waiting booking even if another flagged booking needs that
-  transfer?** Yes. The waiting booking keeps its place, so rule 8 counts the vehicle as theirs, and
-  the other booking stays flagged even if it picks up first.
-- **Must the choice of which flagged trips go together always be the best for those next in order?**
-  Today it is among bookings that compete for one class. It can miss when there's a choice of
-  transfers to help, when a transfer that was counted on has to give way, or when a trip is wanted
-  in groups of two higher classes. It can also miss when hundreds of trips are waiting, since the
-  planner then saves time. A trip can then stay flagged while one behind it is served. Rules 1 to 9
-  still hold. An exact choice would need a search that can be too slow for one change.
+None.
 
 ## Rules that must always hold
 1. No branch promises a vehicle that it won't have. A hold, change or transfer that would take any
@@ -40,6 +20,9 @@
 8. I don't stay flagged when I could have the class that I booked, alone or together with other
    flagged trips, without taking anyone else's vehicle.
 9. Clearing flags takes no projected stock below zero, takes nobody's vehicle and changes no price.
+10. When a cancellation or a lapse leaves a stock short, I'm not the one flagged while a trip that
+    was promised after mine has one of that stock's vehicles at that moment.
+11. Whoever goes without, no projected stock drops below zero and no price changes.
 
 ## Other rules that a user would notice
 - A flagged booking is outside the projected stock, but it keeps its place: nothing new may take a
@@ -47,13 +30,32 @@
 - Nobody counts on the vehicle that a one-way hold would bring until the hold is confirmed.
 - There's no late fee.
 - When a stock runs short, the trips that have its vehicles at that moment are tried for another
-  class, from the latest pickup. If none can move, a transfer that nobody counts on is flagged, or
-  else a hold, then an upgraded booking, then the latest pickup, then the latest to book.
+  class, from the latest pickup. If none can move, a transfer that nobody counts on is flagged.
+- If that isn't enough after a confirmed trip is canceled or lapses, the one that was promised last
+  is flagged, at further branches too. After any other setback it's a hold, then an upgraded
+  booking, then the latest pickup, then the latest to book.
+- A booking is promised when its hold is accepted, and afresh at each accepted change, even to the
+  same itinerary. A transfer is promised when it's scheduled. Nothing else moves a trip in that
+  order. Trips that were stored before it was kept come first, in the order that they were made.
+- A booking that a cancellation leaves short is still upgraded, even if the same customer canceled.
+- If a shortage ends in the same cancellation that flagged a booking for it, the booking gets its
+  vehicle back from any later promise that has just been offered it. If it couldn't go even then,
+  rule 8 lets later promises use the vehicle. When hundreds of trips are waiting, the offers that
+  follow a giving back aren't reviewed again, so that the cancellation is saved in time.
+- There's no payment, canceling is free, and a booking may be as long as the ten years below allow.
+- The reshuffles that README.md leaves out aren't made, and staff can't assign a class by hand.
+- Once an upgrade has been taken back, someone else can book its vehicle, and keeps it even if a
+  cancellation then flags the first customer.
 - A vehicle that comes free is offered to flagged and upgraded trips: bookings before transfers,
   confirmed before held, then by pickup time, then in the order that they were made.
 - A flagged trip that needs other flagged trips keeps its turn, and they go with it, even ahead of
-  their own turns. If it has a choice of them, the choice that serves those next in order is made,
-  apart from the open question above.
+  their own turns. If it has a choice of them, the choice that serves those next in order is made.
+- That choice may miss the best order in these situations, and no others: there's a choice of
+  transfers to help, a transfer that was counted on has to give way, a trip is wanted in groups of
+  two higher classes, or hundreds of trips are waiting. A trip can then stay flagged while one behind
+  it is served. The tests' list of seven known misses mustn't grow.
+- A transfer gives way to a waiting booking, even if another flagged booking needs that transfer.
+  Rule 8 counts the vehicle as the waiting booking's.
 - A flagged transfer doesn't get a vehicle that a flagged booking is waiting for, unless that
   vehicle can only come at all if the transfer takes it away again.
 - Flagged bookings are upgraded together when one higher class can be spared for them all, using the

@@ -2,13 +2,19 @@
 An HTTP service for vehicle rentals that may end at another branch. It projects the stock of each
 class at each branch through time, and accepts a hold, change or transfer only if none would drop
 below zero. If a late return or a cancellation leaves someone without a vehicle, it gives them a
-higher class at the price they were quoted, or flags the booking for staff.
+higher class at the price they were quoted, or flags the booking for staff. After a cancellation or a
+lapse, the trip that's flagged is the one that was promised last: held, changed or scheduled last.
 
 Flagged trips that need each other, such as one out and one back, are cleared together, however many
 they are. They all get their booked class, or else, if they're bookings, all get one higher class.
 The service makes no reshuffle that needs several classes at once, that mixes upgraded trips with
 others, or that moves someone who already has a vehicle. So a booking that only one of those would
-serve stays flagged, and bookings that could only give up their upgrades together keep them.
+serve stays flagged, and bookings that could only give up their upgrades together keep them. Once
+an upgrade has been taken back, its vehicle can be booked by someone else, who keeps it even if a
+cancellation then flags the first customer.
+
+There's no payment, so anyone who joins can tie up vehicles, with up to 100 bookings of up to ten
+years each. The remedy is for staff to cancel their bookings.
 
 A rental costs the class's daily rate for each 24 hours begun, plus its one-way fee if it ends
 elsewhere. Quotes and holds last 15 minutes, and cleaning takes an hour. NOTES.md has the other
@@ -111,8 +117,8 @@ is for what was asked, and that jobs run on time are only tested.
 
 **Checked on every change,** which isn't saved if it fails, but not proved: only staff record
 pickups, delays and returns, only managers change the catalog, add or retire vehicles, or schedule
-or cancel transfers, and a quote is made for its caller and never edited. The proved rules have
-checks of this kind too.
+or cancel transfers, a quote is made for its caller and never edited, and a new or changed trip is
+promised last while no other moves in that order. The proved rules have checks of this kind too.
 
 **Only tested:** that a request is accepted whenever there's room, that nothing new gets ahead of a
 flagged booking, who is upgraded or flagged, and that nobody stays flagged without need. Random days
@@ -120,8 +126,9 @@ at two and four branches, and delayed schedules, are compared with a slow model 
 to the last pickup. The model tries every set of flagged trips, to check that none is left that
 could go together, and that bookings, transfers and upgrades are served in their order. Where
 transfers or several higher classes compete, 7 of 24,000 drawn contests were served out of order,
-as NOTES.md explains. Other tests cover deadlines, access to each route, races, crashes and disk
-faults.
+as NOTES.md explains. After each cancellation or lapse, it checks that no newly flagged customer
+could have kept their vehicle at the cost of later promises. Other tests cover deadlines, access to
+each route, races, crashes and disk faults.
 
 ## Size
 A write takes time in proportion to the open trips in the stocks that it touches, and in any that
@@ -133,6 +140,9 @@ The store refuses a change that takes about a second, even a delay or a return. 
 schedules of up to 11,000 trips, the planner's slowest change was nearly always under 400 ms. The
 worst took 900 ms, with most trips being transfers and 4,700 flagged. So it doesn't suit a single
 stock, or linked ones, much larger than that.
+
+A cancellation is slowest when it flags a whole chain of one-way trips and another trip then brings
+their vehicle. In 100 drawn schedules of 3,000 trips that were made for that, the worst took 900 ms.
 
 A long chain of upgrades is taken back by a job, a part at a time. One of 1,200 took 3 seconds.
 test/ has the scripts that keep changes to long schedules within the limit.

@@ -678,7 +678,7 @@ test "when bookings and transfers compete, the waiting order decides" {
 }
 
 // Of the first 12,000 contests of each kind, these are all in which the planner's choice of trips
-// to go together isn't the best for those next in order. That's an open question in NOTES.md.
+// to go together isn't the best for those next in order. NOTES.md says that these mustn't grow.
 const inexact_with_transfers: List<Int> = [2_537, 3_623, 8_189, 10_051, 10_684]
 const inexact_with_classes: List<Int> = [7_402, 10_864]
 
