@@ -8,7 +8,7 @@ import server/verbs { Verbs }
 import ./access { Viewer }
 import ./dispatch
 import ./paging { Paging }
-import ./state { Booking, database, Quote, State }
+import ./state { Booking, database, Quote, State, uses_live_quote }
 import ./trip_view { TripView }
 
 const max_upcoming_per_customer = 100
@@ -78,12 +78,17 @@ fn check_quota(state: State, customer: Str) {
 fn hold(caller: SignedIn<Text>, request: Request, form: QuoteForm) -> Response {
   database.write(request, caller, (state, tx) => {
     viewer = access.writer_for(tx)
+    spec before = state
     quote = use_quote(edit state, viewer, form.quote, tx.now)
     check_quota(state, tx.user_id)
     id = tx.new_id()
     dispatch.hold(edit state.fleet, id, quote.itinerary, tx.now)
     booking = Booking { quote: form.quote, price_cents: quote.price_cents }
     state.bookings.insert(id, Private(tx.user_id, booking))
+    prove state.fleet.trips.get(id)?.itinerary == quote.itinerary
+    prove not state.quotes.has((tx.user_id, form.quote))
+    prove before.quotes.has((tx.user_id, form.quote))
+    prove uses_live_quote(before, state, id, private_rows.read_as(tx.user_id), tx.now)
     http.json_of(201, view(state, viewer, id))
   })
 }

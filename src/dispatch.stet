@@ -71,6 +71,8 @@ fn setback_of(before: Trip?, after: Trip) -> planner.Setback? {
 
 // Saves a trip that has been tested for room, as the latest to be promised.
 fn promise(edit fleet: Fleet, id: Str, trip: Trip, now: Moment) {
+  claim ledger.sets_itinerary(old fleet, fleet, id, trip.itinerary)
+
   fleet.last_promise += 1
   save(edit fleet, id, Trip { ..trip, promise: fleet.last_promise }, now)
 }
@@ -90,6 +92,7 @@ pub fn can_hold(fleet: Fleet, itinerary: Itinerary, now: Moment) -> Bool {
 
 pub fn hold(edit fleet: Fleet, id: Str, itinerary: Itinerary, now: Moment) {
   claim if succeeds { keeps_promises(old fleet, fleet, now) }
+  claim if succeeds { ledger.sets_itinerary(old fleet, fleet, id, itinerary) }
 
   if fleet.trips.has(id) { panic("a new trip has a new id") }
   if not can_hold(fleet, itinerary, now) { fail no_vehicle() }
@@ -117,6 +120,7 @@ pub fn confirm(edit fleet: Fleet, id: Str, now: Moment) {
 // A hold that's changed gets no more time.
 pub fn change(edit fleet: Fleet, id: Str, itinerary: Itinerary, now: Moment) {
   claim if succeeds { keeps_promises(old fleet, fleet, now) }
+  claim if succeeds { ledger.sets_itinerary(old fleet, fleet, id, itinerary) }
 
   trip = upcoming(fleet, id, now)
   stage = if trip.stage is :held(until) {

@@ -2,6 +2,7 @@
 // trip, and shares no index and no helper with the code that it's used to judge.
 import server/store
 import ./fleet { Class, Fleet, Vehicle }
+import ./itinerary { Itinerary }
 import ./stock { Pool, stock_at, Timeline }
 import ./trip { Trip }
 
@@ -175,6 +176,13 @@ pub spec fn saves_trip(before: Fleet, after: Fleet, id: Str, trip: Trip) -> Bool
     and every other: Text {
       other == id or is_reassigned(before, before.trips.row(other), after.trips.row(other))
     }
+}
+
+// This trip has that itinerary, and no other's has changed.
+pub spec fn sets_itinerary(before: Fleet, after: Fleet, id: Str, itinerary: Itinerary) -> Bool {
+  after.trips.row(id)?.itinerary == itinerary and every other: Text {
+    other == id or after.trips.row(other)?.itinerary == before.trips.row(other)?.itinerary
+  }
 }
 
 // All that clearing flags and taking back upgrades may do.

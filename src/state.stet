@@ -53,7 +53,7 @@ pub State is saved_state.Stored {
   fn rules(before: State, after: State, edit tx: Tx) {
     // A new table won't compile until it's listed here. `postponed` only says when to run a job.
     State {
-      fleet: Fleet { branches, classes, vehicles, trips, postponed: _, last_promise },
+      fleet: Fleet { branches, classes, vehicles, trips, postponed: _, last_promise: _ },
       bookings,
       quotes,
     } = after
@@ -155,16 +155,7 @@ pub State is saved_state.Stored {
     kept_vehicles = tx.keeps_rule("only a setback takes someone's vehicle", has_own_vehicle)
     proved require kept_vehicles
 
-    in_promise_order = last_promise >= before.fleet.last_promise
-      and bookings.all_changes(
-        before.bookings,
-        (id, _, _) => is_promised_last(before.fleet, after.fleet, id),
-      )
-      and trips.all_changes(before.fleet.trips, (id, was, now) => {
-        if was is none { return is_promised_last(before.fleet, after.fleet, id) }
-        now?.promise == was?.promise or uses_live_quote(before, after, id, reader, tx.now)
-      })
-
+    in_promise_order = keeps_promise_order(before, after)
     tx.guard_rule("a new or changed trip is promised last, and no other moves", in_promise_order)
 
     // The rules on stocks, classes and vehicles again, as they're proved: for every row, with no
@@ -184,7 +175,7 @@ fn is_at_list_price(quote: Quote, fleet: Fleet, now: Moment) -> Bool {
 
 // The booking is the reader's, and has both the price and the itinerary of one live quote of
 // theirs, which this change uses up.
-fn uses_live_quote(before: State, after: State, id: Str, reader: Reader, now: Moment) -> Bool {
+pub fn uses_live_quote(before: State, after: State, id: Str, reader: Reader, now: Moment) -> Bool {
   after.bookings.get(id) is some(stored)
     and stored.read(reader) is some(booking)
     and before.quotes.get((reader.owner, booking.quote)) is some(stored_quote)
@@ -213,6 +204,22 @@ fn may_follow(before: Trip?, after: Trip?, now: Moment) -> Bool {
     (:picked_up(_), :picked_up(_) | :returned(_)) => true
     else => false
   }
+}
+
+// A change can leave the itinerary as it was, so it's known by the booking's new quote.
+fn keeps_promise_order(before: State, after: State) -> Bool {
+  var quoted = Set<Text>()
+  _ = after.bookings.all_changes(before.bookings, (id, _, _) => {
+    quoted.add(id)
+    true
+  })
+
+  after.fleet.last_promise >= before.fleet.last_promise
+    and quoted.all(id => is_promised_last(before.fleet, after.fleet, id))
+    and after.fleet.trips.all_changes(before.fleet.trips, (id, was, now) => {
+      if was is none { return is_promised_last(before.fleet, after.fleet, id) }
+      now?.promise == was?.promise or quoted.has(id)
+    })
 }
 
 fn is_promised_last(before: Fleet, after: Fleet, id: Str) -> Bool {
