@@ -6,7 +6,8 @@ None.
 ## Rules that must always hold
 1. No branch promises a vehicle that it won't have. A hold, change or transfer that would take any
    projected stock below zero, at any future moment, is refused.
-2. I pay the price that I was quoted for my itinerary, whatever class I'm given.
+2. I pay the price that I was quoted for my itinerary, whatever class I'm given. If I return on time
+   at the booked branch, my total is exactly the price that I last accepted.
 3. If my vehicle won't be there, I get a higher class if one can be spared, and otherwise staff are
    told. I'm never given a lower class.
 4. Nobody else's hold, change, confirmation, pickup, transfer or upgrade takes my vehicle. Only a
@@ -14,21 +15,23 @@ None.
    a new rank.
 5. A hold that has expired can't be confirmed, and keeps no vehicle.
 6. A vehicle is never handed to two people at once.
-7. Only staff and I can see or cancel my booking, and only I can confirm or change it. Only staff
-   record what happens at the counter, and only managers change prices, ranks, the fleet and
-   transfers.
+7. Only staff and I can see or cancel my booking, and only I can confirm, change or extend it. Only
+   staff record what happens at the counter, and only managers change prices, ranks, the fleet and
+   transfers, or waive a charge.
 8. I don't stay flagged when I could have the class that I booked, alone or together with other
    flagged trips, without taking anyone else's vehicle.
 9. Clearing flags takes no projected stock below zero, takes nobody's vehicle and changes no price.
 10. When a cancellation or a lapse leaves a stock short, I'm not the one flagged while a trip that
     was promised after mine has one of that stock's vehicles at that moment.
 11. Whoever goes without, no projected stock drops below zero and no price changes.
+12. Nobody's extension takes a vehicle that I have or am waiting for.
+13. Once made, my bill changes only by a manager's waiver, and never falls below the price that I
+    last accepted.
 
 ## Other rules that a user would notice
 - A flagged booking is outside the projected stock, but it keeps its place: nothing new may take a
   vehicle that it's waiting for. Nor may a change to a flagged booking that's behind it.
 - Nobody counts on the vehicle that a one-way hold would bring until the hold is confirmed.
-- There's no late fee.
 - When a stock runs short, the trips that have its vehicles at that moment are tried for another
   class, from the latest pickup. If none can move, a transfer that nobody counts on is flagged.
 - If that isn't enough after a confirmed trip is canceled or lapses, the one that was promised last
@@ -68,7 +71,22 @@ None.
   unless the vehicle is only there because bookings that are upgraded together bring it.
 - A hold or a change needs the class that was quoted. Neither is met by an upgrade.
 - A flagged hold can't be confirmed, and a flagged trip can't be picked up.
-- Changing a hold gives it no more time. Nothing can be changed or canceled after its pickup.
+- Changing a hold gives it no more time. After its pickup, a booking can only be extended.
+- A booking keeps its booked class's rates from the quote that it was held or last changed with.
+  Extensions and the bill use those. If that quote predates kept rates, the booking is billed its
+  price alone and can't be extended.
+- An extension needs room in the class being driven, as a change does, and nobody is upgraded or
+  flagged to make it. It also needs room as though no delay had been recorded or assumed for it,
+  with everyone else as they are now. So a customer whom the delay upgraded isn't in its way.
+- An extended vehicle is expected at its new return, or at a later time that an agent last recorded.
+  A time that was only assumed, because it was overdue, is dropped.
+- An extension may keep the return time, and lowers the price if it drops the one-way fee.
+- An extension is refused for the first of these that applies: someone else's booking,
+  `wrong_status`, `overdue`, `no_rates`, a wrong or expired quote, `bad_time`, `no_vehicle`.
+- Any quote expires at its return time, if that's under 15 minutes away. So accepting an extension
+  whose return has passed gets 404.
+- A bill goes by the booked return and branch, which extensions move and delays don't.
+  `GET /trips/:id` shows it too. A waiver replaces the last, and covers only the extra charges.
 - A cancellation, a delay, a return to another branch and retiring a vehicle are never refused for
   lack of stock. A vehicle that's out can't be retired until its return is recorded.
 - A vehicle may be picked up an hour early, if that leaves nobody short.
