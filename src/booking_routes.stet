@@ -83,7 +83,7 @@ fn hold(caller: SignedIn<Text>, request: Request, form: QuoteForm) -> Response {
     check_quota(state, tx.user_id)
     id = tx.new_id()
     dispatch.hold(edit state.fleet, id, quote.itinerary, tx.now)
-    booking = Booking { quote: form.quote, price_cents: quote.price_cents }
+    booking = Booking { quote: form.quote, price_cents: quote.price_cents, rates: quote.rates }
     state.bookings.insert(id, Private(tx.user_id, booking))
     prove state.fleet.trips.get(id)?.itinerary == quote.itinerary
     prove not state.quotes.has((tx.user_id, form.quote))
@@ -109,7 +109,7 @@ fn change(caller: SignedIn<Text>, request: Request, id: Str, form: QuoteForm) ->
     access.check_is_own_booking(state, viewer, id)
     quote = use_quote(edit state, viewer, form.quote, tx.now)
     dispatch.change(edit state.fleet, id, quote.itinerary, tx.now)
-    booking = Booking { quote: form.quote, price_cents: quote.price_cents }
+    booking = Booking { quote: form.quote, price_cents: quote.price_cents, rates: quote.rates }
     state.bookings.put(id, Private(tx.user_id, booking))
     http.json_of(200, view(state, viewer, id))
   })

@@ -31,6 +31,7 @@ fn create(caller: SignedIn<Text>, request: Request, form: ItineraryForm) -> Resp
       itinerary,
       price_cents,
       expires,
+      rates,
     }))
 
     available = dispatch.can_hold(state.fleet, itinerary, tx.now)

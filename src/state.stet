@@ -6,11 +6,16 @@ import ./access
 import ./fleet { Fleet, has_setback }
 import ./itinerary { Itinerary }
 import ./ledger
-import ./pricing
+import ./pricing { Rates }
 import ./stock { Pool }
 import ./trip { Trip }
 
-pub data Quote { itinerary: Itinerary, price_cents: Int, expires: Moment }
+pub data Quote {
+  itinerary: Itinerary,
+  price_cents: Int,
+  expires: Moment,
+  rates: Rates? = none,  // what it was priced at, unless it was saved before rates were kept
+}
 
 pub data QuoteIndexes { expires: store.Due }
 
@@ -22,7 +27,11 @@ pub QuoteIndexes is store.Indexes<(Text, Text), Private<Quote>> {
 
 // The customer's side of a trip. It's outside `Fleet`, so what assigns vehicles can't touch a
 // price.
-pub data Booking { quote: Text, price_cents: Int }
+pub data Booking {
+  quote: Text,
+  price_cents: Int,
+  rates: Rates? = none,  // those of the quote that it was held or last changed with
+}
 
 pub data BookingIndexes { customer: store.Index<Text> }
 
@@ -169,11 +178,12 @@ pub State is saved_state.Stored {
 fn is_at_list_price(quote: Quote, fleet: Fleet, now: Moment) -> Bool {
   Itinerary { class, from, to, starts, ends } = quote.itinerary
   rates = fleet.classes.get(class)?.rates else return false
-  quote.price_cents == pricing.price(rates, ends - starts, from != to)
+  quote.rates == rates
+    and quote.price_cents == pricing.price(rates, ends - starts, from != to)
     and quote.expires <= now + 15m
 }
 
-// The booking is the reader's, and has both the price and the itinerary of one live quote of
+// The booking is the reader's, and has the price, the rates and the itinerary of one live quote of
 // theirs, which this change uses up.
 pub fn uses_live_quote(before: State, after: State, id: Str, reader: Reader, now: Moment) -> Bool {
   after.bookings.get(id) is some(stored)
@@ -181,6 +191,7 @@ pub fn uses_live_quote(before: State, after: State, id: Str, reader: Reader, now
     and before.quotes.get((reader.owner, booking.quote)) is some(stored_quote)
     and stored_quote.read(reader) is some(quote)
     and booking.price_cents == quote.price_cents
+    and booking.rates == quote.rates
     and after.fleet.trips.get(id)?.itinerary == quote.itinerary
     and now < quote.expires
     and not after.quotes.has((reader.owner, booking.quote))

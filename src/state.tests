@@ -56,13 +56,20 @@ fn sample_quote(price_cents: Int) -> Quote {
 }
 
 // One day's rate and the one-way fee, which are a cent each.
-fn list_quote() -> Quote { Quote { ..sample_quote(2), expires: hour(0) + 15m } }
+fn list_quote() -> Quote {
+  Quote { ..sample_quote(2), expires: hour(0) + 15m, rates: ranked(2).rates }
+}
+
+// These give the same price for one day, one way.
+const other_rates = Rates { daily_cents: 2, one_way_cents: 0 }
 
 test "a quote is at its class's rates, for 15 minutes" {
   fair = list_quote()
   quote = each(
     Quote { ..fair, price_cents: 1 },
     Quote { ..fair, price_cents: 3 },
+    Quote { ..fair, rates: none },
+    Quote { ..fair, rates: other_rates },
     Quote { ..fair, expires: fair.expires + 1us },
     Quote { ..fair, itinerary: Itinerary { ..fair.itinerary, class: "bus" } },
   )
@@ -110,6 +117,19 @@ test "a quote is used up by the booking that takes its price" {
   booking = Private("ann", Booking { quote: "q", price_cents: 9_000 })
   expect refusal("ann", 0, state => state.bookings.put("t", booking))
     == "only its customer sets a price, from a live quote"
+}
+
+test "a booking keeps the rates of its quote" {
+  var state = sample_state()
+  state.quotes.put(("ann", "q"), Private("ann", list_quote()))
+  rates: Rates? = each(list_quote().rates, other_rates, none)
+  refused = refusal_from(state, hour(0), "ann", 0, next => {
+    reprice(edit next, "ann", 2)
+    next.bookings.put("t", Private("ann", Booking { quote: "q", price_cents: 2, rates }))
+  })
+
+  is_quoted = rates == list_quote().rates
+  expect refused == if is_quoted { "" } else { "only its customer sets a price, from a live quote" }
 }
 
 test "a booking can't have one quote's price with another itinerary" {
