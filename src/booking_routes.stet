@@ -6,6 +6,7 @@ import server/http { Request, Response, SignedIn }
 import server/private_rows { Private }
 import server/verbs { Verbs }
 import ./access { Viewer }
+import ./billing { Bill }
 import ./dispatch
 import ./paging { Paging }
 import ./state { Booking, database, Quote, State, uses_live_quote }
@@ -23,7 +24,13 @@ pub fn add_routes(edit router: http.Router<Text>) {
   router.write("POST /bookings/:id/cancel", cancel)
 }
 
-pub data BookingView is Json { trip: format.Flat<TripView>, customer: Text, price_cents: Int }
+pub data BookingView is Json {
+  trip: format.Flat<TripView>,
+  customer: Text,
+  price_cents: Int,
+  bill: Bill?,
+}
+
 data Bookings is Json { bookings: List<BookingView>, next: Text? }
 
 pub fn view(state: State, viewer: Viewer, id: Str) -> BookingView {
@@ -33,6 +40,7 @@ pub fn view(state: State, viewer: Viewer, id: Str) -> BookingView {
     trip: format.Flat(trip_view.view(id, trip)),
     customer,
     price_cents: booking.price_cents,
+    bill: billing.bill(booking, trip),
   }
 }
 

@@ -1,9 +1,11 @@
 // The routes for the staff at the counter.
 import error
+import format
 import json { Json }
 import server/http { Request, Response }
 import server/verbs { Verbs }
-import ./access { Agent }
+import ./access { Agent, Viewer }
+import ./billing { Bill }
 import ./counter
 import ./fleet { Code, Plate }
 import ./paging { Paging }
@@ -40,12 +42,18 @@ fn list_open(_: Agent, request: Request, code: Code, paging: Paging) -> Trips {
   })
 }
 
-fn view(state: State, id: Str) -> TripView {
-  trip_view.view(id, error.found(state.fleet.trips.get(id)))
+data BilledTrip is Json { trip: format.Flat<TripView>, bill: Bill? = none }
+
+fn view(state: State, viewer: Viewer, id: Str) -> BilledTrip {
+  trip = error.found(state.fleet.trips.get(id))
+  shown = BilledTrip { trip: format.Flat(trip_view.view(id, trip)) }
+  if trip.kind is :transfer { return shown }
+  (_, booking) = access.booking(state, viewer, id)
+  BilledTrip { ..shown, bill: billing.bill(booking, trip) }
 }
 
-fn show(_: Agent, request: Request, id: Str) -> TripView {
-  database.read(request, state => view(state, id))
+fn show(agent: Agent, request: Request, id: Str) -> BilledTrip {
+  database.read(request, state => view(state, access.viewer_for(agent.caller), id))
 }
 
 data PickupForm is Json { plate: Plate }
@@ -53,7 +61,7 @@ data PickupForm is Json { plate: Plate }
 fn pick_up(agent: Agent, request: Request, id: Str, form: PickupForm) -> Response {
   database.write(request, agent.caller, (state, tx) => {
     counter.pick_up(edit state.fleet, id, form.plate, tx.now)
-    http.json_of(200, view(state, id))
+    http.json_of(200, view(state, access.writer_for(tx), id))
   })
 }
 
@@ -62,7 +70,7 @@ data DelayForm is Json { expected_at: Moment }
 fn delay(agent: Agent, request: Request, id: Str, form: DelayForm) -> Response {
   database.write(request, agent.caller, (state, tx) => {
     counter.delay(edit state.fleet, id, form.expected_at, tx.now)
-    http.json_of(200, view(state, id))
+    http.json_of(200, view(state, access.writer_for(tx), id))
   })
 }
 
@@ -72,6 +80,6 @@ fn take_back(agent: Agent, request: Request, id: Str, form: ReturnForm) -> Respo
   database.write(request, agent.caller, (state, tx) => {
     state.fleet.check_branch("branch", form.branch)
     counter.take_back(edit state.fleet, id, form.branch, tx.now)
-    http.json_of(200, view(state, id))
+    http.json_of(200, view(state, access.writer_for(tx), id))
   })
 }

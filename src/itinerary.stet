@@ -8,6 +8,11 @@ pub data Itinerary { class: Text, from: Text, to: Text, starts: Moment, ends: Mo
 
 pub fn Itinerary.is_one_way(self) -> Bool { @from != @to }
 
+const grace_period = 30m
+
+// Whether a return at this time would be charged as late.
+pub fn Itinerary.is_late_at(self, time: Moment) -> Bool { time > @ends + grace_period }
+
 // Someone at the counter asks for "now", which has passed by the time that the request arrives.
 const clock_slack = 5m
 

@@ -1,0 +1,93 @@
+import server/scenarios
+import ./itinerary { Itinerary }
+import ./pricing { Rates }
+import ./rentals { at, booked, lines, on_the_road, set_rates }
+import ./scenes { quote, quote_json, transfer, with_server }
+import ./trip { Return }
+
+test "a return is billed for when and where it happened, whatever delay was recorded"
+    with scenarios {
+  (branch, time, expected) = each(
+    ("north", at(4) + 30m, [4_000, 0, 0, 0, 0, 4_000]),
+    ("north", at(4) + 30m + 1s, [4_000, 0, 2_000, 0, 0, 6_000]),
+    ("north", at(28), [4_000, 4_000, 2_000, 0, 0, 10_000]),
+    ("south", at(2), [4_000, 0, 0, 2_500, 0, 6_500]),
+    ("south", at(244), [4_000, 40_000, 20_000, 2_500, 0, 66_500]),
+  )
+
+  with_server(() => {
+    rental = on_the_road()
+    if each(false, true) { expect rental.company.delay(rental.id, 300).status() == 200 }
+    expect lines(rental.return_to(branch, time)) == expected
+  })
+}
+
+test "every reply that shows a returned booking has its bill, and no other has one" with scenarios {
+  with_server(() => {
+    rental = on_the_road()
+    (company, id) = (rental.company, rental.id)
+    expect not rental.show().contains(`"bill"`)
+    expect not company.agent.get("/trips/{id}").contains(`"bill"`)
+
+    billed = lines(rental.return_to("south", at(2)))
+    expect lines(rental.show()) == billed
+    expect lines(rental.ann.get("/bookings"), "bookings.0.bill") == billed
+    expect lines(company.agent.get("/bookings/{id}")) == billed
+    expect lines(company.agent.get("/trips/{id}")) == billed
+
+    company.add_vehicle("V-1", "van", "north")
+    moved = transfer(company.manager, "van", "north", "south", 12, 13).text_at("id")
+    expect company.pick_up(moved, "V-1").status() == 200
+    back = company.take_back(moved, "north")
+    expect back.text_at("status") == "returned" and not back.contains(`"bill"`)
+  })
+}
+
+test "a bill is at the booked class's rates, as they were at the last change" with scenarios {
+  with_server(() => {
+    rental = booked()
+    company = rental.company
+    set_rates(company, "compact", 1, 5_000, 1_000)
+    quoted = quote_json(quote(rental.ann, "compact", "north", "north", 10, 14))
+    set_rates(company, "compact", 1, 7_000, 3_000)
+    expect rental.ann.post("/bookings/{rental.id}/change", quoted).status() == 200
+
+    company.add_vehicle("V-1", "van", "north")
+    expect company.manager.delete("/vehicles/C-1").status() == 204
+    expect company.pick_up(rental.id, "V-1").status() == 200
+    expect lines(rental.return_to("south", at(27))) == [5_000, 5_000, 2_500, 1_000, 0, 13_500]
+  })
+}
+
+// The extra charges for a trip from north to south, given how long it was booked for and kept.
+fn charges(rates: Rates?, booked_for: Duration, kept_for: Duration, branch: Str) -> List<Int> {
+  itinerary = Itinerary {
+    class: "van",
+    from: "north",
+    to: "south",
+    starts: at(0),
+    ends: at(0) + booked_for,
+  }
+
+  back = Return { plate: "V-1", branch, at: at(0) + kept_for }
+  trip = Trip { kind: :booking, itinerary, stage: :returned(back), assigned: "van" }
+  made = bill(Booking { quote: "q", price_cents: 108, rates }, trip) else panic("it's back")
+  [made.extra_days_cents, made.late_cents, made.wrong_branch_cents]
+}
+
+const odd_rates = Rates { daily_cents: 101, one_way_cents: 7 }
+
+test "the half hour of grace covers a further day too, and half a rate is rounded down each day" {
+  expect charges(odd_rates, 24h, 24h + 30m, "south") == [0, 0, 0]
+  expect charges(odd_rates, 24h, 24h + 30m + 1us, "south") == [101, 50, 0]
+  expect charges(odd_rates, 24h, 48h, "south") == [101, 50, 0]
+  expect charges(odd_rates, 24h, 48h + 1us, "south") == [202, 100, 0]
+}
+
+test "the wrong branch costs a second one-way fee, even before the booked pickup" {
+  expect charges(odd_rates, 24h, each(1h, 0s, -30m), each("north", "west")) == [0, 0, 7]
+}
+
+test "a booking that has no rates is billed its price alone" {
+  expect charges(none, 4h, 244h, "west") == [0, 0, 0]
+}

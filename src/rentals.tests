@@ -1,0 +1,52 @@
+// Helpers for the scenes about a rental that's on the road, and its bill.
+import json
+import server/scenarios { Reply, TestClient, move_clock }
+import ./scenes { Company, hour, itinerary_json, open_company, quote_json, sign_up }
+
+// That many hours after Ann's booked pickup.
+pub fn at(hours: Int) -> Moment { hour(10 + hours) }
+
+pub fn skip_to(time: Moment) { move_clock(time - Clock.now()) }
+
+pub fn set_rates(company: Company, class: Str, rank: Int, daily_cents: Int, one_way_cents: Int) {
+  rates = json.object().put("daily_cents", daily_cents).put("one_way_cents", one_way_cents)
+  body = rates.put("name", class).put("rank", rank).finish()
+  expect company.manager.put("/classes/{class}", body).status() == 200
+}
+
+// Books a round trip, and returns its id.
+pub fn book_at(by: TestClient, class: Str, branch: Str, starts: Int, ends: Int) -> Text {
+  scenes.book(by, class, branch, branch, 10 + starts, 10 + ends)
+}
+
+pub data Rental { company: Company, ann: TestClient, id: Text }
+
+// Ann has booked north's one compact from 0 to 4, at 4,000 a day and 2,500 one way.
+pub fn booked() -> Rental {
+  (company, ann) = (open_company(), sign_up("ann"))
+  set_rates(company, "van", 3, 9_000, 5_000)
+  company.add_vehicle("C-1", "compact", "north")
+  skip_to(at(0))
+  Rental { company, ann, id: book_at(ann, "compact", "north", 0, 4) }
+}
+
+// She has picked it up too.
+pub fn on_the_road() -> Rental {
+  rental = booked()
+  expect rental.company.pick_up(rental.id, "C-1").status() == 200
+  rental
+}
+
+pub fn Rental.show(self) -> Reply { @ann.get("/bookings/{@id}") }
+
+pub fn Rental.return_to(self, branch: Str, time: Moment) -> Reply {
+  skip_to(time)
+  @company.take_back(@id, branch)
+}
+
+// The rental, the three extra charges, what's waived and the total.
+pub fn lines(reply: Reply, path: Str = "bill") -> List<Int> {
+  ["rental", "extra_days", "late", "wrong_branch", "waived", "total"].map(
+    line => reply.int_at("{path}.{line}_cents")
+  )
+}
