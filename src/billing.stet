@@ -21,7 +21,8 @@ pub fn bill(booking: Booking, trip: Trip) -> Bill? {
   claim (result is not none) == (trip.stage is :returned(_))
   claim if result is some(made) {
     made.rental_cents == booking.price_cents
-      and made.total_cents == booking.price_cents + made.extra_charges()
+      and made.total_cents == booking.price_cents + made.extra_charges() - booking.waived_cents
+      and made.waived_cents == booking.waived_cents
       and made.extra_days_cents >= 0
       and made.late_cents >= 0
       and made.wrong_branch_cents >= 0
@@ -47,12 +48,13 @@ pub fn bill(booking: Booking, trip: Trip) -> Bill? {
     if back.branch != booked.to { wrong_branch_cents = rates.one_way_cents }
   }
 
+  extra_charges = extra_days_cents + late_cents + wrong_branch_cents
   Bill {
     rental_cents: booking.price_cents,
     extra_days_cents,
     late_cents,
     wrong_branch_cents,
-    waived_cents: 0,
-    total_cents: booking.price_cents + extra_days_cents + late_cents + wrong_branch_cents,
+    waived_cents: booking.waived_cents,
+    total_cents: booking.price_cents + extra_charges - booking.waived_cents,
   }
 }

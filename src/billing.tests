@@ -2,7 +2,7 @@ import server/scenarios
 import ./itinerary { Itinerary }
 import ./pricing { Rates }
 import ./rentals { at, booked, lines, on_the_road, set_rates }
-import ./scenes { quote, quote_json, transfer, with_server }
+import ./scenes { Company, quote, quote_json, transfer, with_server }
 import ./trip { Return }
 
 test "a return is billed for when and where it happened, whatever delay was recorded"
@@ -56,6 +56,44 @@ test "a bill is at the booked class's rates, as they were at the last change" wi
     expect company.manager.delete("/vehicles/C-1").status() == 204
     expect company.pick_up(rental.id, "V-1").status() == 200
     expect lines(rental.return_to("south", at(27))) == [5_000, 5_000, 2_500, 1_000, 0, 13_500]
+  })
+}
+
+test "a bill outlasts new rates and a restart, and only a manager's waiver changes it"
+    with scenarios {
+  with_server(() => {
+    rental = on_the_road()
+    Company { manager, agent } = rental.company
+    billed = lines(rental.return_to("south", at(244)))
+    set_rates(rental.company, "compact", 1, 7_000, 3_000)
+    scenarios.kill()
+    scenarios.start([])
+    expect lines(rental.show()) == billed
+
+    for by in [rental.ann, agent] { expect rental.waive(by, 1).status() == 403 }
+    for cents in [62_501, -1, Int.max_value(), Int.min_value()] {
+      expect rental.waive(manager, cents).status() == 400
+    }
+
+    expect lines(rental.show()) == billed
+    for (cents, total) in [(62_500, 4_000), (2_500, 64_000), (2_500, 64_000), (0, 66_500)] {
+      expected: List<Int> = [4_000, 40_000, 20_000, 2_500, cents, total]
+      expect lines(rental.waive(manager, cents)) == expected and lines(rental.show()) == expected
+    }
+  })
+}
+
+test "only a returned booking has anything to waive" with scenarios {
+  with_server(() => {
+    rental = on_the_road()
+    manager = rental.company.manager
+    for cents in [0, 1] {
+      refused = rental.waive(manager, cents)
+      expect refused.status() == 409 and refused.text_at("error") == "wrong_status"
+    }
+
+    moved = transfer(manager, "compact", "north", "south", 20, 21).text_at("id")
+    expect manager.post("/bookings/{moved}/waive", `{"cents":0}`).status() == 404
   })
 }
 

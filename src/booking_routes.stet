@@ -1,11 +1,12 @@
-// The routes by which a customer turns a quote into a booking, and looks after it.
+// The routes by which a customer turns a quote into a booking, and looks after it, and by which
+// a manager waives its extra charges.
 import error
 import format
 import json { Json }
 import server/http { Request, Response, SignedIn }
 import server/private_rows { Private }
 import server/verbs { Verbs }
-import ./access { Viewer }
+import ./access { Manager, Viewer }
 import ./billing { Bill }
 import ./dispatch
 import ./paging { Paging }
@@ -22,6 +23,7 @@ pub fn add_routes(edit router: http.Router<Text>) {
   router.write("POST /bookings/:id/confirm", confirm)
   router.write("POST /bookings/:id/change", change)
   router.write("POST /bookings/:id/cancel", cancel)
+  router.write("POST /bookings/:id/waive", waive)
 }
 
 pub data BookingView is Json {
@@ -129,6 +131,20 @@ fn cancel(caller: SignedIn<Text>, request: Request, id: Str) -> Response {
     viewer = access.writer_for(tx)
     _ = access.booking(state, viewer, id)
     dispatch.cancel(edit state.fleet, id, tx.now)
+    http.json_of(200, view(state, viewer, id))
+  })
+}
+
+data WaiverForm is Json { cents: Int }
+
+// This replaces any earlier waiver.
+fn waive(caller: Manager, request: Request, id: Str, form: WaiverForm) -> Response {
+  database.write(request, caller, (state, tx) => {
+    viewer = access.writer_for(tx)
+    (customer, booking) = access.booking(state, viewer, id)
+    bill = view(state, viewer, id).bill else fail dispatch.wrong_status()
+    error.check(0 <= form.cents <= bill.extra_charges(), "a waiver is from 0 to the extra charges")
+    state.bookings.put(id, Private(customer, Booking { ..booking, waived_cents: form.cents }))
     http.json_of(200, view(state, viewer, id))
   })
 }

@@ -30,6 +30,7 @@ fn set_up_customer(name: Str) -> Customer {
   _ = owner.post("/trips/{walk_in}/pickup", json.object().put("plate", plate).finish())
   _ = owner.post("/trips/{walk_in}/delay", `{"expected_at":"2027-03-02T09:00:00Z"}`)
   _ = owner.post("/trips/{walk_in}/return", `{"branch":"south"}`)
+  _ = owner.post("/bookings/{walk_in}/waive", `{"cents":0}`)
 
   // This one stays out, so that there's always a trip to delay or return.
   _ = post_vehicle(owner, "{plate}-2", "van", "north")
@@ -45,6 +46,7 @@ fn set_up_customer(name: Str) -> Customer {
     staff_only: [
       "PUT /branches/:code",
       "PUT /classes/:code",
+      "POST /bookings/:id/waive",
       "/members/*",
       "/vehicles/*",
       "/stock/*",

@@ -1,7 +1,7 @@
 // Helpers for the scenes about a rental that's on the road, and its bill.
 import json
 import server/scenarios { Reply, TestClient, move_clock }
-import ./scenes { Company, hour, itinerary_json, open_company, quote_json, sign_up }
+import ./scenes { Company, hour, open_company, sign_up }
 
 // That many hours after Ann's booked pickup.
 pub fn at(hours: Int) -> Moment { hour(10 + hours) }
@@ -42,6 +42,10 @@ pub fn Rental.show(self) -> Reply { @ann.get("/bookings/{@id}") }
 pub fn Rental.return_to(self, branch: Str, time: Moment) -> Reply {
   skip_to(time)
   @company.take_back(@id, branch)
+}
+
+pub fn Rental.waive(self, by: TestClient, cents: Int) -> Reply {
+  by.post("/bookings/{@id}/waive", json.object().put("cents", cents).finish())
 }
 
 // The rental, the three extra charges, what's waived and the total.

@@ -3,6 +3,7 @@ import server/private_rows { Private, Reader }
 import server/saved_state { Tx }
 import server/store
 import ./access
+import ./billing
 import ./fleet { Fleet, has_setback }
 import ./itinerary { Itinerary }
 import ./ledger
@@ -31,6 +32,7 @@ pub data Booking {
   quote: Text,
   price_cents: Int,
   rates: Rates? = none,  // those of the quote that it was held or last changed with
+  waived_cents: Int = 0,
 }
 
 pub data BookingIndexes { customer: store.Index<Text> }
@@ -95,7 +97,8 @@ pub State is saved_state.Stored {
       tx.keeps_rule("a quote is at its class's rates, for 15 minutes", at_list_price)
     proved require kept_list_price
 
-    price_was_quoted = bookings.all_changes(before.bookings, (id, was, _) => {
+    price_was_quoted = bookings.all_changes(before.bookings, (id, was, now) => {
+      if is_same_but_for_waiver(was, now) { return true }
       (was is none or was?.owner == tx.user_id)
         and uses_live_quote(before, after, id, reader, tx.now)
     })
@@ -103,6 +106,19 @@ pub State is saved_state.Stored {
     kept_price =
       tx.keeps_rule("only its customer sets a price, from a live quote", price_was_quoted)
     proved require kept_price
+
+    bills_stand = bookings.all_changes(before.bookings, (id, was, now) => {
+      keeps_bill(was, now, before.fleet.trips.get(id))
+    })
+
+    kept_bills = tx.keeps_rule("a bill changes only by a waiver of its extra charges", bills_stand)
+    proved require kept_bills
+
+    only_managers_waive = is_manager or bookings.all_changes(before.bookings, (_, was, now) => {
+      was is none or contents(was)?.waived_cents == contents(now)?.waived_cents
+    })
+
+    tx.guard_rule("only a manager waives a charge", only_managers_waive)
 
     plan_was_quoted = trips.all_changes(before.fleet.trips, (id, was, now) => {
       now?.kind != some(:booking)
@@ -197,6 +213,32 @@ pub fn uses_live_quote(before: State, after: State, id: Str, reader: Reader, now
     and not after.quotes.has((reader.owner, booking.quote))
 }
 
+// Reads anyone's booking, so it's only for the rules.
+fn contents(row: Private<Booking>?) -> Booking? {
+  stored = try row
+  stored.read(private_rows.read_as(stored.owner))
+}
+
+fn is_same_but_for_waiver(before: Private<Booking>?, after: Private<Booking>?) -> Bool {
+  before?.owner == after?.owner
+    and contents(before) is some(was)
+    and contents(after) is some(booking)
+    and booking == Booking { ..was, waived_cents: booking.waived_cents }
+}
+
+// Nothing is waived before the return, and nothing else changes after it. That the trip doesn't
+// either is left to `may_follow`.
+fn keeps_bill(before: Private<Booking>?, after: Private<Booking>?, trip: Trip?) -> Bool {
+  booking = contents(after) else return false
+  if trip is some(made) and billing.bill(booking, made) is some(bill) {
+    is_same_but_for_waiver(before, after)
+      and booking.waived_cents >= 0
+      and bill.total_cents >= booking.price_cents
+  } else {
+    booking.waived_cents == 0
+  }
+}
+
 // A hold gets 15 minutes and never any more. Nothing runs out before its time, or anyone could end
 // a booking that way. A trip keeps its kind, since that decides which rules apply to it.
 fn may_follow(before: Trip?, after: Trip?, now: Moment) -> Bool {
@@ -220,8 +262,8 @@ fn may_follow(before: Trip?, after: Trip?, now: Moment) -> Bool {
 // A change can leave the itinerary as it was, so it's known by the booking's new quote.
 fn keeps_promise_order(before: State, after: State) -> Bool {
   var quoted = Set<Text>()
-  _ = after.bookings.all_changes(before.bookings, (id, _, _) => {
-    quoted.add(id)
+  _ = after.bookings.all_changes(before.bookings, (id, was, now) => {
+    if not is_same_but_for_waiver(was, now) { quoted.add(id) }
     true
   })
 

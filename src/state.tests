@@ -2,7 +2,7 @@
 // would notice if a rule were weakened or removed.
 import ./fleet { Branch, Vehicle }
 import ./small_fleet { hour, ranked }
-import ./trip { Outing, Stage }
+import ./trip { Outing, Return, Stage }
 
 // North's one van is on hold for Ann, who also has a quote for 9,000.
 fn sample_state() -> State {
@@ -345,4 +345,60 @@ test "a new or changed trip is promised last, and no other moves" {
     reprice(edit state, "ann", 9_000)
     _ = state.fleet.trips.update("t", trip => trip.promise = 0)
   }) == rule
+}
+
+const billed = Booking {
+  quote: "used",
+  price_cents: 5_000,
+  rates: Rates { daily_cents: 9, one_way_cents: 7 },
+}
+
+// Ann's van came back on time, but to the wrong branch, which cost her 7 cents.
+fn billed_state() -> State {
+  var state = sample_state()
+  set_stage(edit state, :returned(Return { plate: "V-1", branch: "north", at: hour(5) }))
+  state.bookings.put("t", Private("ann", billed))
+  state
+}
+
+fn waive(edit state: State, waived_cents: Int) {
+  state.bookings.put("t", Private("ann", Booking { ..billed, waived_cents }))
+}
+
+test "a bill changes only by a waiver of its extra charges" {
+  rule = "a bill changes only by a waiver of its extra charges"
+  var state = billed_state()
+  for (cents, expected) in [(-1, rule), (0, ""), (7, ""), (8, rule)] {
+    expect refusal_from(state, hour(0), "max", 2, next => waive(edit next, cents)) == expected
+  }
+
+  expect refusal_from(state, hour(0), "ann", 0, next => {
+    next.bookings.put("t", Private("ann", Booking { quote: "q", price_cents: 9_000 }))
+    next.quotes.remove(("ann", "q"))
+  }) == rule
+
+  sooner = Stage.returned(Return { plate: "V-1", branch: "north", at: hour(4) })
+  expect refusal_from(state, hour(0), "max", 2, next => set_stage(edit next, sooner))
+    == "a trip's stages come in order"
+
+  set_stage(edit state, :confirmed)
+  expect refusal_from(state, hour(0), "max", 2, next => waive(edit next, 1)) == rule
+}
+
+test "only a manager waives a charge, and a waiver changes nothing else" {
+  state = billed_state()
+  for (user, role) in [("ann", 0), ("al", 1)] {
+    expect refusal_from(state, hour(0), user, role, next => waive(edit next, 1))
+      == "only a manager waives a charge"
+  }
+
+  waived = Booking { ..billed, waived_cents: 1 }
+  row = each(
+    Private("bo", waived),
+    Private("ann", Booking { ..waived, price_cents: 1 }),
+    Private("ann", Booking { ..waived, rates: ranked(2).rates }),
+  )
+
+  expect refusal_from(state, hour(0), "max", 2, next => next.bookings.put("t", row))
+    == "only its customer sets a price, from a live quote"
 }
