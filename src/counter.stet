@@ -41,7 +41,7 @@ fn check_early_pickup(fleet: Fleet, trip: Trip, now: Moment) {
   if not planner.fits(fleet, trip, earlier, now) { fail no_vehicle() }
 }
 
-fn picked_up(fleet: Fleet, id: Str) -> (Trip, Outing) {
+pub fn picked_up(fleet: Fleet, id: Str) -> (Trip, Outing) {
   trip = error.found(fleet.trips.get(id))
   :picked_up(outing) = trip.stage else fail wrong_status()
   (trip, outing)

@@ -4,6 +4,7 @@ import error
 import random
 import ./counter
 import ./dispatch
+import ./extension
 import ./fleet { Fleet }
 import ./itinerary { Itinerary }
 import ./planner
@@ -21,7 +22,8 @@ type World {
   rng: random.Rng,
   branches: List<Text> = ["a", "b", "c"],
   made: Int = 0,
-  promises: List<Text> = [],  // the trip of each request that `ask` had accepted, in order
+  promises: List<Text> = [],          // the trip of each request that `ask` had accepted, in order
+  delays: Map<Text, Moment> = Map(),  // the last time that an agent recorded for each trip
 }
 
 // ---- The model
@@ -345,10 +347,54 @@ fn World.ask(edit self, itinerary: Itinerary) {
   @check_nobody_lost(before.filter((other, _) => other != id))
 }
 
+fn World.delay(edit self, id: Str, due: Moment) {
+  counter.delay(edit @fleet, id, due, @now)
+  @delays[id] = due
+}
+
+fn expected_at(trip: Trip, time: Moment) -> Trip {
+  :picked_up(outing) = trip.stage else panic("it isn't out")
+  Trip { ..trip, stage: :picked_up(Outing { ..outing, due: time, expected: time }) }
+}
+
+type Answer = accepted | too_late | no_room | only_room_by_delay
+
+// An extension is accepted exactly when it's in time and has room, both as things are and as they
+// would be with no delay. It hurts nobody, and if it's refused it changes nothing.
+fn World.ask_to_extend(edit self, id: Str) -> Answer {
+  (before, now) = (@trips(), @now)
+  booked = before[id].itinerary
+  to = if @rng.below(3) == 0 { @any_branch() } else { copy booked.to }
+  ends = max(booked.ends, now + tick * (1 + @rng.below(40)))
+  asked = Trip { ..before[id], itinerary: Itinerary { ..booked, to, ends } }
+  wanted = expected_at(asked, max(ends, @delays.get(id) else ends))
+
+  var undelayed = copy self
+  undelayed.fleet.trips.put(id, expected_at(before[id], booked.ends))
+  answer: Answer = if now - booked.ends > 30m {
+    :too_late
+  } else if not @has_room(id, wanted) {
+    :no_room
+  } else if not undelayed.has_room(id, expected_at(asked, ends)) {
+    :only_room_by_delay
+  } else {
+    :accepted
+  }
+
+  expect worked(() => extension.extend(edit @fleet, id, asked.itinerary, now))
+    == (answer is :accepted)
+  after = @trips()
+  expect if answer is :accepted { after[id] == wanted } else { after == before }
+  @check_nobody_lost(before)
+  (queue_before, queue_after) = (@stocks(before, true), @stocks(after, true))
+  expect every i in 0..queue_after.size { queue_after[i] >= min(0, queue_before[i]) }
+  answer
+}
+
 fn World.step(edit self) {
   now = @now
   before = @trips()
-  match @rng.below(21) {
+  match @rng.below(22) {
     0..=8 => @ask(@any_itinerary())
     9..=11 => {
       (id, trip) =
@@ -358,7 +404,7 @@ fn World.step(edit self) {
     }
     12 => {
       (id, _) = @any_trip(trip => trip.stage is :picked_up(_)) else return
-      counter.delay(edit @fleet, id, now + tick * (1 + @rng.below(40)), now)
+      @delay(id, now + tick * (1 + @rng.below(40)))
     }
     13 => {
       (id, _) = @any_trip(trip => trip.stage is :picked_up(_)) else return
@@ -388,6 +434,10 @@ fn World.step(edit self) {
       (id, trip) = @any_trip(trip => trip.stage is :held(_)) else return
       expect worked(() => dispatch.confirm(edit @fleet, id, now)) == (trip.assigned is not none)
       @check_nobody_lost(before)
+    }
+    19 => {
+      (id, _) = @any_trip(trip => trip.stage is :picked_up(_) and trip.kind is :booking) else return
+      _ = @ask_to_extend(id)
     }
     else => for _ in 0..=@rng.below(4) {
       @now += tick
@@ -501,7 +551,7 @@ fn delayed_schedule(seed: Int, vehicles: [Text], has_transfers: Bool) -> World {
 
   for id in world.fleet.vehicles.all().keys() {
     due = hour(2) + tick * world.rng.below(48)
-    counter.delay(edit world.fleet, id, due, now)
+    world.delay(id, due)
   }
 
   world.check()
@@ -510,7 +560,7 @@ fn delayed_schedule(seed: Int, vehicles: [Text], has_transfers: Bool) -> World {
 
 fn World.withdraw_delay(edit self, id: Str) {
   before = @trips()
-  counter.delay(edit @fleet, id, hour(1), hour(0))
+  @delay(id, hour(1))
   @check()
   @check_nobody_lost(before)
 }
@@ -533,6 +583,28 @@ test "a schedule of several classes agrees with the model as its delays are with
     world.rng.shuffle(edit ids)
     for id in ids { world.withdraw_delay(id) }
     world.play_out()
+  }
+}
+
+test "extensions in a delayed schedule agree with the model, and a delay earns them nothing" {
+  set_time_limit(5m)
+  var answers = List<Answer>()
+  for seed in 0..100 {
+    var world = delayed_schedule(seed, ["compact", "compact", "sedan", "van"], has_transfers: true)
+    ids = world.fleet.vehicles.all().keys()
+    for id in ids + ids {
+      answers.push(world.ask_to_extend(id))
+      world.check()
+
+      // After an extension, this leaves the vehicle expected before its booked return.
+      if world.rng.below(3) == 0 { world.withdraw_delay(id) }
+    }
+
+    world.play_out()
+  }
+
+  for answer in [Answer.accepted, :no_room, :only_room_by_delay] {
+    expect answers.count(given => given == answer) > 40
   }
 }
 

@@ -84,6 +84,12 @@ pub fn Outing.overdue(self, now: Moment) -> Outing {
   Outing { ..self, expected: now + max(now - @due, shortest_assumed_delay) }
 }
 
+// A later time that an agent recorded still stands, but one that was only assumed doesn't.
+pub fn Outing.extended_to(self, ends: Moment) -> Outing {
+  due = max(@due, ends)
+  Outing { ..self, due, expected: due }
+}
+
 // The stock that's `promised` leaves out flagged trips, and is never below zero. The stock that's
 // `wanted` also takes off the vehicles that flagged bookings are waiting for, so that nobody gets
 // ahead of them.
