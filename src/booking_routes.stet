@@ -9,7 +9,10 @@ import server/verbs { Verbs }
 import ./access { Manager, Viewer }
 import ./billing { Bill }
 import ./dispatch
+import ./extension
+import ./itinerary { Itinerary }
 import ./paging { Paging }
+import ./pricing { Rates }
 import ./state { Booking, database, Quote, State, uses_live_quote }
 import ./trip_view { TripView }
 
@@ -22,6 +25,7 @@ pub fn add_routes(edit router: http.Router<Text>) {
   router.write("POST /bookings", hold)
   router.write("POST /bookings/:id/confirm", confirm)
   router.write("POST /bookings/:id/change", change)
+  router.write("POST /bookings/:id/extend", extend)
   router.write("POST /bookings/:id/cancel", cancel)
   router.write("POST /bookings/:id/waive", waive)
 }
@@ -69,10 +73,17 @@ fn show(caller: SignedIn<Text>, request: Request, id: Str) -> BookingView {
 
 data QuoteForm is Json { quote: Text where it.size <= 100 }
 
-// A quote can be used once. The job that deletes an expired one may run late.
-fn use_quote(edit state: State, viewer: Viewer, id: Str, now: Moment) -> Quote {
+// A quote can be used once, for what it was made for. The job that deletes an expired one may run
+// late.
+fn use_quote(
+  edit state: State,
+  viewer: Viewer,
+  id: Str,
+  now: Moment,
+  extends: Text? = none,
+) -> Quote {
   quote = access.quote(state, viewer, id)
-  if now >= quote.expires { fail error.not_found() }
+  if now >= quote.expires or quote.extends != extends { fail error.not_found() }
   state.quotes.remove((viewer.id(), id))
   quote
 }
@@ -119,6 +130,28 @@ fn change(caller: SignedIn<Text>, request: Request, id: Str, form: QuoteForm) ->
     access.check_is_own_booking(state, viewer, id)
     quote = use_quote(edit state, viewer, form.quote, tx.now)
     dispatch.change(edit state.fleet, id, quote.itinerary, tx.now)
+    booking = Booking { quote: form.quote, price_cents: quote.price_cents, rates: quote.rates }
+    state.bookings.put(id, Private(tx.user_id, booking))
+    http.json_of(200, view(state, viewer, id))
+  })
+}
+
+// Returns what a booking's extension is priced from, or fails if the viewer can't extend it now.
+pub fn extension_terms(state: State, viewer: Viewer, id: Str, now: Moment) -> (Itinerary, Rates) {
+  access.check_is_own_booking(state, viewer, id)
+  (trip, _) = extension.extendable(state.fleet, id, now)
+  (_, booking) = access.booking(state, viewer, id)
+  rates =
+    booking.rates else fail error.conflict("it was booked before rates were kept", code: "no_rates")
+  (trip.itinerary, rates)
+}
+
+fn extend(caller: SignedIn<Text>, request: Request, id: Str, form: QuoteForm) -> Response {
+  database.write(request, caller, (state, tx) => {
+    viewer = access.writer_for(tx)
+    _ = extension_terms(state, viewer, id, tx.now)
+    quote = use_quote(edit state, viewer, form.quote, tx.now, extends: id)
+    extension.extend(edit state.fleet, id, quote.itinerary, tx.now)
     booking = Booking { quote: form.quote, price_cents: quote.price_cents, rates: quote.rates }
     state.bookings.put(id, Private(tx.user_id, booking))
     http.json_of(200, view(state, viewer, id))

@@ -32,10 +32,13 @@ fn set_up_customer(name: Str) -> Customer {
   _ = owner.post("/trips/{walk_in}/return", `{"branch":"south"}`)
   _ = owner.post("/bookings/{walk_in}/waive", `{"cents":0}`)
 
-  // This one stays out, so that there's always a trip to delay or return.
+  // This one stays out, so that there's always a trip to extend, delay or return.
   _ = post_vehicle(owner, "{plate}-2", "van", "north")
   on_the_road = book(customer, "van", "north", "north", 9, 12)
   _ = owner.post("/trips/{on_the_road}/pickup", json.object().put("plate", "{plate}-2").finish())
+  later = `{"return_at":"2027-03-01T15:00:00Z","to":"north"}`
+  extension = quote_json(customer.post("/bookings/{on_the_road}/quote", later))
+  _ = customer.post("/bookings/{on_the_road}/extend", extension)
 
   _ = post_vehicle(owner, "T-{name.upper_ascii()}", "van", "south")
   moved = transfer(owner, "van", "south", "north", 30, 32).text_at("id")
@@ -103,6 +106,7 @@ test "a customer can't tell what another has booked, at what price, or what beca
 
     own_quote = quote_json(quote(bo, "compact", "north", "north", 10, 13))
     expect bo.post("/bookings/{id}/change", own_quote).status() == 404
+    expect bo.post("/bookings/{id}/extend", own_quote).status() == 404
     worlds.also_get(["/bookings?limit=1"])
   })
 }

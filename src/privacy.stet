@@ -6,8 +6,8 @@ import ./booking_routes { BookingView }
 import ./state { Booking, State }
 import ./trip { Trip }
 
-// What each route under /bookings/:id does first.
-pub type Ask = show | cancel | confirm_or_change
+// What each of a customer's routes under /bookings/:id does first.
+pub type Ask = show | cancel | confirm_change_or_extend
 
 type Outcome = shown(BookingView) | admitted | refused(error.Error)
 
@@ -16,7 +16,7 @@ fn outcome_of(state: State, viewer: Viewer, ask: Ask, id: Str) -> Outcome {
     match ask {
       :show => return :shown(booking_routes.view(state, viewer, id))
       :cancel => _ = access.booking(state, viewer, id)
-      :confirm_or_change => access.check_is_own_booking(state, viewer, id)
+      :confirm_change_or_extend => access.check_is_own_booking(state, viewer, id)
     }
   } catch refusal {
     return :refused(refusal)

@@ -1,7 +1,7 @@
 // Helpers for the scenes about a rental that's on the road, and its bill.
 import json
 import server/scenarios { Reply, TestClient, move_clock }
-import ./scenes { Company, hour, open_company, sign_up }
+import ./scenes { Company, hour, open_company, quote_json, sign_up }
 
 // That many hours after Ann's booked pickup.
 pub fn at(hours: Int) -> Moment { hour(10 + hours) }
@@ -38,6 +38,18 @@ pub fn on_the_road() -> Rental {
 }
 
 pub fn Rental.show(self) -> Reply { @ann.get("/bookings/{@id}") }
+
+pub fn extension_json(to: Str, time: Moment) -> Text {
+  json.object().put("return_at", "{time}").put("to", to).finish()
+}
+
+pub fn Rental.quote(self, to: Str, time: Moment) -> Reply {
+  @ann.post("/bookings/{@id}/quote", extension_json(to, time))
+}
+
+pub fn Rental.accept(self, quoted: Reply) -> Reply {
+  @ann.post("/bookings/{@id}/extend", quote_json(quoted))
+}
 
 pub fn Rental.return_to(self, branch: Str, time: Moment) -> Reply {
   skip_to(time)

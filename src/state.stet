@@ -15,7 +15,8 @@ pub data Quote {
   itinerary: Itinerary,
   price_cents: Int,
   expires: Moment,
-  rates: Rates? = none,  // what it was priced at, unless it was saved before rates were kept
+  rates: Rates? = none,   // what it was priced at, unless it was saved before rates were kept
+  extends: Text? = none,  // the booking that it's for, if it's for an extension
 }
 
 pub data QuoteIndexes { expires: store.Due }
@@ -90,7 +91,7 @@ pub State is saved_state.Stored {
     reader = private_rows.read_as(tx.user_id)
     at_list_price = quotes.all_changes(before.quotes, (_, _, now) => {
       stored = now else return true
-      stored.read(reader) is some(quote) and is_at_list_price(quote, before.fleet, tx.now)
+      stored.read(reader) is some(quote) and is_at_list_price(quote, before, tx.now)
     })
 
     kept_list_price =
@@ -149,10 +150,11 @@ pub State is saved_state.Stored {
     kept_order = tx.keeps_rule("a trip's stages come in order", in_order)
     proved require kept_order
 
+    extended = requoted(before, after).filter(id => is_out(before, id))
     only_staff = tx.role >= access.agent_role
       or trips.all_changes(
         before.fleet.trips,
-        (_, was, now) => is_same_at_counter(was, now, tx.now),
+        (id, was, now) => is_same_at_counter(was, now, extended.has(id), tx.now),
       )
     tx.guard_rule("only staff record a pickup, a delay or a return", only_staff)
 
@@ -180,6 +182,15 @@ pub State is saved_state.Stored {
     kept_vehicles = tx.keeps_rule("only a setback takes someone's vehicle", has_own_vehicle)
     proved require kept_vehicles
 
+    // `has_setback` can't tell an extension's later return from a delay.
+    extends_fairly = bookings.all_changes(before.bookings, (id, _, _) => not is_out(before, id))
+      or takes_no_vehicle(before.fleet, after.fleet)
+    kept_fair = tx.keeps_rule("an extension takes nobody's vehicle", extends_fairly)
+    proved require kept_fair
+
+    waits_its_turn = extended.all(id => keeps_queue(before.fleet, after.fleet, id, tx.now))
+    tx.guard_rule("an extension gets ahead of no flagged booking", waits_its_turn)
+
     in_promise_order = keeps_promise_order(before, after)
     tx.guard_rule("a new or changed trip is promised last, and no other moves", in_promise_order)
 
@@ -191,16 +202,24 @@ pub State is saved_state.Stored {
   }
 }
 
-fn is_at_list_price(quote: Quote, fleet: Fleet, now: Moment) -> Bool {
+// An extension is at the rates that its booking kept.
+fn is_at_list_price(quote: Quote, state: State, now: Moment) -> Bool {
   Itinerary { class, from, to, starts, ends } = quote.itinerary
-  rates = fleet.classes.get(class)?.rates else return false
+  listed = if quote.extends is some(id) {
+    contents(state.bookings.get(id))?.rates
+  } else {
+    state.fleet.classes.get(class)?.rates
+  }
+
+  rates = listed else return false
   quote.rates == rates
     and quote.price_cents == pricing.price(rates, ends - starts, from != to)
     and quote.expires <= now + 15m
 }
 
 // The booking is the reader's, and has the price, the rates and the itinerary of one live quote of
-// theirs, which this change uses up.
+// theirs, which this change uses up. It's a quote to extend this booking just if its vehicle is
+// out.
 pub fn uses_live_quote(before: State, after: State, id: Str, reader: Reader, now: Moment) -> Bool {
   after.bookings.get(id) is some(stored)
     and stored.read(reader) is some(booking)
@@ -209,6 +228,7 @@ pub fn uses_live_quote(before: State, after: State, id: Str, reader: Reader, now
     and booking.price_cents == quote.price_cents
     and booking.rates == quote.rates
     and after.fleet.trips.get(id)?.itinerary == quote.itinerary
+    and (if is_out(before, id) { quote.extends == id } else { quote.extends is none })
     and now < quote.expires
     and not after.quotes.has((reader.owner, booking.quote))
 }
@@ -259,14 +279,21 @@ fn may_follow(before: Trip?, after: Trip?, now: Moment) -> Bool {
   }
 }
 
-// A change can leave the itinerary as it was, so it's known by the booking's new quote.
-fn keeps_promise_order(before: State, after: State) -> Bool {
+// The bookings that were held, changed or extended. A change or an extension can leave the
+// itinerary as it was, so it's known by the booking's new quote.
+fn requoted(before: State, after: State) -> Set<Text> {
   var quoted = Set<Text>()
   _ = after.bookings.all_changes(before.bookings, (id, was, now) => {
     if not is_same_but_for_waiver(was, now) { quoted.add(id) }
     true
   })
 
+  quoted
+}
+
+// An extension isn't a new promise.
+fn keeps_promise_order(before: State, after: State) -> Bool {
+  quoted = requoted(before, after).filter(id => not is_out(before, id))
   after.fleet.last_promise >= before.fleet.last_promise
     and quoted.all(id => is_promised_last(before.fleet, after.fleet, id))
     and after.fleet.trips.all_changes(before.fleet.trips, (id, was, now) => {
@@ -283,9 +310,15 @@ fn plate_out(trip: Trip?) -> Text? {
   if trip?.stage is some(:picked_up(outing)) { outing.plate } else { none }
 }
 
-// A vehicle that's overdue is expected later without anyone's word.
-fn is_same_at_counter(before: Trip?, after: Trip?, now: Moment) -> Bool {
+fn is_out(state: State, id: Str) -> Bool { plate_out(state.fleet.trips.get(id)) is not none }
+
+// A vehicle that's overdue or extended is expected later without an agent's word.
+fn is_same_at_counter(before: Trip?, after: Trip?, is_extended: Bool, now: Moment) -> Bool {
   some(:picked_up(was)) = before?.stage else return plate_out(after) is none
+  if is_extended {
+    return after is some(trip) and trip.stage == :picked_up(was.extended_to(trip.itinerary.ends))
+  }
+
   after?.stage == before?.stage
     or (now >= was.expected and after?.stage == some(:picked_up(was.overdue(now))))
 }
@@ -318,6 +351,17 @@ fn has_no_shortage(before: Fleet, after: Fleet, now: Moment) -> Bool {
   })
 
   pools.all(pool => after.timeline(pool, :promised, now).shortage() is none)
+}
+
+// Counting flagged bookings too, no stock that this trip was in has become short, or any shorter.
+fn keeps_queue(before: Fleet, after: Fleet, id: Str, now: Moment) -> Bool {
+  trip = before.trips.get(id) else return false
+  Set.of(trip.pools()).all(pool => {
+    (had, has) = (before.timeline(pool, :wanted, now), after.timeline(pool, :wanted, now))
+    (had.levels + has.levels).all(level => {
+      has.lowest(level.from, level.from) >= min(0, had.lowest(level.from, level.from))
+    })
+  })
 }
 
 fn has_no_downgrade(before: Fleet, after: Fleet) -> Bool {

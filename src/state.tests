@@ -1,7 +1,9 @@
 // These tests break each rule in `State.rules` on purpose. The routes never do, so nothing else
 // would notice if a rule were weakened or removed.
+import error
+import ./booking_routes
 import ./fleet { Branch, Vehicle }
-import ./small_fleet { hour, ranked }
+import ./small_fleet { hour, plan, ranked }
 import ./trip { Outing, Return, Stage }
 
 // North's one van is on hold for Ann, who also has a quote for 9,000.
@@ -401,4 +403,77 @@ test "only a manager waives a charge, and a waiver changes nothing else" {
 
   expect refusal_from(state, hour(0), "max", 2, next => next.bookings.put("t", row))
     == "only its customer sets a price, from a live quote"
+}
+
+// Ann's van is out until 5, and she has a quote to keep it until 9. Another trip needs it at 7.
+fn road_state(other_has: Text?) -> State {
+  var state = sample_state()
+  hand_over(edit state, "t")
+  state.bookings.put("t", Private("ann", billed))
+  state.quotes.put(("ann", "q"), Private("ann", extension_quote()))
+  itinerary = plan("van", "south", "south", 7, 8)
+  state.fleet.trips.put("other", Trip { ..sample_trip(:confirmed), itinerary, assigned: other_has })
+  state
+}
+
+fn extension_quote() -> Quote {
+  itinerary = plan("van", "north", "south", 1, 9)
+  Quote { ..list_quote(), itinerary, price_cents: 16, rates: billed.rates, extends: "t" }
+}
+
+fn extend(edit state: State, due: Moment = hour(9)) {
+  stage = Stage.picked_up(Outing { plate: "V-1", due, expected: due })
+  state.fleet.trips.put("t", Trip { ..sample_trip(stage), itinerary: extension_quote().itinerary })
+  state.bookings.put("t", Private("ann", Booking { ..billed, quote: "q", price_cents: 16 }))
+  state.quotes.remove(("ann", "q"))
+}
+
+test "an extension takes no vehicle that anyone has or is waiting for" {
+  expect refusal_from(road_state("van"), hour(0), "ann", 0, next => {
+    extend(edit next)
+    _ = next.fleet.trips.update("other", trip => trip.assigned = none)
+  }) == "an extension takes nobody's vehicle"
+
+  expect refusal_from(road_state(none), hour(0), "ann", 0, next => extend(edit next))
+    == "an extension gets ahead of no flagged booking"
+}
+
+test "an extension needs its own booking's quote, and records no delay" {
+  rule = "only its customer sets a price, from a live quote"
+  var state = road_state(none)
+  state.fleet.trips.remove("other")
+  expect refusal_from(state, hour(0), "ann", 0, next => extend(edit next)) == ""
+  expect refusal_from(state, hour(0), "ann", 0, next => extend(edit next, hour(10)))
+    == "only staff record a pickup, a delay or a return"
+
+  extends: Text? = each(none, "u")
+  state.quotes.put(("ann", "q"), Private("ann", Quote { ..extension_quote(), extends }))
+  expect refusal_from(state, hour(0), "ann", 0, next => extend(edit next)) == rule
+
+  state = sample_state()
+  state.quotes.put(("ann", "q"), Private("ann", Quote { ..sample_quote(9_000), extends: "t" }))
+  expect refusal_from(state, hour(0), "ann", 0, next => reprice(edit next, "ann", 9_000)) == rule
+}
+
+test "an extension is quoted at its booking's rates" {
+  (quote, expected) = each(
+    (extension_quote(), ""),
+    (Quote { ..list_quote(), extends: "t" }, "a quote is at its class's rates, for 15 minutes"),
+  )
+
+  expect refusal_from(road_state(none), hour(0), "ann", 0, next => {
+    next.quotes.put(("ann", "new"), Private("ann", quote))
+  }) == expected
+}
+
+// No route makes such a booking any more, so a scene can't test this.
+test "a booking that has no rates can't be extended" {
+  var state = sample_state()
+  hand_over(edit state, "t")
+  ann = access.writer_for(saved_state.fake_tx("ann", hour(1)))
+  expect booking_routes.extension_terms(state, ann, "t", hour(1)) fails error.Error {
+    status: 409,
+    code: "no_rates",
+    ..,
+  }
 }

@@ -1,0 +1,126 @@
+import server/scenarios { Reply }
+import ./rentals { at, book_at, booked, lines, on_the_road, Rental, set_rates, skip_to }
+import ./scenes { quote, quote_json, sign_up, with_server }
+
+with scenarios
+
+fn refusal(reply: Reply) -> Text { "{reply.status()} {reply.text_at("error")}" }
+
+fn Rental.expect_extension(self, to: Str, time: Moment, price_cents: Int) {
+  quoted = @quote(to, time)
+  expect quoted.status() == 201 and quoted.json_at("available") == "true"
+  expect quoted.int_at("price_cents") == price_cents
+
+  booking = @accept(quoted)
+  expect booking.status() == 200 and booking.int_at("price_cents") == price_cents
+  expect booking.text_at("to") == to and booking.text_at("return_at") == "{time}"
+}
+
+fn Rental.expect_no_room(self, to: Str, time: Moment) {
+  (before, quoted) = (@show().body, @quote(to, time))
+  expect quoted.json_at("available") == "false"
+  expect refusal(@accept(quoted)) == "409 no_vehicle"
+  expect @show().body == before
+}
+
+// The class that a trip will get, or "flagged".
+fn Rental.class_of(self, id: Str) -> Text {
+  trip = @company.agent.get("/trips/{id}")
+  if trip.json_at("flagged") == "true" { "flagged" } else { trip.text_at("assigned_class") }
+}
+
+fn Rental.expect_compact_from(self, branch: Str, time: Moment) {
+  expect @company.stock(branch, "compact") == [0, 1]
+  expect @company.agent.get("/stock/{branch}/compact").text_at("levels.1.from") == "{time}"
+}
+
+test "a rental is extended twice at the rates that it kept, and an early return refunds nothing" {
+  with_server(() => {
+    rental = on_the_road()
+    set_rates(rental.company, "compact", 1, 7_000, 3_000)
+    rental.expect_extension("north", at(30), 8_000)
+    rental.expect_compact_from("north", at(31))
+
+    rental.expect_extension("south", at(30), 10_500)
+    rental.expect_compact_from("south", at(31))
+    expect rental.company.stock("north", "compact") == [0]
+    expect lines(rental.return_to("south", at(20))) == [10_500, 0, 0, 0, 0, 10_500]
+  })
+}
+
+test "an extension can't have the next customer's vehicle, even if they could be upgraded" {
+  with_server(() => {
+    rental = on_the_road()
+    bob = book_at(sign_up("bob"), "compact", "north", 30, 50)
+    if each(false, true) { rental.company.add_vehicle("V-1", "van", "north") }
+    rental.expect_no_room("north", at(29) + 1s)
+    rental.expect_no_room("south", at(4))
+    expect rental.class_of(bob) == "compact"
+
+    rental.expect_extension("north", at(29), 8_000)
+    expect rental.class_of(bob) == "compact"
+  })
+}
+
+test "a delay earns nothing, and outlasts a shorter extension" {
+  with_server(() => {
+    rental = on_the_road()
+    bob = book_at(sign_up("bob"), "compact", "north", 30, 50)
+    expect rental.company.delay(rental.id, 10 + 60).status() == 200
+    expect rental.class_of(bob) == "flagged"
+    rental.expect_no_room("north", at(55))
+    rental.expect_no_room("south", at(20))
+
+    rental.expect_extension("north", at(20), 4_000)
+    expect rental.show().text_at("expected_at") == "{at(60)}"
+    expect rental.class_of(bob) == "flagged"
+  })
+}
+
+test "an upgraded customer needs room in the class that they drive, and pays for the booked one" {
+  with_server(() => {
+    rental = booked()
+    company = rental.company
+    company.add_vehicle("V-1", "van", "north")
+    expect company.manager.delete("/vehicles/C-1").status() == 204
+    expect company.pick_up(rental.id, "V-1").status() == 200
+    company.add_vehicle("C-2", "compact", "north")
+    _ = book_at(sign_up("bob"), "van", "north", 40, 50)
+
+    rental.expect_no_room("north", at(45))
+    rental.expect_extension("north", at(30), 8_000)
+    expect lines(rental.return_to("north", at(30))) == [8_000, 0, 0, 0, 0, 8_000]
+  })
+}
+
+test "a vehicle that now goes to another branch is offered to those who are waiting there" {
+  with_server(() => {
+    rental = on_the_road()
+    rental.company.add_vehicle("C-2", "compact", "south")
+    bob = book_at(sign_up("bob"), "compact", "south", 30, 50)
+    expect rental.company.manager.delete("/vehicles/C-2").status() == 204
+    expect rental.class_of(bob) == "flagged"
+
+    rental.expect_extension("south", at(4), 6_500)
+    expect rental.class_of(bob) == "compact"
+    rental.expect_no_room("north", at(4))
+  })
+}
+
+test "an extension's quote is for nothing else, and is used once" {
+  with_server(() => {
+    rental = on_the_road()
+    (short, long) = (rental.quote("north", at(30)), rental.quote("north", at(50)))
+    for quoted in [short, long] {
+      expect rental.ann.post("/bookings", quote_json(quoted)).status() == 404
+    }
+
+    expect rental.accept(quote(rental.ann, "compact", "north", "north", 10, 40)).status() == 404
+    expect rental.accept(long).int_at("price_cents") == 12_000
+    expect refusal(rental.accept(short)) == "400 bad_time"
+    expect rental.accept(long).status() == 404
+
+    skip_to(at(50) + 30m + 1s)
+    expect refusal(rental.quote("north", at(60))) == "409 overdue"
+  })
+}
