@@ -44,6 +44,8 @@ pub fn has_room(fleet: Fleet, id: Str, itinerary: Itinerary, now: Moment) -> Boo
 
   as_booked = on_time(trip, outing.plate)
   var undelayed = copy fleet
+
+  // allow(lost-edit): This only asks what would fit.
   undelayed.trips.put(id, as_booked)
   planner.fits(undelayed, as_booked, on_time(wanted, outing.plate), now)
 }

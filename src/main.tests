@@ -11,6 +11,8 @@ import ./scenes {
 
 with scenarios
 
+const later_return = `{"return_at":"2027-03-01T15:00:00Z","to":"north"}`
+
 fn set_up_customer(name: Str) -> Customer {
   (customer, spare, owner) = (sign_up(name), sign_in_as(name), sign_in_as("owner"))
   _ = owner.put("/branches/north", `{"name":"North"}`)
@@ -36,8 +38,7 @@ fn set_up_customer(name: Str) -> Customer {
   _ = post_vehicle(owner, "{plate}-2", "van", "north")
   on_the_road = book(customer, "van", "north", "north", 9, 12)
   _ = owner.post("/trips/{on_the_road}/pickup", json.object().put("plate", "{plate}-2").finish())
-  later = `{"return_at":"2027-03-01T15:00:00Z","to":"north"}`
-  extension = quote_json(customer.post("/bookings/{on_the_road}/quote", later))
+  extension = quote_json(customer.post("/bookings/{on_the_road}/quote", later_return))
   _ = customer.post("/bookings/{on_the_road}/extend", extension)
 
   _ = post_vehicle(owner, "T-{name.upper_ascii()}", "van", "south")
@@ -107,6 +108,7 @@ test "a customer can't tell what another has booked, at what price, or what beca
     own_quote = quote_json(quote(bo, "compact", "north", "north", 10, 13))
     expect bo.post("/bookings/{id}/change", own_quote).status() == 404
     expect bo.post("/bookings/{id}/extend", own_quote).status() == 404
+    expect bo.post("/bookings/{id}/quote", later_return).status() == 404
     worlds.also_get(["/bookings?limit=1"])
   })
 }
