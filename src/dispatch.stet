@@ -93,6 +93,7 @@ pub fn can_hold(fleet: Fleet, itinerary: Itinerary, now: Moment) -> Bool {
 pub fn hold(edit fleet: Fleet, id: Str, itinerary: Itinerary, now: Moment) {
   claim if succeeds { keeps_promises(old fleet, fleet, now) }
   claim if succeeds { ledger.sets_itinerary(old fleet, fleet, id, itinerary) }
+  claim if succeeds { (old fleet).trips.row(id) is none }
 
   if fleet.trips.has(id) { panic("a new trip has a new id") }
   if not can_hold(fleet, itinerary, now) { fail no_vehicle() }
@@ -121,6 +122,7 @@ pub fn confirm(edit fleet: Fleet, id: Str, now: Moment) {
 pub fn change(edit fleet: Fleet, id: Str, itinerary: Itinerary, now: Moment) {
   claim if succeeds { keeps_promises(old fleet, fleet, now) }
   claim if succeeds { ledger.sets_itinerary(old fleet, fleet, id, itinerary) }
+  claim if succeeds { (old fleet).trips.row(id)?.stage is some(:held(_) | :confirmed) }
 
   trip = upcoming(fleet, id, now)
   stage = if trip.stage is :held(until) {

@@ -54,6 +54,11 @@ pub fn extend(edit fleet: Fleet, id: Str, itinerary: Itinerary, now: Moment) {
   claim if succeeds { keeps_promises(old fleet, fleet, now) }
   claim if succeeds { ledger.sets_itinerary(old fleet, fleet, id, itinerary) }
   claim if succeeds { ledger.takes_no_vehicle(old fleet, fleet) }
+  claim if succeeds {
+    (old fleet).trips.row(id) is some(was)
+      and was.stage is :picked_up(out)
+      and ledger.saves_trip(old fleet, fleet, id, extended(was, out, itinerary))
+  }
 
   (trip, outing) = extendable(fleet, id, now)
   if itinerary != with_return(trip.itinerary, itinerary.to, itinerary.ends, now) {
