@@ -4,7 +4,7 @@ import exec
 import tasks
 import web
 import ./served {
-  add_class, add_vehicle, book, Booking, client, Login, open_company, owner, record, start,
+  add_class, add_vehicle, book, Booking, client, extend, Login, open_company, owner, record, start,
 }
 
 const days = 1_000
@@ -49,6 +49,12 @@ fn main() {
   for id in out.reversed() { record(staff, id, "delay", "expected_at", late) }
   record(staff, out[2], "return", "branch", "north")
   check_tally(staff, ids, [2 * days, 0, 0, days])
+
+  // A late compact can be extended only until the first of those bookings wants it.
+  if extend(staff, out[0], "north", now + 24h) or not extend(staff, out[0], "north", now + 23h) {
+    panic("an extension got the wrong answer")
+  }
+
   for id in out[..2] { record(staff, id, "delay", "expected_at", on_time) }
 
   // One compact is late. Other classes are spare, but each trip is counted on by the next.

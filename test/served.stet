@@ -7,6 +7,7 @@ import web
 pub data Login is Json { name: Text, password: Text }
 data Joined is Json { token: Text }
 data Row is Json { id: Text }
+data Quoted is Json { id: Text, available: Bool }
 pub data Booking is Json { flagged: Bool, assigned_class: Text?, price_cents: Int }
 
 pub const owner = Login { name: "owner", password: "a long password" }
@@ -71,6 +72,17 @@ pub fn book(
   quote = customer.post_json<Row>("/quotes", wanted).id
   id = customer.post_json<Row>("/bookings", json.object().put("quote", quote).finish()).id
   customer.post_json<Row>("/bookings/{id}/confirm", json.object().finish()).id
+}
+
+// Returns whether there was room.
+pub fn extend(customer: web.Client, id: Str, to: Str, ends: Moment) -> Bool {
+  wanted = json.object().put("to", to).put("return_at", "{ends}").finish()
+  quote = customer.post_json<Quoted>("/bookings/{id}/quote", wanted)
+  if quote.available {
+    _ = customer.post("/bookings/{id}/extend", :json(json.object().put("quote", quote.id).finish()))
+  }
+
+  quote.available
 }
 
 pub fn record(staff: web.Client, id: Str, action: Str, field: Str, value: Str) {
