@@ -1,7 +1,12 @@
 # Notes
 
 ## Open questions
-None.
+- Can a delay earn an extension by moving someone to another class? Today it can. The ticket tests
+  for room "with everyone else as they are now", and a flagged booking waits only for the class that
+  it booked. So a customer whom the delay upgraded isn't in the extension's way, and nor is one who
+  had that vehicle as an upgrade and is now flagged, or a transfer that's now flagged.
+- Should accepting an extension whose return has just passed get 400 `bad_time`? Today it gets 404,
+  since its quote, like any other, expires at its return time if that's under 15 minutes away.
 
 ## Rules that must always hold
 1. No branch promises a vehicle that it won't have. A hold, change or transfer that would take any
@@ -77,14 +82,12 @@ None.
   price alone and can't be extended.
 - An extension needs room in the class being driven, as a change does, and nobody is upgraded or
   flagged to make it. It also needs room as though no delay had been recorded or assumed for it,
-  with everyone else as they are now. So a customer whom the delay upgraded isn't in its way.
+  with everyone else as they are now.
 - An extended vehicle is expected at its new return, or at a later time that an agent last recorded.
   A time that was only assumed, because it was overdue, is dropped.
 - An extension may keep the return time, and lowers the price if it drops the one-way fee.
 - An extension is refused for the first of these that applies: someone else's booking,
   `wrong_status`, `overdue`, `no_rates`, a wrong or expired quote, `bad_time`, `no_vehicle`.
-- Any quote expires at its return time, if that's under 15 minutes away. So accepting an extension
-  whose return has passed gets 404.
 - A bill goes by the booked return and branch, which extensions move and delays don't.
   `GET /trips/:id` shows it too. A waiver replaces the last, and covers only the extra charges.
 - A cancellation, a delay, a return to another branch and retiring a vehicle are never refused for

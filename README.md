@@ -20,6 +20,22 @@ A rental costs the class's daily rate for each 24 hours begun, plus its one-way 
 elsewhere. Quotes and holds last 15 minutes, and cleaning takes an hour. NOTES.md has the other
 rules, such as who is upgraded first.
 
+A booking keeps the rates that its booked class had when it was quoted. From its pickup until 30
+minutes after its booked return, its customer can extend it to a later time or another branch, if
+that takes no vehicle that anyone has or a flagged booking is waiting for. A delay makes no room for
+that. Once it's returned, a booking has a `bill`, at the rates that it kept:
+
+| Line | What it is |
+|-|-|
+| `rental_cents` | The price that was last accepted. An early return refunds nothing |
+| `extra_days_cents` | If it's over 30 minutes late, the daily rate for each further day begun since the booked pickup |
+| `late_cents` | If it's over 30 minutes late, half the daily rate, rounded down, for each 24 hours begun since the booked return |
+| `wrong_branch_cents` | The one-way fee, if it came back anywhere but its booked branch |
+| `waived_cents` | What a manager has waived of those three charges |
+| `total_cents` | The first four, less what's waived |
+
+A booking whose quote predates kept rates is billed its price alone, and can't be extended.
+
 ## Running it
     stet build
     ADMIN_NAME=owner ADMIN_PASSWORD='a long password' tmp/main
@@ -61,10 +77,12 @@ Send `Authorization: Bearer TOKEN`. Each role can also use the routes of those a
 | | `POST /bookings` | `quote`. Places a hold |
 | | `POST /bookings/:id/confirm`, `…/cancel` | |
 | | `POST /bookings/:id/change` | `quote`, for the new itinerary and its price |
+| | `POST /bookings/:id/quote` | `return_at`, `to`. Quotes an extension, at the booking's whole new price |
+| | `POST /bookings/:id/extend` | `quote`, from the route above |
 | | `GET /bookings`, `GET /bookings/:id` | Their own. Staff can get any by its id |
 | Agent | `POST /trips/:id/pickup` | `plate`. A trip is a booking or a transfer, and has its id |
 | | `POST /trips/:id/delay` | `expected_at`, the new time of its return |
-| | `POST /trips/:id/return` | `branch`, where it really came back |
+| | `POST /trips/:id/return` | `branch`, where it really came back. A booking's reply has its `bill` |
 | | `GET /flagged`, `GET /branches/:code/trips` | The trips that have no vehicle, and a branch's open trips |
 | | `GET /trips/:id`, `GET /vehicles` | |
 | | `GET /stock/:branch/:class` | The projected stock, as `levels` of `from` and `stock` |
@@ -72,6 +90,7 @@ Send `Authorization: Bearer TOKEN`. Each role can also use the routes of those a
 | | `PUT /classes/:code` | `name`, `rank` (greater is higher), `daily_cents`, `one_way_cents` |
 | | `POST /vehicles`, `DELETE /vehicles/:plate` | `plate`, `class`, `branch` |
 | | `POST /transfers`, `POST /transfers/:id/cancel` | The same body as a quote. Moves one vehicle |
+| | `POST /bookings/:id/waive` | `cents`, up to the bill's extra charges. Replaces any earlier waiver |
 | | `PUT /members/:id/role` | `role`: customer, agent or manager. Only the first manager can demote a manager |
 
 - A trip's `status` is held, confirmed, picked_up, returned, expired, lapsed or canceled. Its
@@ -79,7 +98,8 @@ Send `Authorization: Bearer TOKEN`. Each role can also use the routes of those a
 - Times are RFC 3339. Codes are lower-case letters, digits and hyphens, and plates are in capitals.
 - Lists of bookings, trips and vehicles take `?limit=` and `?cursor=`, which is the last page's `next`.
 - A refusal has an `error`, such as `no_vehicle` or `wrong_status` with 409. An expired or used
-  quote gets 404. Send an `idempotency-key` header to make a write safe to retry.
+  quote gets 404, as does one that was made for something else.
+- Send an `idempotency-key` header to make a write safe to retry.
 
 ## What's proved, checked and tested
 **Proved for every route and job,** from any saved data:
@@ -92,9 +112,13 @@ Send `Authorization: Bearer TOKEN`. Each role can also use the routes of those a
   has a setback, as NOTES.md lists them. Even then, the step that clears flags and takes back
   upgrades takes nobody's vehicle. Any return counts as a setback, and so does a customer's own
   cancellation of a confirmed booking. Who goes without in a setback is only tested.
-- A quote lasts at most 15 minutes and is priced by the formula above, at its class's rates. Only a
-  booking's customer can set its price or its itinerary, and both come from one live quote of
-  theirs, which is used up. So an upgrade can't change a price.
+- An extension costs nobody their vehicle, and moves nobody out of the class that they booked.
+- A quote lasts at most 15 minutes and is priced by the formula above, at its class's rates, or for
+  an extension at its booking's. Only a booking's customer can set its price, rates or itinerary,
+  and they all come from one live quote of theirs, which is used up. So an upgrade can't change a
+  price. An extension's quote is used only to extend its own booking, and no other quote does that.
+- After a return, nothing that the bill is worked out from changes, except the waiver. There's none
+  before the return, and none is negative or takes the total below the price.
 - Only its customer confirms a booking, and only they or staff cancel it.
 - A hold lasts at most 15 minutes, is never extended, and can't be confirmed after that. No trip
   expires or lapses before its deadline, and one that's over counts for nothing in the stock. That a
@@ -110,15 +134,20 @@ is for what was asked, and that jobs run on time are only tested.
 - Given a stock's arrivals and departures, the tests for a shortage and for whether a change fits
   are exact. Confirming, canceling or expiring a hold lowers no stock.
 - A shorter rental never costs more.
-- Showing a booking, and the checks that come before confirming, changing or canceling one, give a
-  customer the same answer whatever another has booked, or if they haven't. A customer's list has
-  only their own bookings. That the routes use these, and that no other reply tells them anything,
-  is only tested. A quote does say whether a vehicle is free, and the start of an id is a counter.
+- A bill's total is the price plus the extra charges, less the waiver. No charge is negative, and
+  there are none for a return to the booked branch that's at most 30 minutes late. How much each
+  comes to otherwise is only tested.
+- Showing a booking, and the check of whose it is that comes before confirming, changing, extending
+  or canceling one, give a customer the same answer whatever another has booked, or if they haven't.
+  A customer's list has only their own bookings. That the routes use these, and that no other reply
+  tells them anything, is only tested. A quote does say whether a vehicle is free, and the start of
+  an id is a counter.
 
 **Checked on every change,** which isn't saved if it fails, but not proved: only staff record
-pickups, delays and returns, only managers change the catalog, add or retire vehicles, or schedule
-or cancel transfers, a quote is made for its caller and never edited, and a new or changed trip is
-promised last while no other moves in that order. The proved rules have checks of this kind too.
+pickups, delays and returns, only managers change the catalog, add or retire vehicles, schedule or
+cancel transfers, or waive a charge, a quote is made for its caller and never edited, an extension
+takes no vehicle that a flagged booking is waiting for, and a new or changed trip is promised last
+while no other moves in that order. The proved rules have checks of this kind too.
 
 **Only tested:** that a request is accepted whenever there's room, that nothing new gets ahead of a
 flagged booking, who is upgraded or flagged, and that nobody stays flagged without need. Random days
@@ -127,8 +156,9 @@ to the last pickup. The model tries every set of flagged trips, to check that no
 could go together, and that bookings, transfers and upgrades are served in their order. Where
 transfers or several higher classes compete, 7 of 24,000 drawn contests were served out of order,
 as NOTES.md explains. After each cancellation or lapse, it checks that no newly flagged customer
-could have kept their vehicle at the cost of later promises. Other tests cover deadlines, access to
-each route, races, crashes and disk faults.
+could have kept their vehicle at the cost of later promises. It also checks that an extension has
+room without its delay. Other tests cover deadlines, when a booking can be extended and to what
+time, access to each route, races, crashes and disk faults.
 
 ## Size
 A write takes time in proportion to the open trips in the stocks that it touches, and in any that
@@ -143,6 +173,9 @@ stock, or linked ones, much larger than that.
 
 A cancellation is slowest when it flags a whole chain of one-way trips and another trip then brings
 their vehicle. In 100 drawn schedules of 3,000 trips that were made for that, the worst took 900 ms.
+
+With 6,500 one-way bookings of one class, an extension's quote took up to 60 ms. Accepting one that
+brought a vehicle to a flagged chain of them took 160 ms.
 
 A long chain of upgrades is taken back by a job, a part at a time. One of 1,200 took 3 seconds.
 test/ has the scripts that keep changes to long schedules within the limit.

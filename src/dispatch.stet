@@ -122,7 +122,9 @@ pub fn confirm(edit fleet: Fleet, id: Str, now: Moment) {
 pub fn change(edit fleet: Fleet, id: Str, itinerary: Itinerary, now: Moment) {
   claim if succeeds { keeps_promises(old fleet, fleet, now) }
   claim if succeeds { ledger.sets_itinerary(old fleet, fleet, id, itinerary) }
-  claim if succeeds { (old fleet).trips.row(id)?.stage is some(:held(_) | :confirmed) }
+  claim if succeeds {
+    (old fleet).trips.row(id)?.stage is some(:held(_) | :confirmed)
+  }
 
   trip = upcoming(fleet, id, now)
   stage = if trip.stage is :held(until) {
