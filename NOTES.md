@@ -1,18 +1,17 @@
 # Notes
 
 ## Open questions
-- Can a delay earn an extension by moving someone to another class? Today it can. The ticket tests
-  for room "with everyone else as they are now", and a flagged booking waits only for the class that
-  it booked. So a customer whom the delay upgraded isn't in the extension's way, and nor is one who
-  had that vehicle as an upgrade and is now flagged, or a transfer that's now flagged.
-- Should accepting an extension whose return has just passed get 400 `bad_time`? Today it gets 404,
-  since its quote, like any other, expires at its return time if that's under 15 minutes away.
+- May an agent hand over a better vehicle that someone else needs? The ticket asks only that it's
+  clean and at the branch, but rules 1 and 4 outrank it. So today that gets 409 `no_vehicle`, and so
+  does a one-way pickup whose assigned vehicle someone is counting on at the other end. That's so
+  even if they could swap, as when the van is their upgrade and they could have the freed compact.
 
 ## Rules that must always hold
 1. No branch promises a vehicle that it won't have. A hold, change or transfer that would take any
    projected stock below zero, at any future moment, is refused.
-2. I pay the price that I was quoted for my itinerary, whatever class I'm given. If I return on time
-   at the booked branch, my total is exactly the price that I last accepted.
+2. I pay the price that I was quoted for my itinerary, whatever class I'm given and whatever vehicle
+   the agent hands me. If I return on time at the booked branch, my total is exactly the price that
+   I last accepted.
 3. If my vehicle won't be there, I get a higher class if one can be spared, and otherwise staff are
    told. I'm never given a lower class.
 4. Nobody else's hold, change, confirmation, pickup, transfer or upgrade takes my vehicle. Only a
@@ -32,6 +31,7 @@
 12. Nobody's extension takes a vehicle that I have or am waiting for.
 13. Once made, my bill changes only by a manager's waiver, and never falls below the price that I
     last accepted.
+14. I'm never handed a lower class than the one that I was assigned.
 
 ## Other rules that a user would notice
 - A flagged booking is outside the projected stock, but it keeps its place: nothing new may take a
@@ -51,7 +51,8 @@
   rule 8 lets later promises use the vehicle. When hundreds of trips are waiting, the offers that
   follow a giving back aren't reviewed again, so that the cancellation is saved in time.
 - There's no payment, canceling is free, and a booking may be as long as the ten years below allow.
-- The reshuffles that README.md leaves out aren't made, and staff can't assign a class by hand.
+- The reshuffles that README.md leaves out aren't made, and staff can't assign a class by hand
+  before the pickup.
 - Once an upgrade has been taken back, someone else can book its vehicle, and keeps it even if a
   cancellation then flags the first customer.
 - A vehicle that comes free is offered to flagged and upgraded trips: bookings before transfers,
@@ -82,7 +83,8 @@
   price alone and can't be extended.
 - An extension needs room in the class being driven, as a change does, and nobody is upgraded or
   flagged to make it. It also needs room as though no delay had been recorded or assumed for it,
-  with everyone else as they are now.
+  with everyone else as they are now, even if its delay changed their class or flagged them.
+- Any quote expires at its return time, if that's under 15 minutes away, and then gets 404.
 - An extended vehicle is expected at its new return, or at a later time that an agent last recorded.
   A time that was only assumed, because it was overdue, is dropped.
 - An extension may keep the return time, and lowers the price if it drops the one-way fee.
@@ -93,6 +95,11 @@
 - A cancellation, a delay, a return to another branch and retiring a vehicle are never refused for
   lack of stock. A vehicle that's out can't be retired until its return is recorded.
 - A vehicle may be picked up an hour early, if that leaves nobody short.
+- A booking may be handed any class that ranks above its assigned one, which then becomes its
+  assigned class. That needs room as a change does, from the pickup on and at both branches, so it
+  takes no vehicle that anyone has or a flagged booking is waiting for. It isn't a new promise.
+- A plate of another class gets `wrong_vehicle` before it can get `no_vehicle` for lack of room. For
+  an early pickup in the assigned class, it's the other way round.
 - A confirmed trip lapses if it isn't picked up within two hours, or by its return time. If it was
   flagged, the two hours start when it gets a vehicle, and it waits until its return time for one.
 - An overdue vehicle is expected to be as late again as it already is, and at least 30 minutes.
