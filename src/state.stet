@@ -160,11 +160,14 @@ pub State is saved_state.Stored {
 
     in_given_class = trips.all_changes(before.fleet.trips, (_, was, now) => {
       plate = plate_out(now) else return true
-      now?.assigned == was?.assigned
-        and (plate_out(was) == plate or vehicles.get(plate)?.class == was?.assigned)
+      (now?.assigned == was?.assigned or is_upgraded_at_pickup(before.fleet, was, now))
+        and (plate_out(was) == plate or vehicles.get(plate)?.class == now?.assigned)
     })
 
-    kept_class = tx.keeps_rule("a trip leaves in the class that it was given", in_given_class)
+    kept_class = tx.keeps_rule(
+      "a trip leaves in the class that it was given, or a booking in a higher one",
+      in_given_class,
+    )
     proved require kept_class
 
     only_managers_transfer = is_manager or trips.all_changes(before.fleet.trips, (_, was, now) => {
@@ -312,6 +315,15 @@ fn plate_out(trip: Trip?) -> Text? {
 
 fn is_out(state: State, id: Str) -> Bool { plate_out(state.fleet.trips.get(id)) is not none }
 
+// A booking is being picked up, in a class that ranks above the one that it was assigned.
+fn is_upgraded_at_pickup(fleet: Fleet, before: Trip?, after: Trip?) -> Bool {
+  before is some(Trip { kind: :booking, stage: :confirmed, assigned: some(had), .. })
+    and after is some(Trip { stage: :picked_up(_), assigned: some(has), .. })
+    and fleet.classes.get(had) is some(low)
+    and fleet.classes.get(has) is some(high)
+    and high.rank > low.rank
+}
+
 // A vehicle that's overdue or extended is expected later without an agent's word.
 fn is_same_at_counter(before: Trip?, after: Trip?, is_extended: Bool, now: Moment) -> Bool {
   some(:picked_up(was)) = before?.stage else return plate_out(after) is none
@@ -372,11 +384,14 @@ fn has_no_downgrade(before: Fleet, after: Fleet) -> Bool {
   ) and (same_ranks or not after.waiting_trips().any((_, trip) => after.is_downgraded(trip)))
 }
 
-// Whoever had a vehicle still has one, and whoever had the class that they booked still has that.
+// Whoever had a vehicle still has one, and whoever had the class that they booked still has that,
+// or is driving off in a better one.
 fn takes_no_vehicle(before: Fleet, after: Fleet) -> Bool {
   after.trips.all_changes(before.trips, (_, was, now) => {
     some(had) = was?.assigned else return true
     some(has) = now?.assigned else return false
-    had != was?.itinerary.class or has == now?.itinerary.class
+    had != was?.itinerary.class
+      or has == now?.itinerary.class
+      or is_upgraded_at_pickup(before, was, now)
   })
 }

@@ -327,12 +327,44 @@ test "only staff record a delay, but an overdue vehicle is expected later by its
   expect refusal_from(state, hour(5), "", 0, next => next.fleet.trips.put("out", overdue)) == ""
 }
 
-test "a trip leaves in the class that it was given" {
-  in_bus = sample_trip(:picked_up(Outing { plate: "B-1", due: hour(5), expected: hour(5) }))
-  expect refusal_from(busy_state(), hour(1), "al", 1, next => {
-    next.fleet.trips.put("t", in_bus.with_class(each("van", "bus")))
+const class_rule = "a trip leaves in the class that it was given, or a booking in a higher one"
+
+// An agent puts Ann's trip on the road in north's bus, and records it as having this class.
+fn refusal_of_bus(state: State, class: Str) -> Text {
+  trip = state.fleet.trips.get("t") else panic("Ann has a trip")
+  stage = Stage.picked_up(Outing { plate: "B-1", due: hour(5), expected: hour(5) })
+  refusal_from(state, hour(1), "al", 1, next => {
+    next.fleet.trips.put("t", Trip { ..trip, stage, assigned: class })
     next.fleet.vehicles.put("B-1", Vehicle { class: "bus", place: :out("t") })
-  }) == "a trip leaves in the class that it was given"
+  })
+}
+
+test "a booking leaves in another class only if it ranks higher, and is recorded" {
+  var state = busy_state()
+  expect refusal_of_bus(state, "bus") == ""
+  expect refusal_of_bus(state, "van") == class_rule
+
+  state.fleet.classes.put("bus", ranked(each(-1, 0)))
+  expect refusal_of_bus(state, "bus") == class_rule
+}
+
+test "a transfer, a flagged booking or a trip that's out can't leave in a higher class" {
+  var state = busy_state()
+  trip = each(
+    Trip { ..sample_trip(:confirmed), kind: :transfer },
+    sample_trip(:confirmed).with_class(none),
+    sample_trip(picked_up),
+  )
+
+  state.fleet.trips.put("t", trip)
+  expect refusal_of_bus(state, "bus") == class_rule
+}
+
+test "an upgraded booking can't leave in less than its upgrade" {
+  var state = busy_state()
+  state.fleet.classes.put("coach", ranked(2))
+  state.fleet.trips.put("t", sample_trip(:confirmed).with_class("coach"))
+  expect refusal_of_bus(state, "bus") == class_rule
 }
 
 test "a new or changed trip is promised last, and no other moves" {
