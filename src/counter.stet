@@ -10,35 +10,44 @@ import ./trip { cleaning_time, Outing, Return, Trip }
 
 const earliest_pickup = 1h  // before the booked time
 
+// A booking may be handed a class that ranks above its assigned one, and then has that class.
 pub fn pick_up(edit fleet: Fleet, id: Str, plate: Str, now: Moment) {
   claim if succeeds { keeps_promises(old fleet, fleet, now) }
 
   trip = dispatch.upcoming(fleet, id, now)
   if trip.is_held() { fail wrong_status() }
-  class = trip.assigned else fail no_vehicle()
-  if now < trip.itinerary.starts { check_early_pickup(fleet, trip, now) }
-
-  vehicle = error.check_field("plate", fleet.vehicles.get(plate), "isn't a vehicle")
-  if vehicle.pool() != Pool { branch: trip.itinerary.from, class } or now < vehicle.ready_at(now) {
-    fail error.conflict(
-      "it needs a clean vehicle of its assigned class, at its branch",
-      code: "wrong_vehicle",
-    )
-  }
-
-  fleet.vehicles.put(plate, Vehicle { ..vehicle, place: :out(id) })
-  outing = Outing { plate, due: trip.itinerary.ends, expected: trip.itinerary.ends }
-  dispatch.save(edit fleet, id, Trip { ..trip, stage: :picked_up(outing) }, now)
-}
-
-// The vehicle on the lot may be promised to someone else until the booked time.
-fn check_early_pickup(fleet: Fleet, trip: Trip, now: Moment) {
+  assigned = trip.assigned else fail no_vehicle()
   if now < trip.itinerary.starts - earliest_pickup {
     fail error.conflict("the pickup is more than an hour away", code: "too_early")
   }
 
-  earlier = Trip { ..trip, itinerary: Itinerary { ..trip.itinerary, starts: now } }
-  if not planner.fits(fleet, trip, earlier, now) { fail no_vehicle() }
+  // Until the booked time, its assigned class may have nothing to spare, whatever is on the lot.
+  class = fleet.vehicles.get(plate)?.class else assigned
+  if class == assigned and now < trip.itinerary.starts { check_room(fleet, trip, class, now) }
+
+  vehicle = error.check_field("plate", fleet.vehicles.get(plate), "isn't a vehicle")
+  is_allowed = class == assigned or (trip.kind is :booking and fleet.can_stand_in(assigned, class))
+  is_ready =
+    vehicle.pool() == Pool { branch: trip.itinerary.from, class } and now >= vehicle.ready_at(now)
+  if not is_allowed or not is_ready {
+    fail error.conflict(
+      "it needs a clean vehicle at its branch, of its assigned class or for a booking a higher one",
+      code: "wrong_vehicle",
+    )
+  }
+
+  if class != assigned { check_room(fleet, trip, class, now) }
+
+  fleet.vehicles.put(plate, Vehicle { ..vehicle, place: :out(id) })
+  outing = Outing { plate, due: trip.itinerary.ends, expected: trip.itinerary.ends }
+  dispatch.save(edit fleet, id, Trip { ..trip, stage: :picked_up(outing), assigned: class }, now)
+}
+
+// Fails unless the trip can leave now in this class. The vehicle on the lot may be promised to
+// someone else, and so may the one that it was to bring to another branch.
+fn check_room(fleet: Fleet, trip: Trip, class: Str, now: Moment) {
+  leaving = Trip { ..trip, itinerary: Itinerary { ..trip.itinerary, starts: now }, assigned: class }
+  if not planner.fits(fleet, trip, leaving, now) { fail no_vehicle() }
 }
 
 pub fn picked_up(fleet: Fleet, id: Str) -> (Trip, Outing) {

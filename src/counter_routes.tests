@@ -35,12 +35,12 @@ test "a vehicle is picked up, returned, cleaned and picked up again" {
   })
 }
 
-test "a pickup needs a confirmed booking, and a clean vehicle of its class at its branch" {
+test "a pickup needs a confirmed booking, and a clean vehicle at its branch" {
   with_server(() => {
     (company, ann) = (open_company(), sign_up("ann"))
     for plate in ["C-1", "C-2"] { company.add_vehicle(plate, "compact", "north") }
     company.add_vehicle("C-3", "compact", "south")
-    company.add_vehicle("V-1", "van", "north")
+    company.add_vehicle("V-1", "van", "south")
     earlier = book(ann, "compact", "north", "north", 9, 10)
     expect company.pick_up(earlier, "C-1").status() == 200
     expect company.take_back(earlier, "north").status() == 200

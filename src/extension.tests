@@ -1,35 +1,17 @@
 import tasks
-import server/scenarios { Reply }
+import server/scenarios
 import ./rentals {
-  at, book_at, booked, extension_json, lines, on_the_road, Rental, set_rates, skip_to,
+  at, book_at, booked, extension_json, lines, on_the_road, refusal, Rental, set_rates, skip_to,
 }
 import ./scenes { quote, quote_json, sign_up, with_server }
 
 with scenarios
-
-fn refusal(reply: Reply) -> Text { "{reply.status()} {reply.text_at("error")}" }
-
-fn Rental.expect_extension(self, to: Str, time: Moment, price_cents: Int) {
-  quoted = @quote(to, time)
-  expect quoted.status() == 201 and quoted.json_at("available") == "true"
-  expect quoted.int_at("price_cents") == price_cents
-
-  booking = @accept(quoted)
-  expect booking.status() == 200 and booking.int_at("price_cents") == price_cents
-  expect booking.text_at("to") == to and booking.text_at("return_at") == "{time}"
-}
 
 fn Rental.expect_no_room(self, to: Str, time: Moment) {
   (before, quoted) = (@show().body, @quote(to, time))
   expect quoted.json_at("available") == "false"
   expect refusal(@accept(quoted)) == "409 no_vehicle"
   expect @show().body == before
-}
-
-// The class that a trip will get, or "flagged".
-fn Rental.class_of(self, id: Str) -> Text {
-  trip = @company.agent.get("/trips/{id}")
-  if trip.json_at("flagged") == "true" { "flagged" } else { trip.text_at("assigned_class") }
 }
 
 fn Rental.expect_compact_from(self, branch: Str, time: Moment) {

@@ -5,12 +5,12 @@ import random
 import ./counter
 import ./dispatch
 import ./extension
-import ./fleet { Fleet }
+import ./fleet { Fleet, Vehicle }
 import ./itinerary { Itinerary }
 import ./planner
 import ./small_fleet { book, fleet_of, hour, plan, ranked }
 import ./stock { Pool }
-import ./trip { Kind, Outing, Trip }
+import ./trip { Kind, Outing, Stage, Trip }
 
 const classes: List<Text> = ["compact", "sedan", "van"]
 const tick = 15m
@@ -276,25 +276,51 @@ fn worked(action: fn() fails error.Error) -> Bool {
   true
 }
 
-// A pickup, early or not, takes nobody else's vehicle.
-fn World.try_pickup(edit self, id: Str) -> Bool {
-  before = @trips()
-  is_picked_up = @fleet.vehicles.all()
-    .keys()
-    .any(plate => worked(() => counter.pick_up(edit @fleet, id, plate, @now)))
-  @check_nobody_lost(before)
-  is_picked_up
+// Whether it's on time or up to an hour early, the vehicle is ready, it's of the assigned class or
+// for a booking a higher one, and there's room for that.
+fn World.may_pick_up(self, id: Str, vehicle: Vehicle) -> Bool {
+  trip = @fleet.trips.get(id) else panic("no trip")
+  assigned = trip.assigned else return false
+  Itinerary { from, starts, .. } = trip.itinerary
+  is_better = trip.kind is :booking and @rank(vehicle.class) > @rank(assigned)
+  itinerary = Itinerary { ..trip.itinerary, starts: min(starts, @now) }
+  trip.stage is :confirmed
+    and starts <= @now + 1h
+    and vehicle.place == :parked(from)
+    and (vehicle.class == assigned or is_better)
+    and @has_room(id, Trip { ..trip, itinerary, assigned: vehicle.class })
 }
 
-// Whether it's on time or up to an hour early, there's room for that, and a vehicle is ready.
-fn World.may_pick_up(self, id: Str, trip: Trip) -> Bool {
-  Itinerary { from, starts, .. } = trip.itinerary
-  is_ready = @fleet.vehicles.all().values().any(vehicle => {
-    vehicle.class == trip.assigned and vehicle.place == :parked(from)
-  })
+// Tries these plates until one is accepted. A pickup, early or not, takes no vehicle that anyone
+// else has or is waiting for, and if it's refused it changes nothing.
+fn World.try_pickup(edit self, id: Str, plates: [Text]) -> Bool {
+  (before, vehicles) = (@trips(), @fleet.vehicles.all().to_map())
+  queue_before = @stocks(before, true)
+  for plate in plates {
+    may_pick_up = @may_pick_up(id, vehicles[plate])
+    expect worked(() => counter.pick_up(edit @fleet, id, plate, @now)) == may_pick_up
+    after = @trips()
+    if not may_pick_up {
+      expect after == before and @fleet.vehicles.all().to_map() == vehicles
+      continue
+    }
 
-  from_now = Trip { ..trip, itinerary: Itinerary { ..trip.itinerary, starts: min(starts, @now) } }
-  trip.stage is :confirmed and starts <= @now + 1h and is_ready and @has_room(id, from_now)
+    due = before[id].itinerary.ends
+    stage = Stage.picked_up(Outing { plate, due, expected: due })
+    expect after[id] == Trip { ..before[id], stage, assigned: vehicles[plate].class }
+    @check_nobody_lost(before.filter((other, _) => other != id))
+    queue_after = @stocks(after, true)
+    expect every i in 0..queue_after.size { queue_after[i] >= min(0, queue_before[i]) }
+    return true
+  }
+
+  false
+}
+
+fn World.shuffled_plates(edit self) -> List<Text> {
+  var plates = @fleet.vehicles.all().keys()
+  @rng.shuffle(edit plates)
+  plates
 }
 
 // Does what the server's jobs would.
@@ -397,10 +423,9 @@ fn World.step(edit self) {
   match @rng.below(22) {
     0..=8 => @ask(@any_itinerary())
     9..=11 => {
-      (id, trip) =
+      (id, _) =
         @any_trip(trip => is_to_come(trip) and trip.itinerary.starts <= now + 75m) else return
-      may_pick_up = @may_pick_up(id, trip)
-      expect @try_pickup(id) == may_pick_up
+      _ = @try_pickup(id, @shuffled_plates())
     }
     12 => {
       (id, _) = @any_trip(trip => trip.stage is :picked_up(_)) else return
@@ -447,7 +472,7 @@ fn World.step(edit self) {
 }
 
 // The harm itself, with no counting: if everyone keeps to time from here on, then everyone who's
-// confirmed and isn't flagged finds a real vehicle at the counter.
+// confirmed and isn't flagged finds a real vehicle of their assigned class at the counter.
 fn World.play_out(edit self) {
   var promised = @trips().filter_map((id, trip) => {
     if trip.stage is :confirmed and trip.assigned is not none { id } else { none }
@@ -456,7 +481,9 @@ fn World.play_out(edit self) {
   while not promised.is_empty() {
     for id, trip in @trips() {
       if trip.stage is :confirmed and trip.assigned is not none and trip.itinerary.starts <= @now {
-        expect @try_pickup(id)
+        class = @fleet.trips.get(id)?.assigned  // An earlier pickup may have ended its upgrade.
+        vehicles = @fleet.vehicles.all().to_map().filter((_, vehicle) => vehicle.class == class)
+        expect @try_pickup(id, vehicles.keys())
         promised.retain(each => each != id)
       }
     }

@@ -39,6 +39,14 @@ pub fn on_the_road() -> Rental {
 
 pub fn Rental.show(self) -> Reply { @ann.get("/bookings/{@id}") }
 
+// The class that a trip will get, or "flagged".
+pub fn Rental.class_of(self, id: Str) -> Text {
+  trip = @company.agent.get("/trips/{id}")
+  if trip.json_at("flagged") == "true" { "flagged" } else { trip.text_at("assigned_class") }
+}
+
+pub fn refusal(reply: Reply) -> Text { "{reply.status()} {reply.text_at("error")}" }
+
 pub fn extension_json(to: Str, time: Moment) -> Text {
   json.object().put("return_at", "{time}").put("to", to).finish()
 }
@@ -49,6 +57,16 @@ pub fn Rental.quote(self, to: Str, time: Moment) -> Reply {
 
 pub fn Rental.accept(self, quoted: Reply) -> Reply {
   @ann.post("/bookings/{@id}/extend", quote_json(quoted))
+}
+
+pub fn Rental.expect_extension(self, to: Str, time: Moment, price_cents: Int) {
+  quoted = @quote(to, time)
+  expect quoted.status() == 201 and quoted.json_at("available") == "true"
+  expect quoted.int_at("price_cents") == price_cents
+
+  booking = @accept(quoted)
+  expect booking.status() == 200 and booking.int_at("price_cents") == price_cents
+  expect booking.text_at("to") == to and booking.text_at("return_at") == "{time}"
 }
 
 pub fn Rental.return_to(self, branch: Str, time: Moment) -> Reply {

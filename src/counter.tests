@@ -1,0 +1,177 @@
+// An agent hands over a better vehicle than the one that a booking was assigned.
+import server/scenarios { kill, start }
+import ./rentals { at, book_at, booked, lines, refusal, Rental, set_rates, skip_to }
+import ./scenes { book, hold, open_company, quote, quote_json, sign_up, transfer, with_server }
+
+with scenarios
+
+// North has a compact and a van, and Ann has booked the compact from 0 to 4.
+fn with_van() -> Rental {
+  rental = booked()
+  rental.company.add_vehicle("V-1", "van", "north")
+  rental
+}
+
+// Changes Ann's booking to one from north.
+fn Rental.rebook(self, class: Str, to: Str, starts: Int, ends: Int) {
+  quoted = quote(@ann, class, "north", to, 10 + starts, 10 + ends)
+  expect @ann.post("/bookings/{@id}/change", quote_json(quoted)).status() == 200
+}
+
+fn Rental.expect_van(self, price_cents: Int) {
+  before = @show()
+  reply = @company.pick_up(@id, "V-1")
+  expect reply.status() == 200 and reply.text_at("assigned_class") == "van"
+
+  after = @show()
+  expect after.text_at("status") == "picked_up" and after.text_at("plate") == "V-1"
+  expect after.text_at("assigned_class") == "van" and after.int_at("price_cents") == price_cents
+  for field in ["class", "from", "to", "pickup_at", "return_at"] {
+    expect after.text_at(field) == before.text_at(field)
+  }
+}
+
+fn Rental.expect_van_from(self, branch: Str, time: Moment) {
+  expect @company.stock(branch, "van") == [0, 1]
+  expect @company.agent.get("/stock/{branch}/van").text_at("levels.1.from") == "{time}"
+}
+
+// The pickup gets a 409 with this code, and changes nothing.
+fn Rental.expect_refused(self, id: Str, plate: Str, code: Str) {
+  paths = ["/branches/north/trips", "/branches/south/trips", "/vehicles"]
+  before = paths.map(path => @company.agent.get(path).body)
+  expect refusal(@company.pick_up(id, plate)) == "409 {code}"
+  expect paths.map(path => @company.agent.get(path).body) == before
+}
+
+test "a customer who's handed the van pays for the compact, and leaves it free" {
+  with_server(() => {
+    rental = with_van()
+    rental.expect_van(4_000)
+    expect rental.company.stock("north", "compact") == [1]
+    rental.expect_van_from("north", at(5))
+    expect lines(rental.return_to("north", at(4))) == [4_000, 0, 0, 0, 0, 4_000]
+  })
+}
+
+test "a van that's handed over one way counts as a van at the other end" {
+  with_server(() => {
+    rental = with_van()
+    company = rental.company
+    rental.rebook("compact", "south", 0, 4)
+    rental.expect_van(6_500)
+    expect company.stock("north", "compact") == [1] and company.stock("north", "van") == [0]
+    expect company.stock("south", "compact") == [0]
+    rental.expect_van_from("south", at(5))
+  })
+}
+
+test "a van that was handed over is extended as a van, and billed as a compact" {
+  with_server(() => {
+    rental = with_van()
+    rental.expect_van(4_000)
+    bob = book_at(sign_up("bob"), "compact", "north", 1, 30)
+    expect rental.class_of(bob) == "compact"
+
+    rental.expect_extension("north", at(30), 8_000)
+    rental.expect_van_from("north", at(31))
+    expect lines(rental.return_to("south", at(54))) == [8_000, 4_000, 2_000, 2_500, 0, 16_500]
+  })
+}
+
+test "the compact that a customer would have had goes at once to one who's flagged" {
+  with_server(() => {
+    (rental, cyd) = (with_van(), sign_up("cyd"))
+    rental.company.add_vehicle("C-2", "compact", "north")
+    bob = book_at(sign_up("bob"), "compact", "north", 3, 30)
+    early = book_at(cyd, "van", "north", 0, 4)
+    late = book_at(cyd, "van", "north", 10, 50)
+    expect rental.company.manager.delete("/vehicles/C-2").status() == 204
+    expect rental.class_of(bob) == "flagged"
+    expect cyd.post("/bookings/{early}/cancel", "").status() == 200
+    expect rental.class_of(bob) == "flagged"
+
+    rental.expect_van(4_000)
+    expect rental.class_of(bob) == "compact" and rental.class_of(late) == "van"
+  })
+}
+
+test "the van can be handed over up to an hour early, while the compact is being cleaned" {
+  with_server(() => {
+    (company, ann, starts) = (open_company(), sign_up("ann"), each(1, 2))
+    company.add_vehicle("C-1", "compact", "north")
+    company.add_vehicle("V-1", "van", "north")
+    bob = book_at(sign_up("bob"), "compact", "north", -1, 0)
+    expect company.pick_up(bob, "C-1").status() == 200
+    skip_to(at(0) - 1s)  // A call takes a moment, and the compact has to be clean by 1.
+    expect company.take_back(bob, "north").status() == 200
+    rental = Rental { company, ann, id: book_at(ann, "compact", "north", starts, starts + 4) }
+
+    skip_to(at(0) + 30m)
+    if starts == 2 { return rental.expect_refused(rental.id, "V-1", "too_early") }
+    rental.expect_refused(rental.id, "C-1", "no_vehicle")
+    rental.expect_van(4_000)
+    rental.expect_van_from("north", at(6))
+  })
+}
+
+test "a customer who was upgraded can be handed a higher class still" {
+  with_server(() => {
+    rental = with_van()
+    rental.company.add_vehicle("S-1", "sedan", "north")
+    expect rental.company.manager.delete("/vehicles/C-1").status() == 204
+    expect rental.class_of(rental.id) == "sedan"
+    rental.expect_van(4_000)
+    expect rental.company.stock("north", "sedan") == [1]
+  })
+}
+
+test "a better vehicle has to be clean and at the branch, and of a rank that's really higher" {
+  with_server(() => {
+    rental = with_van()
+    company = rental.company
+    company.add_vehicle("V-2", "van", "south")
+    rental.expect_refused(rental.id, "V-2", "wrong_vehicle")
+
+    company.add_vehicle("V-3", "van", "north")
+    bob = book_at(sign_up("bob"), "van", "north", 0, 4)
+    expect company.pick_up(bob, "V-3").status() == 200
+    rental.expect_refused(rental.id, "V-3", "wrong_vehicle")
+    expect company.take_back(bob, "north").status() == 200
+    rental.expect_refused(rental.id, "V-3", "wrong_vehicle")
+
+    set_rates(company, "coupe", 1, 4_000, 2_500)
+    company.add_vehicle("K-1", "coupe", "north")
+    rental.expect_refused(rental.id, "K-1", "wrong_vehicle")
+
+    rental.rebook("van", "north", 0, 4)
+    rental.expect_refused(rental.id, "C-1", "wrong_vehicle")
+  })
+}
+
+test "a transfer leaves only in its own class" {
+  with_server(() => {
+    rental = with_van()
+    rental.company.add_vehicle("C-2", "compact", "north")
+    id = transfer(rental.company.manager, "compact", "north", "south", 10, 14).text_at("id")
+    rental.expect_refused(id, "V-1", "wrong_vehicle")
+  })
+}
+
+test "the van needs a confirmed booking and an agent, and outlasts a restart" {
+  with_server(() => {
+    first = with_van()
+    ann = first.ann
+    expect ann.post("/bookings/{first.id}/cancel", "").status() == 200
+    rental = Rental { ..first, id: hold(ann, "compact", "north", "north", 10, 14).text_at("id") }
+    rental.expect_refused(rental.id, "V-1", "wrong_status")
+    expect ann.post("/bookings/{rental.id}/confirm", "").status() == 200
+    expect ann.post("/trips/{rental.id}/pickup", `{"plate":"V-1"}`).status() == 403
+    rental.expect_van(4_000)
+
+    before = rental.show().body
+    kill()
+    start([])
+    expect rental.show().body == before
+  })
+}
