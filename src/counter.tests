@@ -1,4 +1,5 @@
 // An agent hands over a better vehicle than the one that a booking was assigned.
+import tasks
 import server/scenarios { kill, start }
 import ./rentals { at, book_at, booked, lines, refusal, Rental, set_rates, skip_to }
 import ./scenes { book, hold, open_company, quote, quote_json, sign_up, transfer, with_server }
@@ -173,5 +174,108 @@ test "the van needs a confirmed booking and an agent, and outlasts a restart" {
     kill()
     start([])
     expect rental.show().body == before
+  })
+}
+
+test "the van isn't handed over if someone else needs it before it's clean again" {
+  with_server(() => {
+    (rental, starts) = (with_van(), each(0, 4, 5))
+    cyd = book_at(sign_up("cyd"), "van", "north", starts, 30)
+    if starts < 5 { rental.expect_refused(rental.id, "V-1", "no_vehicle") }
+    if starts == 5 { rental.expect_van(4_000) }
+    expect rental.class_of(cyd) == "van"
+  })
+}
+
+test "the van isn't handed over early if the only other one is still being cleaned" {
+  with_server(() => {
+    (rental, cyd) = (with_van(), sign_up("cyd"))
+    company = rental.company
+    company.add_vehicle("V-2", "van", "north")
+    earlier = book_at(cyd, "van", "north", 0, 1)
+    expect company.pick_up(earlier, "V-2").status() == 200
+    skip_to(at(0) + 45m)
+    expect company.take_back(earlier, "north").status() == 200
+
+    // Cyd is due at 1, and the second van would be clean for Ann's own time.
+    _ = book_at(cyd, "van", "north", 1, 30)
+    rental.rebook("compact", "north", 2, 6)
+    skip_to(at(1) + 30m)
+    rental.expect_refused(rental.id, "V-1", "no_vehicle")
+    skip_to(at(1) + 46m)
+    rental.expect_van(4_000)
+  })
+}
+
+test "the van isn't handed over one way if either branch is counting on the plan" {
+  with_server(() => {
+    rental = with_van()
+    rental.rebook("compact", "south", 0, 4)
+    (class, branch) = each(("van", "north"), ("compact", "south"))
+    cyd = book_at(sign_up("cyd"), class, branch, 100, 104)
+    rental.expect_refused(rental.id, "V-1", "no_vehicle")
+    expect rental.company.pick_up(rental.id, "C-1").status() == 200
+    expect rental.class_of(cyd) == class
+  })
+}
+
+test "the van isn't handed over if a flagged booking is waiting for it" {
+  with_server(() => {
+    (rental, cyd) = (with_van(), sign_up("cyd"))
+    company = rental.company
+
+    // Cyd's hold goes without, though the van is on the lot until her other booking starts.
+    company.add_vehicle("V-2", "van", "north")
+    waiting = hold(cyd, "van", "north", "north", 10 + 2, 10 + 12).text_at("id")
+    _ = book_at(cyd, "van", "north", 10, 20)
+    expect company.manager.delete("/vehicles/V-2").status() == 204
+    expect rental.class_of(waiting) == "flagged"
+    rental.expect_refused(rental.id, "V-1", "no_vehicle")
+
+    expect cyd.post("/bookings/{waiting}/cancel", "").status() == 200
+    rental.expect_van(4_000)
+  })
+}
+
+test "the van isn't handed over if it's someone else's upgrade" {
+  with_server(() => {
+    rental = with_van()
+    rental.company.add_vehicle("C-2", "compact", "north")
+    bob = book_at(sign_up("bob"), "compact", "north", 3, 30)
+    expect rental.company.manager.delete("/vehicles/C-2").status() == 204
+    rental.expect_refused(rental.id, "V-1", "no_vehicle")
+    expect rental.class_of(bob) == "van"
+  })
+}
+
+test "an upgraded customer isn't handed less than their upgrade, even if it's what they booked" {
+  with_server(() => {
+    rental = with_van()
+    company = rental.company
+
+    // Bob needs a compact and a sedan at 2, and then one of the two compacts is retired.
+    bob = sign_up("bob")
+    for (plate, class) in [("C-2", "compact"), ("S-1", "sedan")] {
+      company.add_vehicle(plate, class, "north")
+      _ = book_at(bob, class, "north", 2, 30)
+    }
+
+    _ = book_at(bob, "van", "north", 10, 30)  // So it's Ann who can move to the van.
+    expect company.manager.delete("/vehicles/C-1").status() == 204
+    expect rental.class_of(rental.id) == "van"
+    for plate in ["C-2", "S-1"] { rental.expect_refused(rental.id, plate, "wrong_vehicle") }
+  })
+}
+
+test "when a pickup and a hold want the van at once, one is refused" {
+  with_server(() => {
+    (rental, cyd) = (with_van(), sign_up("cyd"))
+    for_cyd = quote_json(quote(cyd, "van", "north", "north", 12, 20))
+    statuses = simulate(only: [], () => tasks.map_index(2, i => {
+      if i == 0 { return rental.company.pick_up(rental.id, "V-1").status() }
+      cyd.post("/bookings", for_cyd).status()
+    }))
+
+    expect statuses == [200, 409] or statuses == [409, 201]
   })
 }

@@ -858,3 +858,60 @@ test "whatever is canceled, nobody loses their vehicle to a trip that was promis
   set_time_limit(5m)
   expect List.filled_by(150, seed => run_cancellations(seed)).sum() > 300
 }
+
+// ---- Better vehicles at the counter
+
+type Handover = refused | accepted | accepted_and_served_another
+
+// Tries the ready vehicles that rank above a booking's assigned class, if it's due and there are
+// any.
+fn World.try_better_vehicle(edit self, id: Str) -> Handover? {
+  before = @trips()
+  trip = before[id]
+  assigned = try trip.assigned
+  if trip.kind is :transfer or trip.stage is not :confirmed or trip.itinerary.starts > @now + 1h {
+    return none
+  }
+
+  better = @fleet.vehicles.all().to_map().filter((_, vehicle) => {
+    vehicle.place == :parked(trip.itinerary.from) and @rank(vehicle.class) > @rank(assigned)
+  })
+
+  if better.is_empty() { return none }
+  if not @try_pickup(id, better.keys()) { return :refused }
+  @check()
+  served = @trips().any((other, after) => other != id and after.assigned != before[other].assigned)
+  if served { :accepted_and_served_another } else { :accepted }
+}
+
+// Books a small fleet up, retires two compacts, and has the agents hand over whatever is better.
+fn run_handovers(seed: Int) -> List<Handover> {
+  var vehicles: List<(Str, Str)> = [("compact", "a"), ("compact", "b")]
+  for class in classes { vehicles.extend([(class, "a"), (class, "b")]) }
+  var world = World { fleet: fleet_of(vehicles), now: hour(0), rng: random.new(seed) }
+  world.branches = ["a", "b"]
+  for _ in 0..20 { world.ask(world.likely_itinerary(world.any_pool().class)) }
+  for plate in ["0", "1"] { dispatch.retire_vehicle(edit world.fleet, plate, hour(0)) }
+
+  var answers = List<Handover>()
+  for _ in 0..16 {
+    answers += world.trips().keys().filter_map(id => world.try_better_vehicle(id))
+    world.now += tick
+    world.run_jobs()
+  }
+
+  world.play_out()
+  answers
+}
+
+test "better vehicles are handed over as the model says, and that strands nobody" {
+  set_time_limit(5m)
+  answers = List.filled_by(100, seed => seed).flat_map(seed => run_handovers(seed))
+  for (answer, least) in [
+    (Handover.refused, 100),
+    (:accepted, 100),
+    (:accepted_and_served_another, 5),
+  ] {
+    expect answers.count(given => given == answer) > least
+  }
+}
