@@ -13,6 +13,12 @@ serve stays flagged, and bookings that could only give up their upgrades togethe
 an upgrade has been taken back, its vehicle can be booked by someone else, who keeps it even if a
 cancellation then flags the first customer.
 
+At the counter, an agent may hand a booking any clean vehicle at its branch whose class ranks above
+its `assigned_class`. That becomes its assigned class, its price and rates stay, and the vehicle that
+it would have had is offered at once to those who are waiting. The pickup gets `no_vehicle` if
+someone else has or is waiting for the better vehicle, or for the one that this trip was to bring to
+another branch.
+
 There's no payment, so anyone who joins can tie up vehicles, with up to 100 bookings of up to ten
 years each. The remedy is for staff to cancel their bookings.
 
@@ -80,7 +86,7 @@ Send `Authorization: Bearer TOKEN`. Each role can also use the routes of those a
 | | `POST /bookings/:id/quote` | `return_at`, `to`. Quotes an extension, at the booking's whole new price |
 | | `POST /bookings/:id/extend` | `quote`, from the route above |
 | | `GET /bookings`, `GET /bookings/:id` | Their own. Staff can get any by its id |
-| Agent | `POST /trips/:id/pickup` | `plate`. A trip is a booking or a transfer, and has its id |
+| Agent | `POST /trips/:id/pickup` | `plate`, of its assigned class or for a booking a higher one. A trip is a booking or a transfer, and has its id |
 | | `POST /trips/:id/delay` | `expected_at`, the new time of its return |
 | | `POST /trips/:id/return` | `branch`, where it really came back. A booking's reply has its `bill` |
 | | `GET /flagged`, `GET /branches/:code/trips` | The trips that have no vehicle, and a branch's open trips |
@@ -107,16 +113,19 @@ Send `Authorization: Bearer TOKEN`. Each role can also use the routes of those a
   src/ledger.stet as a sum over every vehicle and trip, so the proof covers the indexes and the
   planner's cache too.
 - A trip that's still to come is given only its own class, or if it's a booking, a higher one, even
-  when ranks change. It leaves in a vehicle of the class that it was given.
+  when ranks change. It leaves in a vehicle of the class that it was given, or if it's a booking,
+  of one that ranks above that. Its assigned class is then that vehicle's for as long as it's out.
 - Nobody loses their vehicle, or is moved out of the class that they booked, unless the same change
-  has a setback, as NOTES.md lists them. Even then, the step that clears flags and takes back
-  upgrades takes nobody's vehicle. Any return counts as a setback, and so does a customer's own
-  cancellation of a confirmed booking. Who goes without in a setback is only tested.
+  has a setback, as NOTES.md lists them, or is their own pickup of a better vehicle. Even then, the
+  step that clears flags and takes back upgrades takes nobody's vehicle. Any return counts as a
+  setback, and so does a customer's own cancellation of a confirmed booking. Who goes without in a
+  setback is only tested.
 - An extension costs nobody their vehicle, and moves nobody out of the class that they booked.
 - A quote lasts at most 15 minutes and is priced by the formula above, at its class's rates, or for
   an extension at its booking's. Only a booking's customer can set its price, rates or itinerary,
   and they all come from one live quote of theirs, which is used up. So an upgrade can't change a
-  price. An extension's quote is used only to extend its own booking, and no other quote does that.
+  price, even at the counter. An extension's quote is used only to extend its own booking, and no
+  other quote does that.
 - After a return, nothing that the bill is worked out from changes, except the waiver. There's none
   before the return, and none is negative or takes the total below the price.
 - Only its customer confirms a booking, and only they or staff cancel it.
@@ -157,8 +166,9 @@ could go together, and that bookings, transfers and upgrades are served in their
 transfers or several higher classes compete, 7 of 24,000 drawn contests were served out of order,
 as NOTES.md explains. After each cancellation or lapse, it checks that no newly flagged customer
 could have kept their vehicle at the cost of later promises. It also checks that an extension has
-room without its delay. Other tests cover deadlines, when a booking can be extended and to what
-time, access to each route, races, crashes and disk faults.
+room without its delay, which plates a pickup accepts, and that a better vehicle is none that a
+flagged booking is waiting for. Other tests cover deadlines, when a booking can be extended and to
+what time, access to each route, races, crashes and disk faults.
 
 ## Size
 A write takes time in proportion to the open trips in the stocks that it touches, and in any that
@@ -176,6 +186,9 @@ their vehicle. In 100 drawn schedules of 3,000 trips that were made for that, th
 
 With 6,500 one-way bookings of one class, an extension's quote took up to 60 ms. Accepting one that
 brought a vehicle to a flagged chain of them took 160 ms.
+
+With 7,200 bookings of one class, handing over a better vehicle took up to 420 ms, when the one that
+it freed took back 3,600 upgrades.
 
 A long chain of upgrades is taken back by a job, a part at a time. One of 1,200 took 3 seconds.
 test/ has the scripts that keep changes to long schedules within the limit.
