@@ -16,7 +16,7 @@ cancellation then flags the first customer.
 At the counter, an agent may hand a booking any clean vehicle at its branch whose class ranks above
 its `assigned_class`. That becomes its assigned class, its price and rates stay, and the vehicle that
 it would have had is offered at once to those who are waiting. The pickup gets `no_vehicle` if
-someone else has or is waiting for the better vehicle, or for the one that this trip was to bring to
+another trip or a flagged booking needs the better vehicle, or the one that this trip was to bring to
 another branch.
 
 There's no payment, so anyone who joins can tie up vehicles, with up to 100 bookings of up to ten
