@@ -109,48 +109,51 @@ Send `Authorization: Bearer TOKEN`. Each role can also use the routes of those a
 
 ## What's proved, checked and tested
 **Proved for every route and job,** from any saved data:
-- No change takes a projected stock below zero, at any moment from then on. The stock is defined in
-  src/ledger.stet as a sum over every vehicle and trip, so the proof covers the indexes and the
-  planner's cache too.
+- No change takes a projected stock below zero, at any moment from then on. The stock is the sum over
+  every vehicle and trip in src/ledger.stet, and leaves out flagged trips.
 - A trip that's still to come is given only its own class, or if it's a booking, a higher one, even
   when ranks change. It leaves in a vehicle of the class that it was given, or if it's a booking,
   of one that ranks above that. Its assigned class is then that vehicle's for as long as it's out.
-- Nobody loses their vehicle, or is moved out of the class that they booked, unless the same change
-  has a setback, as NOTES.md lists them, or is their own pickup of a better vehicle. Even then, the
-  step that clears flags and takes back upgrades takes nobody's vehicle. Any return counts as a
-  setback, and so does a customer's own cancellation of a confirmed booking. Who goes without in a
-  setback is only tested.
-- An extension costs nobody their vehicle, and moves nobody out of the class that they booked.
+- Before your pickup, only a setback can cost you your vehicle, or move you out of the class that you
+  booked. A setback is a delay, any return, a retired vehicle, a new rank, or a confirmed trip that
+  lapses or is canceled, even by its own customer. Who goes without in a setback is only tested.
+- Offering a free vehicle to those who are waiting takes nobody else's.
+- When an extension is accepted, nobody loses their vehicle or the class that they booked.
 - A quote lasts at most 15 minutes and is priced by the formula above, at its class's rates, or for
-  an extension at its booking's. Only a booking's customer can set its price, rates or itinerary,
-  and they all come from one live quote of theirs, which is used up. So an upgrade can't change a
-  price, even at the counter. An extension's quote is used only to extend its own booking, and no
-  other quote does that.
-- After a return, nothing that the bill is worked out from changes, except the waiver. There's none
-  before the return, and none is negative or takes the total below the price.
+  an extension at its booking's.
+- Only a booking's customer can set its price, rates or itinerary, and they all come from one live
+  quote of theirs, which is used up. So an upgrade can't change a price, even at the counter. An
+  extension's quote is used only to extend its own booking, and no other quote does that.
+- After a return, nothing that the bill is worked out from changes, except the waiver. Nothing is
+  waived before the return, and no waiver is negative or takes the total below the price.
 - Only its customer confirms a booking, and only they or staff cancel it.
-- A hold lasts at most 15 minutes, is never extended, and can't be confirmed after that. No trip
+- A hold gets at most 15 minutes, is never given more, and can't be confirmed after that. No trip
   expires or lapses before its deadline, and one that's over counts for nothing in the stock. That a
   confirmed trip's deadline is the one in NOTES.md is only tested.
 - No vehicle is handed to a second trip while it's out.
 
-These proofs trust the store, and that sign-in found the right member and role. Two rest on a check
-that's made on every call: that a trip which a job ends is past its deadline, and that a returned
-vehicle was out with that trip. They cover what's saved. That a reply shows it rightly, that a quote
-is for what was asked, and that jobs run on time are only tested.
+Where these proofs stop:
+- They judge one change at a time. An extension or a pickup may count on a vehicle that another trip
+  is to bring, and someone else can be flagged if that trip is then canceled (bug 1 in REVIEWS.md).
+- They don't say that a request succeeds. Even a return is refused if it takes too long to work out
+  (bug 2 in REVIEWS.md).
+- They cover what's saved. That a reply shows it rightly, that a quote is for what was asked, and
+  that jobs run on time are only tested.
+- They trust the store, and that sign-in found the right member and role.
+- Two rest on a check that's made on every call: that a trip which a job ends is past its deadline,
+  and that a returned vehicle was out with that trip.
 
 **Also proved:**
 - Given a stock's arrivals and departures, the tests for a shortage and for whether a change fits
-  are exact. Confirming, canceling or expiring a hold lowers no stock.
-- A shorter rental never costs more.
+  are exact. Confirming, canceling or expiring a hold leaves nobody short.
+- At the same rates and between the same branches, a shorter rental is never quoted more.
 - A bill's total is the price plus the extra charges, less the waiver. No charge is negative, and
   there are none for a return to the booked branch that's at most 30 minutes late. How much each
   comes to otherwise is only tested.
-- Showing a booking, and the check of whose it is that comes before confirming, changing, extending
-  or canceling one, give a customer the same answer whatever another has booked, or if they haven't.
-  A customer's list has only their own bookings. That the routes use these, and that no other reply
-  tells them anything, is only tested. A quote does say whether a vehicle is free, and the start of
-  an id is a counter.
+- A customer who asks to see, confirm, change, extend or cancel someone else's booking is refused
+  just as if it didn't exist, and their list has only their own bookings. That the routes make this
+  check, and that no other reply gives anything away, is only tested. A quote does say whether a
+  vehicle is free, and the start of an id is a counter.
 
 **Checked on every change,** which isn't saved if it fails, but not proved: only staff record
 pickups, delays and returns, only managers change the catalog, add or retire vehicles, schedule or
@@ -165,10 +168,10 @@ to the last pickup. The model tries every set of flagged trips, to check that no
 could go together, and that bookings, transfers and upgrades are served in their order. Where
 transfers or several higher classes compete, 7 of 24,000 drawn contests were served out of order,
 as NOTES.md explains. After each cancellation or lapse, it checks that no newly flagged customer
-could have kept their vehicle at the cost of later promises. It also checks that an extension has
-room without its delay, which plates a pickup accepts, and that a better vehicle is none that a
-flagged booking is waiting for. Other tests cover deadlines, when a booking can be extended and to
-what time, access to each route, races, crashes and disk faults.
+could have kept their vehicle at the cost of later promises that are still to be picked up. It also
+checks that an extension has room without its delay, which plates a pickup accepts, and that a better
+vehicle is none that a flagged booking is waiting for. Other tests cover deadlines, when a booking
+can be extended and to what time, access to each route, races, crashes and disk faults.
 
 ## Size
 A write takes time in proportion to the open trips in the stocks that it touches, and in any that
