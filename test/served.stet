@@ -66,9 +66,10 @@ pub fn book(
   class: Str = "compact",
   from: Str = "north",
   to: Str = "north",
+  length: Duration = 20h,
 ) -> Text {
   places = json.object().put("class", class).put("from", from).put("to", to)
-  wanted = places.put("pickup_at", "{starts}").put("return_at", "{starts + 20h}").finish()
+  wanted = places.put("pickup_at", "{starts}").put("return_at", "{starts + length}").finish()
   quote = customer.post_json<Row>("/quotes", wanted).id
   id = customer.post_json<Row>("/bookings", json.object().put("quote", quote).finish()).id
   customer.post_json<Row>("/bookings/{id}/confirm", json.object().finish()).id
