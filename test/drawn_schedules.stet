@@ -12,6 +12,8 @@ import /src/stock { Pool }
 import /src/trip { Trip }
 
 const schedules = 100
+const long_chains = 60
+const trips_in_chain = 11_000
 const trips_in_all = 3_000
 const trips_if_canceled = 1_200  // One cancellation can flag them all, and serve them again twice.
 const store_limit = tasks.Limits { cpu: :total(1s) }
@@ -24,15 +26,17 @@ const now = Moment.epoch()
 type Change =
   | delay(Text)
   | cancel(Text)
-  | take_back(Text)
+  | take_back(plate: Text, branch: Text)
+  | retire(Text)
   | add(plate: Text, pool: Pool)
   | resume(Text)
 
 fn changed(take fleet: Fleet, change: Change) -> Fleet {
   match change {
-    :delay(plate) => counter.delay(edit fleet, plate, now + 20h * trips_in_all, now)
+    :delay(plate) => counter.delay(edit fleet, plate, now + 87_000h, now)
     :cancel(plate) => dispatch.cancel(edit fleet, plate, now)
-    :take_back(plate) => counter.take_back(edit fleet, plate, "north", now)
+    :take_back(plate, branch) => counter.take_back(edit fleet, plate, branch, now)
+    :retire(plate) => dispatch.retire_vehicle(edit fleet, plate, now)
     :add(plate, pool) => dispatch.add_vehicle(edit fleet, plate, pool, now)
     :resume(branch) => dispatch.resume_offers(edit fleet, branch, now)
   }
@@ -87,7 +91,19 @@ fn new_vehicles(edit rng: random.Rng, name: Str) -> List<Change> {
 
 fn resumption(fleet: Fleet) -> Change? { :resume(try fleet.postponed.all().keys().first()) }
 
-// Each of these two adds a schedule, and returns the changes that upset it.
+// Changes can leave the promises in any order.
+fn draw_promises(edit fleet: Fleet, edit rng: random.Rng) {
+  var ids = fleet.trips.all().keys()
+  match rng.below(3) {
+    0 => rng.shuffle(edit ids)
+    1 => ids.reverse()
+    else => {}
+  }
+
+  for n, id in ids { _ = fleet.trips.update(id, trip => trip.promise = n) }
+}
+
+// Each of these three adds a schedule, and returns the changes that upset it.
 fn draw_delays(edit fleet: Fleet, edit rng: random.Rng) -> List<Change> {
   plates = List.filled_by(2 + rng.below(3), n => "busy {n}")
   for plate in plates {
@@ -97,7 +113,7 @@ fn draw_delays(edit fleet: Fleet, edit rng: random.Rng) -> List<Change> {
   var late = copy plates[..1 + rng.below(plates.size)]
   changes = new_vehicles(edit rng, "early") + late.map(plate => Change.delay(plate))
   rng.shuffle(edit late)
-  changes + new_vehicles(edit rng, "late") + late.map(plate => Change.take_back(plate))
+  changes + new_vehicles(edit rng, "late") + late.map(plate => Change.take_back(plate, "north"))
 }
 
 fn draw_cancellations(edit fleet: Fleet, edit rng: random.Rng) -> List<Change> {
@@ -112,30 +128,48 @@ fn draw_cancellations(edit fleet: Fleet, edit rng: random.Rng) -> List<Change> {
     if rng.below(2) == 0 { fleet.trips.put("{plate} again", first.with_class(none)) }
   }
 
-  // Changes can leave the promises in any order.
-  var ids = fleet.trips.all().keys()
-  match rng.below(3) {
-    0 => rng.shuffle(edit ids)
-    1 => ids.reverse()
-    else => {}
-  }
-
-  for n, id in ids { _ = fleet.trips.update(id, trip => trip.promise = n) }
+  draw_promises(edit fleet, edit rng)
   new_vehicles(edit rng, "early") + plates.map(plate => Change.cancel(plate))
 }
 
+// One setback takes away the vehicle that all of the trips need, or half of them.
+fn draw_chain(edit fleet: Fleet, edit rng: random.Rng) -> List<Change> {
+  plates = List.filled_by(1 + rng.below(3) / 2, n => "busy {n}")
+  plate = plates[0]
+  setback = rng.below(4)
+  for each in plates {
+    if setback < 2 {
+      add_awaited_vehicle(edit fleet, edit rng, each, trips_in_chain / plates.size)
+    } else {
+      add_busy_vehicle(edit fleet, edit rng, each, trips_in_chain / plates.size)
+    }
+  }
+
+  draw_promises(edit fleet, edit rng)
+  changes: List<Change> = match setback {
+    0 => [:cancel(plate)]
+    1 => [:retire(plate)]
+    2 => [:take_back(plate, "west")]
+    else => [:delay(plate), :take_back(plate, "north")]
+  }
+
+  new_vehicles(edit rng, "early") + changes
+}
+
+type Upset = delays | cancellations | chain
+
 // Returns the first change that takes too long, if any does.
-fn slow_change(seed: Int, is_canceled: Bool) -> Change? {
+fn slow_change(seed: Int, kind: Upset) -> Change? {
   var rng = random.new(seed), fleet = Fleet {}
   for rank, code in classes {
     rates = Rates { daily_cents: 1, one_way_cents: 1 }
     dispatch.set_class(edit fleet, code, Class { name: "A class", rank, rates }, now)
   }
 
-  var changes = if is_canceled {
-    draw_cancellations(edit fleet, edit rng)
-  } else {
-    draw_delays(edit fleet, edit rng)
+  var changes = match kind {
+    :delays => draw_delays(edit fleet, edit rng)
+    :cancellations => draw_cancellations(edit fleet, edit rng)
+    :chain => draw_chain(edit fleet, edit rng)
   }
 
   // What a change postpones is done before the next, as the server's job would.
@@ -154,11 +188,12 @@ fn slow_change(seed: Int, is_canceled: Bool) -> Change? {
 
 fn main() -> u8 {
   var code: u8 = 0
-  for seed in 0..schedules {
-    if (slow_change(seed, is_canceled: false) else slow_change(seed, is_canceled: true))
-        is some(change) {
-      Log.line("schedule {seed}: the store would refuse {change}")
-      code = 1
+  for kind in Upset.all {
+    for seed in 0..if kind is :chain { long_chains } else { schedules } {
+      if slow_change(seed, kind) is some(change) {
+        Log.line("{kind} {seed}: the store would refuse {change}")
+        code = 1
+      }
     }
   }
 
