@@ -73,6 +73,7 @@
   class comes free. A class of equal rank isn't an upgrade, and a transfer is never upgraded.
 - When hundreds of trips are waiting, some upgrades may be taken back in the seconds after a change,
   and not in the change itself. A booking that needs one of their vehicles is flagged until then.
+  So is one whose upgrade is still to be made after a change has flagged or served 16,000 trips.
 - A class can't be spared for an upgrade while a flagged booking is waiting for it at that time,
   unless the vehicle is only there because bookings that are upgraded together bring it.
 - A hold or a change needs the class that was quoted. Neither is met by an upgrade.

@@ -89,7 +89,8 @@ pub type Fleet {
   pub vehicles: store.Table<Text, Vehicle, store.InMemory, VehicleIndexes> = store.Table(),
   pub trips: store.Table<Text, Trip, store.InMemory, TripIndexes> = store.Table(),
 
-  // The branches where a change may have left upgrades to take back, and when a job is to do that.
+  // The branches where a change may have left upgrades to make or take back, and when a job is to
+  // do that.
   pub postponed: store.Table<Text, Moment, store.InMemory, PostponedIndexes> = store.Table(),
 
   // Each hold, change or transfer that's accepted is a promise. They're numbered from 1, since two

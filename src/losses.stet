@@ -56,9 +56,9 @@ fn Planner.is_still_fair(edit self, fleet: Fleet, id: Str, trip: Trip, loss: Los
   claim @now() == old @now() and @is_current(fleet)
 
   stock = @stocks.of(fleet, loss.pool)
-  stock.promised.runs_out(loss.time) == loss.time and not stock.trips.any((other, holder) => {
-    holder.has_vehicle_from(loss.pool, loss.time)
-      and promise_order(other, holder) > promise_order(id, trip)
+  stock.promised.runs_out(loss.time) == loss.time and not stock.departures.any((other, holder) => {
+    holder.has_vehicle_at(loss.time)
+      and promise_order(other, holder.promise) > promise_order(id, trip.promise)
   })
 }
 
@@ -85,10 +85,9 @@ fn Planner.give_back(edit self, edit fleet: Fleet, bookings: [(Text, Text)]) {
 
     time = @stocks.of(fleet, pool).promised.shortage() else continue
     id = last_holder(
-      @stocks.of(fleet, pool).trips,
-      pool,
+      @stocks.of(fleet, pool).departures,
       time,
-      (each, trip) => (@unflagged.has(each), trip.promise),
+      (each, departure) => (@unflagged.has(each), departure.promise),
     ) else panic("a stock is only short if a trip takes from it")
     if @losses.has(id) { @losses[id] = Loss { pool, time } }
     @save(edit fleet, id, none)

@@ -156,7 +156,7 @@ fn World.check(self) {
   expect stocks.all(stock => stock >= 0)
   for b, branch in @branches {
     for c, class in classes {
-      levels = @fleet.timeline(Pool { branch, class }, :promised, @now).levels
+      levels = @fleet.timeline(Pool { branch, class }, :promised, @now).levels()
       for i in 0..ticks_ahead {
         expect levels.last_where(level => level.from <= @now + tick * i)?.stock
           == stocks[(b * classes.size + c) * ticks_ahead + i]

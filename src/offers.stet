@@ -78,9 +78,9 @@ spec fn lists_the_same(a: [(Text, Trip)], b: [(Text, Trip)]) -> Bool {
 fn Round.trip(self, place: Int) -> edit Trip { @waiting[place].1 }
 
 // The flagged trips that might get a class in one way, and those that should, by the waiting order.
-type Plan { possible: List<Leg>, chosen: List<Leg> }
+type Plan { possible: List<Leg>, chosen: List<Leg>, places: Set<Int> }
 
-fn Plan.has(self, place: Int) -> Bool { @chosen.any(leg => leg.place == place) }
+fn Plan.has(self, place: Int) -> Bool { @places.has(place) }
 
 // The ways to get a class. Trips that get it in different ways don't get it together, except that
 // a transfer may go with bookings of its class. Only a flagged booking that gets its own class may
@@ -106,6 +106,10 @@ const max_effort = 50_000
 const pause_before_resuming = 250ms
 
 fn Planner.is_hurried(self) -> Bool { @effort >= max_effort }
+
+// Most of the time for a very long chain is the store's, so there's none to flag each of its trips
+// and then upgrade it too. After this many changes to trips, upgrades are left to that job.
+const max_saves = 16_000
 
 fn Planner.offer_all(edit self, edit fleet: Fleet) {
   proved require @is_current(fleet)
@@ -175,6 +179,11 @@ fn Planner.improve(edit self, edit fleet: Fleet, edit round: Round, place: Int) 
     invariant @goes_on(fleet, round, old @now(), old round)
 
     if had == class { return }
+    if at > 0 and @saves >= max_saves {
+      @postponed.push_unique(round.trip(place).itinerary.from)
+      return
+    }
+
     if round.closed.has(class) {
       round.closed.extend(classes[at..])  // Nobody gets ahead of it in the meantime.
       @unoffered.push_unique(round.trip(place).itinerary.from)
@@ -356,7 +365,8 @@ fn Planner.plan(
     max(0, @stocks.of(fleet, Pool { branch, class }).timeline(offer.basis).lowest(from, until))
   })
 
-  round.plans.get_or_insert((class, offer), Frozen.of(Plan { possible, chosen }))
+  places = Set.of(chosen.map(leg => leg.place))
+  round.plans.get_or_insert((class, offer), Frozen.of(Plan { possible, chosen, places }))
 }
 
 fn Planner.is_offered(

@@ -6,7 +6,7 @@ import ./fleet { Fleet, timeline_of }
 import ./groups { Leg }
 import ./itinerary { Itinerary }
 import ./ledger { may_have, only_offers, only_reassigns, overbooks_nothing, stock_of }
-import ./projections { gain, Projections, total_gain }
+import ./projections { Departure, gain, Projections, total_gain }
 import ./stock { Pool }
 import ./trip { Basis, promise_order, Trip }
 
@@ -96,6 +96,7 @@ type Planner {
   unoffered: List<Text> = [],  // branches that may have something for those who are waiting
   postponed: List<Text> = [],  // branches whose upgrades it had no time to look at again
   effort: Int = 0,             // how many waiting trips it has gone through, with repeats
+  saves: Int = 0,              // how many times it has changed a trip
 
   losses: Map<Text, Loss> = Map(),       // by booking
   retried: Set<(Text, Moment)> = Set(),  // the losses that it has undone once, by booking and time
@@ -150,6 +151,7 @@ fn Planner.save(edit self, edit fleet: Fleet, id: Str, class: Text?) {
 
   trip = fleet.trips.get(id) else panic("the planner only edits trips that it has found")
   if trip.is_flagged() { @unflagged.add(id) }
+  @saves += 1
   pools = @stocks.put(edit fleet, id, trip.given(class, @now()))
   @note_changes(pools)
 }
@@ -172,9 +174,9 @@ fn Planner.relieve(edit self, edit fleet: Fleet, pool: Pool, time: Moment, setba
 
   spares = @spares(fleet, pool.branch, time)
   movable = @movable(fleet, pool, time, spares)
-  for (id, trip) in movable {
+  for (id, trip, departure) in movable {
     for class in @classes_for(fleet, trip) {
-      if spares.any(spare => spare.class == class and spare.covers(trip, @now()))
+      if spares.any(spare => spare.class == class and spare.covers(departure, @now()))
           and @try_assign(edit fleet, Set.of([copy id]), class) {
         return
       }
@@ -182,7 +184,7 @@ fn Planner.relieve(edit self, edit fleet: Fleet, pool: Pool, time: Moment, setba
   }
 
   // A transfer that nobody is counting on gives way to a customer.
-  for (id, trip) in movable {
+  for (id, trip, _) in movable {
     invariant @now() == old @now()
       and @is_current(fleet)
       and identical(fleet, old fleet)
@@ -191,7 +193,7 @@ fn Planner.relieve(edit self, edit fleet: Fleet, pool: Pool, time: Moment, setba
     if trip.kind is :transfer and @try_assign(edit fleet, Set.of([copy id]), none) { return }
   }
 
-  id = first_to_go_without(@stocks.of(fleet, pool).trips, pool, time, setback)
+  id = first_to_go_without(@stocks.of(fleet, pool).departures, time, setback)
     else panic("a stock is only short if a trip takes from it")
   if setback is :cancellation and fleet.trips.get(id)?.kind is some(:booking) {
     @losses[id] = Loss { pool, time }
@@ -203,42 +205,30 @@ fn Planner.relieve(edit self, edit fleet: Fleet, pool: Pool, time: Moment, setba
 // Of the trips that have a stock's vehicles at that time, the one that was promised last goes
 // without after a cancellation. Otherwise holds go without first, then upgrades, which never booked
 // this class, then the latest pickup, and then the latest to book.
-fn first_to_go_without(
-  trips: Map<Text, Trip>,
-  pool: Pool,
-  time: Moment,
-  setback: Setback,
-) -> Text? {
-  claim if result is some(id) {
-    trips.get(id) is some(trip) and trip.has_vehicle_from(pool, time)
-  }
+fn first_to_go_without(departures: Map<Text, Departure>, time: Moment, setback: Setback) -> Text? {
+  claim if result is some(id) { departures.has(id) }
 
   match setback {
-    :cancellation => last_holder(trips, pool, time, (_, trip) => trip.promise)
-    :other => last_holder(
-      trips,
-      pool,
-      time,
-      (_, trip) => (trip.is_held(), trip.is_waiting(), trip.itinerary.starts),
-    )
+    :cancellation => last_holder(departures, time, (_, each) => each.promise)
+    :other =>
+      last_holder(departures, time, (_, each) => (each.is_held, each.is_upgraded, each.starts))
   }
 }
 
 // Of the trips that have a stock's vehicles at that time, the last by this key, and then by id.
 fn last_holder<K: Ordered + Plain>(
-  trips: Map<Text, Trip>,
-  pool: Pool,
+  departures: Map<Text, Departure>,
   time: Moment,
-  key_of: fn(Str, Trip) -> K,
+  key_of: fn(Str, Departure) -> K,
 ) -> Text? {
   claim if result is some(id) {
-    trips.get(id) is some(trip) and trip.has_vehicle_from(pool, time)
+    departures.get(id) is some(departure) and departure.has_vehicle_at(time)
   }
 
   var last: (K, Str)? = none
-  for id, trip in trips {
-    if trip.has_vehicle_from(pool, time) {
-      key = (key_of(id, trip), id[..])
+  for id, departure in departures {
+    if departure.has_vehicle_at(time) {
+      key = (key_of(id, departure), id[..])
       if last is not some(best) or key > best { last = key }
     }
   }
@@ -249,10 +239,10 @@ fn last_holder<K: Ordered + Plain>(
 // A stretch of time in which a branch has a vehicle of a class that nobody has or is waiting for.
 data Spare { class: Text, since: Moment, until: Moment? }
 
-fn Spare.covers(self, trip: Trip, now: Moment) -> Bool {
-  if max(trip.itinerary.starts, now) < @since { return false }
+fn Spare.covers(self, trip: Departure, now: Moment) -> Bool {
+  if max(trip.starts, now) < @since { return false }
   until = @until else return true
-  not trip.itinerary.is_one_way() and trip.ready_again() is some(back) and back <= until
+  not trip.is_one_way and trip.ready is some(back) and back <= until
 }
 
 // Those that include this time.
@@ -268,47 +258,60 @@ fn Planner.spares(edit self, fleet: Fleet, branch: Str, time: Moment) -> List<Sp
 
 // The trips that have a stock's vehicles at that time, and could give them up without flagging any
 // booking. They're from the latest pickup, which is the one that would find no vehicle.
-//
-// Every one-way trip that has left by then has one of its vehicles, and a setback can cause a
-// shortage for each trip in a chain. So the test of each trip has to be quick.
 fn Planner.movable(
   edit self,
   fleet: Fleet,
   pool: Pool,
   time: Moment,
   spares: [Spare],
-) -> List<(Text, Trip)> {
+) -> List<(Text, Trip, Departure)> {
   proved require @is_current(fleet)
   claim @now() == old @now() and @is_current(fleet)
-  claim every (id, trip) in result {
-    fleet.trips.row(id) == trip and trip.is_upcoming() and projections.counts_in(trip, pool)
+  claim every (id, trip, _) in result { fleet.trips.row(id) == trip and trip.takes_from(pool) }
+
+  now = @now()
+  var movable = List<(Text, Trip, Departure)>()
+  for (id, departure) in @unneeded_holders(fleet, pool, time) {
+    trip = fleet.trips.get(id) else panic("the planner only edits trips that it has found")
+    can_move = trip.kind is :transfer or spares.any(spare => {
+      spare.covers(departure, now) and fleet.can_stand_in(trip.itinerary.class, spare.class)
+    })
+
+    if can_move { movable.push((id, trip, departure)) }
   }
 
-  // At each branch, nobody counts on a vehicle that arrives from this time on.
-  var unneeded_since = Map<Text, Moment>()
+  movable.sort_by(((id, trip, _)) => (time - trip.itinerary.starts, trip.is_held(), id[..]))
+  movable
+}
+
+// The trips that have a stock's vehicles at that time, and that nobody is counting on.
+fn Planner.unneeded_holders(
+  edit self,
+  fleet: Fleet,
+  pool: Pool,
+  time: Moment,
+) -> List<(Text, Departure)> {
+  proved require @is_current(fleet)
+  claim @now() == old @now() and @is_current(fleet)
+  claim every (id, _) in result { fleet.trips.row(id) is some(trip) and trip.takes_from(pool) }
+
+  // At each destination, nobody counts on a vehicle that arrives from this time on.
+  var unneeded_since = List<Moment?>()
   for branch in @stocks.of(fleet, pool).destinations.keys() {
-    if @stocks.of(fleet, Pool { branch, class: pool.class }).wanted.spare_since(none)
-        is some(since) {
-      unneeded_since[branch] = since
-    }
+    unneeded_since.push(
+      @stocks.of(fleet, Pool { branch, class: pool.class }).wanted.spare_since(none)
+    )
   }
 
   now = @now()
-  var movable = @stocks.of(fleet, pool).trips.filter_map((id, trip) => {
-    if not trip.has_vehicle_from(pool, time) { return none }
-    if trip.itinerary.is_one_way() and trip.ready_again() is some(ready) {
-      if max(ready, now) < try unneeded_since.get(trip.itinerary.to) { return none }
+  @stocks.of(fleet, pool).departures.filter_map((id, departure) => {
+    if not departure.has_vehicle_at(time) { return none }
+    if departure.is_one_way and departure.ready is some(ready) {
+      if max(ready, now) < try unneeded_since[departure.destination] { return none }
     }
 
-    can_move = trip.kind is :transfer or spares.any(spare => {
-      spare.covers(trip, now) and fleet.can_stand_in(trip.itinerary.class, spare.class)
-    })
-
-    if can_move { (id, trip) } else { none }
+    (id, departure)
   })
-
-  movable.sort_by(((id, trip)) => (time - trip.itinerary.starts, trip.is_held(), id[..]))
-  movable
 }
 
 fn Planner.classes_for(edit self, fleet: Fleet, trip: Trip) -> List<Text> {

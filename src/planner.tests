@@ -222,3 +222,26 @@ test "if my vehicle is offered to someone who was promised before me, I take nob
   dispatch.cancel(edit fleet, "in", hour(0))
   expect classes(fleet, ["waiting", "ed", "ann", "bo"]) == "van flagged flagged van"
 }
+
+test "once a change has no time left, upgrades are left to the job, but booked classes aren't" {
+  var fleet = fleet_of([("compact", "a"), ("compact", "b"), ("van", "b")])
+  for branch in ["a", "b"] {
+    itinerary = plan("compact", branch, branch, 1, 5)
+    for n in 0..2 {
+      fleet.trips.put("{branch}{n}", Trip {
+        kind: :booking,
+        itinerary,
+        stage: :confirmed,
+        assigned: none,
+      })
+    }
+  }
+
+  var planner = Planner(["a", "b"].map(branch => Pool { branch, class: "compact" }), hour(0))
+  planner.saves = max_saves
+  planner.offer_all(edit fleet)
+  expect classes(fleet, ["a0", "a1", "b0", "b1"]) == "compact flagged compact flagged"
+
+  for branch in fleet.postponed.all().keys() { dispatch.resume_offers(edit fleet, branch, hour(0)) }
+  expect classes(fleet, ["a0", "a1", "b0", "b1"]) == "compact flagged compact van"
+}

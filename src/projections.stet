@@ -2,21 +2,39 @@
 import ./fleet { Fleet, timeline_of }
 import ./ledger { brought, shows_stock, stock_of }
 import ./stock { Move, Pool, stock_at, Timeline }
-import ./trip { Basis, Trip }
+import ./trip { Basis, Kind, Trip }
 
 pub type Projection {
-  pub readonly trips: Map<Text, Trip>,
+  pub readonly departures: Map<Text, Departure>,  // by trip
   pub readonly promised: Timeline,
   pub readonly wanted: Timeline,
-  pub readonly destinations: Set<Text>,  // of its trips, and of any that have since left it
+  pub readonly destinations: Set<Text>,  // of its departures, and of any that have since left it
 }
 
-// Its promised stock and its trips are those of the rows.
+// A trip that's to take one of a stock's vehicles. Each shortage goes through all of these, and a
+// setback can cause one for each trip in a chain. So this is small, and has no text to compare.
+pub data Departure {
+  starts: Moment,
+  ready: Moment?,    // when others can count on its vehicle
+  destination: Int,  // its place in `destinations`
+  promise: Int,
+  kind: Kind,
+  is_one_way: Bool,
+  is_held: Bool,
+  is_upgraded: Bool,
+}
+
+// Whether the stock would have one more vehicle at that time without it.
+pub fn Departure.has_vehicle_at(self, time: Moment) -> Bool {
+  @starts <= time and (@is_one_way or (@ready is some(back) and time < back))
+}
+
+// Its promised stock and its departures are those of the rows.
 pub spec fn Projection.mirrors(self, fleet: Fleet, pool: Pool, now: Moment) -> Bool {
   opaque
   @promised.now == now
     and shows_stock(@promised, fleet, pool)
-    and every id, trip in @trips { fleet.trips.row(id) == trip and counts_in(trip, pool) }
+    and every id, _ in @departures { fleet.trips.row(id) is some(trip) and trip.takes_from(pool) }
 }
 
 pub spec fn counts_in(trip: Trip, pool: Pool) -> Bool {
@@ -31,9 +49,26 @@ fn Projection.new(fleet: Fleet, pool: Pool, now: Moment) -> Projection {
   (vehicles, trips) = (fleet.vehicle_moves(pool, now), fleet.trips_in(pool))
   promised = timeline_of(vehicles, trips, pool, :promised, now)
   wanted = timeline_of(vehicles, trips, pool, :wanted, now)
-  var destinations = Set<Text>()
-  for _, trip in trips { destinations.add(trip.itinerary.to) }
-  Projection { trips, promised, wanted, destinations }
+  var departures = Map<Text, Departure>(), destinations = Set<Text>()
+  for id, trip in trips {
+    if trip.takes_from(pool) { departures[id] = departure_of(trip, edit destinations) }
+  }
+
+  Projection { departures, promised, wanted, destinations }
+}
+
+fn departure_of(trip: Trip, edit destinations: Set<Text>) -> Departure {
+  destinations.add(trip.itinerary.to)
+  Departure {
+    starts: trip.itinerary.starts,
+    ready: trip.ready_again(),
+    destination: destinations.position(trip.itinerary.to) else panic("it was just added"),
+    promise: trip.promise,
+    kind: trip.kind,
+    is_one_way: trip.itinerary.is_one_way(),
+    is_held: trip.is_held(),
+    is_upgraded: trip.is_waiting(),
+  }
 }
 
 pub fn Projection.timeline(self, basis: Basis) -> read Timeline {
@@ -50,11 +85,18 @@ fn Projection.replace(edit self, pool: Pool, id: Str, before: Trip, after: Trip)
       == stock_at(old @promised.moves, time) + gain((before, after), pool, time)
   }
 
-  claim every other: Text { other == id or @trips.get(other) == (old @trips).get(other) }
-  claim @trips.get(id) == if counts_in(after, pool) { some(after) } else { none }
+  claim every other: Text {
+    other == id or @departures.has(other) == (old @departures).has(other)
+  }
 
-  if after.pools().has(pool) { @trips[id] = after } else { _ = @trips.swap_remove(id) }
-  @destinations.add(after.itinerary.to)
+  claim @departures.has(id) == after.takes_from(pool)
+
+  if after.takes_from(pool) {
+    @departures[id] = departure_of(after, edit @destinations)
+  } else {
+    _ = @departures.swap_remove(id)
+  }
+
   @promised.add_all(difference(before, after, pool, :promised))
   @wanted.add_all(difference(before, after, pool, :wanted))
 }

@@ -370,7 +370,7 @@ fn keeps_queue(before: Fleet, after: Fleet, id: Str, now: Moment) -> Bool {
   trip = before.trips.get(id) else return false
   Set.of(trip.pools()).all(pool => {
     (had, has) = (before.timeline(pool, :wanted, now), after.timeline(pool, :wanted, now))
-    (had.levels + has.levels).all(level => {
+    (had.levels() + has.levels()).all(level => {
       has.lowest(level.from, level.from) >= min(0, had.lowest(level.from, level.from))
     })
   })

@@ -17,21 +17,36 @@ pub spec fn stock_at(moves: [Move], time: Moment) -> Int {
 pub data Level { from: Moment, stock: Int }
 
 // The stock from `now` on. It has a level for now, and one for each later time that has a move.
+//
+// A move changes every later level, and a setback can add thousands, each close to the one before.
+// So the levels from `cut` on are stored without `owed`, and a move only has to shift the cut.
 pub type Timeline {
   pub readonly now: Moment,
   pub readonly moves: List<Move>,
-  pub readonly levels: List<Level>,
+  stored: List<Level>,
+  cut: Int = 0,
+  owed: Int = 0,
 }
-  claim every level in @levels {
-    level.from >= @now and level.stock == stock_at(@moves, level.from)
+  claim every i in 0..@stored.size {
+    @stored[i].from >= @now
+      and @stored[i].stock + (if i >= @cut { @owed } else { 0 })
+        == stock_at(@moves, @stored[i].from)
   }
-  claim every j in 0..@levels.size {
-    every i in 0..j { @levels[i].from < @levels[j].from }
+  claim every j in 0..@stored.size {
+    every i in 0..j { @stored[i].from < @stored[j].from }
   }
-  claim @levels.size > 0 and @levels[0].from == @now
+  claim @stored.size > 0 and @stored[0].from == @now and 0 <= @cut <= @stored.size
   claim every move in @moves {
-    move.at <= @now or any level in @levels { level.from == move.at }
+    move.at <= @now or any level in @stored { level.from == move.at }
   }
+
+fn Timeline.stock(self, level: Int) -> Int {
+  @stored[level].stock + if level >= @cut { @owed } else { 0 }
+}
+
+pub fn Timeline.levels(self) -> List<Level> {
+  List.filled_by(@stored.size, i => Level { from: @stored[i].from, stock: @stock(i) })
+}
 
 pub fn Timeline.new(moves: [Move], now: Moment) -> Timeline {
   claim result.now == now and result.moves == moves
@@ -72,7 +87,7 @@ pub fn Timeline.new(moves: [Move], now: Moment) -> Timeline {
 
   proof adds_up(moves, sorted, sorted.size, from)
   levels.push(Level { from, stock })
-  Timeline { now, moves: copy moves, levels }
+  Timeline { now, moves: copy moves, stored: levels }
 }
 
 // Returns a moment at which the stock is below zero, or none if it never is.
@@ -81,12 +96,14 @@ pub fn Timeline.shortage(self) -> Moment? {
   claim if result is none {
     every time: Moment { time < @now or stock_at(@moves, time) >= 0 }
   } by {
-    if time >= @now {
-      prove stock_at(@moves, time) == @levels[@level_at(time)].stock
-    }
+    if time >= @now { prove stock_at(@moves, time) == @stock(@level_at(time)) }
   }
 
-  @levels.first_where(level => level.stock < 0)?.from
+  for i in 0..@stored.size {
+    if @stock(i) < 0 { return @stored[i].from }
+  }
+
+  none
 }
 
 // A change is harmless at a moment if it doesn't lower the stock, or leaves it at zero or above.
@@ -136,18 +153,15 @@ pub fn Timeline.has_at_least(self, count: Int, from: Moment, until: Moment?) -> 
 
   if until is some(end) and end <= from { return true }
   first = @level_at(from)
-  for i in first..@levels.size {
-    level = @levels[i]
-    if until is some(end) and level.from >= end { break }
-    if level.stock < count { return false }
+  for i in first..@stored.size {
+    if until is some(end) and @stored[i].from >= end { break }
+    if @stock(i) < count { return false }
   }
 
   prove every time: Moment {
     time < from or (until is some(end) and time >= end) or stock_at(@moves, time) >= count
   } by {
-    if time >= from {
-      prove stock_at(@moves, time) == @levels[@level_at(time)].stock
-    }
+    if time >= from { prove stock_at(@moves, time) == @stock(@level_at(time)) }
   }
 
   true
@@ -160,13 +174,11 @@ pub fn Timeline.runs_out(self, from: Moment) -> Moment? {
   claim every time: Moment {
     time < from or (result is some(end) and time >= end) or stock_at(@moves, time) >= 1
   } by {
-    if time >= from {
-      prove stock_at(@moves, time) == @levels[@level_at(time)].stock
-    }
+    if time >= from { prove stock_at(@moves, time) == @stock(@level_at(time)) }
   }
 
-  for i in @level_at(from)..@levels.size {
-    if @levels[i].stock < 1 { return max(from, @levels[i].from) }
+  for i in @level_at(from)..@stored.size {
+    if @stock(i) < 1 { return max(from, @stored[i].from) }
   }
 
   none
@@ -182,14 +194,10 @@ pub fn Timeline.spare_since(self, through: Moment?) -> Moment? {
     }
   }
 
-  last = if through is some(end) { @level_at(end) } else { @levels.size - 1 }
-  first = if @levels[..last + 1].find_last_where(level => level.stock < 1) is some(empty) {
-    empty + 1
-  } else {
-    0
-  }
-
-  if first <= last { @levels[first].from } else { none }
+  last = if through is some(end) { @level_at(end) } else { @stored.size - 1 }
+  var first = last + 1
+  while first > 0 and @stock(first - 1) >= 1 { first -= 1 }
+  if first <= last { @stored[first].from } else { none }
 }
 
 // The least that the stock is from one moment until a later one, or else for good.
@@ -198,16 +206,14 @@ pub fn Timeline.lowest(self, from: Moment, until: Moment?) -> Int {
   claim every time: Moment {
     time < from or (until is some(end) and time >= end) or stock_at(@moves, time) >= result
   } by {
-    if time >= from {
-      prove stock_at(@moves, time) == @levels[@level_at(time)].stock
-    }
+    if time >= from { prove stock_at(@moves, time) == @stock(@level_at(time)) }
   }
 
   first = @level_at(from)
-  var lowest = @levels[first].stock
-  for i in first..@levels.size {
-    if until is some(end) and @levels[i].from >= end { break }
-    lowest = min(lowest, @levels[i].stock)
+  var lowest = @stock(first)
+  for i in first..@stored.size {
+    if until is some(end) and @stored[i].from >= end { break }
+    lowest = min(lowest, @stock(i))
   }
 
   lowest
@@ -218,14 +224,31 @@ pub fn Timeline.add(edit self, move: Move) {
   claim @now == old @now and @moves == old @moves + [move]
 
   from = max(move.at, @now)
-  var first = @level_at(from)
-  if @levels[first].from < from {
-    @levels.insert(first + 1, Level { from, stock: @levels[first].stock })
-    first += 1
+  first = @level_at(from)
+  @shift_cut(first)
+  if @stored[first].from < from {
+    @stored.insert(first + 1, Level { from, stock: @stored[first].stock })
+    @shift_cut(first + 1)
   }
 
-  for edit level in @levels[first..] { level.stock += move.count }
+  @owed += move.count
   @moves.push(move)
+}
+
+fn Timeline.shift_cut(edit self, to: Int) {
+  require 0 <= to <= @stored.size
+  claim @cut == to and @now == old @now and @moves == old @moves
+  claim @stored.size == (old @stored).size
+    and every i in 0..@stored.size { @stored[i].from == (old @stored)[i].from }
+
+  owed = @owed
+  if to > @cut {
+    for edit level in @stored[@cut..to] { level.stock += owed }
+  } else {
+    for edit level in @stored[to..@cut] { level.stock -= owed }
+  }
+
+  @cut = to
 }
 
 pub fn Timeline.add_all(edit self, moves: [Move]) {
@@ -237,11 +260,11 @@ pub fn Timeline.add_all(edit self, moves: [Move]) {
 // The position of the level that's in force at that time.
 fn Timeline.level_at(self, time: Moment) -> Int {
   require time >= @now
-  claim 0 <= result < @levels.size
-  claim every i in 0..@levels.size { (@levels[i].from <= time) == (i <= result) }
-  claim stock_at(@moves, time) == @levels[result].stock
+  claim 0 <= result < @stored.size
+  claim every i in 0..@stored.size { (@stored[i].from <= time) == (i <= result) }
+  claim stock_at(@moves, time) == @stock(result)
 
-  @levels.partition_point(level => level.from <= time) - 1
+  @stored.partition_point(level => level.from <= time) - 1
 }
 
 fn next_move(moves: [Move], after: Moment) -> Moment? {

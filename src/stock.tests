@@ -5,7 +5,7 @@ fn leaves(n: Int) -> Move { Move { at: hour(n), count: -1 } }
 test "past moves count as now, and moves at one time make one level" {
   timeline =
     Timeline([leaves(9), arrives(1), leaves(7), arrives(9), arrives(2), leaves(3)], hour(5))
-  expect timeline.levels == [
+  expect timeline.levels() == [
     Level { from: hour(5), stock: 1 },
     Level { from: hour(7), stock: 0 },
     Level { from: hour(9), stock: 0 },
@@ -40,7 +40,7 @@ test "adding moves one by one gives the timeline of them all" (steps: List<(Hour
   moves = steps.map(((n, count)) => Move { at: hour(n), count })
   var timeline = Timeline([], hour(2))
   for move in moves { timeline.add(move) }
-  expect timeline.levels == Timeline(moves, hour(2)).levels
+  expect timeline.levels() == Timeline(moves, hour(2)).levels()
 }
 
 test "a vehicle is spare since the last hour that had none" (

@@ -38,7 +38,7 @@ pub data Trip {
 
 // Sorts trips by when they were last promised. Those that were saved before promises had numbers
 // come first, in the order that they were made, which is that of their ids.
-pub fn promise_order(id: Str, trip: Trip) -> (Int, Str) { (trip.promise, id) }
+pub fn promise_order(id: Str, promise: Int) -> (Int, Str) { (promise, id) }
 
 // Whether its vehicle has yet to be picked up.
 pub fn Trip.is_upcoming(self) -> Bool { @stage is :held(_) | :confirmed }
@@ -134,16 +134,9 @@ pub fn Trip.moves(self, pool: Pool, basis: Basis) -> List<Move> {
   moves
 }
 
-// Whether the stock would have one more vehicle at that time without this trip.
-pub fn Trip.has_vehicle_from(self, pool: Pool, time: Moment) -> Bool {
-  claim result == (stock_at(@moves(pool, :promised), time) < 0)
-
-  // Listing its moves would be too slow, since each shortage asks this of a whole stock's trips.
-  @itinerary.starts <= time
-    and @is_upcoming()
-    and @itinerary.from == pool.branch
-    and @assigned == pool.class
-    and (@itinerary.is_one_way() or time < @itinerary.ends + cleaning_time)
+// Whether it's to pick up one of the stock's vehicles.
+pub fn Trip.takes_from(self, pool: Pool) -> Bool {
+  @is_upcoming() and @itinerary.from == pool.branch and @assigned == pool.class
 }
 
 // The pickup branch is a vehicle short from the pickup on, and the return branch has one more from

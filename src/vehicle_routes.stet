@@ -74,7 +74,7 @@ fn show_stock(_: Agent, request: Request, branch: Code, class: Code) -> Stock {
 
     timeline = state.fleet.timeline(Pool { branch, class }, :promised, now)
     Stock {
-      levels: timeline.levels.map(level => LevelView { from: level.from, stock: level.stock }),
+      levels: timeline.levels().map(level => LevelView { from: level.from, stock: level.stock }),
     }
   })
 }

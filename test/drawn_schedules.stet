@@ -18,6 +18,10 @@ const trips_in_all = 3_000
 const trips_if_canceled = 1_200  // One cancellation can flag them all, and serve them again twice.
 const store_limit = tasks.Limits { cpu: :total(1s) }
 
+// A chain can use most of that second, and the gate runs its scripts side by side. So this only
+// catches work that grows too fast, and slow/long_chain.stet tests the store's own limit.
+const chain_limit = tasks.Limits { cpu: :total(2s) }
+
 const classes: List<Text> = ["compact", "sedan", "van"]
 const branches: List<Text> = ["north", "south"]
 const now = Moment.epoch()
@@ -176,7 +180,7 @@ fn slow_change(seed: Int, kind: Upset) -> Change? {
   changes.reverse()
   while (resumption(fleet) else changes.pop()) is some(change) {
     fleet = tasks.isolated(
-      limits: store_limit,
+      limits: if kind is :chain { chain_limit } else { store_limit },
       () => changed(copy fleet, change),
     ) catch tasks.StopReport(_) {
       return change
@@ -191,7 +195,7 @@ fn main() -> u8 {
   for kind in Upset.all {
     for seed in 0..if kind is :chain { long_chains } else { schedules } {
       if slow_change(seed, kind) is some(change) {
-        Log.line("{kind} {seed}: the store would refuse {change}")
+        Log.line("{kind} {seed}: {change} takes too long")
         code = 1
       }
     }
