@@ -1,63 +1,11 @@
 // Who goes without when a confirmed trip is canceled or lapses, as customers see it.
-import server/scenarios { kill, start, TestClient, wait }
-import ./scenes { Company, open_company, quote_json, sign_up, with_server }
+import server/scenarios { wait }
+import ./cases {
+  book, cancel, change, classes, company_with, hold, restart, this_hour, transfer, two_compacts,
+}
+import ./scenes { sign_up, with_server }
 
 with scenarios
-
-const this_hour = 9  // The hours here are counted from the start of the scene.
-
-// Each vehicle is a class and a branch, and its plate is its place in the list.
-fn company_with(vehicles: [(Str, Str)]) -> Company {
-  company = open_company()
-  expect company.manager.put("/branches/west", `{"name":"West"}`).status() == 200
-  for plate, (class, branch) in vehicles { company.add_vehicle("{plate}", class, branch) }
-  company
-}
-
-fn two_compacts() -> Company { company_with([("compact", "north"), ("compact", "south")]) }
-
-fn book(
-  by: TestClient,
-  from: Str,
-  to: Str,
-  starts: Int,
-  ends: Int,
-  class: Str = "compact",
-) -> Text {
-  scenes.book(by, class, from, to, this_hour + starts, this_hour + ends)
-}
-
-fn transfer(company: Company, from: Str, to: Str, starts: Int, ends: Int) -> Text {
-  scenes.transfer(company.manager, "compact", from, to, this_hour + starts, this_hour + ends)
-    .text_at("id")
-}
-
-// These two are for a compact, from north to north.
-fn hold(by: TestClient, starts: Int, ends: Int) -> Text {
-  scenes.hold(by, "compact", "north", "north", this_hour + starts, this_hour + ends).text_at("id")
-}
-
-fn change(by: TestClient, id: Str, starts: Int, ends: Int) -> Int {
-  quoted = scenes.quote(by, "compact", "north", "north", this_hour + starts, this_hour + ends)
-  by.post("/bookings/{id}/change", quote_json(quoted)).status()
-}
-
-fn cancel(by: TestClient, id: Str) { expect by.post("/bookings/{id}/cancel", "").status() == 200 }
-
-fn restart() {
-  kill()
-  start([])
-}
-
-// The class that each of these trips will get, or "flagged".
-fn classes(company: Company, ids: [Str]) -> Text {
-  trips = ids.map(id => company.agent.get("/trips/{id}"))
-  trips
-    .map(trip => {
-      if trip.json_at("flagged") == "true" { "flagged" } else { trip.text_at("assigned_class") }
-    })
-    .join(" ")
-}
 
 test "a latecomer who cancels the trip that was to bring their vehicle goes without" {
   with_server(() => {
