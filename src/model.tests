@@ -244,6 +244,71 @@ fn World.last_promise(self, id: Str) -> Int {
   @promises.find_last_where(each => each == id) else panic("it was never promised")
 }
 
+// Whether anyone would be short at the far end, or wait longer there, without this trip.
+fn World.is_counted_on(self, id: Str) -> Bool {
+  before = @trips()
+  var after = copy before
+  after[id] = Trip { ..before[id], assigned: none }
+  (had, has) = (@stocks(before, true), @stocks(after, true))
+  Itinerary { from, to, .. } = before[id].itinerary
+  b = @branches.find(to) else panic("no branch")
+  from != to and any i in b * classes.size * ticks_ahead..(b + 1) * classes.size * ticks_ahead {
+    has[i] < min(0, had[i])
+  }
+}
+
+// Whether a trip is of a kind that may have to give way to this confirmed booking.
+fn World.ranks_behind(self, other: Str, id: Str) -> Bool {
+  trips = @trips()
+  (trip, booking) = (trips[other], trips[id])
+  is_later = (trip.promise, other) > (booking.promise, id)
+    and trip.itinerary.starts > booking.itinerary.starts
+  booking.kind is :booking
+    and booking.stage is :confirmed
+    and is_to_come(trip)
+    and trip.itinerary.from == booking.itinerary.from
+    and (trip.kind is :transfer or is_later)
+}
+
+// The trips that could each give way to this flagged booking, with the first choice last.
+fn World.could_give_way(self, id: Str) -> List<Text> {
+  trips = @trips()
+  class = trips[id].itinerary.class
+  others = trips.keys().filter(other => {
+    if trips[other].assigned != class or not @ranks_behind(other, id) { return false }
+    var after = copy trips
+    after[id].assigned = class
+    after[other].assigned = none
+    @stocks(after, false).all(stock => stock >= 0) and not @is_counted_on(other)
+  })
+
+  others.sorted_by(other => {
+    (trips[other].kind is :transfer, trips[other].itinerary.starts, trips[other].promise)
+  })
+}
+
+// The harm that a vehicle which comes sooner mustn't leave: nobody who's flagged there for its
+// class has just one trip in their way that could give way.
+fn World.check_nobody_is_blocked(self, pool: Pool) {
+  waiting =
+    @flagged(trip => trip.itinerary.from == pool.branch and trip.itinerary.class == pool.class)
+  for id in waiting { expect @could_give_way(id) == [] }
+}
+
+// Whoever lost their vehicle or their class did so to a booking that has now been served there.
+fn World.check_only_latecomers_lost(self, before: Map<Text, Trip>, pool: Pool) {
+  served = @trips().filter((id, trip) => {
+    trip.itinerary.from == pool.branch
+      and trip.itinerary.class == pool.class
+      and before[id].assigned is none
+      and trip.assigned == pool.class
+  })
+
+  @check_nobody_lost(
+    before.filter((other, _) => not served.any((id, _) => @ranks_behind(other, id)))
+  )
+}
+
 // ---- The steps
 
 fn World.one_of(edit self, choices: [Text]) -> Text? { copy @rng.choice(choices) }
@@ -374,8 +439,28 @@ fn World.ask(edit self, itinerary: Itinerary) {
 }
 
 fn World.delay(edit self, id: Str, due: Moment) {
+  before = @trips()
   counter.delay(edit @fleet, id, due, @now)
   @delays[id] = due
+  if sooner_at(before[id], before[id].itinerary.to, due) is some(pool) {
+    @check_nobody_is_blocked(pool)
+    @check_only_latecomers_lost(before, pool)
+  }
+}
+
+fn World.take_back(edit self, id: Str, branch: Str) {
+  before = @trips()
+  counter.take_back(edit @fleet, id, branch, @now)
+  pool = sooner_at(before[id], branch, @now) else return
+  @check_nobody_is_blocked(pool)
+  if branch == before[id].itinerary.to { @check_only_latecomers_lost(before, pool) }
+}
+
+// The stock that gets this trip's vehicle sooner than it expected to, if it comes there and then.
+fn sooner_at(trip: Trip, branch: Str, time: Moment) -> Pool? {
+  :picked_up(outing) = trip.stage else panic("it isn't out")
+  if branch == trip.itinerary.to and time >= outing.expected { return none }
+  Pool { branch, class: trip.assigned else panic("a trip that's out has a class") }
 }
 
 fn expected_at(trip: Trip, time: Moment) -> Trip {
@@ -434,7 +519,7 @@ fn World.step(edit self) {
     13 => {
       (id, _) = @any_trip(trip => trip.stage is :picked_up(_)) else return
       branch = @any_branch()
-      counter.take_back(edit @fleet, id, branch, now)
+      @take_back(id, branch)
     }
     14 => {
       (id, trip) = @any_trip(is_to_come) else return
@@ -586,10 +671,8 @@ fn delayed_schedule(seed: Int, vehicles: [Text], has_transfers: Bool) -> World {
 }
 
 fn World.withdraw_delay(edit self, id: Str) {
-  before = @trips()
   @delay(id, hour(1))
   @check()
-  @check_nobody_lost(before)
 }
 
 test "once its delays are withdrawn, a schedule of one class goes ahead as it was accepted" {
@@ -913,5 +996,106 @@ test "better vehicles are handed over as the model says, and that strands nobody
     (:accepted_and_served_another, 5),
   ] {
     expect answers.count(given => given == answer) > least
+  }
+}
+
+// ---- Vehicles that come back sooner
+
+// Three compacts are out until late, and a few others are parked. The trips that there's room for
+// were promised in any order, and the rest are flagged. With `is_simple`, there's no van and no
+// trip brings a vehicle that another flagged one could use.
+fn crowded_schedule(seed: Int, is_simple: Bool) -> World {
+  now = hour(0)
+  var world = World { fleet: fleet_of([]), now, rng: random.new(seed), branches: ["a", "b"] }
+  for id in ["x", "y", "z"] {
+    dispatch.add_vehicle(edit world.fleet, id, Pool { branch: "a", class: "compact" }, now)
+    book(edit world.fleet, id, plan("compact", "a", "a", 0, 1))
+    counter.pick_up(edit world.fleet, id, id, now)
+    due = hour(1) + tick * (1 + world.rng.below(24))
+    world.delay(id, due)
+  }
+
+  for _ in 0..if is_simple { 0 } else { world.rng.below(3) } {
+    (plate, pool) = (world.new_id(), world.any_pool())
+    dispatch.add_vehicle(edit world.fleet, plate, pool, now)
+  }
+
+  for promise in 0..10 {
+    (id, starts) = (world.new_id(), hour(2) + tick * world.rng.below(28))
+    from = if is_simple or world.rng.below(4) > 0 { "a" } else { "b" }
+    to = if world.rng.below(4) == 0 { "b" } else { "a" }
+    ends = starts + tick * (1 + world.rng.below(20))
+    itinerary = Itinerary { class: "compact", from, to, starts, ends }
+    var trip = Trip { kind: :booking, itinerary, stage: :confirmed, assigned: "compact", promise }
+    match world.rng.below(8) {
+      0 => trip.stage = :held(now + 15m)
+      1..=4 if from != to => trip.kind = :transfer
+      else => {}
+    }
+
+    if not planner.fits(world.fleet, none, trip, now) or world.rng.below(3) == 0 {
+      trip.assigned = none
+    }
+
+    world.fleet.trips.put(id, trip)
+  }
+
+  planner.offer(
+    edit world.fleet,
+    world.branches.map(branch => Pool { branch, class: "compact" }),
+    now,
+  )
+  world
+}
+
+// Serves the first flagged trip that has room or can be given way to, and starts again from the
+// top. Returns how many trips gave way.
+fn World.serve_in_order(edit self) -> Int {
+  var gave_way = 0
+  while @flagged(_ => true).first_where(id => @can_be_served(id)) is some(id) {
+    served = Trip { ..@trips()[id], assigned: "compact" }
+    if not @has_room(id, served) and @could_give_way(id).last() is some(other) {
+      @fleet.trips.put(other, Trip { ..@trips()[other], assigned: none })
+      gave_way += 1
+    }
+
+    @fleet.trips.put(id, served)
+  }
+
+  gave_way
+}
+
+fn World.can_be_served(self, id: Str) -> Bool {
+  @has_room(id, Trip { ..@trips()[id], assigned: "compact" }) or @could_give_way(id) != []
+}
+
+test "when a vehicle comes sooner, the waiting order says who has it, and who gives way" {
+  set_time_limit(5m)
+  var gave_way = 0
+  for seed in 0..100 {
+    var world = crowded_schedule(seed, is_simple: true)
+    for id in ["x", "y", "z"] {
+      var model = copy world
+      model.fleet.trips.put(id, expected_at(world.trips()[id], hour(1)))
+      gave_way += model.serve_in_order()
+      world.delay(id, hour(1))
+      expect world.flagged(_ => true) == model.flagged(_ => true)
+    }
+  }
+
+  expect gave_way > 50
+}
+
+test "wherever a vehicle comes sooner, nobody is left flagged for one trip that could give way" {
+  set_time_limit(5m)
+  for seed in 0..100 {
+    var world = crowded_schedule(seed, is_simple: false)
+    for id in ["x", "y", "z"] {
+      branch = world.any_branch()
+      if world.rng.below(2) == 0 { world.take_back(id, branch) } else { world.delay(id, hour(1)) }
+      world.check()
+    }
+
+    world.play_out()
   }
 }
