@@ -16,7 +16,7 @@
    told. I'm never given a lower class.
 4. Nobody else's hold, change, confirmation, pickup, transfer or upgrade takes my vehicle. Only a
    setback can: a delay, a return, a confirmed trip that's canceled or lapses, a retired vehicle or
-   a new rank.
+   a new rank. A new delay to an earlier time can only as rule 15 says.
 5. A hold that has expired can't be confirmed, and keeps no vehicle.
 6. A vehicle is never handed to two people at once.
 7. Only staff and I can see or cancel my booking, and only I can confirm, change or extend it. Only
@@ -24,7 +24,8 @@
    transfers, or waive a charge.
 8. I don't stay flagged when I could have the class that I booked, alone or together with other
    flagged trips, without taking anyone else's vehicle.
-9. Clearing flags takes no projected stock below zero, takes nobody's vehicle and changes no price.
+9. Clearing flags takes no projected stock below zero and changes no price. It takes nobody's
+   vehicle, except by rule 15.
 10. When a cancellation or a lapse leaves a stock short, I'm not the one flagged while a trip that
     was promised after mine has one of that stock's vehicles at that moment.
 11. Whoever goes without, no projected stock drops below zero and no price changes.
@@ -32,6 +33,11 @@
 13. Once made, my bill changes only by a manager's waiver, and never falls below the price that I
     last accepted.
 14. I'm never handed a lower class than the one that I was assigned.
+15. If my vehicle is back in time, I'm not left flagged for one later trip that could give way. When
+    a return or a new delay brings a vehicle to a branch sooner than expected, a confirmed booking
+    that's flagged there for that class gets it, if just one trip is in its way. That trip hasn't
+    been picked up, nobody is counting on it, and it's a transfer, or a booking that was both
+    promised later and picks up later. This may be skipped when hundreds of trips are waiting.
 
 ## Other rules that a user would notice
 - A flagged booking is outside the projected stock, but it keeps its place: nothing new may take a
@@ -57,6 +63,11 @@
   cancellation then flags the first customer.
 - A vehicle that comes free is offered to flagged and upgraded trips: bookings before transfers,
   confirmed before held, then by pickup time, then in the order that they were made.
+- By rule 15, flagged bookings go in the waiting order, and ahead of their own upgrade. Given a
+  choice, a transfer gives way first, then the latest pickup, then the latest promise. A booking that
+  gives way is upgraded if possible, and otherwise flagged.
+- A return to another branch is sooner than that branch expected. Rule 15 then helps any booking
+  that's flagged there for that class, even one that wasn't flagged for this vehicle's sake.
 - A flagged trip that needs other flagged trips keeps its turn, and they go with it, even ahead of
   their own turns. If it has a choice of them, the choice that serves those next in order is made.
 - That choice may miss the best order in these situations, and no others: there's a choice of

@@ -40,7 +40,9 @@ pub fn change(by: TestClient, id: Str, starts: Int, ends: Int) -> Int {
   by.post("/bookings/{id}/change", quote_json(quoted)).status()
 }
 
-pub fn cancel(by: TestClient, id: Str) { expect by.post("/bookings/{id}/cancel", "").status() == 200 }
+pub fn cancel(by: TestClient, id: Str) {
+  expect by.post("/bookings/{id}/cancel", "").status() == 200
+}
 
 pub fn restart() {
   kill()

@@ -18,6 +18,12 @@ fn delay(edit fleet: Fleet, id: Str, until: Int) {
   counter.delay(edit fleet, id, hour(until), hour(0))
 }
 
+// Makes this the latest promise, so that no booking has to give way to it.
+fn promise_afresh(edit fleet: Fleet, id: Str) {
+  itinerary = fleet.trips.get(id)?.itinerary else panic("there's no such trip")
+  dispatch.change(edit fleet, id, itinerary, hour(0))
+}
+
 // North's one compact is out with A, and B is to take it south.
 fn out_and_then_south() -> Fleet {
   var fleet = fleet_of([("compact", "north")])
@@ -47,14 +53,16 @@ test "a booking gets its vehicle back with the transfer that returns it" {
   expect classes(fleet, ["B", "C", "D"]) == "compact compact compact"
 }
 
-test "a trip stays flagged once nothing would bring its vehicle back" {
+test "a trip stays flagged once nothing would bring its vehicle back, unless it was promised first" {
   var fleet = out_and_then_south()
   book(edit fleet, "C", plan("compact", "south", "north", 48, 72))
   book(edit fleet, "D", plan("compact", "north", "north", 96, 120))
+  is_first = each(false, true)
+  if not is_first { promise_afresh(edit fleet, "B") }
   delay(edit fleet, "A", 8)
   dispatch.cancel(edit fleet, "C", hour(0))
   delay(edit fleet, "A", 4)
-  expect classes(fleet, ["B", "D"]) == "flagged compact"
+  expect classes(fleet, ["B", "D"]) == if is_first { "compact flagged" } else { "flagged compact" }
 }
 
 test "two trips that swap their branches' vehicles need both to be on time" {
@@ -67,6 +75,7 @@ test "two trips that swap their branches' vehicles need both to be on time" {
     book(edit fleet, branch, plan("compact", branch, branch, 96, 120))
   }
 
+  for id in ["P", "Q"] { promise_afresh(edit fleet, id) }
   for id in ["N", "S"] { delay(edit fleet, id, 8) }
   expect classes(fleet, ["P", "Q"]) == "flagged flagged"
   delay(edit fleet, "N", 4)
@@ -263,6 +272,7 @@ test "nobody counts on a flagged trip whose time has run out, even if its job ha
   dispatch.add_vehicle(edit fleet, "old", south, hour(0))
   book(edit fleet, "C", plan("compact", "south", "north", 1, 3))
   book(edit fleet, "D", plan("compact", "north", "north", 96, 120))
+  promise_afresh(edit fleet, "B")
   delay(edit fleet, "A", 8)
   dispatch.retire_vehicle(edit fleet, "old", hour(0))
   delay(edit fleet, "A", 4)

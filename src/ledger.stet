@@ -192,6 +192,40 @@ pub spec fn only_offers(before: Fleet, after: Fleet, now: Moment) -> Bool {
     and overbooks_nothing(before, after, now)
 }
 
+// All that may follow when a vehicle comes to this branch sooner than expected.
+pub spec fn only_makes_way(before: Fleet, after: Fleet, branch: Str, now: Moment) -> Bool {
+  only_reassigns(before, after)
+    and overbooks_nothing(before, after, now)
+    and takes_only_from_latecomers(before, after, branch)
+}
+
+pub spec fn takes_only_from_latecomers(before: Fleet, after: Fleet, branch: Str) -> Bool {
+  opaque
+  every id: Text {
+    keeps_vehicle(before.trips.row(id), after.trips.row(id)) or is_latecomer(before, id, branch)
+  }
+}
+
+// It's to leave this branch, and ranks behind some booking.
+pub spec fn is_latecomer(fleet: Fleet, id: Str, branch: Str) -> Bool {
+  fleet.trips.row(id) is some(trip) and trip.itinerary.from == branch and any other: Text {
+    fleet.trips.row(other) is some(booking) and ranks_behind(id, trip, other, booking)
+  }
+}
+
+// The booking is confirmed, and both are still to leave the same branch. The trip is a transfer, or
+// was promised later and picks up later.
+pub spec fn ranks_behind(id: Str, trip: Trip, booking_id: Str, booking: Trip) -> Bool {
+  is_promised_later =
+    trip.promise > booking.promise or (trip.promise == booking.promise and id > booking_id)
+  booking.kind is :booking
+    and booking.stage is :confirmed
+    and trip.stage is :held(_) | :confirmed
+    and trip.itinerary.from == booking.itinerary.from
+    and (trip.kind is :transfer
+      or (is_promised_later and trip.itinerary.starts > booking.itinerary.starts))
+}
+
 pub spec fn puts_trip(before: Fleet, after: Fleet, id: Str, trip: Trip) -> Bool {
   identical(after.branches, before.branches)
     and identical(after.classes, before.classes)

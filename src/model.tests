@@ -722,6 +722,12 @@ test "when flagged bookings compete for their own class, the waiting order decid
   set_time_limit(5m)
   for seed in 0..150 {
     var world = delayed_schedule(seed, List.filled(2 + seed % 2, "compact"), has_transfers: false)
+
+    // Later pickups were promised first, so that no trip has to give way.
+    for id, trip in world.trips() {
+      world.fleet.trips.put(id, Trip { ..trip, promise: -trip.itinerary.starts.seconds() })
+    }
+
     for id in world.fleet.vehicles.all().keys() {
       // The model sees the vehicle on time, and nothing else changed.
       var model = copy world
@@ -1072,7 +1078,7 @@ fn World.can_be_served(self, id: Str) -> Bool {
 test "when a vehicle comes sooner, the waiting order says who has it, and who gives way" {
   set_time_limit(5m)
   var gave_way = 0
-  for seed in 0..100 {
+  for seed in 0..200 {
     var world = crowded_schedule(seed, is_simple: true)
     for id in ["x", "y", "z"] {
       var model = copy world

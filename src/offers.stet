@@ -6,6 +6,8 @@ type Round {
   waiting: List<(Text, Trip)>,
   plans: Map<(Text, Offer), Frozen<Plan>> = Map(),
   closed: Set<Text> = Set(),  // classes that wait for the next round, which starts from the top
+  sooner: Pool?,              // a stock in which a trip may have to give way
+  blocked: Text? = none,      // the booking that one is to give way to
   start: ProofOnly<Fleet>,    // as the round found it
 }
 
@@ -97,11 +99,12 @@ fn offer_of(trip: Trip, class: Str) -> Offer {
 }
 
 // The store refuses a change that takes too long, and each round and each plan goes through
-// everyone who's waiting. So after this much effort, the planner hurries in two ways:
+// everyone who's waiting. So after this much effort, the planner hurries in three ways:
 // - A round keeps a plan that's out of date for as long as it works. That can only affect the
 //   order, since the last round serves nobody, and so its plans are fresh.
 // - Later rounds serve only flagged trips, and a job takes back the other upgrades. A chain of
 //   those may only be given up from its end, one in each round.
+// - No more trips give way to a booking, since that takes a round for each.
 const max_effort = 50_000
 const pause_before_resuming = 250ms
 
@@ -115,11 +118,12 @@ fn Planner.offer_all(edit self, edit fleet: Fleet) {
   proved require @is_current(fleet)
   claim @now() == old @now() and @is_current(fleet) and only_offers(old fleet, fleet, @now())
 
-  while not @unoffered.is_empty() { @offer_round(edit fleet) }
+  while not @unoffered.is_empty() { _ = @offer_round(edit fleet, none) }
   for branch in @postponed { fleet.postponed.put(branch, @now() + pause_before_resuming) }
 }
 
-fn Planner.offer_round(edit self, edit fleet: Fleet) {
+// Returns any booking that a trip in the `sooner` stock is to give way to.
+fn Planner.offer_round(edit self, edit fleet: Fleet, take sooner: Pool?) -> Text? {
   proved require @is_current(fleet)
   claim @now() == old @now() and @is_current(fleet) and only_offers(old fleet, fleet, @now())
 
@@ -136,8 +140,9 @@ fn Planner.offer_round(edit self, edit fleet: Fleet) {
   }
 
   @effort += waiting.size
-  var round = Round { waiting, start: proof_only(fleet) }
+  var round = Round { waiting, sooner, start: proof_only(fleet) }
   for place in 0..round.waiting.size { @improve(edit fleet, edit round, place) }
+  round.blocked
 }
 
 // The waiting order: bookings before transfers, confirmed before held, by pickup, and then as they
@@ -184,11 +189,7 @@ fn Planner.improve(edit self, edit fleet: Fleet, edit round: Round, place: Int) 
       return
     }
 
-    if round.closed.has(class) {
-      round.closed.extend(classes[at..])  // Nobody gets ahead of it in the meantime.
-      @unoffered.push_unique(round.trip(place).itinerary.from)
-      return
-    }
+    if round.closed.has(class) { return @put_off(edit round, place, classes[at..]) }
 
     offer = offer_of(round.trip(place), class)
     if @try_alone(edit fleet, edit round, place, class)
@@ -206,7 +207,28 @@ fn Planner.improve(edit self, edit fleet: Fleet, edit round: Round, place: Int) 
 
       return
     }
+
+    if at == 0 and @is_blocked(fleet, round, place) {
+      round.blocked = round.waiting[place].0
+      return @put_off(edit round, place, classes)
+    }
   }
+}
+
+// Leaves a trip for the next round. Nobody gets these classes ahead of it in the meantime.
+fn Planner.put_off(edit self, edit round: Round, place: Int, classes: [Text]) {
+  round.closed.extend(classes)
+  @unoffered.push_unique(round.trip(place).itinerary.from)
+}
+
+fn Planner.is_blocked(edit self, fleet: Fleet, round: Round, place: Int) -> Bool {
+  proved require @is_current(fleet)
+  claim @now() == old @now() and @is_current(fleet)
+
+  (id, trip) = round.waiting[place]
+  round.sooner is some(pool)
+    and not @is_hurried()
+    and @in_the_way(fleet, id, trip, pool) is not none
 }
 
 fn Planner.try_alone(

@@ -1,6 +1,6 @@
 // Decides whether the fleet has a vehicle for a trip, and who is upgraded or flagged when it has
 // too few.
-part losses, offers
+part giving_way, losses, offers
 
 import ./fleet { Fleet, timeline_of }
 import ./groups { Leg }
@@ -45,8 +45,14 @@ pub type Setback = cancellation | other
 
 // Call this after a setback to these stocks. It first ends each shortage, which can cause
 // others at the branches that a trip would have taken its vehicle to. Then it offers what's spare
-// to those who are waiting.
-pub fn settle(edit fleet: Fleet, pools: [Pool], setback: Setback, now: Moment) {
+// to those who are waiting. `sooner` is any stock that it brings a vehicle sooner than expected.
+pub fn settle(
+  edit fleet: Fleet,
+  pools: [Pool],
+  setback: Setback,
+  now: Moment,
+  sooner: Pool? = none,
+) {
   claim only_reassigns(old fleet, fleet)
   claim every pool: Pool { ledger.stays_above(fleet, pool, now, old fleet, pools) }
 
@@ -64,8 +70,18 @@ pub fn settle(edit fleet: Fleet, pools: [Pool], setback: Setback, now: Moment) {
     }
   }
 
+  if sooner is some(pool) { planner.offer_sooner(edit fleet, pool) }
   planner.offer_all(edit fleet)
   planner.review_losses(edit fleet)
+}
+
+// Call this after a new delay that brings this stock a vehicle sooner than expected.
+pub fn offer_sooner(edit fleet: Fleet, pool: Pool, now: Moment) {
+  claim ledger.only_makes_way(old fleet, fleet, pool.branch, now)
+
+  var planner = Planner([pool], now)
+  planner.offer_sooner(edit fleet, pool)
+  planner.offer_all(edit fleet)
 }
 
 // Call this after any other change to these stocks. It only offers what's spare, so it takes
@@ -87,8 +103,7 @@ pub fn resume(edit fleet: Fleet, branch: Str, now: Moment) {
   planner.offer_all(edit fleet)
 }
 
-// This lasts for one call of `settle`, `offer` or `resume`, all of whose edits have to go through
-// `save`.
+// This lasts for one call of a function above, all of whose edits have to go through `save`.
 type Planner {
   stocks: Projections,
   stand_ins: Map<Text, List<Text>> = Map(),
@@ -271,7 +286,7 @@ fn Planner.movable(
 
   now = @now()
   var movable = List<(Text, Trip, Departure)>()
-  for (id, departure) in @unneeded_holders(fleet, pool, time) {
+  for (id, departure) in @unneeded_holders(fleet, pool, time, (_, _) => true) {
     trip = fleet.trips.get(id) else panic("the planner only edits trips that it has found")
     can_move = trip.kind is :transfer or spares.any(spare => {
       spare.covers(departure, now) and fleet.can_stand_in(trip.itinerary.class, spare.class)
@@ -284,12 +299,14 @@ fn Planner.movable(
   movable
 }
 
-// The trips that have a stock's vehicles at that time, and that nobody is counting on.
+// The trips that have a stock's vehicles at that time, that nobody is counting on, and that pass
+// this test.
 fn Planner.unneeded_holders(
   edit self,
   fleet: Fleet,
   pool: Pool,
   time: Moment,
+  is_wanted: fn(Str, Departure) -> Bool,
 ) -> List<(Text, Departure)> {
   proved require @is_current(fleet)
   claim @now() == old @now() and @is_current(fleet)
@@ -310,7 +327,7 @@ fn Planner.unneeded_holders(
       if max(ready, now) < try unneeded_since[departure.destination] { return none }
     }
 
-    (id, departure)
+    if is_wanted(id, departure) { (id, departure) } else { none }
   })
 }
 

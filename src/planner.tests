@@ -1,3 +1,4 @@
+import ./counter
 import ./dispatch
 import ./small_fleet { book, classes, fleet_of, hour, plan, ranked }
 
@@ -227,14 +228,7 @@ test "once a change has no time left, upgrades are left to the job, but booked c
   var fleet = fleet_of([("compact", "a"), ("compact", "b"), ("van", "b")])
   for branch in ["a", "b"] {
     itinerary = plan("compact", branch, branch, 1, 5)
-    for n in 0..2 {
-      fleet.trips.put("{branch}{n}", Trip {
-        kind: :booking,
-        itinerary,
-        stage: :confirmed,
-        assigned: none,
-      })
-    }
+    for n in 0..2 { put_booking(edit fleet, "{branch}{n}", itinerary, none, n) }
   }
 
   var planner = Planner(["a", "b"].map(branch => Pool { branch, class: "compact" }), hour(0))
@@ -244,4 +238,53 @@ test "once a change has no time left, upgrades are left to the job, but booked c
 
   for branch in fleet.postponed.all().keys() { dispatch.resume_offers(edit fleet, branch, hour(0)) }
   expect classes(fleet, ["a0", "a1", "b0", "b1"]) == "compact flagged compact van"
+}
+
+// A compact is out until 9, and Ann is flagged for 5 to 30. Her promise is number 5.
+fn ann_is_waiting(vehicles: [(Str, Str)]) -> Fleet {
+  var fleet = fleet_of(vehicles)
+  book(edit fleet, "out", plan("compact", "a", "a", 0, 9))
+  counter.pick_up(edit fleet, "out", "0", hour(0))
+  put_booking(edit fleet, "ann", plan("compact", "a", "a", 5, 30), none, 5)
+  fleet
+}
+
+fn put_booking(edit fleet: Fleet, id: Str, itinerary: Itinerary, assigned: Text?, promise: Int) {
+  fleet.trips.put(id, Trip { kind: :booking, itinerary, stage: :confirmed, assigned, promise })
+}
+
+test "a latecomer who gives way is upgraded if a higher class can be spared" {
+  var fleet = ann_is_waiting([("compact", "a"), ("van", "a")])
+  book(edit fleet, "van", plan("van", "a", "a", 1, 8))
+  put_booking(edit fleet, "cyd", plan("compact", "a", "a", 10, 40), "compact", 6)
+  counter.delay(edit fleet, "out", hour(4), hour(0))
+  expect classes(fleet, ["ann", "cyd", "van"]) == "compact van van"
+}
+
+test "an upgraded latecomer gives way too" {
+  var fleet = ann_is_waiting([("compact", "a")])
+  dispatch.set_class(edit fleet, "mini", ranked(-1), hour(0))
+  put_booking(edit fleet, "cyd", plan("mini", "a", "a", 10, 40), "compact", 6)
+  counter.delay(edit fleet, "out", hour(4), hour(0))
+  expect classes(fleet, ["ann", "cyd"]) == "compact flagged"
+}
+
+test "nobody gives way if two trips are in the way, or for a hold, or for a vehicle that's no sooner" {
+  var fleet = ann_is_waiting([("compact", "a")])
+  put_booking(edit fleet, "cyd", plan("compact", "a", "a", 12, 20), "compact", 6)
+  why = each("two", "hold", "same", "later")
+  match why {
+    "two" => put_booking(edit fleet, "dee", plan("compact", "a", "a", 25, 40), "compact", 7)
+    "hold" => _ = fleet.trips.update("ann", trip => trip.stage = :held(hour(1)))
+    else => _ = fleet.trips.update("ann", trip => trip.itinerary.starts = hour(11))
+  }
+
+  due = match why {
+    "same" => 9
+    "later" => 10
+    else => 4
+  }
+
+  counter.delay(edit fleet, "out", hour(due), hour(0))
+  expect classes(fleet, ["ann", "cyd"]) == "flagged compact"
 }

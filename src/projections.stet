@@ -29,6 +29,11 @@ pub fn Departure.has_vehicle_at(self, time: Moment) -> Bool {
   @starts <= time and (@is_one_way or (@ready is some(back) and time < back))
 }
 
+// Whether it keeps the vehicle from its pickup until that time, or else for good.
+pub fn Departure.has_vehicle_until(self, time: Moment?) -> Bool {
+  @is_one_way or (@ready is some(back) and time is some(end) and end <= back)
+}
+
 // Its promised stock and its departures are those of the rows.
 pub spec fn Projection.mirrors(self, fleet: Fleet, pool: Pool, now: Moment) -> Bool {
   opaque

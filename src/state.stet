@@ -181,8 +181,11 @@ pub State is saved_state.Stored {
     tx.guard_rule("nobody is given a lower class", has_no_downgrade(before.fleet, after.fleet))
 
     has_own_vehicle =
-      has_setback(before.fleet, after.fleet) or takes_no_vehicle(before.fleet, after.fleet)
-    kept_vehicles = tx.keeps_rule("only a setback takes someone's vehicle", has_own_vehicle)
+      has_setback(before.fleet, after.fleet) or takes_only_where_sooner(before.fleet, after.fleet)
+    kept_vehicles = tx.keeps_rule(
+      "only a setback, or a vehicle that comes sooner, takes someone's vehicle",
+      has_own_vehicle,
+    )
     proved require kept_vehicles
 
     // `has_setback` can't tell an extension's later return from a delay.
@@ -384,14 +387,32 @@ fn has_no_downgrade(before: Fleet, after: Fleet) -> Bool {
   ) and (same_ranks or not after.waiting_trips().any((_, trip) => after.is_downgraded(trip)))
 }
 
-// Whoever had a vehicle still has one, and whoever had the class that they booked still has that,
-// or is driving off in a better one.
 fn takes_no_vehicle(before: Fleet, after: Fleet) -> Bool {
+  after.trips.all_changes(before.trips, (_, was, now) => keeps_vehicle(before, was, now))
+}
+
+// Nobody loses their vehicle, except at a branch where one is now expected sooner.
+fn takes_only_where_sooner(before: Fleet, after: Fleet) -> Bool {
   after.trips.all_changes(before.trips, (_, was, now) => {
-    some(had) = was?.assigned else return true
-    some(has) = now?.assigned else return false
-    had != was?.itinerary.class
-      or has == now?.itinerary.class
-      or is_upgraded_at_pickup(before, was, now)
+    keeps_vehicle(before, was, now)
+      or (was is some(trip) and expects_one_sooner(before, after, trip.itinerary.from))
   })
+}
+
+fn expects_one_sooner(before: Fleet, after: Fleet, branch: Str) -> Bool {
+  not after.trips.all_changes(before.trips, (_, was, now) => match (was?.stage, now?.stage) {
+    (some(:picked_up(had)), some(:picked_up(has))) =>
+      now?.itinerary.to != branch or has.expected >= had.expected
+    else => true
+  })
+}
+
+// If it had a vehicle it still has one, and if it had the class that was booked it still has that,
+// or is driving off in a better one.
+fn keeps_vehicle(fleet: Fleet, was: Trip?, now: Trip?) -> Bool {
+  some(had) = was?.assigned else return true
+  some(has) = now?.assigned else return false
+  had != was?.itinerary.class
+    or has == now?.itinerary.class
+    or is_upgraded_at_pickup(fleet, was, now)
 }

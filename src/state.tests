@@ -288,7 +288,9 @@ fn out_until(n: Int) -> Trip {
   sample_trip(:picked_up(Outing { plate: "V-2", due: hour(n), expected: hour(n) }))
 }
 
-test "only a setback takes someone's vehicle" {
+const loss_rule = "only a setback, or a vehicle that comes sooner, takes someone's vehicle"
+
+test "only a setback, or a vehicle that comes sooner, takes someone's vehicle" {
   var state = busy_state()
   (had, has) = each((some("van"), none), ("van", some("bus")), ("bus", none))
   state.fleet.trips.put("t", sample_trip(:confirmed).with_class(had.map(class => copy class)))
@@ -310,7 +312,19 @@ test "only a setback takes someone's vehicle" {
   })
 
   is_setback = event is "delay" | "cancel" | "wreck" | "new rank"
-  expect refused == if is_setback { "" } else { "only a setback takes someone's vehicle" }
+  expect refused == if is_setback { "" } else { loss_rule }
+}
+
+test "a vehicle that comes sooner takes only the vehicle of a trip from that branch" {
+  var state = busy_state()
+  to = each("north", "south")
+  _ = state.fleet.trips.update("out", trip => trip.itinerary.to = to)
+  refused = refusal_from(state, hour(0), "al", 1, next => {
+    _ = next.fleet.trips.update("out", trip => trip.stage = out_until(4).stage)
+    _ = next.fleet.trips.update("t", trip => trip.assigned = none)
+  })
+
+  expect refused == if to == "north" { "" } else { loss_rule }
 }
 
 test "only staff record a delay, but an overdue vehicle is expected later by itself" {
