@@ -3,7 +3,7 @@ import server/scenarios
 import ./rentals {
   at, book_at, booked, extension_json, lines, on_the_road, refusal, Rental, set_rates, skip_to,
 }
-import ./scenes { quote, quote_json, sign_up, with_server }
+import ./scenes { book, quote, quote_json, sign_up, with_server }
 
 with scenarios
 
@@ -221,5 +221,55 @@ test "when an extension and a hold want the same vehicle at once, one is refused
     }))
 
     expect statuses == [200, 409] or statuses == [409, 201]
+  })
+}
+
+// South has a compact too, and Ann books it to north from 0 to 10. Bob has north's from 30 to 50.
+fn with_trip_in(by: Str) -> (Rental, Text, Text) {
+  rental = on_the_road()
+  rental.company.add_vehicle("C-2", "compact", "south")
+  bob = book_at(sign_up("bob"), "compact", "north", 30, 50)
+  rental.expect_no_room("north", at(60))
+  customer = if by == "ann" { copy rental.ann } else { sign_up(by) }
+  (rental, bob, book(customer, "compact", "south", "north", 10, 20))
+}
+
+test "an extension can't count on a trip that its own customer could cancel" {
+  with_server(() => {
+    (rental, bob, inbound) = with_trip_in(by: "ann")
+    is_delayed = each(false, true)
+    if is_delayed {
+      expect rental.company.delay(rental.id, 10 + 60).status() == 200
+    }
+
+    rental.expect_no_room("north", at(60))
+    rental.expect_no_room("south", at(4))
+
+    if is_delayed {
+      expect rental.company.delay(rental.id, 10 + 4).status() == 200
+    }
+
+    expect rental.ann.post("/bookings/{inbound}/cancel", "").status() == 200
+    expect rental.class_of(bob) == "compact"
+  })
+}
+
+test "that trip doesn't stop an extension which is over before anyone needs its vehicle" {
+  with_server(() => {
+    (rental, _, _) = with_trip_in(by: "ann")
+    if each(false, true) { _ = book_at(sign_up("dee"), "compact", "north", 30, 50) }
+    rental.expect_extension("north", at(20), 4_000)
+  })
+}
+
+test "an extension can count on a trip that's been picked up, or that's someone else's" {
+  with_server(() => {
+    by = each("ann", "cyd")
+    (rental, _, inbound) = with_trip_in(by)
+    if by == "ann" {
+      expect rental.company.pick_up(inbound, "C-2").status() == 200
+    }
+
+    rental.expect_extension("north", at(60), 12_000)
   })
 }
