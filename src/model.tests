@@ -468,10 +468,50 @@ fn expected_at(trip: Trip, time: Moment) -> Trip {
   Trip { ..trip, stage: :picked_up(Outing { ..outing, due: time, expected: time }) }
 }
 
-type Answer = accepted | too_late | no_room | only_room_by_delay
+// There are two customers, whose bookings alternate.
+fn World.same_customers(self, id: Str) -> List<Text> {
+  trips = @trips().filter((other, trip) => {
+    trip.kind is :booking and other[other.size - 1] % 2 == id[id.size - 1] % 2
+  })
+
+  trips.keys()
+}
+
+// Whether saving this trip would leave a stock short, or shorter, if the one-way bookings that its
+// customer could still cancel took their vehicles away and never brought them anywhere.
+fn World.counts_on_own_trip(self, id: Str, trip: Trip) -> Bool {
+  var before = @trips()
+  for own in @same_customers(id) {
+    if is_to_come(before[own]) and before[own].itinerary.is_one_way() {
+      before[own].itinerary.to = "nowhere"
+    }
+  }
+
+  var after = copy before
+  after[id] = trip
+  (had, has) = (@stocks(before, true), @stocks(after, true))
+  any i in 0..has.size { has[i] < min(0, had[i]) }
+}
+
+// The harm: whichever booking its customer cancels next, no stock is short for the extension's
+// sake.
+fn World.check_canceling_gains_nothing(self, id: Str, extended: Trip) {
+  for own in @same_customers(id) {
+    var before = @trips()
+    if not is_to_come(before[own]) { continue }
+    before[own].stage = :canceled
+    var after = copy before
+    after[id] = extended
+    (had, has) = (@stocks(before, false), @stocks(after, false))
+    expect every i in 0..has.size { has[i] >= min(0, had[i]) }
+  }
+}
+
+type Answer = accepted | too_late | no_room | only_room_by_delay | only_room_by_own_trip
 
 // An extension is accepted exactly when it's in time and has room, both as things are and as they
-// would be with no delay. It hurts nobody, and if it's refused it changes nothing.
+// would be with no delay, and without its customer's own trips. It hurts nobody, and if it's
+// refused it changes nothing.
 fn World.ask_to_extend(edit self, id: Str) -> Answer {
   (before, now) = (@trips(), @now)
   booked = before[id].itinerary
@@ -488,12 +528,17 @@ fn World.ask_to_extend(edit self, id: Str) -> Answer {
     :no_room
   } else if not undelayed.has_room(id, expected_at(asked, ends)) {
     :only_room_by_delay
+  } else if @counts_on_own_trip(id, wanted)
+      or undelayed.counts_on_own_trip(id, expected_at(asked, ends)) {
+    :only_room_by_own_trip
   } else {
     :accepted
   }
 
-  expect worked(() => extension.extend(edit @fleet, id, asked.itinerary, now))
-    == (answer is :accepted)
+  start = copy self
+  is_accepted = worked(() => extension.extend(edit @fleet, id, asked.itinerary, now))
+  if is_accepted { start.check_canceling_gains_nothing(id, wanted) }
+  expect is_accepted == (answer is :accepted)
   after = @trips()
   expect if answer is :accepted { after[id] == wanted } else { after == before }
   @check_nobody_lost(before)
@@ -715,6 +760,21 @@ test "extensions in a delayed schedule agree with the model, and a delay earns t
 
   for answer in [Answer.accepted, :no_room, :only_room_by_delay] {
     expect answers.count(given => given == answer) > 40
+  }
+}
+
+test "in a full schedule, no extension counts on a trip that its customer could cancel" {
+  set_time_limit(5m)
+  var answers = List<Answer>()
+  for seed in 0..100 {
+    var world = delayed_schedule(seed, List.filled(3, "compact"), has_transfers: true)
+    ids = world.fleet.vehicles.all().keys()
+    for id in ids[world.rng.below(2)..] { world.withdraw_delay(id) }
+    for id in ids + ids { answers.push(world.ask_to_extend(id)) }
+  }
+
+  for answer in [Answer.accepted, :only_room_by_own_trip] {
+    expect answers.count(given => given == answer) > 20
   }
 }
 
