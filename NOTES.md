@@ -29,7 +29,8 @@
 10. When a cancellation or a lapse leaves a stock short, I'm not the one flagged while a trip that
     was promised after mine has one of that stock's vehicles at that moment.
 11. Whoever goes without, no projected stock drops below zero and no price changes.
-12. Nobody's extension takes a vehicle that I have or am waiting for.
+12. Nobody's extension takes a vehicle that I have or am waiting for, even by counting on a booking
+    of their own that they can still cancel.
 13. Once made, my bill changes only by a manager's waiver, and never falls below the price that I
     last accepted.
 14. I'm never handed a lower class than the one that I was assigned.
@@ -96,6 +97,9 @@
 - An extension needs room in the class being driven, as a change does, and nobody is upgraded or
   flagged to make it. It also needs room as though no delay had been recorded or assumed for it,
   with everyone else as they are now, even if its delay changed their class or flagged them.
+- Wherever an extension lowers a stock, with its delay or without, it also needs room without the
+  vehicles that its customer's own one-way bookings, not yet picked up, are to bring. What those
+  bookings take still counts as taken. Holds, changes and pickups don't get this test.
 - Any quote expires at its return time, if that's under 15 minutes away, and then gets 404.
 - An extended vehicle is expected at its new return, or at a later time that an agent last recorded.
   A time that was only assumed, because it was overdue, is dropped.

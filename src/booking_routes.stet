@@ -89,7 +89,7 @@ fn use_quote(
 }
 
 fn check_quota(state: State, customer: Str) {
-  ids = state.bookings.all_with_key(it => it.customer, customer).keys()
+  ids = state.bookings_of(customer)
   upcoming = ids.count(id => state.fleet.trips.get(id) is some(trip) and trip.is_upcoming())
   if upcoming >= max_upcoming_per_customer or ids.size >= max_bookings_per_customer {
     fail error.conflict("you have too many bookings", code: "quota")
@@ -151,7 +151,8 @@ fn extend(caller: SignedIn<Text>, request: Request, id: Str, form: QuoteForm) ->
     viewer = access.writer_for(tx)
     _ = extension_terms(state, viewer, id, tx.now)
     quote = use_quote(edit state, viewer, form.quote, tx.now, extends: id)
-    extension.extend(edit state.fleet, id, quote.itinerary, tx.now)
+    own = state.bookings_of(tx.user_id)
+    extension.extend(edit state.fleet, id, quote.itinerary, own, tx.now)
     booking = Booking { quote: form.quote, price_cents: quote.price_cents, rates: quote.rates }
     state.bookings.put(id, Private(tx.user_id, booking))
     http.json_of(200, view(state, viewer, id))

@@ -37,20 +37,26 @@ fn on_time(trip: Trip, plate: Str) -> Trip {
 
 // A delay can't be refused, and an extension within one changes no stock. So it has to fit without
 // the delay too, or being late would get a customer the vehicle of whoever that had flagged.
-pub fn has_room(fleet: Fleet, id: Str, itinerary: Itinerary, now: Moment) -> Bool {
+//
+// Nor can a cancellation be refused. So it can't count on the vehicles that are to be brought by
+// `own`, which are its customer's bookings.
+pub fn has_room(fleet: Fleet, id: Str, itinerary: Itinerary, own: [Text], now: Moment) -> Bool {
   (trip, outing) = counter.picked_up(fleet, id)
   wanted = extended(trip, outing, itinerary)
-  if not planner.fits(fleet, trip, wanted, now) { return false }
+  unsure = own
+    .map(other => fleet.trips.get(other) else panic("each booking has a trip"))
+    .filter(other => other.is_upcoming() and other.itinerary.is_one_way())
+  if not planner.fits(fleet, trip, wanted, now, unsure) { return false }
 
   as_booked = on_time(trip, outing.plate)
   var undelayed = copy fleet
 
   // allow(lost-edit): This only asks what would fit.
   undelayed.trips.put(id, as_booked)
-  planner.fits(undelayed, as_booked, on_time(wanted, outing.plate), now)
+  planner.fits(undelayed, as_booked, on_time(wanted, outing.plate), now, unsure)
 }
 
-pub fn extend(edit fleet: Fleet, id: Str, itinerary: Itinerary, now: Moment) {
+pub fn extend(edit fleet: Fleet, id: Str, itinerary: Itinerary, own: [Text], now: Moment) {
   claim if succeeds { keeps_promises(old fleet, fleet, now) }
   claim if succeeds { ledger.sets_itinerary(old fleet, fleet, id, itinerary) }
   claim if succeeds { ledger.takes_no_vehicle(old fleet, fleet) }
@@ -65,7 +71,7 @@ pub fn extend(edit fleet: Fleet, id: Str, itinerary: Itinerary, now: Moment) {
     panic("an extension moves only the return")
   }
 
-  if not has_room(fleet, id, itinerary, now) { fail no_vehicle() }
+  if not has_room(fleet, id, itinerary, own, now) { fail no_vehicle() }
 
   // `dispatch.save` would take a later return for a delay, which may upgrade or flag others.
   wanted = extended(trip, outing, itinerary)

@@ -535,8 +535,8 @@ fn World.ask_to_extend(edit self, id: Str) -> Answer {
     :accepted
   }
 
-  start = copy self
-  is_accepted = worked(() => extension.extend(edit @fleet, id, asked.itinerary, now))
+  (start, own) = (copy self, @same_customers(id))
+  is_accepted = worked(() => extension.extend(edit @fleet, id, asked.itinerary, own, now))
   if is_accepted { start.check_canceling_gains_nothing(id, wanted) }
   expect is_accepted == (answer is :accepted)
   after = @trips()
@@ -767,10 +767,14 @@ test "in a full schedule, no extension counts on a trip that its customer could 
   set_time_limit(5m)
   var answers = List<Answer>()
   for seed in 0..100 {
-    var world = delayed_schedule(seed, List.filled(3, "compact"), has_transfers: true)
-    ids = world.fleet.vehicles.all().keys()
-    for id in ids[world.rng.below(2)..] { world.withdraw_delay(id) }
-    for id in ids + ids { answers.push(world.ask_to_extend(id)) }
+    fleet = fleet_of([("compact", "a"), ("compact", "b"), ("compact", "b")])
+    var world = World { fleet, now: hour(0), rng: random.new(seed), branches: ["a", "b"] }
+    book(edit world.fleet, "out", plan("compact", "a", "a", 0, 1))
+    counter.pick_up(edit world.fleet, "out", "0", hour(0))
+    for n in 0..2 { world.ask(plan("compact", "b", "a", n, n + 1)) }
+    for _ in 0..10 { world.ask(world.likely_itinerary("compact")) }
+    if seed % 3 == 0 { world.delay("out", hour(6)) }
+    for _ in 0..3 { answers.push(world.ask_to_extend("out")) }
   }
 
   for answer in [Answer.accepted, :only_room_by_own_trip] {

@@ -7,12 +7,12 @@ import ./groups { Leg }
 import ./itinerary { Itinerary }
 import ./ledger { may_have, only_offers, only_reassigns, overbooks_nothing, stock_of }
 import ./projections { Departure, gain, Projections, total_gain }
-import ./stock { Pool }
+import ./stock { Move, Pool }
 import ./trip { Basis, promise_order, Trip }
 
 // Returns whether `wanted` can be added, or take the place of `replaced`, without taking a vehicle
-// that anyone else has or is waiting for.
-pub fn fits(fleet: Fleet, replaced: Trip?, wanted: Trip, now: Moment) -> Bool {
+// that anyone else has or is waiting for. It may not count on what the `unsure` trips are to bring.
+pub fn fits(fleet: Fleet, replaced: Trip?, wanted: Trip, now: Moment, unsure: [Trip] = []) -> Bool {
   claim if result {
     every pool: Pool, time: Moment {
       time < now
@@ -23,6 +23,13 @@ pub fn fits(fleet: Fleet, replaced: Trip?, wanted: Trip, now: Moment) -> Bool {
 
   var stocks = Projections(now)
   stocks.fit(fleet, [(replaced, wanted)])
+    and stocks.fit_without(fleet, replaced, wanted, pool => lost_arrivals(unsure, pool))
+}
+
+// The moves that undo what these trips bring to a stock. What they take from it stays taken.
+fn lost_arrivals(trips: [Trip], pool: Pool) -> List<Move> {
+  arrivals = trips.flat_map(trip => trip.moves(pool, :wanted)).filter(move => move.count > 0)
+  arrivals.map(move => Move { at: move.at, count: -1 })
 }
 
 // Whether changing this booking to `wanted` would take a vehicle that one ahead of it is waiting

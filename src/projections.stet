@@ -195,6 +195,24 @@ pub fn Projections.fit(edit self, fleet: Fleet, changes: [(Trip?, Trip)]) -> Boo
   true
 }
 
+// Whether one change would fit even if each stock that's wanted also lost these vehicles.
+pub fn Projections.fit_without(
+  edit self,
+  fleet: Fleet,
+  replaced: Trip?,
+  wanted: Trip,
+  withheld: fn(Pool) -> List<Move>,
+) -> Bool {
+  for pool in pools_of(replaced, wanted) {
+    moves = withheld(pool)
+    if moves.is_empty() { continue }
+    left = Timeline(@of(fleet, pool).wanted.moves + moves, @now)
+    if not left.can_absorb(difference(replaced, wanted, pool, :wanted)) { return false }
+  }
+
+  true
+}
+
 spec fn is_harmless(fleet: Fleet, pool: Pool, change: [Move], now: Moment) -> Bool {
   every time: Moment {
     time < now

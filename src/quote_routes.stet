@@ -41,7 +41,7 @@ fn issue(edit state: State, edit tx: Tx, quote: Quote) -> Response {
   id = tx.new_id()
   state.quotes.insert((tx.user_id, id), Private(tx.user_id, quote))
   available = if quote.extends is some(booking) {
-    extension.has_room(state.fleet, booking, quote.itinerary, tx.now)
+    extension.has_room(state.fleet, booking, quote.itinerary, state.bookings_of(tx.user_id), tx.now)
   } else {
     dispatch.can_hold(state.fleet, quote.itinerary, tx.now)
   }

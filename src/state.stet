@@ -55,6 +55,10 @@ pub type State {
 
 pub State is store.Tables
 
+pub fn State.bookings_of(self, customer: Str) -> List<Text> {
+  @bookings.all_with_key(it => it.customer, customer).keys()
+}
+
 pub const database = saved_state.Database<State>.new()
 
 pub State is saved_state.Stored {
