@@ -84,6 +84,26 @@ fn World.has_room(self, id: Str, trip: Trip) -> Bool {
   every i in 0..queue_after.size { queue_after[i] >= min(0, queue_before[i]) }
 }
 
+// The world as a customer finds it, where each flagged transfer that keeps its place waits just as
+// a booking does. That's so if a flagged booking of its class leaves from its destination, or
+// another such transfer does.
+fn World.as_customers_find_it(self) -> World {
+  var world = copy self
+  loop {
+    waiting = world.trips().filter((_, trip) => is_to_come(trip) and trip.assigned is none)
+    id = waiting.keys().first_where(id => {
+      plan = waiting[id].itinerary
+      waiting[id].kind is :transfer and waiting.any((_, next) => {
+        next.kind is :booking
+          and next.itinerary.from == plan.to
+          and next.itinerary.class == plan.class
+      })
+    }) else return world
+
+    world.fleet.trips.put(id, Trip { ..waiting[id], kind: :booking })
+  }
+}
+
 // Whether there would be room for this as a new trip, if the queue ended just ahead of this one.
 fn World.has_room_in_turn(self, id: Str, trip: Trip) -> Bool {
   queue = @flagged(_ => true)
@@ -349,11 +369,16 @@ fn World.may_pick_up(self, id: Str, vehicle: Vehicle) -> Bool {
   Itinerary { from, starts, .. } = trip.itinerary
   is_better = trip.kind is :booking and @rank(vehicle.class) > @rank(assigned)
   itinerary = Itinerary { ..trip.itinerary, starts: min(starts, @now) }
+  leaving = Trip { ..trip, itinerary, assigned: vehicle.class }
   trip.stage is :confirmed
     and starts <= @now + 1h
     and vehicle.place == :parked(from)
     and (vehicle.class == assigned or is_better)
-    and @has_room(id, Trip { ..trip, itinerary, assigned: vehicle.class })
+    and if is_better {
+      @as_customers_find_it().has_room(id, leaving)
+    } else {
+      @has_room(id, leaving)
+    }
 }
 
 // Tries these plates until one is accepted. A pickup, early or not, takes no vehicle that anyone
@@ -423,12 +448,17 @@ fn World.ask(edit self, itinerary: Itinerary) {
       (changed, trip) = @any_trip(trip => is_to_come(trip) and trip.kind is :booking) else return
       id = changed
       wanted = Trip { ..hold, stage: trip.stage }
-      has_room = @has_room(id, wanted) and @has_room_in_turn(id, wanted)
+      has_room = if trip.assigned is none {
+        @has_room(id, wanted) and @has_room_in_turn(id, wanted)
+      } else {
+        @as_customers_find_it().has_room(id, wanted)
+      }
+
       expect worked(() => dispatch.change(edit @fleet, id, itinerary, now)) == has_room
       if has_room { @promises.push(id) }
     }
     else => {
-      has_room = @has_room(id, hold)
+      has_room = @as_customers_find_it().has_room(id, hold)
       expect worked(() => dispatch.hold(edit @fleet, id, itinerary, now)) == has_room
       if has_room { @promises.push(id) }
       if has_room and @rng.below(5) > 0 { dispatch.confirm(edit @fleet, id, now) }
@@ -520,15 +550,16 @@ fn World.ask_to_extend(edit self, id: Str) -> Answer {
   asked = Trip { ..before[id], itinerary: Itinerary { ..booked, to, ends } }
   wanted = expected_at(asked, max(ends, @delays.get(id) else ends))
 
-  var undelayed = copy self
+  found = @as_customers_find_it()
+  var undelayed = copy found
   undelayed.fleet.trips.put(id, expected_at(before[id], booked.ends))
   answer: Answer = if now - booked.ends > 30m {
     :too_late
-  } else if not @has_room(id, wanted) {
+  } else if not found.has_room(id, wanted) {
     :no_room
   } else if not undelayed.has_room(id, expected_at(asked, ends)) {
     :only_room_by_delay
-  } else if @counts_on_own_trip(id, wanted)
+  } else if found.counts_on_own_trip(id, wanted)
       or undelayed.counts_on_own_trip(id, expected_at(asked, ends)) {
     :only_room_by_own_trip
   } else {
@@ -728,6 +759,25 @@ test "once its delays are withdrawn, a schedule of one class goes ahead as it wa
     expect world.flagged(_ => true) == []
     world.play_out()
   }
+}
+
+test "whatever is held during its delays, no customer is left flagged once they're withdrawn" {
+  set_time_limit(5m)
+  var accepted = 0
+  for seed in 0..200 {
+    var world = delayed_schedule(seed, List.filled(1 + seed % 3, "compact"), has_transfers: true)
+    for _ in 0..10 {
+      (id, drawn) = (world.new_id(), world.any_itinerary())
+      (starts, ends) = (drawn.starts + 6h, drawn.starts + 7h)
+      itinerary = Itinerary { ..drawn, class: "compact", starts, ends }
+      if worked(() => dispatch.hold(edit world.fleet, id, itinerary, hour(0))) { accepted += 1 }
+    }
+
+    for id in world.fleet.vehicles.all().keys() { world.delay(id, hour(1)) }
+    expect world.flagged(trip => trip.kind is :booking) == []
+  }
+
+  expect accepted > 50
 }
 
 test "a schedule of several classes agrees with the model as its delays are withdrawn" {
