@@ -39,10 +39,15 @@
     that's flagged there for that class gets it, if just one trip is in its way. That trip hasn't
     been picked up, nobody is counting on it, and it's a transfer, or a booking that was both
     promised later and picks up later. This may be skipped when hundreds of trips are waiting.
+16. While I'm flagged and waiting for a flagged transfer to bring my vehicle, no hold, change,
+    extension or better vehicle at the counter takes the vehicle that the transfer is waiting for.
 
 ## Other rules that a user would notice
 - A flagged booking is outside the projected stock, but it keeps its place: nothing new may take a
   vehicle that it's waiting for. Nor may a change to a flagged booking that's behind it.
+- A flagged transfer keeps its place while a flagged booking of its class is to leave from its
+  destination, at any time, or another transfer that keeps its place is. New transfers, changes to
+  flagged bookings, upgrades, early pickups in the assigned class and the waiting order ignore that.
 - Nobody counts on the vehicle that a one-way hold would bring until the hold is confirmed.
 - When a stock runs short, the trips that have its vehicles at that moment are tried for another
   class, from the latest pickup. If none can move, a transfer that nobody counts on is flagged.

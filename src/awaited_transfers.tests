@@ -16,7 +16,7 @@ data Scene {
 }
 
 // Bob has north's only compact until 4. A transfer is to take it south, where Cyd has booked it, or
-// else where another is to take it on to her at west.
+// else where another is to take it on to her.
 fn awaited(at: Str = "south") -> Scene {
   (company, bob, cyd) = (company_with([("compact", "north")]), sign_up("bob"), sign_up("cyd"))
   bobs = book(bob, "north", "north", 0, 4)
@@ -25,7 +25,7 @@ fn awaited(at: Str = "south") -> Scene {
   if at != "south" { _ = transfer(company, "south", at, 22, 24) }
   cyds = book(cyd, at, at, 30, 40)
   delay(company, bobs, 10)
-  expect classes(company, [move, cyds]) == "flagged flagged"
+  expect classes(company, [move]) == "flagged"
   Scene { company, bob, bobs, move, cyd, cyds }
 }
 
@@ -36,6 +36,7 @@ fn hold_later(by: TestClient) -> Int {
 test "no hold or extension takes the vehicle that a transfer is to bring me" {
   with_server(() => {
     Scene { company, bob, bobs, move, cyds, .. } = awaited(at: each("south", "west"))
+    expect classes(company, [cyds]) == "flagged"
     ann = sign_up("ann")
     asked = quote(ann, "compact", "north", "north", this_hour + 50, this_hour + 60)
     expect asked.json_at("available") == "false"
@@ -105,5 +106,12 @@ test "a new transfer, or a change to a flagged booking, may still take that vehi
     } else {
       expect change(cyd, cyds, 50, 60) == 200
     }
+  })
+}
+
+test "transfers that only wait for each other keep no place" {
+  with_server(() => {
+    expect awaited(at: "north").company.agent.get("/flagged").int_at("trips.size") == 2
+    expect hold_later(sign_up("ann")) == 201
   })
 }

@@ -47,7 +47,13 @@ pub fn pick_up(edit fleet: Fleet, id: Str, plate: Str, now: Moment) {
 // someone else, and so may the one that it was to bring to another branch.
 fn check_room(fleet: Fleet, trip: Trip, class: Str, now: Moment) {
   leaving = Trip { ..trip, itinerary: Itinerary { ..trip.itinerary, starts: now }, assigned: class }
-  if not planner.fits(fleet, trip, leaving, now) { fail no_vehicle() }
+  has_room = if trip.assigned == class {
+    planner.fits(fleet, trip, leaving, now)
+  } else {
+    planner.fits_strictly(fleet, trip, leaving, now)
+  }
+
+  if not has_room { fail no_vehicle() }
 }
 
 pub fn picked_up(fleet: Fleet, id: Str) -> (Trip, Outing) {

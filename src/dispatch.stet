@@ -87,7 +87,7 @@ fn new_hold(itinerary: Itinerary, now: Moment) -> Trip {
 }
 
 pub fn can_hold(fleet: Fleet, itinerary: Itinerary, now: Moment) -> Bool {
-  planner.fits(fleet, none, new_hold(itinerary, now), now)
+  planner.fits_strictly(fleet, none, new_hold(itinerary, now), now)
 }
 
 pub fn hold(edit fleet: Fleet, id: Str, itinerary: Itinerary, now: Moment) {
@@ -134,11 +134,14 @@ pub fn change(edit fleet: Fleet, id: Str, itinerary: Itinerary, now: Moment) {
   }
 
   changed = Trip { ..trip, itinerary, stage, assigned: itinerary.class }
-  if not planner.fits(fleet, trip, changed, now)
-      or planner.jumps_queue(fleet, id, trip, changed, now) {
-    fail no_vehicle()
+  has_room = if trip.is_flagged() {
+    planner.fits(fleet, trip, changed, now)
+      and not planner.jumps_queue(fleet, id, trip, changed, now)
+  } else {
+    planner.fits_strictly(fleet, trip, changed, now)
   }
 
+  if not has_room { fail no_vehicle() }
   promise(edit fleet, id, changed, now)
 }
 

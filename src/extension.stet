@@ -46,14 +46,14 @@ pub fn has_room(fleet: Fleet, id: Str, itinerary: Itinerary, own: [Text], now: M
   unsure = own
     .map(other => fleet.trips.get(other) else panic("each booking has a trip"))
     .filter(other => other.is_upcoming() and other.itinerary.is_one_way())
-  if not planner.fits(fleet, trip, wanted, now, unsure) { return false }
+  if not planner.fits_strictly(fleet, trip, wanted, now, unsure) { return false }
 
   as_booked = on_time(trip, outing.plate)
   var undelayed = copy fleet
 
   // allow(lost-edit): This only asks what would fit.
   undelayed.trips.put(id, as_booked)
-  planner.fits(undelayed, as_booked, on_time(wanted, outing.plate), now, unsure)
+  planner.fits_strictly(undelayed, as_booked, on_time(wanted, outing.plate), now, unsure)
 }
 
 pub fn extend(edit fleet: Fleet, id: Str, itinerary: Itinerary, own: [Text], now: Moment) {

@@ -767,9 +767,8 @@ test "whatever is held during its delays, no customer is left flagged once they'
   for seed in 0..200 {
     var world = delayed_schedule(seed, List.filled(1 + seed % 3, "compact"), has_transfers: true)
     for _ in 0..10 {
-      (id, drawn) = (world.new_id(), world.any_itinerary())
-      (starts, ends) = (drawn.starts + 6h, drawn.starts + 7h)
-      itinerary = Itinerary { ..drawn, class: "compact", starts, ends }
+      (id, branch, starts) = (world.new_id(), world.any_branch(), 2 + world.rng.below(13))
+      itinerary = plan("compact", branch, branch, starts, starts + 1)
       if worked(() => dispatch.hold(edit world.fleet, id, itinerary, hour(0))) { accepted += 1 }
     }
 
@@ -777,7 +776,7 @@ test "whatever is held during its delays, no customer is left flagged once they'
     expect world.flagged(trip => trip.kind is :booking) == []
   }
 
-  expect accepted > 50
+  expect accepted > 25
 }
 
 test "a schedule of several classes agrees with the model as its delays are withdrawn" {

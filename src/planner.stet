@@ -2,6 +2,7 @@
 // too few.
 part giving_way, losses, offers
 
+import ./awaited_transfers
 import ./fleet { Fleet, timeline_of }
 import ./groups { Leg }
 import ./itinerary { Itinerary }
@@ -11,19 +12,37 @@ import ./stock { Move, Pool }
 import ./trip { Basis, promise_order, Trip }
 
 // Returns whether `wanted` can be added, or take the place of `replaced`, without taking a vehicle
-// that anyone else has or is waiting for. It may not count on what the `unsure` trips are to bring.
-pub fn fits(fleet: Fleet, replaced: Trip?, wanted: Trip, now: Moment, unsure: [Trip] = []) -> Bool {
-  claim if result {
-    every pool: Pool, time: Moment {
-      time < now
-        or stock_of(fleet, pool, time) + gain((replaced, wanted), pool, time)
-          >= min(0, stock_of(fleet, pool, time))
-    }
-  }
+// that anyone else has or that a flagged booking is waiting for.
+pub fn fits(fleet: Fleet, replaced: Trip?, wanted: Trip, now: Moment) -> Bool {
+  claim if result { leaves_enough(fleet, (replaced, wanted), now) }
 
   var stocks = Projections(now)
   stocks.fit(fleet, [(replaced, wanted)])
-    and stocks.fit_without(fleet, replaced, wanted, pool => lost_arrivals(unsure, pool))
+}
+
+// The same, but it also leaves the vehicles that flagged transfers are to bring to customers, and
+// doesn't count on those that the `unsure` trips are to bring.
+pub fn fits_strictly(
+  fleet: Fleet,
+  replaced: Trip?,
+  wanted: Trip,
+  now: Moment,
+  unsure: [Trip] = [],
+) -> Bool {
+  claim if result { leaves_enough(fleet, (replaced, wanted), now) }
+
+  var stocks = Projections(now)
+  stocks.fit(fleet, [(replaced, wanted)]) and stocks.fit_without(fleet, replaced, wanted, pool => {
+    awaited_transfers.moves(fleet, pool) + lost_arrivals(unsure, pool)
+  })
+}
+
+spec fn leaves_enough(fleet: Fleet, change: (Trip?, Trip), now: Moment) -> Bool {
+  every pool: Pool, time: Moment {
+    time < now
+      or stock_of(fleet, pool, time) + gain(change, pool, time)
+        >= min(0, stock_of(fleet, pool, time))
+  }
 }
 
 // The moves that undo what these trips bring to a stock. What they take from it stays taken.
@@ -32,11 +51,10 @@ fn lost_arrivals(trips: [Trip], pool: Pool) -> List<Move> {
   arrivals.map(move => Move { at: move.at, count: -1 })
 }
 
-// Whether changing this booking to `wanted` would take a vehicle that one ahead of it is waiting
-// for. `fits` misses that if both are flagged, since this one was waiting for that vehicle too.
+// Whether changing this flagged booking to `wanted` would take a vehicle that one ahead of it is
+// waiting for. `fits` misses that if both are flagged, since this one was waiting for that vehicle
+// too.
 pub fn jumps_queue(fleet: Fleet, id: Str, booking: Trip, wanted: Trip, now: Moment) -> Bool {
-  if not booking.is_flagged() { return false }
-
   pool = Pool { branch: wanted.itinerary.from, class: wanted.itinerary.class }
   ahead = fleet.trips_in(pool).filter((other, trip) => {
     not trip.is_flagged() or turn(other, trip) < turn(id, booking)
