@@ -1,6 +1,9 @@
 import tasks
 import server/scenarios { move_clock, wait }
-import ./scenes { book, hold, open_company, quote, quote_json, sign_up, with_server }
+import ./cases { restart }
+import ./scenes {
+  book, hold, member_id, open_company, quote, quote_json, sign_up, transfer, with_server,
+}
 
 with scenarios
 
@@ -191,5 +194,50 @@ test "a trip out and a trip back are cleared together, at their quoted prices" {
     if not is_returned { expect company.take_back(first, "north").status() == 200 }
     wait(6h, jumps: 5)
     expect company.pick_up(out, "C-1").status() == 200
+  })
+}
+
+test "staff see whose booking it is, and no other customer does" {
+  with_server(() => {
+    (company, ann, bob) = (open_company(), sign_up("ann"), sign_up("bob"))
+    for plate in ["C-1", "C-2"] { company.add_vehicle(plate, "compact", "north") }
+    anns = book(ann, "compact", "north", "north", 14, 18)
+    move = transfer(company.manager, "compact", "north", "south", 29, 39).text_at("id")
+    for plate in ["C-1", "C-2"] {
+      expect company.manager.delete("/vehicles/{plate}").status() == 204
+    }
+
+    if each(false, true) { restart() }
+
+    customer = member_id("ann")
+    for (by, path, row) in [
+      (company.agent, "/flagged", "trips.0."),
+      (company.agent, "/branches/north/trips", "trips.0."),
+      (company.agent, "/trips/{anns}", ""),
+      (company.agent, "/bookings/{anns}", ""),
+      (ann, "/bookings/{anns}", ""),
+    ] {
+      reply = by.get(path)
+      expect reply.text_at("{row}id") == anns and reply.text_at("{row}customer") == customer
+      expect reply.text_at("{row}customer_name") == "ann"
+      expect bob.get(path).status() == if path.starts_with("/bookings") { 404 } else { 403 }
+    }
+
+    for shown in [
+      company.agent.get("/flagged").json_at("trips.1"),
+      company.agent.get("/branches/north/trips").json_at("trips.1"),
+      company.agent.get("/trips/{move}").body,
+    ] {
+      expect shown.contains(move) and not shown.contains("customer")
+    }
+  })
+}
+
+test "a customer's name is shown as they wrote it when they joined" {
+  with_server(() => {
+    (company, ann) = (open_company(), sign_up("Ann-Marie"))
+    company.add_vehicle("C-1", "compact", "north")
+    anns = book(ann, "compact", "north", "north", 14, 18)
+    expect company.agent.get("/trips/{anns}").text_at("customer_name") == "Ann-Marie"
   })
 }
