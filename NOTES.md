@@ -19,9 +19,9 @@
    a new rank. A new delay to an earlier time can only as rule 15 says.
 5. A hold that has expired can't be confirmed, and keeps no vehicle.
 6. A vehicle is never handed to two people at once.
-7. Only staff and I can see or cancel my booking, and only I can confirm, change or extend it. Only
-   staff record what happens at the counter, and only managers change prices, ranks, the fleet and
-   transfers, or waive a charge.
+7. Only staff and I can see my booking or my name on it, or cancel it, and only I can confirm, change
+   or extend it. Only staff record what happens at the counter, and only managers change prices,
+   ranks, the fleet and transfers, or waive a charge.
 8. I don't stay flagged when I could have the class that I booked, alone or together with other
    flagged trips, without taking anyone else's vehicle.
 9. Clearing flags takes no projected stock below zero and changes no price. It takes nobody's

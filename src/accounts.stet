@@ -49,3 +49,9 @@ fn set_role(caller: Manager, request: Request, id: Str, form: RoleForm) -> Respo
     http.empty(204)
   })
 }
+
+// The name that a member joined with. Look it up after reading the row that has their id, or they
+// may not have joined yet.
+pub fn name_of(id: Str) -> Text {
+  database.members().get(id)?.name else panic("an account is never deleted")
+}

@@ -7,6 +7,7 @@ import server/http { Request, Response, SignedIn }
 import server/private_rows { Private }
 import server/verbs { Verbs }
 import ./access { Manager, Viewer }
+import ./accounts
 import ./billing { Bill }
 import ./dispatch
 import ./extension
@@ -67,8 +68,11 @@ fn own_bookings(state: State, viewer: Viewer, paging: Paging) -> Bookings {
   Bookings { bookings: page.items.map(id => view(state, viewer, id)), next: page.next }
 }
 
-fn show(caller: SignedIn<Text>, request: Request, id: Str) -> BookingView {
-  database.read(request, state => view(state, access.viewer_for(caller), id))
+data NamedBooking is Json { booking: format.Flat<BookingView>, customer_name: Text }
+
+fn show(caller: SignedIn<Text>, request: Request, id: Str) -> NamedBooking {
+  booking = database.read(request, state => view(state, access.viewer_for(caller), id))
+  NamedBooking { customer_name: accounts.name_of(booking.customer), booking: format.Flat(booking) }
 }
 
 data QuoteForm is Json { quote: Text where it.size <= 100 }

@@ -5,6 +5,7 @@ import json { Json }
 import server/http { Request, Response }
 import server/verbs { Verbs }
 import ./access { Agent, Viewer }
+import ./accounts
 import ./billing { Bill }
 import ./counter
 import ./fleet { Code, Plate }
@@ -21,25 +22,34 @@ pub fn add_routes(edit router: http.Router<Text>) {
   router.write("POST /trips/:id/return", take_back)
 }
 
-data Trips is Json { trips: List<TripView>, next: Text? }
+// A transfer has no customer.
+data NamedTrip is Json { trip: format.Flat<BilledTrip>, customer: Text?, customer_name: Text? }
+
+data Trips is Json { trips: List<NamedTrip>, next: Text? }
 
 // Those that have no vehicle, from the earliest pickup.
-fn list_flagged(_: Agent, request: Request, paging: Paging) -> Trips {
-  database.read(request, state => {
+fn list_flagged(agent: Agent, request: Request, paging: Paging) -> Trips {
+  viewer = access.viewer_for(agent.caller)
+  (trips, next) = database.read(request, state => {
     rows = state.fleet.trips.all_by(it => it.flagged)
-    page = rows.page(paging.cursor, paging.limit, (id, trip) => trip_view.view(id, trip))
-    Trips { trips: page.items, next: page.next }
+    page = rows.page(paging.cursor, paging.limit, (id, _) => copy id)
+    (page.items.map(id => with_customer(state, viewer, id)), page.next)
   })
+
+  Trips { trips: trips.map(((trip, customer)) => named(trip, customer)), next }
 }
 
 // Those that start or end at the branch and aren't over, from the earliest pickup.
-fn list_open(_: Agent, request: Request, code: Code, paging: Paging) -> Trips {
-  database.read(request, state => {
+fn list_open(agent: Agent, request: Request, code: Code, paging: Paging) -> Trips {
+  viewer = access.viewer_for(agent.caller)
+  (trips, next) = database.read(request, state => {
     _ = error.found(state.fleet.branches.get(code))
     rows = state.fleet.trips.all_by(it => it.open_at).under(code)
-    page = rows.page(paging.cursor, paging.limit, (id, trip) => trip_view.view(id, trip))
-    Trips { trips: page.items, next: page.next }
+    page = rows.page(paging.cursor, paging.limit, (id, _) => copy id)
+    (page.items.map(id => with_customer(state, viewer, id)), page.next)
   })
+
+  Trips { trips: trips.map(((trip, customer)) => named(trip, customer)), next }
 }
 
 data BilledTrip is Json { trip: format.Flat<TripView>, bill: Bill? = none }
@@ -52,8 +62,25 @@ fn view(state: State, viewer: Viewer, id: Str) -> BilledTrip {
   BilledTrip { ..shown, bill: billing.bill(booking, trip) }
 }
 
-fn show(agent: Agent, request: Request, id: Str) -> BilledTrip {
-  database.read(request, state => view(state, access.viewer_for(agent.caller), id))
+fn with_customer(state: State, viewer: Viewer, id: Str) -> (BilledTrip, Text?) {
+  (
+    view(state, viewer, id),
+    if state.bookings.has(id) { access.booking(state, viewer, id).0 } else { none },
+  )
+}
+
+fn named(trip: BilledTrip, customer: Text?) -> NamedTrip {
+  NamedTrip {
+    trip: format.Flat(trip),
+    customer,
+    customer_name: customer.map(id => accounts.name_of(id)),
+  }
+}
+
+fn show(agent: Agent, request: Request, id: Str) -> NamedTrip {
+  viewer = access.viewer_for(agent.caller)
+  (trip, customer) = database.read(request, state => with_customer(state, viewer, id))
+  named(trip, customer)
 }
 
 data PickupForm is Json { plate: Plate }
