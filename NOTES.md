@@ -1,10 +1,10 @@
 # Notes
 
 ## Open questions
-- May an agent hand over a better vehicle that someone else needs? The ticket asks only that it's
-  clean and at the branch, but rules 1 and 4 outrank it. So today that gets 409 `no_vehicle`, and so
-  does a one-way pickup whose assigned vehicle someone is counting on at the other end. That's so
-  even if they could swap, as when the van is their upgrade and they could have the freed compact.
+- Should a cancellation be saved at the cost of rules 8 and 10, when there's no time for both? One
+  that flags thousands of trips, and has to give most of them a vehicle again in the same change,
+  can take over the store's second. Today the rules win, so it gets 422 `over_cpu`, and the trip
+  stays until it lapses. README.md's Size says when that happens.
 
 ## Rules that must always hold
 1. No branch promises a vehicle that it won't have. A hold, change or transfer that would take any
@@ -27,7 +27,9 @@
 9. Clearing flags takes no projected stock below zero and changes no price. It takes nobody's
    vehicle, except by rule 15.
 10. When a cancellation or a lapse leaves a stock short, I'm not the one flagged while a trip that
-    was promised after mine has one of that stock's vehicles at that moment.
+    was promised after mine has one of that stock's vehicles at that moment. But where sparing me
+    would only flag another customer who was also promised before the trips that are served, I may
+    stay flagged.
 11. Whoever goes without, no projected stock drops below zero and no price changes.
 12. Nobody's extension takes a vehicle that I have or am waiting for, even by counting on a booking
     of their own that they can still cancel.
@@ -119,6 +121,7 @@
 - A booking may be handed any class that ranks above its assigned one, which then becomes its
   assigned class. That needs room as a change does, from the pickup on and at both branches, so it
   takes no vehicle that anyone has or a flagged booking is waiting for. It isn't a new promise.
+  It's refused even if the two could swap, as when the van is the other booking's upgrade.
 - A plate of another class gets `wrong_vehicle` before it can get `no_vehicle` for lack of room. For
   an early pickup in the assigned class, it's the other way round.
 - A confirmed trip lapses if it isn't picked up within two hours, or by its return time. If it was

@@ -3,7 +3,7 @@ import server/scenarios { wait }
 import ./cases {
   book, cancel, change, classes, company_with, hold, restart, this_hour, transfer, two_compacts,
 }
-import ./scenes { sign_up, with_server }
+import ./scenes { quote, quote_json, sign_up, with_server }
 
 with scenarios
 
@@ -154,5 +154,24 @@ test "after a delay, an overdue vehicle or a return elsewhere, the latest pickup
     }
 
     expect classes(company, [anns, bobs]) == "flagged compact"
+  })
+}
+
+test "I may stay flagged if sparing me would only flag another who was promised before the rest" {
+  with_server(() => {
+    company = company_with([("compact", "north"), ("compact", "west")])
+    (ann, bob, cyd, dee) = (sign_up("ann"), sign_up("bob"), sign_up("cyd"), sign_up("dee"))
+    dees = book(dee, "west", "south", 22, 23)
+    anns = book(ann, "south", "west", 40, 41)
+    out = book(cyd, "north", "south", 17, 18)
+    back = book(cyd, "south", "north", 19, 20)
+    bobs = book(bob, "north", "north", 59, 83)
+    for (id, from, to, starts) in [(out, "north", "south", 17), (back, "south", "north", 19)] {
+      quoted = quote(cyd, "compact", from, to, this_hour + starts, this_hour + starts + 1)
+      expect cyd.post("/bookings/{id}/change", quote_json(quoted)).status() == 200
+    }
+
+    cancel(dee, dees)
+    expect classes(company, [anns, bobs, out, back]) == "flagged compact compact compact"
   })
 }
