@@ -65,6 +65,9 @@ pub fn picked_up(fleet: Fleet, id: Str) -> (Trip, Outing) {
 // Records a new time for the return, which may also be earlier than the last one.
 pub fn delay(edit fleet: Fleet, id: Str, due: Moment, now: Moment) {
   claim if succeeds { keeps_promises(old fleet, fleet, now) }
+  claim if succeeds and (old fleet).trips.row(id) is some(was) and was.stage is :picked_up(out) {
+    due > out.expected or ledger.takes_only_from_latecomers(old fleet, fleet, was.itinerary.to)
+  }
 
   (trip, outing) = picked_up(fleet, id)
   itinerary.check_return_time(due, now)

@@ -246,7 +246,9 @@ fn Planner.relieve(edit self, edit fleet: Fleet, pool: Pool, time: Moment, setba
 // without after a cancellation. Otherwise holds go without first, then upgrades, which never booked
 // this class, then the latest pickup, and then the latest to book.
 fn first_to_go_without(departures: Map<Text, Departure>, time: Moment, setback: Setback) -> Text? {
-  claim if result is some(id) { departures.has(id) }
+  claim if result is some(id) {
+    departures.get(id) is some(departure) and departure.has_vehicle_at(time)
+  }
 
   match setback {
     :cancellation => last_holder(departures, time, (_, each) => each.promise)
@@ -331,11 +333,13 @@ fn Planner.unneeded_holders(
   fleet: Fleet,
   pool: Pool,
   time: Moment,
-  is_wanted: fn(Str, Departure) -> Bool,
+  is_wanted: pure fn(Str, Departure) -> Bool,
 ) -> List<(Text, Departure)> {
   proved require @is_current(fleet)
   claim @now() == old @now() and @is_current(fleet)
-  claim every (id, _) in result { fleet.trips.row(id) is some(trip) and trip.takes_from(pool) }
+  claim every (id, departure) in result {
+    departure.mirrors(fleet.trips.row(id), pool) and is_wanted(id, departure)
+  }
 
   // At each destination, nobody counts on a vehicle that arrives from this time on.
   var unneeded_since = List<Moment?>()

@@ -39,7 +39,15 @@ pub spec fn Projection.mirrors(self, fleet: Fleet, pool: Pool, now: Moment) -> B
   opaque
   @promised.now == now
     and shows_stock(@promised, fleet, pool)
-    and every id, _ in @departures { fleet.trips.row(id) is some(trip) and trip.takes_from(pool) }
+    and every id, departure in @departures { departure.mirrors(fleet.trips.row(id), pool) }
+}
+
+pub spec fn Departure.mirrors(self, row: Trip?, pool: Pool) -> Bool {
+  row is some(trip)
+    and trip.takes_from(pool)
+    and @starts == trip.itinerary.starts
+    and @promise == trip.promise
+    and @kind == trip.kind
 }
 
 pub spec fn counts_in(trip: Trip, pool: Pool) -> Bool {
@@ -63,6 +71,12 @@ fn Projection.new(fleet: Fleet, pool: Pool, now: Moment) -> Projection {
 }
 
 fn departure_of(trip: Trip, edit destinations: Set<Text>) -> Departure {
+  claim every pool: Pool, time: Moment {
+    if trip.takes_from(pool) {
+      result.has_vehicle_at(time) == (brought(trip, pool, time) < 0)
+    }
+  }
+
   destinations.add(trip.itinerary.to)
   Departure {
     starts: trip.itinerary.starts,
@@ -91,10 +105,10 @@ fn Projection.replace(edit self, pool: Pool, id: Str, before: Trip, after: Trip)
   }
 
   claim every other: Text {
-    other == id or @departures.has(other) == (old @departures).has(other)
+    other == id or @departures.get(other) == (old @departures).get(other)
   }
 
-  claim @departures.has(id) == after.takes_from(pool)
+  claim if @departures.get(id) is some(departure) { departure.mirrors(after, pool) }
 
   if after.takes_from(pool) {
     @departures[id] = departure_of(after, edit @destinations)

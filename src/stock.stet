@@ -212,6 +212,8 @@ pub fn Timeline.lowest(self, from: Moment, until: Moment?) -> Int {
   first = @level_at(from)
   var lowest = @stock(first)
   for i in first..@stored.size {
+    invariant every j in first..i { @stock(j) >= lowest }
+
     if until is some(end) and @stored[i].from >= end { break }
     lowest = min(lowest, @stock(i))
   }
