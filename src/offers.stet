@@ -104,8 +104,9 @@ fn offer_of(trip: Trip, class: Str) -> Offer {
 //   order, since the last round serves nobody, and so its plans are fresh.
 // - Later rounds serve only flagged trips, and a job takes back the other upgrades. A chain of
 //   those may only be given up from its end, one in each round.
-// - No more trips give way to a booking, since that takes a round for each.
+// - If the queue is long, no more trips give way to a booking, since that takes a round for each.
 const max_effort = 50_000
+const long_queue = 200
 const pause_before_resuming = 250ms
 
 fn Planner.is_hurried(self) -> Bool { @effort >= max_effort }
@@ -225,10 +226,10 @@ fn Planner.is_blocked(edit self, fleet: Fleet, round: Round, place: Int) -> Bool
   proved require @is_current(fleet)
   claim @now() == old @now() and @is_current(fleet)
 
+  pool = round.sooner else return false
+  if @is_hurried() and round.waiting.size >= long_queue { return false }
   (id, trip) = round.waiting[place]
-  round.sooner is some(pool)
-    and not @is_hurried()
-    and @in_the_way(fleet, id, trip, pool) is not none
+  @in_the_way(fleet, id, trip, pool) is not none
 }
 
 fn Planner.try_alone(

@@ -288,3 +288,22 @@ test "nobody gives way if two trips are in the way, or for a hold, or for a vehi
   counter.delay(edit fleet, "out", hour(due), hour(0))
   expect classes(fleet, ["ann", "cyd"]) == "flagged compact"
 }
+
+test "with under two hundred waiting, each of them is given way to, though the planner is hurried" {
+  set_time_limit(120s)
+  var fleet = ann_is_waiting([("compact", "a")])
+  for n in 0..150 {
+    put_booking(edit fleet, "first {n}", plan("compact", "a", "a", 40 + 8 * n, 44 + 8 * n), none, 6)
+    put_booking(
+      edit fleet,
+      "later {n}",
+      plan("compact", "a", "a", 41 + 8 * n, 45 + 8 * n),
+      "compact",
+      7,
+    )
+  }
+
+  counter.delay(edit fleet, "out", hour(4), hour(0))
+  flagged = fleet.waiting_trips().keys()
+  expect flagged.size == 150 and flagged.all(id => id.starts_with("later"))
+}
