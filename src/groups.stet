@@ -17,8 +17,16 @@ pub data Leg {
 }
 
 // When it would give another branch a vehicle.
-pub fn Leg.arrival(self) -> Moment? {
+fn Leg.arrival(self) -> Moment? {
   if @from == @to { none } else { @ready }
+}
+
+// Those that bring another branch a vehicle, from the first to arrive.
+pub fn by_arrival(legs: [Leg]) -> List<Leg> {
+  claim every leg in result { legs.has(leg) }
+
+  arrivals = legs.filter_map(leg => (try leg.arrival(), leg))
+  arrivals.sorted_by(((time, leg)) => (time, leg.place)).map(((_, leg)) => leg)
 }
 
 // Leaves out each leg whose branch would be short before any of the remaining ones could arrive.

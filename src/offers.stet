@@ -79,8 +79,10 @@ spec fn lists_the_same(a: [(Text, Trip)], b: [(Text, Trip)]) -> Bool {
 
 fn Round.trip(self, place: Int) -> edit Trip { @waiting[place].1 }
 
-// The flagged trips that might get a class in one way, and those that should, by the waiting order.
-type Plan { possible: List<Leg>, chosen: List<Leg>, places: Set<Int> }
+// `places` are the flagged trips that should get a class in one way, by the waiting order. `chosen`
+// are those of them that bring another branch a vehicle, from the first to arrive, and `possible`
+// are all that might.
+type Plan { places: Set<Int>, chosen: List<Leg>, possible: List<Leg> }
 
 fn Plan.has(self, place: Int) -> Bool { @places.has(place) }
 
@@ -312,15 +314,9 @@ fn Planner.try_with(
         and @try_group(edit fleet, edit round, path[first..], class) {
       path.truncate(first)
     } else {
-      arrivals = helpers.filter_map(leg => {
-        if leg.to == branch and round.trip(leg.place).is_flagged() {
-          (try leg.arrival(), leg.place)
-        } else {
-          none
-        }
-      })
-
-      (_, helper) = arrivals.min() else return false
+      helper = helpers.first_where(
+        leg => round.trip(leg.place).is_flagged() and leg.to == branch
+      )?.place else return false
       if path.has(helper) { return false }
       path.push(helper)
     }
@@ -389,7 +385,8 @@ fn Planner.plan(
   })
 
   places = Set.of(chosen.map(leg => leg.place))
-  round.plans.get_or_insert((class, offer), Frozen.of(Plan { possible, chosen, places }))
+  plan = Plan { places, chosen: groups.by_arrival(chosen), possible: groups.by_arrival(possible) }
+  round.plans.get_or_insert((class, offer), Frozen.of(plan))
 }
 
 fn Planner.is_offered(
