@@ -4,14 +4,16 @@
 import exec
 import io
 import json { Json }
+import tasks
 import web
 import /test/served {
   add_class, add_vehicle, book, client, Login, open_company, owner, record, start,
 }
 
 const chain = 11_000
+const classes = 12  // README.md says that this many are safe.
 
-type Setback = cancel | retire | delay | return_elsewhere
+type Setback = cancel | cancel_and_upgrade | retire | delay | return_elsewhere
 
 data Listed is Json { id: Text }
 data Page is Json { trips: List<Listed>, next: Text? }
@@ -44,7 +46,9 @@ fn copy_folder(from: Path, to: Path) {
 fn book_chain(now: Moment) -> Text {
   staff = open_company()
   _ = staff.request("/branches/west", web.Request { method: "PUT", body: :json(`{"name":"West"}`) })
-  for rank, class in ["compact", "sedan", "van"] { add_class(staff, class, rank + 1, 0) }
+  compact = `{"name":"Compact","rank":0,"daily_cents":4000,"one_way_cents":2500}`
+  _ = staff.request("/classes/compact", web.Request { method: "PUT", body: :json(compact) })
+  for rank in 1..classes { add_class(staff, "class-{rank}", rank, 0) }
   add_vehicle(staff, "C-1", "compact", "west")
   first = book(staff, now + 50m, "compact", "west", "north", 4h)
 
@@ -64,12 +68,18 @@ fn book_chain(now: Moment) -> Text {
 fn upset(staff: web.Client, first: Str, setback: Setback, now: Moment) {
   if setback is :delay | :return_elsewhere { record(staff, first, "pickup", "plate", "C-1") }
   if setback is :return_elsewhere { record(staff, first, "delay", "expected_at", "{now + 12h}") }
+  if setback is :cancel_and_upgrade { add_vehicle(staff, "V-1", "class-1", "north") }
   timed(setback.name, () => match setback {
-    :cancel => _ = staff.post("/bookings/{first}/cancel", :json("\{}"))
+    :cancel | :cancel_and_upgrade => _ = staff.post("/bookings/{first}/cancel", :json("\{}"))
     :retire => _ = staff.request("/vehicles/C-1", web.Request { method: "DELETE" })
     :delay => record(staff, first, "delay", "expected_at", "{now + 87_000h}")
     :return_elsewhere => record(staff, first, "return", "branch", "west")
   })
+
+  if setback is :cancel_and_upgrade {
+    _ = tasks.sleep(5s)  // A job makes the upgrades that the change had no time for.
+    return check_flagged(staff, 0)
+  }
 
   check_flagged(staff, if setback is :retire { chain + 1 } else { chain })
   if setback is :delay {
@@ -78,7 +88,7 @@ fn upset(staff: web.Client, first: Str, setback: Setback, now: Moment) {
   }
 
   if setback is :return_elsewhere
-      and staff.get_json<Billed>("/bookings/{first}").bill.total_cents != 4_000 {
+      and staff.get_json<Billed>("/bookings/{first}").bill.total_cents != 9_000 {
     panic("the bill is wrong")
   }
 }
