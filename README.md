@@ -4,20 +4,33 @@ class at each branch through time, and accepts a hold, change or transfer only i
 below zero. If a late return or a cancellation leaves someone without a vehicle, it gives them a
 higher class at the price they were quoted, or flags the booking for staff. After a cancellation or a
 lapse, the trip that's flagged is the one that was promised last: held, changed or scheduled last.
+But where sparing one customer would only flag another who was also promised before the trips that
+are served, the first may stay flagged.
+
+When a return or a new delay brings a vehicle to a branch sooner than expected, a confirmed booking
+that's flagged there for that class gets it, if just one trip is in its way. That trip gives way if
+it hasn't been picked up, nobody is counting on it, and it's a transfer, or a booking that was both
+promised later and picks up later. A booking that gives way is upgraded if possible, and otherwise
+the trip is flagged. This may be skipped when hundreds of trips are waiting.
+
+A flagged booking keeps its place, and so does a flagged transfer that's to bring one its vehicle,
+directly or through other flagged transfers. No hold, change, extension or better vehicle at the
+counter takes a vehicle that such a transfer is waiting for. A new transfer, an upgrade, an early
+pickup or a change to a flagged booking still may.
 
 Flagged trips that need each other, such as one out and one back, are cleared together, however many
 they are. They all get their booked class, or else, if they're bookings, all get one higher class.
 The service makes no reshuffle that needs several classes at once, that mixes upgraded trips with
-others, or that moves someone who already has a vehicle. So a booking that only one of those would
-serve stays flagged, and bookings that could only give up their upgrades together keep them. Once
-an upgrade has been taken back, its vehicle can be booked by someone else, who keeps it even if a
-cancellation then flags the first customer.
+others, or that moves someone who already has a vehicle, apart from the one trip that gives way as
+above. So a booking that only one of those would serve stays flagged, and bookings that could only
+give up their upgrades together keep them. Once an upgrade has been taken back, its vehicle can be
+booked by someone else, who keeps it even if a cancellation then flags the first customer.
 
 At the counter, an agent may hand a booking any clean vehicle at its branch whose class ranks above
 its `assigned_class`. That becomes its assigned class, its price and rates stay, and the vehicle that
 it would have had is offered at once to those who are waiting. The pickup gets `no_vehicle` if
 another trip or a flagged booking needs the better vehicle, or the one that this trip was to bring to
-another branch.
+another branch. That's so even if the two could swap.
 
 There's no payment, so anyone who joins can tie up vehicles, with up to 100 bookings of up to ten
 years each. The remedy is for staff to cancel their bookings.
@@ -29,7 +42,11 @@ rules, such as who is upgraded first.
 A booking keeps the rates that its booked class had when it was quoted. From its pickup until 30
 minutes after its booked return, its customer can extend it to a later time or another branch, if
 that takes no vehicle that anyone has or a flagged booking is waiting for. A delay makes no room for
-that. Once it's returned, a booking has a `bill`, at the rates that it kept:
+that, and nor does a one-way booking of the same customer's that hasn't been picked up. But an
+extension may count on another account's trip, and a pickup on anyone's. That trip may then be
+canceled, which can leave someone else flagged.
+
+Once it's returned, a booking has a `bill`, at the rates that it kept:
 
 | Line | What it is |
 |-|-|
@@ -101,6 +118,9 @@ Send `Authorization: Bearer TOKEN`. Each role can also use the routes of those a
 
 - A trip's `status` is held, confirmed, picked_up, returned, expired, lapsed or canceled. Its
   `assigned_class` is what it gets, and is left out when it's `flagged`.
+- `GET /flagged`, `GET /branches/:code/trips`, `GET /trips/:id` and `GET /bookings/:id` show each
+  booking's `customer`, which is the member's id, and the `customer_name` that they joined with. A
+  transfer has neither.
 - Times are RFC 3339. Codes are lower-case letters, digits and hyphens, and plates are in capitals.
 - Lists of bookings, trips and vehicles take `?limit=` and `?cursor=`, which is the last page's `next`.
 - A refusal has an `error`, such as `no_vehicle` or `wrong_status` with 409. An expired or used
@@ -115,9 +135,11 @@ Send `Authorization: Bearer TOKEN`. Each role can also use the routes of those a
   when ranks change. It leaves in a vehicle of the class that it was given, or if it's a booking,
   of one that ranks above that. Its assigned class is then that vehicle's for as long as it's out.
 - Before your pickup, only a setback can cost you your vehicle, or move you out of the class that you
-  booked. A setback is a delay, any return, a retired vehicle, a new rank, or a confirmed trip that
-  lapses or is canceled, even by its own customer. Who goes without in a setback is only tested.
-- Offering a free vehicle to those who are waiting takes nobody else's.
+  booked, unless a vehicle is now expected sooner at your pickup branch. A setback is a delay to a
+  later time, any return, a retired vehicle, a new rank, or a confirmed trip that lapses or is
+  canceled, even by its own customer. Who goes without in a setback is only tested.
+- Apart from a trip that gives way as above, offering a free vehicle to those who are waiting takes
+  nobody else's.
 - When an extension is accepted, nobody loses their vehicle or the class that they booked.
 - A quote lasts at most 15 minutes and is priced by the formula above, at its class's rates, or for
   an extension at its booking's.
@@ -133,10 +155,10 @@ Send `Authorization: Bearer TOKEN`. Each role can also use the routes of those a
 - No vehicle is handed to a second trip while it's out.
 
 Where these proofs stop:
-- They judge one change at a time. An extension or a pickup may count on a vehicle that another trip
-  is to bring, and someone else can be flagged if that trip is then canceled (bug 1 in REVIEWS.md).
+- They judge one change at a time. That an extension counts on no trip that its customer could then
+  cancel is only tested.
 - They don't say that a request succeeds. Even a return is refused if it takes too long to work out
-  (bug 2 in REVIEWS.md).
+  (see Size).
 - They cover what's saved. That a reply shows it rightly, that a quote is for what was asked, and
   that jobs run on time are only tested.
 - They trust the store, and that sign-in found the right member and role.
@@ -146,6 +168,10 @@ Where these proofs stop:
 **Also proved:**
 - Given a stock's arrivals and departures, the tests for a shortage and for whether a change fits
   are exact. Confirming, canceling or expiring a hold leaves nobody short.
+- A new delay to an earlier time takes a vehicle only from a trip that's still to leave the branch
+  where it's due. That trip is a transfer, or was promised later and picks up later than some
+  confirmed booking there. That this booking was flagged and gets the vehicle is only tested, and
+  so is who gives way after a return.
 - At the same rates and between the same branches, a shorter rental is never quoted more.
 - A bill's total is the price plus the extra charges, less the waiver. No charge is negative, and
   there are none for a return to the booked branch that's at most 30 minutes late. How much each
@@ -162,16 +188,19 @@ takes no vehicle that a flagged booking is waiting for, and a new or changed tri
 while no other moves in that order. The proved rules have checks of this kind too.
 
 **Only tested:** that a request is accepted whenever there's room, that nothing new gets ahead of a
-flagged booking, who is upgraded or flagged, and that nobody stays flagged without need. Random days
+flagged booking or a transfer that one is waiting for, who is upgraded or flagged, that nobody stays
+flagged without need, and that only staff and a booking's customer see their name on it. Random days
 at two and four branches, and delayed schedules, are compared with a slow model and then played out
 to the last pickup. The model tries every set of flagged trips, to check that none is left that
 could go together, and that bookings, transfers and upgrades are served in their order. Where
 transfers or several higher classes compete, 7 of 24,000 drawn contests were served out of order,
 as NOTES.md explains. After each cancellation or lapse, it checks that no newly flagged customer
-could have kept their vehicle at the cost of later promises that are still to be picked up. It also
-checks that an extension has room without its delay, which plates a pickup accepts, and that a better
-vehicle is none that a flagged booking is waiting for. Other tests cover deadlines, when a booking
-can be extended and to what time, access to each route, races, crashes and disk faults.
+could have kept their vehicle at the cost of later promises that are still to be picked up. After a
+vehicle comes sooner, it checks that nobody there is flagged for one trip that could give way. It
+also checks that an extension has room without its delay and its customer's own trips, which plates
+a pickup accepts, and that a better vehicle is none that a flagged booking is waiting for. Other
+tests cover deadlines, when a booking can be extended and to what time, access to each route, races,
+crashes and disk faults.
 
 ## Size
 A write takes time in proportion to the open trips in the stocks that it touches, and in any that
@@ -179,13 +208,23 @@ flagged or upgraded trips link those to. It takes a little more for each of them
 a trip's class or flag. With 1,000 vehicles and 10,000 bookings, most of one class and at one
 branch, a hold took about 20 ms, and with 1,700 of them flagged the server used 45 MB.
 
-The store refuses a change that takes about a second, even a delay or a return. In 450 drawn
-schedules of up to 11,000 trips, the planner's slowest change was nearly always under 400 ms. The
-worst took 900 ms, with most trips being transfers and 4,700 flagged. So it doesn't suit a single
-stock, or linked ones, much larger than that.
+The store refuses a change that takes about a second, even a delay or a return, with 422 `over_cpu`.
+So this doesn't suit a single stock, or linked ones, of much over 11,000 trips. A return, delay,
+cancellation or retirement that flags a chain of 11,000 took 350 to 500 ms. If a higher class can
+serve the chain, the change took up to 750 ms, and a job made the last of the upgrades a second later.
 
-A cancellation is slowest when it flags a whole chain of one-way trips and another trip then brings
-their vehicle. In 100 drawn schedules of 3,000 trips that were made for that, the worst took 900 ms.
+**Up to 12 classes are safe** at that size. Each higher class is tried for each flagged booking, in
+every change at its branches. With 11,000 flagged, a cancellation took 570 ms with 20 classes and
+890 ms with 30, and was refused with 40. With 100 classes, 3,000 flagged bookings are enough to get
+unrelated returns refused.
+
+A cancellation is slowest when it flags thousands of trips and then has to give most of them a
+vehicle again, as when another trip can bring it. In 100 drawn schedules of 4,000 trips that were
+made for that, the worst took 520 ms. At 11,000, one in twelve had a cancellation that took over a
+second, and so would be refused.
+
+With 1,000 vehicles and 1,700 of 10,000 bookings flagged, an early return took 50 ms. One that made
+199 trips give way, with 12 classes, took 490 ms.
 
 With 6,500 one-way bookings of one class, an extension's quote took up to 60 ms. Accepting one that
 brought a vehicle to a flagged chain of them took 160 ms.
@@ -195,3 +234,8 @@ it freed took back 3,600 upgrades.
 
 A long chain of upgrades is taken back by a job, a part at a time. One of 1,200 took 3 seconds.
 test/ has the scripts that keep changes to long schedules within the limit.
+slow/long_chain.stet books a chain of 11,000 through the server, which takes about eight minutes:
+
+    stet build && stet build slow/long_chain.stet -o tmp/long_chain
+    mkdir tmp/chain && cd tmp/chain
+    PROGRAM=$PWD/../main PORT=8090 URL=http://127.0.0.1:8090 ../long_chain
