@@ -45,6 +45,10 @@ fn Timeline.stock(self, level: Int) -> Int {
 }
 
 pub fn Timeline.levels(self) -> List<Level> {
+  claim result.size == @stored.size and every i in 0..result.size {
+    result[i].from == @stored[i].from and result[i].stock == stock_at(@moves, result[i].from)
+  }
+
   List.filled_by(@stored.size, i => Level { from: @stored[i].from, stock: @stock(i) })
 }
 
