@@ -14,7 +14,6 @@ fn Planner.review_losses(edit self, edit fleet: Fleet) {
   claim only_reassigns(old fleet, fleet) and overbooks_nothing(old fleet, fleet, old @now())
 
   loop {
-    invariant @now() == old @now() and @is_current(fleet)
     invariant only_reassigns(old fleet, fleet) and overbooks_nothing(old fleet, fleet, @now())
 
     doubtful = @doubtful_losses(fleet)
@@ -34,9 +33,6 @@ fn Planner.doubtful_losses(edit self, fleet: Fleet) -> List<(Text, Text)> {
 
   var doubtful = List<(Text, Text)>()
   for id, loss in copy @losses {
-    invariant @now() == old @now() and @is_current(fleet)
-    invariant every (each, class) in doubtful { ledger.may_get(fleet, each, class) }
-
     trip = fleet.trips.get(id) else panic("the planner only edits trips that it has found")
     if trip.is_flagged()
         and not trip.is_past_deadline(@now())

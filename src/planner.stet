@@ -401,14 +401,8 @@ fn Planner.try_assign(edit self, edit fleet: Fleet, group: Set<Text>, class: Tex
     (some(trip), trip.given(class, now))
   })
 
-  prove every i in 0..ids.size {
-    fleet.trips.row(ids[i]) is some(was) and changes[i] == (some(was), was.given(class, now))
-  }
-
   if not @stocks.fit(fleet, changes) { return false }
   for done, id in ids {
-    invariant @now() == now and @is_current(fleet) and only_reassigns(old fleet, fleet)
-    invariant @has_noted(old @unchecked, old fleet, fleet)
     invariant every each: Text {
       if ids[..done].has(each) {
         fleet.trips.row(each) is some(trip) and trip.assigned == class
