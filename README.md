@@ -220,7 +220,7 @@ unrelated returns refused.
 
 A cancellation is slowest when it flags thousands of trips and then has to give most of them a
 vehicle again, as when another trip can bring it. In 100 drawn schedules of 4,000 trips that were
-made for that, the worst took 520 ms. At 11,000, one in twelve had a cancellation that took over a
+made for that, the worst took 520 ms. At 11,000, one in twenty had a cancellation that took over a
 second, and so would be refused.
 
 With 1,000 vehicles and 1,700 of 10,000 bookings flagged, an early return took 50 ms. One that made
