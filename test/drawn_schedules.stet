@@ -12,15 +12,15 @@ import /src/stock { Pool }
 import /src/trip { Trip }
 
 const schedules = 100
-const long_chains = 60
+const long_chains = 20  // An argument asks for more, which the gate has no time for.
 const trips_in_chain = 11_000
 const trips_in_all = 3_000
 const trips_if_canceled = 1_200  // One cancellation can flag them all, and serve them again twice.
 const store_limit = tasks.Limits { cpu: :total(1s) }
 
-// A chain can use most of that second, and the gate runs its scripts side by side. So this only
-// catches work that grows too fast, and slow/long_chain.stet tests the store's own limit.
-const chain_limit = tasks.Limits { cpu: :total(2s) }
+// The gate makes a development build, which takes up to four times as long over a chain. So this
+// only catches work that grows too fast, and slow/long_chain.stet tests the store's own limit.
+const chain_limit = tasks.Limits { cpu: :total(4s) }
 
 const classes: List<Text> = ["compact", "sedan", "van"]
 const branches: List<Text> = ["north", "south"]
@@ -191,9 +191,15 @@ fn slow_change(seed: Int, kind: Upset) -> Change? {
 }
 
 fn main() -> u8 {
+  chains = if Env.args() is [count] {
+    count.to_int() else panic("it takes a number")
+  } else {
+    long_chains
+  }
+
   var code: u8 = 0
   for kind in Upset.all {
-    for seed in 0..if kind is :chain { long_chains } else { schedules } {
+    for seed in 0..if kind is :chain { chains } else { schedules } {
       if slow_change(seed, kind) is some(change) {
         Log.line("{kind} {seed}: {change} takes too long")
         code = 1
