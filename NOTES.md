@@ -19,9 +19,9 @@
    a new rank. A new delay to an earlier time can only as rule 15 says.
 5. A hold that has expired can't be confirmed, and keeps no vehicle.
 6. A vehicle is never handed to two people at once.
-7. Only staff and I can see my booking or my name on it, or cancel it, and only I can confirm, change
-   or extend it. Only staff record what happens at the counter, and only managers change prices,
-   ranks, the fleet and transfers, or waive a charge.
+7. Only staff and I can see my booking or my name on it, or cancel it, and only I can confirm,
+   change or extend it. Only staff record what happens at the counter, and only managers change
+   prices, ranks, the fleet and transfers, or waive a charge.
 8. I don't stay flagged when I could have the class that I booked, alone or together with other
    flagged trips, without taking anyone else's vehicle.
 9. Clearing flags takes no projected stock below zero and changes no price. It takes nobody's
@@ -72,8 +72,8 @@
 - A vehicle that comes free is offered to flagged and upgraded trips: bookings before transfers,
   confirmed before held, then by pickup time, then in the order that they were made.
 - By rule 15, flagged bookings go in the waiting order, and ahead of their own upgrade. Given a
-  choice, a transfer gives way first, then the latest pickup, then the latest promise. A booking that
-  gives way is upgraded if possible, and otherwise flagged.
+  choice, a transfer gives way first, then the latest pickup, then the latest promise. A booking
+  that gives way is upgraded if possible, and otherwise flagged.
 - A return to another branch is sooner than that branch expected. Rule 15 then helps any booking
   that's flagged there for that class, even one that wasn't flagged for this vehicle's sake.
 - A flagged trip that needs other flagged trips keeps its turn, and they go with it, even ahead of

@@ -27,10 +27,10 @@ give up their upgrades together keep them. Once an upgrade has been taken back, 
 booked by someone else, who keeps it even if a cancellation then flags the first customer.
 
 At the counter, an agent may hand a booking any clean vehicle at its branch whose class ranks above
-its `assigned_class`. That becomes its assigned class, its price and rates stay, and the vehicle that
-it would have had is offered at once to those who are waiting. The pickup gets `no_vehicle` if
-another trip or a flagged booking needs the better vehicle, or the one that this trip was to bring to
-another branch. That's so even if the two could swap.
+its `assigned_class`. That becomes its assigned class, its price and rates stay, and the vehicle
+that it would have had is offered at once to those who are waiting. The pickup gets `no_vehicle` if
+another trip or a flagged booking needs the better vehicle, or the one that this trip was to bring
+to another branch. That's so even if the two could swap.
 
 There's no payment, so anyone who joins can tie up vehicles, with up to 100 bookings of up to ten
 years each. The remedy is for staff to cancel their bookings.
@@ -211,7 +211,8 @@ branch, a hold took about 20 ms, and with 1,700 of them flagged the server used 
 The store refuses a change that takes about a second, even a delay or a return, with 422 `over_cpu`.
 So this doesn't suit a single stock, or linked ones, of much over 11,000 trips. A return, delay,
 cancellation or retirement that flags a chain of 11,000 took 350 to 500 ms. If a higher class can
-serve the chain, the change took up to 750 ms, and a job made the last of the upgrades a second later.
+serve the chain, the change took up to 750 ms, and a job made the last of the upgrades a second
+later.
 
 **Up to 12 classes are safe** at that size. Each higher class is tried for each flagged booking, in
 every change at its branches. With 11,000 flagged, a cancellation took 570 ms with 20 classes and
