@@ -1,11 +1,5 @@
 # Notes
 
-## Open questions
-- Should a cancellation be saved at the cost of rules 8 and 10, when there's no time for both? One
-  that flags thousands of trips, and has to give most of them a vehicle again in the same change,
-  can take over the store's second. Today the rules win, so it gets 422 `over_cpu`, and the trip
-  stays until it lapses. README.md's Size says when that happens.
-
 ## Rules that must always hold
 1. No branch promises a vehicle that it won't have. A hold, change or transfer that would take any
    projected stock below zero, at any future moment, is refused.
@@ -64,6 +58,8 @@
   vehicle back from any later promise that has just been offered it. If it couldn't go even then,
   rule 8 lets later promises use the vehicle. When hundreds of trips are waiting, the offers that
   follow a giving back aren't reviewed again, so that the cancellation is saved in time.
+- Rules 8 and 10 win over time. A cancellation that can't meet them within the store's limit is
+  refused, and the trip stays until it lapses.
 - There's no payment, canceling is free, and a booking may be as long as the ten years below allow.
 - The reshuffles that README.md leaves out aren't made, and staff can't assign a class by hand
   before the pickup.
