@@ -1,23 +1,23 @@
 import server/scenarios
 import ./itinerary { Itinerary }
 import ./pricing { Rates }
-import ./rentals { at, booked, lines, on_the_road, set_rates }
-import ./scenes { Company, quote, quote_json, transfer, with_server }
+import ./rentals { booked, lines, on_the_road, set_rates }
+import ./scenes { at, Company, quote, quote_json, transfer, with_server }
 import ./trip { Return }
 
 test "a return is billed for when and where it happened, whatever delay was recorded"
     with scenarios {
   (branch, time, expected) = each(
-    ("north", at(4) + 30m, [4_000, 0, 0, 0, 0, 4_000]),
-    ("north", at(4) + 30m + 1s, [4_000, 0, 2_000, 0, 0, 6_000]),
-    ("north", at(28), [4_000, 4_000, 2_000, 0, 0, 10_000]),
-    ("south", at(2), [4_000, 0, 0, 2_500, 0, 6_500]),
-    ("south", at(244), [4_000, 40_000, 20_000, 2_500, 0, 66_500]),
+    ("north", 4h + 30m, [4_000, 0, 0, 0, 0, 4_000]),
+    ("north", 4h + 30m + 1s, [4_000, 0, 2_000, 0, 0, 6_000]),
+    ("north", 28h, [4_000, 4_000, 2_000, 0, 0, 10_000]),
+    ("south", 2h, [4_000, 0, 0, 2_500, 0, 6_500]),
+    ("south", 244h, [4_000, 40_000, 20_000, 2_500, 0, 66_500]),
   )
 
   with_server(() => {
     rental = on_the_road()
-    if each(false, true) { expect rental.company.delay(rental.id, 300).status() == 200 }
+    if each(false, true) { expect rental.company.delay(rental.id, 290h).status() == 200 }
     expect lines(rental.return_to(branch, time)) == expected
   })
 }
@@ -29,14 +29,14 @@ test "every reply that shows a returned booking has its bill, and no other has o
     expect not rental.show().contains(`"bill"`)
     expect not company.agent.get("/trips/{id}").contains(`"bill"`)
 
-    billed = lines(rental.return_to("south", at(2)))
+    billed = lines(rental.return_to("south", 2h))
     expect lines(rental.show()) == billed
     expect lines(rental.ann.get("/bookings"), "bookings.0.bill") == billed
     expect lines(company.agent.get("/bookings/{id}")) == billed
     expect lines(company.agent.get("/trips/{id}")) == billed
 
     company.add_vehicle("V-1", "van", "north")
-    moved = transfer(company.manager, "van", "north", "south", 12, 13).text_at("id")
+    moved = transfer(company.manager, "van", "north", "south", 2h, 3h).text_at("id")
     expect company.pick_up(moved, "V-1").status() == 200
     back = company.take_back(moved, "north")
     expect back.text_at("status") == "returned" and not back.contains(`"bill"`)
@@ -48,14 +48,14 @@ test "a bill is at the booked class's rates, as they were at the last change" wi
     rental = booked()
     company = rental.company
     set_rates(company, "compact", 1, 5_000, 1_000)
-    quoted = quote_json(quote(rental.ann, "compact", "north", "north", 10, 14))
+    quoted = quote_json(quote(rental.ann, "compact", "north", "north", 0h, 4h))
     set_rates(company, "compact", 1, 7_000, 3_000)
     expect rental.ann.post("/bookings/{rental.id}/change", quoted).status() == 200
 
     company.add_vehicle("V-1", "van", "north")
     expect company.manager.delete("/vehicles/C-1").status() == 204
     expect company.pick_up(rental.id, "V-1").status() == 200
-    expect lines(rental.return_to("south", at(27))) == [5_000, 5_000, 2_500, 1_000, 0, 13_500]
+    expect lines(rental.return_to("south", 27h)) == [5_000, 5_000, 2_500, 1_000, 0, 13_500]
   })
 }
 
@@ -64,7 +64,7 @@ test "a bill outlasts new rates and a restart, and only a manager's waiver chang
   with_server(() => {
     rental = on_the_road()
     Company { manager, agent } = rental.company
-    billed = lines(rental.return_to("south", at(244)))
+    billed = lines(rental.return_to("south", 244h))
     set_rates(rental.company, "compact", 1, 7_000, 3_000)
     scenarios.kill()
     scenarios.start([])
@@ -92,7 +92,7 @@ test "only a returned booking has anything to waive" with scenarios {
       expect refused.status() == 409 and refused.text_at("error") == "wrong_status"
     }
 
-    moved = transfer(manager, "compact", "north", "south", 20, 21).text_at("id")
+    moved = transfer(manager, "compact", "north", "south", 10h, 11h).text_at("id")
     expect manager.post("/bookings/{moved}/waive", `{"cents":0}`).status() == 404
   })
 }
@@ -103,11 +103,11 @@ fn charges(rates: Rates?, booked_for: Duration, kept_for: Duration, branch: Str)
     class: "van",
     from: "north",
     to: "south",
-    starts: at(0),
-    ends: at(0) + booked_for,
+    starts: at(0h),
+    ends: at(booked_for),
   }
 
-  back = Return { plate: "V-1", branch, at: at(0) + kept_for }
+  back = Return { plate: "V-1", branch, at: at(kept_for) }
   trip = Trip { kind: :booking, itinerary, stage: :returned(back), assigned: "van" }
   made = bill(Booking { quote: "q", price_cents: 108, rates }, trip) else panic("it's back")
   [made.extra_days_cents, made.late_cents, made.wrong_branch_cents]

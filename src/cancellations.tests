@@ -1,7 +1,7 @@
 // Who goes without when a confirmed trip is canceled or lapses, as customers see it.
 import server/scenarios { wait }
 import ./cases {
-  book, cancel, change, classes, company_with, hold, restart, this_hour, transfer, two_compacts,
+  book, cancel, change, classes, company_with, hold, restart, transfer, two_compacts,
 }
 import ./scenes { quote, quote_json, sign_up, with_server }
 
@@ -10,9 +10,9 @@ with scenarios
 test "a latecomer who cancels the trip that was to bring their vehicle goes without" {
   with_server(() => {
     (company, ann, bob) = (two_compacts(), sign_up("ann"), sign_up("bob"))
-    anns = book(ann, "north", "north", 30, 50)
-    inbound = book(bob, "south", "north", 1, 5)
-    bobs = book(bob, "north", "north", 29, 49)
+    anns = book(ann, "north", "north", 30h, 50h)
+    inbound = book(bob, "south", "north", 1h, 5h)
+    bobs = book(bob, "north", "north", 29h, 49h)
     cancel(bob, inbound)
     expect classes(company, [anns, bobs]) == "compact flagged"
   })
@@ -22,14 +22,14 @@ test "it's the same if that trip is someone else's, is a transfer, or lapses" {
   with_server(() => {
     (company, ann, bob, cyd) = (two_compacts(), sign_up("ann"), sign_up("bob"), sign_up("cyd"))
     way = each("Cyd's", "transfer", "lapse")
-    anns = book(ann, "north", "north", 30, 50)
+    anns = book(ann, "north", "north", 30h, 50h)
     inbound = match way {
-      "Cyd's" => book(cyd, "south", "north", 1, 5)
-      "transfer" => transfer(company, "south", "north", 1, 5)
-      else => book(bob, "south", "north", 1, 5)
+      "Cyd's" => book(cyd, "south", "north", 1h, 5h)
+      "transfer" => transfer(company, "south", "north", 1h, 5h)
+      else => book(bob, "south", "north", 1h, 5h)
     }
 
-    bobs = book(bob, "north", "north", 29, 49)
+    bobs = book(bob, "north", "north", 29h, 49h)
     match way {
       "Cyd's" => cancel(cyd, inbound)
       "transfer" => expect company.manager.post("/transfers/{inbound}/cancel", "").status() == 200
@@ -43,11 +43,11 @@ test "it's the same if that trip is someone else's, is a transfer, or lapses" {
 test "a booking that's changed is promised afresh, and a restart keeps the order" {
   with_server(() => {
     (company, ann, bob) = (two_compacts(), sign_up("ann"), sign_up("bob"))
-    bobs = book(bob, "north", "north", 100, 110)
-    anns = book(ann, "north", "north", 30, 50)
+    bobs = book(bob, "north", "north", 100h, 110h)
+    anns = book(ann, "north", "north", 30h, 50h)
     if each(false, true) { restart() }
-    inbound = book(bob, "south", "north", 1, 5)
-    expect change(bob, bobs, 29, 49) == 200
+    inbound = book(bob, "south", "north", 1h, 5h)
+    expect change(bob, bobs, 29h, 49h) == 200
     restart()
     cancel(bob, inbound)
     expect classes(company, [anns, bobs]) == "compact flagged"
@@ -57,15 +57,15 @@ test "a booking that's changed is promised afresh, and a restart keeps the order
 test "neither confirming nor a refused change is a new promise, but a change to the same times is" {
   with_server(() => {
     (company, ann, bob) = (two_compacts(), sign_up("ann"), sign_up("bob"))
-    anns = hold(ann, 30, 50)
-    inbound = book(bob, "south", "north", 1, 5)
-    bobs = book(bob, "north", "north", 29, 49)
-    _ = book(bob, "north", "north", 1, 2)
+    anns = hold(ann, 30h, 50h)
+    inbound = book(bob, "south", "north", 1h, 5h)
+    bobs = book(bob, "north", "north", 29h, 49h)
+    _ = book(bob, "north", "north", 1h, 2h)
     expect ann.post("/bookings/{anns}/confirm", "").status() == 200
-    expect change(ann, anns, 1, 50) == 409
+    expect change(ann, anns, 1h, 50h) == 409
 
     is_changed = each(false, true)
-    if is_changed { expect change(ann, anns, 30, 50) == 200 }
+    if is_changed { expect change(ann, anns, 30h, 50h) == 200 }
     cancel(bob, inbound)
     expect classes(company, [anns, bobs])
       == if is_changed { "flagged compact" } else { "compact flagged" }
@@ -76,10 +76,10 @@ test "an upgraded customer keeps the higher class from a latecomer who booked it
   with_server(() => {
     company = company_with([("compact", "north"), ("van", "north"), ("van", "south")])
     (ann, bob) = (sign_up("ann"), sign_up("bob"))
-    anns = book(ann, "north", "north", 30, 50)
+    anns = book(ann, "north", "north", 30h, 50h)
     expect company.manager.delete("/vehicles/0").status() == 204
-    inbound = book(bob, "south", "north", 1, 5, "van")
-    bobs = book(bob, "north", "north", 31, 49, "van")
+    inbound = book(bob, "south", "north", 1h, 5h, "van")
+    bobs = book(bob, "north", "north", 31h, 49h, "van")
     cancel(bob, inbound)
     expect classes(company, [anns, bobs]) == "van flagged"
     expect ann.get("/bookings/{anns}").int_at("price_cents") == 4_000
@@ -90,10 +90,10 @@ test "the latecomer goes without at a further branch too" {
   with_server(() => {
     company = company_with([("compact", "north"), ("compact", "west")])
     (ann, bob) = (sign_up("ann"), sign_up("bob"))
-    anns = book(ann, "north", "north", 30, 50)
-    first = book(bob, "west", "south", 1, 5)
-    second = book(bob, "south", "north", 10, 15)
-    third = book(bob, "north", "north", 29, 49)
+    anns = book(ann, "north", "north", 30h, 50h)
+    first = book(bob, "west", "south", 1h, 5h)
+    second = book(bob, "south", "north", 10h, 15h)
+    third = book(bob, "north", "north", 29h, 49h)
     cancel(bob, first)
     expect classes(company, [anns, second, third]) == "compact flagged flagged"
   })
@@ -102,9 +102,9 @@ test "the latecomer goes without at a further branch too" {
 test "a hold keeps its vehicle from a latecomer, who gets it if the hold ends" {
   with_server(() => {
     (company, ann, bob) = (two_compacts(), sign_up("ann"), sign_up("bob"))
-    anns = hold(ann, 30, 50)
-    inbound = book(bob, "south", "north", 1, 5)
-    bobs = book(bob, "north", "north", 29, 49)
+    anns = hold(ann, 30h, 50h)
+    inbound = book(bob, "south", "north", 1h, 5h)
+    bobs = book(bob, "north", "north", 29h, 49h)
     cancel(bob, inbound)
     expect classes(company, [anns, bobs]) == "compact flagged"
     cancel(ann, anns)
@@ -116,9 +116,9 @@ test "if a higher class is spare, it goes to the latest pickup, and nobody is fl
   with_server(() => {
     (company, ann, bob) = (two_compacts(), sign_up("ann"), sign_up("bob"))
     company.add_vehicle("V-1", "van", "north")
-    anns = book(ann, "north", "north", 30, 50)
-    inbound = book(bob, "south", "north", 1, 5)
-    bobs = book(bob, "north", "north", 29, 49)
+    anns = book(ann, "north", "north", 30h, 50h)
+    inbound = book(bob, "south", "north", 1h, 5h)
+    bobs = book(bob, "north", "north", 29h, 49h)
     cancel(bob, inbound)
     expect classes(company, [anns, bobs]) == "van compact"
     expect ann.get("/bookings/{anns}").int_at("price_cents") == 4_000
@@ -129,11 +129,11 @@ test "a transfer gives way if nobody counts on it, and otherwise by when it was 
   with_server(() => {
     (company, ann, bob) = (two_compacts(), sign_up("ann"), sign_up("bob"))
     (is_first, is_needed) = (each(false, true), each(false, true))
-    inbound = book(bob, "south", "north", 1, 5)
-    anns = book(ann, "north", "north", 30, 50)
-    move = transfer(company, "north", "west", 10, 15)
-    if is_first { expect change(ann, anns, 31, 50) == 200 }
-    if is_needed { _ = book(bob, "west", "west", 20, 25) }
+    inbound = book(bob, "south", "north", 1h, 5h)
+    anns = book(ann, "north", "north", 30h, 50h)
+    move = transfer(company, "north", "west", 10h, 15h)
+    if is_first { expect change(ann, anns, 31h, 50h) == 200 }
+    if is_needed { _ = book(bob, "west", "west", 20h, 25h) }
     cancel(bob, inbound)
     expect classes(company, [move, anns])
       == if is_first and is_needed { "compact flagged" } else { "flagged compact" }
@@ -143,12 +143,12 @@ test "a transfer gives way if nobody counts on it, and otherwise by when it was 
 test "after a delay, an overdue vehicle or a return elsewhere, the latest pickup goes without" {
   with_server(() => {
     (company, ann, bob, cyd) = (two_compacts(), sign_up("ann"), sign_up("bob"), sign_up("cyd"))
-    anns = book(ann, "north", "north", 30, 50)
-    inbound = book(cyd, "south", "north", 0, 5)
-    bobs = book(bob, "north", "north", 29, 49)
+    anns = book(ann, "north", "north", 30h, 50h)
+    inbound = book(cyd, "south", "north", 0h, 5h)
+    bobs = book(bob, "north", "north", 29h, 49h)
     expect company.pick_up(inbound, "1").status() == 200
     match each("delay", "return", "overdue") {
-      "delay" => expect company.delay(inbound, this_hour + 60).status() == 200
+      "delay" => expect company.delay(inbound, 60h).status() == 200
       "return" => expect company.take_back(inbound, "west").status() == 200
       else => wait(24h)
     }
@@ -161,13 +161,13 @@ test "I may stay flagged if sparing me would only flag another who was promised 
   with_server(() => {
     company = company_with([("compact", "north"), ("compact", "west")])
     (ann, bob, cyd, dee) = (sign_up("ann"), sign_up("bob"), sign_up("cyd"), sign_up("dee"))
-    dees = book(dee, "west", "south", 22, 23)
-    anns = book(ann, "south", "west", 40, 41)
-    out = book(cyd, "north", "south", 17, 18)
-    back = book(cyd, "south", "north", 19, 20)
-    bobs = book(bob, "north", "north", 59, 83)
-    for (id, from, to, starts) in [(out, "north", "south", 17), (back, "south", "north", 19)] {
-      quoted = quote(cyd, "compact", from, to, this_hour + starts, this_hour + starts + 1)
+    dees = book(dee, "west", "south", 22h, 23h)
+    anns = book(ann, "south", "west", 40h, 41h)
+    out = book(cyd, "north", "south", 17h, 18h)
+    back = book(cyd, "south", "north", 19h, 20h)
+    bobs = book(bob, "north", "north", 59h, 83h)
+    for (id, from, to, starts) in [(out, "north", "south", 17h), (back, "south", "north", 19h)] {
+      quoted = quote(cyd, "compact", from, to, starts, starts + 1h)
       expect cyd.post("/bookings/{id}/change", quote_json(quoted)).status() == 200
     }
 

@@ -2,8 +2,6 @@
 import server/scenarios { kill, start, TestClient }
 import ./scenes { Company, open_company, quote_json }
 
-pub const this_hour = 9  // The hours here are counted from the start of the scene.
-
 // Each vehicle is a class and a branch, and its plate is its place in the list.
 pub fn company_with(vehicles: [(Str, Str)]) -> Company {
   company = open_company()
@@ -18,25 +16,24 @@ pub fn book(
   by: TestClient,
   from: Str,
   to: Str,
-  starts: Int,
-  ends: Int,
+  starts: Duration,
+  ends: Duration,
   class: Str = "compact",
 ) -> Text {
-  scenes.book(by, class, from, to, this_hour + starts, this_hour + ends)
+  scenes.book(by, class, from, to, starts, ends)
 }
 
-pub fn transfer(company: Company, from: Str, to: Str, starts: Int, ends: Int) -> Text {
-  scenes.transfer(company.manager, "compact", from, to, this_hour + starts, this_hour + ends)
-    .text_at("id")
+pub fn transfer(company: Company, from: Str, to: Str, starts: Duration, ends: Duration) -> Text {
+  scenes.transfer(company.manager, "compact", from, to, starts, ends).text_at("id")
 }
 
 // These two are for a compact, from north to north.
-pub fn hold(by: TestClient, starts: Int, ends: Int) -> Text {
-  scenes.hold(by, "compact", "north", "north", this_hour + starts, this_hour + ends).text_at("id")
+pub fn hold(by: TestClient, starts: Duration, ends: Duration) -> Text {
+  scenes.hold(by, "compact", "north", "north", starts, ends).text_at("id")
 }
 
-pub fn change(by: TestClient, id: Str, starts: Int, ends: Int) -> Int {
-  quoted = scenes.quote(by, "compact", "north", "north", this_hour + starts, this_hour + ends)
+pub fn change(by: TestClient, id: Str, starts: Duration, ends: Duration) -> Int {
+  quoted = scenes.quote(by, "compact", "north", "north", starts, ends)
   by.post("/bookings/{id}/change", quote_json(quoted)).status()
 }
 
@@ -63,6 +60,6 @@ pub fn pick_up(company: Company, id: Str, plate: Str) {
   expect company.pick_up(id, plate).status() == 200
 }
 
-pub fn delay(company: Company, id: Str, until: Int) {
-  expect company.delay(id, this_hour + until).status() == 200
+pub fn delay(company: Company, id: Str, until: Duration) {
+  expect company.delay(id, until).status() == 200
 }

@@ -1,8 +1,10 @@
 // An agent hands over a better vehicle than the one that a booking was assigned.
 import tasks
 import server/scenarios { kill, start }
-import ./rentals { at, book_at, booked, lines, refusal, Rental, set_rates, skip_to }
-import ./scenes { book, hold, open_company, quote, quote_json, sign_up, transfer, with_server }
+import ./rentals { book_at, booked, lines, refusal, Rental, set_rates }
+import ./scenes {
+  at, hold, open_company, quote, quote_json, sign_up, skip_to, transfer, with_server,
+}
 
 with scenarios
 
@@ -14,8 +16,8 @@ fn with_van() -> Rental {
 }
 
 // Changes Ann's booking to one from north.
-fn Rental.rebook(self, class: Str, to: Str, starts: Int, ends: Int) {
-  quoted = quote(@ann, class, "north", to, 10 + starts, 10 + ends)
+fn Rental.rebook(self, class: Str, to: Str, starts: Duration, ends: Duration) {
+  quoted = quote(@ann, class, "north", to, starts, ends)
   expect @ann.post("/bookings/{@id}/change", quote_json(quoted)).status() == 200
 }
 
@@ -32,9 +34,9 @@ fn Rental.expect_van(self, price_cents: Int) {
   }
 }
 
-fn Rental.expect_van_from(self, branch: Str, time: Moment) {
+fn Rental.expect_van_from(self, branch: Str, time: Duration) {
   expect @company.stock(branch, "van") == [0, 1]
-  expect @company.agent.get("/stock/{branch}/van").text_at("levels.1.from") == "{time}"
+  expect @company.agent.get("/stock/{branch}/van").text_at("levels.1.from") == "{at(time)}"
 }
 
 // The pickup gets a 409 with this code, and changes nothing.
@@ -50,8 +52,8 @@ test "a customer who's handed the van pays for the compact, and leaves it free" 
     rental = with_van()
     rental.expect_van(4_000)
     expect rental.company.stock("north", "compact") == [1]
-    rental.expect_van_from("north", at(5))
-    expect lines(rental.return_to("north", at(4))) == [4_000, 0, 0, 0, 0, 4_000]
+    rental.expect_van_from("north", 5h)
+    expect lines(rental.return_to("north", 4h)) == [4_000, 0, 0, 0, 0, 4_000]
   })
 }
 
@@ -59,11 +61,11 @@ test "a van that's handed over one way counts as a van at the other end" {
   with_server(() => {
     rental = with_van()
     company = rental.company
-    rental.rebook("compact", "south", 0, 4)
+    rental.rebook("compact", "south", 0h, 4h)
     rental.expect_van(6_500)
     expect company.stock("north", "compact") == [1] and company.stock("north", "van") == [0]
     expect company.stock("south", "compact") == [0]
-    rental.expect_van_from("south", at(5))
+    rental.expect_van_from("south", 5h)
   })
 }
 
@@ -71,12 +73,12 @@ test "a van that was handed over is extended as a van, and billed as a compact" 
   with_server(() => {
     rental = with_van()
     rental.expect_van(4_000)
-    bob = book_at(sign_up("bob"), "compact", "north", 1, 30)
+    bob = book_at(sign_up("bob"), "compact", "north", 1h, 30h)
     expect rental.class_of(bob) == "compact"
 
-    rental.expect_extension("north", at(30), 8_000)
-    rental.expect_van_from("north", at(31))
-    expect lines(rental.return_to("south", at(54))) == [8_000, 4_000, 2_000, 2_500, 0, 16_500]
+    rental.expect_extension("north", 30h, 8_000)
+    rental.expect_van_from("north", 31h)
+    expect lines(rental.return_to("south", 54h)) == [8_000, 4_000, 2_000, 2_500, 0, 16_500]
   })
 }
 
@@ -84,9 +86,9 @@ test "the compact that a customer would have had goes at once to one who's flagg
   with_server(() => {
     (rental, cyd) = (with_van(), sign_up("cyd"))
     rental.company.add_vehicle("C-2", "compact", "north")
-    bob = book_at(sign_up("bob"), "compact", "north", 3, 30)
-    early = book_at(cyd, "van", "north", 0, 4)
-    late = book_at(cyd, "van", "north", 10, 50)
+    bob = book_at(sign_up("bob"), "compact", "north", 3h, 30h)
+    early = book_at(cyd, "van", "north", 0h, 4h)
+    late = book_at(cyd, "van", "north", 10h, 50h)
     expect rental.company.manager.delete("/vehicles/C-2").status() == 204
     expect rental.class_of(bob) == "flagged"
     expect cyd.post("/bookings/{early}/cancel", "").status() == 200
@@ -99,20 +101,20 @@ test "the compact that a customer would have had goes at once to one who's flagg
 
 test "the van can be handed over up to an hour early, while the compact is being cleaned" {
   with_server(() => {
-    (company, ann, starts) = (open_company(), sign_up("ann"), each(1, 2))
+    (company, ann, starts) = (open_company(), sign_up("ann"), each(2h, 3h))
     company.add_vehicle("C-1", "compact", "north")
     company.add_vehicle("V-1", "van", "north")
-    bob = book_at(sign_up("bob"), "compact", "north", -1, 0)
+    bob = book_at(sign_up("bob"), "compact", "north", 0h, 1h)
     expect company.pick_up(bob, "C-1").status() == 200
-    skip_to(at(0) - 1s)  // A call takes a moment, and the compact has to be clean by 1.
+    skip_to(1h - 1s)  // A call takes a moment, and the compact has to be clean by 2.
     expect company.take_back(bob, "north").status() == 200
-    rental = Rental { company, ann, id: book_at(ann, "compact", "north", starts, starts + 4) }
+    rental = Rental { company, ann, id: book_at(ann, "compact", "north", starts, starts + 4h) }
 
-    skip_to(at(0) + 30m)
-    if starts == 2 { return rental.expect_refused(rental.id, "V-1", "too_early") }
+    skip_to(1h + 30m)
+    if starts == 3h { return rental.expect_refused(rental.id, "V-1", "too_early") }
     rental.expect_refused(rental.id, "C-1", "no_vehicle")
     rental.expect_van(4_000)
-    rental.expect_van_from("north", at(6))
+    rental.expect_van_from("north", 7h)
   })
 }
 
@@ -135,7 +137,7 @@ test "a better vehicle has to be clean and at the branch, and of a rank that's r
     rental.expect_refused(rental.id, "V-2", "wrong_vehicle")
 
     company.add_vehicle("V-3", "van", "north")
-    bob = book_at(sign_up("bob"), "van", "north", 0, 4)
+    bob = book_at(sign_up("bob"), "van", "north", 0h, 4h)
     expect company.pick_up(bob, "V-3").status() == 200
     rental.expect_refused(rental.id, "V-3", "wrong_vehicle")
     expect company.take_back(bob, "north").status() == 200
@@ -145,7 +147,7 @@ test "a better vehicle has to be clean and at the branch, and of a rank that's r
     company.add_vehicle("K-1", "coupe", "north")
     rental.expect_refused(rental.id, "K-1", "wrong_vehicle")
 
-    rental.rebook("van", "north", 0, 4)
+    rental.rebook("van", "north", 0h, 4h)
     rental.expect_refused(rental.id, "C-1", "wrong_vehicle")
   })
 }
@@ -154,7 +156,7 @@ test "a transfer leaves only in its own class" {
   with_server(() => {
     rental = with_van()
     rental.company.add_vehicle("C-2", "compact", "north")
-    id = transfer(rental.company.manager, "compact", "north", "south", 10, 14).text_at("id")
+    id = transfer(rental.company.manager, "compact", "north", "south", 0h, 4h).text_at("id")
     rental.expect_refused(id, "V-1", "wrong_vehicle")
   })
 }
@@ -164,7 +166,7 @@ test "the van needs a confirmed booking and an agent, and outlasts a restart" {
     first = with_van()
     ann = first.ann
     expect ann.post("/bookings/{first.id}/cancel", "").status() == 200
-    rental = Rental { ..first, id: hold(ann, "compact", "north", "north", 10, 14).text_at("id") }
+    rental = Rental { ..first, id: hold(ann, "compact", "north", "north", 0h, 4h).text_at("id") }
     rental.expect_refused(rental.id, "V-1", "wrong_status")
     expect ann.post("/bookings/{rental.id}/confirm", "").status() == 200
     expect ann.post("/trips/{rental.id}/pickup", `{"plate":"V-1"}`).status() == 403
@@ -179,10 +181,10 @@ test "the van needs a confirmed booking and an agent, and outlasts a restart" {
 
 test "the van isn't handed over if someone else needs it before it's clean again" {
   with_server(() => {
-    (rental, starts) = (with_van(), each(0, 4, 5))
-    cyd = book_at(sign_up("cyd"), "van", "north", starts, 30)
-    if starts < 5 { rental.expect_refused(rental.id, "V-1", "no_vehicle") }
-    if starts == 5 { rental.expect_van(4_000) }
+    (rental, starts) = (with_van(), each(0h, 4h, 5h))
+    cyd = book_at(sign_up("cyd"), "van", "north", starts, 30h)
+    if starts < 5h { rental.expect_refused(rental.id, "V-1", "no_vehicle") }
+    if starts == 5h { rental.expect_van(4_000) }
     expect rental.class_of(cyd) == "van"
   })
 }
@@ -192,17 +194,17 @@ test "the van isn't handed over early if the only other one is still being clean
     (rental, cyd) = (with_van(), sign_up("cyd"))
     company = rental.company
     company.add_vehicle("V-2", "van", "north")
-    earlier = book_at(cyd, "van", "north", 0, 1)
+    earlier = book_at(cyd, "van", "north", 0h, 1h)
     expect company.pick_up(earlier, "V-2").status() == 200
-    skip_to(at(0) + 45m)
+    skip_to(45m)
     expect company.take_back(earlier, "north").status() == 200
 
     // Cyd is due at 1, and the second van would be clean for Ann's own time.
-    _ = book_at(cyd, "van", "north", 1, 30)
-    rental.rebook("compact", "north", 2, 6)
-    skip_to(at(1) + 30m)
+    _ = book_at(cyd, "van", "north", 1h, 30h)
+    rental.rebook("compact", "north", 2h, 6h)
+    skip_to(1h + 30m)
     rental.expect_refused(rental.id, "V-1", "no_vehicle")
-    skip_to(at(1) + 46m)
+    skip_to(1h + 46m)
     rental.expect_van(4_000)
   })
 }
@@ -210,9 +212,9 @@ test "the van isn't handed over early if the only other one is still being clean
 test "the van isn't handed over one way if either branch is counting on the plan" {
   with_server(() => {
     rental = with_van()
-    rental.rebook("compact", "south", 0, 4)
+    rental.rebook("compact", "south", 0h, 4h)
     (class, branch) = each(("van", "north"), ("compact", "south"))
-    cyd = book_at(sign_up("cyd"), class, branch, 100, 104)
+    cyd = book_at(sign_up("cyd"), class, branch, 100h, 104h)
     rental.expect_refused(rental.id, "V-1", "no_vehicle")
     expect rental.company.pick_up(rental.id, "C-1").status() == 200
     expect rental.class_of(cyd) == class
@@ -226,8 +228,8 @@ test "the van isn't handed over if a flagged booking is waiting for it" {
 
     // Cyd's hold goes without, though the van is on the lot until her other booking starts.
     company.add_vehicle("V-2", "van", "north")
-    waiting = hold(cyd, "van", "north", "north", 10 + 2, 10 + 12).text_at("id")
-    _ = book_at(cyd, "van", "north", 10, 20)
+    waiting = hold(cyd, "van", "north", "north", 2h, 12h).text_at("id")
+    _ = book_at(cyd, "van", "north", 10h, 20h)
     expect company.manager.delete("/vehicles/V-2").status() == 204
     expect rental.class_of(waiting) == "flagged"
     rental.expect_refused(rental.id, "V-1", "no_vehicle")
@@ -241,7 +243,7 @@ test "the van isn't handed over if it's someone else's upgrade" {
   with_server(() => {
     rental = with_van()
     rental.company.add_vehicle("C-2", "compact", "north")
-    bob = book_at(sign_up("bob"), "compact", "north", 3, 30)
+    bob = book_at(sign_up("bob"), "compact", "north", 3h, 30h)
     expect rental.company.manager.delete("/vehicles/C-2").status() == 204
     rental.expect_refused(rental.id, "V-1", "no_vehicle")
     expect rental.class_of(bob) == "van"
@@ -257,10 +259,10 @@ test "an upgraded customer isn't handed less than their upgrade, even if it's wh
     bob = sign_up("bob")
     for (plate, class) in [("C-2", "compact"), ("S-1", "sedan")] {
       company.add_vehicle(plate, class, "north")
-      _ = book_at(bob, class, "north", 2, 30)
+      _ = book_at(bob, class, "north", 2h, 30h)
     }
 
-    _ = book_at(bob, "van", "north", 10, 30)  // So it's Ann who can move to the van.
+    _ = book_at(bob, "van", "north", 10h, 30h)  // So it's Ann who can move to the van.
     expect company.manager.delete("/vehicles/C-1").status() == 204
     expect rental.class_of(rental.id) == "van"
     for plate in ["C-2", "S-1"] { rental.expect_refused(rental.id, plate, "wrong_vehicle") }
@@ -270,7 +272,7 @@ test "an upgraded customer isn't handed less than their upgrade, even if it's wh
 test "when a pickup and a hold want the van at once, one is refused" {
   with_server(() => {
     (rental, cyd) = (with_van(), sign_up("cyd"))
-    for_cyd = quote_json(quote(cyd, "van", "north", "north", 12, 20))
+    for_cyd = quote_json(quote(cyd, "van", "north", "north", 2h, 10h))
     statuses = simulate(only: [], () => tasks.map_index(2, i => {
       if i == 0 { return rental.company.pick_up(rental.id, "V-1").status() }
       cyd.post("/bookings", for_cyd).status()

@@ -1,48 +1,46 @@
 import tasks
 import server/scenarios
-import ./rentals {
-  at, book_at, booked, extension_json, lines, on_the_road, refusal, Rental, set_rates, skip_to,
-}
-import ./scenes { book, quote, quote_json, sign_up, with_server }
+import ./rentals { book_at, booked, extension_json, lines, on_the_road, refusal, Rental, set_rates }
+import ./scenes { at, book, quote, quote_json, sign_up, skip_to, with_server }
 
 with scenarios
 
-fn Rental.expect_no_room(self, to: Str, time: Moment) {
+fn Rental.expect_no_room(self, to: Str, time: Duration) {
   (before, quoted) = (@show().body, @quote(to, time))
   expect quoted.json_at("available") == "false"
   expect refusal(@accept(quoted)) == "409 no_vehicle"
   expect @show().body == before
 }
 
-fn Rental.expect_compact_from(self, branch: Str, time: Moment) {
+fn Rental.expect_compact_from(self, branch: Str, time: Duration) {
   expect @company.stock(branch, "compact") == [0, 1]
-  expect @company.agent.get("/stock/{branch}/compact").text_at("levels.1.from") == "{time}"
+  expect @company.agent.get("/stock/{branch}/compact").text_at("levels.1.from") == "{at(time)}"
 }
 
 test "a rental is extended twice at the rates that it kept, and an early return refunds nothing" {
   with_server(() => {
     rental = on_the_road()
     set_rates(rental.company, "compact", 1, 7_000, 3_000)
-    rental.expect_extension("north", at(30), 8_000)
-    rental.expect_compact_from("north", at(31))
+    rental.expect_extension("north", 30h, 8_000)
+    rental.expect_compact_from("north", 31h)
 
-    rental.expect_extension("south", at(30), 10_500)
-    rental.expect_compact_from("south", at(31))
+    rental.expect_extension("south", 30h, 10_500)
+    rental.expect_compact_from("south", 31h)
     expect rental.company.stock("north", "compact") == [0]
-    expect lines(rental.return_to("south", at(20))) == [10_500, 0, 0, 0, 0, 10_500]
+    expect lines(rental.return_to("south", 20h)) == [10_500, 0, 0, 0, 0, 10_500]
   })
 }
 
 test "an extension can't have the next customer's vehicle, even if they could be upgraded" {
   with_server(() => {
     rental = on_the_road()
-    bob = book_at(sign_up("bob"), "compact", "north", 30, 50)
+    bob = book_at(sign_up("bob"), "compact", "north", 30h, 50h)
     if each(false, true) { rental.company.add_vehicle("V-1", "van", "north") }
-    rental.expect_no_room("north", at(29) + 1s)
-    rental.expect_no_room("south", at(4))
+    rental.expect_no_room("north", 29h + 1s)
+    rental.expect_no_room("south", 4h)
     expect rental.class_of(bob) == "compact"
 
-    rental.expect_extension("north", at(29), 8_000)
+    rental.expect_extension("north", 29h, 8_000)
     expect rental.class_of(bob) == "compact"
   })
 }
@@ -50,14 +48,14 @@ test "an extension can't have the next customer's vehicle, even if they could be
 test "a delay earns nothing, and outlasts a shorter extension" {
   with_server(() => {
     rental = on_the_road()
-    bob = book_at(sign_up("bob"), "compact", "north", 30, 50)
-    expect rental.company.delay(rental.id, 10 + 60).status() == 200
+    bob = book_at(sign_up("bob"), "compact", "north", 30h, 50h)
+    expect rental.company.delay(rental.id, 60h).status() == 200
     expect rental.class_of(bob) == "flagged"
-    rental.expect_no_room("north", at(55))
-    rental.expect_no_room("south", at(20))
+    rental.expect_no_room("north", 55h)
+    rental.expect_no_room("south", 20h)
 
-    rental.expect_extension("north", at(20), 4_000)
-    expect rental.show().text_at("expected_at") == "{at(60)}"
+    rental.expect_extension("north", 20h, 4_000)
+    expect rental.show().text_at("expected_at") == "{at(60h)}"
     expect rental.class_of(bob) == "flagged"
   })
 }
@@ -70,11 +68,11 @@ test "an upgraded customer needs room in the class that they drive, and pays for
     expect company.manager.delete("/vehicles/C-1").status() == 204
     expect company.pick_up(rental.id, "V-1").status() == 200
     company.add_vehicle("C-2", "compact", "north")
-    _ = book_at(sign_up("bob"), "van", "north", 40, 50)
+    _ = book_at(sign_up("bob"), "van", "north", 40h, 50h)
 
-    rental.expect_no_room("north", at(45))
-    rental.expect_extension("north", at(30), 8_000)
-    expect lines(rental.return_to("north", at(30))) == [8_000, 0, 0, 0, 0, 8_000]
+    rental.expect_no_room("north", 45h)
+    rental.expect_extension("north", 30h, 8_000)
+    expect lines(rental.return_to("north", 30h)) == [8_000, 0, 0, 0, 0, 8_000]
   })
 }
 
@@ -82,31 +80,31 @@ test "a vehicle that now goes to another branch is offered to those who are wait
   with_server(() => {
     rental = on_the_road()
     rental.company.add_vehicle("C-2", "compact", "south")
-    bob = book_at(sign_up("bob"), "compact", "south", 30, 50)
+    bob = book_at(sign_up("bob"), "compact", "south", 30h, 50h)
     expect rental.company.manager.delete("/vehicles/C-2").status() == 204
     expect rental.class_of(bob) == "flagged"
 
-    rental.expect_extension("south", at(4), 6_500)
+    rental.expect_extension("south", 4h, 6_500)
     expect rental.class_of(bob) == "compact"
-    rental.expect_no_room("north", at(4))
+    rental.expect_no_room("north", 4h)
   })
 }
 
 test "an extension's quote is for nothing else, and is used once" {
   with_server(() => {
     rental = on_the_road()
-    (short, long) = (rental.quote("north", at(30)), rental.quote("north", at(50)))
+    (short, long) = (rental.quote("north", 30h), rental.quote("north", 50h))
     for quoted in [short, long] {
       expect rental.ann.post("/bookings", quote_json(quoted)).status() == 404
     }
 
-    expect rental.accept(quote(rental.ann, "compact", "north", "north", 10, 40)).status() == 404
+    expect rental.accept(quote(rental.ann, "compact", "north", "north", 0h, 30h)).status() == 404
     expect rental.accept(long).int_at("price_cents") == 12_000
     expect refusal(rental.accept(short)) == "400 bad_time"
     expect rental.accept(long).status() == 404
 
-    skip_to(at(50) + 30m + 1s)
-    expect refusal(rental.quote("north", at(60))) == "409 overdue"
+    skip_to(50h + 30m + 1s)
+    expect refusal(rental.quote("north", 60h)) == "409 overdue"
   })
 }
 
@@ -114,8 +112,8 @@ test "an extension's quote neither changes nor extends its customer's other book
   with_server(() => {
     rental = on_the_road()
     rental.company.add_vehicle("C-2", "compact", "north")
-    other = Rental { ..rental, id: book_at(rental.ann, "compact", "north", 0, 4) }
-    quoted = rental.quote("north", at(30))
+    other = Rental { ..rental, id: book_at(rental.ann, "compact", "north", 0h, 4h) }
+    quoted = rental.quote("north", 30h)
     expect rental.ann.post("/bookings/{other.id}/change", quote_json(quoted)).status() == 404
     expect rental.company.pick_up(other.id, "C-2").status() == 200
     expect other.accept(quoted).status() == 404
@@ -126,8 +124,8 @@ test "an extension's quote neither changes nor extends its customer's other book
 test "only its customer extends a booking" {
   with_server(() => {
     rental = on_the_road()
-    quoted = quote_json(rental.quote("north", at(30)))
-    asked = extension_json("north", at(30))
+    quoted = quote_json(rental.quote("north", 30h))
+    asked = extension_json("north", 30h)
     company = rental.company
     for (by, status) in [(sign_up("bob"), 404), (company.agent, 403), (company.manager, 403)] {
       expect by.post("/bookings/{rental.id}/quote", asked).status() == status
@@ -139,18 +137,18 @@ test "only its customer extends a booking" {
 test "a booking can be extended from its pickup until it's back, or over 30 minutes late" {
   with_server(() => {
     rental = booked()
-    expect refusal(rental.quote("north", at(30))) == "409 wrong_status"
+    expect refusal(rental.quote("north", 30h)) == "409 wrong_status"
     expect rental.company.pick_up(rental.id, "C-1").status() == 200
-    expect rental.company.delay(rental.id, 10 + 60).status() == 200
+    expect rental.company.delay(rental.id, 60h).status() == 200
 
-    skip_to(at(4) + 30m)
-    quoted = rental.quote("north", at(30))
+    skip_to(4h + 30m)
+    quoted = rental.quote("north", 30h)
     expect quoted.json_at("available") == "true"
-    skip_to(at(4) + 30m + 1s)
+    skip_to(4h + 30m + 1s)
     expect refusal(rental.accept(quoted)) == "409 overdue"
 
     expect rental.company.take_back(rental.id, "north").status() == 200
-    expect refusal(rental.quote("north", at(30))) == "409 wrong_status"
+    expect refusal(rental.quote("north", 30h)) == "409 wrong_status"
     expect refusal(rental.accept(quoted)) == "409 wrong_status"
   })
 }
@@ -158,17 +156,17 @@ test "a booking can be extended from its pickup until it's back, or over 30 minu
 test "being overdue earns nothing, and an extension drops the time that was only assumed" {
   with_server(() => {
     rental = on_the_road()
-    starts = each(5, 6)
-    bob = book_at(sign_up("bob"), "compact", "north", starts, 9)
-    skip_to(at(4))
+    starts = each(5h, 6h)
+    bob = book_at(sign_up("bob"), "compact", "north", starts, 9h)
+    skip_to(4h)
     scenarios.wait(5s)
-    expect rental.show().text_at("expected_at") >= "{at(4) + 30m}"
-    if starts == 5 {
+    expect rental.show().text_at("expected_at") >= "{at(4h + 30m)}"
+    if starts == 5h {
       expect rental.class_of(bob) == "flagged"
-      rental.expect_no_room("north", at(4) + 10m)
+      rental.expect_no_room("north", 4h + 10m)
     } else {
-      rental.expect_extension("north", at(4) + 10m, 4_000)
-      expect rental.show().text_at("expected_at") == "{at(4) + 10m}"
+      rental.expect_extension("north", 4h + 10m, 4_000)
+      expect rental.show().text_at("expected_at") == "{at(4h + 10m)}"
     }
   })
 }
@@ -176,14 +174,14 @@ test "being overdue earns nothing, and an extension drops the time that was only
 test "an extension needs a real branch, and a return that's to come and no earlier than booked" {
   with_server(() => {
     rental = on_the_road()
-    expect rental.quote("west", at(30)).text_at("field") == "to"
-    for time in [at(-1), at(4) - 1s, at(24 * 3_654)] {
+    expect rental.quote("west", 30h).text_at("field") == "to"
+    for time in [-1h, 4h - 1s, 24h * 3_654] {
       expect refusal(rental.quote("north", time)) == "400 bad_time"
     }
 
-    skip_to(at(4) + 10m)
-    expect refusal(rental.quote("north", at(4) + 5m)) == "400 bad_time"
-    rental.expect_extension("north", at(24 * 3_653), 3_653 * 4_000)
+    skip_to(4h + 10m)
+    expect refusal(rental.quote("north", 4h + 5m)) == "400 bad_time"
+    rental.expect_extension("north", 24h * 3_653, 3_653 * 4_000)
   })
 }
 
@@ -191,11 +189,11 @@ test "an extension's quote counts toward the quota, and expires" {
   set_time_limit(120s)
   with_server(() => {
     rental = on_the_road()
-    quoted = rental.quote("north", at(30))
+    quoted = rental.quote("north", 30h)
     expect quoted.is_time_near("expires_at", 15m)
-    for _ in 1..1_000 { expect rental.quote("north", at(30)).status() == 201 }
-    expect refusal(rental.quote("north", at(30))) == "409 quota"
-    expect refusal(quote(rental.ann, "van", "north", "north", 20, 22)) == "409 quota"
+    for _ in 1..1_000 { expect rental.quote("north", 30h).status() == 201 }
+    expect refusal(rental.quote("north", 30h)) == "409 quota"
+    expect refusal(quote(rental.ann, "van", "north", "north", 10h, 12h)) == "409 quota"
 
     scenarios.move_clock(15m)
     expect rental.accept(quoted).status() == 404
@@ -205,16 +203,16 @@ test "an extension's quote counts toward the quota, and expires" {
 test "a late return is billed from the extended time and branch" {
   with_server(() => {
     rental = on_the_road()
-    rental.expect_extension("south", at(30), 10_500)
-    expect lines(rental.return_to("north", at(49))) == [10_500, 4_000, 2_000, 2_500, 0, 19_000]
+    rental.expect_extension("south", 30h, 10_500)
+    expect lines(rental.return_to("north", 49h)) == [10_500, 4_000, 2_000, 2_500, 0, 19_000]
   })
 }
 
 test "when an extension and a hold want the same vehicle at once, one is refused" {
   with_server(() => {
     (rental, bob) = (on_the_road(), sign_up("bob"))
-    for_ann = rental.quote("north", at(40))
-    for_bob = quote_json(quote(bob, "compact", "north", "north", 40, 60))
+    for_ann = rental.quote("north", 40h)
+    for_bob = quote_json(quote(bob, "compact", "north", "north", 30h, 50h))
     statuses = simulate(only: [], () => tasks.map_index(2, i => {
       reply = if i == 0 { rental.accept(for_ann) } else { bob.post("/bookings", for_bob) }
       reply.status()
@@ -228,26 +226,22 @@ test "when an extension and a hold want the same vehicle at once, one is refused
 fn with_trip_in(by: Str) -> (Rental, Text, Text) {
   rental = on_the_road()
   rental.company.add_vehicle("C-2", "compact", "south")
-  bob = book_at(sign_up("bob"), "compact", "north", 30, 50)
-  rental.expect_no_room("north", at(60))
+  bob = book_at(sign_up("bob"), "compact", "north", 30h, 50h)
+  rental.expect_no_room("north", 60h)
   customer = if by == "ann" { copy rental.ann } else { sign_up(by) }
-  (rental, bob, book(customer, "compact", "south", "north", 10, 20))
+  (rental, bob, book(customer, "compact", "south", "north", 0h, 10h))
 }
 
 test "an extension can't count on a trip that its own customer could cancel" {
   with_server(() => {
     (rental, bob, inbound) = with_trip_in(by: "ann")
     is_delayed = each(false, true)
-    if is_delayed {
-      expect rental.company.delay(rental.id, 10 + 60).status() == 200
-    }
+    if is_delayed { expect rental.company.delay(rental.id, 60h).status() == 200 }
 
-    rental.expect_no_room("north", at(60))
-    rental.expect_no_room("south", at(4))
+    rental.expect_no_room("north", 60h)
+    rental.expect_no_room("south", 4h)
 
-    if is_delayed {
-      expect rental.company.delay(rental.id, 10 + 4).status() == 200
-    }
+    if is_delayed { expect rental.company.delay(rental.id, 4h).status() == 200 }
 
     expect rental.ann.post("/bookings/{inbound}/cancel", "").status() == 200
     expect rental.class_of(bob) == "compact"
@@ -257,8 +251,8 @@ test "an extension can't count on a trip that its own customer could cancel" {
 test "that trip doesn't stop an extension which is over before anyone needs its vehicle" {
   with_server(() => {
     (rental, _, _) = with_trip_in(by: "ann")
-    if each(false, true) { _ = book_at(sign_up("dee"), "compact", "north", 30, 50) }
-    rental.expect_extension("north", at(20), 4_000)
+    if each(false, true) { _ = book_at(sign_up("dee"), "compact", "north", 30h, 50h) }
+    rental.expect_extension("north", 20h, 4_000)
   })
 }
 
@@ -270,6 +264,6 @@ test "an extension can count on a trip that's been picked up, or that's someone 
       expect rental.company.pick_up(inbound, "C-2").status() == 200
     }
 
-    rental.expect_extension("north", at(60), 12_000)
+    rental.expect_extension("north", 60h, 12_000)
   })
 }

@@ -1,9 +1,7 @@
 // Who gets a vehicle that comes back sooner than expected, as customers see it.
 import server/scenarios { TestClient, wait }
-import ./cases {
-  book, cancel, classes, company_with, delay, pick_up, this_hour, transfer, two_compacts,
-}
-import ./scenes { Company, hour, itinerary_json, quote_json, sign_up, with_server }
+import ./cases { book, cancel, classes, company_with, delay, pick_up, transfer, two_compacts }
+import ./scenes { Company, elapsed, sign_up, with_server }
 
 with scenarios
 
@@ -11,7 +9,7 @@ fn two_at_north() -> Company { company_with([("compact", "north"), ("compact", "
 
 // Books north to north until 4, and picks that plate up.
 fn send_out(company: Company, by: TestClient, plate: Str) -> Text {
-  id = book(by, "north", "north", 0, 4)
+  id = book(by, "north", "north", 0h, 4h)
   pick_up(company, id, plate)
   id
 }
@@ -21,7 +19,7 @@ fn bring_back(company: Company, id: Str) {
   if each(false, true) {
     expect company.take_back(id, "north").status() == 200
   } else {
-    delay(company, id, 4)
+    delay(company, id, 4h)
   }
 }
 
@@ -29,11 +27,11 @@ test "when a delay is withdrawn, I get my vehicle back from a latecomer, at the 
   with_server(() => {
     (company, ann, bob, cyd) = (two_at_north(), sign_up("ann"), sign_up("bob"), sign_up("cyd"))
     bobs = send_out(company, bob, "0")
-    anns = book(ann, "north", "north", 6, 30)
-    cyds = book(cyd, "north", "north", 10, 40)
+    anns = book(ann, "north", "north", 6h, 30h)
+    cyds = book(cyd, "north", "north", 10h, 40h)
     expect company.manager.delete("/vehicles/1").status() == 204
     expect classes(company, [anns, cyds]) == "compact flagged"
-    delay(company, bobs, 6)
+    delay(company, bobs, 6h)
     expect classes(company, [anns, cyds]) == "flagged compact"
 
     bring_back(company, bobs)
@@ -48,41 +46,34 @@ test "a later pickup keeps the vehicle if it was promised first, or someone is c
     (company, ann, bob, cyd) = (two_at_north(), sign_up("ann"), sign_up("bob"), sign_up("cyd"))
     bobs = send_out(company, bob, "0")
     (anns, cyds) = if each(false, true) {
-      first = book(cyd, "north", "north", 10, 40)
-      (book(ann, "north", "north", 6, 30), first)
+      first = book(cyd, "north", "north", 10h, 40h)
+      (book(ann, "north", "north", 6h, 30h), first)
     } else {
-      both = (book(ann, "north", "north", 6, 30), book(cyd, "north", "south", 10, 40))
-      _ = book(sign_up("dee"), "south", "south", 50, 60)
+      both = (book(ann, "north", "north", 6h, 30h), book(cyd, "north", "south", 10h, 40h))
+      _ = book(sign_up("dee"), "south", "south", 50h, 60h)
       both
     }
 
     expect company.manager.delete("/vehicles/1").status() == 204
-    delay(company, bobs, 6)
+    delay(company, bobs, 6h)
     bring_back(company, bobs)
     expect classes(company, [anns, cyds]) == "flagged compact"
   })
 }
 
-fn book_between(by: TestClient, from: Str, starts: Moment, ends: Moment) -> Text {
-  quoted = by.post("/quotes", itinerary_json("compact", from, "north", starts, ends))
-  id = by.post("/bookings", quote_json(quoted)).text_at("id")
-  expect by.post("/bookings/{id}/confirm", "").status() == 200
-  id
-}
-
 test "a return that's two seconds late ends as one that's a second early does" {
   with_server(() => {
     (company, ann, bob, cyd) = (two_compacts(), sign_up("ann"), sign_up("bob"), sign_up("cyd"))
-    (start, due) = (hour(this_hour), Clock.now() + 4s)
-    bobs = book_between(bob, "north", start, due)
+    due = elapsed() + 4s
+    bobs = book(bob, "north", "north", 0h, due)
     pick_up(company, bobs, "0")
-    anns = book_between(ann, "north", start + 75m, start + 30h)
-    inbound = book_between(cyd, "south", start, start + 30m)
-    cyds = book(cyd, "north", "north", 2, 40)
+    anns = book(ann, "north", "north", 75m, 30h)
+    inbound = book(cyd, "south", "north", 0h, 30m)
+    cyds = book(cyd, "north", "north", 2h, 40h)
     cancel(cyd, inbound)
 
     is_late = each(false, true)
-    wait((if is_late { due + 2s } else { due - 1s }) - Clock.now())
+    wait((if is_late { due + 2s } else { due - 1s }) - elapsed())
     expect classes(company, [anns, cyds])
       == if is_late { "flagged compact" } else { "compact flagged" }
     expect company.take_back(bobs, "north").status() == 200
@@ -94,17 +85,17 @@ test "a transfer gives up a vehicle that's back in time, unless someone is count
   with_server(() => {
     company = two_at_north()
     out = [("bob", "0"), ("cyd", "1")].map(((name, plate)) => {
-      id = book(sign_up(name), "north", "north", 0, 3)
+      id = book(sign_up(name), "north", "north", 0h, 3h)
       pick_up(company, id, plate)
       id
     })
 
-    anns = book(sign_up("ann"), "north", "north", 5, 30)
-    move = transfer(company, "north", "south", 10, 20)
+    anns = book(sign_up("ann"), "north", "north", 5h, 30h)
+    move = transfer(company, "north", "south", 10h, 20h)
     is_needed = each(false, true)
-    if is_needed { _ = book(sign_up("dee"), "south", "south", 30, 40) }
-    delay(company, out[0], 6)
-    delay(company, out[1], 50)
+    if is_needed { _ = book(sign_up("dee"), "south", "south", 30h, 40h) }
+    delay(company, out[0], 6h)
+    delay(company, out[1], 50h)
     expect classes(company, [anns, move]) == "flagged compact"
 
     expect company.take_back(out[0], "north").status() == 200

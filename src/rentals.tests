@@ -1,12 +1,7 @@
 // Helpers for the scenes about a rental that's on the road, and its bill.
 import json
-import server/scenarios { Reply, TestClient, move_clock }
-import ./scenes { Company, hour, open_company, quote_json, sign_up }
-
-// That many hours after Ann's booked pickup.
-pub fn at(hours: Int) -> Moment { hour(10 + hours) }
-
-pub fn skip_to(time: Moment) { move_clock(time - Clock.now()) }
+import server/scenarios { Reply, TestClient }
+import ./scenes { at, Company, open_company, quote_json, sign_up, skip_to }
 
 pub fn set_rates(company: Company, class: Str, rank: Int, daily_cents: Int, one_way_cents: Int) {
   rates = json.object().put("daily_cents", daily_cents).put("one_way_cents", one_way_cents)
@@ -15,8 +10,8 @@ pub fn set_rates(company: Company, class: Str, rank: Int, daily_cents: Int, one_
 }
 
 // Books a round trip, and returns its id.
-pub fn book_at(by: TestClient, class: Str, branch: Str, starts: Int, ends: Int) -> Text {
-  scenes.book(by, class, branch, branch, 10 + starts, 10 + ends)
+pub fn book_at(by: TestClient, class: Str, branch: Str, starts: Duration, ends: Duration) -> Text {
+  scenes.book(by, class, branch, branch, starts, ends)
 }
 
 pub data Rental { company: Company, ann: TestClient, id: Text }
@@ -26,8 +21,7 @@ pub fn booked() -> Rental {
   (company, ann) = (open_company(), sign_up("ann"))
   set_rates(company, "van", 3, 9_000, 5_000)
   company.add_vehicle("C-1", "compact", "north")
-  skip_to(at(0))
-  Rental { company, ann, id: book_at(ann, "compact", "north", 0, 4) }
+  Rental { company, ann, id: book_at(ann, "compact", "north", 0h, 4h) }
 }
 
 // She has picked it up too.
@@ -47,11 +41,11 @@ pub fn Rental.class_of(self, id: Str) -> Text {
 
 pub fn refusal(reply: Reply) -> Text { "{reply.status()} {reply.text_at("error")}" }
 
-pub fn extension_json(to: Str, time: Moment) -> Text {
-  json.object().put("return_at", "{time}").put("to", to).finish()
+pub fn extension_json(to: Str, time: Duration) -> Text {
+  json.object().put("return_at", "{at(time)}").put("to", to).finish()
 }
 
-pub fn Rental.quote(self, to: Str, time: Moment) -> Reply {
+pub fn Rental.quote(self, to: Str, time: Duration) -> Reply {
   @ann.post("/bookings/{@id}/quote", extension_json(to, time))
 }
 
@@ -59,17 +53,17 @@ pub fn Rental.accept(self, quoted: Reply) -> Reply {
   @ann.post("/bookings/{@id}/extend", quote_json(quoted))
 }
 
-pub fn Rental.expect_extension(self, to: Str, time: Moment, price_cents: Int) {
+pub fn Rental.expect_extension(self, to: Str, time: Duration, price_cents: Int) {
   quoted = @quote(to, time)
   expect quoted.status() == 201 and quoted.json_at("available") == "true"
   expect quoted.int_at("price_cents") == price_cents
 
   booking = @accept(quoted)
   expect booking.status() == 200 and booking.int_at("price_cents") == price_cents
-  expect booking.text_at("to") == to and booking.text_at("return_at") == "{time}"
+  expect booking.text_at("to") == to and booking.text_at("return_at") == "{at(time)}"
 }
 
-pub fn Rental.return_to(self, branch: Str, time: Moment) -> Reply {
+pub fn Rental.return_to(self, branch: Str, time: Duration) -> Reply {
   skip_to(time)
   @company.take_back(@id, branch)
 }

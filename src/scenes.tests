@@ -1,7 +1,7 @@
 // Helpers for the tests that run the real server on a simulated network, disk and clock.
 import json
 import time
-import server/scenarios { Reply, TestClient, anonymous, as_user }
+import server/scenarios { Reply, TestClient, anonymous, as_user, move_clock }
 import ./main
 
 pub fn with_server(scene: fn()) {
@@ -70,30 +70,55 @@ pub fn Company.stock(self, branch: Str, class: Str) -> List<Int> {
   List.filled_by(reply.int_at("levels.size"), i => reply.int_at("levels.{i}.stock"))
 }
 
-// That many hours into the day on which a scene starts, which it does just after `hour(9)`.
-pub fn hour(n: Int) -> Moment {
-  (time.parse("2027-03-01T00:00:00Z") else panic("that's a time")) + 1h * n
+// The helpers count every time from the start of the scene, which is just after `at(0h)`.
+pub fn at(since_start: Duration) -> Moment {
+  (time.parse("2027-03-01T09:00:00Z") else panic("that's a time")) + since_start
 }
 
-pub fn itinerary_json(class: Str, from: Str, to: Str, starts: Moment, ends: Moment) -> Text {
+pub fn elapsed() -> Duration { Clock.now() - at(0h) }
+
+pub fn skip_to(since_start: Duration) { move_clock(since_start - elapsed()) }
+
+fn itinerary_json(class: Str, from: Str, to: Str, starts: Duration, ends: Duration) -> Text {
   places = json.object().put("class", class).put("from", from).put("to", to)
-  places.put("pickup_at", "{starts}").put("return_at", "{ends}").finish()
+  places.put("pickup_at", "{at(starts)}").put("return_at", "{at(ends)}").finish()
 }
 
-pub fn quote(by: TestClient, class: Str, from: Str, to: Str, starts: Int, ends: Int) -> Reply {
-  by.post("/quotes", itinerary_json(class, from, to, hour(starts), hour(ends)))
+pub fn quote(
+  by: TestClient,
+  class: Str,
+  from: Str,
+  to: Str,
+  starts: Duration,
+  ends: Duration,
+) -> Reply {
+  by.post("/quotes", itinerary_json(class, from, to, starts, ends))
 }
 
 pub fn quote_json(quoted: Reply) -> Text {
   json.object().put("quote", quoted.text_at("id")).finish()
 }
 
-pub fn hold(by: TestClient, class: Str, from: Str, to: Str, starts: Int, ends: Int) -> Reply {
+pub fn hold(
+  by: TestClient,
+  class: Str,
+  from: Str,
+  to: Str,
+  starts: Duration,
+  ends: Duration,
+) -> Reply {
   by.post("/bookings", quote_json(quote(by, class, from, to, starts, ends)))
 }
 
 // Holds and confirms, and returns the booking's id.
-pub fn book(by: TestClient, class: Str, from: Str, to: Str, starts: Int, ends: Int) -> Text {
+pub fn book(
+  by: TestClient,
+  class: Str,
+  from: Str,
+  to: Str,
+  starts: Duration,
+  ends: Duration,
+) -> Text {
   id = hold(by, class, from, to, starts, ends).text_at("id")
   expect by.post("/bookings/{id}/confirm", "").text_at("status") == "confirmed"
   id
@@ -107,10 +132,17 @@ pub fn Company.take_back(self, id: Str, branch: Str) -> Reply {
   @agent.post("/trips/{id}/return", json.object().put("branch", branch).finish())
 }
 
-pub fn Company.delay(self, id: Str, until: Int) -> Reply {
-  @agent.post("/trips/{id}/delay", json.object().put("expected_at", "{hour(until)}").finish())
+pub fn Company.delay(self, id: Str, until: Duration) -> Reply {
+  @agent.post("/trips/{id}/delay", json.object().put("expected_at", "{at(until)}").finish())
 }
 
-pub fn transfer(by: TestClient, class: Str, from: Str, to: Str, starts: Int, ends: Int) -> Reply {
-  by.post("/transfers", itinerary_json(class, from, to, hour(starts), hour(ends)))
+pub fn transfer(
+  by: TestClient,
+  class: Str,
+  from: Str,
+  to: Str,
+  starts: Duration,
+  ends: Duration,
+) -> Reply {
+  by.post("/transfers", itinerary_json(class, from, to, starts, ends))
 }
