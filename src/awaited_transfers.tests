@@ -1,8 +1,9 @@
 // A customer who's waiting for a flagged transfer to bring their vehicle keeps their place.
 import server/scenarios { TestClient }
-import ./cases { book, cancel, change, classes, company_with, delay, pick_up, transfer }
-import ./rentals { extension_json, refusal }
-import ./scenes { Company, hold, quote, quote_json, sign_up, with_server }
+import ./scenes {
+  book, cancel, change, Company, company_with, extension_json, hold, quote, quote_json, refusal,
+  sign_up, transfer, with_server,
+}
 
 with scenarios
 
@@ -20,23 +21,26 @@ data Scene {
 fn awaited(at: Str = "south") -> Scene {
   (company, bob, cyd) = (company_with([("compact", "north")]), sign_up("bob"), sign_up("cyd"))
   bobs = book(bob, "north", "north", 0h, 4h)
-  pick_up(company, bobs, "0")
-  move = transfer(company, "north", "south", 6h, 20h)
-  if at != "south" { _ = transfer(company, "south", at, 22h, 24h) }
+  expect company.pick_up(bobs, "0").status() == 200
+  move = transfer(company.manager, "north", "south", 6h, 20h).text_at("id")
+  if at != "south" {
+    expect transfer(company.manager, "south", at, 22h, 24h).status() == 201
+  }
+
   cyds = book(cyd, at, at, 30h, 40h)
-  delay(company, bobs, 10h)
-  expect classes(company, [move]) == "flagged"
+  expect company.delay(bobs, 10h).status() == 200
+  expect company.classes([move]) == "flagged"
   Scene { company, bob, bobs, move, cyd, cyds }
 }
 
-fn hold_later(by: TestClient) -> Int { hold(by, "compact", "north", "north", 50h, 60h).status() }
+fn hold_later(by: TestClient) -> Int { hold(by, "north", "north", 50h, 60h).status() }
 
 test "no hold or extension takes the vehicle that a transfer is to bring me" {
   with_server(() => {
     Scene { company, bob, bobs, move, cyds, .. } = awaited(at: each("south", "west"))
-    expect classes(company, [cyds]) == "flagged"
+    expect company.classes([cyds]) == "flagged"
     ann = sign_up("ann")
-    asked = quote(ann, "compact", "north", "north", 50h, 60h)
+    asked = quote(ann, "north", "north", 50h, 60h)
     expect asked.json_at("available") == "false"
     expect refusal(ann.post("/bookings", quote_json(asked))) == "409 no_vehicle"
 
@@ -47,8 +51,8 @@ test "no hold or extension takes the vehicle that a transfer is to bring me" {
       expect refusal(bob.post("/bookings/{bobs}/extend", quote_json(quoted))) == "409 no_vehicle"
     }
 
-    delay(company, bobs, 4h)
-    expect classes(company, [move, cyds]) == "compact compact"
+    expect company.delay(bobs, 4h).status() == 200
+    expect company.classes([move, cyds]) == "compact compact"
   })
 }
 
@@ -56,8 +60,8 @@ test "nor does a change" {
   with_server(() => {
     (scene, ann) = (awaited(), sign_up("ann"))
     scene.company.add_vehicle("V-1", "van", "west")
-    anns = book(ann, "west", "west", 50h, 60h, "van")
-    expect change(ann, anns, 50h, 60h) == 409
+    anns = book(ann, "west", "west", 50h, 60h, class: "van")
+    expect change(ann, anns, "north", "north", 50h, 60h).status() == 409
   })
 }
 
@@ -66,17 +70,17 @@ test "nor does a better vehicle at the counter" {
     company =
       company_with([("van", "north"), ("van", "north"), ("compact", "north"), ("van", "south")])
     (ann, cyd) = (sign_up("ann"), sign_up("cyd"))
-    bobs = book(sign_up("bob"), "north", "north", 0h, 4h, "van")
-    pick_up(company, bobs, "0")
+    bobs = book(sign_up("bob"), "north", "north", 0h, 4h, class: "van")
+    expect company.pick_up(bobs, "0").status() == 200
     anns = book(ann, "north", "north", 0h, 7h)
-    _ = book(ann, "north", "north", 8h, 9h, "van")
-    moved = scenes.transfer(company.manager, "van", "north", "south", 6h, 20h)
-    cyds = book(cyd, "south", "south", 30h, 40h, "van")
+    _ = book(ann, "north", "north", 8h, 9h, class: "van")
+    moved = transfer(company.manager, "north", "south", 6h, 20h, class: "van")
+    cyds = book(cyd, "south", "south", 30h, 40h, class: "van")
 
     // The other van is needed at 8, so the transfer can't have it. It's waiting for one from 6.
-    delay(company, bobs, 10h)
+    expect company.delay(bobs, 10h).status() == 200
     expect company.manager.delete("/vehicles/3").status() == 204
-    expect classes(company, [moved.text_at("id"), cyds]) == "flagged flagged"
+    expect company.classes([moved.text_at("id"), cyds]) == "flagged flagged"
     expect refusal(company.pick_up(anns, "1")) == "409 no_vehicle"
     cancel(cyd, cyds)
     expect company.pick_up(anns, "1").status() == 200
@@ -100,9 +104,10 @@ test "a new transfer, or a change to a flagged booking, may still take that vehi
   with_server(() => {
     Scene { company, cyd, cyds, .. } = awaited()
     if each(false, true) {
-      expect classes(company, [transfer(company, "north", "west", 50h, 60h)]) == "compact"
+      expect company.classes([transfer(company.manager, "north", "west", 50h, 60h).text_at("id")])
+        == "compact"
     } else {
-      expect change(cyd, cyds, 50h, 60h) == 200
+      expect change(cyd, cyds, "north", "north", 50h, 60h).status() == 200
     }
   })
 }

@@ -1,8 +1,8 @@
 import server/scenarios
 import ./itinerary { Itinerary }
 import ./pricing { Rates }
-import ./rentals { booked, lines, on_the_road, set_rates }
-import ./scenes { at, Company, quote, quote_json, transfer, with_server }
+import ./rentals { booked, lines, on_the_road }
+import ./scenes { at, Company, put_class, quote, quote_json, transfer, with_server }
 import ./trip { Return }
 
 test "a return is billed for when and where it happened, whatever delay was recorded"
@@ -36,7 +36,7 @@ test "every reply that shows a returned booking has its bill, and no other has o
     expect lines(company.agent.get("/trips/{id}")) == billed
 
     company.add_vehicle("V-1", "van", "north")
-    moved = transfer(company.manager, "van", "north", "south", 2h, 3h).text_at("id")
+    moved = transfer(company.manager, "north", "south", 2h, 3h, class: "van").text_at("id")
     expect company.pick_up(moved, "V-1").status() == 200
     back = company.take_back(moved, "north")
     expect back.text_at("status") == "returned" and not back.contains(`"bill"`)
@@ -47,9 +47,9 @@ test "a bill is at the booked class's rates, as they were at the last change" wi
   with_server(() => {
     rental = booked()
     company = rental.company
-    set_rates(company, "compact", 1, 5_000, 1_000)
-    quoted = quote_json(quote(rental.ann, "compact", "north", "north", 0h, 4h))
-    set_rates(company, "compact", 1, 7_000, 3_000)
+    expect put_class(company.manager, "compact", 1, 5_000, 1_000).status() == 200
+    quoted = quote_json(quote(rental.ann, "north", "north", 0h, 4h))
+    expect put_class(company.manager, "compact", 1, 7_000, 3_000).status() == 200
     expect rental.ann.post("/bookings/{rental.id}/change", quoted).status() == 200
 
     company.add_vehicle("V-1", "van", "north")
@@ -65,7 +65,7 @@ test "a bill outlasts new rates and a restart, and only a manager's waiver chang
     rental = on_the_road()
     Company { manager, agent } = rental.company
     billed = lines(rental.return_to("south", 244h))
-    set_rates(rental.company, "compact", 1, 7_000, 3_000)
+    expect put_class(rental.company.manager, "compact", 1, 7_000, 3_000).status() == 200
     scenarios.kill()
     scenarios.start([])
     expect lines(rental.show()) == billed
@@ -92,7 +92,7 @@ test "only a returned booking has anything to waive" with scenarios {
       expect refused.status() == 409 and refused.text_at("error") == "wrong_status"
     }
 
-    moved = transfer(manager, "compact", "north", "south", 10h, 11h).text_at("id")
+    moved = transfer(manager, "north", "south", 10h, 11h).text_at("id")
     expect manager.post("/bookings/{moved}/waive", `{"cents":0}`).status() == 404
   })
 }

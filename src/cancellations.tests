@@ -1,9 +1,8 @@
 // Who goes without when a confirmed trip is canceled or lapses, as customers see it.
 import server/scenarios { wait }
-import ./cases {
-  book, cancel, change, classes, company_with, hold, restart, transfer, two_compacts,
+import ./scenes {
+  book, cancel, change, company_with, hold, restart, sign_up, transfer, two_compacts, with_server,
 }
-import ./scenes { quote, quote_json, sign_up, with_server }
 
 with scenarios
 
@@ -14,7 +13,7 @@ test "a latecomer who cancels the trip that was to bring their vehicle goes with
     inbound = book(bob, "south", "north", 1h, 5h)
     bobs = book(bob, "north", "north", 29h, 49h)
     cancel(bob, inbound)
-    expect classes(company, [anns, bobs]) == "compact flagged"
+    expect company.classes([anns, bobs]) == "compact flagged"
   })
 }
 
@@ -25,7 +24,7 @@ test "it's the same if that trip is someone else's, is a transfer, or lapses" {
     anns = book(ann, "north", "north", 30h, 50h)
     inbound = match way {
       "Cyd's" => book(cyd, "south", "north", 1h, 5h)
-      "transfer" => transfer(company, "south", "north", 1h, 5h)
+      "transfer" => transfer(company.manager, "south", "north", 1h, 5h).text_at("id")
       else => book(bob, "south", "north", 1h, 5h)
     }
 
@@ -36,7 +35,7 @@ test "it's the same if that trip is someone else's, is a transfer, or lapses" {
       else => wait(4h)
     }
 
-    expect classes(company, [anns, bobs]) == "compact flagged"
+    expect company.classes([anns, bobs]) == "compact flagged"
   })
 }
 
@@ -47,27 +46,30 @@ test "a booking that's changed is promised afresh, and a restart keeps the order
     anns = book(ann, "north", "north", 30h, 50h)
     if each(false, true) { restart() }
     inbound = book(bob, "south", "north", 1h, 5h)
-    expect change(bob, bobs, 29h, 49h) == 200
+    expect change(bob, bobs, "north", "north", 29h, 49h).status() == 200
     restart()
     cancel(bob, inbound)
-    expect classes(company, [anns, bobs]) == "compact flagged"
+    expect company.classes([anns, bobs]) == "compact flagged"
   })
 }
 
 test "neither confirming nor a refused change is a new promise, but a change to the same times is" {
   with_server(() => {
     (company, ann, bob) = (two_compacts(), sign_up("ann"), sign_up("bob"))
-    anns = hold(ann, 30h, 50h)
+    anns = hold(ann, "north", "north", 30h, 50h).text_at("id")
     inbound = book(bob, "south", "north", 1h, 5h)
     bobs = book(bob, "north", "north", 29h, 49h)
     _ = book(bob, "north", "north", 1h, 2h)
     expect ann.post("/bookings/{anns}/confirm", "").status() == 200
-    expect change(ann, anns, 1h, 50h) == 409
+    expect change(ann, anns, "north", "north", 1h, 50h).status() == 409
 
     is_changed = each(false, true)
-    if is_changed { expect change(ann, anns, 30h, 50h) == 200 }
+    if is_changed {
+      expect change(ann, anns, "north", "north", 30h, 50h).status() == 200
+    }
+
     cancel(bob, inbound)
-    expect classes(company, [anns, bobs])
+    expect company.classes([anns, bobs])
       == if is_changed { "flagged compact" } else { "compact flagged" }
   })
 }
@@ -78,10 +80,10 @@ test "an upgraded customer keeps the higher class from a latecomer who booked it
     (ann, bob) = (sign_up("ann"), sign_up("bob"))
     anns = book(ann, "north", "north", 30h, 50h)
     expect company.manager.delete("/vehicles/0").status() == 204
-    inbound = book(bob, "south", "north", 1h, 5h, "van")
-    bobs = book(bob, "north", "north", 31h, 49h, "van")
+    inbound = book(bob, "south", "north", 1h, 5h, class: "van")
+    bobs = book(bob, "north", "north", 31h, 49h, class: "van")
     cancel(bob, inbound)
-    expect classes(company, [anns, bobs]) == "van flagged"
+    expect company.classes([anns, bobs]) == "van flagged"
     expect ann.get("/bookings/{anns}").int_at("price_cents") == 4_000
   })
 }
@@ -95,20 +97,20 @@ test "the latecomer goes without at a further branch too" {
     second = book(bob, "south", "north", 10h, 15h)
     third = book(bob, "north", "north", 29h, 49h)
     cancel(bob, first)
-    expect classes(company, [anns, second, third]) == "compact flagged flagged"
+    expect company.classes([anns, second, third]) == "compact flagged flagged"
   })
 }
 
 test "a hold keeps its vehicle from a latecomer, who gets it if the hold ends" {
   with_server(() => {
     (company, ann, bob) = (two_compacts(), sign_up("ann"), sign_up("bob"))
-    anns = hold(ann, 30h, 50h)
+    anns = hold(ann, "north", "north", 30h, 50h).text_at("id")
     inbound = book(bob, "south", "north", 1h, 5h)
     bobs = book(bob, "north", "north", 29h, 49h)
     cancel(bob, inbound)
-    expect classes(company, [anns, bobs]) == "compact flagged"
+    expect company.classes([anns, bobs]) == "compact flagged"
     cancel(ann, anns)
-    expect classes(company, [bobs]) == "compact"
+    expect company.classes([bobs]) == "compact"
   })
 }
 
@@ -120,7 +122,7 @@ test "if a higher class is spare, it goes to the latest pickup, and nobody is fl
     inbound = book(bob, "south", "north", 1h, 5h)
     bobs = book(bob, "north", "north", 29h, 49h)
     cancel(bob, inbound)
-    expect classes(company, [anns, bobs]) == "van compact"
+    expect company.classes([anns, bobs]) == "van compact"
     expect ann.get("/bookings/{anns}").int_at("price_cents") == 4_000
   })
 }
@@ -131,11 +133,14 @@ test "a transfer gives way if nobody counts on it, and otherwise by when it was 
     (is_first, is_needed) = (each(false, true), each(false, true))
     inbound = book(bob, "south", "north", 1h, 5h)
     anns = book(ann, "north", "north", 30h, 50h)
-    move = transfer(company, "north", "west", 10h, 15h)
-    if is_first { expect change(ann, anns, 31h, 50h) == 200 }
+    move = transfer(company.manager, "north", "west", 10h, 15h).text_at("id")
+    if is_first {
+      expect change(ann, anns, "north", "north", 31h, 50h).status() == 200
+    }
+
     if is_needed { _ = book(bob, "west", "west", 20h, 25h) }
     cancel(bob, inbound)
-    expect classes(company, [move, anns])
+    expect company.classes([move, anns])
       == if is_first and is_needed { "compact flagged" } else { "flagged compact" }
   })
 }
@@ -153,7 +158,7 @@ test "after a delay, an overdue vehicle or a return elsewhere, the latest pickup
       else => wait(24h)
     }
 
-    expect classes(company, [anns, bobs]) == "flagged compact"
+    expect company.classes([anns, bobs]) == "flagged compact"
   })
 }
 
@@ -167,11 +172,10 @@ test "I may stay flagged if sparing me would only flag another who was promised 
     back = book(cyd, "south", "north", 19h, 20h)
     bobs = book(bob, "north", "north", 59h, 83h)
     for (id, from, to, starts) in [(out, "north", "south", 17h), (back, "south", "north", 19h)] {
-      quoted = quote(cyd, "compact", from, to, starts, starts + 1h)
-      expect cyd.post("/bookings/{id}/change", quote_json(quoted)).status() == 200
+      expect change(cyd, id, from, to, starts, starts + 1h).status() == 200
     }
 
     cancel(dee, dees)
-    expect classes(company, [anns, bobs, out, back]) == "flagged compact compact compact"
+    expect company.classes([anns, bobs, out, back]) == "flagged compact compact compact"
   })
 }

@@ -1,9 +1,10 @@
 // An agent hands over a better vehicle than the one that a booking was assigned.
 import tasks
 import server/scenarios { kill, start }
-import ./rentals { book_at, booked, lines, refusal, Rental, set_rates }
+import ./rentals { booked, lines, Rental }
 import ./scenes {
-  at, hold, open_company, quote, quote_json, sign_up, skip_to, transfer, with_server,
+  at, book, change, hold, open_company, put_class, quote, quote_json, refusal, sign_up, skip_to,
+  transfer, with_server,
 }
 
 with scenarios
@@ -17,8 +18,7 @@ fn with_van() -> Rental {
 
 // Changes Ann's booking to one from north.
 fn Rental.rebook(self, class: Str, to: Str, starts: Duration, ends: Duration) {
-  quoted = quote(@ann, class, "north", to, starts, ends)
-  expect @ann.post("/bookings/{@id}/change", quote_json(quoted)).status() == 200
+  expect change(@ann, @id, "north", to, starts, ends, class).status() == 200
 }
 
 fn Rental.expect_van(self, price_cents: Int) {
@@ -73,8 +73,8 @@ test "a van that was handed over is extended as a van, and billed as a compact" 
   with_server(() => {
     rental = with_van()
     rental.expect_van(4_000)
-    bob = book_at(sign_up("bob"), "compact", "north", 1h, 30h)
-    expect rental.class_of(bob) == "compact"
+    bob = book(sign_up("bob"), "north", "north", 1h, 30h)
+    expect rental.company.classes([bob]) == "compact"
 
     rental.expect_extension("north", 30h, 8_000)
     rental.expect_van_from("north", 31h)
@@ -86,16 +86,16 @@ test "the compact that a customer would have had goes at once to one who's flagg
   with_server(() => {
     (rental, cyd) = (with_van(), sign_up("cyd"))
     rental.company.add_vehicle("C-2", "compact", "north")
-    bob = book_at(sign_up("bob"), "compact", "north", 3h, 30h)
-    early = book_at(cyd, "van", "north", 0h, 4h)
-    late = book_at(cyd, "van", "north", 10h, 50h)
+    bob = book(sign_up("bob"), "north", "north", 3h, 30h)
+    early = book(cyd, "north", "north", 0h, 4h, class: "van")
+    late = book(cyd, "north", "north", 10h, 50h, class: "van")
     expect rental.company.manager.delete("/vehicles/C-2").status() == 204
-    expect rental.class_of(bob) == "flagged"
+    expect rental.company.classes([bob]) == "flagged"
     expect cyd.post("/bookings/{early}/cancel", "").status() == 200
-    expect rental.class_of(bob) == "flagged"
+    expect rental.company.classes([bob]) == "flagged"
 
     rental.expect_van(4_000)
-    expect rental.class_of(bob) == "compact" and rental.class_of(late) == "van"
+    expect rental.company.classes([bob]) == "compact" and rental.company.classes([late]) == "van"
   })
 }
 
@@ -104,11 +104,11 @@ test "the van can be handed over up to an hour early, while the compact is being
     (company, ann, starts) = (open_company(), sign_up("ann"), each(2h, 3h))
     company.add_vehicle("C-1", "compact", "north")
     company.add_vehicle("V-1", "van", "north")
-    bob = book_at(sign_up("bob"), "compact", "north", 0h, 1h)
+    bob = book(sign_up("bob"), "north", "north", 0h, 1h)
     expect company.pick_up(bob, "C-1").status() == 200
     skip_to(1h - 1s)  // A call takes a moment, and the compact has to be clean by 2.
     expect company.take_back(bob, "north").status() == 200
-    rental = Rental { company, ann, id: book_at(ann, "compact", "north", starts, starts + 4h) }
+    rental = Rental { company, ann, id: book(ann, "north", "north", starts, starts + 4h) }
 
     skip_to(1h + 30m)
     if starts == 3h { return rental.expect_refused(rental.id, "V-1", "too_early") }
@@ -123,7 +123,7 @@ test "a customer who was upgraded can be handed a higher class still" {
     rental = with_van()
     rental.company.add_vehicle("S-1", "sedan", "north")
     expect rental.company.manager.delete("/vehicles/C-1").status() == 204
-    expect rental.class_of(rental.id) == "sedan"
+    expect rental.company.classes([rental.id]) == "sedan"
     rental.expect_van(4_000)
     expect rental.company.stock("north", "sedan") == [1]
   })
@@ -137,13 +137,13 @@ test "a better vehicle has to be clean and at the branch, and of a rank that's r
     rental.expect_refused(rental.id, "V-2", "wrong_vehicle")
 
     company.add_vehicle("V-3", "van", "north")
-    bob = book_at(sign_up("bob"), "van", "north", 0h, 4h)
+    bob = book(sign_up("bob"), "north", "north", 0h, 4h, class: "van")
     expect company.pick_up(bob, "V-3").status() == 200
     rental.expect_refused(rental.id, "V-3", "wrong_vehicle")
     expect company.take_back(bob, "north").status() == 200
     rental.expect_refused(rental.id, "V-3", "wrong_vehicle")
 
-    set_rates(company, "coupe", 1, 4_000, 2_500)
+    expect put_class(company.manager, "coupe", 1, 4_000, 2_500).status() == 200
     company.add_vehicle("K-1", "coupe", "north")
     rental.expect_refused(rental.id, "K-1", "wrong_vehicle")
 
@@ -156,7 +156,7 @@ test "a transfer leaves only in its own class" {
   with_server(() => {
     rental = with_van()
     rental.company.add_vehicle("C-2", "compact", "north")
-    id = transfer(rental.company.manager, "compact", "north", "south", 0h, 4h).text_at("id")
+    id = transfer(rental.company.manager, "north", "south", 0h, 4h).text_at("id")
     rental.expect_refused(id, "V-1", "wrong_vehicle")
   })
 }
@@ -166,7 +166,7 @@ test "the van needs a confirmed booking and an agent, and outlasts a restart" {
     first = with_van()
     ann = first.ann
     expect ann.post("/bookings/{first.id}/cancel", "").status() == 200
-    rental = Rental { ..first, id: hold(ann, "compact", "north", "north", 0h, 4h).text_at("id") }
+    rental = Rental { ..first, id: hold(ann, "north", "north", 0h, 4h).text_at("id") }
     rental.expect_refused(rental.id, "V-1", "wrong_status")
     expect ann.post("/bookings/{rental.id}/confirm", "").status() == 200
     expect ann.post("/trips/{rental.id}/pickup", `{"plate":"V-1"}`).status() == 403
@@ -182,10 +182,10 @@ test "the van needs a confirmed booking and an agent, and outlasts a restart" {
 test "the van isn't handed over if someone else needs it before it's clean again" {
   with_server(() => {
     (rental, starts) = (with_van(), each(0h, 4h, 5h))
-    cyd = book_at(sign_up("cyd"), "van", "north", starts, 30h)
+    cyd = book(sign_up("cyd"), "north", "north", starts, 30h, class: "van")
     if starts < 5h { rental.expect_refused(rental.id, "V-1", "no_vehicle") }
     if starts == 5h { rental.expect_van(4_000) }
-    expect rental.class_of(cyd) == "van"
+    expect rental.company.classes([cyd]) == "van"
   })
 }
 
@@ -194,13 +194,13 @@ test "the van isn't handed over early if the only other one is still being clean
     (rental, cyd) = (with_van(), sign_up("cyd"))
     company = rental.company
     company.add_vehicle("V-2", "van", "north")
-    earlier = book_at(cyd, "van", "north", 0h, 1h)
+    earlier = book(cyd, "north", "north", 0h, 1h, class: "van")
     expect company.pick_up(earlier, "V-2").status() == 200
     skip_to(45m)
     expect company.take_back(earlier, "north").status() == 200
 
     // Cyd is due at 1, and the second van would be clean for Ann's own time.
-    _ = book_at(cyd, "van", "north", 1h, 30h)
+    _ = book(cyd, "north", "north", 1h, 30h, class: "van")
     rental.rebook("compact", "north", 2h, 6h)
     skip_to(1h + 30m)
     rental.expect_refused(rental.id, "V-1", "no_vehicle")
@@ -214,10 +214,10 @@ test "the van isn't handed over one way if either branch is counting on the plan
     rental = with_van()
     rental.rebook("compact", "south", 0h, 4h)
     (class, branch) = each(("van", "north"), ("compact", "south"))
-    cyd = book_at(sign_up("cyd"), class, branch, 100h, 104h)
+    cyd = book(sign_up("cyd"), branch, branch, 100h, 104h, class)
     rental.expect_refused(rental.id, "V-1", "no_vehicle")
     expect rental.company.pick_up(rental.id, "C-1").status() == 200
-    expect rental.class_of(cyd) == class
+    expect rental.company.classes([cyd]) == class
   })
 }
 
@@ -228,10 +228,10 @@ test "the van isn't handed over if a flagged booking is waiting for it" {
 
     // Cyd's hold goes without, though the van is on the lot until her other booking starts.
     company.add_vehicle("V-2", "van", "north")
-    waiting = hold(cyd, "van", "north", "north", 2h, 12h).text_at("id")
-    _ = book_at(cyd, "van", "north", 10h, 20h)
+    waiting = hold(cyd, "north", "north", 2h, 12h, class: "van").text_at("id")
+    _ = book(cyd, "north", "north", 10h, 20h, class: "van")
     expect company.manager.delete("/vehicles/V-2").status() == 204
-    expect rental.class_of(waiting) == "flagged"
+    expect rental.company.classes([waiting]) == "flagged"
     rental.expect_refused(rental.id, "V-1", "no_vehicle")
 
     expect cyd.post("/bookings/{waiting}/cancel", "").status() == 200
@@ -243,10 +243,10 @@ test "the van isn't handed over if it's someone else's upgrade" {
   with_server(() => {
     rental = with_van()
     rental.company.add_vehicle("C-2", "compact", "north")
-    bob = book_at(sign_up("bob"), "compact", "north", 3h, 30h)
+    bob = book(sign_up("bob"), "north", "north", 3h, 30h)
     expect rental.company.manager.delete("/vehicles/C-2").status() == 204
     rental.expect_refused(rental.id, "V-1", "no_vehicle")
-    expect rental.class_of(bob) == "van"
+    expect rental.company.classes([bob]) == "van"
   })
 }
 
@@ -259,12 +259,12 @@ test "an upgraded customer isn't handed less than their upgrade, even if it's wh
     bob = sign_up("bob")
     for (plate, class) in [("C-2", "compact"), ("S-1", "sedan")] {
       company.add_vehicle(plate, class, "north")
-      _ = book_at(bob, class, "north", 2h, 30h)
+      _ = book(bob, "north", "north", 2h, 30h, class)
     }
 
-    _ = book_at(bob, "van", "north", 10h, 30h)  // So it's Ann who can move to the van.
+    _ = book(bob, "north", "north", 10h, 30h, class: "van")  // So it's Ann who can move to the van.
     expect company.manager.delete("/vehicles/C-1").status() == 204
-    expect rental.class_of(rental.id) == "van"
+    expect rental.company.classes([rental.id]) == "van"
     for plate in ["C-2", "S-1"] { rental.expect_refused(rental.id, plate, "wrong_vehicle") }
   })
 }
@@ -272,7 +272,7 @@ test "an upgraded customer isn't handed less than their upgrade, even if it's wh
 test "when a pickup and a hold want the van at once, one is refused" {
   with_server(() => {
     (rental, cyd) = (with_van(), sign_up("cyd"))
-    for_cyd = quote_json(quote(cyd, "van", "north", "north", 2h, 10h))
+    for_cyd = quote_json(quote(cyd, "north", "north", 2h, 10h, class: "van"))
     statuses = simulate(only: [], () => tasks.map_index(2, i => {
       if i == 0 { return rental.company.pick_up(rental.id, "V-1").status() }
       cyd.post("/bookings", for_cyd).status()

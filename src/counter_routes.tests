@@ -1,8 +1,7 @@
 import tasks
 import server/scenarios { move_clock, wait }
-import ./cases { restart }
 import ./scenes {
-  book, hold, member_id, open_company, quote, quote_json, sign_up, transfer, with_server,
+  book, hold, member_id, open_company, quote, quote_json, restart, sign_up, transfer, with_server,
 }
 
 with scenarios
@@ -11,8 +10,8 @@ test "a vehicle is picked up, returned, cleaned and picked up again" {
   with_server(() => {
     (company, ann, bo) = (open_company(), sign_up("ann"), sign_up("bo"))
     company.add_vehicle("C-1", "compact", "north")
-    first = book(ann, "compact", "north", "south", 0h, 1h)
-    second = book(bo, "compact", "south", "south", 2h, 3h)
+    first = book(ann, "north", "south", 0h, 1h)
+    second = book(bo, "south", "south", 2h, 3h)
     expect company.agent.get("/branches/north/trips").int_at("trips.size") == 1
     expect company.agent.get("/branches/south/trips").int_at("trips.size") == 2
 
@@ -44,11 +43,11 @@ test "a pickup needs a confirmed booking, and a clean vehicle at its branch" {
     for plate in ["C-1", "C-2"] { company.add_vehicle(plate, "compact", "north") }
     company.add_vehicle("C-3", "compact", "south")
     company.add_vehicle("V-1", "van", "south")
-    earlier = book(ann, "compact", "north", "north", 0h, 1h)
+    earlier = book(ann, "north", "north", 0h, 1h)
     expect company.pick_up(earlier, "C-1").status() == 200
     expect company.take_back(earlier, "north").status() == 200
 
-    id = hold(ann, "compact", "north", "south", 0h, 3h).text_at("id")
+    id = hold(ann, "north", "south", 0h, 3h).text_at("id")
     expect company.pick_up(id, "C-2").text_at("error") == "wrong_status"
     expect ann.post("/bookings/{id}/confirm", "").status() == 200
     for plate in ["C-1", "C-3", "V-1"] {
@@ -65,8 +64,8 @@ test "a return to the wrong branch upgrades whoever was counting on it" {
     (company, ann, bo) = (open_company(), sign_up("ann"), sign_up("bo"))
     company.add_vehicle("C-1", "compact", "north")
     company.add_vehicle("V-1", "van", "south")
-    first = book(ann, "compact", "north", "south", 0h, 3h)
-    second = book(bo, "compact", "south", "south", 11h, 13h)
+    first = book(ann, "north", "south", 0h, 3h)
+    second = book(bo, "south", "south", 11h, 13h)
     expect company.pick_up(first, "C-1").status() == 200
     expect company.take_back(first, "north").text_at("returned_to") == "north"
     expect company.agent.get("/trips/{second}").text_at("assigned_class") == "van"
@@ -78,7 +77,7 @@ test "when two agents hand over the same vehicle at once, one is refused" {
   with_server(() => {
     (company, ann) = (open_company(), sign_up("ann"))
     for plate in ["C-1", "C-2"] { company.add_vehicle(plate, "compact", "north") }
-    ids = List.filled_by(2, _ => book(ann, "compact", "north", "south", 0h, 3h))
+    ids = List.filled_by(2, _ => book(ann, "north", "south", 0h, 3h))
     statuses =
       simulate(only: [], () => tasks.map_index(2, i => company.pick_up(ids[i], "C-1").status()))
     expect statuses.sorted() == [200, 409]
@@ -90,8 +89,8 @@ test "a late return upgrades the next customer, who pays what they were quoted" 
     (company, ann, bo) = (open_company(), sign_up("ann"), sign_up("bo"))
     company.add_vehicle("C-1", "compact", "north")
     company.add_vehicle("V-1", "van", "south")
-    first = book(ann, "compact", "north", "south", 0h, 1h)
-    second = book(bo, "compact", "south", "south", 2h, 5h)
+    first = book(ann, "north", "south", 0h, 1h)
+    second = book(bo, "south", "south", 2h, 5h)
     expect company.delay(first, 4h).text_at("error") == "wrong_status"
     expect company.pick_up(first, "C-1").status() == 200
     expect company.delay(first, -1h).text_at("error") == "bad_time"
@@ -109,8 +108,8 @@ test "an overdue vehicle is noticed with no word, and its next customer waits fo
   with_server(() => {
     (company, ann, bo) = (open_company(), sign_up("ann"), sign_up("bo"))
     company.add_vehicle("C-1", "compact", "north")
-    first = book(ann, "compact", "north", "south", 0h, 1h)
-    second = book(bo, "compact", "south", "south", 2h, 21h)
+    first = book(ann, "north", "south", 0h, 1h)
+    second = book(bo, "south", "south", 2h, 21h)
     expect company.pick_up(first, "C-1").status() == 200
     wait(61m, jumps: 5)
     expect company.agent.get("/flagged").text_at("trips.0.id") == second
@@ -118,7 +117,7 @@ test "an overdue vehicle is noticed with no word, and its next customer waits fo
     wait(4h, jumps: 10)
     expect company.take_back(first, "south").status() == 200
     expect company.pick_up(second, "C-1").text_at("error") == "no_vehicle"
-    expect hold(ann, "compact", "south", "south", 7h, 8h).text_at("error") == "no_vehicle"
+    expect hold(ann, "south", "south", 7h, 8h).text_at("error") == "no_vehicle"
 
     // Bo has two hours from when it's clean, though his booked time is long past.
     wait(2h, jumps: 10)
@@ -131,21 +130,21 @@ test "a flagged customer can't change their booking to get ahead of another in t
     (company, ann, bo) = (open_company(), sign_up("ann"), sign_up("bo"))
     late = ["C-1", "C-2"].map(plate => {
       company.add_vehicle(plate, "compact", "north")
-      id = book(ann, "compact", "north", "north", 0h, 1h)
+      id = book(ann, "north", "north", 0h, 1h)
       expect company.pick_up(id, plate).status() == 200
       id
     })
 
-    first = book(ann, "compact", "north", "north", 2h, 21h)
-    second = book(bo, "compact", "north", "north", 3h, 21h)
+    first = book(ann, "north", "north", 2h, 21h)
+    second = book(bo, "north", "north", 3h, 21h)
     expect company.delay(late[0], 4h).status() == 200
     expect company.delay(late[1], 90h).status() == 200
     expect company.agent.get("/flagged").int_at("trips.size") == 2
 
     // One vehicle is ready at 14, and Ann is first in line for it.
-    for_bo = quote_json(quote(bo, "compact", "north", "north", 5h, 21h))
+    for_bo = quote_json(quote(bo, "north", "north", 5h, 21h))
     expect bo.post("/bookings/{second}/change", for_bo).status() == 409
-    for_ann = quote_json(quote(ann, "compact", "north", "north", 5h, 21h))
+    for_ann = quote_json(quote(ann, "north", "north", 5h, 21h))
     expect ann.post("/bookings/{first}/change", for_ann).text_at("assigned_class") == "compact"
   })
 }
@@ -154,8 +153,8 @@ test "a booking lapses two hours after its pickup time, or if it's flagged, at i
   with_server(() => {
     (company, ann, bo) = (open_company(), sign_up("ann"), sign_up("bo"))
     company.add_vehicle("C-1", "compact", "north")
-    first = book(ann, "compact", "north", "south", 1h, 11h)
-    second = book(bo, "compact", "south", "south", 12h, 21h)
+    first = book(ann, "north", "south", 1h, 11h)
+    second = book(bo, "south", "south", 12h, 21h)
     wait(179m, jumps: 5)
     expect ann.get("/bookings/{first}").text_at("status") == "confirmed"
 
@@ -173,10 +172,10 @@ test "a trip out and a trip back are cleared together, at their quoted prices" {
   with_server(() => {
     (company, ann) = (open_company(), sign_up("ann"))
     company.add_vehicle("C-1", "compact", "north")
-    first = book(ann, "compact", "north", "north", 0h, 4h)
-    out = book(ann, "compact", "north", "south", 6h, 30h)
-    back = book(ann, "compact", "south", "north", 48h, 72h)
-    last = book(ann, "compact", "north", "north", 96h, 120h)
+    first = book(ann, "north", "north", 0h, 4h)
+    out = book(ann, "north", "south", 6h, 30h)
+    back = book(ann, "south", "north", 48h, 72h)
+    last = book(ann, "north", "north", 96h, 120h)
     expect company.pick_up(first, "C-1").status() == 200
     expect company.delay(first, 8h).status() == 200
     expect company.agent.get("/flagged").int_at("trips.size") == 2
@@ -201,8 +200,8 @@ test "staff see whose booking it is, and no other customer does" {
   with_server(() => {
     (company, ann, bob) = (open_company(), sign_up("ann"), sign_up("bob"))
     for plate in ["C-1", "C-2"] { company.add_vehicle(plate, "compact", "north") }
-    anns = book(ann, "compact", "north", "north", 5h, 9h)
-    move = transfer(company.manager, "compact", "north", "south", 20h, 30h).text_at("id")
+    anns = book(ann, "north", "north", 5h, 9h)
+    move = transfer(company.manager, "north", "south", 20h, 30h).text_at("id")
     for plate in ["C-1", "C-2"] {
       expect company.manager.delete("/vehicles/{plate}").status() == 204
     }
@@ -237,7 +236,7 @@ test "a customer's name is shown as they wrote it when they joined" {
   with_server(() => {
     (company, ann) = (open_company(), sign_up("Ann-Marie"))
     company.add_vehicle("C-1", "compact", "north")
-    anns = book(ann, "compact", "north", "north", 5h, 9h)
+    anns = book(ann, "north", "north", 5h, 9h)
     expect company.agent.get("/trips/{anns}").text_at("customer_name") == "Ann-Marie"
   })
 }

@@ -1,7 +1,9 @@
 import tasks
 import server/scenarios
-import ./rentals { book_at, booked, extension_json, lines, on_the_road, refusal, Rental, set_rates }
-import ./scenes { at, book, quote, quote_json, sign_up, skip_to, with_server }
+import ./rentals { booked, lines, on_the_road, Rental }
+import ./scenes {
+  at, book, extension_json, put_class, quote, quote_json, refusal, sign_up, skip_to, with_server,
+}
 
 with scenarios
 
@@ -20,7 +22,7 @@ fn Rental.expect_compact_from(self, branch: Str, time: Duration) {
 test "a rental is extended twice at the rates that it kept, and an early return refunds nothing" {
   with_server(() => {
     rental = on_the_road()
-    set_rates(rental.company, "compact", 1, 7_000, 3_000)
+    expect put_class(rental.company.manager, "compact", 1, 7_000, 3_000).status() == 200
     rental.expect_extension("north", 30h, 8_000)
     rental.expect_compact_from("north", 31h)
 
@@ -34,29 +36,29 @@ test "a rental is extended twice at the rates that it kept, and an early return 
 test "an extension can't have the next customer's vehicle, even if they could be upgraded" {
   with_server(() => {
     rental = on_the_road()
-    bob = book_at(sign_up("bob"), "compact", "north", 30h, 50h)
+    bob = book(sign_up("bob"), "north", "north", 30h, 50h)
     if each(false, true) { rental.company.add_vehicle("V-1", "van", "north") }
     rental.expect_no_room("north", 29h + 1s)
     rental.expect_no_room("south", 4h)
-    expect rental.class_of(bob) == "compact"
+    expect rental.company.classes([bob]) == "compact"
 
     rental.expect_extension("north", 29h, 8_000)
-    expect rental.class_of(bob) == "compact"
+    expect rental.company.classes([bob]) == "compact"
   })
 }
 
 test "a delay earns nothing, and outlasts a shorter extension" {
   with_server(() => {
     rental = on_the_road()
-    bob = book_at(sign_up("bob"), "compact", "north", 30h, 50h)
+    bob = book(sign_up("bob"), "north", "north", 30h, 50h)
     expect rental.company.delay(rental.id, 60h).status() == 200
-    expect rental.class_of(bob) == "flagged"
+    expect rental.company.classes([bob]) == "flagged"
     rental.expect_no_room("north", 55h)
     rental.expect_no_room("south", 20h)
 
     rental.expect_extension("north", 20h, 4_000)
     expect rental.show().text_at("expected_at") == "{at(60h)}"
-    expect rental.class_of(bob) == "flagged"
+    expect rental.company.classes([bob]) == "flagged"
   })
 }
 
@@ -68,7 +70,7 @@ test "an upgraded customer needs room in the class that they drive, and pays for
     expect company.manager.delete("/vehicles/C-1").status() == 204
     expect company.pick_up(rental.id, "V-1").status() == 200
     company.add_vehicle("C-2", "compact", "north")
-    _ = book_at(sign_up("bob"), "van", "north", 40h, 50h)
+    _ = book(sign_up("bob"), "north", "north", 40h, 50h, class: "van")
 
     rental.expect_no_room("north", 45h)
     rental.expect_extension("north", 30h, 8_000)
@@ -80,12 +82,12 @@ test "a vehicle that now goes to another branch is offered to those who are wait
   with_server(() => {
     rental = on_the_road()
     rental.company.add_vehicle("C-2", "compact", "south")
-    bob = book_at(sign_up("bob"), "compact", "south", 30h, 50h)
+    bob = book(sign_up("bob"), "south", "south", 30h, 50h)
     expect rental.company.manager.delete("/vehicles/C-2").status() == 204
-    expect rental.class_of(bob) == "flagged"
+    expect rental.company.classes([bob]) == "flagged"
 
     rental.expect_extension("south", 4h, 6_500)
-    expect rental.class_of(bob) == "compact"
+    expect rental.company.classes([bob]) == "compact"
     rental.expect_no_room("north", 4h)
   })
 }
@@ -98,7 +100,7 @@ test "an extension's quote is for nothing else, and is used once" {
       expect rental.ann.post("/bookings", quote_json(quoted)).status() == 404
     }
 
-    expect rental.accept(quote(rental.ann, "compact", "north", "north", 0h, 30h)).status() == 404
+    expect rental.accept(quote(rental.ann, "north", "north", 0h, 30h)).status() == 404
     expect rental.accept(long).int_at("price_cents") == 12_000
     expect refusal(rental.accept(short)) == "400 bad_time"
     expect rental.accept(long).status() == 404
@@ -112,7 +114,7 @@ test "an extension's quote neither changes nor extends its customer's other book
   with_server(() => {
     rental = on_the_road()
     rental.company.add_vehicle("C-2", "compact", "north")
-    other = Rental { ..rental, id: book_at(rental.ann, "compact", "north", 0h, 4h) }
+    other = Rental { ..rental, id: book(rental.ann, "north", "north", 0h, 4h) }
     quoted = rental.quote("north", 30h)
     expect rental.ann.post("/bookings/{other.id}/change", quote_json(quoted)).status() == 404
     expect rental.company.pick_up(other.id, "C-2").status() == 200
@@ -157,12 +159,12 @@ test "being overdue earns nothing, and an extension drops the time that was only
   with_server(() => {
     rental = on_the_road()
     starts = each(5h, 6h)
-    bob = book_at(sign_up("bob"), "compact", "north", starts, 9h)
+    bob = book(sign_up("bob"), "north", "north", starts, 9h)
     skip_to(4h)
     scenarios.wait(5s)
     expect rental.show().text_at("expected_at") >= "{at(4h + 30m)}"
     if starts == 5h {
-      expect rental.class_of(bob) == "flagged"
+      expect rental.company.classes([bob]) == "flagged"
       rental.expect_no_room("north", 4h + 10m)
     } else {
       rental.expect_extension("north", 4h + 10m, 4_000)
@@ -193,7 +195,7 @@ test "an extension's quote counts toward the quota, and expires" {
     expect quoted.is_time_near("expires_at", 15m)
     for _ in 1..1_000 { expect rental.quote("north", 30h).status() == 201 }
     expect refusal(rental.quote("north", 30h)) == "409 quota"
-    expect refusal(quote(rental.ann, "van", "north", "north", 10h, 12h)) == "409 quota"
+    expect refusal(quote(rental.ann, "north", "north", 10h, 12h, class: "van")) == "409 quota"
 
     scenarios.move_clock(15m)
     expect rental.accept(quoted).status() == 404
@@ -212,7 +214,7 @@ test "when an extension and a hold want the same vehicle at once, one is refused
   with_server(() => {
     (rental, bob) = (on_the_road(), sign_up("bob"))
     for_ann = rental.quote("north", 40h)
-    for_bob = quote_json(quote(bob, "compact", "north", "north", 30h, 50h))
+    for_bob = quote_json(quote(bob, "north", "north", 30h, 50h))
     statuses = simulate(only: [], () => tasks.map_index(2, i => {
       reply = if i == 0 { rental.accept(for_ann) } else { bob.post("/bookings", for_bob) }
       reply.status()
@@ -226,10 +228,10 @@ test "when an extension and a hold want the same vehicle at once, one is refused
 fn with_trip_in(by: Str) -> (Rental, Text, Text) {
   rental = on_the_road()
   rental.company.add_vehicle("C-2", "compact", "south")
-  bob = book_at(sign_up("bob"), "compact", "north", 30h, 50h)
+  bob = book(sign_up("bob"), "north", "north", 30h, 50h)
   rental.expect_no_room("north", 60h)
   customer = if by == "ann" { copy rental.ann } else { sign_up(by) }
-  (rental, bob, book(customer, "compact", "south", "north", 0h, 10h))
+  (rental, bob, book(customer, "south", "north", 0h, 10h))
 }
 
 test "an extension can't count on a trip that its own customer could cancel" {
@@ -244,14 +246,14 @@ test "an extension can't count on a trip that its own customer could cancel" {
     if is_delayed { expect rental.company.delay(rental.id, 4h).status() == 200 }
 
     expect rental.ann.post("/bookings/{inbound}/cancel", "").status() == 200
-    expect rental.class_of(bob) == "compact"
+    expect rental.company.classes([bob]) == "compact"
   })
 }
 
 test "that trip doesn't stop an extension which is over before anyone needs its vehicle" {
   with_server(() => {
     (rental, _, _) = with_trip_in(by: "ann")
-    if each(false, true) { _ = book_at(sign_up("dee"), "compact", "north", 30h, 50h) }
+    if each(false, true) { _ = book(sign_up("dee"), "north", "north", 30h, 50h) }
     rental.expect_extension("north", 20h, 4_000)
   })
 }

@@ -1,7 +1,8 @@
 // Who gets a vehicle that comes back sooner than expected, as customers see it.
 import server/scenarios { TestClient, wait }
-import ./cases { book, cancel, classes, company_with, delay, pick_up, transfer, two_compacts }
-import ./scenes { Company, elapsed, sign_up, with_server }
+import ./scenes {
+  book, cancel, Company, company_with, elapsed, sign_up, transfer, two_compacts, with_server,
+}
 
 with scenarios
 
@@ -10,7 +11,7 @@ fn two_at_north() -> Company { company_with([("compact", "north"), ("compact", "
 // Books north to north until 4, and picks that plate up.
 fn send_out(company: Company, by: TestClient, plate: Str) -> Text {
   id = book(by, "north", "north", 0h, 4h)
-  pick_up(company, id, plate)
+  expect company.pick_up(id, plate).status() == 200
   id
 }
 
@@ -19,7 +20,7 @@ fn bring_back(company: Company, id: Str) {
   if each(false, true) {
     expect company.take_back(id, "north").status() == 200
   } else {
-    delay(company, id, 4h)
+    expect company.delay(id, 4h).status() == 200
   }
 }
 
@@ -30,12 +31,12 @@ test "when a delay is withdrawn, I get my vehicle back from a latecomer, at the 
     anns = book(ann, "north", "north", 6h, 30h)
     cyds = book(cyd, "north", "north", 10h, 40h)
     expect company.manager.delete("/vehicles/1").status() == 204
-    expect classes(company, [anns, cyds]) == "compact flagged"
-    delay(company, bobs, 6h)
-    expect classes(company, [anns, cyds]) == "flagged compact"
+    expect company.classes([anns, cyds]) == "compact flagged"
+    expect company.delay(bobs, 6h).status() == 200
+    expect company.classes([anns, cyds]) == "flagged compact"
 
     bring_back(company, bobs)
-    expect classes(company, [anns, cyds]) == "compact flagged"
+    expect company.classes([anns, cyds]) == "compact flagged"
     expect ann.get("/bookings/{anns}").int_at("price_cents") == 4_000
     expect cyd.get("/bookings/{cyds}").int_at("price_cents") == 8_000
   })
@@ -55,9 +56,9 @@ test "a later pickup keeps the vehicle if it was promised first, or someone is c
     }
 
     expect company.manager.delete("/vehicles/1").status() == 204
-    delay(company, bobs, 6h)
+    expect company.delay(bobs, 6h).status() == 200
     bring_back(company, bobs)
-    expect classes(company, [anns, cyds]) == "flagged compact"
+    expect company.classes([anns, cyds]) == "flagged compact"
   })
 }
 
@@ -66,7 +67,7 @@ test "a return that's two seconds late ends as one that's a second early does" {
     (company, ann, bob, cyd) = (two_compacts(), sign_up("ann"), sign_up("bob"), sign_up("cyd"))
     due = elapsed() + 4s
     bobs = book(bob, "north", "north", 0h, due)
-    pick_up(company, bobs, "0")
+    expect company.pick_up(bobs, "0").status() == 200
     anns = book(ann, "north", "north", 75m, 30h)
     inbound = book(cyd, "south", "north", 0h, 30m)
     cyds = book(cyd, "north", "north", 2h, 40h)
@@ -74,10 +75,10 @@ test "a return that's two seconds late ends as one that's a second early does" {
 
     is_late = each(false, true)
     wait((if is_late { due + 2s } else { due - 1s }) - elapsed())
-    expect classes(company, [anns, cyds])
+    expect company.classes([anns, cyds])
       == if is_late { "flagged compact" } else { "compact flagged" }
     expect company.take_back(bobs, "north").status() == 200
-    expect classes(company, [anns, cyds]) == "compact flagged"
+    expect company.classes([anns, cyds]) == "compact flagged"
   })
 }
 
@@ -86,20 +87,20 @@ test "a transfer gives up a vehicle that's back in time, unless someone is count
     company = two_at_north()
     out = [("bob", "0"), ("cyd", "1")].map(((name, plate)) => {
       id = book(sign_up(name), "north", "north", 0h, 3h)
-      pick_up(company, id, plate)
+      expect company.pick_up(id, plate).status() == 200
       id
     })
 
     anns = book(sign_up("ann"), "north", "north", 5h, 30h)
-    move = transfer(company, "north", "south", 10h, 20h)
+    move = transfer(company.manager, "north", "south", 10h, 20h).text_at("id")
     is_needed = each(false, true)
     if is_needed { _ = book(sign_up("dee"), "south", "south", 30h, 40h) }
-    delay(company, out[0], 6h)
-    delay(company, out[1], 50h)
-    expect classes(company, [anns, move]) == "flagged compact"
+    expect company.delay(out[0], 6h).status() == 200
+    expect company.delay(out[1], 50h).status() == 200
+    expect company.classes([anns, move]) == "flagged compact"
 
     expect company.take_back(out[0], "north").status() == 200
-    expect classes(company, [anns, move])
+    expect company.classes([anns, move])
       == if is_needed { "flagged compact" } else { "compact flagged" }
   })
 }

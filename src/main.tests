@@ -4,10 +4,9 @@ import server/access_test { Customer }
 import server/request_search
 import server/scenarios { anonymous }
 import server/two_worlds
-import ./rentals { extension_json }
 import ./scenes {
-  at, book, hold, open_company, post_vehicle, put_class, quote, quote_json, sign_in_as, sign_up,
-  transfer, with_server,
+  at, book, extension_json, hold, open_company, post_vehicle, put_class, quote, quote_json,
+  sign_in_as, sign_up, transfer, with_server,
 }
 
 with scenarios
@@ -20,14 +19,14 @@ fn set_up_customer(name: Str) -> Customer {
   _ = put_class(owner, "van", 2, 8_000)
   _ = post_vehicle(owner, "C-{name.upper_ascii()}", "compact", "north")
   _ = owner.get("/stock/north/compact")
-  booking = hold(customer, "compact", "north", "south", 1h, 3h).text_at("id")
+  booking = hold(customer, "north", "south", 1h, 3h).text_at("id")
   _ = customer.post("/bookings/{booking}/confirm", "")
-  longer = quote_json(quote(customer, "compact", "north", "south", 1h, 4h))
+  longer = quote_json(quote(customer, "north", "south", 1h, 4h))
   _ = customer.post("/bookings/{booking}/change", longer)
 
   plate = "V-{name.upper_ascii()}"
   _ = post_vehicle(owner, plate, "van", "north")
-  walk_in = book(customer, "van", "north", "south", 0h, 3h)
+  walk_in = book(customer, "north", "south", 0h, 3h, class: "van")
   _ = owner.post("/trips/{walk_in}/pickup", json.object().put("plate", plate).finish())
   _ = owner.post("/trips/{walk_in}/delay", json.object().put("expected_at", "{at(24h)}").finish())
   _ = owner.post("/trips/{walk_in}/return", `{"branch":"south"}`)
@@ -35,14 +34,14 @@ fn set_up_customer(name: Str) -> Customer {
 
   // This one stays out, so that there's always a trip to extend, delay or return.
   _ = post_vehicle(owner, "{plate}-2", "van", "north")
-  on_the_road = book(customer, "van", "north", "north", 0h, 3h)
+  on_the_road = book(customer, "north", "north", 0h, 3h, class: "van")
   _ = owner.post("/trips/{on_the_road}/pickup", json.object().put("plate", "{plate}-2").finish())
   extension =
     quote_json(customer.post("/bookings/{on_the_road}/quote", extension_json("north", 6h)))
   _ = customer.post("/bookings/{on_the_road}/extend", extension)
 
   _ = post_vehicle(owner, "T-{name.upper_ascii()}", "van", "south")
-  moved = transfer(owner, "van", "south", "north", 21h, 23h).text_at("id")
+  moved = transfer(owner, "south", "north", 21h, 23h, class: "van").text_at("id")
   _ = owner.post("/transfers/{moved}/cancel", "")
   Customer {
     people: [customer],
@@ -87,14 +86,14 @@ test "a customer can't tell what another has booked, at what price, or what beca
       }
     }
 
-    _ = book(bo, "compact", "north", "north", 1h, 3h)
+    _ = book(bo, "north", "north", 1h, 3h)
     outsiders = [bo, anonymous()]
     id = worlds
       .secretly_either(
         owner: ann,
         outsiders,
-        () => hold(ann, "compact", "north", "north", 11h, 13h),
-        () => hold(ann, "van", "north", "north", 21h, 71h),
+        () => hold(ann, "north", "north", 11h, 13h),
+        () => hold(ann, "north", "north", 21h, 71h, class: "van"),
       )
       .text_at("id")
 
@@ -105,7 +104,7 @@ test "a customer can't tell what another has booked, at what price, or what beca
       () => ann.post("/bookings/{id}/cancel", ""),
     )
 
-    own_quote = quote_json(quote(bo, "compact", "north", "north", 1h, 4h))
+    own_quote = quote_json(quote(bo, "north", "north", 1h, 4h))
     expect bo.post("/bookings/{id}/change", own_quote).status() == 404
     expect bo.post("/bookings/{id}/extend", own_quote).status() == 404
     expect bo.post("/bookings/{id}/quote", extension_json("north", 6h)).status() == 404

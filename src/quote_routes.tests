@@ -7,9 +7,9 @@ test "a quote charges for each day that's begun, and a fee for going one way" {
   with_server(() => {
     _ = open_company()
     ann = sign_up("ann")
-    expect quote(ann, "compact", "north", "north", 1h, 25h).int_at("price_cents") == 4_000
-    expect quote(ann, "compact", "north", "north", 1h, 26h).int_at("price_cents") == 8_000
-    expect quote(ann, "van", "north", "south", 1h, 2h).int_at("price_cents") == 10_500
+    expect quote(ann, "north", "north", 1h, 25h).int_at("price_cents") == 4_000
+    expect quote(ann, "north", "north", 1h, 26h).int_at("price_cents") == 8_000
+    expect quote(ann, "north", "south", 1h, 2h, class: "van").int_at("price_cents") == 10_500
   })
 }
 
@@ -17,14 +17,14 @@ test "a quote needs real places and times, though its pickup may be a moment ago
   with_server(() => {
     _ = open_company()
     ann = sign_up("ann")
-    expect quote(ann, "bus", "north", "south", 1h, 3h).text_at("field") == "class"
-    expect quote(ann, "van", "west", "south", 1h, 3h).text_at("field") == "from"
-    expect quote(ann, "van", "north", "west", 1h, 3h).text_at("field") == "to"
+    expect quote(ann, "north", "south", 1h, 3h, class: "bus").text_at("field") == "class"
+    expect quote(ann, "west", "south", 1h, 3h, class: "van").text_at("field") == "from"
+    expect quote(ann, "north", "west", 1h, 3h, class: "van").text_at("field") == "to"
     for (starts, ends) in [(-1h, 3h), (3h, 3h), (3h, 1h), (1h, 24h * 366 * 11)] {
-      expect quote(ann, "van", "north", "south", starts, ends).text_at("error") == "bad_time"
+      expect quote(ann, "north", "south", starts, ends, class: "van").text_at("error") == "bad_time"
     }
 
-    expect quote(ann, "van", "north", "south", 0h, 3h).status() == 201
+    expect quote(ann, "north", "south", 0h, 3h, class: "van").status() == 201
   })
 }
 
@@ -34,13 +34,13 @@ test "a customer has at most 1,000 quotes, and they're deleted as they expire" {
     _ = open_company()
     ann = sign_up("ann")
     for _ in 0..1_000 {
-      expect quote(ann, "van", "north", "south", 1h, 3h).status() == 201
+      expect quote(ann, "north", "south", 1h, 3h, class: "van").status() == 201
     }
 
-    expect quote(ann, "van", "north", "south", 1h, 3h).text_at("error") == "quota"
+    expect quote(ann, "north", "south", 1h, 3h, class: "van").text_at("error") == "quota"
 
     wait(17m)
     expect stored_rows("quotes").is_empty()
-    expect quote(ann, "van", "north", "south", 1h, 3h).status() == 201
+    expect quote(ann, "north", "south", 1h, 3h, class: "van").status() == 201
   })
 }

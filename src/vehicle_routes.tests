@@ -43,9 +43,9 @@ test "retiring a vehicle upgrades its trips out and back together, at their quot
     (company, ann) = (open_company(), sign_up("ann"))
     company.add_vehicle("C-1", "compact", "north")
     company.add_vehicle("V-1", "van", "north")
-    out = book(ann, "compact", "north", "south", 6h, 30h)
-    back = book(ann, "compact", "south", "north", 48h, 72h)
-    last = book(ann, "van", "north", "north", 96h, 120h)
+    out = book(ann, "north", "south", 6h, 30h)
+    back = book(ann, "south", "north", 48h, 72h)
+    last = book(ann, "north", "north", 96h, 120h, class: "van")
     expect company.manager.delete("/vehicles/C-1").status() == 204
     for (id, cents) in [(out, 6_500), (back, 6_500), (last, 8_000)] {
       booking = ann.get("/bookings/{id}")
