@@ -118,3 +118,20 @@ test "transfers that only wait for each other keep no place" {
     expect hold_later(sign_up("ann")) == 201
   })
 }
+
+test "a transfer keeps its place for a booking of its own class, even if it would come too late" {
+  with_server(() => {
+    class = each("compact", "van")
+    company = company_with([("compact", "north"), (class, "south")])
+    bobs = book(sign_up("bob"), "north", "north", 0h, 4h)
+    expect company.pick_up(bobs, "0").status() == 200
+    move = transfer(company.manager, "north", "south", 6h, 20h).text_at("id")
+    cyds = book(sign_up("cyd"), "south", "south", 2h, 5h, class)
+    expect company.manager.delete("/vehicles/1").status() == 204
+    expect company.delay(bobs, 10h).status() == 200
+    expect company.classes([cyds, move]) == "flagged flagged"
+
+    held = hold(sign_up("ann"), "north", "north", 50h, 60h)
+    expect if class == "van" { held.status() == 201 } else { refusal(held) == "409 no_vehicle" }
+  })
+}

@@ -3,8 +3,8 @@ import tasks
 import server/scenarios { kill, start }
 import ./rentals { booked, lines, Rental }
 import ./scenes {
-  at, book, change, hold, open_company, put_class, quote, quote_json, refusal, sign_up, skip_to,
-  transfer, with_server,
+  at, book, change, company_with, elapsed, hold, open_company, put_class, quote, quote_json,
+  refusal, sign_up, skip_to, transfer, with_server,
 }
 
 with scenarios
@@ -279,5 +279,20 @@ test "when a pickup and a hold want the van at once, one is refused" {
     }))
 
     expect statuses == [200, 409] or statuses == [409, 201]
+  })
+}
+
+test "an early pickup with no room is told so, unless the plate is of another class" {
+  with_server(() => {
+    company = company_with([("compact", "north"), ("compact", "south"), ("van", "south")])
+    ann = sign_up("ann")
+    bobs = book(sign_up("bob"), "north", "north", 0h, 4h)
+    expect company.pick_up(bobs, "0").status() == 200
+    expect company.take_back(bobs, "north").status() == 200
+    rental = Rental { company, ann, id: book(ann, "north", "north", elapsed() + 1h + 2s, 5h) }
+
+    skip_to(elapsed() + 4s)
+    for plate in ["0", "1", "X-1"] { rental.expect_refused(rental.id, plate, "no_vehicle") }
+    rental.expect_refused(rental.id, "2", "wrong_vehicle")
   })
 }

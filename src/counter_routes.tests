@@ -1,7 +1,8 @@
 import tasks
-import server/scenarios { move_clock, wait }
+import server/scenarios { move_clock, Reply, wait }
 import ./scenes {
-  book, hold, member_id, open_company, quote, quote_json, restart, sign_up, transfer, with_server,
+  book, company_with, hold, member_id, open_company, quote, quote_json, restart, sign_up, transfer,
+  with_server,
 }
 
 with scenarios
@@ -239,4 +240,31 @@ test "a customer's name is shown as they wrote it when they joined" {
     anns = book(ann, "north", "north", 5h, 9h)
     expect company.agent.get("/trips/{anns}").text_at("customer_name") == "Ann-Marie"
   })
+}
+
+test "both lists of trips come in pages, from the earliest pickup, with each customer's name" {
+  with_server(() => {
+    company = company_with([("compact", "north")])
+    for (name, starts) in [("cyd", 30h), ("ann", 10h), ("bob", 20h)] {
+      _ = book(sign_up(name), "north", "north", starts, starts + 2h)
+    }
+
+    expect company.manager.delete("/vehicles/0").status() == 204
+    for path in ["/flagged", "/branches/north/trips"] {
+      first = company.agent.get("{path}?limit=2")
+      expect customer_names(first) == "ann bob"
+      second = company.agent.get("{path}?limit=2&cursor={first.text_at("next")}")
+      expect customer_names(second) == "cyd" and not second.contains(`"next"`)
+      for (limit, status) in [(200, 200), (0, 400), (201, 400)] {
+        expect company.agent.get("{path}?limit={limit}").status() == status
+      }
+    }
+
+    expect company.agent.get("/branches/south/trips").json_at("trips") == "[]"
+    expect company.agent.get("/branches/east/trips").status() == 404
+  })
+}
+
+fn customer_names(page: Reply) -> Text {
+  List.filled_by(page.int_at("trips.size"), n => page.text_at("trips.{n}.customer_name")).join(" ")
 }

@@ -1,5 +1,5 @@
 import tasks
-import server/scenarios
+import server/scenarios { Reply, TestClient }
 import ./rentals { booked, lines, on_the_road, Rental }
 import ./scenes {
   at, book, extension_json, put_class, quote, quote_json, refusal, sign_up, skip_to, with_server,
@@ -267,5 +267,27 @@ test "an extension can count on a trip that's been picked up, or that's someone 
     }
 
     rental.expect_extension("north", 60h, 12_000)
+  })
+}
+
+// Posts this twice with one key, and returns the reply, which has to be the same both times.
+fn post_twice(by: TestClient, path: Str, body: Str) -> Reply {
+  with_key = by.with_header("idempotency-key", "one key")
+  (first, again) = (with_key.post(path, body), with_key.post(path, body))
+  expect first.status() == 200 and again.status() == 200 and again.body == first.body
+  again
+}
+
+test "an extension or a return can be sent again, but only with its key" {
+  with_server(() => {
+    rental = on_the_road()
+    (id, quoted) = (rental.id, rental.quote("north", 30h))
+    extended = post_twice(rental.ann, "/bookings/{id}/extend", quote_json(quoted))
+    expect extended.int_at("price_cents") == 8_000
+    expect rental.accept(quoted).status() == 404
+
+    returned = post_twice(rental.company.agent, "/trips/{id}/return", `{"branch":"north"}`)
+    expect returned.int_at("bill.total_cents") == 8_000
+    expect refusal(rental.company.take_back(id, "north")) == "409 wrong_status"
   })
 }

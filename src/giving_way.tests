@@ -1,7 +1,8 @@
 // Who gets a vehicle that comes back sooner than expected, as customers see it.
 import server/scenarios { TestClient, wait }
 import ./scenes {
-  book, cancel, Company, company_with, elapsed, sign_up, transfer, two_compacts, with_server,
+  book, cancel, Company, company_with, elapsed, hold, refusal, sign_up, transfer, two_compacts,
+  with_server,
 }
 
 with scenarios
@@ -102,5 +103,49 @@ test "a transfer gives up a vehicle that's back in time, unless someone is count
     expect company.take_back(out[0], "north").status() == 200
     expect company.classes([anns, move])
       == if is_needed { "flagged compact" } else { "compact flagged" }
+  })
+}
+
+test "a transfer gives way first, then the latest pickup, and then the latest promise" {
+  (is_transfer, starts, expected) = each(
+    (false, 10h, "compact flagged compact"),
+    (false, 12h, "compact compact flagged"),
+    (true, 10h, "compact compact flagged"),
+  )
+
+  with_server(() => {
+    company = company_with([("compact", "north"), ("compact", "north"), ("compact", "north")])
+    bob = sign_up("bob")
+    bobs = List.filled_by(3, _ => book(bob, "north", "north", 0h, 3h))
+    for plate, id in bobs { expect company.pick_up(id, "{plate}").status() == 200 }
+    anns = book(sign_up("ann"), "north", "north", 5h, 30h)
+    dees = book(sign_up("dee"), "north", "north", 12h, 40h)
+    last = if is_transfer {
+      transfer(company.manager, "north", "south", starts, 40h).text_at("id")
+    } else {
+      book(sign_up("cyd"), "north", "north", starts, 40h)
+    }
+
+    for n, until in [6h, 6h, 50h] { expect company.delay(bobs[n], until).status() == 200 }
+    expect company.classes([anns, dees, last]) == "flagged compact compact"
+    expect company.delay(bobs[0], 3h).status() == 200
+    expect company.classes([anns, dees, last]) == expected
+  })
+}
+
+test "a hold that gives way is still held, but can't be confirmed" {
+  with_server(() => {
+    (company, cyd) = (two_at_north(), sign_up("cyd"))
+    bobs = send_out(company, sign_up("bob"), "0")
+    anns = book(sign_up("ann"), "north", "north", 6h, 30h)
+    cyds = hold(cyd, "north", "north", 10h, 40h).text_at("id")
+    expect company.manager.delete("/vehicles/1").status() == 204
+    expect company.delay(bobs, 6h).status() == 200
+    expect company.classes([anns, cyds]) == "flagged compact"
+
+    expect company.delay(bobs, 4h).status() == 200
+    expect company.classes([anns, cyds]) == "compact flagged"
+    expect refusal(cyd.post("/bookings/{cyds}/confirm", "")) == "409 no_vehicle"
+    expect cyd.get("/bookings/{cyds}").text_at("status") == "held"
   })
 }
