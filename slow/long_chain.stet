@@ -1,13 +1,12 @@
 // West's only compact is to go north, and 11,000 bookings then take it south and back. The built
 // server has to save each setback that flags them all. Booking them takes minutes, so the gate
 // doesn't run this. README.md says how to.
-import exec
 import io
 import json { Json }
 import tasks
 import web
 import /test/served {
-  add_class, add_vehicle, book, client, Login, open_company, owner, record, start,
+  add_class, add_vehicle, book, book_many, client, open_company, owner, record, start, stop,
 }
 
 const chain = 11_000
@@ -52,15 +51,10 @@ fn book_chain(now: Moment) -> Text {
   add_vehicle(staff, "C-1", "compact", "west")
   first = book(staff, now + 50m, "compact", "west", "north", 4h)
 
-  var customer = copy staff
-  for n in 0..chain {
-    if n % 100 == 0 {
-      customer = client(Login { ..owner, name: "rider{n}" }, is_new: true)
-    }
-
+  _ = book_many("rider", chain, (customer, n) => {
     (from, to) = if n % 2 == 0 { ("north", "south") } else { ("south", "north") }
-    _ = book(customer, now + 8h + 7h * n, "compact", from, to, 6h)
-  }
+    book(customer, now + 8h + 7h * n, "compact", from, to, 6h)
+  })
 
   first
 }
@@ -91,10 +85,6 @@ fn upset(staff: web.Client, first: Str, setback: Setback, now: Moment) {
       and staff.get_json<Billed>("/bookings/{first}").bill.total_cents != 9_000 {
     panic("the bill is wrong")
   }
-}
-
-fn stop(take server: exec.Child) {
-  if exec.stop(server, :term, 10s) is not :exited(0) { panic("the server didn't stop cleanly") }
 }
 
 fn main() {

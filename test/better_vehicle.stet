@@ -1,8 +1,7 @@
 // North's last compact is to go south, so a thousand later bookings are upgraded to the sedan. They
 // all get it back when its driver is handed a van, within the store's limit on a change.
-import exec
 import web
-import ./served { add_class, book, Booking, client, Login, open_company, owner, record, start }
+import ./served { add_class, book, book_many, Booking, open_company, record, start, stop }
 
 const days = 1_000
 
@@ -23,14 +22,7 @@ fn main() {
 
   now = Clock.now()
   first = book(staff, now, "compact", "north", "south")
-  var ids = List<Text>(), customer = copy staff
-  for day in 0..days {
-    if day % 100 == 0 {
-      customer = client(Login { ..owner, name: "rider{day}" }, is_new: true)
-    }
-
-    ids.push(book(customer, now + 24h * (1 + day)))
-  }
+  ids = book_many("rider", days, (customer, day) => book(customer, now + 24h * (1 + day)))
 
   _ = staff.request("/vehicles/1-1", web.Request { method: "DELETE" })
   check_class(staff, ids, "sedan")
@@ -38,5 +30,5 @@ fn main() {
   check_class(staff, [first], "van")
   check_class(staff, ids, "compact")
 
-  if exec.stop(server, :term, 10s) is not :exited(0) { panic("the server didn't stop cleanly") }
+  stop(server)
 }

@@ -1,10 +1,9 @@
 // Three vehicles are booked back and forth for years, so one delay or return changes a thousand
 // bookings. The built server has to record each of them within the store's limit on a change.
-import exec
 import tasks
 import web
 import ./served {
-  add_class, add_vehicle, book, Booking, client, extend, Login, open_company, owner, record, start,
+  add_class, add_vehicle, book, book_many, Booking, extend, open_company, record, start, stop,
 }
 
 const days = 1_000
@@ -33,16 +32,11 @@ fn main() {
   out = vehicles.map(((_, class)) => book(staff, now, class))
   for n, (plate, _) in vehicles { record(staff, out[n], "pickup", "plate", plate) }
 
-  var ids = List<Text>(), customer = copy staff
-  for n in 0..days * vehicles.size {
-    if n % 100 == 0 {
-      customer = client(Login { ..owner, name: "rider{n}" }, is_new: true)
-    }
-
+  ids = book_many("rider", days * vehicles.size, (customer, n) => {
     day = n / vehicles.size
     (from, to) = if day % 2 == 0 { ("north", "south") } else { ("south", "north") }
-    ids.push(book(customer, now + 24h * (1 + day), vehicles[n % vehicles.size].1, from, to))
-  }
+    book(customer, now + 24h * (1 + day), vehicles[n % vehicles.size].1, from, to)
+  })
 
   // The van comes back to its own bookings, and each compact's booking in between asks for it too.
   (late, on_time) = ("{now + 24h * (days + 5)}", "{now + 20h}")
@@ -77,5 +71,5 @@ fn main() {
 
   check_tally(staff, ids, [0, 2 * days, 0, days])
 
-  if exec.stop(server, :term, 10s) is not :exited(0) { panic("the server didn't stop cleanly") }
+  stop(server)
 }

@@ -4,9 +4,7 @@
 // trips, which can only be cleared together.
 import exec
 import web
-import ./served {
-  add_class, book, check_outcome, client, Login, open_company, owner, record, start,
-}
+import ./served { add_class, book, book_many, check_outcome, open_company, record, start, stop }
 
 const compacts = 150
 const vans = 10
@@ -20,15 +18,10 @@ fn delay_the_shuttle(staff: web.Client) {
   first = book(staff, now, "shuttle")
   record(staff, first, "pickup", "plate", "3-0")
 
-  var ids = List<Text>(), customer = copy staff
-  for n in 0..shuttle_trips {
-    if n % 100 == 0 {
-      customer = client(Login { ..owner, name: "rider{n}" }, is_new: true)
-    }
-
+  var ids = book_many("rider", shuttle_trips, (customer, n) => {
     (from, to) = if n % 2 == 0 { ("north", "south") } else { ("south", "north") }
-    ids.push(book(customer, now + 24h * (1 + n), "shuttle", from, to))
-  }
+    book(customer, now + 24h * (1 + n), "shuttle", from, to)
+  })
 
   ids.push(book(staff, now + 24h * (1 + shuttle_trips), "shuttle"))
   record(staff, first, "delay", "expected_at", "{now + 24h * shuttle_trips}")
@@ -47,15 +40,9 @@ fn main() {
   on_the_road = List.filled_by(late, _ => book(staff, now))
   for n, id in on_the_road { record(staff, id, "pickup", "plate", "1-{n}") }
 
-  // Each customer books up to their quota.
-  var ids = List<Text>(), customer = copy staff
-  for n in 0..compacts * rounds {
-    if n % 100 == 0 {
-      customer = client(Login { ..owner, name: "customer{n}" }, is_new: true)
-    }
-
-    ids.push(book(customer, now + 24h * (1 + n / compacts)))
-  }
+  ids = book_many("customer", compacts * rounds, (customer, n) => {
+    book(customer, now + 24h * (1 + n / compacts))
+  })
 
   for id in on_the_road {
     record(staff, id, "delay", "expected_at", "{now + 24h * 100}")
@@ -69,5 +56,5 @@ fn main() {
   check_outcome(staff, ids, upgraded: 0, flagged: 0)
 
   delay_the_shuttle(staff)
-  if exec.stop(server, :term, 10s) is not :exited(0) { panic("the server didn't stop cleanly") }
+  stop(server)
 }

@@ -12,6 +12,8 @@ pub data Booking is Json { flagged: Bool, assigned_class: Text?, price_cents: In
 
 pub const owner = Login { name: "owner", password: "a long password" }
 
+const bookings_per_customer = 100  // The server allows no more that are upcoming.
+
 // Starts the server, and waits until it says that it's ready.
 pub fn start() -> exec.Child {
   program = settings.program("PROGRAM") else panic("PROGRAM isn't set")
@@ -27,6 +29,10 @@ pub fn start() -> exec.Child {
   :started(server) = exec.start(program, options) else panic("the server didn't start")
   if Exec.stream(server, :output)?.next() is none { panic("the server didn't start") }
   server
+}
+
+pub fn stop(take server: exec.Child) {
+  if exec.stop(server, :term, 10s) is not :exited(0) { panic("the server didn't stop cleanly") }
 }
 
 pub fn client(login: Login, is_new: Bool) -> web.Client {
@@ -73,6 +79,22 @@ pub fn book(
   quote = customer.post_json<Row>("/quotes", wanted).id
   id = customer.post_json<Row>("/bookings", json.object().put("quote", quote).finish()).id
   customer.post_json<Row>("/bookings/{id}/confirm", json.object().finish()).id
+}
+
+// Makes this many bookings, and returns their ids. A new customer joins whenever the last has used
+// up their quota, and `name` is how their names begin.
+pub fn book_many<E>(
+  name: Str,
+  count: Int,
+  book_nth: fn(web.Client, Int) -> Text fails E,
+) -> List<Text> {
+  var ids = List<Text>()
+  for first in 0..count by bookings_per_customer {
+    customer = client(Login { ..owner, name: "{name}{first}" }, is_new: true)
+    for n in first..min(first + bookings_per_customer, count) { ids.push(book_nth(customer, n)) }
+  }
+
+  ids
 }
 
 // Returns whether there was room.
