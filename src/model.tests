@@ -16,14 +16,17 @@ const classes: List<Text> = ["compact", "sedan", "van"]
 const tick = 15m
 const ticks_ahead = 64  // Nothing is planned further off than this, but an overdue return may be.
 
+type Customer = ann | bob
+
 type World {
   fleet: Fleet,
   now: Moment,
   rng: random.Rng,
   branches: List<Text> = ["a", "b", "c"],
   made: Int = 0,
-  promises: List<Text> = [],          // the trip of each request that `ask` had accepted, in order
+  promises: List<Text> = [],  // the trip of each request that `ask` had accepted, in order
   delays: Map<Text, Moment> = Map(),  // the last time that an agent recorded for each trip
+  customers: Map<Text, Customer> = Map(),  // whose each booking is
 }
 
 // ---- The model
@@ -48,15 +51,17 @@ fn effect(trip: Trip, branch: Str, class: Str, time: Moment, queued: Bool) -> In
   (if is_back { 1 } else { 0 }) - (if has_left { 1 } else { 0 })
 }
 
-// Every stock at every tick from now, in a fixed order.
-fn World.stocks(self, trips: Map<Text, Trip>, queued: Bool) -> List<Int> {
+// Each stock, at each tick from now.
+type Stocks { by_pool: Map<Pool, List<Int>> }
+
+fn World.stocks(self, trips: Map<Text, Trip>, queued: Bool) -> Stocks {
   vehicles = @fleet.vehicles.all().values()
   live = trips.values().filter(trip => is_to_come(trip) or trip.stage is :picked_up(_))
-  times = List.filled_by(ticks_ahead, i => @now + tick * i)
-  var stocks = List<Int>()
+  times = @times()
+  var by_pool = Map<Pool, List<Int>>()
   for branch in @branches {
     for class in classes {
-      for time in times {
+      by_pool[Pool { branch, class }] = times.map(time => {
         on_the_lot = vehicles.count(
           vehicle => vehicle.class == class and match vehicle.place {
             :parked(at) => at == branch
@@ -65,12 +70,24 @@ fn World.stocks(self, trips: Map<Text, Trip>, queued: Bool) -> List<Int> {
           }
         )
 
-        stocks.push(on_the_lot + live.sum(trip => effect(trip, branch, class, time, queued)))
-      }
+        on_the_lot + live.sum(trip => effect(trip, branch, class, time, queued))
+      })
     }
   }
 
-  stocks
+  Stocks { by_pool }
+}
+
+fn World.times(self) -> List<Moment> { List.filled_by(ticks_ahead, i => @now + tick * i) }
+
+fn Stocks.has_shortage(self) -> Bool { @by_pool.any((_, stock) => stock.any(count => count < 0)) }
+
+// Those that are short at some tick where they weren't before, or are shorter than they were.
+fn Stocks.worse_than(self, before: Stocks) -> List<Pool> {
+  @by_pool.keys().filter(pool => {
+    (had, has) = (before.by_pool[pool], @by_pool[pool])
+    any i in 0..ticks_ahead { has[i] < min(0, had[i]) }
+  })
 }
 
 // Whether saving this trip leaves every stock at zero or more, and gets ahead of no flagged
@@ -79,9 +96,8 @@ fn World.has_room(self, id: Str, trip: Trip) -> Bool {
   before = @trips()
   var after = copy before
   after[id] = trip
-  if @stocks(after, false).any(stock => stock < 0) { return false }
-  (queue_before, queue_after) = (@stocks(before, true), @stocks(after, true))
-  every i in 0..queue_after.size { queue_after[i] >= min(0, queue_before[i]) }
+  if @stocks(after, false).has_shortage() { return false }
+  @stocks(after, true).worse_than(@stocks(before, true)) == []
 }
 
 // The world as a customer finds it, where each flagged transfer that keeps its place waits just as
@@ -125,16 +141,15 @@ fn World.best_group(self, ids: [Text], class: Str, is_strict: Bool = false) -> L
   var limits = Set<(Int, List<Int>)>()
   for queued in [false, true] {
     stocks = @stocks(trips, queued)
-    c = classes.find(class) else panic("no class")
-    for b, branch in @branches {
-      for i in 0..ticks_ahead {
-        time = @now + tick * i
+    for branch in @branches {
+      stock = stocks.by_pool[Pool { branch, class }]
+      for i, time in @times() {
         adds = ids.map(id => {
           effect(Trip { ..trips[id], assigned: class }, branch, class, time, queued)
             - effect(trips[id], branch, class, time, queued)
         })
 
-        limits.add((stocks[(b * classes.size + c) * ticks_ahead + i], adds))
+        limits.add((stock[i], adds))
       }
     }
   }
@@ -173,14 +188,11 @@ fn World.rank(self, class: Str) -> Int { (@fleet.classes.get(class) else panic("
 fn World.check(self) {
   trips = @trips()
   stocks = @stocks(trips, false)
-  expect stocks.all(stock => stock >= 0)
-  for b, branch in @branches {
-    for c, class in classes {
-      levels = @fleet.timeline(Pool { branch, class }, :promised, @now).levels()
-      for i in 0..ticks_ahead {
-        expect levels.last_where(level => level.from <= @now + tick * i)?.stock
-          == stocks[(b * classes.size + c) * ticks_ahead + i]
-      }
+  expect not stocks.has_shortage()
+  for pool, stock in stocks.by_pool {
+    levels = @fleet.timeline(pool, :promised, @now).levels()
+    for i, time in @times() {
+      expect levels.last_where(level => level.from <= time)?.stock == stock[i]
     }
   }
 
@@ -221,16 +233,14 @@ fn World.check_nobody_lost(self, before: Map<Text, Trip>) {
 fn World.has_room_without(self, id: Str, class: Str, others: [Trip]) -> Bool {
   trips = @trips()
   (stocks, served) = (@stocks(trips, false), Trip { ..trips[id], assigned: class })
-  c = classes.find(class) else panic("no class")
 
   // For each stock and tick, what it would have, and what each of the others adds to that.
   var limits = Set<(Int, List<Int>)>()
-  for b, branch in @branches {
-    for i in 0..ticks_ahead {
-      time = @now + tick * i
-      stock = stocks[(b * classes.size + c) * ticks_ahead + i]
+  for branch in @branches {
+    stock = stocks.by_pool[Pool { branch, class }]
+    for i, time in @times() {
       adds = others.map(other => effect(other, branch, class, time, false))
-      limits.add((stock + effect(served, branch, class, time, false), adds))
+      limits.add((stock[i] + effect(served, branch, class, time, false), adds))
     }
   }
 
@@ -269,12 +279,9 @@ fn World.is_counted_on(self, id: Str) -> Bool {
   before = @trips()
   var after = copy before
   after[id] = Trip { ..before[id], assigned: none }
-  (had, has) = (@stocks(before, true), @stocks(after, true))
   Itinerary { from, to, .. } = before[id].itinerary
-  b = @branches.find(to) else panic("no branch")
-  from != to and any i in b * classes.size * ticks_ahead..(b + 1) * classes.size * ticks_ahead {
-    has[i] < min(0, had[i])
-  }
+  from != to
+    and @stocks(after, true).worse_than(@stocks(before, true)).any(pool => pool.branch == to)
 }
 
 // Whether a trip is of a kind that may have to give way to this confirmed booking.
@@ -299,7 +306,7 @@ fn World.could_give_way(self, id: Str) -> List<Text> {
     var after = copy trips
     after[id].assigned = class
     after[other].assigned = none
-    @stocks(after, false).all(stock => stock >= 0) and not @is_counted_on(other)
+    not @stocks(after, false).has_shortage() and not @is_counted_on(other)
   })
 
   others.sorted_by(other => {
@@ -351,9 +358,12 @@ fn World.any_trip(edit self, is_wanted: fn(Trip) -> Bool) -> (Text, Trip)? {
   copy @rng.choice(trips)
 }
 
+// If it becomes a booking's, it's Ann's and Bob's by turns.
 fn World.new_id(edit self) -> Text {
   @made += 1
-  @made.zero_pad(4)
+  id = @made.zero_pad(4)
+  @customers[id] = if @made % 2 == 0 { :ann } else { :bob }
+  id
 }
 
 fn worked(action: fn() fails error.Error) -> Bool {
@@ -399,8 +409,7 @@ fn World.try_pickup(edit self, id: Str, plates: [Text]) -> Bool {
     stage = Stage.picked_up(Outing { plate, due, expected: due })
     expect after[id] == Trip { ..before[id], stage, assigned: vehicles[plate].class }
     @check_nobody_lost(before.filter((other, _) => other != id))
-    queue_after = @stocks(after, true)
-    expect every i in 0..queue_after.size { queue_after[i] >= min(0, queue_before[i]) }
+    expect @stocks(after, true).worse_than(queue_before) == []
     return true
   }
 
@@ -498,10 +507,10 @@ fn expected_at(trip: Trip, time: Moment) -> Trip {
   Trip { ..trip, stage: :picked_up(Outing { ..outing, due: time, expected: time }) }
 }
 
-// There are two customers, whose bookings alternate.
+// All the bookings of this one's customer.
 fn World.same_customers(self, id: Str) -> List<Text> {
   trips = @trips().filter((other, trip) => {
-    trip.kind is :booking and other[other.size - 1] % 2 == id[id.size - 1] % 2
+    trip.kind is :booking and @customers[other] == @customers[id]
   })
 
   trips.keys()
@@ -519,8 +528,7 @@ fn World.counts_on_own_trip(self, id: Str, trip: Trip) -> Bool {
 
   var after = copy before
   after[id] = trip
-  (had, has) = (@stocks(before, true), @stocks(after, true))
-  any i in 0..has.size { has[i] < min(0, had[i]) }
+  @stocks(after, true).worse_than(@stocks(before, true)) != []
 }
 
 // The harm: whichever booking its customer cancels next, no stock is short for the extension's
@@ -532,8 +540,7 @@ fn World.check_canceling_gains_nothing(self, id: Str, extended: Trip) {
     before[own].stage = :canceled
     var after = copy before
     after[id] = extended
-    (had, has) = (@stocks(before, false), @stocks(after, false))
-    expect every i in 0..has.size { has[i] >= min(0, had[i]) }
+    expect @stocks(after, false).worse_than(@stocks(before, false)) == []
   }
 }
 
@@ -573,8 +580,7 @@ fn World.ask_to_extend(edit self, id: Str) -> Answer {
   after = @trips()
   expect if answer is :accepted { after[id] == wanted } else { after == before }
   @check_nobody_lost(before)
-  (queue_before, queue_after) = (@stocks(before, true), @stocks(after, true))
-  expect every i in 0..queue_after.size { queue_after[i] >= min(0, queue_before[i]) }
+  expect @stocks(after, true).worse_than(@stocks(before, true)) == []
   answer
 }
 
@@ -818,6 +824,7 @@ test "in a full schedule, no extension counts on a trip that its customer could 
   for seed in 0..100 {
     fleet = fleet_of([("compact", "a"), ("compact", "b"), ("compact", "b")])
     var world = World { fleet, now: hour(0), rng: random.new(seed), branches: ["a", "b"] }
+    world.customers["out"] = :ann
     book(edit world.fleet, "out", plan("compact", "a", "a", 0, 1))
     counter.pick_up(edit world.fleet, "out", "0", hour(0))
     for n in 0..2 { world.ask(plan("compact", "b", "a", n, n + 1)) }
