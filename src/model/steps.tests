@@ -1,22 +1,16 @@
-// Runs random days at a small company, and checks each step against a slow model. The model reads
-// the stored rows, but counts vehicles its own way: a quarter of an hour at a time, with no index.
+// Takes random steps with the real code, and checks each one against the model.
 import error
 import random
-import ./counter
-import ./dispatch
-import ./extension
-import ./fleet { Fleet, Vehicle }
-import ./itinerary { Itinerary }
-import ./planner
-import ./small_fleet { book, fleet_of, hour, plan, ranked }
-import ./stock { Pool }
-import ./trip { Kind, Outing, Stage, Trip }
-
-const classes: List<Text> = ["compact", "sedan", "van"]
-const tick = 15m
-const ticks_ahead = 64  // Nothing is planned further off than this, but an overdue return may be.
-
-type Customer = ann | bob
+import /src/counter
+import /src/dispatch
+import /src/extension
+import /src/fleet { Fleet }
+import /src/itinerary { Itinerary }
+import /src/planner
+import /src/small_fleet { book, fleet_of, hour, plan, ranked }
+import /src/stock { Pool }
+import /src/trip { Kind, Outing, Stage, Trip }
+import ./model { Answer, classes, expected_at, History, is_to_come, Model, sooner_at, tick }
 
 type World {
   fleet: Fleet,
@@ -24,319 +18,35 @@ type World {
   rng: random.Rng,
   branches: List<Text> = ["a", "b", "c"],
   made: Int = 0,
-  promises: List<Text> = [],  // the trip of each request that `ask` had accepted, in order
-  delays: Map<Text, Moment> = Map(),  // the last time that an agent recorded for each trip
-  customers: Map<Text, Customer> = Map(),  // whose each booking is
+  history: History = History {},
 }
-
-// ---- The model
 
 fn World.trips(self) -> Map<Text, Trip> { @fleet.trips.all().to_map() }
 
-fn is_to_come(trip: Trip) -> Bool { trip.stage is :held(_) | :confirmed }
-
-// What a trip adds to a stock at a time. With `queued`, a flagged booking takes its own class.
-fn effect(trip: Trip, branch: Str, class: Str, time: Moment, queued: Bool) -> Int {
-  plan = trip.itinerary
-  is_queued = queued and trip.assigned is none and trip.kind is :booking and plan.class == class
-  if trip.assigned != class and not is_queued { return 0 }
-  if trip.stage is :picked_up(outing) {
-    return if plan.to == branch and time >= outing.expected + 1h { 1 } else { 0 }
-  }
-
-  if not is_to_come(trip) { return 0 }
-  is_relied_on = plan.from == plan.to or (trip.stage is :confirmed and not is_queued)
-  has_left = plan.from == branch and time >= plan.starts
-  is_back = plan.to == branch and time >= plan.ends + 1h and is_relied_on
-  (if is_back { 1 } else { 0 }) - (if has_left { 1 } else { 0 })
-}
-
-// Each stock, at each tick from now.
-type Stocks { by_pool: Map<Pool, List<Int>> }
-
-fn World.stocks(self, trips: Map<Text, Trip>, queued: Bool) -> Stocks {
-  vehicles = @fleet.vehicles.all().values()
-  live = trips.values().filter(trip => is_to_come(trip) or trip.stage is :picked_up(_))
-  times = @times()
-  var by_pool = Map<Pool, List<Int>>()
-  for branch in @branches {
-    for class in classes {
-      by_pool[Pool { branch, class }] = times.map(time => {
-        on_the_lot = vehicles.count(
-          vehicle => vehicle.class == class and match vehicle.place {
-            :parked(at) => at == branch
-            :cleaning(at, until) => at == branch and until <= time
-            :out(_) => false
-          }
-        )
-
-        on_the_lot + live.sum(trip => effect(trip, branch, class, time, queued))
-      })
-    }
-  }
-
-  Stocks { by_pool }
-}
-
-fn World.times(self) -> List<Moment> { List.filled_by(ticks_ahead, i => @now + tick * i) }
-
-fn Stocks.has_shortage(self) -> Bool { @by_pool.any((_, stock) => stock.any(count => count < 0)) }
-
-// Those that are short at some tick where they weren't before, or are shorter than they were.
-fn Stocks.worse_than(self, before: Stocks) -> List<Pool> {
-  @by_pool.keys().filter(pool => {
-    (had, has) = (before.by_pool[pool], @by_pool[pool])
-    any i in 0..ticks_ahead { has[i] < min(0, had[i]) }
-  })
-}
-
-// Whether saving this trip leaves every stock at zero or more, and gets ahead of no flagged
-// booking.
-fn World.has_room(self, id: Str, trip: Trip) -> Bool {
-  before = @trips()
-  var after = copy before
-  after[id] = trip
-  if @stocks(after, false).has_shortage() { return false }
-  @stocks(after, true).worse_than(@stocks(before, true)) == []
-}
-
-// The world as a customer finds it, where each flagged transfer that keeps its place waits just as
-// a booking does. That's so if a flagged booking of its class leaves from its destination, or
-// another such transfer does.
-fn World.as_customers_find_it(self) -> World {
-  var world = copy self
-  loop {
-    waiting = world.trips().filter((_, trip) => is_to_come(trip) and trip.assigned is none)
-    id = waiting.keys().first_where(id => {
-      plan = waiting[id].itinerary
-      waiting[id].kind is :transfer and waiting.any((_, next) => {
-        next.kind is :booking
-          and next.itinerary.from == plan.to
-          and next.itinerary.class == plan.class
-      })
-    }) else return world
-
-    world.fleet.trips.put(id, Trip { ..waiting[id], kind: :booking })
+fn World.model(self) -> Model {
+  Model {
+    trips: @trips(),
+    vehicles: @fleet.vehicles.all().to_map(),
+    ranks: Map.of(@fleet.classes.all().to_list(), ((code, class)) => (copy code, class.rank)),
+    branches: @branches,
+    now: @now,
+    history: @history,
   }
 }
 
-// Whether there would be room for this as a new trip, if the queue ended just ahead of this one.
-fn World.has_room_in_turn(self, id: Str, trip: Trip) -> Bool {
-  queue = @flagged(_ => true)
-  place = queue.find(id) else return true
-  var ahead = copy self
-  for each in queue[place..] { ahead.fleet.trips.remove(each) }
-  ahead.has_room(id, trip)
-}
-
-// Tries every set of these flagged trips, and returns one that has room in the class together, in
-// the sense of `has_room`. It has the first trip if any such set does, then the second, and so on.
-// With `is_strict`, no transfer in it takes a vehicle that a flagged booking is waiting for, even
-// one that the set itself brings.
-fn World.best_group(self, ids: [Text], class: Str, is_strict: Bool = false) -> List<Text> {
-  if ids.is_empty() { return [] }
-
-  // For each stock and tick, what it has, and what each trip would add to it.
-  trips = @trips()
-  var limits = Set<(Int, List<Int>)>()
-  for queued in [false, true] {
-    stocks = @stocks(trips, queued)
-    for branch in @branches {
-      stock = stocks.by_pool[Pool { branch, class }]
-      for i, time in @times() {
-        adds = ids.map(id => {
-          effect(Trip { ..trips[id], assigned: class }, branch, class, time, queued)
-            - effect(trips[id], branch, class, time, queued)
-        })
-
-        limits.add((stock[i], adds))
-      }
-    }
-  }
-
-  places = List.filled_by(ids.size, i => i)
-  is_transfer = ids.map(id => trips[id].kind is :transfer)
-  for set in reverse 0..(1 << ids.size) {
-    members = places.filter(i => (set >> (ids.size - 1 - i)) % 2 == 1)
-    has_room = limits.all(((stock, adds)) => {
-      left = stock + members.sum(i => adds[i])
-      left >= 0
-        or (left >= stock and not (is_strict and members.any(i => is_transfer[i] and adds[i] < 0)))
-    })
-
-    if has_room { return members.map(i => copy ids[i]) }
-  }
-
-  panic("there's always room for nobody")
-}
-
-// In the order that they wait in.
-fn World.flagged(self, is_wanted: fn(Trip) -> Bool) -> List<Text> {
-  trips =
-    @trips().filter((_, trip) => is_to_come(trip) and trip.assigned is none and is_wanted(trip))
-  trips.keys().sorted_by(id => {
-    (trips[id].kind is :transfer, trips[id].stage is :held(_), trips[id].itinerary.starts)
-  })
-}
-
-fn World.is_upgrade(self, trip: Trip, class: Str) -> Bool {
-  trip.kind is :booking and @rank(class) > @rank(trip.itinerary.class)
-}
-
-fn World.rank(self, class: Str) -> Int { (@fleet.classes.get(class) else panic("no class")).rank }
-
+// The rows pass the model's checks, and the real code projects the stocks that the model does.
 fn World.check(self) {
-  trips = @trips()
-  stocks = @stocks(trips, false)
-  expect not stocks.has_shortage()
-  for pool, stock in stocks.by_pool {
+  model = @model()
+  model.check()
+  for pool, stock in model.stocks(queued: false) {
     levels = @fleet.timeline(pool, :promised, @now).levels()
-    for i, time in @times() {
+    for i, time in model.times() {
       expect levels.last_where(level => level.from <= time)?.stock == stock[i]
     }
   }
-
-  // Trips are saved in the order that they were last accepted.
-  promised = Set.of(@promises).keys()
-  expect promised.sorted_by(id => trips[id].promise) == promised.sorted_by(id => @last_promise(id))
-
-  // Nobody has a lower class, is flagged while there's a vehicle, or has a needless upgrade.
-  for id, trip in trips {
-    booked = trip.itinerary.class
-    if not is_to_come(trip) or trip.assigned == booked { continue }
-    allowed = classes.filter(class => class == booked or @is_upgrade(trip, class))
-    if trip.assigned is some(given) { expect allowed.has(given) }
-    for class in allowed {
-      is_better = if trip.assigned is some(given) { @rank(class) < @rank(given) } else { true }
-      if is_better { expect not @has_room(id, Trip { ..trip, assigned: class }) }
-    }
-  }
-
-  // Nor could any flagged trips have their own class together, or one higher class together.
-  for class in classes {
-    expect @best_group(@flagged(trip => trip.itinerary.class == class), class) == []
-    expect @best_group(@flagged(trip => @is_upgrade(trip, class)), class) == []
-  }
 }
 
-// Everyone who had a vehicle still has one, and of no higher a class.
-fn World.check_nobody_lost(self, before: Map<Text, Trip>) {
-  after = @trips()
-  for id, trip in before {
-    if is_to_come(trip) and trip.assigned is some(had) {
-      expect after[id].assigned is some(has) and @rank(has) <= @rank(had)
-    }
-  }
-}
-
-// Whether the trip could have this class if some of these others, or none, were flagged.
-fn World.has_room_without(self, id: Str, class: Str, others: [Trip]) -> Bool {
-  trips = @trips()
-  (stocks, served) = (@stocks(trips, false), Trip { ..trips[id], assigned: class })
-
-  // For each stock and tick, what it would have, and what each of the others adds to that.
-  var limits = Set<(Int, List<Int>)>()
-  for branch in @branches {
-    stock = stocks.by_pool[Pool { branch, class }]
-    for i, time in @times() {
-      adds = others.map(other => effect(other, branch, class, time, false))
-      limits.add((stock[i] + effect(served, branch, class, time, false), adds))
-    }
-  }
-
-  places = List.filled_by(others.size, i => i)
-  for set in 0..(1 << others.size) {
-    flagged = places.filter(i => (set >> i) % 2 == 1)
-    if limits.all(((stock, adds)) => stock >= flagged.sum(i => adds[i])) { return true }
-  }
-
-  false
-}
-
-// The harm that a cancellation or a lapse mustn't do: no customer who lost their vehicle could have
-// kept it at the cost of trips that were promised after theirs. Returns how many lost one.
-fn World.check_no_latecomer_won(self, before: Map<Text, Trip>) -> Int {
-  after = @trips()
-  losers = @flagged(trip => trip.kind is :booking).filter(id => before[id].assigned is not none)
-  for id in losers {
-    had = before[id].assigned else panic("it had a vehicle")
-    later = after.filter((other, trip) => {
-      is_to_come(trip) and trip.assigned == had and @last_promise(other) > @last_promise(id)
-    })
-
-    expect not @has_room_without(id, had, later.values())
-  }
-
-  losers.size
-}
-
-fn World.last_promise(self, id: Str) -> Int {
-  @promises.find_last_where(each => each == id) else panic("it was never promised")
-}
-
-// Whether anyone would be short at the far end, or wait longer there, without this trip.
-fn World.is_counted_on(self, id: Str) -> Bool {
-  before = @trips()
-  var after = copy before
-  after[id] = Trip { ..before[id], assigned: none }
-  Itinerary { from, to, .. } = before[id].itinerary
-  from != to
-    and @stocks(after, true).worse_than(@stocks(before, true)).any(pool => pool.branch == to)
-}
-
-// Whether a trip is of a kind that may have to give way to this confirmed booking.
-fn World.ranks_behind(self, other: Str, id: Str) -> Bool {
-  trips = @trips()
-  (trip, booking) = (trips[other], trips[id])
-  is_later = (trip.promise, other) > (booking.promise, id)
-    and trip.itinerary.starts > booking.itinerary.starts
-  booking.kind is :booking
-    and booking.stage is :confirmed
-    and is_to_come(trip)
-    and trip.itinerary.from == booking.itinerary.from
-    and (trip.kind is :transfer or is_later)
-}
-
-// The trips that could each give way to this flagged booking, with the first choice last.
-fn World.could_give_way(self, id: Str) -> List<Text> {
-  trips = @trips()
-  class = trips[id].itinerary.class
-  others = trips.keys().filter(other => {
-    if trips[other].assigned != class or not @ranks_behind(other, id) { return false }
-    var after = copy trips
-    after[id].assigned = class
-    after[other].assigned = none
-    not @stocks(after, false).has_shortage() and not @is_counted_on(other)
-  })
-
-  others.sorted_by(other => {
-    (trips[other].kind is :transfer, trips[other].itinerary.starts, trips[other].promise)
-  })
-}
-
-// The harm that a vehicle which comes sooner mustn't leave: nobody who's flagged there for its
-// class has just one trip in their way that could give way.
-fn World.check_nobody_is_blocked(self, pool: Pool) {
-  waiting =
-    @flagged(trip => trip.itinerary.from == pool.branch and trip.itinerary.class == pool.class)
-  for id in waiting { expect @could_give_way(id) == [] }
-}
-
-// Whoever lost their vehicle or their class did so to a booking that has now been served there.
-fn World.check_only_latecomers_lost(self, before: Map<Text, Trip>, pool: Pool) {
-  served = @trips().filter((id, trip) => {
-    trip.itinerary.from == pool.branch
-      and trip.itinerary.class == pool.class
-      and before[id].assigned is none
-      and trip.assigned == pool.class
-  })
-
-  @check_nobody_lost(
-    before.filter((other, _) => not served.any((id, _) => @ranks_behind(other, id)))
-  )
-}
-
-// ---- The steps
+// ---- Draws
 
 fn World.one_of(edit self, choices: [Text]) -> Text? { copy @rng.choice(choices) }
 
@@ -362,64 +72,46 @@ fn World.any_trip(edit self, is_wanted: fn(Trip) -> Bool) -> (Text, Trip)? {
 fn World.new_id(edit self) -> Text {
   @made += 1
   id = @made.zero_pad(4)
-  @customers[id] = if @made % 2 == 0 { :ann } else { :bob }
+  @history.customers[id] = if @made % 2 == 0 { :ann } else { :bob }
   id
-}
-
-fn worked(action: fn() fails error.Error) -> Bool {
-  action() catch _ { return false }
-  true
-}
-
-// Whether it's on time or up to an hour early, the vehicle is ready, it's of the assigned class or
-// for a booking a higher one, and there's room for that.
-fn World.may_pick_up(self, id: Str, vehicle: Vehicle) -> Bool {
-  trip = @fleet.trips.get(id) else panic("no trip")
-  assigned = trip.assigned else return false
-  Itinerary { from, starts, .. } = trip.itinerary
-  is_better = trip.kind is :booking and @rank(vehicle.class) > @rank(assigned)
-  itinerary = Itinerary { ..trip.itinerary, starts: min(starts, @now) }
-  leaving = Trip { ..trip, itinerary, assigned: vehicle.class }
-  trip.stage is :confirmed
-    and starts <= @now + 1h
-    and vehicle.place == :parked(from)
-    and (vehicle.class == assigned or is_better)
-    and if is_better {
-      @as_customers_find_it().has_room(id, leaving)
-    } else {
-      @has_room(id, leaving)
-    }
-}
-
-// Tries these plates until one is accepted. A pickup, early or not, takes no vehicle that anyone
-// else has or is waiting for, and if it's refused it changes nothing.
-fn World.try_pickup(edit self, id: Str, plates: [Text]) -> Bool {
-  (before, vehicles) = (@trips(), @fleet.vehicles.all().to_map())
-  queue_before = @stocks(before, true)
-  for plate in plates {
-    may_pick_up = @may_pick_up(id, vehicles[plate])
-    expect worked(() => counter.pick_up(edit @fleet, id, plate, @now)) == may_pick_up
-    after = @trips()
-    if not may_pick_up {
-      expect after == before and @fleet.vehicles.all().to_map() == vehicles
-      continue
-    }
-
-    due = before[id].itinerary.ends
-    stage = Stage.picked_up(Outing { plate, due, expected: due })
-    expect after[id] == Trip { ..before[id], stage, assigned: vehicles[plate].class }
-    @check_nobody_lost(before.filter((other, _) => other != id))
-    expect @stocks(after, true).worse_than(queue_before) == []
-    return true
-  }
-
-  false
 }
 
 fn World.shuffled_plates(edit self) -> List<Text> {
   var plates = @fleet.vehicles.all().keys()
   @rng.shuffle(edit plates)
   plates
+}
+
+// ---- Steps
+
+fn worked(action: fn() fails error.Error) -> Bool {
+  action() catch _ { return false }
+  true
+}
+
+// Tries these plates until one is accepted. A pickup, early or not, takes no vehicle that anyone
+// else has or is waiting for, and if it's refused it changes nothing.
+fn World.try_pickup(edit self, id: Str, plates: [Text]) -> Bool {
+  before = @model()
+  for plate in plates {
+    may_pick_up = before.may_pick_up(id, plate)
+    expect worked(() => counter.pick_up(edit @fleet, id, plate, @now)) == may_pick_up
+    after = @model()
+    if not may_pick_up {
+      expect after == before
+      continue
+    }
+
+    trip = before.trips[id]
+    stage =
+      Stage.picked_up(Outing { plate, due: trip.itinerary.ends, expected: trip.itinerary.ends })
+    expect after.trips[id] == Trip { ..trip, stage, assigned: before.vehicles[plate].class }
+    after.check_nobody_lost(before.trips.filter((other, _) => other != id))
+    expect after.worse_than(before, queued: true) == []
+    return true
+  }
+
+  false
 }
 
 // Does what the server's jobs would.
@@ -433,7 +125,7 @@ fn World.run_jobs(edit self) {
   while @fleet.trips.all_by(it => it.deadline.index).through(@now).keys().first() is some(id) {
     before = @trips()
     dispatch.pass_deadline(edit @fleet, id, @now)
-    if before[id].stage is :confirmed { _ = @check_no_latecomer_won(before) }
+    if before[id].stage is :confirmed { _ = @model().check_no_latecomer_won(before) }
   }
 
   // Nobody has been given a vehicle when it was too late to use it.
@@ -444,46 +136,40 @@ fn World.run_jobs(edit self) {
 
 // A hold, a change or a transfer is accepted exactly when there's room, and hurts nobody.
 fn World.ask(edit self, itinerary: Itinerary) {
-  (before, now) = (@trips(), @now)
+  (before, now) = (@model(), @now)
   var id = @new_id()
   hold = Trip { kind: :booking, itinerary, stage: :held(now + 15m), assigned: itinerary.class }
   match @rng.below(8) {
     0 => {
-      has_room = @has_room(id, Trip { ..hold, kind: :transfer, stage: :confirmed })
+      has_room = before.has_room(id, Trip { ..hold, kind: :transfer, stage: :confirmed })
       expect worked(() => dispatch.transfer(edit @fleet, id, itinerary, now)) == has_room
-      if has_room { @promises.push(id) }
+      if has_room { @history.promises.push(id) }
     }
     1 | 2 => {
       (changed, trip) = @any_trip(trip => is_to_come(trip) and trip.kind is :booking) else return
       id = changed
-      wanted = Trip { ..hold, stage: trip.stage }
-      has_room = if trip.assigned is none {
-        @has_room(id, wanted) and @has_room_in_turn(id, wanted)
-      } else {
-        @as_customers_find_it().has_room(id, wanted)
-      }
-
+      has_room = before.may_change(id, Trip { ..hold, stage: trip.stage })
       expect worked(() => dispatch.change(edit @fleet, id, itinerary, now)) == has_room
-      if has_room { @promises.push(id) }
+      if has_room { @history.promises.push(id) }
     }
     else => {
-      has_room = @as_customers_find_it().has_room(id, hold)
+      has_room = before.as_customers_find_it().has_room(id, hold)
       expect worked(() => dispatch.hold(edit @fleet, id, itinerary, now)) == has_room
-      if has_room { @promises.push(id) }
+      if has_room { @history.promises.push(id) }
       if has_room and @rng.below(5) > 0 { dispatch.confirm(edit @fleet, id, now) }
     }
   }
 
-  @check_nobody_lost(before.filter((other, _) => other != id))
+  @model().check_nobody_lost(before.trips.filter((other, _) => other != id))
 }
 
 fn World.delay(edit self, id: Str, due: Moment) {
   before = @trips()
   counter.delay(edit @fleet, id, due, @now)
-  @delays[id] = due
+  @history.delays[id] = due
   if sooner_at(before[id], before[id].itinerary.to, due) is some(pool) {
-    @check_nobody_is_blocked(pool)
-    @check_only_latecomers_lost(before, pool)
+    @model().check_nobody_is_blocked(pool)
+    @model().check_only_latecomers_lost(before, pool)
   }
 }
 
@@ -491,96 +177,27 @@ fn World.take_back(edit self, id: Str, branch: Str) {
   before = @trips()
   counter.take_back(edit @fleet, id, branch, @now)
   pool = sooner_at(before[id], branch, @now) else return
-  @check_nobody_is_blocked(pool)
-  if branch == before[id].itinerary.to { @check_only_latecomers_lost(before, pool) }
+  @model().check_nobody_is_blocked(pool)
+  if branch == before[id].itinerary.to { @model().check_only_latecomers_lost(before, pool) }
 }
 
-// The stock that gets this trip's vehicle sooner than it expected to, if it comes there and then.
-fn sooner_at(trip: Trip, branch: Str, time: Moment) -> Pool? {
-  :picked_up(outing) = trip.stage else panic("it isn't out")
-  if branch == trip.itinerary.to and time >= outing.expected { return none }
-  Pool { branch, class: trip.assigned else panic("a trip that's out has a class") }
-}
-
-fn expected_at(trip: Trip, time: Moment) -> Trip {
-  :picked_up(outing) = trip.stage else panic("it isn't out")
-  Trip { ..trip, stage: :picked_up(Outing { ..outing, due: time, expected: time }) }
-}
-
-// All the bookings of this one's customer.
-fn World.same_customers(self, id: Str) -> List<Text> {
-  trips = @trips().filter((other, trip) => {
-    trip.kind is :booking and @customers[other] == @customers[id]
-  })
-
-  trips.keys()
-}
-
-// Whether saving this trip would leave a stock short, or shorter, if the one-way bookings that its
-// customer could still cancel took their vehicles away and never brought them anywhere.
-fn World.counts_on_own_trip(self, id: Str, trip: Trip) -> Bool {
-  var before = @trips()
-  for own in @same_customers(id) {
-    if is_to_come(before[own]) and before[own].itinerary.is_one_way() {
-      before[own].itinerary.to = "nowhere"
-    }
-  }
-
-  var after = copy before
-  after[id] = trip
-  @stocks(after, true).worse_than(@stocks(before, true)) != []
-}
-
-// The harm: whichever booking its customer cancels next, no stock is short for the extension's
-// sake.
-fn World.check_canceling_gains_nothing(self, id: Str, extended: Trip) {
-  for own in @same_customers(id) {
-    var before = @trips()
-    if not is_to_come(before[own]) { continue }
-    before[own].stage = :canceled
-    var after = copy before
-    after[id] = extended
-    expect @stocks(after, false).worse_than(@stocks(before, false)) == []
-  }
-}
-
-type Answer = accepted | too_late | no_room | only_room_by_delay | only_room_by_own_trip
-
-// An extension is accepted exactly when it's in time and has room, both as things are and as they
-// would be with no delay, and without its customer's own trips. It hurts nobody, and if it's
-// refused it changes nothing.
+// An extension is accepted just when the model says. It hurts nobody, and if it's refused it
+// changes nothing.
 fn World.ask_to_extend(edit self, id: Str) -> Answer {
-  (before, now) = (@trips(), @now)
-  booked = before[id].itinerary
+  (before, now) = (@model(), @now)
+  booked = before.trips[id].itinerary
   to = if @rng.below(3) == 0 { @any_branch() } else { copy booked.to }
   ends = max(booked.ends, now + tick * (1 + @rng.below(40)))
-  asked = Trip { ..before[id], itinerary: Itinerary { ..booked, to, ends } }
-  wanted = expected_at(asked, max(ends, @delays.get(id) else ends))
+  itinerary = Itinerary { ..booked, to, ends }
+  (wanted, own) = (before.extended(id, itinerary), before.own_bookings(id))
+  is_accepted = worked(() => extension.extend(edit @fleet, id, itinerary, own, now))
+  if is_accepted { before.check_canceling_gains_nothing(id, wanted) }
 
-  found = @as_customers_find_it()
-  var undelayed = copy found
-  undelayed.fleet.trips.put(id, expected_at(before[id], booked.ends))
-  answer: Answer = if now - booked.ends > 30m {
-    :too_late
-  } else if not found.has_room(id, wanted) {
-    :no_room
-  } else if not undelayed.has_room(id, expected_at(asked, ends)) {
-    :only_room_by_delay
-  } else if found.counts_on_own_trip(id, wanted)
-      or undelayed.counts_on_own_trip(id, expected_at(asked, ends)) {
-    :only_room_by_own_trip
-  } else {
-    :accepted
-  }
-
-  (start, own) = (copy self, @same_customers(id))
-  is_accepted = worked(() => extension.extend(edit @fleet, id, asked.itinerary, own, now))
-  if is_accepted { start.check_canceling_gains_nothing(id, wanted) }
+  (answer, after) = (before.answer_to_extension(id, itinerary), @model())
   expect is_accepted == (answer is :accepted)
-  after = @trips()
-  expect if answer is :accepted { after[id] == wanted } else { after == before }
-  @check_nobody_lost(before)
-  expect @stocks(after, true).worse_than(@stocks(before, true)) == []
+  expect if is_accepted { after.trips[id] == wanted } else { after == before }
+  after.check_nobody_lost(before.trips)
+  expect after.worse_than(before, queued: true) == []
   answer
 }
 
@@ -606,8 +223,8 @@ fn World.step(edit self) {
     14 => {
       (id, trip) = @any_trip(is_to_come) else return
       dispatch.cancel(edit @fleet, id, now)
-      if trip.stage is :held(_) { @check_nobody_lost(before) }
-      _ = @check_no_latecomer_won(before)
+      if trip.stage is :held(_) { @model().check_nobody_lost(before) }
+      _ = @model().check_no_latecomer_won(before)
     }
     15 => {
       plate = @one_of(@fleet.vehicles.all().keys()) else return
@@ -616,7 +233,7 @@ fn World.step(edit self) {
     16 => {
       (plate, pool) = (@new_id(), @any_pool())
       dispatch.add_vehicle(edit @fleet, plate, pool, now)
-      @check_nobody_lost(before)
+      @model().check_nobody_lost(before)
     }
     17 => {
       (class, rank) = (classes[@rng.below(3)], @rng.below(3))
@@ -625,7 +242,7 @@ fn World.step(edit self) {
     18 => {
       (id, trip) = @any_trip(trip => trip.stage is :held(_)) else return
       expect worked(() => dispatch.confirm(edit @fleet, id, now)) == (trip.assigned is not none)
-      @check_nobody_lost(before)
+      @model().check_nobody_lost(before)
     }
     19 => {
       (id, _) = @any_trip(trip => trip.stage is :picked_up(_) and trip.kind is :booking) else return
@@ -762,7 +379,7 @@ test "once its delays are withdrawn, a schedule of one class goes ahead as it wa
   for seed in 0..200 {
     var world = delayed_schedule(seed, List.filled(1 + seed % 3, "compact"), has_transfers: true)
     for id in world.fleet.vehicles.all().keys() { world.withdraw_delay(id) }
-    expect world.flagged(_ => true) == []
+    expect world.model().flagged(_ => true) == []
     world.play_out()
   }
 }
@@ -779,7 +396,7 @@ test "whatever is held during its delays, no customer is left flagged once they'
     }
 
     for id in world.fleet.vehicles.all().keys() { world.delay(id, hour(1)) }
-    expect world.flagged(trip => trip.kind is :booking) == []
+    expect world.model().flagged(trip => trip.kind is :booking) == []
   }
 
   expect accepted > 25
@@ -824,7 +441,7 @@ test "in a full schedule, no extension counts on a trip that its customer could 
   for seed in 0..100 {
     fleet = fleet_of([("compact", "a"), ("compact", "b"), ("compact", "b")])
     var world = World { fleet, now: hour(0), rng: random.new(seed), branches: ["a", "b"] }
-    world.customers["out"] = :ann
+    world.history.customers["out"] = :ann
     book(edit world.fleet, "out", plan("compact", "a", "a", 0, 1))
     counter.pick_up(edit world.fleet, "out", "0", hour(0))
     for n in 0..2 { world.ask(plan("compact", "b", "a", n, n + 1)) }
@@ -850,14 +467,12 @@ test "when flagged bookings compete for their own class, the waiting order decid
 
     for id in world.fleet.vehicles.all().keys() {
       // The model sees the vehicle on time, and nothing else changed.
-      var model = copy world
-      outing = Outing { plate: id, due: hour(1), expected: hour(1) }
-      model.fleet.trips.put(id, Trip { ..world.trips()[id], stage: :picked_up(outing) })
+      model = world.model().with_trip(id, expected_at(world.trips()[id], hour(1)))
       waiting = model.flagged(_ => true)
       served = model.best_group(waiting, "compact")
 
       world.withdraw_delay(id)
-      expect world.flagged(_ => true) == waiting.filter(each => not served.has(each))
+      expect world.model().flagged(_ => true) == waiting.filter(each => not served.has(each))
     }
   }
 }
@@ -874,10 +489,10 @@ test "when flagged bookings compete for a higher class, the waiting order decide
       book(edit world.fleet, branch, plan("van", branch, branch, 15, 16))
     }
 
-    waiting = world.flagged(_ => true)
-    served = world.best_group(waiting, "van")
+    waiting = world.model().flagged(_ => true)
+    served = world.model().best_group(waiting, "van")
     dispatch.set_class(edit world.fleet, "van", ranked(2), hour(0))
-    expect world.flagged(_ => true) == waiting.filter(each => not served.has(each))
+    expect world.model().flagged(_ => true) == waiting.filter(each => not served.has(each))
   }
 }
 
@@ -915,7 +530,7 @@ test "whatever trips are flagged, none that could go together are left so" {
     before = world.trips()
     planner.settle(edit world.fleet, pools, :other, now)
     world.check()
-    world.check_nobody_lost(before)
+    world.model().check_nobody_lost(before)
     world.play_out()
   }
 }
@@ -966,17 +581,17 @@ test "when bookings and transfers compete, the waiting order decides" {
   var exact = 0, with_transfers = 0, out_of_order = List<Int>()
   for seed in List.filled_by(1_000, n => n) + inexact_with_transfers {
     world = contest(seed, List.filled(1 + seed % 3, "compact"), has_transfers: true)
-    waiting = world.flagged(_ => true)
+    waiting = world.model().flagged(_ => true)
     given = world.offered(waiting)
-    strict = world.best_group(waiting, "compact", is_strict: true)
-    lenient = world.best_group(waiting, "compact")
+    strict = world.model().best_group(waiting, "compact", is_strict: true)
+    lenient = world.model().best_group(waiting, "compact")
 
     // Lists compare by their first difference, which is the first trip that only one serves.
     served = waiting.map(id => given[id] is not none)
     expect served <= waiting.map(id => lenient.has(id))
     if served < waiting.map(id => strict.has(id)) { out_of_order.push(seed) }
     if strict == lenient { exact += 1 }
-    if world.flagged(trip => trip.kind is :transfer).any(id => given[id] is not none) {
+    if world.model().flagged(trip => trip.kind is :transfer).any(id => given[id] is not none) {
       with_transfers += 1
     }
   }
@@ -995,20 +610,20 @@ test "when bookings compete for several higher classes, the waiting order decide
   var with_both = 0, out_of_order = List<Int>()
   for seed in List.filled_by(1_000, n => n) + inexact_with_classes {
     world = contest(seed, ["sedan", "van", classes[1 + seed % 4 / 2]], has_transfers: false)
-    waiting = world.flagged(_ => true)
+    waiting = world.model().flagged(_ => true)
     given = world.offered(waiting)
 
     // Nobody is left flagged for the sake of someone behind them.
     for class in classes[1..] {
       rivals = waiting.filter(id => given[id] is none or given[id] == class)
-      if world.best_group(rivals, class) != waiting.filter(id => given[id] == class) {
+      if world.model().best_group(rivals, class) != waiting.filter(id => given[id] == class) {
         out_of_order.push(seed)
       }
     }
 
     // The first to get a van was pulled along by nobody, so they couldn't have had a sedan.
     first = waiting.first_where(id => given[id] == "van") else continue
-    expect not world.best_group(waiting, "sedan").has(first)
+    expect not world.model().best_group(waiting, "sedan").has(first)
     if waiting.any(id => given[id] == "sedan") { with_both += 1 }
   }
 
@@ -1057,7 +672,7 @@ fn run_cancellations(seed: Int) -> Int {
     before = world.trips()
     dispatch.cancel(edit world.fleet, id, hour(0))
     world.check()
-    losers += world.check_no_latecomer_won(before)
+    losers += world.model().check_no_latecomer_won(before)
   }
 
   losers
@@ -1082,8 +697,9 @@ fn World.try_better_vehicle(edit self, id: Str) -> Handover? {
     return none
   }
 
+  ranks = @model().ranks
   better = @fleet.vehicles.all().to_map().filter((_, vehicle) => {
-    vehicle.place == :parked(trip.itinerary.from) and @rank(vehicle.class) > @rank(assigned)
+    vehicle.place == :parked(trip.itinerary.from) and ranks[vehicle.class] > ranks[assigned]
   })
 
   if better.is_empty() { return none }
@@ -1174,38 +790,16 @@ fn crowded_schedule(seed: Int, is_simple: Bool) -> World {
   world
 }
 
-// Serves the first flagged trip that has room or can be given way to, and starts again from the
-// top. Returns how many trips gave way.
-fn World.serve_in_order(edit self) -> Int {
-  var gave_way = 0
-  while @flagged(_ => true).first_where(id => @can_be_served(id)) is some(id) {
-    served = Trip { ..@trips()[id], assigned: "compact" }
-    if not @has_room(id, served) and @could_give_way(id).last() is some(other) {
-      @fleet.trips.put(other, Trip { ..@trips()[other], assigned: none })
-      gave_way += 1
-    }
-
-    @fleet.trips.put(id, served)
-  }
-
-  gave_way
-}
-
-fn World.can_be_served(self, id: Str) -> Bool {
-  @has_room(id, Trip { ..@trips()[id], assigned: "compact" }) or @could_give_way(id) != []
-}
-
 test "when a vehicle comes sooner, the waiting order says who has it, and who gives way" {
   set_time_limit(5m)
   var gave_way = 0
   for seed in 0..200 {
     var world = crowded_schedule(seed, is_simple: true)
     for id in ["x", "y", "z"] {
-      var model = copy world
-      model.fleet.trips.put(id, expected_at(world.trips()[id], hour(1)))
+      var model = world.model().with_trip(id, expected_at(world.trips()[id], hour(1)))
       gave_way += model.serve_in_order()
       world.delay(id, hour(1))
-      expect world.flagged(_ => true) == model.flagged(_ => true)
+      expect world.model().flagged(_ => true) == model.flagged(_ => true)
     }
   }
 
