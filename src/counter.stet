@@ -2,9 +2,10 @@
 import error
 import ./dispatch { no_vehicle, wrong_status }
 import ./fleet { Fleet, has_setback, Vehicle }
-import ./itinerary { Itinerary }
+import ./itinerary
 import ./ledger { keeps_promises }
 import ./planner
+import ./room
 import ./stock { Pool }
 import ./trip { cleaning_time, Outing, Return, Trip }
 
@@ -21,39 +22,33 @@ pub fn pick_up(edit fleet: Fleet, id: Str, plate: Str, now: Moment) {
     fail error.conflict("the pickup is more than an hour away", code: "too_early")
   }
 
-  // Until the booked time, its assigned class may have nothing to spare, whatever is on the lot.
-  class = fleet.vehicles.get(plate)?.class else assigned
-  if class == assigned and now < trip.itinerary.starts { check_room(fleet, trip, class, now) }
+  // Until the booked time, its assigned class may have nothing to spare, whatever is on the lot. So
+  // that's the answer to any plate, unless it's a vehicle of another class.
+  found = fleet.vehicles.get(plate)
+  class = found?.class else assigned
+  is_suitable = found is some(offered) and suits(fleet, trip, assigned, offered, now)
+  if (is_suitable or class == assigned) and not room.for_pickup(fleet, trip, class, now) {
+    fail no_vehicle()
+  }
 
-  vehicle = error.check_field("plate", fleet.vehicles.get(plate), "isn't a vehicle")
-  is_allowed = class == assigned or (trip.kind is :booking and fleet.can_stand_in(assigned, class))
-  is_ready =
-    vehicle.pool() == Pool { branch: trip.itinerary.from, class } and now >= vehicle.ready_at(now)
-  if not is_allowed or not is_ready {
+  vehicle = error.check_field("plate", found, "isn't a vehicle")
+  if not is_suitable {
     fail error.conflict(
       "it needs a clean vehicle at its branch, of its assigned class or for a booking a higher one",
       code: "wrong_vehicle",
     )
   }
 
-  if class != assigned { check_room(fleet, trip, class, now) }
-
   fleet.vehicles.put(plate, Vehicle { ..vehicle, place: :out(id) })
   outing = Outing { plate, due: trip.itinerary.ends, expected: trip.itinerary.ends }
   dispatch.save(edit fleet, id, Trip { ..trip, stage: :picked_up(outing), assigned: class }, now)
 }
 
-// Fails unless the trip can leave now in this class. The vehicle on the lot may be promised to
-// someone else, and so may the one that it was to bring to another branch.
-fn check_room(fleet: Fleet, trip: Trip, class: Str, now: Moment) {
-  leaving = Trip { ..trip, itinerary: Itinerary { ..trip.itinerary, starts: now }, assigned: class }
-  has_room = if trip.assigned == class {
-    planner.fits(fleet, trip, leaving, now)
-  } else {
-    planner.fits_strictly(fleet, trip, leaving, now)
-  }
-
-  if not has_room { fail no_vehicle() }
+fn suits(fleet: Fleet, trip: Trip, assigned: Str, vehicle: Vehicle, now: Moment) -> Bool {
+  class = vehicle.class
+  is_allowed = class == assigned or (trip.kind is :booking and fleet.can_stand_in(assigned, class))
+  is_here = vehicle.pool() == Pool { branch: trip.itinerary.from, class }
+  is_allowed and is_here and now >= vehicle.ready_at(now)
 }
 
 pub fn picked_up(fleet: Fleet, id: Str) -> (Trip, Outing) {

@@ -6,6 +6,7 @@ import ./itinerary { Itinerary }
 import ./ledger { keeps_promises, overbooks_nothing, stock_of }
 import ./planner
 import ./projections { gain }
+import ./room
 import ./stock { Pool }
 import ./trip { Stage, Trip }
 
@@ -87,7 +88,7 @@ fn new_hold(itinerary: Itinerary, now: Moment) -> Trip {
 }
 
 pub fn can_hold(fleet: Fleet, itinerary: Itinerary, now: Moment) -> Bool {
-  planner.fits_strictly(fleet, none, new_hold(itinerary, now), now)
+  room.for_hold(fleet, new_hold(itinerary, now), now)
 }
 
 pub fn hold(edit fleet: Fleet, id: Str, itinerary: Itinerary, now: Moment) {
@@ -105,7 +106,7 @@ pub fn transfer(edit fleet: Fleet, id: Str, itinerary: Itinerary, now: Moment) {
 
   if fleet.trips.has(id) { panic("a new trip has a new id") }
   trip = Trip { kind: :transfer, itinerary, stage: :confirmed, assigned: itinerary.class }
-  if not planner.fits(fleet, none, trip, now) { fail no_vehicle() }
+  if not room.for_transfer(fleet, trip, now) { fail no_vehicle() }
   promise(edit fleet, id, trip, now)
 }
 
@@ -134,14 +135,7 @@ pub fn change(edit fleet: Fleet, id: Str, itinerary: Itinerary, now: Moment) {
   }
 
   changed = Trip { ..trip, itinerary, stage, assigned: itinerary.class }
-  has_room = if trip.is_flagged() {
-    planner.fits(fleet, trip, changed, now)
-      and not planner.jumps_queue(fleet, id, trip, changed, now)
-  } else {
-    planner.fits_strictly(fleet, trip, changed, now)
-  }
-
-  if not has_room { fail no_vehicle() }
+  if not room.for_change(fleet, id, trip, changed, now) { fail no_vehicle() }
   promise(edit fleet, id, changed, now)
 }
 

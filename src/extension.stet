@@ -6,6 +6,7 @@ import ./fleet { Fleet }
 import ./itinerary { check_return_time, Itinerary }
 import ./ledger { keeps_promises }
 import ./planner
+import ./room
 import ./trip { Outing, Trip }
 
 // Fails unless the trip is out, and isn't yet late.
@@ -29,31 +30,10 @@ fn extended(trip: Trip, outing: Outing, itinerary: Itinerary) -> Trip {
   Trip { ..trip, itinerary, stage: :picked_up(outing.extended_to(itinerary.ends)) }
 }
 
-// The trip as though its vehicle were expected at its booked return.
-fn on_time(trip: Trip, plate: Str) -> Trip {
-  due = trip.itinerary.ends
-  Trip { ..trip, stage: :picked_up(Outing { plate, due, expected: due }) }
-}
-
-// A delay can't be refused, and an extension within one changes no stock. So it has to fit without
-// the delay too, or being late would get a customer the vehicle of whoever that had flagged.
-//
-// Nor can a cancellation be refused. So it can't count on the vehicles that are to be brought by
-// `own`, which are its customer's bookings.
+// `own` are its customer's bookings.
 pub fn has_room(fleet: Fleet, id: Str, itinerary: Itinerary, own: [Text], now: Moment) -> Bool {
   (trip, outing) = counter.picked_up(fleet, id)
-  wanted = extended(trip, outing, itinerary)
-  unsure = own
-    .map(other => fleet.trips.get(other) else panic("each booking has a trip"))
-    .filter(other => other.is_upcoming() and other.itinerary.is_one_way())
-  if not planner.fits_strictly(fleet, trip, wanted, now, unsure) { return false }
-
-  as_booked = on_time(trip, outing.plate)
-  var undelayed = copy fleet
-
-  // allow(lost-edit): This only asks what would fit.
-  undelayed.trips.put(id, as_booked)
-  planner.fits_strictly(undelayed, as_booked, on_time(wanted, outing.plate), now, unsure)
+  room.for_extension(fleet, id, trip, extended(trip, outing, itinerary), own, now)
 }
 
 pub fn extend(edit fleet: Fleet, id: Str, itinerary: Itinerary, own: [Text], now: Moment) {

@@ -148,12 +148,6 @@ fn Planner.offer_round(edit self, edit fleet: Fleet, take sooner: Pool?) -> Text
   round.blocked
 }
 
-// The waiting order: bookings before transfers, confirmed before held, by pickup, and then as they
-// were made.
-fn turn(id: Str, trip: Trip) -> (Bool, Bool, Moment, Str) {
-  (trip.kind is :transfer, trip.is_held(), trip.itinerary.starts, id)
-}
-
 // Those at these branches, and at any that waiting trips link them to, since they may need each
 // other. They're in the order that they're served.
 fn waiting_near(fleet: Fleet, take branches: List<Text>) -> List<(Text, Trip)> {
@@ -171,7 +165,7 @@ fn waiting_near(fleet: Fleet, take branches: List<Text>) -> List<(Text, Trip)> {
     }
   }
 
-  trips.sort_by(((id, trip)) => turn(id, trip))
+  trips.sort_by(((id, trip)) => waiting_order(id, trip))
   trips
 }
 

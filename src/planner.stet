@@ -1,68 +1,14 @@
-// Decides whether the fleet has a vehicle for a trip, and who is upgraded or flagged when it has
-// too few.
+// Decides who is upgraded or flagged when the fleet has too few vehicles, and who gets one that
+// comes free.
 part giving_way, losses, offers
 
-import ./awaited_transfers
-import ./fleet { Fleet, timeline_of }
+import ./fleet { Fleet }
 import ./groups { Leg }
 import ./itinerary { Itinerary }
 import ./ledger { may_have, only_offers, only_reassigns, overbooks_nothing, stock_of }
-import ./projections { Departure, gain, Projections, total_gain }
-import ./stock { Move, Pool }
-import ./trip { Basis, promise_order, Trip }
-
-// Returns whether `wanted` can be added, or take the place of `replaced`, without taking a vehicle
-// that anyone else has or that a flagged booking is waiting for.
-pub fn fits(fleet: Fleet, replaced: Trip?, wanted: Trip, now: Moment) -> Bool {
-  claim if result { leaves_enough(fleet, (replaced, wanted), now) }
-
-  var stocks = Projections(now)
-  stocks.fit(fleet, [(replaced, wanted)])
-}
-
-// The same, but it also leaves the vehicles that flagged transfers are to bring to customers, and
-// doesn't count on those that the `unsure` trips are to bring.
-pub fn fits_strictly(
-  fleet: Fleet,
-  replaced: Trip?,
-  wanted: Trip,
-  now: Moment,
-  unsure: [Trip] = [],
-) -> Bool {
-  claim if result { leaves_enough(fleet, (replaced, wanted), now) }
-
-  var stocks = Projections(now)
-  stocks.fit(fleet, [(replaced, wanted)]) and stocks.fit_without(fleet, replaced, wanted, pool => {
-    awaited_transfers.moves(fleet, pool) + lost_arrivals(unsure, pool)
-  })
-}
-
-spec fn leaves_enough(fleet: Fleet, change: (Trip?, Trip), now: Moment) -> Bool {
-  every pool: Pool, time: Moment {
-    time < now
-      or stock_of(fleet, pool, time) + gain(change, pool, time)
-        >= min(0, stock_of(fleet, pool, time))
-  }
-}
-
-// The moves that undo what these trips bring to a stock. What they take from it stays taken.
-fn lost_arrivals(trips: [Trip], pool: Pool) -> List<Move> {
-  arrivals = trips.flat_map(trip => trip.moves(pool, :wanted)).filter(move => move.count > 0)
-  arrivals.map(move => Move { at: move.at, count: -1 })
-}
-
-// Whether changing this flagged booking to `wanted` would take a vehicle that one ahead of it is
-// waiting for. `fits` misses that if both are flagged, since this one was waiting for that vehicle
-// too.
-pub fn jumps_queue(fleet: Fleet, id: Str, booking: Trip, wanted: Trip, now: Moment) -> Bool {
-  pool = Pool { branch: wanted.itinerary.from, class: wanted.itinerary.class }
-  ahead = fleet.trips_in(pool).filter((other, trip) => {
-    not trip.is_flagged() or turn(other, trip) < turn(id, booking)
-  })
-
-  left = timeline_of(fleet.vehicle_moves(pool, now), ahead, pool, :wanted, now)
-  not left.can_absorb(wanted.moves(pool, :wanted))
-}
+import ./projections { Departure, Projections, total_gain }
+import ./stock { Pool }
+import ./trip { Basis, promise_order, Trip, waiting_order }
 
 // A cancellation is the end of a confirmed trip that wasn't picked up, so a lapse is one too.
 // Anyone can cause one, so it mustn't get them a vehicle that was promised to someone else first.

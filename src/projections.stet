@@ -209,24 +209,6 @@ pub fn Projections.fit(edit self, fleet: Fleet, changes: [(Trip?, Trip)]) -> Boo
   true
 }
 
-// Whether one change would fit even if each stock that's wanted also lost these vehicles.
-pub fn Projections.fit_without(
-  edit self,
-  fleet: Fleet,
-  replaced: Trip?,
-  wanted: Trip,
-  withheld: fn(Pool) -> List<Move>,
-) -> Bool {
-  for pool in pools_of(replaced, wanted) {
-    moves = withheld(pool)
-    if moves.is_empty() { continue }
-    left = Timeline(@of(fleet, pool).wanted.moves + moves, @now)
-    if not left.can_absorb(difference(replaced, wanted, pool, :wanted)) { return false }
-  }
-
-  true
-}
-
 spec fn is_harmless(fleet: Fleet, pool: Pool, change: [Move], now: Moment) -> Bool {
   every time: Moment {
     time < now
@@ -279,7 +261,7 @@ fn add_difference(edit moves: Differences, replaced: Trip?, wanted: Trip) {
   }
 }
 
-fn pools_of(replaced: Trip?, wanted: Trip) -> List<Pool> {
+pub fn pools_of(replaced: Trip?, wanted: Trip) -> List<Pool> {
   claim every pool: Pool {
     result.has(pool)
       == (counts_in(wanted, pool) or (replaced is some(trip) and counts_in(trip, pool)))
@@ -295,7 +277,7 @@ fn pools_of(replaced: Trip?, wanted: Trip) -> List<Pool> {
 }
 
 // The moves that undo one trip and make the other.
-fn difference(replaced: Trip?, wanted: Trip, pool: Pool, basis: Basis) -> List<Move> {
+pub fn difference(replaced: Trip?, wanted: Trip, pool: Pool, basis: Basis) -> List<Move> {
   claim if basis is :promised {
     every time: Moment {
       stock_at(result, time) == gain((replaced, wanted), pool, time)

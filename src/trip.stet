@@ -40,6 +40,12 @@ pub data Trip {
 // come first, in the order that they were made, which is that of their ids.
 pub fn promise_order(id: Str, promise: Int) -> (Int, Str) { (promise, id) }
 
+// Sorts the trips that are waiting: bookings before transfers, confirmed before held, by pickup,
+// and then as they were made.
+pub fn waiting_order(id: Str, trip: Trip) -> (Bool, Bool, Moment, Str) {
+  (trip.kind is :transfer, trip.is_held(), trip.itinerary.starts, id)
+}
+
 // Whether its vehicle has yet to be picked up.
 pub fn Trip.is_upcoming(self) -> Bool { @stage is :held(_) | :confirmed }
 

@@ -4,6 +4,7 @@ import /src/counter
 import /src/dispatch
 import /src/itinerary { Itinerary }
 import /src/planner
+import /src/room
 import /src/small_fleet { book, fleet_of, hour, plan }
 import /src/stock { Pool }
 import /src/trip { Trip }
@@ -42,7 +43,8 @@ fn crowded_schedule(seed: Int, is_simple: Bool) -> World {
       else => {}
     }
 
-    if not planner.fits(world.fleet, none, trip, now) or world.rng.below(3) == 0 {
+    // A transfer's test is the one that every trip has to pass.
+    if not room.for_transfer(world.fleet, trip, now) or world.rng.below(3) == 0 {
       trip.assigned = none
     }
 
