@@ -42,7 +42,7 @@ data Bookings is Json { bookings: List<BookingView>, next: Text? }
 
 pub fn view(state: State, viewer: Viewer, id: Str) -> BookingView {
   (customer, booking) = access.booking(state, viewer, id)
-  trip = state.fleet.trips.get(id) else panic("each booking has a trip")
+  trip = state.fleet.known_trip(id)
   BookingView {
     trip: format.Flat(trip_view.view(id, trip)),
     customer,

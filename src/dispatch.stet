@@ -150,7 +150,7 @@ pub fn cancel(edit fleet: Fleet, id: Str, now: Moment) {
 pub fn pass_deadline(edit fleet: Fleet, id: Str, now: Moment) {
   claim if succeeds { keeps_promises(old fleet, fleet, now) }
 
-  trip = fleet.trips.get(id) else panic("a trip that's due is there")
+  trip = fleet.known_trip(id)
   if not trip.is_past_deadline(now) { panic("a trip that's due is past its deadline") }
   stage: Stage = match trip.stage {
     :held(_) => :expired

@@ -109,6 +109,11 @@ pub fn Fleet.check_branch(self, field: Str, code: Str) {
   _ = error.check_field(field, @branches.get(code), "isn't a branch")
 }
 
+// This is for an id that came from the tables, and not from a request.
+pub fn Fleet.known_trip(self, id: Str) -> Trip {
+  @trips.get(id) else panic("a trip is never deleted")
+}
+
 // Whether a customer who booked one class may be given the other.
 pub fn Fleet.can_stand_in(self, booked: Str, given: Str) -> Bool {
   given == booked

@@ -24,9 +24,9 @@ fn Planner.make_way(edit self, edit fleet: Fleet, id: Str, pool: Pool) {
   claim @now() == old @now() and @is_current(fleet)
   claim ledger.only_makes_way(old fleet, fleet, pool.branch, @now())
 
-  booking = fleet.trips.get(id) else panic("the planner only edits trips that it has found")
+  booking = fleet.known_trip(id)
   other = @in_the_way(fleet, id, booking, pool) else return
-  trip = fleet.trips.get(other) else panic("the planner only edits trips that it has found")
+  trip = fleet.known_trip(other)
 
   // This isn't `try_assign`, which wouldn't add an upgraded trip to the queue for its own class.
   if not @stocks.fit(fleet, [(trip, Trip { ..trip, stage: :canceled })]) {

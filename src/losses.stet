@@ -33,7 +33,7 @@ fn Planner.doubtful_losses(edit self, fleet: Fleet) -> List<(Text, Text)> {
 
   var doubtful = List<(Text, Text)>()
   for id, loss in copy @losses {
-    trip = fleet.trips.get(id) else panic("the planner only edits trips that it has found")
+    trip = fleet.known_trip(id)
     if trip.is_flagged()
         and not trip.is_past_deadline(@now())
         and @classes_for(fleet, trip).has(loss.pool.class)

@@ -338,7 +338,7 @@ fn Planner.try_group(
     invariant were_waiting(round.waiting, round.start)
       and lists_the_same(round.waiting, old round.waiting)
 
-    round.trip(place) = fleet.trips.get(round.waiting[place].0) else panic("it was just saved")
+    round.trip(place) = fleet.known_trip(round.waiting[place].0)
   }
 
   true

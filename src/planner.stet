@@ -135,7 +135,7 @@ fn Planner.save(edit self, edit fleet: Fleet, id: Str, class: Text?) {
     if projections.counts_in(was, pool) { @unchecked.has(pool) }
   }
 
-  trip = fleet.trips.get(id) else panic("the planner only edits trips that it has found")
+  trip = fleet.known_trip(id)
   if trip.is_flagged() { @unflagged.add(id) }
   @saves += 1
   pools = @stocks.put(edit fleet, id, trip.given(class, @now()))
@@ -260,7 +260,7 @@ fn Planner.movable(
   now = @now()
   var movable = List<(Text, Trip, Departure)>()
   for (id, departure) in @unneeded_holders(fleet, pool, time, (_, _) => true) {
-    trip = fleet.trips.get(id) else panic("the planner only edits trips that it has found")
+    trip = fleet.known_trip(id)
     can_move = trip.kind is :transfer or spares.any(spare => {
       spare.covers(departure, now) and fleet.can_stand_in(trip.itinerary.class, spare.class)
     })
@@ -343,7 +343,7 @@ fn Planner.try_assign(edit self, edit fleet: Fleet, group: Set<Text>, class: Tex
 
   (ids, now) = (group.keys(), @now())
   changes = ids.map(id => {
-    trip = fleet.trips.get(id) else panic("the planner only edits trips that it has found")
+    trip = fleet.known_trip(id)
     (some(trip), trip.given(class, now))
   })
 

@@ -160,7 +160,7 @@ pub fn Projections.put(edit self, edit fleet: Fleet, id: Str, after: Trip) -> Li
   }
 
   spec was = fleet
-  before = fleet.trips.get(id) else panic("the planner only edits trips that it has found")
+  before = fleet.known_trip(id)
   fleet.trips.put(id, after)
   pools = pools_of(before, after)
   for done, pool in pools {

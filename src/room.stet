@@ -61,7 +61,7 @@ pub fn for_extension(
   claim if result { leaves_enough(fleet, (booking, extended), now) }
 
   cancelable = own
-    .map(other => fleet.trips.get(other) else panic("each booking has a trip"))
+    .map(other => fleet.known_trip(other))
     .filter(other => other.is_upcoming() and other.itinerary.is_one_way())
   var request = Request(booking, extended, now)
   if not request.leaves_both_without(fleet, cancelable) { return false }
