@@ -8,7 +8,7 @@ part of planner
 data Loss { pool: Pool, time: Moment }
 
 // Call this after the offers. Giving vehicles back leads to more offers, which are reviewed in turn
-// if there's time, since the store would refuse a cancellation that took too long.
+// if there's time.
 fn Planner.review_losses(edit self, edit fleet: Fleet) {
   proved require @is_current(fleet)
   claim only_reassigns(old fleet, fleet) and overbooks_nothing(old fleet, fleet, old @now())
@@ -20,7 +20,7 @@ fn Planner.review_losses(edit self, edit fleet: Fleet) {
     if doubtful.is_empty() { return }
     @give_back(edit fleet, doubtful)
     @offer_all(edit fleet)
-    if @is_hurried() { return }
+    if @effort.skips_further_reviews() { return }
   }
 }
 

@@ -100,22 +100,7 @@ fn offer_of(trip: Trip, class: Str) -> Offer {
   if trip.is_flagged() and trip.itinerary.class == class { :booked } else { :changed }
 }
 
-// The store refuses a change that takes too long, and each round and each plan goes through
-// everyone who's waiting. So after this much effort, the planner hurries in three ways:
-// - A round keeps a plan that's out of date for as long as it works. That can only affect the
-//   order, since the last round serves nobody, and so its plans are fresh.
-// - Later rounds serve only flagged trips, and a job takes back the other upgrades. A chain of
-//   those may only be given up from its end, one in each round.
-// - If the queue is long, no more trips give way to a booking, since that takes a round for each.
-const max_effort = 50_000
-const long_queue = 200
 const pause_before_resuming = 250ms
-
-fn Planner.is_hurried(self) -> Bool { @effort >= max_effort }
-
-// Most of the time for a very long chain is the store's, so there's none to flag each of its trips
-// and then upgrade it too. After this many changes to trips, upgrades are left to that job.
-const max_saves = 16_000
 
 fn Planner.offer_all(edit self, edit fleet: Fleet) {
   proved require @is_current(fleet)
@@ -134,7 +119,7 @@ fn Planner.offer_round(edit self, edit fleet: Fleet, take sooner: Pool?) -> Text
 
   // The job that ends a trip can run late, and it would strand whoever had come to count on it.
   waiting.retain(((_, trip)) => not trip.is_past_deadline(@now()))
-  if @is_hurried() {
+  if @effort.postpones_taking_back() {
     for (_, trip) in waiting {
       if not trip.is_flagged() { @postponed.push_unique(trip.itinerary.from) }
     }
@@ -142,7 +127,7 @@ fn Planner.offer_round(edit self, edit fleet: Fleet, take sooner: Pool?) -> Text
     waiting.retain(((_, trip)) => trip.is_flagged())
   }
 
-  @effort += waiting.size
+  @effort.visits += waiting.size
   var round = Round { waiting, sooner, start: proof_only(fleet) }
   for place in 0..round.waiting.size { @improve(edit fleet, edit round, place) }
   round.blocked
@@ -181,7 +166,7 @@ fn Planner.improve(edit self, edit fleet: Fleet, edit round: Round, place: Int) 
     invariant @goes_on(fleet, round, old @now(), old round)
 
     if had == class { return }
-    if at > 0 and @saves >= max_saves {
+    if at > 0 and @effort.postpones_upgrades() {
       @postponed.push_unique(round.trip(place).itinerary.from)
       return
     }
@@ -192,7 +177,7 @@ fn Planner.improve(edit self, edit fleet: Fleet, edit round: Round, place: Int) 
     if @try_alone(edit fleet, edit round, place, class)
         or @try_together(edit fleet, edit round, place, class) {
       // This class's other plans didn't allow for that.
-      if not @is_hurried() {
+      if not @effort.keeps_stale_plans() {
         round.plans.retain((key, _) => key.0 != class or key.1 == offer)
       }
 
@@ -223,7 +208,7 @@ fn Planner.is_blocked(edit self, fleet: Fleet, round: Round, place: Int) -> Bool
   claim @now() == old @now() and @is_current(fleet)
 
   pool = round.sooner else return false
-  if @is_hurried() and round.waiting.size >= long_queue { return false }
+  if @effort.skips_giving_way(round.waiting.size) { return false }
   (id, trip) = round.waiting[place]
   @in_the_way(fleet, id, trip, pool) is not none
 }
@@ -359,7 +344,7 @@ fn Planner.plan(
 
   if round.plans.get((class, offer)) is some(known) { return known }
 
-  @effort += round.waiting.size
+  @effort.visits += round.waiting.size
   var legs = List<Leg>()
   for place in 0..round.waiting.size {
     invariant @goes_on(fleet, round, old @now(), old round) and round.waiting == old round.waiting

@@ -2,6 +2,7 @@
 // comes free.
 part giving_way, losses, offers
 
+import ./effort { Effort }
 import ./fleet { Fleet }
 import ./groups { Leg }
 import ./itinerary { Itinerary }
@@ -81,8 +82,7 @@ type Planner {
   unchecked: List<Pool> = [],  // stocks that may be short
   unoffered: List<Text> = [],  // branches that may have something for those who are waiting
   postponed: List<Text> = [],  // branches whose upgrades it had no time to look at again
-  effort: Int = 0,             // how many waiting trips it has gone through, with repeats
-  saves: Int = 0,              // how many times it has changed a trip
+  effort: Effort = Effort {},
 
   losses: Map<Text, Loss> = Map(),       // by booking
   retried: Set<(Text, Moment)> = Set(),  // the losses that it has undone once, by booking and time
@@ -137,7 +137,7 @@ fn Planner.save(edit self, edit fleet: Fleet, id: Str, class: Text?) {
 
   trip = fleet.known_trip(id)
   if trip.is_flagged() { @unflagged.add(id) }
-  @saves += 1
+  @effort.saves += 1
   pools = @stocks.put(edit fleet, id, trip.given(class, @now()))
   @note_changes(pools)
 }

@@ -232,7 +232,7 @@ test "once a change has no time left, upgrades are left to the job, but booked c
   }
 
   var planner = Planner(["a", "b"].map(branch => Pool { branch, class: "compact" }), hour(0))
-  planner.saves = max_saves
+  planner.effort.saves = effort.max_saves
   planner.offer_all(edit fleet)
   expect classes(fleet, ["a0", "a1", "b0", "b1"]) == "compact flagged compact flagged"
 
