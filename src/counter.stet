@@ -67,11 +67,12 @@ pub fn delay(edit fleet: Fleet, id: Str, due: Moment, now: Moment) {
   (trip, outing) = picked_up(fleet, id)
   itinerary.check_return_time(due, now)
   delayed = Trip { ..trip, stage: :picked_up(Outing { ..outing, due, expected: due }) }
-  if due >= outing.expected { return dispatch.save(edit fleet, id, delayed, now) }
+  branch = trip.itinerary.to
+  if not planner.is_sooner(trip, branch, due) { return dispatch.save(edit fleet, id, delayed, now) }
 
   class = trip.assigned else panic("a trip that's out has its vehicle's class")
   fleet.trips.put(id, delayed)
-  planner.offer_sooner(edit fleet, Pool { branch: trip.itinerary.to, class }, now)
+  planner.offer_sooner(edit fleet, Pool { branch, class }, now)
 }
 
 // A return is recorded whenever and wherever it happens, even if that leaves a branch short.
@@ -107,16 +108,7 @@ pub fn take_back(edit fleet: Fleet, id: Str, branch: Str, now: Moment) {
       or ledger.stock_of(fleet, pool, time) >= ledger.stock_of(old fleet, pool, time)
   }
 
-  // Another branch wasn't expecting it at all.
-  pool = Pool { branch, class: vehicle.class }
-  is_sooner = now < outing.expected or branch != trip.itinerary.to
-  planner.settle(
-    edit fleet,
-    trip.pools() + [pool],
-    :other,
-    now,
-    if is_sooner { pool } else { none },
-  )
+  planner.settle_return(edit fleet, trip, Pool { branch, class: vehicle.class }, now)
 }
 
 // This changes no stock, but it's when a flagged customer who's at the counter can have the

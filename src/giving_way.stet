@@ -2,20 +2,72 @@
 // place of one trip that was given it in the meantime.
 part of planner
 
-// Makes the offers for a change that brings this stock a vehicle sooner. A round stops offering its
-// class at the first booking that one trip is in the way of, and the next starts from the top. The
-// trip that gives way is behind that booking in the waiting order, so the rounds end.
-fn Planner.offer_sooner(edit self, edit fleet: Fleet, pool: Pool) {
+// Whether a trip that's out would bring its vehicle to that branch sooner than it's expected there,
+// if it came at that time. Any branch but its own isn't expecting it at all.
+pub fn is_sooner(trip: Trip, branch: Str, time: Moment) -> Bool {
+  trip.stage is :picked_up(outing) and (time < outing.expected or branch != trip.itinerary.to)
+}
+
+// Call this after a new delay that brings this stock a vehicle sooner. That leaves no stock short.
+pub fn offer_sooner(edit fleet: Fleet, pool: Pool, now: Moment) {
+  claim ledger.only_makes_way(old fleet, fleet, pool.branch, now)
+
+  var planner = Planner([pool], now)
+  planner.offer_with_giving_way(edit fleet, pool)
+}
+
+// Call this after the return of a trip, which is given as it was while it was out. `pool` is the
+// stock that its vehicle came back to.
+pub fn settle_return(edit fleet: Fleet, trip: Trip, pool: Pool, now: Moment) {
+  spec changed = trip.pools() + [pool]
+  claim only_reassigns(old fleet, fleet)
+  claim every each: Pool { ledger.stays_above(fleet, each, now, old fleet, changed) }
+
+  var planner = end_shortages(edit fleet, trip.pools() + [pool], :other, now)
+  if is_sooner(trip, pool.branch, now) {
+    planner.offer_with_giving_way(edit fleet, pool)
+  } else {
+    planner.offer_all(edit fleet)
+  }
+}
+
+// The trip that gives way is behind the booking in the waiting order, so the rounds end.
+fn Planner.offer_with_giving_way(edit self, edit fleet: Fleet, pool: Pool) {
   proved require @is_current(fleet)
-  claim @now() == old @now() and @is_current(fleet)
-  claim ledger.only_makes_way(old fleet, fleet, pool.branch, @now())
+  claim ledger.only_makes_way(old fleet, fleet, pool.branch, old @now())
 
   while not @unoffered.is_empty() {
     invariant @now() == old @now() and @is_current(fleet)
     invariant ledger.only_makes_way(old fleet, fleet, pool.branch, @now())
 
-    if @offer_round(edit fleet, pool) is some(id) { @make_way(edit fleet, id, pool) }
+    if @offer_round_for_sooner(edit fleet, pool) is some(id) { @make_way(edit fleet, id, pool) }
   }
+
+  @schedule_postponed(edit fleet)
+}
+
+// A round of offers that returns the first booking which one trip in the stock is in the way of.
+// Nobody behind that booking is offered any of its classes until the next round.
+fn Planner.offer_round_for_sooner(edit self, edit fleet: Fleet, pool: Pool) -> Text? {
+  proved require @is_current(fleet)
+  claim @now() == old @now() and @is_current(fleet) and only_offers(old fleet, fleet, @now())
+
+  var round = @start_round(fleet), blocked: Text? = none
+  for place in 0..round.waiting.size {
+    classes = @classes_for(fleet, round.trip(place))
+    if @offer_booked_class(edit fleet, edit round, place, classes) { continue }
+
+    (id, trip) = round.waiting[place]
+    if not @effort.skips_giving_way(round.waiting.size)
+        and @in_the_way(fleet, id, trip, pool) is not none {
+      blocked = id
+      @put_off(edit round, place, classes)
+    } else {
+      @offer_upgrades(edit fleet, edit round, place, classes)
+    }
+  }
+
+  blocked
 }
 
 // Flags the trip that's in this booking's way, if one still is, and serves the booking.

@@ -6,8 +6,6 @@ type Round {
   waiting: List<(Text, Trip)>,
   plans: Map<(Text, Offer), Frozen<Plan>> = Map(),
   closed: Set<Text> = Set(),  // classes that wait for the next round, which starts from the top
-  sooner: Pool?,              // a stock in which a trip may have to give way
-  blocked: Text? = none,      // the booking that one is to give way to
   start: ProofOnly<Fleet>,    // as the round found it
 }
 
@@ -106,14 +104,34 @@ fn Planner.offer_all(edit self, edit fleet: Fleet) {
   proved require @is_current(fleet)
   claim @now() == old @now() and @is_current(fleet) and only_offers(old fleet, fleet, @now())
 
-  while not @unoffered.is_empty() { _ = @offer_round(edit fleet, none) }
+  while not @unoffered.is_empty() { @offer_round(edit fleet) }
+  @schedule_postponed(edit fleet)
+}
+
+// Has a job go on with the offers that there was no time for.
+fn Planner.schedule_postponed(self, edit fleet: Fleet) {
   for branch in @postponed { fleet.postponed.put(branch, @now() + pause_before_resuming) }
 }
 
-// Returns any booking that a trip in the `sooner` stock is to give way to.
-fn Planner.offer_round(edit self, edit fleet: Fleet, take sooner: Pool?) -> Text? {
+// Gives each trip the lowest class that fits. An upgrade that's no longer needed is taken back,
+// since a flagged booking may need that class. A trip only ever moves down its list, so the offers
+// end.
+fn Planner.offer_round(edit self, edit fleet: Fleet) {
   proved require @is_current(fleet)
   claim @now() == old @now() and @is_current(fleet) and only_offers(old fleet, fleet, @now())
+
+  var round = @start_round(fleet)
+  for place in 0..round.waiting.size {
+    classes = @classes_for(fleet, round.trip(place))
+    if not @offer_booked_class(edit fleet, edit round, place, classes) {
+      @offer_upgrades(edit fleet, edit round, place, classes)
+    }
+  }
+}
+
+fn Planner.start_round(edit self, fleet: Fleet) -> Round {
+  proved require @is_current(fleet)
+  claim @now() == old @now() and @is_offering(fleet, result) and identical(result.start, fleet)
 
   var waiting = waiting_near(fleet, replace(edit @unoffered, []))
 
@@ -128,9 +146,7 @@ fn Planner.offer_round(edit self, edit fleet: Fleet, take sooner: Pool?) -> Text
   }
 
   @effort.visits += waiting.size
-  var round = Round { waiting, sooner, start: proof_only(fleet) }
-  for place in 0..round.waiting.size { @improve(edit fleet, edit round, place) }
-  round.blocked
+  Round { waiting, start: proof_only(fleet) }
 }
 
 // Those at these branches, and at any that waiting trips link them to, since they may need each
@@ -154,46 +170,86 @@ fn waiting_near(fleet: Fleet, take branches: List<Text>) -> List<(Text, Trip)> {
   trips
 }
 
-// Gives a trip the lowest class that fits. An upgrade that's no longer needed is taken back, since
-// a flagged booking may need that class. A trip only ever moves down its list, so the offers end.
-fn Planner.improve(edit self, edit fleet: Fleet, edit round: Round, place: Int) {
+// These two are the halves of a trip's turn, and `classes` are all that it may have. This one
+// returns whether the turn is over.
+fn Planner.offer_booked_class(
+  edit self,
+  edit fleet: Fleet,
+  edit round: Round,
+  place: Int,
+  classes: [Text],
+) -> Bool {
   proved require @is_offering(fleet, round)
+    and every class in classes { round.may_offer(place, class) }
   claim @goes_on(fleet, round, old @now(), old round)
 
-  had = copy round.trip(place).assigned
-  classes = @classes_for(fleet, round.trip(place))
-  for at, class in classes {
+  not round.trip(place).is_waiting() or @offer_lowest(edit fleet, edit round, place, classes)
+}
+
+fn Planner.offer_upgrades(
+  edit self,
+  edit fleet: Fleet,
+  edit round: Round,
+  place: Int,
+  classes: [Text],
+) {
+  proved require @is_offering(fleet, round)
+    and every class in classes { round.may_offer(place, class) }
+  claim @goes_on(fleet, round, old @now(), old round)
+
+  for at in 1..classes.size {
     invariant @goes_on(fleet, round, old @now(), old round)
 
-    if had == class { return }
-    if at > 0 and @effort.postpones_upgrades() {
+    if round.trip(place).assigned == classes[at] { return }
+    if @effort.postpones_upgrades() {
       @postponed.push_unique(round.trip(place).itinerary.from)
       return
     }
 
-    if round.closed.has(class) { return @put_off(edit round, place, classes[at..]) }
+    if @offer_lowest(edit fleet, edit round, place, classes[at..]) { return }
+  }
+}
 
-    offer = offer_of(round.trip(place), class)
-    if @try_alone(edit fleet, edit round, place, class)
-        or @try_together(edit fleet, edit round, place, class) {
-      // This class's other plans didn't allow for that.
-      if not @effort.keeps_stale_plans() {
-        round.plans.retain((key, _) => key.0 != class or key.1 == offer)
-      }
+// Offers a trip the first of these classes. Returns whether it got it, or has to wait for the next
+// round to be offered it.
+fn Planner.offer_lowest(
+  edit self,
+  edit fleet: Fleet,
+  edit round: Round,
+  place: Int,
+  classes: [Text],
+) -> Bool {
+  proved require @is_offering(fleet, round)
+    and every class in classes { round.may_offer(place, class) }
+  claim @goes_on(fleet, round, old @now(), old round)
 
-      // A higher class that it had, or that was planned for it, has come free.
-      for higher in classes[at + 1..] {
-        was_planned = round.plans.get((higher, :changed)) is some(plan) and plan.has(place)
-        if had == higher or was_planned { round.closed.add(higher) }
-      }
+  class = classes[0]
+  if round.closed.has(class) {
+    @put_off(edit round, place, classes)
+    return true
+  }
 
-      return
-    }
+  (had, offer) = (copy round.trip(place).assigned, offer_of(round.trip(place), class))
+  is_served = @try_alone(edit fleet, edit round, place, class)
+    or @try_together(edit fleet, edit round, place, class)
+  if is_served {
+    if not @effort.keeps_stale_plans() { round.drop_other_plans(class, offer) }
+    round.close_freed_classes(place, had, classes[1..])
+  }
 
-    if at == 0 and @is_blocked(fleet, round, place) {
-      round.blocked = round.waiting[place].0
-      return @put_off(edit round, place, classes)
-    }
+  is_served
+}
+
+// Once a trip has got a class in one way, the plans to give it out in other ways are out of date.
+fn Round.drop_other_plans(edit self, class: Str, offer: Offer) {
+  @plans.retain((key, _) => key.0 != class or key.1 == offer)
+}
+
+// A higher class that a trip had, or that was planned for it, has come free for those ahead of it.
+fn Round.close_freed_classes(edit self, place: Int, had: Text?, higher: [Text]) {
+  for class in higher {
+    was_planned = @plans.get((class, :changed)) is some(plan) and plan.has(place)
+    if had == class or was_planned { @closed.add(class) }
   }
 }
 
@@ -201,16 +257,6 @@ fn Planner.improve(edit self, edit fleet: Fleet, edit round: Round, place: Int) 
 fn Planner.put_off(edit self, edit round: Round, place: Int, classes: [Text]) {
   round.closed.extend(classes)
   @unoffered.push_unique(round.trip(place).itinerary.from)
-}
-
-fn Planner.is_blocked(edit self, fleet: Fleet, round: Round, place: Int) -> Bool {
-  proved require @is_current(fleet)
-  claim @now() == old @now() and @is_current(fleet)
-
-  pool = round.sooner else return false
-  if @effort.skips_giving_way(round.waiting.size) { return false }
-  (id, trip) = round.waiting[place]
-  @in_the_way(fleet, id, trip, pool) is not none
 }
 
 fn Planner.try_alone(

@@ -15,45 +15,15 @@ import ./trip { Basis, promise_order, Trip, waiting_order }
 // Anyone can cause one, so it mustn't get them a vehicle that was promised to someone else first.
 pub type Setback = cancellation | other
 
-// Call this after a setback to these stocks. It first ends each shortage, which can cause
-// others at the branches that a trip would have taken its vehicle to. Then it offers what's spare
-// to those who are waiting. `sooner` is any stock that it brings a vehicle sooner than expected.
-pub fn settle(
-  edit fleet: Fleet,
-  pools: [Pool],
-  setback: Setback,
-  now: Moment,
-  sooner: Pool? = none,
-) {
+// Call this after a setback to these stocks. It first ends each shortage, and then offers what's
+// spare to those who are waiting. giving_way.stet has the calls for a vehicle that comes sooner.
+pub fn settle(edit fleet: Fleet, pools: [Pool], setback: Setback, now: Moment) {
   claim only_reassigns(old fleet, fleet)
   claim every pool: Pool { ledger.stays_above(fleet, pool, now, old fleet, pools) }
 
-  var planner = Planner(pools, now)
-  while planner.unchecked.pop() is some(pool) {
-    invariant planner.now() == now
-      and planner.is_current(fleet)
-      and only_reassigns(old fleet, fleet)
-    invariant every each: Pool {
-      planner.unchecked.has(each) or ledger.stays_above(fleet, each, now, old fleet, pools)
-    }
-
-    if planner.stocks.of(fleet, pool).promised.shortage() is some(time) {
-      planner.relieve(edit fleet, pool, time, setback)
-    }
-  }
-
-  if sooner is some(pool) { planner.offer_sooner(edit fleet, pool) }
+  var planner = end_shortages(edit fleet, pools, setback, now)
   planner.offer_all(edit fleet)
   planner.review_losses(edit fleet)
-}
-
-// Call this after a new delay that brings this stock a vehicle sooner than expected.
-pub fn offer_sooner(edit fleet: Fleet, pool: Pool, now: Moment) {
-  claim ledger.only_makes_way(old fleet, fleet, pool.branch, now)
-
-  var planner = Planner([pool], now)
-  planner.offer_sooner(edit fleet, pool)
-  planner.offer_all(edit fleet)
 }
 
 // Call this after any other change to these stocks. It only offers what's spare, so it takes
@@ -75,7 +45,7 @@ pub fn resume(edit fleet: Fleet, branch: Str, now: Moment) {
   planner.offer_all(edit fleet)
 }
 
-// This lasts for one call of a function above, all of whose edits have to go through `save`.
+// This lasts for one call of a public function, all of whose edits have to go through `save`.
 type Planner {
   stocks: Projections,
   stand_ins: Map<Text, List<Text>> = Map(),
@@ -149,6 +119,29 @@ spec fn Planner.has_noted(self, unchecked: [Pool], before: Fleet, after: Fleet) 
       or (not unchecked.has(pool)
         and every time: Moment { stock_of(after, pool, time) == stock_of(before, pool, time) })
   }
+}
+
+// Ending one shortage can cause others, at the branches that a trip would have taken its vehicle
+// to. Returns the planner that's to make the offers.
+fn end_shortages(edit fleet: Fleet, pools: [Pool], setback: Setback, now: Moment) -> Planner {
+  claim result.now() == now and result.is_current(fleet) and only_reassigns(old fleet, fleet)
+  claim every pool: Pool { ledger.stays_above(fleet, pool, now, old fleet, pools) }
+
+  var planner = Planner(pools, now)
+  while planner.unchecked.pop() is some(pool) {
+    invariant planner.now() == now
+      and planner.is_current(fleet)
+      and only_reassigns(old fleet, fleet)
+    invariant every each: Pool {
+      planner.unchecked.has(each) or ledger.stays_above(fleet, each, now, old fleet, pools)
+    }
+
+    if planner.stocks.of(fleet, pool).promised.shortage() is some(time) {
+      planner.relieve(edit fleet, pool, time, setback)
+    }
+  }
+
+  planner
 }
 
 // Takes one trip out of a stock that's short at `time`. Nobody is flagged if anyone can be moved
