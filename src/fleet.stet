@@ -239,13 +239,20 @@ pub fn timeline_of(
 // A delay, a return, the end of a confirmed trip that wasn't picked up, a retired vehicle or a new
 // rank. Those can't be refused, though they may leave someone short.
 pub fn has_setback(before: Fleet, after: Fleet) -> Bool {
-  is_on_plan = after.trips.all_changes(before.trips, (_, was, now) => match was?.stage {
-    some(:confirmed) => now?.stage is some(:confirmed | :picked_up(_))
-    some(:picked_up(had)) => now?.stage is some(:picked_up(has)) and has.expected <= had.expected
-    else => true
-  })
+  is_on_plan = after.trips.all_changes(
+    before.trips,
+    (_, old_trip, new_trip) => match old_trip?.stage {
+      some(:confirmed) => new_trip?.stage is some(:confirmed | :picked_up(_))
+      some(:picked_up(had)) =>
+        new_trip?.stage is some(:picked_up(has)) and has.expected <= had.expected
+      else => true
+    },
+  )
 
   not (is_on_plan
-    and after.vehicles.all_changes(before.vehicles, (_, _, now) => now is not none)
-    and after.classes.all_changes(before.classes, (_, was, now) => was?.rank == now?.rank))
+    and after.vehicles.all_changes(before.vehicles, (_, _, new_vehicle) => new_vehicle is not none)
+    and after.classes.all_changes(
+      before.classes,
+      (_, old_class, new_class) => old_class?.rank == new_class?.rank,
+    ))
 }
