@@ -1,21 +1,18 @@
 // The routes by which a customer turns a quote into a booking, and looks after it, and by which
 // a manager waives its extra charges.
 import error
-import format
 import json { Json }
 import server/http { Request, Response, SignedIn }
 import server/private_rows { Private }
 import server/verbs { Verbs }
 import ./access { Manager, Viewer }
-import ./accounts
-import ./billing { Bill }
 import ./dispatch
 import ./extension
 import ./itinerary { Itinerary }
 import ./paging { Paging }
 import ./pricing { Rates }
-import ./state { Booking, database, Quote, State, uses_live_quote }
-import ./trip_view { TripView }
+import ./state { Booking, database, State, uses_live_quote }
+import ./views { BookingView }
 
 const max_upcoming_per_customer = 100
 const max_bookings_per_customer = 10_000
@@ -31,25 +28,7 @@ pub fn add_routes(edit router: http.Router<Text>) {
   router.write("POST /bookings/:id/waive", waive)
 }
 
-pub data BookingView is Json {
-  trip: format.Flat<TripView>,
-  customer: Text,
-  price_cents: Int,
-  bill: Bill?,
-}
-
 data Bookings is Json { bookings: List<BookingView>, next: Text? }
-
-pub fn view(state: State, viewer: Viewer, id: Str) -> BookingView {
-  (customer, booking) = access.booking(state, viewer, id)
-  trip = state.fleet.known_trip(id)
-  BookingView {
-    trip: format.Flat(trip_view.view(id, trip)),
-    customer,
-    price_cents: booking.price_cents,
-    bill: billing.bill(booking, trip),
-  }
-}
 
 fn list(caller: SignedIn<Text>, request: Request, paging: Paging) -> Bookings {
   database.read(request, state => own_bookings(state, access.viewer_for(caller), paging))
@@ -65,31 +44,30 @@ fn own_bookings(state: State, viewer: Viewer, paging: Paging) -> Bookings {
 
   rows = state.bookings.all_with_key(it => it.customer, viewer.id()).reversed()
   page = rows.page(paging.cursor, paging.limit, (id, _) => copy id)
-  Bookings { bookings: page.items.map(id => view(state, viewer, id)), next: page.next }
+  Bookings { bookings: page.items.map(id => views.of_booking(state, viewer, id)), next: page.next }
 }
 
-data NamedBooking is Json { booking: format.Flat<BookingView>, customer_name: Text }
-
-fn show(caller: SignedIn<Text>, request: Request, id: Str) -> NamedBooking {
-  booking = database.read(request, state => view(state, access.viewer_for(caller), id))
-  NamedBooking { customer_name: accounts.name_of(booking.customer), booking: format.Flat(booking) }
+fn show(caller: SignedIn<Text>, request: Request, id: Str) -> BookingView {
+  database
+    .read(request, state => views.of_booking(state, access.viewer_for(caller), id))
+    .with_name()
 }
 
 data QuoteForm is Json { quote: Text where it.size <= 100 }
 
-// A quote can be used once, for what it was made for. The job that deletes an expired one may run
-// late.
+// Returns the itinerary and the booking that a quote is for. It can be used once, for what it was
+// made for. The job that deletes an expired one may run late.
 fn use_quote(
   edit state: State,
   viewer: Viewer,
   id: Str,
   now: Moment,
   extends: Text? = none,
-) -> Quote {
+) -> (Itinerary, Booking) {
   quote = access.quote(state, viewer, id)
   if now >= quote.expires or quote.extends != extends { fail error.not_found() }
   state.quotes.remove((viewer.id(), id))
-  quote
+  (quote.itinerary, Booking { quote: id, price_cents: quote.price_cents, rates: quote.rates })
 }
 
 fn check_quota(state: State, customer: Str) {
@@ -104,17 +82,16 @@ fn hold(caller: SignedIn<Text>, request: Request, form: QuoteForm) -> Response {
   database.write(request, caller, (state, tx) => {
     viewer = access.writer_for(tx)
     spec before = state
-    quote = use_quote(edit state, viewer, form.quote, tx.now)
+    (itinerary, booking) = use_quote(edit state, viewer, form.quote, tx.now)
     check_quota(state, tx.user_id)
     id = tx.new_id()
-    dispatch.hold(edit state.fleet, id, quote.itinerary, tx.now)
-    booking = Booking { quote: form.quote, price_cents: quote.price_cents, rates: quote.rates }
+    dispatch.hold(edit state.fleet, id, itinerary, tx.now)
     state.bookings.insert(id, Private(tx.user_id, booking))
-    prove state.fleet.trips.get(id)?.itinerary == quote.itinerary
+    prove state.fleet.trips.get(id)?.itinerary == itinerary
     prove not state.quotes.has((tx.user_id, form.quote))
     prove before.quotes.has((tx.user_id, form.quote))
     prove uses_live_quote(before, state, id, private_rows.read_as(tx.user_id), tx.now)
-    http.json_of(201, view(state, viewer, id))
+    http.json_of(201, views.of_booking(state, viewer, id))
   })
 }
 
@@ -123,7 +100,7 @@ fn confirm(caller: SignedIn<Text>, request: Request, id: Str) -> Response {
     viewer = access.writer_for(tx)
     access.check_is_own_booking(state, viewer, id)
     dispatch.confirm(edit state.fleet, id, tx.now)
-    http.json_of(200, view(state, viewer, id))
+    http.json_of(200, views.of_booking(state, viewer, id))
   })
 }
 
@@ -132,11 +109,10 @@ fn change(caller: SignedIn<Text>, request: Request, id: Str, form: QuoteForm) ->
   database.write(request, caller, (state, tx) => {
     viewer = access.writer_for(tx)
     access.check_is_own_booking(state, viewer, id)
-    quote = use_quote(edit state, viewer, form.quote, tx.now)
-    dispatch.change(edit state.fleet, id, quote.itinerary, tx.now)
-    booking = Booking { quote: form.quote, price_cents: quote.price_cents, rates: quote.rates }
+    (itinerary, booking) = use_quote(edit state, viewer, form.quote, tx.now)
+    dispatch.change(edit state.fleet, id, itinerary, tx.now)
     state.bookings.put(id, Private(tx.user_id, booking))
-    http.json_of(200, view(state, viewer, id))
+    http.json_of(200, views.of_booking(state, viewer, id))
   })
 }
 
@@ -154,12 +130,11 @@ fn extend(caller: SignedIn<Text>, request: Request, id: Str, form: QuoteForm) ->
   database.write(request, caller, (state, tx) => {
     viewer = access.writer_for(tx)
     _ = extension_terms(state, viewer, id, tx.now)
-    quote = use_quote(edit state, viewer, form.quote, tx.now, extends: id)
+    (itinerary, booking) = use_quote(edit state, viewer, form.quote, tx.now, extends: id)
     own = state.bookings_of(tx.user_id)
-    extension.extend(edit state.fleet, id, quote.itinerary, own, tx.now)
-    booking = Booking { quote: form.quote, price_cents: quote.price_cents, rates: quote.rates }
+    extension.extend(edit state.fleet, id, itinerary, own, tx.now)
     state.bookings.put(id, Private(tx.user_id, booking))
-    http.json_of(200, view(state, viewer, id))
+    http.json_of(200, views.of_booking(state, viewer, id))
   })
 }
 
@@ -169,7 +144,7 @@ fn cancel(caller: SignedIn<Text>, request: Request, id: Str) -> Response {
     viewer = access.writer_for(tx)
     _ = access.booking(state, viewer, id)
     dispatch.cancel(edit state.fleet, id, tx.now)
-    http.json_of(200, view(state, viewer, id))
+    http.json_of(200, views.of_booking(state, viewer, id))
   })
 }
 
@@ -180,9 +155,9 @@ fn waive(caller: Manager, request: Request, id: Str, form: WaiverForm) -> Respon
   database.write(request, caller, (state, tx) => {
     viewer = access.writer_for(tx)
     (customer, booking) = access.booking(state, viewer, id)
-    bill = view(state, viewer, id).bill else fail dispatch.wrong_status()
+    bill = views.of_booking(state, viewer, id).bill else fail dispatch.wrong_status()
     error.check(0 <= form.cents <= bill.extra_charges(), "a waiver is from 0 to the extra charges")
     state.bookings.put(id, Private(customer, Booking { ..booking, waived_cents: form.cents }))
-    http.json_of(200, view(state, viewer, id))
+    http.json_of(200, views.of_booking(state, viewer, id))
   })
 }

@@ -2,9 +2,9 @@
 import error
 import server/private_rows { Private }
 import ./access { Viewer }
-import ./booking_routes { BookingView }
 import ./state { Booking, State }
 import ./trip { Trip }
+import ./views { BookingView }
 
 // What each of a customer's routes under /bookings/:id does first.
 pub type Ask = show | cancel | confirm_change_or_extend
@@ -14,7 +14,7 @@ type Outcome = shown(BookingView) | admitted | refused(error.Error)
 fn outcome_of(state: State, viewer: Viewer, ask: Ask, id: Str) -> Outcome {
   {
     match ask {
-      :show => return :shown(booking_routes.view(state, viewer, id))
+      :show => return :shown(views.of_booking(state, viewer, id))
       :cancel => _ = access.booking(state, viewer, id)
       :confirm_change_or_extend => access.check_is_own_booking(state, viewer, id)
     }

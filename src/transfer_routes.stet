@@ -7,7 +7,7 @@ import ./access { Manager }
 import ./dispatch
 import ./itinerary { ItineraryForm }
 import ./state { database, State }
-import ./trip_view { TripView }
+import ./views { TripView }
 
 pub fn add_routes(edit router: http.Router<Text>) {
   router.write("POST /transfers", schedule)
@@ -18,7 +18,7 @@ pub fn add_routes(edit router: http.Router<Text>) {
 fn view(state: State, id: Str) -> TripView {
   trip = error.found(state.fleet.trips.get(id))
   if trip.kind is not :transfer { fail error.not_found() }
-  trip_view.view(id, trip)
+  views.of_trip(id, trip)
 }
 
 fn schedule(caller: Manager, request: Request, form: ItineraryForm) -> Response {
