@@ -81,16 +81,11 @@ fn check_quota(state: State, customer: Str) {
 fn hold(caller: SignedIn<Text>, request: Request, form: QuoteForm) -> Response {
   database.write(request, caller, (state, tx) => {
     viewer = access.writer_for(tx)
-    spec before = state
     (itinerary, booking) = use_quote(edit state, viewer, form.quote, tx.now)
     check_quota(state, tx.user_id)
     id = tx.new_id()
     dispatch.hold(edit state.fleet, id, itinerary, tx.now)
     state.bookings.insert(id, Private(tx.user_id, booking))
-    prove state.fleet.trips.get(id)?.itinerary == itinerary
-    prove not state.quotes.has((tx.user_id, form.quote))
-    prove before.quotes.has((tx.user_id, form.quote))
-    prove uses_live_quote(before, state, id, private_rows.read_as(tx.user_id), tx.now)
     http.json_of(201, views.of_booking(state, viewer, id))
   })
 }
@@ -104,16 +99,33 @@ fn confirm(caller: SignedIn<Text>, request: Request, id: Str) -> Response {
   })
 }
 
-// Gives a booking the itinerary and the price of a new quote.
 fn change(caller: SignedIn<Text>, request: Request, id: Str, form: QuoteForm) -> Response {
   database.write(request, caller, (state, tx) => {
     viewer = access.writer_for(tx)
     access.check_is_own_booking(state, viewer, id)
-    (itinerary, booking) = use_quote(edit state, viewer, form.quote, tx.now)
-    dispatch.change(edit state.fleet, id, itinerary, tx.now)
-    state.bookings.put(id, Private(tx.user_id, booking))
+    rebook(edit state, viewer, id, form.quote, tx.now)
     http.json_of(200, views.of_booking(state, viewer, id))
   })
+}
+
+// Gives a booking the itinerary and the price of a new quote. The proofs of the rules on prices and
+// bills need these claims.
+fn rebook(edit state: State, viewer: Viewer, id: Str, quote: Str, now: Moment) {
+  claim if succeeds {
+    uses_live_quote(old state, state, id, private_rows.read_as(viewer.id()), now)
+  }
+
+  claim if succeeds {
+    state.bookings.differs_only_at((old state).bookings, id)
+      and state.bookings.row(id) is some(stored)
+      and stored.owner == viewer.id()
+      and stored.read(private_rows.read_as(stored.owner)) is some(saved)
+      and saved.waived_cents == 0
+  }
+
+  (itinerary, booking) = use_quote(edit state, viewer, quote, now)
+  dispatch.change(edit state.fleet, id, itinerary, now)
+  state.bookings.put(id, Private(viewer.id(), booking))
 }
 
 // Returns what a booking's extension is priced from, or fails if the viewer can't extend it now.
