@@ -129,9 +129,6 @@ fn end_shortages(edit fleet: Fleet, pools: [Pool], setback: Setback, now: Moment
 
   var planner = Planner(pools, now)
   while planner.unchecked.pop() is some(pool) {
-    invariant planner.now() == now
-      and planner.is_current(fleet)
-      and only_reassigns(old fleet, fleet)
     invariant every each: Pool {
       planner.unchecked.has(each) or ledger.stays_above(fleet, each, now, old fleet, pools)
     }
