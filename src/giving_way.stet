@@ -34,7 +34,8 @@ pub fn settle_return(edit fleet: Fleet, trip: Trip, pool: Pool, now: Moment) {
 // The trip that gives way is behind the booking in the waiting order, so the rounds end.
 fn Planner.offer_with_giving_way(edit self, edit fleet: Fleet, pool: Pool) {
   proved require @is_current(fleet)
-  claim ledger.only_makes_way(old fleet, fleet, pool.branch, old @now())
+  claim @now() == old @now() and @is_current(fleet)
+  claim ledger.only_makes_way(old fleet, fleet, pool.branch, @now())
 
   while not @unoffered.is_empty() {
     invariant @now() == old @now() and @is_current(fleet)
